@@ -1,0 +1,42 @@
+// A small case for the rules' tests. Its days are all in March 2027, whose 1st is a Monday.
+import time { Date }
+import ./roster { Consent, Contact, Engagement, Lawyer, LawyerId, Party, PartyId, Period, Roster }
+
+pub const ann = PartyId(1)
+pub const bo = PartyId(2)
+pub const cy = PartyId(3)
+pub const di = PartyId(4)
+pub const lee = LawyerId(1)
+pub const moss = LawyerId(2)
+
+pub fn march(day: Int) -> Date { Date.of(2027, 3, day) else panic("March has no day {day}") }
+
+pub fn period(from: Int, through: Int? = none) -> Period {
+  Period { from: march(from), through: through.map(day => march(day)) }
+}
+
+// Lee acts for Bo throughout, and for Cy through the 10th. Moss acts for Cy from the 12th. Ann and
+// Di have no lawyer, and Di is in the case from the 3rd through the 20th.
+pub fn small_roster() -> Roster {
+  consents = [Consent { email: "lee@example.com", period: period(5, through: 15) }]
+  Roster {
+    parties: [
+      party(ann, "Ann", []),
+      party(bo, "Bo", [Engagement { lawyer: lee, period: period(1) }]),
+      party(cy, "Cy", [
+        Engagement { lawyer: lee, period: period(1, through: 10) },
+        Engagement { lawyer: moss, period: period(12) },
+      ]),
+      Party { ..party(di, "Di", []), in_case: period(3, through: 20) },
+    ],
+    lawyers: [
+      Lawyer { id: lee, contact: Contact { name: "Lee", address: "1 Lee St", consents } },
+      Lawyer { id: moss, contact: Contact { name: "Moss", address: "1 Moss St" } },
+    ],
+  }
+}
+
+fn party(id: PartyId, name: Str, take engagements: List<Engagement>) -> Party {
+  contact = Contact { name, address: "1 {name} St" }
+  Party { id, contact, role: :defendant, in_case: period(1), engagements }
+}
