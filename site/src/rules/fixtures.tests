@@ -1,6 +1,9 @@
 // A small case for the rules' tests. Its days are all in March 2027, whose 1st is a Monday.
 import time { Date }
-import ./roster { Consent, Contact, Engagement, Lawyer, LawyerId, Party, PartyId, Period, Roster }
+import ./paper { Attachment, AttachmentId, Delivery, DeliveryId, Method, Paper, PaperId }
+import ./roster {
+  Consent, Contact, Engagement, Lawyer, LawyerId, Party, PartyId, Period, Person, Roster,
+}
 
 pub const ann = PartyId(1)
 pub const bo = PartyId(2)
@@ -8,6 +11,7 @@ pub const cy = PartyId(3)
 pub const di = PartyId(4)
 pub const lee = LawyerId(1)
 pub const moss = LawyerId(2)
+pub const exhibit = AttachmentId(1)
 
 pub fn march(day: Int) -> Date { Date.of(2027, 3, day) else panic("March has no day {day}") }
 
@@ -39,4 +43,32 @@ pub fn small_roster() -> Roster {
 fn party(id: PartyId, name: Str, take engagements: List<Engagement>) -> Party {
   contact = Contact { name, address: "1 {name} St" }
   Party { id, contact, role: :defendant, in_case: period(1), engagements }
+}
+
+// Ann's motion of the 8th.
+pub fn motion(deliveries: [Delivery] = []) -> Paper {
+  Paper {
+    id: PaperId(1),
+    title: "Motion",
+    kind: :motion,
+    dated: march(8),
+    filers: [ann],
+    deliveries,
+  }
+}
+
+// The same, with an exhibit that only Cy is cleared for.
+pub fn sealed_motion(deliveries: [Delivery] = []) -> Paper {
+  Paper {
+    ..motion(deliveries),
+    sealed: [Attachment { id: exhibit, label: "Exhibit A", cleared: [cy] }],
+  }
+}
+
+pub fn sent(to: Person, method: Method, day: Int) -> Delivery {
+  Delivery { id: DeliveryId(day), to, method, day: march(day), address: "1 Main St" }
+}
+
+pub fn sent_sealed(to: Person, method: Method, day: Int) -> Delivery {
+  Delivery { ..sent(to, method, day), enclosed: [exhibit] }
 }

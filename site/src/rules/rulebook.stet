@@ -2,7 +2,10 @@
 // other files hold the code to these. None of this runs, and it reads only the records' fields, so
 // a slip in one of the code's helpers can't change it too.
 import time { Date }
+import ./calendar { Calendar }
+import ./paper { Delivery, Paper }
 import ./roster { LawyerId, Party, Period, Person, Roster }
+import ./service { Reply, Service }
 
 pub spec fn is_within(period: Period, day: Date) -> Bool {
   match period.through {
@@ -17,6 +20,11 @@ pub spec fn acted_for(lawyer: LawyerId, party: Party, day: Date) -> Bool {
   }
 }
 
+// Rule 1: everyone who is in the case on the paper's date is owed a copy, apart from its filers.
+pub spec fn is_entitled(paper: Paper, party: Party) -> Bool {
+  is_within(party.in_case, paper.dated) and every filer in paper.filers { filer != party.id }
+}
+
 // Rule 2: a party is served through a lawyer who is acting that day, or directly if none is.
 pub spec fn is_proper_recipient(party: Party, person: Person, day: Date) -> Bool {
   match person {
@@ -26,7 +34,24 @@ pub spec fn is_proper_recipient(party: Party, person: Person, day: Date) -> Bool
   }
 }
 
-// Rule 4: only the recipient's own consent counts, and not their client's or their lawyer's.
+// Rule 3: one valid delivery covers each entitled party for whom it went to the right person.
+pub spec fn covers(people: Roster, paper: Paper, delivery: Delivery, party: Party) -> Bool {
+  is_entitled(paper, party)
+    and is_proper_recipient(party, delivery.to, delivery.day)
+    and is_valid(people, paper, delivery)
+}
+
+// Rule 4: a copy can't be older than the paper. An email needs consent, and carries nothing sealed.
+pub spec fn is_valid(people: Roster, paper: Paper, delivery: Delivery) -> Bool {
+  paper.dated <= delivery.day
+    and if delivery.method == :email {
+      has_consented(people, delivery.to, delivery.day) and delivery.enclosed.size == 0
+    } else {
+      true
+    }
+}
+
+// Only the recipient's own consent counts, and not their client's or their lawyer's.
 pub spec fn has_consented(roster: Roster, person: Person, day: Date) -> Bool {
   match person {
     :party(id) => any party in roster.parties {
@@ -35,5 +60,51 @@ pub spec fn has_consented(roster: Roster, person: Person, day: Date) -> Bool {
     :lawyer(id) => any lawyer in roster.lawyers {
       lawyer.id == id and any consent in lawyer.contact.consents { is_within(consent.period, day) }
     }
+  }
+}
+
+// Rule 5: a party's copy has to include each sealed attachment that it's cleared for.
+pub spec fn serves(people: Roster, paper: Paper, delivery: Delivery, party: Party) -> Bool {
+  covers(people, paper, delivery, party) and every attachment in paper.sealed {
+    not attachment.cleared.has(party.id) or delivery.enclosed.has(attachment.id)
+  }
+}
+
+pub spec fn is_served(people: Roster, paper: Paper, party: Party) -> Bool {
+  any delivery in paper.deliveries { serves(people, paper, delivery, party) }
+}
+
+// Rule 6: service is complete after a day by courier, after three by mail, and otherwise at once.
+pub spec fn completed(delivery: Delivery) -> Int {
+  delivery.day.day_number() + match delivery.method {
+    :courier => 1
+    :mail => 3
+    :hand | :email => 0
+  }
+}
+
+// The time to reply runs from the first service to be complete.
+pub spec fn is_service(
+  people: Roster,
+  court: Calendar,
+  paper: Paper,
+  party: Party,
+  service: Service,
+) -> Bool {
+  paper.deliveries.has(service.delivery)
+    and serves(people, paper, service.delivery, party)
+    and is_reply(court, paper, service.delivery, service.reply)
+    and every other in paper.deliveries {
+      not serves(people, paper, other, party) or completed(service.delivery) <= completed(other)
+    }
+}
+
+// Rule 7: the reply is due on an open day, as calendar.stet counts it.
+pub spec fn is_reply(court: Calendar, paper: Paper, delivery: Delivery, reply: Reply) -> Bool {
+  allowance = paper.kind.allowance else return reply == :not_needed
+  match reply {
+    :due(day) => calendar.is_deadline(court, completed(delivery), allowance, day.day_number())
+    :off_calendar => calendar.is_off_calendar(court, completed(delivery), allowance)
+    :not_needed => false
   }
 }

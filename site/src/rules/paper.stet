@@ -1,0 +1,69 @@
+// A court paper, its sealed attachments, and the copies of it that were sent.
+import time { Date }
+import ./calendar { Allowance }
+import ./roster { Party, PartyId, Person }
+import ./rulebook
+
+pub type PaperId = distinct Int
+pub type AttachmentId = distinct Int
+pub type DeliveryId = distinct Int
+
+pub table Kind | label: Str          | allowance: Allowance? {
+  pleading     | "Pleading"          | :days(21)
+  motion       | "Motion"            | :days(14)
+  opposition   | "Opposition"        | :court_days(5)
+  discovery    | "Discovery request" | :days(30)
+  notice       | "Notice"            | none
+}
+
+// Service is complete `days_in_transit` days after the copy is sent.
+pub table Method | label: Str | phrase: Str  | days_in_transit: u8 {
+  email          | "Email"    | "by email"   | 0
+  hand           | "Hand"     | "by hand"    | 0
+  courier        | "Courier"  | "by courier" | 1
+  mail           | "Mail"     | "by mail"    | 3
+}
+
+// Open exhibits travel with the paper, so only sealed ones are recorded. `cleared` has the parties
+// that the sealing order lets see it.
+pub data Attachment { key id: AttachmentId, label: Text, cleared: List<PartyId> }
+
+pub data Delivery {
+  key id: DeliveryId,
+  to: Person,
+  method: Method,
+  day: Date,
+  // Where it went. It's kept here so that a later move doesn't rewrite an old certificate.
+  address: Text,
+  enclosed: List<AttachmentId> = [],
+  // When sealed material that it shouldn't have carried was returned or destroyed.
+  retrieved_on: Date? = none,
+}
+
+pub data Paper {
+  key id: PaperId,
+  title: Text,
+  kind: Kind,
+  dated: Date,
+  filers: List<PartyId>,
+  sealed: List<Attachment> = [],
+  deliveries: List<Delivery> = [],
+}
+
+pub fn Paper.must_reach(self, party: Party) -> Bool {
+  claim result == rulebook.is_entitled(self, party)
+
+  party.in_case.has(@dated) and not @filers.has(party.id)
+}
+
+// The sealed attachments that belong in this party's copy.
+pub fn Paper.sealed_for(self, party: Party) -> List<Attachment> {
+  @sealed.filter(attachment => attachment.cleared.has(party.id))
+}
+
+pub fn Paper.enclosed_in(self, delivery: Delivery) -> List<Attachment> {
+  @sealed.filter(attachment => delivery.enclosed.has(attachment.id))
+}
+
+// The number of the day on which service is complete.
+pub fn Delivery.completed(self) -> Int { @day.day_number() + @method.days_in_transit }

@@ -1,0 +1,70 @@
+// Which deliveries count, whom they serve, and when each party's reply is due.
+import time { Date }
+import ./calendar { Calendar }
+import ./paper { Delivery, Paper }
+import ./roster { Party, Roster }
+import ./rulebook
+
+// Why a delivery counts for nobody, whoever it went to.
+pub type Fault = before_paper | no_consent | sealed_by_email
+
+pub fn fault(people: Roster, paper: Paper, delivery: Delivery) -> Fault? {
+  claim (result is none) == rulebook.is_valid(people, paper, delivery)
+
+  if delivery.day < paper.dated { return :before_paper }
+  if delivery.method != :email { return none }
+  if people.consent_on(delivery.to, delivery.day) is none { return :no_consent }
+  if not delivery.enclosed.is_empty() { return :sealed_by_email }
+  none
+}
+
+pub fn covers(people: Roster, paper: Paper, delivery: Delivery, party: Party) -> Bool {
+  claim result == rulebook.covers(people, paper, delivery, party)
+
+  paper.must_reach(party)
+    and party.is_reached_through(delivery.to, delivery.day)
+    and fault(people, paper, delivery) is none
+}
+
+pub fn covered_parties(people: Roster, paper: Paper, delivery: Delivery) -> List<Party> {
+  // A valid delivery to a lawyer covers exactly the entitled parties that they then acted for.
+  claim if delivery.to is :lawyer(id) and rulebook.is_valid(people, paper, delivery) {
+    result == people.parties.filter(party => {
+      rulebook.is_entitled(paper, party) and rulebook.acted_for(id, party, delivery.day)
+    })
+  }
+
+  claim result == people.parties.filter(party => rulebook.covers(people, paper, delivery, party))
+
+  people.parties.filter(party => covers(people, paper, delivery, party))
+}
+
+// A party that's covered is still not served if its copy lacks a sealed attachment that it's owed.
+pub fn serves(people: Roster, paper: Paper, delivery: Delivery, party: Party) -> Bool {
+  claim result == rulebook.serves(people, paper, delivery, party)
+
+  covers(people, paper, delivery, party)
+    and paper.sealed_for(party).all(attachment => delivery.enclosed.has(attachment.id))
+}
+
+pub type Reply = not_needed | due(Date) | off_calendar
+
+// The delivery that served a party, and what follows from it.
+pub data Service { delivery: Delivery, reply: Reply }
+
+// If a party was served more than once, the service that was complete first is the one that counts.
+pub fn service_on(people: Roster, court: Calendar, paper: Paper, party: Party) -> Service? {
+  claim (result is not none) == rulebook.is_served(people, paper, party)
+  claim if result is some(service) { rulebook.is_service(people, court, paper, party, service) }
+
+  serving = paper.deliveries.filter(delivery => serves(people, paper, delivery, party))
+  delivery = try serving.min_by(it => it.completed())
+  Service { delivery, reply: reply_to(court, paper, delivery) }
+}
+
+fn reply_to(court: Calendar, paper: Paper, delivery: Delivery) -> Reply {
+  claim rulebook.is_reply(court, paper, delivery, result)
+
+  allowance = paper.kind.allowance else return :not_needed
+  :due(court.deadline(delivery.completed(), allowance) else return :off_calendar)
+}
