@@ -3,7 +3,7 @@
 // a slip in one of the code's helpers can't change it too.
 import time { Date }
 import ./calendar { Calendar }
-import ./paper { Delivery, Paper }
+import ./paper { Attachment, Delivery, Paper }
 import ./roster { LawyerId, Party, Period, Person, Roster }
 import ./service { Reply, Service }
 
@@ -74,6 +74,47 @@ pub spec fn is_served(people: Roster, paper: Paper, party: Party) -> Bool {
   any delivery in paper.deliveries { serves(people, paper, delivery, party) }
 }
 
+pub spec fn is_missed(people: Roster, paper: Paper, party: Party) -> Bool {
+  is_entitled(paper, party) and not is_served(people, paper, party)
+}
+
+// Sealed material may go to a filer, to a cleared party, or to a lawyer who's then acting for one.
+pub spec fn may_receive(
+  people: Roster,
+  paper: Paper,
+  attachment: Attachment,
+  person: Person,
+  day: Date,
+) -> Bool {
+  match person {
+    :party(id) => paper.filers.has(id) or attachment.cleared.has(id)
+    :lawyer(id) => any party in people.parties {
+      acted_for(id, party, day) and (paper.filers.has(party.id) or attachment.cleared.has(party.id))
+    }
+  }
+}
+
+pub spec fn leaks(
+  people: Roster,
+  paper: Paper,
+  delivery: Delivery,
+  attachment: Attachment,
+) -> Bool {
+  delivery.enclosed.has(attachment.id)
+    and not may_receive(people, paper, attachment, delivery.to, delivery.day)
+}
+
+pub spec fn is_leak(people: Roster, paper: Paper, delivery: Delivery) -> Bool {
+  any attachment in paper.sealed { leaks(people, paper, delivery, attachment) }
+}
+
+pub spec fn is_open_leak(people: Roster, paper: Paper, delivery: Delivery, today: Date) -> Bool {
+  is_leak(people, paper, delivery) and match delivery.retrieved_on {
+    some(day) => day < delivery.day or today < day
+    none => true
+  }
+}
+
 // Rule 6: service is complete after a day by courier, after three by mail, and otherwise at once.
 pub spec fn completed(delivery: Delivery) -> Int {
   delivery.day.day_number() + match delivery.method {
@@ -107,4 +148,13 @@ pub spec fn is_reply(court: Calendar, paper: Paper, delivery: Delivery, reply: R
     :off_calendar => calendar.is_off_calendar(court, completed(delivery), allowance)
     :not_needed => false
   }
+}
+
+// Rule 8: everyone entitled has been served, and no sealed material is in the wrong hands.
+pub spec fn can_certify(people: Roster, paper: Paper, today: Date) -> Bool {
+  (any party in people.parties { is_entitled(paper, party) })
+    and (every party in people.parties { not is_missed(people, paper, party) })
+    and every delivery in paper.deliveries {
+      delivery.day <= today and not is_open_leak(people, paper, delivery, today)
+    }
 }

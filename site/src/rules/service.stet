@@ -47,6 +47,14 @@ pub fn serves(people: Roster, paper: Paper, delivery: Delivery, party: Party) ->
     and paper.sealed_for(party).all(attachment => delivery.enclosed.has(attachment.id))
 }
 
+pub fn unserved(people: Roster, paper: Paper) -> List<Party> {
+  claim result == people.parties.filter(party => rulebook.is_missed(people, paper, party))
+
+  people.parties.filter(party => {
+    paper.must_reach(party) and not paper.deliveries.any(it => serves(people, paper, it, party))
+  })
+}
+
 pub type Reply = not_needed | due(Date) | off_calendar
 
 // The delivery that served a party, and what follows from it.

@@ -1,0 +1,92 @@
+// Decides whether service of a paper can be certified, and what the certificate then states.
+import time { Date }
+import ./calendar { Calendar }
+import ./paper { Delivery, Paper }
+import ./roster { Party, Roster }
+import ./rulebook
+import ./sealing
+import ./service { Service }
+
+pub data Entry { party: Party, service: Service }
+
+// No other file can make one of these, so whatever shows a certificate got it from `certify`.
+pub type Certificate {
+  pub readonly signed_on: Date,
+  pub readonly entries: List<Entry>,
+  // The deliveries that took sealed material to the wrong person. It has all been retrieved.
+  pub readonly disclosures: List<Delivery>,
+}
+
+// Something that has to be put right before the certificate can be signed.
+pub type Obstacle = nobody_to_serve | unserved(Party) | leak(Delivery) | not_yet_sent(Delivery)
+
+pub fn obstacles(people: Roster, paper: Paper, today: Date) -> List<Obstacle> {
+  claim result.is_empty() == rulebook.can_certify(people, paper, today)
+  claim every party in people.parties {
+    result.has(:unserved(party)) == rulebook.is_missed(people, paper, party)
+  }
+
+  claim every delivery in paper.deliveries {
+    result.has(:leak(delivery)) == rulebook.is_open_leak(people, paper, delivery, today)
+  }
+
+  leaks = leaking(people, paper).filter(delivery => not sealing.is_retrieved(delivery, today))
+  early = paper.deliveries.filter(delivery => today < delivery.day)
+  var found = leaks.map(delivery => Obstacle.leak(delivery))
+  found.append(service.unserved(people, paper).map(party => Obstacle.unserved(party)))
+  found.append(early.map(delivery => Obstacle.not_yet_sent(delivery)))
+  if not people.parties.any(party => paper.must_reach(party)) { found.push(:nobody_to_serve) }
+  found
+}
+
+pub fn certify(people: Roster, court: Calendar, paper: Paper, today: Date) -> Certificate? {
+  claim (result is not none) == rulebook.can_certify(people, paper, today)
+  claim if result is some(signed) {
+    signed.signed_on == today
+      and signed.entries.map(entry => entry.party)
+        == people.parties.filter(party => rulebook.is_entitled(paper, party))
+      and (every entry in signed.entries {
+        rulebook.is_service(people, court, paper, entry.party, entry.service)
+      })
+      and signed.disclosures
+        == paper.deliveries.filter(delivery => rulebook.is_leak(people, paper, delivery))
+  }
+
+  // Nobody swears to a copy that hasn't been sent, or that went behind a lawyer's back, or that
+  // went to a lawyer whose work for the party was over.
+  claim if result is some(signed) {
+    every entry in signed.entries {
+      sent = entry.service.delivery
+      sent.day <= today and match sent.to {
+        :party(id) => id == entry.party.id
+          and not entry.party.engagements.any(it => rulebook.is_within(it.period, sent.day))
+        :lawyer(id) => entry.party.engagements.any(
+          it => it.lawyer == id and (it.period.through else sent.day) >= sent.day
+        )
+      }
+    }
+  }
+
+  // Nobody is told that their reply is due on a closed day.
+  claim if result is some(signed) {
+    every entry in signed.entries {
+      if entry.service.reply is :due(day) { court.is_open(day) }
+    }
+  }
+
+  if not obstacles(people, paper, today).is_empty() { return none }
+
+  entitled = people.parties.filter(party => paper.must_reach(party))
+  entries = entitled.map(party => Entry {
+    party,
+    service: service.service_on(people, court, paper, party) else panic("nobody is unserved"),
+  })
+
+  Certificate { signed_on: today, entries, disclosures: leaking(people, paper) }
+}
+
+fn leaking(people: Roster, paper: Paper) -> List<Delivery> {
+  claim result == paper.deliveries.filter(delivery => rulebook.is_leak(people, paper, delivery))
+
+  paper.deliveries.filter(delivery => not sealing.leaked_by(people, paper, delivery).is_empty())
+}
