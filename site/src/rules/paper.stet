@@ -28,6 +28,10 @@ pub table Method | label: Str | phrase: Str  | days_in_transit: u8 {
 // that the sealing order lets see it.
 pub data Attachment { key id: AttachmentId, label: Text, cleared: List<PartyId> }
 
+// If two had the same id, a copy that enclosed one of them would also enclose the other.
+pub type Attachments = List<Attachment>
+  where it.all(one => it.all(other => one.id != other.id or one == other))
+
 pub data Delivery {
   key id: DeliveryId,
   to: Person,
@@ -46,7 +50,7 @@ pub data Paper {
   kind: Kind,
   dated: Date,
   filers: List<PartyId>,
-  sealed: List<Attachment> = [],
+  sealed: Attachments = [],
   deliveries: List<Delivery> = [],
 }
 
