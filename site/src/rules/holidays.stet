@@ -14,6 +14,14 @@ pub fn court_calendar(first_year: time.Year, last_year: time.Year) -> Calendar {
   }
 }
 
+// Stretches a calendar to take in `year`, with the court's usual holidays on the days that it
+// gains.
+pub fn extended(court: Calendar, year: time.Year) -> Calendar {
+  wider = court_calendar(min(court.first.year, year), max(court.last.year, year))
+  gained = wider.closures.filter(closure => not court.knows(closure.day))
+  Calendar { ..court, first: wider.first, last: wider.last, closures: court.closures + gained }
+}
+
 // Each of these is within the year, so calendars can be joined a year at a time.
 pub fn holidays_in(year: time.Year) -> List<Closure> {
   var holidays: List<Closure> = [

@@ -9,7 +9,7 @@ pub type LawyerId = distinct Int
 pub type Person = party(PartyId) | lawyer(LawyerId)
 
 // Both ends count. A period that has no `through` is still running.
-pub data Period { from: Date, through: Date? = none }
+pub data Period { from: Date, through: Date? = none } where from <= (through else from)
 
 pub fn Period.has(self, day: Date) -> Bool {
   @from <= day and not (@through is some(last) and last < day)

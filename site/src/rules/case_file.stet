@@ -1,0 +1,109 @@
+// All that's recorded about a case, and the changes that can be made to it.
+import json { Json }
+import time { Date }
+import ./calendar { Calendar, Closure, Weekday }
+import ./holidays
+import ./paper { Delivery, DeliveryId, Paper, PaperId }
+import ./roster { Lawyer, LawyerId, Party, PartyId, Roster }
+
+pub data Caption { title: Text, number: Text, court_name: Text, signer: Text }
+
+pub data Case { caption: Caption, people: Roster, court: Calendar, papers: List<Paper> }
+pub Case is Json { is_saved = true }
+
+// Each `put` adds its record, or replaces the one that has its id.
+pub type Change =
+  | set_caption(Caption)
+  | put_party(Party)
+  | remove_party(PartyId)
+  | put_lawyer(Lawyer)
+  | remove_lawyer(LawyerId)
+  | put_paper(Paper)
+  | remove_paper(PaperId)
+  | put_delivery(PaperId, Delivery)
+  | remove_delivery(PaperId, DeliveryId)
+  | close_day(Closure)
+  | reopen_day(Date)
+  | set_weekday(Weekday, Bool)
+  | extend_calendar(time.Year)
+
+// The change would have left a record naming something that isn't there, or a court that never
+// opens.
+pub data Unsound {}
+
+pub fn Case.changed(self, change: Change) -> Case {
+  claim if succeeds { result.is_sound() }
+
+  var next = copy self
+  match change {
+    :set_caption(caption) => next.caption = caption
+    :put_party(party) => put(edit next.people.parties, party, it => it.id == party.id)
+    :remove_party(id) => next.people.parties.retain(party => party.id != id)
+    :put_lawyer(lawyer) => put(edit next.people.lawyers, lawyer, it => it.id == lawyer.id)
+    :remove_lawyer(id) => next.people.lawyers.retain(lawyer => lawyer.id != id)
+    :put_paper(paper) => {
+      // A paper's form doesn't edit its deliveries, and another tab may have added one.
+      deliveries = @paper(paper.id)?.deliveries else []
+      put(edit next.papers, Paper { ..paper, deliveries }, it => it.id == paper.id)
+    }
+    :remove_paper(id) => next.papers.retain(paper => paper.id != id)
+    :put_delivery(id, sent) =>
+      put(edit next.papers[@place_of(id)].deliveries, sent, it => it.id == sent.id)
+    :remove_delivery(id, gone) => next.papers[@place_of(id)].deliveries.retain(it => it.id != gone)
+    :close_day(closure) => put(edit next.court.closures, closure, it => it.day == closure.day)
+    :reopen_day(day) => next.court.closures.retain(closure => closure.day != day)
+    :set_weekday(weekday, is_closed) => {
+      next.court.closed_weekdays.retain(other => other != weekday)
+      if is_closed { next.court.closed_weekdays.push(weekday) }
+    }
+    :extend_calendar(year) => next.court = holidays.extended(@court, year)
+  }
+
+  if not next.is_sound() { fail Unsound {} }
+  next
+}
+
+fn put<T: Copy + Owned>(edit items: List<T>, item: T, is_same: fn(T) -> Bool) {
+  if items.find_where(is_same) is some(at) { items[at] = item } else { items.push(item) }
+}
+
+fn Case.place_of(self, id: PaperId) -> Size {
+  @papers.find_where(paper => paper.id == id) else fail Unsound {}
+}
+
+pub fn Case.paper(self, id: PaperId) -> Paper? { @papers.first_where(paper => paper.id == id) }
+
+pub fn Case.papers_newest_first(self) -> List<Paper> {
+  @papers.sorted_by(paper => paper.dated.day_number()).reversed()
+}
+
+// Reads a case that was saved, in the browser or in a file. Either may have been edited by hand.
+pub fn read_case(text: Str) -> Case? {
+  case = try json.try_decode<Case>(text)
+  if case.is_sound() { case } else { none }
+}
+
+// No id is used twice, each one that's named belongs to something, and the court sometimes opens.
+pub fn Case.is_sound(self) -> Bool {
+  (parties, lawyers) = (@people.parties, @people.lawyers)
+  are_distinct(parties.map(party => Int(party.id)))
+    and are_distinct(lawyers.map(lawyer => Int(lawyer.id)))
+    and are_distinct(@papers.map(paper => Int(paper.id)))
+    and parties.all(party => party.engagements.all(it => @people.lawyer(it.lawyer) is not none))
+    and @papers.all(paper => is_sound_paper(@people, paper))
+    and @court.first <= @court.last
+    and Set.of(@court.closed_weekdays).size < 7
+}
+
+fn is_sound_paper(people: Roster, paper: Paper) -> Bool {
+  named = paper.filers + paper.sealed.flat_map(attachment => attachment.cleared)
+  named.all(id => people.party(id) is not none)
+    and are_distinct(paper.sealed.map(attachment => Int(attachment.id)))
+    and are_distinct(paper.deliveries.map(delivery => Int(delivery.id)))
+    and paper.deliveries.all(delivery => {
+      people.contact(delivery.to) is not none
+        and paper.enclosed_in(delivery).size == delivery.enclosed.size
+    })
+}
+
+fn are_distinct(ids: [Int]) -> Bool { Set.of(ids).size == ids.size }
