@@ -1,0 +1,20 @@
+.standings { margin: 0; padding: 0; list-style: none }
+
+.standing {
+  display: grid;
+  grid-template-columns: 11.5rem minmax(0, 1fr) 9.5rem;
+  gap: 0.4rem 1rem;
+  margin: 0;
+  padding-block: 0.75rem;
+  border-bottom: 1px solid var(--border);
+}
+
+.who, .due { display: flex; flex-direction: column; line-height: 1.35 }
+.due { align-items: end; text-align: end }
+.working { margin: 0.35rem 0 0; color: var(--muted-foreground); font-size: 0.82rem }
+.not-owed { font-size: 0.85rem }
+
+@media (max-width: 48rem) {
+  .standing { grid-template-columns: minmax(0, 1fr) auto }
+  .story { grid-area: 2 / 1 / auto / -1 }
+}

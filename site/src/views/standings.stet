@@ -1,0 +1,55 @@
+// A row for each party that's owed the paper: whether it has been served, and when it must reply.
+import ../rules/paper { Paper }
+import ../rules/roster { Party }
+import ../rules/service
+import ../store
+import ../words/names
+import ../words/reckoning
+
+pub view Standings(paper: Paper) {
+  live entitled = store.people.parties.filter(party => paper.must_reach(party))
+  live others = store.people.parties
+    .filter(party => not paper.must_reach(party))
+    .map(party => "{party.contact.name} ({reckoning.why_not_entitled(paper, party)})")
+
+  <section>
+    <h3>"Service and reply deadlines"</h3>
+    if not @entitled.is_empty() {
+      <ul class="standings">
+        for party in @entitled { <Standing paper={paper} party={party}/> }
+      </ul>
+    }
+    <p class="not-owed muted">"Not owed a copy: {names.list(@others)}."</p>
+  </section>
+}
+
+view Standing(paper: Paper, party: Party) {
+  live found = service.service_on(store.people, store.court, paper, party)
+
+  <li class="standing">
+    <div class="who">
+      <strong>{party.contact.name}</strong>
+      <small class="muted">{party.role.label}</small>
+    </div>
+    <div class="story">
+      if @found is some(served) {
+        <p class="working">
+          "{reckoning.how_served(store.people, served.delivery)} "
+          "{reckoning.working(store.court, paper, served)}"
+        </p>
+      } else {
+        <p class="working">"No time runs until a valid copy is sent."</p>
+      }
+    </div>
+    <div class="due">
+      if @found is some(served) {
+        if served.reply is :due(_) { <small class="muted">"Reply due"</small> }
+        <strong class.warning={served.reply == :off_calendar}>
+          {reckoning.reply(served.reply)}
+        </strong>
+      } else {
+        <strong class="badge danger">"Not served"</strong>
+      }
+    </div>
+  </li>
+}

@@ -1,0 +1,39 @@
+import test_tabs { css, open_tab }
+import ../pages { deadlines, open_paper }
+
+with test_tabs
+
+test "each entitled party has its own deadline, with the working shown" {
+  tab = open_tab("/")
+  expect deadlines(tab) == [
+    "Tidewater Cold Storage: Tue, Jan 19, 2027",
+    "Glenn Okafor: Not served",
+    "Brightline Refrigeration: Fri, Jan 22, 2027",
+    "Hattie Lindqvist: Not served",
+  ]
+  working = tab.texts(css(".working"))
+  expect working[0]
+    == "Served through Priya Raman, by hand on Jan 4. 14 days from Jan 4 end on Jan 18, which is closed (Martin Luther King Jr. Day)."
+  expect working[2]
+    == "Served through Celia Park, by mail on Jan 5. Complete on Jan 8. Due 14 days from Jan 8."
+}
+
+test "court days skip the holidays, and run from the valid copy and not the invalid one" {
+  tab = open_tab("/")
+  open_paper(tab, "Opposition to Motion to Stay")
+  expect deadlines(tab) == [
+    "Tidewater Cold Storage: Tue, Dec 29, 2026",
+    "Glenn Okafor: Tue, Dec 29, 2026",
+    "Brightline Refrigeration: Wed, Dec 30, 2026",
+    "Hattie Lindqvist: Tue, Jan 5, 2027",
+  ]
+}
+
+test "the page says why the other parties aren't owed a copy" {
+  tab = open_tab("/")
+  open_paper(tab, "Second Request for Documents")
+  expect tab.texts(css(".not-owed")) == [
+    "Not owed a copy: Marlow Orchards (filed it), Roy Dunmore (left the case on Oct 30, 2026) and Hattie Lindqvist (joined on Nov 30, 2026).",
+  ]
+  expect deadlines(tab)[2] == "Brightline Refrigeration: Mon, Dec 28, 2026"
+}

@@ -1,0 +1,37 @@
+// What people and things are called in the page's sentences.
+import ../rules/calendar { Allowance }
+import ../rules/dates
+import ../rules/paper { Attachment }
+import ../rules/roster { Party, PartyId, Period, Person, Roster }
+
+pub fn person(people: Roster, who: Person) -> Text {
+  people.contact(who)?.name else panic("a sound case names only people who are in it")
+}
+
+pub fn party_ids(people: Roster, ids: [PartyId]) -> Text {
+  parties(people.parties.filter(party => ids.has(party.id)))
+}
+
+pub fn parties(named: [Party]) -> Text { list(named.map(party => party.contact.name)) }
+
+pub fn attachments(named: [Attachment]) -> Text { list(named.map(attachment => attachment.label)) }
+
+pub fn list(items: [Text], joiner: Str = "and") -> Text {
+  last = items.last() else return "nobody"
+  if items.size == 1 { last } else { "{items[..items.size - 1].join(", ")} {joiner} {last}" }
+}
+
+pub fn period(span: Period) -> Text {
+  last = span.through else return "from {dates.short(span.from)}"
+  "{dates.short(span.from)} to {dates.short(last)}"
+}
+
+pub fn allowance(time: Allowance) -> Text {
+  match time {
+    :days(count) => count.with_noun("day", "days")
+    :court_days(count) => count.with_noun("court day", "court days")
+  }
+}
+
+expect list(["Ann"]) == "Ann"
+expect list(["Ann", "Bo", "Cy"], joiner: "or") == "Ann, Bo or Cy"
