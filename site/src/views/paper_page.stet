@@ -5,6 +5,7 @@ import ../rules/paper { Paper }
 import ../store
 import ../words/names
 import ./standings { Standings }
+import ./verdict { Verdict }
 
 pub view PaperPage(paper: Paper) {
   <article class="sheet">
@@ -26,6 +27,7 @@ pub view PaperPage(paper: Paper) {
         </span>
       </p>
     }
+    <Verdict paper={paper}/>
     <Standings paper={paper}/>
   </article>
 }

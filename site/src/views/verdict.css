@@ -1,0 +1,13 @@
+.to-do { display: flex; flex-wrap: wrap; gap: 0.75rem }
+.verdict { padding: 0.9rem 1rem; border-radius: 8px; background: var(--selected) }
+.to-do .verdict { flex: 2 1 17rem; min-width: 0 }
+.to-do .blocked { flex: 3 1 24rem; background: var(--destructive-soft) }
+.verdict h3 { font-size: 1.05rem }
+.verdict ul { display: grid; gap: 0.65rem; margin: 0.65rem 0 0; padding: 0; list-style: none }
+.verdict li, .ready { display: flex; gap: 0.6rem; align-items: start; margin: 0 }
+.verdict li > div { flex: 1; min-width: 0 }
+.verdict li p { margin: 0; font-size: 0.86rem }
+.verdict :global(svg) { flex: none; margin-top: 0.2em; color: var(--primary-text) }
+.blocked :global(svg) { color: var(--destructive) }
+.ready { background: var(--success-soft) }
+.ready :global(svg) { color: var(--success) }

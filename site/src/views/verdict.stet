@@ -1,0 +1,77 @@
+// What stands between a paper and its certificate, and what to send to put it right.
+import icons { Icon }
+import ../rules/certificate { Obstacle }
+import ../rules/dates
+import ../rules/paper { Paper }
+import ../rules/plan { Errand }
+import ../store
+import ../words/findings
+import ../words/names
+
+pub view Verdict(paper: Paper) {
+  live obstacles = certificate.obstacles(store.people, paper, store.today)
+
+  if @obstacles.is_empty() {
+    <p class="verdict ready" role="status">
+      <Icon name={icons.badge_check}/>
+      <span><strong>"Ready to certify."</strong>" Every entitled party has been served."</span>
+    </p>
+  } else {
+    <div class="to-do">
+      <section class="verdict blocked">
+        <h3>"{@obstacles.size.with_noun("thing", "things")} to fix before you certify"</h3>
+        <ul>
+          for at, obstacle in @obstacles key at { <Problem paper={paper} obstacle={obstacle}/> }
+        </ul>
+      </section>
+      <Errands paper={paper}/>
+    </div>
+  }
+}
+
+view Problem(paper: Paper, obstacle: Obstacle) {
+  live finding = findings.finding(store.people, paper, obstacle)
+
+  <li class="problem">
+    <Icon
+      name={match obstacle {
+        :leak(_) => icons.lock_open
+        :unserved(_) => icons.user_x
+        else => icons.triangle_alert
+      }}
+    />
+    <div>
+      <strong>{@finding.title}</strong>
+      <p>{@finding.detail}</p>
+    </div>
+  </li>
+}
+
+view Errands(paper: Paper) {
+  live is_ahead = store.today < paper.dated
+  live day = if @is_ahead { paper.dated } else { store.today }
+  live errands = plan.errands(store.people, paper, @day)
+
+  if not @errands.is_empty() {
+    <section class="verdict">
+      <h3>
+        if @is_ahead { "Send on {dates.short(@day)}" } else { "Send today" }
+      </h3>
+      <ul>
+        for at, errand in @errands key at { <ErrandRow paper={paper} errand={errand}/> }
+      </ul>
+    </section>
+  }
+}
+
+view ErrandRow(paper: Paper, errand: Errand) {
+  live name = names.person(store.people, errand.to)
+
+  <li class="errand">
+    <Icon name={icons.send}/>
+    <div>
+      <strong>{@name}</strong>
+      <p>{findings.instructions(paper, errand)}</p>
+    </div>
+  </li>
+}

@@ -1,0 +1,94 @@
+// Puts what's wrong with a paper's service, and what to do about it, into sentences.
+import ../rules/certificate { Obstacle }
+import ../rules/dates
+import ../rules/misses { Miss }
+import ../rules/paper { Delivery, Paper }
+import ../rules/plan { Errand }
+import ../rules/roster { Party, Roster }
+import ../rules/sealing
+import ../rules/service { Fault }
+import ./names
+
+pub data Finding { title: Text, detail: Text }
+
+pub fn finding(people: Roster, paper: Paper, obstacle: Obstacle) -> Finding {
+  match obstacle {
+    :unserved(party) => Finding {
+      title: "{party.contact.name} hasn’t been served",
+      detail: why_unserved(people, paper, party),
+    }
+    :leak(delivery) => Finding {
+      title: "Sealed {names.attachments(sealing.leaked_by(people, paper, delivery))} went to {names.person(people, delivery.to)}",
+      detail: "{why_leak(delivery)} Get it back or have it destroyed. The certificate will disclose it.",
+    }
+    :not_yet_sent(delivery) => Finding {
+      title: "A delivery is dated {dates.short(delivery.day)}",
+      detail: "The copy to {names.person(people, delivery.to)} can’t be certified before it’s sent.",
+    }
+    :nobody_to_serve => Finding {
+      title: "There’s nobody to serve",
+      detail: "No other party was in the case on {dates.short(paper.dated)}. Check the parties and their dates.",
+    }
+  }
+}
+
+fn why_unserved(people: Roster, paper: Paper, party: Party) -> Text {
+  reasons = paper.deliveries.filter_map(delivery => {
+    explain(people, paper, delivery, party, try misses.miss(people, paper, delivery, party))
+  })
+
+  if reasons.is_empty() { "No copy has been sent." } else { reasons.join(" ") }
+}
+
+fn why_leak(delivery: Delivery) -> Text {
+  match delivery.to {
+    :party(_) => "That party isn’t cleared to see it."
+    :lawyer(_) => "On {dates.month_and_day(delivery.day)} that lawyer acted for nobody who is cleared to see it."
+  }
+}
+
+pub fn explain(people: Roster, paper: Paper, delivery: Delivery, party: Party, miss: Miss) -> Text {
+  (name, recipient) = (party.contact.name, names.person(people, delivery.to))
+  the_copy = "The {dates.month_and_day(delivery.day)} copy"
+  match miss {
+    :former_lawyer(last) => "{the_copy} went to a former lawyer: {recipient} stopped acting for {name} on {dates.short(last)}."
+    :future_lawyer(first) =>
+      "{the_copy} went to {recipient}, who didn’t act for {name} until {dates.short(first)}."
+    :bypassed_lawyer => "{the_copy} went straight to {name}, who had a lawyer."
+    :invalid(fault) => "{the_copy} to {recipient} {fault_phrase(fault)}."
+    :lacks_sealed => {
+      lacking = paper.sealed_for(party).filter(it => not delivery.enclosed.has(it.id))
+      "{the_copy} to {recipient} left out sealed {names.attachments(lacking)}, which {name} is owed."
+    }
+  }
+}
+
+table fault_phrase(fault: Fault) -> Str {
+  :before_paper    => "is older than the paper"
+  :no_consent      => "was emailed without consent"
+  :sealed_by_email => "had sealed material, which can’t be emailed"
+}
+
+pub fn instructions(paper: Paper, errand: Errand) -> Text {
+  whom = match errand.to {
+    :party(_) => "Has no lawyer, so serve directly"
+    :lawyer(_) => "For {names.parties(errand.parties)}"
+  }
+
+  methods = names.list(errand.choices.map(choice => choice.method.name), joiner: "or")
+  var text = "{whom}, by {methods}."
+  for attachment in paper.sealed {
+    readers = errand.parties.filter(party => attachment.cleared.has(party.id))
+    text.add(
+      if readers.is_empty() {
+        " Leave out {attachment.label}."
+      } else if readers.size == errand.parties.size {
+        " Enclose {attachment.label}."
+      } else {
+        " Enclose {attachment.label}, for {names.parties(readers)} only."
+      }
+    )
+  }
+
+  text
+}

@@ -1,0 +1,41 @@
+import ../rules/fixtures {
+  cy, di, lee, march, moss, sealed_motion, sent, sent_sealed, small_roster,
+}
+import ../rules/plan
+
+fn why_cy_is_unserved(delivery: Delivery) -> Text {
+  why_unserved(small_roster(), sealed_motion([delivery]), small_roster().parties[2])
+}
+
+test "each way of missing a party has its own explanation" {
+  for (delivery, reason) in [
+    (
+      sent(:lawyer(lee), :mail, 11),
+      "The Mar 11 copy went to a former lawyer: Lee stopped acting for Cy on Mar 10, 2027.",
+    ),
+    (
+      sent(:lawyer(moss), :mail, 11),
+      "The Mar 11 copy went to Moss, who didn’t act for Cy until Mar 12, 2027.",
+    ),
+    (sent(:party(cy), :mail, 10), "The Mar 10 copy went straight to Cy, who had a lawyer."),
+    (sent(:lawyer(lee), :mail, 7), "The Mar 7 copy to Lee is older than the paper."),
+    (sent(:lawyer(moss), :email, 12), "The Mar 12 copy to Moss was emailed without consent."),
+    (
+      sent_sealed(:lawyer(lee), :email, 9),
+      "The Mar 9 copy to Lee had sealed material, which can’t be emailed.",
+    ),
+    (
+      sent(:lawyer(lee), :mail, 9),
+      "The Mar 9 copy to Lee left out sealed Exhibit A, which Cy is owed.",
+    ),
+    (sent(:party(di), :mail, 9), "No copy has been sent."),
+  ] {
+    expect why_cy_is_unserved(delivery) == reason
+  }
+}
+
+test "a shared lawyer is told which client a sealed attachment is for" {
+  errands = plan.errands(small_roster(), sealed_motion(), march(8))
+  expect instructions(sealed_motion(), errands[0])
+    == "For Bo and Cy, by hand, courier or mail. Enclose Exhibit A, for Cy only."
+}
