@@ -66,7 +66,8 @@ pub fn sealed_motion(deliveries: [Delivery] = []) -> Paper {
 }
 
 pub fn sent(to: Person, method: Method, day: Int) -> Delivery {
-  Delivery { id: DeliveryId(day), to, method, day: march(day), address: "1 Main St" }
+  address = if method == :email { "lee@example.com" } else { "1 Main St" }
+  Delivery { id: DeliveryId(day), to, method, day: march(day), address }
 }
 
 pub fn sent_sealed(to: Person, method: Method, day: Int) -> Delivery {

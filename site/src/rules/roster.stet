@@ -99,8 +99,6 @@ pub fn Roster.consents(self, person: Person) -> List<Consent> {
 
 // The person's own consent that was in force on this day. If there were two, it's the newer one.
 pub fn Roster.consent_on(self, person: Person, day: Date) -> Consent? {
-  claim (result is not none) == rulebook.has_consented(self, person, day)
-
   in_force = @consents(person).filter(consent => consent.period.has(day))
   in_force.max_by(consent => consent.period.from.day_number())
 }

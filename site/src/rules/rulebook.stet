@@ -4,7 +4,7 @@
 import time { Date }
 import ./calendar { Calendar }
 import ./paper { Attachment, Delivery, Paper }
-import ./roster { LawyerId, Party, Period, Person, Roster }
+import ./roster { Contact, LawyerId, Party, Period, Person, Roster }
 import ./service { Reply, Service }
 
 pub spec fn is_within(period: Period, day: Date) -> Bool {
@@ -45,21 +45,28 @@ pub spec fn covers(people: Roster, paper: Paper, delivery: Delivery, party: Part
 pub spec fn is_valid(people: Roster, paper: Paper, delivery: Delivery) -> Bool {
   paper.dated <= delivery.day
     and if delivery.method == :email {
-      has_consented(people, delivery.to, delivery.day) and delivery.enclosed.size == 0
+      has_consented(people, delivery) and delivery.enclosed.size == 0
     } else {
       true
     }
 }
 
 // Only the recipient's own consent counts, and not their client's or their lawyer's.
-pub spec fn has_consented(roster: Roster, person: Person, day: Date) -> Bool {
-  match person {
-    :party(id) => any party in roster.parties {
-      party.id == id and any consent in party.contact.consents { is_within(consent.period, day) }
+pub spec fn has_consented(people: Roster, delivery: Delivery) -> Bool {
+  match delivery.to {
+    :party(id) => any party in people.parties {
+      party.id == id and permits(party.contact, delivery)
     }
-    :lawyer(id) => any lawyer in roster.lawyers {
-      lawyer.id == id and any consent in lawyer.contact.consents { is_within(consent.period, day) }
+    :lawyer(id) => any lawyer in people.lawyers {
+      lawyer.id == id and permits(lawyer.contact, delivery)
     }
+  }
+}
+
+spec fn permits(contact: Contact, delivery: Delivery) -> Bool {
+  any consent in contact.consents {
+    is_within(consent.period, delivery.day)
+      and consent.email.lower_ascii() == delivery.address.lower_ascii()
   }
 }
 

@@ -6,14 +6,20 @@ import ./roster { Party, Roster }
 import ./rulebook
 
 // Why a delivery counts for nobody, whoever it went to.
-pub type Fault = before_paper | no_consent | sealed_by_email
+pub type Fault = before_paper | no_consent | wrong_email | sealed_by_email
 
 pub fn fault(people: Roster, paper: Paper, delivery: Delivery) -> Fault? {
   claim (result is none) == rulebook.is_valid(people, paper, delivery)
 
   if delivery.day < paper.dated { return :before_paper }
   if delivery.method != :email { return none }
-  if people.consent_on(delivery.to, delivery.day) is none { return :no_consent }
+
+  consents = people.consents(delivery.to).filter(consent => consent.period.has(delivery.day))
+  if consents.is_empty() { return :no_consent }
+  if not consents.any(it => it.email.lower_ascii() == delivery.address.lower_ascii()) {
+    return :wrong_email
+  }
+
   if not delivery.enclosed.is_empty() { return :sealed_by_email }
   none
 }

@@ -59,3 +59,10 @@ test "each kind of paper has its own time to reply" {
   expect reply_of_cy(Paper { ..paper, kind: :discovery }) == :due(dates.date("2027-04-08"))
   expect reply_of_cy(Paper { ..paper, kind: :notice }) == :not_needed
 }
+
+test "an email counts only at the address in the consent, in capitals or not" {
+  email = sent(:lawyer(lee), :email, 9)
+  expect fault(small_roster(), motion(), Delivery { ..email, address: "Lee@Example.com" }) is none
+  expect fault(small_roster(), motion(), Delivery { ..email, address: "lea@example.com" })
+    == :wrong_email
+}

@@ -66,6 +66,7 @@ pub fn explain(people: Roster, paper: Paper, delivery: Delivery, party: Party, m
 table fault_phrase(fault: Fault) -> Str {
   :before_paper    => "is older than the paper"
   :no_consent      => "was emailed without consent"
+  :wrong_email     => "was emailed to an address that the consent doesn’t name"
   :sealed_by_email => "had sealed material, which can’t be emailed"
 }
 
