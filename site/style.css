@@ -70,3 +70,22 @@ h3 { font-size: 1.2rem }
 .sheet header { display: flex; flex-wrap: wrap; gap: 0.5rem; align-items: center }
 .sheet header > :first-child { flex: 1 1 auto }
 .sheet > section { display: flex; flex-direction: column; gap: 0.6rem; margin-top: 0.5rem }
+
+.tools { display: flex; gap: 0.25rem; align-items: center }
+.tools > button { color: #fff }
+.tools > button:hover:enabled, .tools > button[aria-expanded="true"] { background: #ffffff22 }
+.tools > button:disabled { opacity: 0.35 }
+.tools > button:focus-visible { outline-color: var(--brass) }
+
+/* Forms */
+.form-dialog { width: min(38rem, 100vw - 1.5rem); max-width: none; overflow-wrap: anywhere }
+.form-dialog form { max-width: none }
+.form-dialog h2 { font-size: 1.35rem }
+.form-dialog footer { justify-content: end }
+.form-dialog .delete { margin-inline-end: auto; color: var(--destructive) }
+.fields { display: flex; flex-wrap: wrap; gap: 0.75rem; align-items: start }
+.fields > label { flex: 1 1 10rem; min-width: 0 }
+.fields :is(input, select) { width: 100% }
+.choices { display: flex; flex-flow: row wrap; gap: 0.4rem 1.25rem }
+.preview { min-height: 2.6rem; padding: 0.65rem 0.8rem; border-radius: 8px; background: var(--muted) }
+:root:has(:modal) { overflow: hidden }

@@ -10,3 +10,21 @@ pub fn deadlines(tab: BrowserTab) -> List<Text> {
   for at, name in tab.texts(css(".standing .who strong")) { rows.push("{name}: {dues[at]}") }
   rows
 }
+
+pub fn problems(tab: BrowserTab) -> List<Text> { tab.texts(css(".problem strong")) }
+
+pub fn alerts(tab: BrowserTab) -> List<Text> { tab.texts(css("dialog [role=alert]")) }
+
+// Puts the sample's newest paper right, with copies sent on January 6.
+pub fn fix_the_motion(tab: BrowserTab) {
+  for (name, method) in [("Daniel Voss", "Courier"), ("Hattie Lindqvist", "Mail")] {
+    tab.click("Record delivery to {name}")
+    tab.type("Sent on", "2027-01-06")
+    tab.click(method)
+    tab.click("Save")
+  }
+
+  tab.click("Mark retrieved from Celia Park")
+  tab.type("Returned or destroyed on", "2027-01-07")
+  tab.click("Save")
+}

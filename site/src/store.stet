@@ -2,14 +2,25 @@
 import locale
 import storage
 import time { Date }
-import ./rules/case_file
+import extra/undo
+import widgets/toasts
+import ./rules/case_file { Case, Change }
 import ./sample
 
-live slot = storage.slot("case", sample.sample_case(), from_text: case_file.read_case)
+live slot = storage.slot(
+  "case",
+  sample.sample_case(),
+  from_text: case_file.read_case,
+  on.outside_change: forget_history(),
+)
+
+var history = undo.History<Case>.new(max_steps: 100)
 
 pub live case = @slot.value
 pub live people = @case.people
 pub live court = @case.court
+pub live can_undo = @history.can_undo()
+pub live can_redo = @history.can_redo()
 
 pub var today = local_today()
 
@@ -22,3 +33,44 @@ task follow_the_date {
 }
 
 fn local_today() -> Date { locale.local_date(Clock.now()) else time.date(Clock.now()) }
+
+// A form chooses its record's id when it opens, so saving it twice can't add two records.
+pub fn new_id() -> Int { Random.below(1 << 50) }
+
+// Makes a change as one step of Undo, and says `news`. It returns false if the change is refused.
+pub fn apply(change: Change, news: Str) -> Bool {
+  before = @slot.change(saved => replace(edit saved, saved.changed(change))) catch _ {
+    return false
+  }
+
+  if before != @slot.value {
+    @history.record(before)
+    offer_undo(news)
+  }
+
+  true
+}
+
+pub fn undo() {
+  offer_undo.stop()
+  var earlier = copy @case
+  if @history.undo(edit earlier) { @slot.set(earlier) }
+}
+
+pub fn redo() {
+  var later = copy @case
+  if @history.redo(edit later) { @slot.set(later) }
+}
+
+// A later change takes the toast away, so its button only ever undoes what it names.
+action offer_undo(news: Text) {
+  restart if running
+
+  if await toasts.show_with_button(news, "Undo", duration: 6s) { undo() }
+}
+
+// Once another tab has changed the case, an Undo here would erase that tab's work.
+fn forget_history() {
+  offer_undo.stop()
+  @history.clear()
+}

@@ -1,8 +1,9 @@
 // What stands between a paper and its certificate, and what to send to put it right.
 import icons { Icon }
+import ../forms/editor
 import ../rules/certificate { Obstacle }
 import ../rules/dates
-import ../rules/paper { Paper }
+import ../rules/paper { Delivery, DeliveryId, Paper }
 import ../rules/plan { Errand }
 import ../store
 import ../words/findings
@@ -44,6 +45,15 @@ view Problem(paper: Paper, obstacle: Obstacle) {
       <strong>{@finding.title}</strong>
       <p>{@finding.detail}</p>
     </div>
+    if obstacle is :leak(delivery) {
+      <button
+        class="small"
+        aria-label="Mark retrieved from {names.person(store.people, delivery.to)}"
+        on.click={editor.show(:delivery(paper, Delivery { ..delivery, retrieved_on: store.today }))}
+      >
+        "Mark retrieved"
+      </button>
+    }
   </li>
 }
 
@@ -73,5 +83,17 @@ view ErrandRow(paper: Paper, errand: Errand) {
       <strong>{@name}</strong>
       <p>{findings.instructions(paper, errand)}</p>
     </div>
+    if paper.dated <= store.today and errand.choices.first() is some(choice) {
+      <button
+        class="small"
+        aria-label="Record delivery to {@name}"
+        on.click={editor.show(:delivery(paper, Delivery {
+          ..choice,
+          id: DeliveryId(store.new_id()),
+        }))}
+      >
+        "Record"
+      </button>
+    }
   </li>
 }

@@ -1,4 +1,5 @@
 // Puts what's wrong with a paper's service, and what to do about it, into sentences.
+import time { Date }
 import ../rules/certificate { Obstacle }
 import ../rules/dates
 import ../rules/misses { Miss }
@@ -92,4 +93,37 @@ pub fn instructions(paper: Paper, errand: Errand) -> Text {
   }
 
   text
+}
+
+pub type Tone = success | warning | danger
+pub data Remark { tone: Tone, text: Text }
+
+// What one delivery does: whom it serves, whom it misses and why, and what it leaks.
+pub fn remarks(people: Roster, paper: Paper, delivery: Delivery, today: Date) -> List<Remark> {
+  served = service.covered_parties(people, paper, delivery)
+    .filter(party => service.serves(people, paper, delivery, party))
+  var found: List<Remark> = [
+    Remark {
+      tone: if served.is_empty() { :warning } else { :success },
+      text: "Serves {names.parties(served)}.",
+    },
+  ]
+
+  for party in people.parties {
+    miss = misses.miss(people, paper, delivery, party) else continue
+    text = explain(people, paper, delivery, party, miss)
+    if not found.any(remark => remark.text == text) { found.push(Remark { tone: :warning, text }) }
+  }
+
+  leaked = sealing.leaked_by(people, paper, delivery)
+  if leaked.is_empty() { return found }
+
+  leak = "Sealed {names.attachments(leaked)} isn’t for this recipient."
+  if sealing.is_retrieved(delivery, today) and delivery.retrieved_on is some(day) {
+    found.push(Remark { tone: :warning, text: "{leak} Retrieved on {dates.month_and_day(day)}." })
+  } else {
+    found.push(Remark { tone: :danger, text: leak })
+  }
+
+  found
 }

@@ -1,0 +1,166 @@
+// Records a copy that was sent. A mistake can be recorded too, since it happened, but the form
+// first says what the delivery does.
+import time { Date }
+import ../rules/paper { AttachmentId, Delivery, Method, Paper }
+import ../rules/plan
+import ../rules/roster { Person }
+import ../rules/sealing
+import ../store
+import ../views/remarks { Remarks }
+import ./form_dialog { FormDialog, Outcome, Removal }
+
+pub view DeliveryForm(paper: Paper, first: Delivery) {
+  var to = first.to
+  var method = first.method
+  var day: Date? = first.day
+  var enclosed = first.enclosed
+  var retrieved_on = first.retrieved_on
+
+  // While this is none, the address is the one on record for the recipient and the method.
+  var own_address: Text? = if is_recorded(paper, first) { first.address } else { none }
+
+  live on_record = plan.address_for(store.people, @to, @method, @day else first.day)
+  live address = @own_address else @on_record
+  live draft = Delivery {
+    id: first.id,
+    to: @to,
+    method: @method,
+    day: @day else first.day,
+    address: @address.trim(),
+    enclosed: @enclosed,
+    retrieved_on: @retrieved_on,
+  }
+
+  live is_leak = not sealing.leaked_by(store.people, paper, @draft).is_empty()
+  live is_known = store.people.contact(@to) is not none
+  live outcome = if @day is none {
+    :incomplete("Enter the day it was sent.")
+  } else {
+    outcome_of(paper, @draft, store.today)
+  }
+
+  live removal = if is_recorded(paper, first) {
+    Removal { change: :remove_delivery(paper.id, first.id), name: "the delivery" }
+  } else {
+    none
+  }
+
+  fn choose_recipient(person: Person) { (@to, @own_address, @retrieved_on) = (person, none, none) }
+
+  fn choose_method(chosen: Method) {
+    if (chosen == :email) != (@method == :email) { @own_address = none }
+    @method = chosen
+  }
+
+  fn enclose(id: AttachmentId, is_enclosed: Bool) {
+    @enclosed.retain(other => other != id)
+    if is_enclosed { @enclosed.push(id) }
+
+    // A retrieval was of what had been enclosed then.
+    @retrieved_on = none
+  }
+
+  <FormDialog
+    title={if @removal is none { "Record a delivery" } else { "Edit delivery" }}
+    outcome={@outcome}
+    removal={@removal}
+  >
+    <div class="fields">
+      <RecipientField chosen={@to} on.choose={choose_recipient(value)}/>
+      <label>"Sent on" <input type="date" value={edit @day}/></label>
+    </div>
+    <fieldset class="choices">
+      <legend>"Method"</legend>
+      for choice in Method.all {
+        <label>
+          <input
+            type="radio"
+            name="method"
+            checked={@method == choice}
+            on.change={choose_method(choice)}
+          />
+          {choice.label}
+        </label>
+      }
+    </fieldset>
+    <label>
+      "Address"
+      <input value={@address} on.input={@own_address = value}/>
+      if not @on_record.is_empty() and @draft.address != @on_record {
+        <small>"On record: {@on_record}"</small>
+      }
+    </label>
+    if not paper.sealed.is_empty() {
+      <fieldset class="choices">
+        <legend>"Sealed attachments enclosed"</legend>
+        for attachment in paper.sealed {
+          <label>
+            <input
+              type="checkbox"
+              checked={@enclosed.has(attachment.id)}
+              on.change={enclose(attachment.id, checked)}
+            />
+            {attachment.label}
+          </label>
+        }
+      </fieldset>
+    }
+    if @is_leak or @retrieved_on is not none {
+      <label>"Returned or destroyed on" <input type="date" value={edit @retrieved_on}/></label>
+    }
+    <div class="preview" role="status">
+      if @day is not none and @is_known { <Remarks paper={paper} delivery={@draft}/> }
+    </div>
+  </FormDialog>
+}
+
+fn is_recorded(paper: Paper, delivery: Delivery) -> Bool {
+  paper.deliveries.any(other => other.id == delivery.id)
+}
+
+fn outcome_of(paper: Paper, draft: Delivery, today: Date) -> Outcome {
+  if today < draft.day {
+    return :incomplete("That day hasn’t come yet. Record a delivery once it’s been sent.")
+  }
+
+  if draft.address.is_empty() { return :incomplete("Enter the address it was sent to.") }
+  if draft.retrieved_on is not none and not sealing.is_retrieved(draft, today) {
+    return :incomplete("It can only be retrieved between the day it was sent and today.")
+  }
+
+  :ready(:put_delivery(paper.id, draft), "Delivery saved.")
+}
+
+view RecipientField(chosen: Person, on.choose: Person) {
+  live lawyers = store.people.lawyers.map(lawyer => Person.lawyer(lawyer.id))
+  live parties = store.people.parties.map(party => Person.party(party.id))
+
+  fn choose(picked: Str) {
+    if (@lawyers + @parties).first_where(person => option_value(person) == picked) is some(person) {
+      on.choose(person)
+    }
+  }
+
+  <label>
+    "Sent to"
+    <select value={option_value(chosen)} on.change={choose(value)}>
+      <optgroup label="Lawyers">
+        for person in @lawyers key option_value(person) { <PersonOption person={person}/> }
+      </optgroup>
+      <optgroup label="Parties">
+        for person in @parties key option_value(person) { <PersonOption person={person}/> }
+      </optgroup>
+    </select>
+  </label>
+}
+
+view PersonOption(person: Person) {
+  <option value={option_value(person)}>{store.people.contact(person)?.name else ""}</option>
+}
+
+fn option_value(person: Person) -> Text {
+  match person {
+    :lawyer(id) => "lawyer-{Int(id)}"
+    :party(id) => "party-{Int(id)}"
+  }
+}

@@ -1,0 +1,72 @@
+import test_tabs { BrowserTab, css, open_tab }
+import ../pages { alerts, deadlines, fix_the_motion, problems }
+
+with test_tabs
+
+fn preview(tab: BrowserTab) -> List<Text> { tab.texts(css(".preview li")) }
+
+test "following the advice serves everyone, and lasts through a reload" {
+  tab = open_tab("/")
+  fix_the_motion(tab)
+  tab.reload()
+  expect tab.is_visible("Ready to certify.")
+  expect deadlines(tab) == [
+    "Tidewater Cold Storage: Tue, Jan 19, 2027",
+    "Glenn Okafor: Thu, Jan 21, 2027",
+    "Brightline Refrigeration: Fri, Jan 22, 2027",
+    "Hattie Lindqvist: Mon, Jan 25, 2027",
+  ]
+}
+
+test "the form says what a delivery does before it's saved" {
+  tab = open_tab("/")
+  tab.click("Record delivery to Daniel Voss")
+  expect preview(tab) == ["Serves Glenn Okafor."]
+  tab.click("Email")
+  expect preview(tab) == [
+    "Serves nobody.",
+    "The Mar 1 copy to Daniel Voss had sealed material, which can’t be emailed.",
+  ]
+  tab.click("Mail")
+  tab.type("Sent to", "Hattie Lindqvist")
+  expect preview(tab) == ["Serves Hattie Lindqvist.", "Sealed Exhibit C isn’t for this recipient."]
+  tab.click("Exhibit C")
+  expect preview(tab) == ["Serves Hattie Lindqvist."]
+}
+
+test "the address follows the recipient and the method, unless one has been typed" {
+  tab = open_tab("/")
+  tab.click("Record delivery to Daniel Voss")
+  tab.click("Email")
+  expect tab.value("Address") == "dan@vosslaw.example"
+  tab.click("Hand")
+  tab.type("Address", "Courtroom 4")
+  tab.click("Courier")
+  expect tab.value(css("input:not([type])")) == "Courtroom 4"
+  tab.type("Sent to", "Celia Park")
+  expect tab.value("Address") == "905 Union Avenue, Millbrook"
+}
+
+test "a delivery with no day, a day to come or no address isn't saved" {
+  tab = open_tab("/")
+  tab.click("Record delivery to Hattie Lindqvist")
+  tab.type("Sent on", "")
+  expect alerts(tab) == []
+  tab.click("Save")
+  expect alerts(tab) == ["Enter the day it was sent."]
+  tab.type("Sent on", "2027-03-02")
+  expect alerts(tab) == ["That day hasn’t come yet. Record a delivery once it’s been sent."]
+  tab.type("Sent on", "2027-03-01")
+  tab.click("Email")
+  expect alerts(tab) == ["Enter the address it was sent to."]
+  tab.press("escape")
+  expect problems(tab).size == 3 and tab.is_disabled("Undo last change")
+}
+
+test "a leak can't be retrieved before it was sent" {
+  tab = open_tab("/")
+  tab.click("Mark retrieved from Celia Park")
+  tab.type("Returned or destroyed on", "2027-01-04")
+  tab.click("Save")
+  expect alerts(tab) == ["It can only be retrieved between the day it was sent and today."]
+}

@@ -1,0 +1,52 @@
+// The frame that every form shares, which saves it or says what's wrong.
+import widgets/dialog
+import ../rules/case_file { Change }
+import ../store
+import ./editor
+
+// What a form's fields add up to so far.
+pub type Outcome = ready(Change, Text) | incomplete(Text)
+
+// How to delete the form's record, and what to say if something else still names it.
+pub data Removal { change: Change, name: Text, refusal: Text = stale }
+
+const stale: Text = "The case has changed since this form was opened. Cancel, and open it again."
+
+pub view FormDialog(title: Str, outcome: Outcome, removal: Removal? = none, children: view()) {
+  var has_tried = false
+  var refusal: Text? = none
+
+  // Nobody is scolded for a field that they haven't got to yet.
+  live problem = if @has_tried and outcome is :incomplete(why) { why } else { @refusal }
+
+  fn save() {
+    (@has_tried, @refusal) = (true, none)
+    :ready(change, news) = outcome else return
+    if store.apply(change, news) { editor.close() } else { @refusal = stale }
+  }
+
+  fn remove(it: Removal) {
+    @has_tried = false
+    if store.apply(it.change, "Deleted {it.name}.") {
+      editor.close()
+    } else {
+      @refusal = it.refusal
+    }
+  }
+
+  // This kind of dialog stays open at a click outside it, which would lose a half-filled form.
+  <dialog.AlertDialog class="form-dialog" aria-label={title} on.close={editor.close()}>
+    <form on.submit={save()}>
+      <h2>{title}</h2>
+      children()
+      if @problem is some(text) { <p class="alert danger" role="alert">{text}</p> }
+      <footer>
+        if removal is some(it) {
+          <button type="button" class="ghost delete" on.click={remove(it)}>"Delete"</button>
+        }
+        <button type="button" on.click={editor.close()}>"Cancel"</button>
+        <button class="primary">"Save"</button>
+      </footer>
+    </form>
+  </dialog.AlertDialog>
+}
