@@ -89,3 +89,8 @@ h3 { font-size: 1.2rem }
 .choices { display: flex; flex-flow: row wrap; gap: 0.4rem 1.25rem }
 .preview { min-height: 2.6rem; padding: 0.65rem 0.8rem; border-radius: 8px; background: var(--muted) }
 :root:has(:modal) { overflow: hidden }
+
+/* Tables */
+.two-lines { display: grid; white-space: normal }
+.two-lines small { color: var(--muted-foreground) }
+.sheet td { padding-block: 0.55rem; vertical-align: top; overflow-wrap: normal }

@@ -83,7 +83,8 @@ pub fn read_case(text: Str) -> Case? {
   if case.is_sound() { case } else { none }
 }
 
-// No id is used twice, each one that's named belongs to something, and the court sometimes opens.
+// No id is used twice, each one that's named belongs to something, every paper has a filer, and
+// the court sometimes opens.
 pub fn Case.is_sound(self) -> Bool {
   (parties, lawyers) = (@people.parties, @people.lawyers)
   are_distinct(parties.map(party => Int(party.id)))
@@ -97,7 +98,8 @@ pub fn Case.is_sound(self) -> Bool {
 
 fn is_sound_paper(people: Roster, paper: Paper) -> Bool {
   named = paper.filers + paper.sealed.flat_map(attachment => attachment.cleared)
-  named.all(id => people.party(id) is not none)
+  not paper.filers.is_empty()
+    and named.all(id => people.party(id) is not none)
     and are_distinct(paper.sealed.map(attachment => Int(attachment.id)))
     and are_distinct(paper.deliveries.map(delivery => Int(delivery.id)))
     and paper.deliveries.all(delivery => {

@@ -4,6 +4,7 @@ import ../rules/dates
 import ../rules/paper { Paper }
 import ../store
 import ../words/names
+import ./deliveries { Deliveries }
 import ./standings { Standings }
 import ./verdict { Verdict }
 
@@ -29,5 +30,6 @@ pub view PaperPage(paper: Paper) {
     }
     <Verdict paper={paper}/>
     <Standings paper={paper}/>
+    <Deliveries paper={paper}/>
   </article>
 }
