@@ -1,14 +1,27 @@
 // One paper, and how its service stands.
 import icons { Icon }
+import ../rules/certificate
 import ../rules/dates
 import ../rules/paper { Paper }
 import ../store
 import ../words/names
+import ./certificate_dialog { CertificateDialog }
 import ./deliveries { Deliveries }
 import ./standings { Standings }
 import ./verdict { Verdict }
 
 pub view PaperPage(paper: Paper) {
+  var is_reading = false
+
+  live signed = certificate.certify(store.people, store.court, paper, store.today)
+
+  // Another tab may take the certificate away, and it shouldn't spring open again by itself.
+  task close_when_withdrawn {
+    run while @signed is none
+
+    @is_reading = false
+  }
+
   <article class="sheet">
     <header>
       <hgroup>
@@ -18,6 +31,9 @@ pub view PaperPage(paper: Paper) {
           "{names.party_ids(store.people, paper.filers)}"
         </p>
       </hgroup>
+      <button class="primary" disabled={@signed is none} on.click={@is_reading = true}>
+        <Icon name={icons.stamp}/>"Certificate"
+      </button>
     </header>
     for attachment in paper.sealed {
       <p class="seal">
@@ -31,5 +47,8 @@ pub view PaperPage(paper: Paper) {
     <Verdict paper={paper}/>
     <Standings paper={paper}/>
     <Deliveries paper={paper}/>
+    if @is_reading and @signed is some(it) {
+      <CertificateDialog paper={paper} signed={it} on.close={@is_reading = false}/>
+    }
   </article>
 }

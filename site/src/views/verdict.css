@@ -11,3 +11,5 @@
 .blocked :global(svg) { color: var(--destructive) }
 .ready { background: var(--success-soft) }
 .ready :global(svg) { color: var(--success) }
+.verdict button { flex: none; background: var(--card); box-shadow: 0 0 0 1px var(--border), 0 1px 2px #0002 }
+.verdict button:hover { background: var(--muted) }

@@ -1,0 +1,59 @@
+// The certificate as it will be filed, to print, copy or download.
+import browser
+import icons { Icon }
+import widgets/dialog
+import widgets/toasts
+import ../rules/certificate { Certificate }
+import ../rules/paper { Paper }
+import ../store
+import ../words/certificate_text { Wording }
+
+pub view CertificateDialog(paper: Paper, signed: Certificate, on.close) {
+  live words = certificate_text.wording(store.case, paper, signed)
+  live text = certificate_text.plain_text(store.case, @words)
+
+  <dialog.Dialog
+    class="certificate-dialog"
+    aria-label="Certificate of service"
+    on.close={on.close()}
+  >
+    <div class="actions">
+      <button class="primary" on.click={Window.print()}><Icon name={icons.printer}/>"Print"</button>
+      <button on.click={copy_text(@text)}><Icon name={icons.clipboard_copy}/>"Copy text"</button>
+      <button on.click={Files.download(File([@text], "certificate-of-service.txt"))}>
+        <Icon name={icons.download}/>"Download"
+      </button>
+      <button class="ghost close" on.click={on.close()}>"Close"</button>
+    </div>
+    <Document words={@words}/>
+  </dialog.Dialog>
+}
+
+action copy_text(text: Text) {
+  skip if running
+
+  if await Clipboard.write(text) {
+    toasts.show("Certificate copied.", kind: :success)
+  } else {
+    toasts.show("This browser wouldn’t copy it. Download it instead.", kind: :error)
+  }
+}
+
+view Document(words: Wording) {
+  live caption = store.case.caption
+
+  <div class="certificate light">
+    <p class="court">{@caption.court_name}</p>
+    <div class="caption"><p>{@caption.title}</p><p>"No. {@caption.number}"</p></div>
+    <h2>"Certificate of Service"</h2>
+    <p>{words.opening}</p>
+    <ol>
+      for at, item in words.items key at {
+        <li><strong>"{item.party}. "</strong>"{item.service} "<em>{item.reply}</em></li>
+      }
+    </ol>
+    for at, disclosure in words.disclosures key at { <p class="disclosure">{disclosure}</p> }
+    <p>{certificate_text.declaration}</p>
+    <div class="signature"><p>{words.dated}</p><p class="signer">{@caption.signer}</p></div>
+  </div>
+}
