@@ -10,15 +10,17 @@ pub fn date(text: Str) -> Date { Date.parse(text) else panic("{text} isn't a dat
 
 pub fn weekday_name(day: Date) -> Str { weekday_names[day.weekday() - 1] }
 
-pub fn month_and_day(day: Date) -> Text {
-  "{time.month_names[day.month - 1].first_bytes(3)} {day.day}"
-}
+pub fn month_name(day: Date) -> Str { time.month_names[day.month - 1] }
+
+pub fn month_and_day(day: Date) -> Text { "{month_name(day).first_bytes(3)} {day.day}" }
+
+pub fn month_and_year(day: Date) -> Text { "{month_name(day).first_bytes(3)} {day.year}" }
 
 pub fn short(day: Date) -> Text { "{month_and_day(day)}, {day.year}" }
 
 pub fn with_weekday(day: Date) -> Text { "{weekday_name(day).first_bytes(3)}, {short(day)}" }
 
-pub fn long(day: Date) -> Text { "{time.month_names[day.month - 1]} {day.day}, {day.year}" }
+pub fn long(day: Date) -> Text { "{month_name(day)} {day.day}, {day.year}" }
 
 expect short(date("2026-12-04")) == "Dec 4, 2026"
 expect with_weekday(date("2027-01-10")) == "Sun, Jan 10, 2027"

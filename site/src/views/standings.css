@@ -9,6 +9,7 @@
   border-bottom: 1px solid var(--border);
 }
 
+.axis-row { margin: 0 10.5rem -1.1rem 12.5rem }
 .who, .due { display: flex; flex-direction: column; line-height: 1.35 }
 .due { align-items: end; text-align: end }
 .working { margin: 0.35rem 0 0; color: var(--muted-foreground); font-size: 0.82rem }
@@ -16,5 +17,6 @@
 
 @media (max-width: 48rem) {
   .standing { grid-template-columns: minmax(0, 1fr) auto }
+  .axis-row { margin: 0 0 -0.6rem }
   .story { grid-area: 2 / 1 / auto / -1 }
 }

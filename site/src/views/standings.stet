@@ -3,6 +3,8 @@ import ../rules/paper { Paper }
 import ../rules/roster { Party }
 import ../rules/service
 import ../store
+import ../timeline/lanes
+import ../timeline/layout { Scale }
 import ../words/names
 import ../words/reckoning
 
@@ -11,19 +13,22 @@ pub view Standings(paper: Paper) {
   live others = store.people.parties
     .filter(party => not paper.must_reach(party))
     .map(party => "{party.contact.name} ({reckoning.why_not_entitled(paper, party)})")
+  live scale = layout.scale_for_paper(store.people, store.court, paper)
 
   <section>
     <h3>"Service and reply deadlines"</h3>
     if not @entitled.is_empty() {
+      <div class="axis-row"><lanes.Axis scale={@scale}/></div>
       <ul class="standings">
-        for party in @entitled { <Standing paper={paper} party={party}/> }
+        for party in @entitled { <Standing paper={paper} party={party} scale={@scale}/> }
       </ul>
+      <lanes.Legend/>
     }
     <p class="not-owed muted">"Not owed a copy: {names.list(@others)}."</p>
   </section>
 }
 
-view Standing(paper: Paper, party: Party) {
+view Standing(paper: Paper, party: Party, scale: Scale) {
   live found = service.service_on(store.people, store.court, paper, party)
 
   <li class="standing">
@@ -32,6 +37,7 @@ view Standing(paper: Paper, party: Party) {
       <small class="muted">{party.role.label}</small>
     </div>
     <div class="story">
+      <lanes.ServiceLane paper={paper} party={party} served={@found} scale={scale}/>
       if @found is some(served) {
         <p class="working">
           "{reckoning.how_served(store.people, served.delivery)} "
