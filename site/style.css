@@ -89,10 +89,18 @@ h3 { font-size: 1.2rem }
 .fields > label { flex: 1 1 10rem; min-width: 0 }
 .fields :is(input, select) { width: 100% }
 .choices { display: flex; flex-flow: row wrap; gap: 0.4rem 1.25rem }
+.picker { display: grid; gap: 0.35rem; min-width: 0 }
+.fields > .picker { flex: 2 1 13rem }
+.picker input { width: auto }
+.rows { display: grid; gap: 0.5rem; min-width: 0 }
+.rows > button { justify-self: start }
+.entry { gap: 0.5rem; padding: 0.6rem; border: 1px solid var(--border); border-radius: 8px }
+.entry > button { align-self: end }
 .preview { min-height: 2.6rem; padding: 0.65rem 0.8rem; border-radius: 8px; background: var(--muted) }
 :root:has(:modal) { overflow: hidden }
 
 /* Tables */
 .two-lines { display: grid; white-space: normal }
 .two-lines small { color: var(--muted-foreground) }
+.sheet tr { --row-background: var(--card) }
 .sheet td { padding-block: 0.55rem; vertical-align: top; overflow-wrap: normal }

@@ -1,5 +1,5 @@
 // Steps and questions that the page tests share. Their clock starts on Monday, March 1, 2027.
-import test_tabs { BrowserTab, css }
+import test_tabs { BrowserTab, css, role }
 
 pub fn open_paper(tab: BrowserTab, title: Str) { tab.click(css(".docket strong", text: title)) }
 
@@ -27,4 +27,9 @@ pub fn fix_the_motion(tab: BrowserTab) {
   tab.click("Mark retrieved from Celia Park")
   tab.type("Returned or destroyed on", "2027-01-07")
   tab.click("Save")
+}
+
+pub fn pick(tab: BrowserTab, field: Str, name: Str) {
+  tab.type(field, name)
+  tab.click(role(:option, name))
 }

@@ -1,8 +1,9 @@
 // Which form is open. There's at most one, and it works on its own copy until it's saved.
 import ../rules/paper { Delivery, Paper }
 import ./delivery_form { DeliveryForm }
+import ./paper_form { PaperForm }
 
-pub type Form = delivery(Paper, Delivery)
+pub type Form = delivery(Paper, Delivery) | paper(Paper)
 
 var open: Form? = none
 
@@ -14,6 +15,7 @@ pub view OpenForm() {
   form = @open else return
 
   match form {
+    :paper(paper) => <PaperForm key={paper.id} first={paper}/>
     :delivery(paper, delivery) => <DeliveryForm key={delivery.id} paper={paper} first={delivery}/>
   }
 }

@@ -12,7 +12,13 @@ pub data Removal { change: Change, name: Text, refusal: Text = stale }
 
 const stale: Text = "The case has changed since this form was opened. Cancel, and open it again."
 
-pub view FormDialog(title: Str, outcome: Outcome, removal: Removal? = none, children: view()) {
+pub view FormDialog(
+  title: Str,
+  outcome: Outcome,
+  removal: Removal? = none,
+  on.saved,
+  children: view(),
+) {
   var has_tried = false
   var refusal: Text? = none
 
@@ -22,7 +28,12 @@ pub view FormDialog(title: Str, outcome: Outcome, removal: Removal? = none, chil
   fn save() {
     (@has_tried, @refusal) = (true, none)
     :ready(change, news) = outcome else return
-    if store.apply(change, news) { editor.close() } else { @refusal = stale }
+    if store.apply(change, news) {
+      on.saved()
+      editor.close()
+    } else {
+      @refusal = stale
+    }
   }
 
   fn remove(it: Removal) {

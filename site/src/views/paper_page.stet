@@ -1,5 +1,6 @@
 // One paper, and how its service stands.
 import icons { Icon }
+import ../forms/editor
 import ../rules/certificate
 import ../rules/dates
 import ../rules/paper { Paper }
@@ -31,6 +32,7 @@ pub view PaperPage(paper: Paper) {
           "{names.party_ids(store.people, paper.filers)}"
         </p>
       </hgroup>
+      <button on.click={editor.show(:paper(paper))}><Icon name={icons.pencil}/>"Edit paper"</button>
       <button class="primary" disabled={@signed is none} on.click={@is_reading = true}>
         <Icon name={icons.stamp}/>"Certificate"
       </button>

@@ -1,24 +1,37 @@
 // The list of papers, beside the one that's open.
+import icons { Icon }
+import ../forms/editor
+import ../navigation
 import ../rules/certificate
 import ../rules/dates
 import ../rules/paper { Paper, PaperId }
 import ../store
 import ./paper_page { PaperPage }
 
-var chosen: PaperId? = none
-
-live papers = store.case.papers_newest_first()
-live shown = @papers.first_where(paper => paper.id == @chosen) else @papers.first()
-
 pub view PapersScreen() {
   <div class="papers">
     <nav class="docket" aria-label="Papers">
+      <button disabled={store.people.parties.is_empty()} on.click={start_paper()}>
+        <Icon name={icons.file_plus}/>"New paper"
+      </button>
       <ul>
-        for paper in @papers { <DocketEntry paper={paper}/> }
+        for paper in navigation.papers { <DocketEntry paper={paper}/> }
       </ul>
     </nav>
-    if @shown is some(paper) { <PaperPage key={paper.id} paper={paper}/> }
+    if navigation.shown_paper is some(paper) { <PaperPage key={paper.id} paper={paper}/> }
   </div>
+}
+
+// An office mostly files for the same clients, so the form starts with the last paper's filers.
+fn start_paper() {
+  filers = navigation.papers.first()?.filers else []
+  editor.show(:paper(Paper {
+    id: PaperId(store.new_id()),
+    title: "",
+    kind: :motion,
+    dated: store.today,
+    filers,
+  }))
 }
 
 view DocketEntry(paper: Paper) {
@@ -27,8 +40,8 @@ view DocketEntry(paper: Paper) {
   <li>
     <button
       class="plain"
-      aria-current={if @shown?.id == paper.id { "true" }}
-      on.click={@chosen = paper.id}
+      aria-current={if navigation.shown_paper?.id == paper.id { "true" }}
+      on.click={navigation.show_paper(paper.id)}
     >
       <strong>{paper.title}</strong>
       <small class="muted">{dates.short(paper.dated)}</small>

@@ -1,7 +1,7 @@
 // What people and things are called in the page's sentences.
 import ../rules/calendar { Allowance }
 import ../rules/dates
-import ../rules/paper { Attachment }
+import ../rules/paper { Attachment, Kind }
 import ../rules/roster { Party, PartyId, Period, Person, Roster }
 
 pub fn person(people: Roster, who: Person) -> Text {
@@ -32,6 +32,8 @@ pub fn allowance(time: Allowance) -> Text {
     :court_days(count) => count.with_noun("court day", "court days")
   }
 }
+
+pub fn time_to_reply(kind: Kind) -> Text { allowance(kind.allowance else return "no reply") }
 
 expect list(["Ann"]) == "Ann"
 expect list(["Ann", "Bo", "Cy"], joiner: "or") == "Ann, Bo or Cy"

@@ -1,0 +1,73 @@
+import test_tabs { css, open_tab }
+import ../pages { alerts, deadlines, pick, problems }
+
+with test_tabs
+
+test "a new paper opens with a plan for serving everyone" {
+  tab = open_tab("/")
+  tab.click("New paper")
+  tab.type("Title", " Notice of Hearing ")
+  tab.type("Kind", "Notice (no reply)")
+  pick(tab, "Filed by", "Hattie Lindqvist")
+  tab.click("Add a sealed attachment")
+  tab.type("Name of attachment 1", "Exhibit D")
+  pick(tab, "Cleared to see attachment 1", "Glenn Okafor")
+  tab.click("Save")
+  expect tab.texts(css("h2")) == ["Notice of Hearing"]
+  expect tab.texts(css(".errand p")) == [
+    "For Tidewater Cold Storage, by email, hand, courier or mail. Leave out Exhibit D.",
+    "For Glenn Okafor, by hand, courier or mail. Enclose Exhibit D.",
+    "For Brightline Refrigeration, by hand, courier or mail. Leave out Exhibit D.",
+  ]
+  tab.click("Record delivery to Priya Raman")
+  tab.click("Save")
+  expect deadlines(tab)[0] == "Tidewater Cold Storage: No reply needed"
+}
+
+test "a half-filled paper says what it lacks" {
+  tab = open_tab("/")
+  tab.click("New paper")
+  tab.click("Save")
+  expect alerts(tab) == ["Give the paper a title."]
+  tab.type("Title", "Motion")
+  tab.click(css(".chip-remove"))
+  expect alerts(tab) == ["Choose who filed it."]
+  pick(tab, "Filed by", "Glenn Okafor")
+  for number in 1..=2 {
+    tab.click("Add a sealed attachment")
+    tab.type("Name of attachment {number}", "Exhibit A")
+  }
+
+  expect alerts(tab) == ["Give each sealed attachment a name of its own."]
+  tab.click("Remove attachment 1")
+  expect alerts(tab) == []
+}
+
+test "clearing a party for an attachment ends the leak, and one that's been sent can't be removed" {
+  tab = open_tab("/")
+  tab.click("Edit paper")
+  expect tab.count(css(".entry > button")) == 0
+  pick(tab, "Cleared to see attachment 1", "Brightline Refrigeration")
+  tab.click("Save")
+  expect problems(tab) == ["Glenn Okafor hasn’t been served", "Hattie Lindqvist hasn’t been served"]
+}
+
+test "a paper that's dated ahead has a plan for that day, and nothing to record yet" {
+  tab = open_tab("/")
+  tab.click("New paper")
+  tab.type("Title", "Motion")
+  tab.type("Dated", "2027-03-05")
+  tab.click("Save")
+  expect tab.is_visible("Send on Mar 5, 2027")
+  expect tab.count(css(".errand")) == 4 and tab.count(css(".errand button")) == 0
+}
+
+test "a deleted paper comes back with its deliveries" {
+  tab = open_tab("/")
+  before = deadlines(tab)
+  tab.click("Edit paper")
+  tab.click("Delete")
+  expect tab.texts(css("h2")) == ["Opposition to Motion to Stay"]
+  tab.click("Undo")
+  expect deadlines(tab) == before
+}

@@ -1,0 +1,10 @@
+// What the page is showing.
+import ./rules/paper { PaperId }
+import ./store
+
+var chosen: PaperId? = none
+
+pub live papers = store.case.papers_newest_first()
+pub live shown_paper = @papers.first_where(paper => paper.id == @chosen) else @papers.first()
+
+pub fn show_paper(id: PaperId) { @chosen = id }
