@@ -16,7 +16,8 @@ h1, h2, h3 { font-family: var(--font-serif); font-weight: 600; letter-spacing: 0
 h2 { font-size: 1.7rem; line-height: 1.2 }
 h3 { font-size: 1.2rem }
 
-.app main { max-width: 88rem; margin-inline: auto; padding: 1.5rem var(--gutter) 4rem }
+.app main { max-width: 88rem; margin-inline: auto; padding: 0.5rem var(--gutter) 4rem }
+[role="tabpanel"] { padding-top: 1.1rem }
 
 /* The masthead is dark in both themes, so it has its own colors. */
 .masthead {
@@ -80,7 +81,7 @@ h3 { font-size: 1.2rem }
 .tools > button:focus-visible { outline-color: var(--brass) }
 
 /* Forms */
-.form-dialog { width: min(38rem, 100vw - 1.5rem); max-width: none; overflow-wrap: anywhere }
+.form-dialog { width: min(42rem, 100vw - 1.5rem); max-width: none; overflow-wrap: anywhere }
 .form-dialog form { max-width: none }
 .form-dialog h2 { font-size: 1.35rem }
 .form-dialog footer { justify-content: end }
@@ -89,8 +90,10 @@ h3 { font-size: 1.2rem }
 .fields > label { flex: 1 1 10rem; min-width: 0 }
 .fields :is(input, select) { width: 100% }
 .choices { display: flex; flex-flow: row wrap; gap: 0.4rem 1.25rem }
+.entry > label { flex-grow: 3 }
+.entry > .date { flex: 1 1 8.5rem }
 .picker { display: grid; gap: 0.35rem; min-width: 0 }
-.fields > .picker { flex: 2 1 13rem }
+.fields > .picker { flex: 20 1 15rem }
 .picker input { width: auto }
 .rows { display: grid; gap: 0.5rem; min-width: 0 }
 .rows > button { justify-self: start }

@@ -1,18 +1,37 @@
 // The page's frame: the case's caption, and the screen that's chosen.
 import icons { Icon }
 import site
+import widgets/tabs
 import widgets/toasts
 import widgets/tooltips
 import ./forms/editor { OpenForm }
+import ./navigation { Screen }
 import ./store
 import ./views/papers_screen { PapersScreen }
+import ./views/people_screen { PeopleScreen }
 
 const config = site.Config { base: "./" }
 
 view Page() {
   <div class="app">
     <Masthead/>
-    <main><PapersScreen/></main>
+    <main>
+      <tabs.Tabs
+        id="screens"
+        aria-label="Screens"
+        items={Screen.all}
+        selected={navigation.screen}
+        on.select={navigation.show(value)}
+      >
+        view label(screen) { {screen.label} }
+      </tabs.Tabs>
+      <tabs.Panel id="screens">
+        match navigation.screen {
+          :papers => <PapersScreen/>
+          :people => <PeopleScreen/>
+        }
+      </tabs.Panel>
+    </main>
     <OpenForm/>
     <toasts.ToastList/>
     <tooltips.Tooltips/>

@@ -9,6 +9,7 @@ import ../rules/paper { Attachment, AttachmentId, Kind, Paper }
 import ../rules/roster { Party, PartyId }
 import ../store
 import ../words/names
+import ./contact_fields { RemoveButton }
 import ./form_dialog { FormDialog, Outcome, Removal }
 
 pub view PaperForm(first: Paper) {
@@ -82,14 +83,7 @@ view AttachmentFields(number: Int, edit attachment: Attachment, is_sent: Bool, o
       chosen={edit @attachment.cleared}
     />
     if not is_sent {
-      <button
-        type="button"
-        class="ghost icon"
-        aria-label="Remove attachment {number}"
-        on.click={on.remove()}
-      >
-        <Icon name={icons.trash_2}/>
-      </button>
+      <RemoveButton what="attachment {number}" on.remove={on.remove()}/>
     }
   </div>
 }

@@ -6,6 +6,7 @@
 .band, .closed, .day-line { position: absolute; inset-block: 0 }
 
 .band {
+  container-type: inline-size;
   overflow: hidden;
   border-radius: 4px;
   background: repeating-linear-gradient(135deg, var(--muted) 0 5px, transparent 5px 10px);
@@ -17,6 +18,11 @@
   text-indent: 0.45rem;
   text-overflow: ellipsis;
   white-space: nowrap;
+}
+
+/* A sliver has no room for a name, which its tooltip still gives. */
+@container (max-width: 2.5rem) {
+  .band span { opacity: 0 }
 }
 
 .band[data-hue] { box-shadow: inset -2px 0 var(--card) }

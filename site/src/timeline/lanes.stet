@@ -46,7 +46,7 @@ view Band(stretch: Stretch, scale: Scale) {
     style.left="{scale.start_of(stretch.from)}%"
     style.width="{scale.width(time.days_between(stretch.from, stretch.through) + 1)}%"
   >
-    {@label}
+    <span>{@label}</span>
   </span>
 }
 

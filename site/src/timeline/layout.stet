@@ -38,6 +38,15 @@ pub fn scale_for_paper(people: Roster, court: Calendar, paper: Paper) -> Scale {
   scale_around(days, before: 10, after: 2)
 }
 
+// It has `day`, and each day on which someone joined or left the case or a lawyer began or stopped.
+pub fn scale_for_case(people: Roster, day: Date) -> Scale {
+  periods =
+    people.parties.flat_map(party => party.engagements.map(it => it.period) + [party.in_case])
+  var days = periods.flat_map(period => [period.from, period.through else period.from])
+  days.push(day)
+  scale_around(days, before: 0, after: 30)
+}
+
 // A run of days on which a party is served through the same people.
 pub data Stretch { from: Date, through: Date, recipients: List<Person> }
 

@@ -1,5 +1,7 @@
 .papers { display: grid; grid-template-columns: 15.5rem minmax(0, 1fr); gap: 1.25rem; align-items: start }
 .docket { display: grid; gap: 0.75rem; min-width: 0 }
+.docket > button { background: var(--card); box-shadow: inset 0 0 0 1px var(--border) }
+.docket > button:hover { background: var(--muted) }
 .docket ul { display: grid; gap: 0.25rem; margin: 0; padding: 0; list-style: none }
 
 .docket li button {

@@ -1,0 +1,103 @@
+import test_tabs { BrowserTab, css, open_tab }
+import ../pages { alerts, deadlines, open_paper, problems }
+
+with test_tabs
+
+fn open_people() -> BrowserTab {
+  tab = open_tab("/")
+  tab.click("People")
+  tab
+}
+
+test "the service list is for the day that's asked about" {
+  tab = open_people()
+  expect tab.texts(css(".route"))[2..] == [
+    "Daniel Voss, on paper or at dan@vosslaw.example",
+    "Not in the case that day",
+    "Celia Park, on paper only",
+    "Directly, on paper only",
+  ]
+  tab.type("Whom to serve on", "2026-10-30")
+  expect tab.texts(css(".route"))[2..] == [
+    "Priya Raman, on paper or at praman@ramancole.example",
+    "Directly, on paper only",
+    "Celia Park, on paper or at cpark@parkyoon.example",
+    "Not in the case that day",
+  ]
+  expect tab.texts(css(".lawyer:nth-child(2) .dated")) == [
+    "Tidewater Cold Storage from Mar 20, 2026",
+    "Glenn Okafor Mar 20, 2026 to Dec 30, 2026",
+    "praman@ramancole.example from Mar 20, 2026",
+  ]
+}
+
+test "a lawyer whose last day is the day of delivery still covers the client" {
+  tab = open_people()
+  tab.click("Edit Glenn Okafor")
+  tab.type("Last day of lawyer 1", "2027-01-04")
+  tab.click("Save")
+  tab.click("Papers")
+  expect deadlines(tab)[1] == "Glenn Okafor: Tue, Jan 19, 2027"
+}
+
+test "removing a consent undoes the emails that rested on it" {
+  tab = open_people()
+  tab.click("Edit Priya Raman")
+  tab.click("Remove consent 1")
+  tab.click("Save")
+  tab.click("Papers")
+  open_paper(tab, "Second Request for Documents")
+  expect problems(tab)
+    == ["Tidewater Cold Storage hasn’t been served", "Glenn Okafor hasn’t been served"]
+}
+
+test "a half-filled party says what it lacks, one thing at a time" {
+  tab = open_people()
+  tab.click("New party")
+  tab.click("Add dates of acting")
+  tab.click("Add a consent")
+  tab.click("Save")
+  for (problem, field, entry) in [
+    ("Enter a name.", "Name", "Ida Lane"),
+    ("Enter an address for service.", "Address", "2 Elm Street"),
+    ("Each consent needs a whole email address.", "Email of consent 1", "ida@lane.example"),
+    ("Choose a lawyer in each row.", "Lawyer 1", "Celia Park"),
+  ] {
+    expect alerts(tab) == [problem]
+    tab.type(field, entry)
+  }
+
+  tab.type("Last day of lawyer 1", "2027-02-28")
+  expect alerts(tab) == ["The last day of a lawyer’s acting can’t be before its first."]
+  tab.type("Last day of lawyer 1", "")
+  tab.click("Save")
+
+  // The party's own consent is no use while it has a lawyer, who has none.
+  expect tab.texts(css(".route")).last() == "Celia Park, on paper only"
+}
+
+test "someone who's still named can't be deleted, and someone who isn't can" {
+  tab = open_people()
+  tab.click("Edit Daniel Voss")
+  tab.click("Delete")
+  expect alerts(tab)[0].starts_with("A party or a delivery still names this lawyer.")
+  tab.click("Cancel")
+  tab.click("Edit Roy Dunmore")
+  tab.click("Delete")
+  expect tab.count(css("li.party")) == 5 and tab.count(css(".lawyer")) == 4
+}
+
+test "a form can't save a lawyer whom another tab has deleted" {
+  (tab, other) = (open_people(), open_people())
+  other.click("New lawyer")
+  other.type("Name", "Eve Stone")
+  other.type("Address", "9 Oak Street")
+  other.click("Save")
+  tab.click("Edit Hattie Lindqvist")
+  tab.click("Add dates of acting")
+  tab.type("Lawyer 1", "Eve Stone")
+  other.click("Undo")
+  tab.click("Save")
+  expect alerts(tab)
+    == ["The case has changed since this form was opened. Cancel, and open it again."]
+}
