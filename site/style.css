@@ -69,7 +69,7 @@ h3 { font-size: 1.2rem }
   overflow-wrap: anywhere;
 }
 
-.sheet :is(h2, h3) { margin-block: 0 }
+.sheet :is(h2, h3), .sheet > p { margin-block: 0 }
 .sheet header { display: flex; flex-wrap: wrap; gap: 0.5rem; align-items: center }
 .sheet header > :first-child { flex: 1 1 auto }
 .sheet > section { display: flex; flex-direction: column; gap: 0.6rem; margin-top: 0.5rem }

@@ -7,6 +7,7 @@ import widgets/tooltips
 import ./forms/editor { OpenForm }
 import ./navigation { Screen }
 import ./store
+import ./views/calendar_screen { CalendarScreen }
 import ./views/papers_screen { PapersScreen }
 import ./views/people_screen { PeopleScreen }
 
@@ -29,6 +30,7 @@ view Page() {
         match navigation.screen {
           :papers => <PapersScreen/>
           :people => <PeopleScreen/>
+          :calendar => <CalendarScreen/>
         }
       </tabs.Panel>
     </main>

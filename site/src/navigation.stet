@@ -5,6 +5,7 @@ import ./store
 pub table Screen | label: Str {
   papers         | "Papers"
   people         | "People"
+  calendar       | "Calendar"
 }
 
 pub var screen = Screen.papers

@@ -1,12 +1,19 @@
 // Which form is open. There's at most one, and it works on its own copy until it's saved.
+import time { Date }
 import ../rules/paper { Delivery, Paper }
 import ../rules/roster { Lawyer, Party }
+import ./closure_form { ClosureForm }
 import ./delivery_form { DeliveryForm }
 import ./lawyer_form { LawyerForm }
 import ./paper_form { PaperForm }
 import ./party_form { PartyForm }
 
-pub type Form = delivery(Paper, Delivery) | paper(Paper) | party(Party) | lawyer(Lawyer)
+pub type Form =
+  | delivery(Paper, Delivery)
+  | paper(Paper)
+  | party(Party)
+  | lawyer(Lawyer)
+  | closure(Date)
 
 var open: Form? = none
 
@@ -18,6 +25,7 @@ pub view OpenForm() {
   form = @open else return
 
   match form {
+    :closure(day) => <ClosureForm key={day.day_number()} day={day}/>
     :party(party) => <PartyForm key={party.id} first={party}/>
     :lawyer(lawyer) => <LawyerForm key={lawyer.id} first={lawyer}/>
     :paper(paper) => <PaperForm key={paper.id} first={paper}/>

@@ -8,7 +8,7 @@ import ./editor
 pub type Outcome = ready(Change, Text) | incomplete(Text)
 
 // How to delete the form's record, and what to say if something else still names it.
-pub data Removal { change: Change, name: Text, refusal: Text = stale }
+pub data Removal { change: Change, name: Text, button: Text = "Delete", refusal: Text = stale }
 
 const stale: Text = "The case has changed since this form was opened. Cancel, and open it again."
 
@@ -53,7 +53,7 @@ pub view FormDialog(
       if @problem is some(text) { <p class="alert danger" role="alert">{text}</p> }
       <footer>
         if removal is some(it) {
-          <button type="button" class="ghost delete" on.click={remove(it)}>"Delete"</button>
+          <button type="button" class="ghost delete" on.click={remove(it)}>{it.button}</button>
         }
         <button type="button" on.click={editor.close()}>"Cancel"</button>
         <button class="primary">"Save"</button>

@@ -1,0 +1,79 @@
+import test_tabs { BrowserTab, css, in_row, open_tab }
+import ../pages { alerts, deadlines }
+
+with test_tabs
+
+fn open_january() -> BrowserTab {
+  tab = open_tab("/")
+  tab.click("Calendar")
+  for _ in 0..2 { tab.click("Previous month") }
+  tab
+}
+
+test "the month shows its closed days and its deadlines, under the right weekdays" {
+  tab = open_january()
+  expect tab.texts(css(".shut .date"))
+    == ["1", "2", "3", "9", "10", "16", "17", "18", "23", "24", "30", "31"]
+  expect tab.texts(css(".day:has(.reply) .date")) == ["5", "19", "22"]
+  expect tab.texts(css(".reply"))
+    == ["Hattie Lindqvist", "Tidewater Cold Storage", "Brightline Refrigeration"]
+  friday = tab.bounding_box(css(".weekday", text: "Fri"))
+  expect (tab.bounding_box("January 1, 2027, closed").x - friday.x).abs() < 1.0
+}
+
+test "the table has every deadline, the latest first, and leads to its paper" {
+  tab = open_january()
+  expect tab.texts(css(".agenda tbody td:first-child")) == [
+    "Fri, Jan 22, 2027", "Tue, Jan 19, 2027", "Tue, Jan 5, 2027", "Wed, Dec 30, 2026",
+    "Tue, Dec 29, 2026", "Tue, Dec 29, 2026", "Mon, Dec 28, 2026", "Wed, Dec 23, 2026",
+    "Wed, Dec 23, 2026",
+  ]
+  tab.click(in_row("Hattie Lindqvist", "Opposition to Motion to Stay"))
+  expect tab.texts(css("h2")) == ["Opposition to Motion to Stay"]
+}
+
+test "closing a day moves a deadline off it, and opening a holiday moves one back" {
+  tab = open_january()
+  tab.click("January 22, 2027, 1 reply due")
+  tab.click("Save")
+  expect alerts(tab) == ["Say why the court is closed."]
+  tab.type("Reason", "Snow")
+  tab.click("Save")
+  tab.click("January 18, 2027, closed")
+  tab.click("Open this day")
+  tab.click("Papers")
+  expect deadlines(tab)[0] == "Tidewater Cold Storage: Mon, Jan 18, 2027"
+  expect deadlines(tab)[2] == "Brightline Refrigeration: Mon, Jan 25, 2027"
+}
+
+test "deadlines follow the days of the week, of which one has to stay open" {
+  tab = open_january()
+  for day in ["Monday", "Tuesday", "Wednesday", "Friday", "Thursday"] { tab.click(day) }
+  expect not tab.is_checked("Thursday")
+  expect tab.is_visible("The court has to be open on at least one day of the week.")
+  tab.click("Papers")
+  expect deadlines(tab)[0] == "Tidewater Cold Storage: Thu, Jan 21, 2027"
+}
+
+test "a deadline outside the calendar waits for the calendar to reach it" {
+  tab = open_tab("/")
+  tab.click("People")
+  tab.click("Edit Roy Dunmore")
+  tab.type("First day of its time in the case", "2025-01-01")
+  tab.click("Save")
+  tab.click("Papers")
+  tab.click("New paper")
+  tab.type("Title", "Early motion")
+  tab.type("Dated", "2025-06-20")
+  tab.click("Save")
+  tab.click("Record delivery to Roy Dunmore")
+  tab.type("Sent on", "2025-06-20")
+  tab.click("Save")
+  expect deadlines(tab) == ["Roy Dunmore: Outside the calendar"]
+  tab.click("Calendar")
+  expect tab.is_visible("1 deadline falls outside it, and isn’t listed here.")
+  tab.click("Add 2025")
+  expect tab.count(css(".alert.warning")) == 0
+  tab.click("Papers")
+  expect deadlines(tab) == ["Roy Dunmore: Mon, Jul 7, 2025"]
+}
