@@ -9,6 +9,7 @@
   --navy: #17293f;
   --brass: #d9b972;
   --gutter: clamp(0.875rem, 3vw, 2rem);
+  --page-margin: max(var(--gutter), 50% - 44rem + var(--gutter));
 }
 
 body { background: var(--desk) }
@@ -25,7 +26,7 @@ h3 { font-size: 1.2rem }
   flex-wrap: wrap;
   gap: 0.75rem 1rem;
   align-items: center;
-  padding: 1rem max(var(--gutter), 50% - 44rem + var(--gutter));
+  padding: 1rem var(--page-margin);
   background: var(--navy);
   color: #fff;
 }
@@ -53,6 +54,15 @@ h3 { font-size: 1.2rem }
 }
 
 .emblem svg { width: 1.6rem; height: 1.6rem }
+
+.introduction {
+  margin: 0;
+  padding: 0.45rem var(--page-margin);
+  background: light-dark(#efe3c4, #332b18);
+  font-size: 0.86rem;
+}
+
+.introduction.unreadable { background: var(--destructive-soft) }
 
 /* A sheet of paper on the desk. */
 .sheet {

@@ -1,5 +1,4 @@
 // The page's frame: the case's caption, and the screen that's chosen.
-import icons { Icon }
 import site
 import widgets/tabs
 import widgets/toasts
@@ -8,6 +7,7 @@ import ./forms/editor { OpenForm }
 import ./navigation { Screen }
 import ./store
 import ./views/calendar_screen { CalendarScreen }
+import ./views/masthead { Masthead }
 import ./views/papers_screen { PapersScreen }
 import ./views/people_screen { PeopleScreen }
 
@@ -16,6 +16,7 @@ const config = site.Config { base: "./" }
 view Page() {
   <div class="app">
     <Masthead/>
+    <Introduction/>
     <main>
       <tabs.Tabs
         id="screens"
@@ -40,35 +41,16 @@ view Page() {
   </div>
 }
 
-view Masthead() {
-  live caption = store.case.caption
-
-  <header class="masthead">
-    <span class="emblem"><Icon name={icons.scale}/></span>
-    <hgroup>
-      <p class="product">"Certificate of Service"</p>
-      <h1>{@caption.title}</h1>
-      <p>"{@caption.court_name} · No. {@caption.number}"</p>
-    </hgroup>
-    <div class="tools">
-      <button
-        class="ghost icon"
-        aria-label="Undo last change"
-        data-tip="Undo"
-        disabled={not store.can_undo}
-        on.click={store.undo()}
-      >
-        <Icon name={icons.undo_2}/>
-      </button>
-      <button
-        class="ghost icon"
-        aria-label="Redo"
-        data-tip="Redo"
-        disabled={not store.can_redo}
-        on.click={store.redo()}
-      >
-        <Icon name={icons.redo_2}/>
-      </button>
-    </div>
-  </header>
+view Introduction() {
+  if store.is_unreadable {
+    <p class="introduction unreadable" role="alert">
+      "The case saved in this browser couldn’t be read, so this is the sample. If you have it in a file, open that from the Case menu."
+    </p>
+  } else if store.is_sample {
+    <p class="introduction">
+      "This is a sample case. Put the mistakes in its motion right to get the certificate, or "
+      <button class="link" on.click={editor.show(:new_case)}>"start your own case"</button>
+      ". Everything stays in this browser."
+    </p>
+  }
 }

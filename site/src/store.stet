@@ -19,6 +19,9 @@ var history = undo.History<Case>.new(max_steps: 100)
 pub live case = @slot.value
 pub live people = @case.people
 pub live court = @case.court
+pub live is_sample = @case.caption == sample.sample_case().caption
+pub live is_untouched = @case == sample.sample_case()
+pub live is_unreadable = @slot.is_unreadable
 pub live can_undo = @history.can_undo()
 pub live can_redo = @history.can_redo()
 

@@ -2,8 +2,10 @@
 import time { Date }
 import ../rules/paper { Delivery, Paper }
 import ../rules/roster { Lawyer, Party }
+import ./caption_form { CaptionForm }
 import ./closure_form { ClosureForm }
 import ./delivery_form { DeliveryForm }
+import ./files { OpenDialog }
 import ./lawyer_form { LawyerForm }
 import ./paper_form { PaperForm }
 import ./party_form { PartyForm }
@@ -14,6 +16,9 @@ pub type Form =
   | party(Party)
   | lawyer(Lawyer)
   | closure(Date)
+  | caption
+  | new_case
+  | open_case
 
 var open: Form? = none
 
@@ -25,6 +30,9 @@ pub view OpenForm() {
   form = @open else return
 
   match form {
+    :caption => <CaptionForm is_new={false}/>
+    :new_case => <CaptionForm is_new={true}/>
+    :open_case => <OpenDialog/>
     :closure(day) => <ClosureForm key={day.day_number()} day={day}/>
     :party(party) => <PartyForm key={party.id} first={party}/>
     :lawyer(lawyer) => <LawyerForm key={lawyer.id} first={lawyer}/>

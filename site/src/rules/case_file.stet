@@ -13,6 +13,7 @@ pub Case is Json { is_saved = true }
 
 // Each `put` adds its record, or replaces the one that has its id.
 pub type Change =
+  | replace(Case)
   | set_caption(Caption)
   | put_party(Party)
   | remove_party(PartyId)
@@ -36,6 +37,7 @@ pub fn Case.changed(self, change: Change) -> Case {
 
   var next = copy self
   match change {
+    :replace(other) => next = other
     :set_caption(caption) => next.caption = caption
     :put_party(party) => put(edit next.people.parties, party, it => it.id == party.id)
     :remove_party(id) => next.people.parties.retain(party => party.id != id)

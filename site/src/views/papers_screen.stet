@@ -18,8 +18,27 @@ pub view PapersScreen() {
         for paper in navigation.papers { <DocketEntry paper={paper}/> }
       </ul>
     </nav>
-    if navigation.shown_paper is some(paper) { <PaperPage key={paper.id} paper={paper}/> }
+    if navigation.shown_paper is some(paper) {
+      <PaperPage key={paper.id} paper={paper}/>
+    } else {
+      <NoPapers/>
+    }
   </div>
+}
+
+view NoPapers() {
+  <section class="sheet">
+    <div class="empty">
+      <h2>"No papers yet"</h2>
+      if store.people.parties.is_empty() {
+        <p>"Start with the parties and their lawyers."</p>
+        <button class="primary" on.click={navigation.show(:people)}>"Add people"</button>
+      } else {
+        <p>"Add a paper, and this page works out who must receive it and how."</p>
+        <button class="primary" on.click={start_paper()}>"Add the first paper"</button>
+      }
+    </div>
+  </section>
 }
 
 // An office mostly files for the same clients, so the form starts with the last paper's filers.

@@ -1,0 +1,117 @@
+import test_tabs { BrowserTab, css, open_tab }
+import ../pages { alerts, deadlines, fix_the_motion, pick }
+
+with test_tabs
+
+fn choose(tab: BrowserTab, command: Str) {
+  tab.click("Case")
+  tab.click(command)
+}
+
+fn fill(tab: BrowserTab, entries: [(Str, Str)]) {
+  for (field, entry) in entries { tab.type(field, entry) }
+}
+
+fn start_case(tab: BrowserTab) {
+  choose(tab, "New case…")
+  fill(tab, [
+    ("Case title", "Ash v. Birch"),
+    ("Court", "County Court"),
+    ("Case number", "27-1"),
+    ("Who signs the certificates", "Jo Reed"),
+  ])
+  tab.click("Save")
+}
+
+fn drop_file(tab: BrowserTab, contents: [u8]) {
+  choose(tab, "Open a case…")
+  tab.add_file("case.json", "application/json", contents)
+  tab.drop_files(css(".drop-zone"), ["case.json"])
+}
+
+test "a case goes from nothing to a certificate" {
+  tab = open_tab("/")
+  start_case(tab)
+  tab.click("New lawyer")
+  fill(tab, [("Name", "Lou Elm"), ("Address", "3 Elm Street")])
+  tab.click("Save")
+  for name in ["Ash", "Birch", "Cedar"] {
+    tab.click("New party")
+    fill(tab, [("Name", name), ("Address", "1 {name} Road")])
+    if name != "Ash" {
+      tab.click("Add dates of acting")
+      tab.type("Lawyer 1", "Lou Elm")
+    }
+
+    tab.click("Save")
+  }
+
+  tab.click("Papers")
+  tab.click("Add the first paper")
+  tab.type("Title", "Motion to Strike")
+  pick(tab, "Filed by", "Ash")
+  tab.click("Save")
+  expect tab.texts(css(".errand p")) == ["For Birch and Cedar, by hand, courier or mail."]
+  tab.click("Record delivery to Lou Elm")
+  tab.click("Save")
+  tab.click("Certificate")
+  expect tab.texts(css(".certificate li")) == ["Birch", "Cedar"].map(name => {
+    "{name}, Defendant. Served through counsel, Lou Elm, by hand on March 1, 2027, at 3 Elm Street. Reply due Monday, March 15, 2027."
+  })
+
+  expect tab.texts(css(".court, .caption p, .signer"))
+    == ["County Court", "Ash v. Birch", "No. 27-1", "Jo Reed"]
+}
+
+test "an empty case says what to do on each screen, and can be undone" {
+  tab = open_tab("/")
+  start_case(tab)
+  expect tab.is_visible("Add everyone in the case, including your own client.")
+  tab.click("Calendar")
+  expect tab.is_visible("A deadline appears here once a party has been served.")
+  tab.click("Papers")
+  expect tab.is_disabled("New paper") and tab.is_visible("Add people")
+  tab.click("Undo last change")
+  expect tab.is_visible("start your own case")
+}
+
+test "a case that's saved to a file opens in another browser" {
+  tab = open_tab("/")
+  fix_the_motion(tab)
+  choose(tab, "Save to a file")
+  other = open_tab("/", browser: "laptop")
+  drop_file(other, tab.downloads()[0].body)
+  expect other.is_visible("Ready to certify.") and deadlines(other) == deadlines(tab)
+}
+
+test "a file that isn't a case changes nothing" {
+  tab = open_tab("/")
+  drop_file(tab, `{"papers": []}`)
+  expect alerts(tab)
+    == ["That isn’t a case file from this page, or it has been damaged. Nothing was changed."]
+  tab.click("Cancel")
+  expect tab.is_disabled("Undo last change")
+}
+
+test "there's a warning before work is replaced" {
+  tab = open_tab("/")
+  choose(tab, "New case…")
+  expect not tab.is_visible("Save it to a file first")
+  tab.click("Cancel")
+  choose(tab, "Case details…")
+  tab.type("Case number", "27-CV-9")
+  tab.click("Save")
+  choose(tab, "Open a case…")
+  tab.click("Save it to a file first")
+  expect tab.downloads().map(file => file.name) == ["Case 27-CV-9.json"]
+  tab.click("Open the sample case")
+  expect tab.is_visible("District Court of Alder County · No. 26-CV-0418")
+}
+
+test "the page says so if what it saved can't be read" {
+  tab = open_tab("/")
+  expect tab.count(css(".unreadable")) == 0
+  tab.store(:local, "case", "damaged")
+  tab.reload()
+  expect tab.count(css(".unreadable")) == 1
+}
