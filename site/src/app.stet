@@ -10,6 +10,7 @@ import ./views/calendar_screen { CalendarScreen }
 import ./views/masthead { Masthead }
 import ./views/papers_screen { PapersScreen }
 import ./views/people_screen { PeopleScreen }
+import ./views/rules_screen { RulesScreen }
 
 const config = site.Config { base: "./" }
 
@@ -32,6 +33,7 @@ view Page() {
           :papers => <PapersScreen/>
           :people => <PeopleScreen/>
           :calendar => <CalendarScreen/>
+          :rules => <RulesScreen/>
         }
       </tabs.Panel>
     </main>

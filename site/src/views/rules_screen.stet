@@ -1,0 +1,55 @@
+// The sample court's rules, for people to read. Their numbers match those in rules/rulebook.stet.
+import ../rules/paper { Kind, Method }
+import ../words/names
+
+pub view RulesScreen() {
+  <article class="sheet rules">
+    <hgroup>
+      <h2>"Rules of service"</h2>
+      <p>"These belong to a made-up court. Check your own court’s before you rely on a date."</p>
+    </hgroup>
+    <ol>
+      <Rule title="Who is entitled">
+        "Every party that is in the case on the paper’s date is owed a copy, apart from those who filed it."
+      </Rule>
+      <Rule title="Through whom">
+        "A party is served through any one lawyer who is acting for it on the day of delivery, or directly if none is. A lawyer’s first and last days both count."
+      </Rule>
+      <Rule title="Shared lawyers">
+        "One delivery to a lawyer covers exactly the entitled parties that the lawyer acts for on that day."
+      </Rule>
+      <Rule title="Methods">
+        "A copy goes by hand, courier or mail, on or after the paper’s date. It may go by email only to an address for which the recipient’s own consent is in force that day, and only if nothing sealed is enclosed."
+      </Rule>
+      <Rule title="Sealed attachments">
+        "A sealed attachment may go only to a filer, to a party that is cleared for it, or to a lawyer who is then acting for one of those. A cleared party isn’t served until one copy includes every sealed attachment that it’s cleared for."
+      </Rule>
+      <Rule title="When service is complete">
+        "The time to reply runs from the first service to be complete."
+        <dl>
+          for method in Method.all {
+            <div><dt>{method.label}</dt><dd>{completion(method)}</dd></div>
+          }
+        </dl>
+      </Rule>
+      <Rule title="Time to reply">
+        "Counting begins on the day after service is complete. Court days leave out every closed day. If the last day is closed, the reply is due on the next open one."
+        <dl>
+          for kind in Kind.all { <div><dt>{kind.label}</dt><dd>{names.time_to_reply(kind)}</dd></div> }
+        </dl>
+      </Rule>
+      <Rule title="The certificate">
+        "Service is certified only once every entitled party has been served. Sealed material that went to the wrong person must first be returned or destroyed, and the certificate discloses it."
+      </Rule>
+    </ol>
+  </article>
+}
+
+view Rule(title: Str, children: view()) {
+  <li><h3>{title}</h3>children()</li>
+}
+
+fn completion(method: Method) -> Text {
+  days = Int(method.days_in_transit)
+  if days == 0 { "same day" } else { "{days.with_noun("day", "days")} later" }
+}
