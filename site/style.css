@@ -108,12 +108,38 @@ h3 { font-size: 1.2rem }
 .rows { display: grid; gap: 0.5rem; min-width: 0 }
 .rows > button { justify-self: start }
 .entry { gap: 0.5rem; padding: 0.6rem; border: 1px solid var(--border); border-radius: 8px }
-.entry > button { align-self: end }
+.entry > button { align-self: end; margin-inline-start: auto }
 .preview { min-height: 2.6rem; padding: 0.65rem 0.8rem; border-radius: 8px; background: var(--muted) }
-:root:has(:modal) { overflow: hidden }
+
+@media screen {
+  :root:has(:modal) { overflow: hidden }
+}
 
 /* Tables */
 .two-lines { display: grid; white-space: normal }
 .two-lines small { color: var(--muted-foreground) }
 .sheet tr { --row-background: var(--card) }
-.sheet td { padding-block: 0.55rem; vertical-align: top; overflow-wrap: normal }
+.sheet td { overflow-wrap: normal }
+
+@media (width > 40rem) {
+  .deliveries td { padding-block: 0.55rem; vertical-align: top }
+}
+
+@media (width <= 40rem) {
+  .masthead { gap: 0.25rem; padding-block: 0.75rem 0.4rem }
+  .masthead hgroup { flex-basis: 100% }
+  .masthead h1 { font-size: 1.15rem }
+  .emblem { display: none }
+  .tools { margin-inline-start: auto }
+  .sheet > header h2 { font-size: 1.4rem }
+  .deliveries td:has(.remarks) { flex-basis: 100%; grid-column: 1 / -1 }
+}
+
+@page { margin: 1in }
+
+/* The working behind a certificate mustn't be filed with it, even as hidden text in a PDF. */
+@media print {
+  :is(html, body):has(.certificate) { background: #fff }
+  body:has(.certificate) :not(.certificate, .certificate *, :has(.certificate)) { display: none }
+  body :has(.certificate-dialog) { display: contents }
+}

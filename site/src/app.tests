@@ -1,4 +1,5 @@
 import test_tabs { css, open_tab }
+import ./pages { fix_the_motion }
 
 with test_tabs
 
@@ -16,4 +17,37 @@ test "the rules give the times that deadlines are worked out with" {
     "same day", "same day", "1 day later", "3 days later", "21 days", "14 days", "5 court days",
     "30 days", "no reply",
   ]
+}
+
+test "every screen, and the widest form, fits a phone" {
+  tab = open_tab("/")
+  tab.resize(360, 740)
+  for screen in ["Papers", "Calendar", "Rules", "People"] {
+    tab.click(screen)
+    expect not tab.overflows_horizontally(css("html"))
+  }
+
+  tab.click("Edit Glenn Okafor")
+  expect not tab.overflows_horizontally(css("dialog"))
+}
+
+test "only the certificate is printed" {
+  tab = open_tab("/")
+  fix_the_motion(tab)
+  tab.click("Certificate")
+  controls = ["Print", "Undo", "Edit paper"]
+  expect controls.all(control => tab.is_visible(control))
+  tab.set_printing(true)
+  expect tab.is_visible(css(".certificate"))
+    and not controls.any(control => tab.is_visible(control))
+}
+
+test "random use of any screen never breaks the page" {
+  set_time_limit(120s)
+  screen = each("Papers", "People", "Calendar")
+  tab = open_tab("/")
+  tab.click(screen)
+  tab.run_random_steps(60)
+  tab.reload()
+  expect tab.count(css(".unreadable")) == 0 and tab.count(css("h1")) == 1
 }

@@ -6,7 +6,7 @@ pub table Screen | label: Str {
   papers         | "Papers"
   people         | "People"
   calendar       | "Calendar"
-  rules | "Rules"
+  rules          | "Rules"
 }
 
 pub var screen = Screen.papers

@@ -27,10 +27,6 @@ pub view PaperForm(first: Paper) {
     @sealed,
   )
 
-  fn add_attachment() {
-    @sealed.push(Attachment { id: AttachmentId(store.new_id()), label: "", cleared: [] })
-  }
-
   <FormDialog
     title={if @removal is none { "New paper" } else { "Edit paper" }}
     outcome={@outcome}
@@ -49,59 +45,69 @@ pub view PaperForm(first: Paper) {
       </label>
       <label>"Dated" <input type="date" value={edit @dated}/></label>
     </div>
-    <PartyPicker heading="Filed by" label="Filed by" chosen={edit @filers}/>
-    <fieldset class="rows">
-      <legend>"Sealed attachments"</legend>
-      for at, attachment in @sealed {
-        <AttachmentFields
-          number={at + 1}
-          attachment={edit @sealed[at]}
-          is_sent={first.deliveries.any(delivery => delivery.enclosed.has(attachment.id))}
-          on.remove={@sealed.retain(other => other.id != attachment.id)}
-        />
-      }
-      <button type="button" class="small" on.click={add_attachment()}>
-        <Icon name={icons.plus}/>"Add a sealed attachment"
-      </button>
-    </fieldset>
+    <PartyPicker heading="Filed by" label="Filed by" chosen={@filers} on.choose={@filers = value}/>
+    <AttachmentFields sealed={edit @sealed} sent={first.deliveries.flat_map(it => it.enclosed)}/>
   </FormDialog>
 }
 
-view AttachmentFields(number: Int, edit attachment: Attachment, is_sent: Bool, on.remove) {
-  <div class="fields entry">
-    <label>
-      "Name on the certificate"
-      <input
-        aria-label="Name of attachment {number}"
-        placeholder="Exhibit A"
-        value={edit @attachment.label}
-      />
-    </label>
-    <PartyPicker
-      heading="Cleared to see it"
-      label="Cleared to see attachment {number}"
-      chosen={edit @attachment.cleared}
-    />
-    if not is_sent {
-      <RemoveButton what="attachment {number}" on.remove={on.remove()}/>
+// One that has been `sent` can't be removed, since that could hide a leak.
+view AttachmentFields(edit sealed: List<Attachment>, sent: List<AttachmentId>) {
+  fn add() {
+    @sealed.push(Attachment { id: AttachmentId(store.new_id()), label: "", cleared: [] })
+  }
+
+  fn clear_for(id: AttachmentId, parties: List<PartyId>) {
+    for edit attachment in @sealed {
+      if attachment.id == id { attachment.cleared = parties }
     }
-  </div>
+  }
+
+  <fieldset class="rows">
+    <legend>"Sealed attachments"</legend>
+    for at, attachment in @sealed {
+      <div class="fields entry">
+        <label>
+          "Name on the certificate"
+          <input
+            aria-label="Name of attachment {at + 1}"
+            placeholder="Exhibit A"
+            value={edit @sealed[at].label}
+          />
+        </label>
+        <PartyPicker
+          heading="Cleared to see it"
+          label="Cleared to see attachment {at + 1}"
+          chosen={attachment.cleared}
+          on.choose={clear_for(attachment.id, value)}
+        />
+        if not sent.has(attachment.id) {
+          <RemoveButton
+            what="attachment {at + 1}"
+            on.remove={@sealed.retain(other => other.id != attachment.id)}
+          />
+        }
+      </div>
+    }
+    <button type="button" class="small" on.click={add()}>
+      <Icon name={icons.plus}/>"Add a sealed attachment"
+    </button>
+  </fieldset>
 }
 
-view PartyPicker(heading: Str, label: Str, edit chosen: List<PartyId>) {
+view PartyPicker(heading: Str, label: Str, chosen: List<PartyId>, on.choose: List<PartyId>) {
   var search = ""
 
   live parties = store.people.parties
 
   fn choose(options: [Option]) {
-    @chosen = @parties.filter(party => options.has(option_for(party))).map(party => party.id)
+    on.choose(@parties.filter(party => options.has(option_for(party))).map(party => party.id))
   }
 
   <div class="picker">
     <span aria-hidden="true">{heading}</span>
     <MultiSelect
       aria-label={label}
-      chosen={@parties.filter(party => @chosen.has(party.id)).map(option_for)}
+      chosen={@parties.filter(party => chosen.has(party.id)).map(option_for)}
       options={@parties
         .filter(party => text_search.contains(party.contact.name, @search))
         .map(option_for)}

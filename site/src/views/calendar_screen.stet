@@ -49,7 +49,8 @@ view Settings() {
     </div>
     <fieldset>
       <legend>"Closed every week"</legend>
-      for weekday in 1..=7 {
+      for number in 1..=7 {
+        weekday = Weekday(number)
         <label>
           <input
             type="checkbox"

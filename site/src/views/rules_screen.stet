@@ -35,7 +35,9 @@ pub view RulesScreen() {
       <Rule title="Time to reply">
         "Counting begins on the day after service is complete. Court days leave out every closed day. If the last day is closed, the reply is due on the next open one."
         <dl>
-          for kind in Kind.all { <div><dt>{kind.label}</dt><dd>{names.time_to_reply(kind)}</dd></div> }
+          for kind in Kind.all {
+            <div><dt>{kind.label}</dt><dd>{names.time_to_reply(kind)}</dd></div>
+          }
         </dl>
       </Rule>
       <Rule title="The certificate">

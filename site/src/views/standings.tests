@@ -13,7 +13,7 @@ test "each entitled party has its own deadline, with the working shown" {
   ]
   working = tab.texts(css(".working"))
   expect working[0]
-    == "Served through Priya Raman, by hand on Jan 4. 14 days from Jan 4 end on Jan 18, which is closed (Martin Luther King Jr. Day)."
+    == "Served through Priya Raman, by hand on Jan 4. Counting 14 days from Jan 4 gives Jan 18, which is closed (Martin Luther King Jr. Day)."
   expect working[2]
     == "Served through Celia Park, by mail on Jan 5. Complete on Jan 8. Due 14 days from Jan 8."
 }

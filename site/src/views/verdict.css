@@ -13,3 +13,8 @@
 .ready :global(svg) { color: var(--success) }
 .verdict button { flex: none; background: var(--card); box-shadow: 0 0 0 1px var(--border), 0 1px 2px #0002 }
 .verdict button:hover { background: var(--muted) }
+
+@media (max-width: 40rem) {
+  .verdict li { display: grid; grid-template-columns: auto 1fr; row-gap: 0.4rem }
+  .verdict button { grid-column: 2; justify-self: start }
+}

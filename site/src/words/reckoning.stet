@@ -38,7 +38,7 @@ pub fn working(court: Calendar, paper: Paper, served: Service) -> Text {
   }
 
   if allowance is :days(count) and start.plus_days(count) is some(end) and end != due {
-    "{transit}{counted} end on {dates.month_and_day(end)}, which is closed ({why_closed(court, end)})."
+    "{transit}Counting {counted} gives {dates.month_and_day(end)}, which is closed ({why_closed(court, end)})."
   } else {
     "{transit}Due {counted}."
   }
