@@ -40,6 +40,7 @@ pub fn obstacles(people: Roster, paper: Paper, today: Date) -> List<Obstacle> {
 }
 
 pub fn certify(people: Roster, court: Calendar, paper: Paper, today: Date) -> Certificate? {
+  claim never panics
   claim (result is not none) == rulebook.can_certify(people, paper, today)
   claim if result is some(signed) {
     signed.signed_on == today

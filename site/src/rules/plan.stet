@@ -14,13 +14,13 @@ pub fn errands(people: Roster, paper: Paper, day: Date) -> List<Errand> {
     not rulebook.is_missed(people, paper, party) or result.any(errand => errand.parties.has(party))
   }
 
-  claim every errand in result { is_good_advice(people, paper, errand) }
+  claim every errand in result { is_good_advice(people, paper, day, errand) }
 
   waiting = service.unserved(people, paper)
   var found = List<Errand>()
   for at, party in waiting {
     invariant every done in waiting[..at] { found.any(errand => errand.parties.has(done)) }
-    invariant every errand in found { is_good_advice(people, paper, errand) }
+    invariant every errand in found { is_good_advice(people, paper, day, errand) }
 
     if found.any(errand => errand.parties.has(party)) { continue }
 
@@ -48,7 +48,7 @@ fn errand_to(people: Roster, paper: Paper, to: Person, parties: [Party], day: Da
       and rulebook.is_proper_recipient(party, to, day)
   }
 
-  claim result.parties == parties and is_good_advice(people, paper, result)
+  claim result.parties == parties and is_good_advice(people, paper, day, result)
 
   enclosed = enclosures_for(paper, parties)
   var choices = List<Delivery>()
@@ -88,10 +88,9 @@ pub fn address_for(people: Roster, to: Person, method: Method, day: Date) -> Tex
 }
 
 // There's always a way to send it. Whichever is chosen serves each party named, and leaks nothing.
-spec fn is_good_advice(people: Roster, paper: Paper, errand: Errand) -> Bool {
+spec fn is_good_advice(people: Roster, paper: Paper, day: Date, errand: Errand) -> Bool {
   errand.choices.size > 0 and every choice in errand.choices {
-    choice.to == errand.to
-      and not rulebook.is_leak(people, paper, choice)
+    choice.to == errand.to and choice.day == day and not rulebook.is_leak(people, paper, choice)
       and every party in errand.parties { rulebook.serves(people, paper, choice, party) }
   }
 }

@@ -1,0 +1,42 @@
+import ../rules/case_file { Caption }
+import ../rules/certificate
+import ../rules/fixtures { exhibit, march, sealed_motion, sent, small_roster }
+import ../rules/holidays
+import ../rules/paper { Method }
+import ../rules/plan
+import ./findings
+
+type Day = Int where 6 <= it <= 17
+type Place = Int where 0 <= it < 6
+data Sending { to: Place, method: Method, day: Day, is_sealed: Bool }
+
+fn delivery_for(sending: Sending) -> Delivery {
+  people = small_roster()
+  everyone =
+    people.parties.map(it => Person.party(it.id)) + people.lawyers.map(it => Person.lawyer(it.id))
+  Delivery {
+    ..sent(everyone[sending.to], sending.method, sending.day),
+    enclosed: if sending.is_sealed { [exhibit] } else { [] },
+  }
+}
+
+test "after any mistakes, doing as the page says leads to a certificate" (
+  mistakes: List<Sending>,
+  day: Day,
+) {
+  (people, court, today) = (small_roster(), holidays.court_calendar(2027, 2027), march(20))
+  var paper = sealed_motion(mistakes.map(delivery_for))
+  for obstacle in certificate.obstacles(people, paper, today) {
+    expect not findings.finding(people, paper, obstacle).detail.is_empty()
+  }
+
+  for edit delivery in paper.deliveries { delivery.retrieved_on = today }
+  errands = plan.errands(people, paper, march(max(day, 8)))
+  expect errands.sum(errand => errand.parties.size) <= 3
+  paper.deliveries.append(errands.map(errand => errand.choices[0]))
+
+  signed = certificate.certify(people, court, paper, today) else panic("the advice fell short")
+  caption = Caption { title: "Ann v. Bo", number: "1", court_name: "Court", signer: "Sam" }
+  words = wording(Case { caption, people, court, papers: [paper] }, paper, signed)
+  expect words.items.map(it => it.party) == ["Bo, Defendant", "Cy, Defendant", "Di, Defendant"]
+}
