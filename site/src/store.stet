@@ -48,7 +48,9 @@ pub fn apply(change: Change, news: Str) -> Bool {
 
   if before != @slot.value {
     @history.record(before)
-    offer_undo(news)
+
+    // If the browser couldn't store it, the slot has said so, and "Saved" would be untrue.
+    if @slot.has_failed { offer_undo.stop() } else { offer_undo(news) }
   }
 
   true

@@ -33,3 +33,12 @@ test "two tabs with forms open both keep their deliveries, and neither can undo 
   other.click("Undo")
   expect problems(one)[1..] == ["Hattie Lindqvist hasn’t been served"]
 }
+
+test "a change that the browser can't store isn't called saved" {
+  tab = open_tab("/")
+  serve(tab, "Daniel Voss")
+  expect tab.screen().contains("Delivery saved.")
+  tab.set_storage_full(true)
+  serve(tab, "Hattie Lindqvist")
+  expect tab.screen().contains("couldn't be saved") and not tab.screen().contains("Delivery saved.")
+}

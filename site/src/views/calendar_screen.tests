@@ -77,3 +77,17 @@ test "a deadline outside the calendar waits for the calendar to reach it" {
   tab.click("Papers")
   expect deadlines(tab) == ["Roy Dunmore: Mon, Jul 7, 2025"]
 }
+
+test "a crowded day shows how many replies are due" {
+  tab = open_tab("/")
+  tab.click("New paper")
+  tab.type("Title", "Motion")
+  tab.click("Save")
+  for name in ["Priya Raman", "Daniel Voss", "Celia Park", "Hattie Lindqvist"] {
+    tab.click("Record delivery to {name}")
+    tab.click("Save")
+  }
+
+  tab.click("Calendar")
+  expect tab.texts(css(".day:has(.reply) > *")) == ["15", "4 replies"]
+}

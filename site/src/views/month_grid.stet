@@ -6,6 +6,9 @@ import ../rules/agenda { Deadline }
 import ../rules/dates
 import ../store
 
+// A day with more replies than this shows only their number.
+const most_names = 3
+
 pub view MonthGrid(deadlines: List<Deadline>) {
   var first = store.today.with_day(1)
 
@@ -65,6 +68,10 @@ view Day(day: Date, due: List<Text>) {
   >
     <span class="date">"{day.day}"</span>
     if @closure is some(it) { <small class="reason">{it.reason}</small> }
-    for at, name in due key at { <small class="reply">{name}</small> }
+    if due.size > most_names {
+      <small class="reply">"{due.size} replies"</small>
+    } else {
+      for at, name in due key at { <small class="reply">{name}</small> }
+    }
   </button>
 }

@@ -28,6 +28,11 @@
 .docket strong { grid-column: 1 / -1; line-height: 1.3; overflow-wrap: anywhere }
 .docket .status { font-size: 0.8rem }
 
+@media (width > 62rem) {
+  .docket { position: sticky; top: 1rem }
+  .docket ul { max-height: calc(100dvh - 5rem); overflow-y: auto }
+}
+
 @media (max-width: 62rem) {
   .papers { grid-template-columns: minmax(0, 1fr) }
   .docket ul { grid-auto-flow: column; grid-auto-columns: 14rem; overflow-x: auto }
