@@ -70,3 +70,24 @@ test "a leak can't be retrieved before it was sent" {
   tab.click("Save")
   expect alerts(tab) == ["It can only be retrieved between the day it was sent and today."]
 }
+
+test "a retrieval from one recipient isn't carried over to another" {
+  tab = open_tab("/")
+  fix_the_motion(tab)
+  tab.click("Edit the Jan 5 delivery to Celia Park")
+  tab.type("Sent to", "Roy Dunmore")
+  tab.click("Save")
+  expect problems(tab)[0] == "Sealed Exhibit C went to Roy Dunmore"
+}
+
+test "a delivery keeps the address it went to when the recipient moves" {
+  tab = open_tab("/")
+  tab.click("People")
+  tab.click("Edit Celia Park")
+  tab.type("Address", "1 New Street")
+  tab.click("Save")
+  tab.click("Papers")
+  fix_the_motion(tab)
+  tab.click("Certificate")
+  expect tab.texts(css(".certificate li"))[2].contains("at 905 Union Avenue, Millbrook.")
+}

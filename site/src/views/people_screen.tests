@@ -101,3 +101,13 @@ test "a form can't save a lawyer whom another tab has deleted" {
   expect alerts(tab)
     == ["The case has changed since this form was opened. Cancel, and open it again."]
 }
+
+test "a party's band runs only while it's in the case" {
+  tab = open_people()
+  band = css("li.party:nth-child(4) .band")
+  line = css("li.party:nth-child(4) .day-line")
+  tab.type("Whom to serve on", "2026-10-25")
+  expect tab.bounding_box(band).overlaps(tab.bounding_box(line))
+  tab.type("Whom to serve on", "2026-11-05")
+  expect not tab.bounding_box(band).overlaps(tab.bounding_box(line))
+}
