@@ -5,6 +5,7 @@ import ./calendar { Calendar, Closure, Weekday }
 import ./holidays
 import ./paper { Delivery, DeliveryId, Paper, PaperId }
 import ./roster { Lawyer, LawyerId, Party, PartyId, Roster }
+import ./sealing
 
 pub data Caption { title: Text, number: Text, court_name: Text, signer: Text }
 
@@ -61,8 +62,23 @@ pub fn Case.changed(self, change: Change) -> Case {
     :extend_calendar(year) => next.court = holidays.extended(@court, year)
   }
 
+  if change is :put_party(_) | :put_paper(_) { next.reopen_wider_leaks(self) }
   if not next.is_sound() { fail Unsound {} }
   next
+}
+
+// A retrieval was of the material then known to have leaked. If a corrected clearance or date of
+// acting shows that more did, the certificate mustn't say that this came back too.
+fn Case.reopen_wider_leaks(edit self, before: Case) {
+  for edit paper in @papers {
+    earlier = before.paper(paper.id) else continue
+    for at in 0..paper.deliveries.size {
+      known = sealing.leaked_by(before.people, earlier, paper.deliveries[at]).map(it => it.id)
+      if sealing.leaked_by(@people, paper, paper.deliveries[at]).any(it => not known.has(it.id)) {
+        paper.deliveries[at].retrieved_on = none
+      }
+    }
+  }
 }
 
 fn put<T: Copy + Owned>(edit items: List<T>, item: T, is_same: fn(T) -> Bool) {

@@ -2,6 +2,7 @@ import ./dates
 import ./fixtures {
   ann, bo, cy, di, lee, march, moss, motion, sealed_motion, sent, sent_sealed, small_roster,
 }
+import ./paper { Attachment, AttachmentId }
 
 const paper_id = PaperId(1)
 
@@ -59,4 +60,17 @@ test "a case reads back as it was saved, unless it has been damaged" {
   expect read_case(text.replace(`"filers":[1]`, `"filers":[9]`)) is none
   expect read_case(text.replace("2027-03-20", "2027-03-02")) is none
   expect read_case("[]") is none
+}
+
+test "a retrieval stands until more of that delivery turns out to have leaked" {
+  second = Attachment { id: AttachmentId(2), label: "Exhibit B", cleared: [di] }
+  var case = small_case()
+  case.papers[0].sealed = case.papers[0].sealed + [second]
+  case.papers[0].deliveries[0].enclosed.push(second.id)
+  case.papers[0].deliveries[0].retrieved_on = march(9)
+
+  var edited = Paper { ..case.papers[0], title: "Amended" }
+  expect case.changed(:put_paper(edited)).papers[0].deliveries[0].retrieved_on == march(9)
+  edited.sealed = [edited.sealed[0], Attachment { ..second, cleared: [] }]
+  expect case.changed(:put_paper(edited)).papers[0].deliveries[0].retrieved_on is none
 }

@@ -90,7 +90,9 @@ pub fn address_for(people: Roster, to: Person, method: Method, day: Date) -> Tex
 // There's always a way to send it. Whichever is chosen serves each party named, and leaks nothing.
 spec fn is_good_advice(people: Roster, paper: Paper, day: Date, errand: Errand) -> Bool {
   errand.choices.size > 0 and every choice in errand.choices {
-    choice.to == errand.to and choice.day == day and not rulebook.is_leak(people, paper, choice)
+    choice.to == errand.to
+      and choice.day == day
+      and not rulebook.is_leak(people, paper, choice)
       and every party in errand.parties { rulebook.serves(people, paper, choice, party) }
   }
 }
