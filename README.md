@@ -60,7 +60,7 @@ For any parties, dates, deliveries and calendar, against a separate statement of
 - A deadline is the day that the supplied calendar gives for the paper's time to reply. It's never a
   closed day, and it's withheld only if the count goes outside the calendar.
 - Every missed party and every leak that hasn't been retrieved is found, and no other party or
-  delivery is reported as one. A copy is put down to a former lawyer exactly when it went to one.
+  delivery in the case is reported as one. A copy is put down to a former lawyer exactly when it went to one.
 - The advice on what to send includes every missed party. Each copy that it suggests serves the
   parties named, by any of the methods offered, and leaks nothing.
 

@@ -69,7 +69,12 @@ pub fn Party.recipients(self, day: Date) -> List<Person> {
   claim result.size > 0
 
   var found = List<Person>()
-  for engagement in @engagements {
+  for at, engagement in @engagements {
+    invariant every person: Person {
+      found.has(person)
+        == @engagements[..at].any(it => person == :lawyer(it.lawyer) and it.period.has(day))
+    }
+
     lawyer = Person.lawyer(engagement.lawyer)
     if engagement.period.has(day) and not found.has(lawyer) { found.push(lawyer) }
   }
