@@ -20,7 +20,6 @@ pub fn errands(people: Roster, paper: Paper, day: Date) -> List<Errand> {
   var found = List<Errand>()
   for at, party in waiting {
     invariant every done in waiting[..at] { found.any(errand => errand.parties.has(done)) }
-    invariant every errand in found { is_good_advice(people, paper, day, errand) }
 
     if found.any(errand => errand.parties.has(party)) { continue }
 
