@@ -12,7 +12,7 @@
   --page-margin: max(var(--gutter), 50% - 44rem + var(--gutter));
 }
 
-body { background: var(--desk) }
+html, body { background: var(--desk) }
 h1, h2, h3 { font-family: var(--font-serif); font-weight: 600; letter-spacing: 0 }
 h2 { font-size: 1.7rem; line-height: 1.2 }
 h3 { font-size: 1.2rem }
@@ -139,7 +139,6 @@ h3 { font-size: 1.2rem }
 
 /* The working behind a certificate mustn't be filed with it, even as hidden text in a PDF. */
 @media print {
-  :is(html, body):has(.certificate) { background: #fff }
-  body:has(.certificate) :not(.certificate, .certificate *, :has(.certificate)) { display: none }
-  body :has(.certificate-dialog) { display: contents }
+  html, body { background: #fff }
+  .app > :has(~ .certificate-dialog), .toasts { display: none }
 }

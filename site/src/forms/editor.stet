@@ -1,7 +1,8 @@
-// Which form is open. There's at most one, and it works on its own copy until it's saved.
+// Which dialog is open. There's at most one, and a form works on its own copy until it's saved.
 import time { Date }
-import ../rules/paper { Delivery, Paper }
+import ../rules/paper { Delivery, Paper, PaperId }
 import ../rules/roster { Lawyer, Party }
+import ../views/certificate_dialog { CertificateDialog }
 import ./caption_form { CaptionForm }
 import ./closure_form { ClosureForm }
 import ./delivery_form { DeliveryForm }
@@ -19,6 +20,7 @@ pub type Form =
   | caption
   | new_case
   | open_case
+  | certificate(PaperId)
 
 var open: Form? = none
 
@@ -33,6 +35,7 @@ pub view OpenForm() {
     :caption => <CaptionForm is_new={false}/>
     :new_case => <CaptionForm is_new={true}/>
     :open_case => <OpenDialog/>
+    :certificate(id) => <CertificateDialog id={id} on.close={close()}/>
     :closure(day) => <ClosureForm key={day.day_number()} day={day}/>
     :party(party) => <PartyForm key={party.id} first={party}/>
     :lawyer(lawyer) => <LawyerForm key={lawyer.id} first={lawyer}/>

@@ -24,6 +24,7 @@ li, .signature { break-inside: avoid }
 .signer { flex: 0 1 16em; min-height: 1.5em; border-top: 1px solid }
 
 @media print {
+  .actions { display: none }
   .certificate-dialog { width: auto; background: none }
   .certificate { padding: 0; font-size: 12pt; box-shadow: none }
 }

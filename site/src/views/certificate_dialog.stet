@@ -4,11 +4,31 @@ import icons { Icon }
 import widgets/dialog
 import widgets/toasts
 import ../rules/certificate { Certificate }
-import ../rules/paper { Paper }
+import ../rules/paper { Paper, PaperId }
 import ../store
 import ../words/certificate_text { Wording }
 
-pub view CertificateDialog(paper: Paper, signed: Certificate, on.close) {
+pub view CertificateDialog(id: PaperId, on.close) {
+  live paper = store.case.paper(id)
+  live signed = if @paper is some(it) {
+    certificate.certify(store.people, store.court, it, store.today)
+  } else {
+    none
+  }
+
+  // Another tab may take the certificate away, and it shouldn't spring open again by itself.
+  task close_when_withdrawn {
+    run while @signed is none
+
+    on.close()
+  }
+
+  if @paper is some(paper) and @signed is some(signed) {
+    <Preview paper={paper} signed={signed} on.close={on.close()}/>
+  }
+}
+
+view Preview(paper: Paper, signed: Certificate, on.close) {
   live words = certificate_text.wording(store.case, paper, signed)
   live text = certificate_text.plain_text(store.case, @words)
 

@@ -6,22 +6,12 @@ import ../rules/dates
 import ../rules/paper { Paper }
 import ../store
 import ../words/names
-import ./certificate_dialog { CertificateDialog }
 import ./deliveries { Deliveries }
 import ./standings { Standings }
 import ./verdict { Verdict }
 
 pub view PaperPage(paper: Paper) {
-  var is_reading = false
-
-  live signed = certificate.certify(store.people, store.court, paper, store.today)
-
-  // Another tab may take the certificate away, and it shouldn't spring open again by itself.
-  task close_when_withdrawn {
-    run while @signed is none
-
-    @is_reading = false
-  }
+  live is_ready = certificate.obstacles(store.people, paper, store.today).is_empty()
 
   <article class="sheet">
     <header>
@@ -33,7 +23,11 @@ pub view PaperPage(paper: Paper) {
         </p>
       </hgroup>
       <button on.click={editor.show(:paper(paper))}><Icon name={icons.pencil}/>"Edit paper"</button>
-      <button class="primary" disabled={@signed is none} on.click={@is_reading = true}>
+      <button
+        class="primary"
+        disabled={not @is_ready}
+        on.click={editor.show(:certificate(paper.id))}
+      >
         <Icon name={icons.stamp}/>"Certificate"
       </button>
     </header>
@@ -49,8 +43,5 @@ pub view PaperPage(paper: Paper) {
     <Verdict paper={paper}/>
     <Standings paper={paper}/>
     <Deliveries paper={paper}/>
-    if @is_reading and @signed is some(it) {
-      <CertificateDialog paper={paper} signed={it} on.close={@is_reading = false}/>
-    }
   </article>
 }
