@@ -2,8 +2,8 @@
 // other files hold the code to these. None of this runs, and it reads only the records' fields, so
 // a slip in one of the code's helpers can't change it too.
 import time { Date }
-import ./calendar { Calendar }
-import ./paper { Attachment, Delivery, Paper }
+import ./calendar { Allowance, Calendar }
+import ./paper { Attachment, Delivery, Kind, Paper }
 import ./roster { Contact, LawyerId, Party, Period, Person, Roster }
 import ./service { Reply, Service }
 
@@ -147,9 +147,20 @@ pub spec fn is_service(
     }
 }
 
-// Rule 7: the reply is due on an open day, as calendar.stet counts it.
+// Rule 7: each kind of paper has its own time to reply, and a notice needs none.
+spec fn time_to_reply(kind: Kind) -> Allowance? {
+  match kind {
+    :pleading => :days(21)
+    :motion => :days(14)
+    :discovery => :days(30)
+    :opposition => :court_days(5)
+    :notice => none
+  }
+}
+
+// The reply is due on an open day, as calendar.stet counts it.
 pub spec fn is_reply(court: Calendar, paper: Paper, delivery: Delivery, reply: Reply) -> Bool {
-  allowance = paper.kind.allowance else return reply == :not_needed
+  allowance = time_to_reply(paper.kind) else return reply == :not_needed
   match reply {
     :due(day) => calendar.is_deadline(court, completed(delivery), allowance, day.day_number())
     :off_calendar => calendar.is_off_calendar(court, completed(delivery), allowance)
