@@ -87,10 +87,13 @@ pub spec fn open_days(calendar: Calendar, from: Int, to: Int) -> Int {
   open_days(calendar, from, to - 1) + if is_court_day(calendar, to - 1) { 1 } else { 0 }
 }
 
+// A day before the calendar's first may have been open, so it can't be passed over as closed.
 pub spec fn is_deadline(calendar: Calendar, start: Int, allowance: Allowance, due: Int) -> Bool {
+  first = calendar.first.day_number()
   is_court_day(calendar, due) and match allowance {
-    :days(count) => due >= start + count and open_days(calendar, start + count, due) == 0
-    :court_days(count) => due > start and open_days(calendar, start + 1, due) == count - 1
+    :days(count) => first <= start + count <= due and open_days(calendar, start + count, due) == 0
+    :court_days(count) =>
+      first <= start + 1 <= due and open_days(calendar, start + 1, due) == count - 1
   }
 }
 
@@ -101,4 +104,32 @@ pub spec fn is_off_calendar(calendar: Calendar, start: Int, allowance: Allowance
     :days(count) => start + count < first or open_days(calendar, start + count, end) == 0
     :court_days(count) => start + 1 < first or open_days(calendar, start + 1, end) < count
   }
+}
+
+// The definitions above leave no choice: a deadline is on the calendar, and no other day is one.
+pub proof fn deadline_is_unique(
+  calendar: Calendar,
+  start: Int,
+  allowance: Allowance,
+  due: Int,
+  other: Int,
+) {
+  require is_deadline(calendar, start, allowance, due)
+  claim not is_off_calendar(calendar, start, allowance)
+  claim if is_deadline(calendar, start, allowance, other) { other == due }
+
+  from = if allowance is :days(count) { start + count } else { start + 1 }
+  court_day_is_counted(calendar, from, due, calendar.last.day_number() + 1)
+  court_day_is_counted(calendar, from, due, other)
+  court_day_is_counted(calendar, from, other, due)
+}
+
+proof fn court_day_is_counted(calendar: Calendar, from: Int, day: Int, to: Int) {
+  claim if from <= day < to and is_court_day(calendar, day) {
+    open_days(calendar, from, day) < open_days(calendar, from, to)
+  }
+
+  decreases max(0, to - day)
+
+  if day + 1 < to { court_day_is_counted(calendar, from, day, to - 1) }
 }

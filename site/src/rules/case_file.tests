@@ -1,52 +1,47 @@
 import ./dates
 import ./fixtures {
-  ann, bo, cy, di, lee, march, moss, motion, sealed_motion, sent, sent_sealed, small_roster,
+  ann, bo, cy, di, lee, march, moss, motion, sealed_motion, sent, sent_sealed, small_case,
 }
 import ./paper { Attachment, AttachmentId }
 
 const paper_id = PaperId(1)
 
-fn small_case() -> Case {
-  Case {
-    caption: Caption { title: "Ann v. Bo", number: "1", court_name: "Court", signer: "Sam" },
-    people: small_roster(),
-    court: holidays.court_calendar(2027, 2027),
-    papers: [sealed_motion([sent_sealed(:party(di), :mail, 8)])],
-  }
+fn leaky_case() -> Case {
+  small_case([sealed_motion([sent_sealed(:party(di), :mail, 8)])])
 }
 
 test "nobody can be removed while a record names them" {
   for id in [ann, cy, di] {
-    expect small_case().changed(:remove_party(id)) fails Unsound {}
+    expect leaky_case().changed(:remove_party(id)) fails Unsound {}
   }
 
-  expect small_case().changed(:remove_lawyer(moss)) fails Unsound {}
-  expect small_case().changed(:remove_party(bo)).people.parties.size == 3
+  expect leaky_case().changed(:remove_lawyer(moss)) fails Unsound {}
+  expect leaky_case().changed(:remove_party(bo)).people.parties.size == 3
 }
 
 test "an attachment that has been sent can't be dropped, which would hide a leak" {
-  expect small_case().changed(:put_paper(motion())) fails Unsound {}
+  expect leaky_case().changed(:put_paper(motion())) fails Unsound {}
 }
 
 test "editing a paper keeps its deliveries" {
-  next = small_case().changed(:put_paper(Paper { ..sealed_motion(), title: "Amended" }))
-  expect next.papers == [Paper { ..small_case().papers[0], title: "Amended" }]
+  next = leaky_case().changed(:put_paper(Paper { ..sealed_motion(), title: "Amended" }))
+  expect next.papers == [Paper { ..leaky_case().papers[0], title: "Amended" }]
 }
 
 test "a delivery that's saved twice is recorded once, and only on a paper that exists" {
   change = Change.put_delivery(paper_id, sent(:lawyer(lee), :hand, 9))
-  expect small_case().changed(change).changed(change).papers[0].deliveries.size == 2
-  expect small_case().changed(:remove_paper(paper_id)).changed(change) fails Unsound {}
+  expect leaky_case().changed(change).changed(change).papers[0].deliveries.size == 2
+  expect leaky_case().changed(:remove_paper(paper_id)).changed(change) fails Unsound {}
 }
 
 test "the last open weekday can't be closed" {
-  var case = small_case()
+  var case = leaky_case()
   for weekday in 1..=4 { case = case.changed(:set_weekday(weekday, true)) }
   expect case.changed(:set_weekday(5, true)) fails Unsound {}
 }
 
 test "a longer calendar gains the new year's holidays, and keeps the changes to the old" {
-  edited = small_case()
+  edited = leaky_case()
     .changed(:reopen_day(dates.date("2027-01-18")))
     .changed(:close_day(Closure { day: march(9), reason: "Snow" }))
   court = edited.changed(:extend_calendar(2028)).court
@@ -55,8 +50,8 @@ test "a longer calendar gains the new year's holidays, and keeps the changes to 
 }
 
 test "a case reads back as it was saved, unless it has been damaged" {
-  text = json.encode(small_case())
-  expect read_case(text) == small_case()
+  text = json.encode(leaky_case())
+  expect read_case(text) == leaky_case()
   expect read_case(text.replace(`"filers":[1]`, `"filers":[9]`)) is none
   expect read_case(text.replace("2027-03-20", "2027-03-02")) is none
   expect read_case("[]") is none
@@ -64,7 +59,7 @@ test "a case reads back as it was saved, unless it has been damaged" {
 
 test "a retrieval stands until more of that delivery turns out to have leaked" {
   second = Attachment { id: AttachmentId(2), label: "Exhibit B", cleared: [di] }
-  var case = small_case()
+  var case = leaky_case()
   case.papers[0].sealed = case.papers[0].sealed + [second]
   case.papers[0].deliveries[0].enclosed.push(second.id)
   case.papers[0].deliveries[0].retrieved_on = march(9)

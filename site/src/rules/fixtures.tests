@@ -1,5 +1,7 @@
 // A small case for the rules' tests. Its days are all in March 2027, whose 1st is a Monday.
 import time { Date }
+import ./case_file { Caption, Case }
+import ./holidays
 import ./paper { Attachment, AttachmentId, Delivery, DeliveryId, Method, Paper, PaperId }
 import ./roster {
   Consent, Contact, Engagement, Lawyer, LawyerId, Party, PartyId, Period, Person, Roster,
@@ -72,4 +74,13 @@ pub fn sent(to: Person, method: Method, day: Int) -> Delivery {
 
 pub fn sent_sealed(to: Person, method: Method, day: Int) -> Delivery {
   Delivery { ..sent(to, method, day), enclosed: [exhibit] }
+}
+
+pub fn small_case(papers: [Paper]) -> Case {
+  Case {
+    caption: Caption { title: "Ann v. Bo", number: "1", court_name: "Court", signer: "Sam" },
+    people: small_roster(),
+    court: holidays.court_calendar(2027, 2027),
+    papers,
+  }
 }

@@ -168,6 +168,19 @@ pub spec fn is_reply(court: Calendar, paper: Paper, delivery: Delivery, reply: R
   }
 }
 
+// The party has been served, and this is what follows for its reply.
+pub spec fn has_reply(
+  people: Roster,
+  court: Calendar,
+  paper: Paper,
+  party: Party,
+  reply: Reply,
+) -> Bool {
+  any delivery in paper.deliveries {
+    is_service(people, court, paper, party, Service { delivery, reply })
+  }
+}
+
 // Rule 8: everyone entitled has been served, and no sealed material is in the wrong hands.
 pub spec fn can_certify(people: Roster, paper: Paper, today: Date) -> Bool {
   (any party in people.parties { is_entitled(paper, party) })
@@ -175,4 +188,28 @@ pub spec fn can_certify(people: Roster, paper: Paper, today: Date) -> Bool {
     and every delivery in paper.deliveries {
       delivery.day <= today and not is_open_leak(people, paper, delivery, today)
     }
+}
+
+// The rules give a party just one answer, even if two deliveries were complete on the same day.
+pub proof fn reply_is_unique(
+  people: Roster,
+  court: Calendar,
+  paper: Paper,
+  party: Party,
+  service: Service,
+  reply: Reply,
+) {
+  require is_service(people, court, paper, party, service)
+  claim has_reply(people, court, paper, party, reply) == (reply == service.reply)
+
+  if not has_reply(people, court, paper, party, reply) { return }
+  allowance = time_to_reply(paper.kind) else return
+  start = completed(service.delivery)
+  match (service.reply, reply) {
+    (:due(day), :due(other)) =>
+      calendar.deadline_is_unique(court, start, allowance, day.day_number(), other.day_number())
+    (:due(day), _) | (_, :due(day)) =>
+      calendar.deadline_is_unique(court, start, allowance, day.day_number(), day.day_number())
+    else => {}
+  }
 }

@@ -32,6 +32,16 @@ test "the table has every deadline, the latest first, and leads to its paper" {
   expect tab.texts(css("h2")) == ["Opposition to Motion to Stay"]
 }
 
+test "each row of the table names the party that must reply, and the paper" {
+  tab = open_january()
+  expect tab.texts(css(".agenda tbody td"))[..12] == [
+    "Fri, Jan 22, 2027", "Brightline Refrigeration", "Motion to Compel Inspection",
+    "Tue, Jan 19, 2027", "Tidewater Cold Storage", "Motion to Compel Inspection",
+    "Tue, Jan 5, 2027", "Hattie Lindqvist", "Opposition to Motion to Stay",
+    "Wed, Dec 30, 2026", "Brightline Refrigeration", "Opposition to Motion to Stay",
+  ]
+}
+
 test "closing a day moves a deadline off it, and opening a holiday moves one back" {
   tab = open_january()
   tab.click("January 22, 2027, 1 reply due")
