@@ -3,7 +3,8 @@
 import time { Date }
 import ../rules/paper { AttachmentId, Delivery, Method, Paper }
 import ../rules/plan
-import ../rules/roster { Person }
+import ../rules/retrieval
+import ../rules/roster { Person, Roster }
 import ../rules/sealing
 import ../store
 import ../views/remarks { Remarks }
@@ -16,12 +17,19 @@ pub view DeliveryForm(paper: Paper, first: Delivery) {
   var enclosed = first.enclosed
   var retrieved_on = first.retrieved_on
 
+  // What had leaked when a retrieval was entered, either here or by Mark retrieved.
+  var returned: List<AttachmentId> = if paper.deliveries.has(first) {
+    []
+  } else {
+    leaked_ids(store.people, paper, first)
+  }
+
   // While this is none, the address is the one on record for the recipient and the method.
   var own_address: Text? = if is_recorded(paper, first) { first.address } else { none }
 
   live on_record = plan.address_for(store.people, @to, @method, @day else first.day)
   live address = @own_address else @on_record
-  live draft = Delivery {
+  live entered = Delivery {
     id: first.id,
     to: @to,
     method: @method,
@@ -31,12 +39,13 @@ pub view DeliveryForm(paper: Paper, first: Delivery) {
     retrieved_on: @retrieved_on,
   }
 
+  live draft = retrieval.reviewed(store.case, store.people, paper, @entered, @returned)
   live is_leak = not sealing.leaked_by(store.people, paper, @draft).is_empty()
   live is_known = store.people.contact(@to) is not none
   live outcome = if @day is none {
     :incomplete("Enter the day it was sent.")
   } else {
-    outcome_of(paper, @draft, store.today)
+    outcome_of(paper, @draft, @returned, store.today)
   }
 
   live removal = if is_recorded(paper, first) {
@@ -106,7 +115,19 @@ pub view DeliveryForm(paper: Paper, first: Delivery) {
       </fieldset>
     }
     if @is_leak or @retrieved_on is not none {
-      <label>"Returned or destroyed on" <input type="date" value={edit @retrieved_on}/></label>
+      <label>
+        "Returned or destroyed on"
+        <input
+          type="date"
+          value={edit @retrieved_on}
+          on.input={@returned = leaked_ids(store.people, paper, @entered)}
+        />
+      </label>
+    }
+    if @draft.retrieved_on != @retrieved_on {
+      <p class="alert warning" role="alert">
+        "More has leaked than was retrieved, so this reopens the leak. If all of it has come back, enter the day again."
+      </p>
     }
     <div class="preview" role="status">
       if @day is not none and @is_known { <Remarks paper={paper} delivery={@draft}/> }
@@ -118,7 +139,11 @@ fn is_recorded(paper: Paper, delivery: Delivery) -> Bool {
   paper.deliveries.any(other => other.id == delivery.id)
 }
 
-fn outcome_of(paper: Paper, draft: Delivery, today: Date) -> Outcome {
+fn leaked_ids(people: Roster, paper: Paper, delivery: Delivery) -> List<AttachmentId> {
+  sealing.leaked_by(people, paper, delivery).map(attachment => attachment.id)
+}
+
+fn outcome_of(paper: Paper, draft: Delivery, returned: [AttachmentId], today: Date) -> Outcome {
   if today < draft.day {
     return :incomplete("That day hasn’t come yet. Record a delivery once it’s been sent.")
   }
@@ -128,7 +153,7 @@ fn outcome_of(paper: Paper, draft: Delivery, today: Date) -> Outcome {
     return :incomplete("It can only be retrieved between the day it was sent and today.")
   }
 
-  :ready(:put_delivery(paper.id, draft), "Delivery saved.")
+  :ready(:put_delivery(paper.id, draft, returned), "Delivery saved.")
 }
 
 view RecipientField(chosen: Person, on.choose: Person) {

@@ -3,9 +3,9 @@ import json { Json }
 import time { Date }
 import ./calendar { Calendar, Closure, Weekday }
 import ./holidays
-import ./paper { Delivery, DeliveryId, Paper, PaperId }
+import ./paper { AttachmentId, Delivery, DeliveryId, Paper, PaperId }
+import ./retrieval
 import ./roster { Lawyer, LawyerId, Party, PartyId, Roster }
-import ./sealing
 
 pub data Caption { title: Text, number: Text, court_name: Text, signer: Text }
 
@@ -22,7 +22,8 @@ pub type Change =
   | remove_lawyer(LawyerId)
   | put_paper(Paper)
   | remove_paper(PaperId)
-  | put_delivery(PaperId, Delivery)
+  // If a retrieval is being entered, `returned` has the attachments that it's of.
+  | put_delivery(paper: PaperId, sent: Delivery, returned: List<AttachmentId>)
   | remove_delivery(PaperId, DeliveryId)
   | close_day(Closure)
   | reopen_day(Date)
@@ -36,6 +37,16 @@ pub data Unsound {}
 pub fn Case.changed(self, change: Change) -> Case {
   claim if succeeds { result.is_sound() }
 
+  var next = @edited(change)
+  if change is not :replace(_) {
+    next.papers = next.papers.map(paper => @with_leaks_reopened(change, next.people, paper))
+  }
+
+  if not next.is_sound() { fail Unsound {} }
+  next
+}
+
+fn Case.edited(self, change: Change) -> Case {
   var next = copy self
   match change {
     :replace(other) => next = other
@@ -50,7 +61,7 @@ pub fn Case.changed(self, change: Change) -> Case {
       put(edit next.papers, Paper { ..paper, deliveries }, it => it.id == paper.id)
     }
     :remove_paper(id) => next.papers.retain(paper => paper.id != id)
-    :put_delivery(id, sent) =>
+    :put_delivery(id, sent, _) =>
       put(edit next.papers[@place_of(id)].deliveries, sent, it => it.id == sent.id)
     :remove_delivery(id, gone) => next.papers[@place_of(id)].deliveries.retain(it => it.id != gone)
     :close_day(closure) => put(edit next.court.closures, closure, it => it.day == closure.day)
@@ -62,23 +73,21 @@ pub fn Case.changed(self, change: Change) -> Case {
     :extend_calendar(year) => next.court = holidays.extended(@court, year)
   }
 
-  if change is :put_party(_) | :put_paper(_) { next.reopen_wider_leaks(self) }
-  if not next.is_sound() { fail Unsound {} }
   next
 }
 
-// A retrieval was of the material then known to have leaked. If a corrected clearance or date of
-// acting shows that more did, the certificate mustn't say that this came back too.
-fn Case.reopen_wider_leaks(edit self, before: Case) {
-  for edit paper in @papers {
-    earlier = before.paper(paper.id) else continue
-    for at in 0..paper.deliveries.size {
-      known = sealing.leaked_by(before.people, earlier, paper.deliveries[at]).map(it => it.id)
-      if sealing.leaked_by(@people, paper, paper.deliveries[at]).any(it => not known.has(it.id)) {
-        paper.deliveries[at].retrieved_on = none
-      }
-    }
-  }
+// `people` and `paper` are as the change leaves them.
+fn Case.with_leaks_reopened(self, change: Change, people: Roster, paper: Paper) -> Paper {
+  deliveries = paper.deliveries.map(delivery => {
+    retrieval.reviewed(self, people, paper, delivery, change.returned(paper.id, delivery.id))
+  })
+
+  Paper { ..paper, deliveries }
+}
+
+fn Change.returned(self, paper: PaperId, delivery: DeliveryId) -> List<AttachmentId> {
+  :put_delivery(id, sent, returned) = self else return []
+  if id == paper and sent.id == delivery { returned } else { [] }
 }
 
 fn put<T: Copy + Owned>(edit items: List<T>, item: T, is_same: fn(T) -> Bool) {

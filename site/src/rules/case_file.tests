@@ -1,6 +1,6 @@
 import ./dates
 import ./fixtures {
-  ann, bo, cy, di, lee, march, moss, motion, sealed_motion, sent, sent_sealed, small_case,
+  ann, bo, cy, di, exhibit, lee, march, moss, motion, sealed_motion, sent, sent_sealed, small_case,
 }
 import ./paper { Attachment, AttachmentId }
 
@@ -29,7 +29,7 @@ test "editing a paper keeps its deliveries" {
 }
 
 test "a delivery that's saved twice is recorded once, and only on a paper that exists" {
-  change = Change.put_delivery(paper_id, sent(:lawyer(lee), :hand, 9))
+  change = Change.put_delivery(paper_id, sent(:lawyer(lee), :hand, 9), [])
   expect leaky_case().changed(change).changed(change).papers[0].deliveries.size == 2
   expect leaky_case().changed(:remove_paper(paper_id)).changed(change) fails Unsound {}
 }
@@ -68,4 +68,14 @@ test "a retrieval stands until more of that delivery turns out to have leaked" {
   expect case.changed(:put_paper(edited)).papers[0].deliveries[0].retrieved_on == march(9)
   edited.sealed = [edited.sealed[0], Attachment { ..second, cleared: [] }]
   expect case.changed(:put_paper(edited)).papers[0].deliveries[0].retrieved_on is none
+}
+
+test "a retrieval isn't moved to another recipient or day, unless the change reports it" {
+  leak = Delivery { ..sent_sealed(:party(di), :mail, 8), retrieved_on: march(9) }
+  case = small_case([sealed_motion([leak])])
+  for moved in [Delivery { ..leak, to: :party(bo) }, Delivery { ..leak, retrieved_on: march(8) }] {
+    expect case.changed(:put_delivery(paper_id, moved, [])).papers[0].deliveries
+      == [Delivery { ..moved, retrieved_on: none }]
+    expect case.changed(:put_delivery(paper_id, moved, [exhibit])).papers[0].deliveries == [moved]
+  }
 }

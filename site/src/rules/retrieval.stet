@@ -1,0 +1,35 @@
+// A retrieval is of the material that was known to have leaked when it was entered. If a correction
+// shows that more did, the certificate mustn't say that this came back too.
+import ./case_file { Case }
+import ./paper { AttachmentId, Delivery, Paper, PaperId }
+import ./roster { Roster }
+import ./sealing
+
+// The delivery, without its retrieval unless that accounts for all that it now leaks. `returned`
+// has the attachments that are being reported back, beyond those on record in the case `before`.
+pub fn reviewed(
+  before: Case,
+  people: Roster,
+  paper: Paper,
+  delivery: Delivery,
+  returned: [AttachmentId],
+) -> Delivery {
+  if delivery.retrieved_on is none { return delivery }
+
+  is_all_back = sealing.leaked_by(people, paper, delivery).all(leaked => {
+    returned.has(leaked.id) or had_come_back(before, paper.id, delivery, leaked.id)
+  })
+
+  if is_all_back { delivery } else { Delivery { ..delivery, retrieved_on: none } }
+}
+
+fn had_come_back(case: Case, id: PaperId, delivery: Delivery, attachment: AttachmentId) -> Bool {
+  case.papers.any(
+    paper => paper.id == id and paper.deliveries.any(recorded => {
+      recorded.id == delivery.id
+        and recorded.to == delivery.to
+        and recorded.retrieved_on == delivery.retrieved_on
+        and sealing.leaked_by(case.people, paper, recorded).any(leaked => leaked.id == attachment)
+    })
+  )
+}
