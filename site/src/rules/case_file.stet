@@ -2,6 +2,7 @@
 import json { Json }
 import time { Date }
 import ./calendar { Calendar, Closure, Weekday }
+import ./change_rules
 import ./holidays
 import ./paper { AttachmentId, Delivery, DeliveryId, Paper, PaperId }
 import ./retrieval
@@ -36,6 +37,16 @@ pub data Unsound {}
 
 pub fn Case.changed(self, change: Change) -> Case {
   claim if succeeds { result.is_sound() }
+
+  // Whatever is corrected, nothing counts as retrieved unless somebody said that it came back.
+  claim if succeeds and change is not :replace(_) {
+    every paper in result.papers {
+      every delivery in paper.deliveries {
+        delivery.retrieved_on is none
+          or change_rules.is_all_back(self, change, result.people, paper, delivery)
+      }
+    }
+  }
 
   var next = @edited(change)
   if change is not :replace(_) {
@@ -78,6 +89,8 @@ fn Case.edited(self, change: Change) -> Case {
 
 // `people` and `paper` are as the change leaves them.
 fn Case.with_leaks_reopened(self, change: Change, people: Roster, paper: Paper) -> Paper {
+  claim change_rules.has_leaks_reopened(self, change, people, paper, result)
+
   deliveries = paper.deliveries.map(delivery => {
     retrieval.reviewed(self, people, paper, delivery, change.returned(paper.id, delivery.id))
   })

@@ -1,6 +1,7 @@
 // A retrieval is of the material that was known to have leaked when it was entered. If a correction
 // shows that more did, the certificate mustn't say that this came back too.
 import ./case_file { Case }
+import ./change_rules
 import ./paper { AttachmentId, Delivery, Paper, PaperId }
 import ./roster { Roster }
 import ./sealing
@@ -24,6 +25,8 @@ pub fn reviewed(
 }
 
 fn had_come_back(case: Case, id: PaperId, delivery: Delivery, attachment: AttachmentId) -> Bool {
+  claim result == change_rules.was_retrieved(case, id, delivery, attachment)
+
   case.papers.any(
     paper => paper.id == id and paper.deliveries.any(recorded => {
       recorded.id == delivery.id
