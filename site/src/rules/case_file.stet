@@ -7,6 +7,9 @@ import ./holidays
 import ./paper { AttachmentId, Delivery, DeliveryId, Paper, PaperId }
 import ./retrieval
 import ./roster { Lawyer, LawyerId, Party, PartyId, Roster }
+import ./soundness
+
+const weekdays: [Weekday; 7] = [1, 2, 3, 4, 5, 6, 7]
 
 pub data Caption { title: Text, number: Text, court_name: Text, signer: Text }
 
@@ -36,7 +39,7 @@ pub type Change =
 pub data Unsound {}
 
 pub fn Case.changed(self, change: Change) -> Case {
-  claim if succeeds { result.is_sound() }
+  claim if succeeds { soundness.is_sound(result) }
 
   // Whatever is corrected, nothing counts as retrieved unless somebody said that it came back.
   claim if succeeds and change is not :replace(_) {
@@ -119,6 +122,8 @@ pub fn Case.papers_newest_first(self) -> List<Paper> {
 
 // Reads a case that was saved, in the browser or in a file. Either may have been edited by hand.
 pub fn read_case(text: Str) -> Case? {
+  claim if result is some(found) { soundness.is_sound(found) }
+
   case = try json.try_decode<Case>(text)
   if case.is_sound() { case } else { none }
 }
@@ -126,6 +131,8 @@ pub fn read_case(text: Str) -> Case? {
 // No id is used twice, each one that's named belongs to something, every paper has a filer, and
 // the court sometimes opens.
 pub fn Case.is_sound(self) -> Bool {
+  claim result == soundness.is_sound(self)
+
   (parties, lawyers) = (@people.parties, @people.lawyers)
   are_distinct(parties.map(party => Int(party.id)))
     and are_distinct(lawyers.map(lawyer => Int(lawyer.id)))
@@ -133,10 +140,12 @@ pub fn Case.is_sound(self) -> Bool {
     and parties.all(party => party.engagements.all(it => @people.lawyer(it.lawyer) is not none))
     and @papers.all(paper => is_sound_paper(@people, paper))
     and @court.first <= @court.last
-    and Set.of(@court.closed_weekdays).size < 7
+    and weekdays.any(weekday => not @court.closed_weekdays.has(weekday))
 }
 
 fn is_sound_paper(people: Roster, paper: Paper) -> Bool {
+  claim result == soundness.is_sound_paper(people, paper)
+
   named = paper.filers + paper.sealed.flat_map(attachment => attachment.cleared)
   not paper.filers.is_empty()
     and named.all(id => people.party(id) is not none)
@@ -144,8 +153,13 @@ fn is_sound_paper(people: Roster, paper: Paper) -> Bool {
     and are_distinct(paper.deliveries.map(delivery => Int(delivery.id)))
     and paper.deliveries.all(delivery => {
       people.contact(delivery.to) is not none
-        and paper.enclosed_in(delivery).size == delivery.enclosed.size
+        and are_distinct(delivery.enclosed.map(id => Int(id)))
+        and delivery.enclosed.all(id => paper.sealed.any(attachment => attachment.id == id))
     })
 }
 
-fn are_distinct(ids: [Int]) -> Bool { Set.of(ids).size == ids.size }
+fn are_distinct(ids: [Int]) -> Bool {
+  claim result == ids.all_distinct(id => id)
+
+  Set.of(ids).size == ids.size
+}

@@ -54,6 +54,8 @@ test "a case reads back as it was saved, unless it has been damaged" {
   expect read_case(text) == leaky_case()
   expect read_case(text.replace(`"filers":[1]`, `"filers":[9]`)) is none
   expect read_case(text.replace("2027-03-20", "2027-03-02")) is none
+  expect read_case(text.replace(`"enclosed":[1]`, `"enclosed":[9]`)) is none
+  expect read_case(text.replace(`"enclosed":[1]`, `"enclosed":[1,1]`)) is none
   expect read_case("[]") is none
 }
 
