@@ -40,6 +40,7 @@ pub data Unsound {}
 
 pub fn Case.changed(self, change: Change) -> Case {
   claim if succeeds { soundness.is_sound(result) }
+  claim if succeeds { change_rules.is_outcome(self, change, result) }
 
   // Whatever is corrected, nothing counts as retrieved unless somebody said that it came back.
   claim if succeeds and change is not :replace(_) {
@@ -47,6 +48,16 @@ pub fn Case.changed(self, change: Change) -> Case {
       every delivery in paper.deliveries {
         delivery.retrieved_on is none
           or change_rules.is_all_back(self, change, result.people, paper, delivery)
+      }
+    }
+  }
+
+  // Nobody loses the record of a delivery, or has it rewritten, by changing something else.
+  claim if succeeds {
+    every paper in @papers {
+      every delivery in paper.deliveries {
+        change_rules.is_aimed_at(change, paper, delivery)
+          or change_rules.still_has(result, paper.id, delivery)
       }
     }
   }
@@ -61,6 +72,8 @@ pub fn Case.changed(self, change: Change) -> Case {
 }
 
 fn Case.edited(self, change: Change) -> Case {
+  claim if succeeds { change_rules.is_edit(self, change, result) }
+
   var next = copy self
   match change {
     :replace(other) => next = other

@@ -1,9 +1,125 @@
 // The rules for changing a case, written a second time for the prover. As in rulebook.stet, none of
 // this runs, and it calls none of the code's helpers.
+import time
+import ./calendar { Calendar, Weekday }
 import ./case_file { Case, Change }
 import ./paper { AttachmentId, Delivery, Paper, PaperId }
 import ./roster { Roster }
 import ./rulebook
+
+// A change makes its own edit, reopens the leaks that have grown, and does nothing else. A case
+// that replaces this one is taken as it is.
+pub spec fn is_outcome(before: Case, change: Change, after: Case) -> Bool {
+  if change is :replace(other) { return identical(after, other) }
+  any edited: Case {
+    is_edit(before, change, edited)
+      and identical(after, Case { ..edited, papers: after.papers })
+      and after.papers.size == edited.papers.size
+      and every at, paper in edited.papers {
+        has_leaks_reopened(before, change, edited.people, paper, after.papers[at])
+      }
+  }
+}
+
+// Each arm says which part of the case may differ, and then how.
+pub spec fn is_edit(before: Case, change: Change, after: Case) -> Bool {
+  (was, now) = (before.people, after.people)
+  only_parties = identical(after, Case { ..before, people: Roster { ..was, parties: now.parties } })
+  only_lawyers = identical(after, Case { ..before, people: Roster { ..was, lawyers: now.lawyers } })
+  only_papers = identical(after, Case { ..before, papers: after.papers })
+  only_court = identical(after, Case { ..before, court: after.court })
+  only_closures = only_court
+    and identical(after.court, Calendar { ..before.court, closures: after.court.closures })
+  only_weekdays = only_court and identical(after.court, Calendar {
+    ..before.court,
+    closed_weekdays: after.court.closed_weekdays,
+  })
+
+  match change {
+    :replace(other) => identical(after, other)
+    :set_caption(caption) => identical(after, Case { ..before, caption })
+    :put_party(party) =>
+      only_parties and is_put(was.parties, now.parties, party, it => it.id == party.id)
+    :remove_party(id) =>
+      only_parties and identical(now.parties, was.parties.filter(it => it.id != id))
+    :put_lawyer(lawyer) =>
+      only_lawyers and is_put(was.lawyers, now.lawyers, lawyer, it => it.id == lawyer.id)
+    :remove_lawyer(id) =>
+      only_lawyers and identical(now.lawyers, was.lawyers.filter(it => it.id != id))
+    :put_paper(paper) => only_papers and is_paper_put(before.papers, after.papers, paper)
+    :remove_paper(id) =>
+      only_papers and identical(after.papers, before.papers.filter(it => it.id != id))
+    :put_delivery(id, sent, _) => only_papers
+      and differs_in_deliveries(before.papers, after.papers, id, (earlier, later) => {
+        is_put(earlier.deliveries, later.deliveries, sent, it => it.id == sent.id)
+      })
+    :remove_delivery(id, gone) => only_papers
+      and differs_in_deliveries(before.papers, after.papers, id, (earlier, later) => {
+        identical(later.deliveries, earlier.deliveries.filter(it => it.id != gone))
+      })
+    :close_day(closure) => only_closures
+      and is_put(before.court.closures, after.court.closures, closure, it => it.day == closure.day)
+    :reopen_day(day) => only_closures
+      and identical(after.court.closures, before.court.closures.filter(it => it.day != day))
+    :set_weekday(weekday, is_closed) => only_weekdays and every other: Weekday {
+      after.court.closed_weekdays.has(other)
+        == if other == weekday { is_closed } else { before.court.closed_weekdays.has(other) }
+    }
+    :extend_calendar(year) => only_court and is_extension(before.court, after.court, year)
+  }
+}
+
+// The item takes the place of the one that it's a new version of, or else goes at the end.
+pub spec fn is_put<T: Exact>(before: [T], after: [T], item: T, is_same: fn(T) -> Bool) -> Bool {
+  if not before.any(is_same) { return identical(after, before + [item]) }
+  any at in 0..before.size {
+    is_same(before[at]) and identical(after, before.with_item_at(at, item))
+  }
+}
+
+// An edited paper keeps the deliveries on record, and a new one has none.
+spec fn is_paper_put(before: [Paper], after: [Paper], paper: Paper) -> Bool {
+  if not before.any(it => it.id == paper.id) {
+    added = after.last() else return false
+    return added.deliveries.size == 0
+      and identical(after, before + [Paper { ..paper, deliveries: added.deliveries }])
+  }
+
+  any at in 0..before.size {
+    before[at].id == paper.id and identical(after, before.with_item_at(at, Paper {
+      ..paper,
+      deliveries: before[at].deliveries,
+    }))
+  }
+}
+
+spec fn differs_in_deliveries(
+  before: [Paper],
+  after: [Paper],
+  id: PaperId,
+  is_right: fn(Paper, Paper) -> Bool,
+) -> Bool {
+  after.size == before.size and any at in 0..before.size {
+    before[at].id == id
+      and identical(after, before.with_item_at(at, Paper {
+        ..before[at],
+        deliveries: after[at].deliveries,
+      }))
+      and is_right(before[at], after[at])
+  }
+}
+
+// The calendar reaches into that year, and each day that it already had stays open or closed.
+pub spec fn is_extension(before: Calendar, after: Calendar, year: time.Year) -> Bool {
+  after.first <= before.first
+    and before.last <= after.last
+    and after.first.year <= year <= after.last.year
+    and after.closed_weekdays == before.closed_weekdays
+    and (every closure in before.closures { after.closures.has(closure) })
+    and every closure in after.closures {
+      before.closures.has(closure) or closure.day < before.first or before.last < closure.day
+    }
+}
 
 // The case has this attachment down as leaked by this delivery, and as retrieved from the same
 // person on the same day.
@@ -72,4 +188,24 @@ pub spec fn has_leaks_reopened(
         },
       )
     }
+}
+
+// The change corrects or deletes this delivery, deletes its paper, or replaces the whole case.
+pub spec fn is_aimed_at(change: Change, paper: Paper, delivery: Delivery) -> Bool {
+  match change {
+    :replace(_) => true
+    :remove_paper(id) => id == paper.id
+    :put_delivery(id, sent, _) => id == paper.id and sent.id == delivery.id
+    :remove_delivery(id, gone) => id == paper.id and gone == delivery.id
+    else => false
+  }
+}
+
+// The delivery is on record as it was, though its leak may have been reopened.
+pub spec fn still_has(case: Case, id: PaperId, delivery: Delivery) -> Bool {
+  any paper in case.papers {
+    paper.id == id
+      and (paper.deliveries.has(delivery)
+        or paper.deliveries.has(Delivery { ..delivery, retrieved_on: none }))
+  }
 }

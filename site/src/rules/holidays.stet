@@ -1,6 +1,7 @@
 // The calendar that the sample court supplies.
 import time { Date }
 import ./calendar { Calendar, Closure, Weekday }
+import ./change_rules
 
 pub fn court_calendar(first_year: time.Year, last_year: time.Year) -> Calendar {
   var closures = List<Closure>()
@@ -17,6 +18,8 @@ pub fn court_calendar(first_year: time.Year, last_year: time.Year) -> Calendar {
 // Stretches a calendar to take in `year`, with the court's usual holidays on the days that it
 // gains.
 pub fn extended(court: Calendar, year: time.Year) -> Calendar {
+  claim change_rules.is_extension(court, result, year)
+
   wider = court_calendar(min(court.first.year, year), max(court.last.year, year))
   gained = wider.closures.filter(closure => not court.knows(closure.day))
   Calendar { ..court, first: wider.first, last: wider.last, closures: court.closures + gained }
