@@ -9,6 +9,8 @@ import ./retrieval
 import ./roster { Lawyer, LawyerId, Party, PartyId, Roster }
 import ./soundness
 
+part proofs/case_file
+
 const weekdays: [Weekday; 7] = [1, 2, 3, 4, 5, 6, 7]
 
 pub data Caption { title: Text, number: Text, court_name: Text, signer: Text }
@@ -39,6 +41,8 @@ pub type Change =
 pub data Unsound {}
 
 pub fn Case.changed(self, change: Change) -> Case {
+  claim never panics
+  claim if soundness.is_sound(self) { succeeds == change_rules.is_valid(self, change) }
   claim if succeeds { soundness.is_sound(result) }
   claim if succeeds { change_rules.is_outcome(self, change, result) }
 
@@ -63,8 +67,12 @@ pub fn Case.changed(self, change: Change) -> Case {
   }
 
   var next = @edited(change)
+  spec edited = next
+  proof valid_edit_is_sound(self, change, edited)
+
   if change is not :replace(_) {
     next.papers = next.papers.map(paper => @with_leaks_reopened(change, next.people, paper))
+    proof reopening_keeps_soundness(self, change, edited, next)
   }
 
   if not next.is_sound() { fail Unsound {} }
@@ -72,7 +80,11 @@ pub fn Case.changed(self, change: Change) -> Case {
 }
 
 fn Case.edited(self, change: Change) -> Case {
-  claim if succeeds { change_rules.is_edit(self, change, result) }
+  claim if succeeds {
+    change_rules.is_edit(self, change, result)
+  } else {
+    not change_rules.is_valid(self, change)
+  }
 
   var next = copy self
   match change {

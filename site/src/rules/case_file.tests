@@ -81,3 +81,15 @@ test "a retrieval isn't moved to another recipient or day, unless the change rep
     expect case.changed(:put_delivery(paper_id, moved, [exhibit])).papers[0].deliveries == [moved]
   }
 }
+
+test "once nothing names them, a party and a lawyer can be removed" {
+  case = leaky_case()
+    .changed(:remove_delivery(paper_id, DeliveryId(8)))
+    .changed(:remove_party(di))
+    .changed(:put_paper(motion()))
+    .changed(:remove_party(cy))
+    .changed(:remove_lawyer(moss))
+  expect case.people.parties.map(party => party.id) == [ann, bo]
+  expect case.people.lawyers.map(lawyer => lawyer.id) == [lee]
+  expect case.papers == [motion()]
+}

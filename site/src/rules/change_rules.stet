@@ -4,8 +4,56 @@ import time
 import ./calendar { Calendar, Weekday }
 import ./case_file { Case, Change }
 import ./paper { AttachmentId, Delivery, Paper, PaperId }
-import ./roster { Roster }
+import ./roster { LawyerId, PartyId, Person, Roster }
 import ./rulebook
+import ./soundness
+
+// Which changes a sound case accepts.
+pub spec fn is_valid(case: Case, change: Change) -> Bool {
+  match change {
+    :replace(other) => soundness.is_sound(other)
+    :put_party(party) => soundness.knows_lawyers_of(case.people, party)
+    :remove_party(id) => not names_party(case, id)
+    :remove_lawyer(id) => not names_lawyer(case, id)
+    :put_paper(paper) =>
+      soundness.is_sound_filing(case.people, paper) and keeps_sent_attachments(case, paper)
+    :put_delivery(id, sent, _) => any paper in case.papers {
+      paper.id == id and soundness.is_sound_delivery(case.people, paper.sealed, sent)
+    }
+    :remove_delivery(id, _) => any paper in case.papers { paper.id == id }
+    :set_weekday(weekday, is_closed) => not is_closed or any other: Weekday {
+      other != weekday and not case.court.closed_weekdays.has(other)
+    }
+    :set_caption(_) | :put_lawyer(_) | :remove_paper(_) => true
+    :close_day(_) | :reopen_day(_) | :extend_calendar(_) => true
+  }
+}
+
+spec fn names_party(case: Case, id: PartyId) -> Bool {
+  was_sent_to(case, :party(id)) or any paper in case.papers {
+    paper.filers.has(id) or any attachment in paper.sealed { attachment.cleared.has(id) }
+  }
+}
+
+spec fn names_lawyer(case: Case, id: LawyerId) -> Bool {
+  was_sent_to(case, :lawyer(id)) or any party in case.people.parties {
+    any engagement in party.engagements { engagement.lawyer == id }
+  }
+}
+
+spec fn was_sent_to(case: Case, person: Person) -> Bool {
+  any paper in case.papers {
+    any delivery in paper.deliveries { delivery.to == person }
+  }
+}
+
+spec fn keeps_sent_attachments(case: Case, paper: Paper) -> Bool {
+  every recorded in case.papers {
+    recorded.id != paper.id or every delivery in recorded.deliveries {
+      soundness.has_enclosures_of(paper.sealed, delivery)
+    }
+  }
+}
 
 // A change makes its own edit, reopens the leaks that have grown, and does nothing else. A case
 // that replaces this one is taken as it is.

@@ -1,0 +1,39 @@
+// Why checking a changed case for soundness refuses exactly the changes that aren't valid.
+part of case_file
+
+proof fn valid_edit_is_sound(before: Case, change: Change, after: Case) {
+  require change_rules.is_edit(before, change, after)
+  claim if soundness.is_sound(before) {
+    soundness.is_sound(after) == change_rules.is_valid(before, change)
+  }
+
+  if not soundness.is_sound(before) { return }
+  is_valid = change_rules.is_valid(before, change)
+  match change {
+    :put_party(_) => { prove soundness.is_sound(after) == is_valid }
+    :remove_party(_) => { prove soundness.is_sound(after) == is_valid }
+    :put_lawyer(_) => { prove soundness.is_sound(after) == is_valid }
+    :remove_lawyer(_) => { prove soundness.is_sound(after) == is_valid }
+    :put_paper(_) => { prove soundness.is_sound(after) == is_valid }
+    :remove_paper(_) => { prove soundness.is_sound(after) == is_valid }
+    :put_delivery(_, _, _) => { prove soundness.is_sound(after) == is_valid }
+    :remove_delivery(_, _) => { prove soundness.is_sound(after) == is_valid }
+    :set_weekday(_, _) => { prove soundness.is_sound(after) == is_valid }
+    else => {}
+  }
+}
+
+proof fn reopening_keeps_soundness(before: Case, change: Change, edited: Case, after: Case) {
+  require identical(after, Case { ..edited, papers: after.papers })
+  require after.papers.size == edited.papers.size
+  require every at, paper in edited.papers {
+    change_rules.has_leaks_reopened(before, change, edited.people, paper, after.papers[at])
+  }
+
+  claim soundness.is_sound(after) == soundness.is_sound(edited)
+
+  prove every at, paper in edited.papers {
+    soundness.is_sound_paper(edited.people, paper)
+      == soundness.is_sound_paper(edited.people, after.papers[at])
+  }
+}
