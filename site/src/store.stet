@@ -30,7 +30,8 @@ pub var today = local_today()
 // A page that's left open overnight mustn't put yesterday's date on a certificate.
 task follow_the_date {
   loop {
-    await sleep(30s)
+    // Waking on the clock's own half minutes catches midnight, in any zone, as it comes.
+    await sleep(30s - Duration.from_ms(Clock.now().ms().floor_mod(30_000)))
     @today = local_today()
   }
 }
