@@ -14,6 +14,9 @@ import ./views/rules_screen { RulesScreen }
 
 const config = site.Config { base: "./" }
 
+// No handler sends the case, or anything else, anywhere.
+claim never uses network
+
 view Page() {
   <div class="app">
     <Masthead/>

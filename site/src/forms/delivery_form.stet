@@ -143,7 +143,19 @@ fn leaked_ids(people: Roster, paper: Paper, delivery: Delivery) -> List<Attachme
   sealing.leaked_by(people, paper, delivery).map(attachment => attachment.id)
 }
 
-fn outcome_of(paper: Paper, draft: Delivery, returned: [AttachmentId], today: Date) -> Outcome {
+fn outcome_of(paper: Paper, draft: Delivery, returned: List<AttachmentId>, today: Date) -> Outcome {
+  // Neither a delivery nor a retrieval is recorded before its day.
+  claim if result is :ready(change, _) {
+    change == :put_delivery(paper.id, draft, returned)
+      and draft.day <= today
+      and (draft.retrieved_on else today) <= today
+  }
+
+  // A copy that has been sent can be recorded, however mistaken it was.
+  claim if draft.day <= today and draft.address != "" and draft.retrieved_on is none {
+    result is :ready(_, _)
+  }
+
   if today < draft.day {
     return :incomplete("That day hasn’t come yet. Record a delivery once it’s been sent.")
   }

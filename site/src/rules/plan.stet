@@ -16,6 +16,11 @@ pub fn errands(people: Roster, paper: Paper, day: Date) -> List<Errand> {
 
   claim every errand in result { is_good_advice(people, paper, day, errand) }
 
+  // Nobody is sent a copy for a party that already has one.
+  claim every errand in result {
+    every party in errand.parties { rulebook.is_missed(people, paper, party) }
+  }
+
   waiting = service.unserved(people, paper)
   var found = List<Errand>()
   for at, party in waiting {
