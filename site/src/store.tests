@@ -1,5 +1,6 @@
-import test_tabs { BrowserTab, open_tab }
-import ./pages { problems }
+import json
+import test_tabs { BrowserTab, css, open_tab }
+import ./pages { deadlines, problems }
 
 with test_tabs
 
@@ -41,4 +42,34 @@ test "a change that the browser can't store isn't called saved" {
   tab.set_storage_full(true)
   serve(tab, "Hattie Lindqvist")
   expect tab.screen().contains("couldn't be saved") and not tab.screen().contains("Delivery saved.")
+}
+
+test "if two tabs edit the same delivery, the later save stands" {
+  (one, other) = (open_tab("/"), open_tab("/"))
+  for (tab, method) in [(one, "Hand"), (other, "Courier")] {
+    tab.click("Edit the Jan 5 delivery to Celia Park")
+    tab.click(method)
+  }
+
+  one.click("Save")
+  other.click("Save")
+  expect deadlines(one)[2] == "Brightline Refrigeration: Wed, Jan 20, 2027"
+}
+
+test "a saved case that reads well, but names a lawyer who's gone, isn't loaded" {
+  var damaged = sample.sample_case()
+  damaged.people.lawyers.truncate(3)
+  tab = open_tab("/")
+  tab.store(:local, "case", json.encode(damaged))
+  tab.reload()
+  expect tab.count(css(".unreadable")) == 1
+}
+
+test "Undo goes back 100 changes" {
+  set_time_limit(120s)
+  tab = open_tab("/")
+  tab.click("Calendar")
+  for _ in 0..101 { tab.press_in("Sunday", "space") }
+  for _ in 0..100 { tab.press_in("Undo last change", "enter") }
+  expect tab.is_disabled("Undo last change") and not tab.is_checked("Sunday")
 }

@@ -91,3 +91,20 @@ test "a delivery keeps the address it went to when the recipient moves" {
   tab.click("Certificate")
   expect tab.texts(css(".certificate li"))[2].contains("at 905 Union Avenue, Millbrook.")
 }
+
+test "a postal address that isn't on record is pointed out, and still counts" {
+  tab = open_tab("/")
+  tab.click("Record delivery to Hattie Lindqvist")
+  expect tab.texts(css("dialog label small")) == []
+  tab.type("Address", "Courtroom 4")
+  expect tab.texts(css("dialog label small")) == ["On record: 3 Cider Mill Lane, Eastbank"]
+  expect preview(tab) == ["Serves Hattie Lindqvist."]
+}
+
+test "a sealed attachment that's ticked for the wrong person is recorded as a leak" {
+  tab = open_tab("/")
+  tab.click("Record delivery to Hattie Lindqvist")
+  tab.click("Exhibit C")
+  tab.click("Save")
+  expect problems(tab)[1] == "Sealed Exhibit C went to Hattie Lindqvist"
+}

@@ -76,3 +76,20 @@ test "no day is closed twice when New Year's Day is a Saturday" {
   days = court_calendar(2027, 2028).closures.map(closure => closure.day)
   expect Set.of(days).size == days.size
 }
+
+test "the holidays that go by weekday are in the right week, however the year starts" {
+  for year in 2026..2054 {
+    weeks = holidays_in(time.Year(year))
+      .map(holiday => holiday.day)
+      .filter(day => day.month is 2 | 5 | 9 or (day.month is 1 | 11 and day.day > 12))
+      .map(
+        day => (
+          day.weekday(),
+          if day.month == 5 { (31 - day.day) / 7 + 1 } else { day.day.ceil_div(7) },
+        )
+      )
+
+    // May's week is counted from the end of the month.
+    expect weeks == [(1, 3), (1, 3), (1, 1), (1, 1), (4, 4)]
+  }
+}

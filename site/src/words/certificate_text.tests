@@ -1,8 +1,9 @@
-import ../rules/case_file { Caption }
 import ../rules/certificate
-import ../rules/fixtures { exhibit, march, sealed_motion, sent, small_roster }
+import ../rules/fixtures {
+  di, exhibit, lee, march, motion, sealed_motion, sent, small_case, small_roster,
+}
 import ../rules/holidays
-import ../rules/paper { Method }
+import ../rules/paper { Kind, Method }
 import ../rules/plan
 import ./findings
 
@@ -36,7 +37,21 @@ test "after any mistakes, doing as the page says leads to a certificate" (
   paper.deliveries.append(errands.map(errand => errand.choices[0]))
 
   signed = certificate.certify(people, court, paper, today) else panic("the advice fell short")
-  caption = Caption { title: "Ann v. Bo", number: "1", court_name: "Court", signer: "Sam" }
-  words = wording(Case { caption, people, court, papers: [paper] }, paper, signed)
+  words = wording(small_case([paper]), paper, signed)
   expect words.items.map(it => it.party) == ["Bo, Defendant", "Cy, Defendant", "Di, Defendant"]
+}
+
+// The calendar here ends with March.
+fn reply_sentence(kind: Kind) -> Text? {
+  paper = Paper { ..motion([sent(:lawyer(lee), :hand, 8), sent(:party(di), :hand, 8)]), kind }
+  var case = small_case([paper])
+  case.court.last = march(31)
+  signed = try certificate.certify(case.people, case.court, paper, march(8))
+  wording(case, paper, signed).items[0].reply
+}
+
+test "a reply that the calendar doesn't reach isn't mistaken for one that isn't needed" {
+  expect reply_sentence(:pleading) == "Reply due Monday, March 29, 2027."
+  expect reply_sentence(:discovery) == "The reply date is outside the calendar supplied."
+  expect reply_sentence(:notice) == "No reply is required."
 }

@@ -21,6 +21,10 @@ test "each way of missing a party has its own explanation" {
     (sent(:lawyer(lee), :mail, 7), "The Mar 7 copy to Lee is older than the paper."),
     (sent(:lawyer(moss), :email, 12), "The Mar 12 copy to Moss was emailed without consent."),
     (
+      Delivery { ..sent(:lawyer(lee), :email, 9), address: "lea@example.com" },
+      "The Mar 9 copy to Lee was emailed to an address that the consent doesn’t name.",
+    ),
+    (
       sent_sealed(:lawyer(lee), :email, 9),
       "The Mar 9 copy to Lee had sealed material, which can’t be emailed.",
     ),
