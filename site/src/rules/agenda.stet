@@ -18,18 +18,9 @@ pub fn deadlines(case: Case) -> List<Deadline> {
   claim result.size == case.papers.sum(paper => count_due(case, paper, case.people.parties))
 
   var found = List<Deadline>()
-  for papers_done, paper in case.papers {
-    invariant every done in case.papers[..papers_done] {
-      are_listed(case, done, case.people.parties, found)
-    }
-
-    invariant found.size
-      == case.papers[..papers_done].sum(done => count_due(case, done, case.people.parties))
-
+  for paper in case.papers {
     spec earlier = found
     for parties_done, party in case.people.parties {
-      invariant every row in earlier { found.has(row) }
-      invariant are_listed(case, paper, case.people.parties[..parties_done], found)
       invariant found.size
         == earlier.size + count_due(case, paper, case.people.parties[..parties_done])
 
@@ -96,25 +87,13 @@ pub proof fn agrees_with_certificate(case: Case, paper: Paper, today: Date) {
     }
 
     parties = signed.entries.map(entry => entry.party)
-    prove every entry in signed.entries { parties.has(entry.party) }
-    prove every entry in signed.entries { case.people.parties.has(entry.party) }
-    prove every entry in signed.entries { has_reply(case, paper, entry.party, entry.service.reply) }
     prove are_listed(case, paper, case.people.parties, rows)
     prove every entry in signed.entries { has_row_for(paper, entry, rows) }
-    prove every other in case.papers { other.id != paper.id or other == paper }
     prove every party in case.people.parties {
       every reply: Reply {
         if has_reply(case, paper, party, reply) { parties.has(party) }
       }
     }
-
-    prove every row in rows {
-      row.paper != paper.id or any party in parties {
-        row == row_for(paper, party, row.day) and has_reply(case, paper, party, :due(row.day))
-      }
-    }
-
-    prove every row in rows { row.paper != paper.id or is_certified(paper, signed, row) }
   }
 }
 

@@ -120,8 +120,9 @@ pub proof fn deadline_is_unique(
 
   from = if allowance is :days(count) { start + count } else { start + 1 }
   court_day_is_counted(calendar, from, due, calendar.last.day_number() + 1)
-  court_day_is_counted(calendar, from, due, other)
-  court_day_is_counted(calendar, from, other, due)
+
+  // Of two different court days, the later has more open days before it.
+  court_day_is_counted(calendar, from, min(due, other), max(due, other))
 }
 
 proof fn court_day_is_counted(calendar: Calendar, from: Int, day: Int, to: Int) {

@@ -206,6 +206,7 @@ pub proof fn reply_is_unique(
   allowance = time_to_reply(paper.kind) else return
   start = completed(service.delivery)
   match (service.reply, reply) {
+    // Both count from the same day, since each service was the first to be complete.
     (:due(day), :due(other)) =>
       calendar.deadline_is_unique(court, start, allowance, day.day_number(), other.day_number())
     (:due(day), _) | (_, :due(day)) =>
