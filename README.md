@@ -41,11 +41,14 @@ The brief leaves the sample court's rules open, so these are this page's choices
 8. There's a certificate only if someone is entitled, all who are have been served, no delivery is
    dated after today, and any leaked material has been returned or destroyed. It discloses such leaks.
 
-A mistaken delivery can be recorded, since it happened, but one dated after today can't. A delivery
-keeps the address that it went to. A postal address that isn't the one on record is pointed out in the
-form, and still counts. Everything else is worked out afresh, so correcting a date or the calendar
-changes earlier papers' deadlines too, and reopens a retrieved leak if more turns out to have leaked.
-If two tabs edit the same record, the later save stands.
+A mistaken delivery can be recorded, since it happened, but one dated after today can't. Today is the
+date in the device's time zone. A delivery keeps the address that it went to. A postal address that
+isn't the one on record is pointed out in the form, and still counts. Everything else is worked out
+afresh, so correcting a date or the calendar changes earlier papers' deadlines too. If two tabs edit
+the same record, the later save stands.
+
+A retrieval is of the material that the form showed as leaked when its day was entered. If more turns
+out to have leaked, by any correction and in any tab, the leak is reopened until that's retrieved too.
 
 ## What's proved
 
@@ -57,22 +60,45 @@ For any parties, dates, deliveries and calendar, against a separate statement of
   a recorded delivery that was valid on its day and was the first to be complete, and it lists every
   delivery that leaked.
 - A valid delivery to a lawyer covers exactly the entitled parties that the lawyer then acted for.
-- A deadline is the day that the supplied calendar gives for the paper's time to reply. It's never a
-  closed day, and it's withheld only if the count goes outside the calendar.
+- A deadline is the one day that the supplied calendar gives for the numbers of days in rules 6 and 7.
+  It's never a closed day, and it's withheld exactly when the count goes outside the calendar.
+- The Calendar's list has each served party's deadline once, and nothing else. For a paper that has a
+  certificate, they're the certificate's deadlines. The count of those outside the calendar is right.
 - Every missed party and every leak that hasn't been retrieved is found, and no other party or
   delivery in the case is reported as one. A copy is put down to a former lawyer exactly when it went to one.
-- The advice on what to send includes every missed party. Each copy that it suggests serves the
+- The advice on what to send names exactly the missed parties. Each copy that it suggests serves the
   parties named, by any of the methods offered, and leaks nothing.
+- The delivery form's check passes no delivery or retrieval that's dated after today.
+
+For any change to a case, against [change_rules.stet](site/src/rules/change_rules.stet) and
+[soundness.stet](site/src/rules/soundness.stet):
+
+- A change is accepted unless it would name something that isn't there, use an id twice, or leave a
+  paper with no filer or the court with no open weekday. That's checked at run time, on every change
+  and every load, and the check is proved to refuse just those changes.
+- It makes the edit that was asked for, and leaves every other record and delivery as it was, apart
+  from reopening leaks. A longer calendar leaves the days that it already had open or closed.
+- Leaked material is marked retrieved only if it already was, from that person on that day, or the
+  change itself reports that attachment back. A retrieval that accounts for all that leaked is kept.
+
+## Where the proofs stop
+
+- They end at the values that the screens are given, and begin at the change that a form sends. That
+  includes the form's list of the attachments that came back, and which day is today.
+- Opening a file, Undo and Redo put a whole case in place, with its retrievals and dates as they are.
+- Certifying and changing a case are proved never to panic. The other claims are about calls that return.
 
 ## What's only tested
 
-- All that's shown: the certificate's wording, the explanations, the timelines, the calendar's lists
-  and the printout. Page tests read these back and compare them with answers worked out by hand.
-- The number of days for each kind of paper, and the dates of the holidays.
-- That the advice leaves out parties already served, and saves a copy where a lawyer is shared.
-- The forms, Undo, files, two tabs at once, reopening a leak, and fitting a phone.
+- All that's shown: the certificate's wording, the explanations, the timelines, the Calendar's month
+  and table, and the printout. Page tests read these back and compare them with answers worked out by hand.
+- The dates of the holidays, and that a longer calendar gains the whole year with its holidays.
+- That the advice saves a copy where a lawyer is shared.
+- Today's date, east and west of UTC and across midnight. The clock is read every half minute, so the
+  date can be that late after a device wakes or its clock is changed.
+- The forms, Undo, saving and loading, files, two tabs at once, and fitting a phone.
 
-That no record names a person or an attachment that's gone is checked on every change and every load.
+The compiler checks that none of the page's own code uses the network.
 
 ## The code
 

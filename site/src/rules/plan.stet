@@ -18,7 +18,9 @@ pub fn errands(people: Roster, paper: Paper, day: Date) -> List<Errand> {
 
   // Nobody is sent a copy for a party that already has one.
   claim every errand in result {
-    every party in errand.parties { rulebook.is_missed(people, paper, party) }
+    every party in errand.parties {
+      people.parties.has(party) and rulebook.is_missed(people, paper, party)
+    }
   }
 
   waiting = service.unserved(people, paper)
