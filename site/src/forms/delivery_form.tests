@@ -108,3 +108,22 @@ test "a sealed attachment that's ticked for the wrong person is recorded as a le
   tab.click("Save")
   expect problems(tab)[1] == "Sealed Exhibit C went to Hattie Lindqvist"
 }
+
+test "sealed material that's emailed to a mistyped address is a leak, which is disclosed" {
+  tab = open_tab("/")
+  tab.click("Record delivery to Daniel Voss")
+  tab.click("Email")
+  tab.type("Address", "dan@voslaw.example")
+  tab.click("Save")
+  fix_the_motion(tab)
+  expect problems(tab) == ["Sealed Exhibit C went to dan@voslaw.example"]
+  expect tab.texts(css(".problem p"))[0]
+    .starts_with("That isn’t an address that Daniel Voss has given.")
+  expect tab.is_visible("Sealed Exhibit C isn’t for this address.")
+
+  tab.click("Mark retrieved from dan@voslaw.example")
+  tab.click("Save")
+  tab.click("Certificate")
+  expect tab.texts(css(".disclosure"))[1]
+    == "On March 1, 2027, sealed Exhibit C went in error to dan@voslaw.example. That material was returned or destroyed on March 1, 2027."
+}
