@@ -68,6 +68,18 @@ pub fn certify(people: Roster, court: Calendar, paper: Paper, today: Date) -> Ce
     }
   }
 
+  // The court is told of any sealed material that was emailed to a stranger.
+  claim if result is some(signed) {
+    known = people.parties.map(it => it.contact) + people.lawyers.map(it => it.contact)
+    every sent in paper.deliveries {
+      if sent.method == :email and paper.sealed.any(it => sent.enclosed.has(it.id)) {
+        signed.disclosures.has(sent) or any contact in known {
+          contact.consents.any(it => it.email.lower_ascii() == sent.address.lower_ascii())
+        }
+      }
+    }
+  }
+
   // Nobody is told that their reply is due on a closed day.
   claim if result is some(signed) {
     every entry in signed.entries {

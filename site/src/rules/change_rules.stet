@@ -180,13 +180,24 @@ pub spec fn was_retrieved(
   any paper in case.papers {
     paper.id == id and any recorded in paper.deliveries {
       recorded.id == delivery.id
-        and recorded.to == delivery.to
+        and are_in_same_hands(case.people, recorded, delivery)
         and recorded.retrieved_on == delivery.retrieved_on
         and any attachment in paper.sealed {
           attachment.id == leaked and rulebook.leaks(case.people, paper, recorded, attachment)
         }
     }
   }
+}
+
+// A misaddressed email is with whoever has that address, and any other copy with its recipient.
+spec fn are_in_same_hands(people: Roster, one: Delivery, other: Delivery) -> Bool {
+  one.to == other.to
+    and if rulebook.is_misaddressed(people, one) {
+      rulebook.is_misaddressed(people, other)
+        and one.address.lower_ascii() == other.address.lower_ascii()
+    } else {
+      not rulebook.is_misaddressed(people, other)
+    }
 }
 
 pub spec fn reports_back(

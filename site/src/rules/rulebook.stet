@@ -101,6 +101,23 @@ pub spec fn may_receive(
   }
 }
 
+// An email goes to whoever has its address. That's known to be the recipient only if they have
+// given it in a consent, though the consent needn't be in force.
+pub spec fn is_misaddressed(people: Roster, delivery: Delivery) -> Bool {
+  delivery.method == :email and not match delivery.to {
+    :party(id) => any party in people.parties {
+      party.id == id and has_given(party.contact, delivery.address)
+    }
+    :lawyer(id) => any lawyer in people.lawyers {
+      lawyer.id == id and has_given(lawyer.contact, delivery.address)
+    }
+  }
+}
+
+spec fn has_given(contact: Contact, address: Str) -> Bool {
+  any consent in contact.consents { consent.email.lower_ascii() == address.lower_ascii() }
+}
+
 pub spec fn leaks(
   people: Roster,
   paper: Paper,
@@ -108,7 +125,8 @@ pub spec fn leaks(
   attachment: Attachment,
 ) -> Bool {
   delivery.enclosed.has(attachment.id)
-    and not may_receive(people, paper, attachment, delivery.to, delivery.day)
+    and (is_misaddressed(people, delivery)
+      or not may_receive(people, paper, attachment, delivery.to, delivery.day))
 }
 
 pub spec fn is_leak(people: Roster, paper: Paper, delivery: Delivery) -> Bool {
