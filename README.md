@@ -32,7 +32,8 @@ The brief leaves the sample court's rules open, so these are this page's choices
 4. A copy can't be older than the paper. Email needs the recipient's own consent, in force that day
    and for that address, and can't carry anything sealed.
 5. A sealed attachment may go only to a filer, a party cleared for it, or a lawyer then acting for
-   one of those. A cleared party isn't served until one copy has all that it's cleared for.
+   one of those. If it's emailed to an address that the recipient has never given in a consent, it
+   has leaked. A cleared party isn't served until one copy has all that it's cleared for.
 6. Service is complete at once by hand or email, a day later by courier and three days later by mail.
    The time to reply runs from the first service to be complete.
 7. That time is 21 days for a pleading, 14 for a motion, 30 for a discovery request and 5 court days

@@ -82,6 +82,20 @@ test "a retrieval isn't moved to another recipient or day, unless the change rep
   }
 }
 
+test "a retrieval from one stray address isn't moved to another" {
+  leak = Delivery {
+    ..sent_sealed(:lawyer(lee), :email, 8),
+    address: "lea@example.com",
+    retrieved_on: march(9),
+  }
+
+  case = small_case([sealed_motion([leak])])
+  for (address, is_kept) in [("Lea@example.com", true), ("leo@example.com", false)] {
+    next = case.changed(:put_delivery(paper_id, Delivery { ..leak, address }, []))
+    expect (next.papers[0].deliveries[0].retrieved_on == march(9)) == is_kept
+  }
+}
+
 test "once nothing names them, a party and a lawyer can be removed" {
   case = leaky_case()
     .changed(:remove_delivery(paper_id, DeliveryId(8)))

@@ -46,6 +46,14 @@ test "sealed material leaks to anyone who isn't cleared, or then acting for some
   expect not leaks(sent_sealed(:party(ann), :mail, 9))
 }
 
+test "a sealed email leaks unless it's to an address that the recipient has given, at any time" {
+  email = sent_sealed(:lawyer(lee), :email, 9)
+  expect not leaks(Delivery { ..email, address: "Lee@Example.com" })
+  expect not leaks(Delivery { ..email, day: march(4) })
+  expect leaks(Delivery { ..email, address: "lea@example.com" })
+  expect leaks(Delivery { ..email, to: :party(cy) })
+}
+
 test "a leak stops the certificate until it's retrieved, and is then disclosed" {
   leak = sent_sealed(:lawyer(moss), :hand, 10)
   expect certified(sealed_motion(to_everyone() + [leak]), 20) is none

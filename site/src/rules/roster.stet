@@ -18,6 +18,8 @@ pub fn Period.has(self, day: Date) -> Bool {
 // A written consent to be served at one email address.
 pub data Consent { email: Text, period: Period }
 
+pub fn Consent.is_for(self, address: Str) -> Bool { @email.lower_ascii() == address.lower_ascii() }
+
 // A lawyer's dates of acting for a party.
 pub data Engagement { lawyer: LawyerId, period: Period }
 

@@ -25,15 +25,38 @@ fn is_cleared(paper: Paper, attachment: Attachment, party: Party) -> Bool {
   attachment.cleared.has(party.id) or paper.filers.has(party.id)
 }
 
-// The sealed attachments in this delivery that its recipient shouldn't have been sent. It makes no
-// difference whether the delivery was valid as service.
+// Whether it was emailed to an address that its recipient has never given, which may be anybody's.
+pub fn is_misaddressed(people: Roster, delivery: Delivery) -> Bool {
+  claim result == rulebook.is_misaddressed(people, delivery)
+
+  delivery.method == :email
+    and not people.consents(delivery.to).any(consent => consent.is_for(delivery.address))
+}
+
+// Who has a copy once it's sent: its recipient, or else whoever has the address that it strayed to.
+pub data Holder { to: Person, stray_address: Text? }
+
+pub fn holder(people: Roster, delivery: Delivery) -> Holder {
+  Holder {
+    to: delivery.to,
+    stray_address: if is_misaddressed(people, delivery) {
+      delivery.address.lower_ascii()
+    } else {
+      none
+    },
+  }
+}
+
+// The sealed attachments that this delivery put in the wrong hands. It makes no difference whether
+// the delivery was valid as service.
 pub fn leaked_by(people: Roster, paper: Paper, delivery: Delivery) -> List<Attachment> {
   claim result
     == paper.sealed.filter(attachment => rulebook.leaks(people, paper, delivery, attachment))
 
   paper.sealed.filter(attachment => {
     delivery.enclosed.has(attachment.id)
-      and not may_receive(people, paper, attachment, delivery.to, delivery.day)
+      and (is_misaddressed(people, delivery)
+        or not may_receive(people, paper, attachment, delivery.to, delivery.day))
   })
 }
 

@@ -16,10 +16,7 @@ pub fn fault(people: Roster, paper: Paper, delivery: Delivery) -> Fault? {
 
   consents = people.consents(delivery.to).filter(consent => consent.period.has(delivery.day))
   if consents.is_empty() { return :no_consent }
-  if not consents.any(it => it.email.lower_ascii() == delivery.address.lower_ascii()) {
-    return :wrong_email
-  }
-
+  if not consents.any(consent => consent.is_for(delivery.address)) { return :wrong_email }
   if not delivery.enclosed.is_empty() { return :sealed_by_email }
   none
 }

@@ -22,7 +22,7 @@ pub view RulesScreen() {
         "A copy goes by hand, courier or mail, on or after the paper’s date. It may go by email only to an address for which the recipient’s own consent is in force that day, and only if nothing sealed is enclosed."
       </Rule>
       <Rule title="Sealed attachments">
-        "A sealed attachment may go only to a filer, to a party that is cleared for it, or to a lawyer who is then acting for one of those. A cleared party isn’t served until one copy includes every sealed attachment that it’s cleared for."
+        "A sealed attachment may go only to a filer, to a party that is cleared for it, or to a lawyer who is then acting for one of those. If it’s emailed to an address that the recipient has never given in a consent, it has gone to the wrong person. A cleared party isn’t served until one copy includes every sealed attachment that it’s cleared for."
       </Rule>
       <Rule title="When service is complete">
         "The time to reply runs from the first service to be complete."

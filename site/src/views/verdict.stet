@@ -48,7 +48,7 @@ view Problem(paper: Paper, obstacle: Obstacle) {
     if obstacle is :leak(delivery) {
       <button
         class="small"
-        aria-label="Mark retrieved from {names.person(store.people, delivery.to)}"
+        aria-label="Mark retrieved from {names.holder(store.people, delivery)}"
         on.click={editor.show(:delivery(paper, Delivery { ..delivery, retrieved_on: store.today }))}
       >
         "Mark retrieved"

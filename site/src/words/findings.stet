@@ -19,8 +19,8 @@ pub fn finding(people: Roster, paper: Paper, obstacle: Obstacle) -> Finding {
       detail: why_unserved(people, paper, party),
     }
     :leak(delivery) => Finding {
-      title: "Sealed {names.attachments(sealing.leaked_by(people, paper, delivery))} went to {names.person(people, delivery.to)}",
-      detail: "{why_leak(delivery)} Get it back or have it destroyed. The certificate will disclose it.",
+      title: "Sealed {names.attachments(sealing.leaked_by(people, paper, delivery))} went to {names.holder(people, delivery)}",
+      detail: "{why_leak(people, delivery)} Get it back or have it destroyed. The certificate will disclose it.",
     }
     :not_yet_sent(delivery) => Finding {
       title: "A delivery is dated {dates.short(delivery.day)}",
@@ -41,7 +41,11 @@ fn why_unserved(people: Roster, paper: Paper, party: Party) -> Text {
   if reasons.is_empty() { "No copy has been sent." } else { reasons.join(" ") }
 }
 
-fn why_leak(delivery: Delivery) -> Text {
+fn why_leak(people: Roster, delivery: Delivery) -> Text {
+  if sealing.is_misaddressed(people, delivery) {
+    return "That isn’t an address that {names.person(people, delivery.to)} has given."
+  }
+
   match delivery.to {
     :party(_) => "That party isn’t cleared to see it."
     :lawyer(_) => "On {dates.month_and_day(delivery.day)} that lawyer acted for nobody who is cleared to see it."
@@ -118,7 +122,8 @@ pub fn remarks(people: Roster, paper: Paper, delivery: Delivery, today: Date) ->
   leaked = sealing.leaked_by(people, paper, delivery)
   if leaked.is_empty() { return found }
 
-  leak = "Sealed {names.attachments(leaked)} isn’t for this recipient."
+  wrong = if sealing.is_misaddressed(people, delivery) { "address" } else { "recipient" }
+  leak = "Sealed {names.attachments(leaked)} isn’t for this {wrong}."
   if sealing.is_retrieved(delivery, today) and delivery.retrieved_on is some(day) {
     found.push(Remark { tone: :warning, text: "{leak} Retrieved on {dates.month_and_day(day)}." })
   } else {

@@ -1,11 +1,21 @@
 // What people and things are called in the page's sentences.
 import ../rules/calendar { Allowance }
 import ../rules/dates
-import ../rules/paper { Attachment, Kind }
+import ../rules/paper { Attachment, Delivery, Kind }
 import ../rules/roster { Party, PartyId, Period, Person, Roster }
+import ../rules/sealing
 
 pub fn person(people: Roster, who: Person) -> Text {
   people.contact(who)?.name else panic("a sound case names only people who are in it")
+}
+
+// Whoever got this copy. All that's known of a misaddressed email's reader is the address.
+pub fn holder(people: Roster, delivery: Delivery) -> Text {
+  if sealing.is_misaddressed(people, delivery) {
+    delivery.address
+  } else {
+    person(people, delivery.to)
+  }
 }
 
 pub fn party_ids(people: Roster, ids: [PartyId]) -> Text {
