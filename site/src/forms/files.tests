@@ -115,3 +115,14 @@ test "the page says so if what it saved can't be read" {
   tab.reload()
   expect tab.count(css(".unreadable")) == 1
 }
+
+test "a form that was opened on one case doesn't put its caption on another" {
+  (tab, other) = (open_tab("/"), open_tab("/"))
+  choose(tab, "Case details…")
+  tab.type("Who signs the certificates", "Al Moor")
+  start_case(other)
+  tab.click("Save")
+  expect other.texts(css("h1")) == ["Ash v. Birch"]
+  expect alerts(tab)
+    == ["The case has changed since this form was opened. Cancel, and open it again."]
+}
