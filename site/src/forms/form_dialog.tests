@@ -1,0 +1,53 @@
+// What holds for every form.
+import json
+import test_tabs { BrowserTab, css, open_tab }
+import ../pages { alerts }
+import ../rules/case_file { Caption, Case }
+import ../sample
+
+with test_tabs
+
+// The presses that open each form, filled in well enough to save.
+const ways_in: List<List<Text>> = [
+  ["Edit paper"],
+  ["Edit the Jan 5 delivery to Celia Park"],
+  ["Record delivery to Hattie Lindqvist"],
+  ["People", "Edit Roy Dunmore"],
+  ["People", "Edit Daniel Voss"],
+  ["Calendar", "Previous month", "February 15, 2027, closed"],
+  ["Case", "Case details…"],
+]
+
+fn open_form(presses: [Text]) -> BrowserTab {
+  tab = open_tab("/")
+  for target in presses { tab.click(target) }
+  tab
+}
+
+// Each of these other cases has the sample's ids, so any change would fit it.
+test "no form changes a case other than the one that it was opened on" {
+  set_time_limit(120s)
+  tab = open_form(ways_in[each(0..ways_in.size)])
+  first = sample.sample_case().caption
+  for caption in [
+    Caption { ..first, title: "Ash v. Birch" },
+    Caption { ..first, number: "27-1" },
+    Caption { ..first, court_name: "County Court" },
+  ] {
+    other = json.encode(Case { ..sample.sample_case(), caption })
+    tab.store(:local, "case", other)
+    for button in ["Save"] + tab.texts(css("dialog .delete")) {
+      tab.click(button)
+      expect tab.stored(:local, "case") == other and alerts(tab) == [stale]
+    }
+  }
+
+  // With a new signer it's still the same case.
+  tab.store(:local, "case", json.encode(Case {
+    ..sample.sample_case(),
+    caption: Caption { ..first, signer: "Jo" },
+  }))
+
+  tab.click("Save")
+  expect tab.count(css("dialog")) == 0
+}
