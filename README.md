@@ -46,7 +46,8 @@ A mistaken delivery can be recorded, since it happened, but one dated after toda
 date in the device's time zone. A delivery keeps the address that it went to. A postal address that
 isn't the one on record is pointed out in the form, and still counts. Everything else is worked out
 afresh, so correcting a date or the calendar changes earlier papers' deadlines too. If two tabs edit
-the same record, the later save stands.
+the same record, the later save stands. A form is refused if the case's title, number or court has
+changed since it was opened, since that may be a different case.
 
 A retrieval is of the material that the form showed as leaked when its day was entered. If more turns
 out to have leaked, by any correction and in any tab, the leak is reopened until that's retrieved too.

@@ -4,7 +4,7 @@ import storage
 import time { Date }
 import extra/undo
 import widgets/toasts
-import ./rules/case_file { Case, Change }
+import ./rules/case_file { Caption, Case, Change }
 import ./sample
 
 live slot = storage.slot(
@@ -41,9 +41,18 @@ fn local_today() -> Date { locale.local_date(Clock.now()) else time.date(Clock.n
 // A form chooses its record's id when it opens, so saving it twice can't add two records.
 pub fn new_id() -> Int { Random.below(1 << 50) }
 
-// Makes a change as one step of Undo, and says `news`. It returns false if the change is refused.
-pub fn apply(change: Change, news: Str) -> Bool {
-  before = @slot.change(saved => replace(edit saved, saved.changed(change))) catch _ {
+data OtherCase {}
+
+// Makes a change as one step of Undo, and says `news`. It returns false if the change is refused,
+// as it is if it was `meant_for` a case that has since been replaced.
+pub fn apply(change: Change, news: Str, meant_for: Caption? = none) -> Bool {
+  before = @slot.change(saved => {
+    if meant_for is some(caption) and not caption.is_of_same_case(saved.caption) {
+      fail OtherCase {}
+    }
+
+    replace(edit saved, saved.changed(change))
+  }) catch _ {
     return false
   }
 

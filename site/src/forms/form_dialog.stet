@@ -19,6 +19,9 @@ pub view FormDialog(
   on.saved,
   children: view(),
 ) {
+  // Another tab may open a different case before this form is saved.
+  var opened_on = store.case.caption
+
   var has_tried = false
   var refusal: Text? = none
 
@@ -28,7 +31,7 @@ pub view FormDialog(
   fn save() {
     (@has_tried, @refusal) = (true, none)
     :ready(change, news) = outcome else return
-    if store.apply(change, news) {
+    if store.apply(change, news, meant_for: @opened_on) {
       on.saved()
       editor.close()
     } else {
@@ -38,10 +41,10 @@ pub view FormDialog(
 
   fn remove(it: Removal) {
     @has_tried = false
-    if store.apply(it.change, "Deleted {it.name}.") {
+    if store.apply(it.change, "Deleted {it.name}.", meant_for: @opened_on) {
       editor.close()
     } else {
-      @refusal = it.refusal
+      @refusal = if @opened_on.is_of_same_case(store.case.caption) { it.refusal } else { stale }
     }
   }
 

@@ -15,6 +15,10 @@ const weekdays: [Weekday; 7] = [1, 2, 3, 4, 5, 6, 7]
 
 pub data Caption { title: Text, number: Text, court_name: Text, signer: Text }
 
+pub fn Caption.is_of_same_case(self, other: Caption) -> Bool {
+  @title == other.title and @number == other.number and @court_name == other.court_name
+}
+
 pub data Case { caption: Caption, people: Roster, court: Calendar, papers: List<Paper> }
 pub Case is Json { is_saved = true }
 
