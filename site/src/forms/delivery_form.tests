@@ -127,3 +127,12 @@ test "sealed material that's emailed to a mistyped address is a leak, which is d
   expect tab.texts(css(".disclosure"))[1]
     == "On March 1, 2027, sealed Exhibit C went in error to dan@voslaw.example. That material was returned or destroyed on March 1, 2027."
 }
+
+test "an open form warns of a leak once another tab has taken the clearance away" {
+  (tab, other) = (open_tab("/"), open_tab("/"))
+  tab.click("Record delivery to Daniel Voss")
+  other.click("Edit paper")
+  other.click(css(".entry .chip-remove[aria-label*=Okafor]"))
+  other.click("Save")
+  expect preview(tab) == ["Serves Glenn Okafor.", "Sealed Exhibit C isn’t for this recipient."]
+}
