@@ -1,5 +1,9 @@
+import json
 import test_tabs { BrowserTab, css, open_tab }
 import ../pages { alerts, deadlines, fix_the_motion, problems }
+import ../rules/dates { date }
+import ../rules/paper { Attachment, AttachmentId }
+import ../sample
 
 with test_tabs
 
@@ -135,4 +139,39 @@ test "an open form warns of a leak once another tab has taken the clearance away
   other.click(css(".entry .chip-remove[aria-label*=Okafor]"))
   other.click("Save")
   expect preview(tab) == ["Serves Glenn Okafor.", "Sealed Exhibit C isn’t for this recipient."]
+}
+
+type Correction = later_date | new_filer | no_clearance | new_attachment | lawyer_left | party_left
+
+fn corrected_sample(correction: Correction) -> Text {
+  var case = sample.sample_case()
+  exhibit = copy case.papers[2].sealed[0]
+  match correction {
+    :later_date => case.papers[2].dated = date("2027-01-06")
+    :new_filer => case.papers[2].filers = [case.people.parties[1].id]
+    :no_clearance => case.papers[2].sealed = [Attachment { ..exhibit, cleared: [] }]
+    :new_attachment => case.papers[2].sealed = [
+      exhibit,
+      Attachment { ..exhibit, id: AttachmentId(2), label: "Exhibit D" },
+    ]
+    :lawyer_left => case.people.parties[1].engagements.clear()
+    :party_left => case.people.parties[1].in_case.through = date("2026-12-31")
+  }
+
+  json.encode(case)
+}
+
+test "whatever is corrected meanwhile, an open form shows what a fresh one would" {
+  set_time_limit(120s)
+  edit_it = "Edit the Jan 4 delivery to Priya Raman"
+  tab = open_tab("/")
+  tab.click(edit_it)
+  for correction in Correction.all {
+    earlier = tab.texts(css("dialog"))
+    tab.store(:local, "case", corrected_sample(correction))
+    shown = tab.texts(css("dialog"))
+    tab.click("Cancel")
+    tab.click(edit_it)
+    expect shown == tab.texts(css("dialog")) and shown != earlier
+  }
 }
