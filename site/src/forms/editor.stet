@@ -2,6 +2,7 @@
 import time { Date }
 import ../rules/paper { Delivery, Paper, PaperId }
 import ../rules/roster { Lawyer, Party }
+import ../store
 import ../views/certificate_dialog { CertificateDialog }
 import ./caption_form { CaptionForm }
 import ./closure_form { ClosureForm }
@@ -40,6 +41,7 @@ pub view OpenForm() {
     :party(party) => <PartyForm key={party.id} first={party}/>
     :lawyer(lawyer) => <LawyerForm key={lawyer.id} first={lawyer}/>
     :paper(paper) => <PaperForm key={paper.id} first={paper}/>
-    :delivery(paper, delivery) => <DeliveryForm key={delivery.id} paper={paper} first={delivery}/>
+    // A copy is judged by its paper as that now stands. If it has gone, saving is refused.
+    :delivery(paper, delivery) => <DeliveryForm key={delivery.id} paper={store.case.paper(paper.id) else paper} first={delivery}/>
   }
 }
