@@ -1,6 +1,6 @@
 import json
 import test_tabs { BrowserTab, css, open_tab }
-import ../pages { alerts, deadlines, fix_the_motion, problems }
+import ../pages { alerts, deadlines, fix_the_motion, open_paper, problems }
 import ../rules/dates { date }
 import ../rules/paper { Attachment, AttachmentId }
 import ../sample
@@ -174,4 +174,17 @@ test "whatever is corrected meanwhile, an open form shows what a fresh one would
     tab.click(edit_it)
     expect shown == tab.texts(css("dialog")) and shown != earlier
   }
+}
+
+test "an email keeps the address that it went to when another method is tried and taken back" {
+  tab = open_tab("/")
+  open_paper(tab, "Opposition to Motion to Stay")
+  tab.click("Edit the Dec 21 delivery to Priya Raman")
+  tab.type("Address", "priya@elsewhere.example")
+  tab.click("Save")
+  tab.click("Edit the Dec 21 delivery to Priya Raman")
+  for method in ["Hand", "Email"] { tab.click(method) }
+  tab.click("Save")
+  expect problems(tab)
+    == ["Tidewater Cold Storage hasn’t been served", "Glenn Okafor hasn’t been served"]
 }

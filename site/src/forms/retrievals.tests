@@ -104,3 +104,11 @@ test "a retrieval is only of what its form showed, if another tab finds more bef
   tab.click("Save")
   expect problems(tab)[0] == both_leaked
 }
+
+test "a retrieval is kept when an attachment that didn't leak is unticked" {
+  tab = open_retrieved_leak()
+  tab.click(edit_the_leak)
+  tab.click("Exhibit D")
+  tab.click("Save")
+  expect problems(tab) == ["Glenn Okafor hasn’t been served"]
+}
