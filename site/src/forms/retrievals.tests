@@ -112,3 +112,34 @@ test "a retrieval is kept when an attachment that didn't leak is unticked" {
   tab.click("Save")
   expect problems(tab) == ["Glenn Okafor hasn’t been served"]
 }
+
+type Detour = recipient | method | day | leaked_exhibit | other_exhibit
+
+// Changes one of the form's fields, and changes it back.
+fn take_detour(tab: BrowserTab, detour: Detour) {
+  match detour {
+    :recipient => for name in ["Roy Dunmore", "Priya Raman"] { tab.type("Sent to", name) }
+    :method => for method in ["Email", "Mail", "Hand"] { tab.click(method) }
+    :day => for day in ["2026-12-31", "", "2026-12-28"] { tab.type("Sent on", day) }
+    :leaked_exhibit => for _ in 0..2 { tab.click("Exhibit C") }
+    :other_exhibit => for _ in 0..2 { tab.click("Exhibit D") }
+  }
+}
+
+test "changing any field and changing it back leaves a delivery as it was" {
+  set_time_limit(120s)
+  tab = open_retrieved_leak()
+  before = tab.stored(:local, "case")
+  tab.click(edit_the_leak)
+  take_detour(tab, each(Detour.all))
+  tab.click("Save")
+  expect tab.count(css("dialog")) == 0 and tab.stored(:local, "case") == before
+}
+
+test "a retrieval that's being entered is only from the recipient that the form then showed" {
+  tab = open_tab("/")
+  tab.click("Mark retrieved from Celia Park")
+  tab.type("Sent to", "Roy Dunmore")
+  tab.click("Save")
+  expect problems(tab)[0] == "Sealed Exhibit C went to Roy Dunmore"
+}
