@@ -5,7 +5,7 @@ import ../rules/paper { AttachmentId, Delivery, Method, Paper }
 import ../rules/plan
 import ../rules/retrieval
 import ../rules/roster { Person, Roster }
-import ../rules/sealing
+import ../rules/sealing { Holder }
 import ../store
 import ../views/remarks { Remarks }
 import ./form_dialog { FormDialog, Outcome, Removal }
@@ -18,17 +18,22 @@ pub view DeliveryForm(paper: Paper, first: Delivery) {
   var retrieved_on = first.retrieved_on
 
   // What had leaked when a retrieval was entered, either here or by Mark retrieved.
-  var returned: List<AttachmentId> = if paper.deliveries.has(first) {
-    []
+  var report: Report? = if paper.deliveries.has(first) {
+    none
   } else {
-    leaked_ids(store.people, paper, first)
+    report_on(store.people, paper, first)
   }
 
-  // While this is none, the address is the one on record for the recipient and the method.
-  var own_address: Text? = if is_recorded(paper, first) { first.address } else { none }
+  // The addresses that were recorded or typed. Any other route has the one on record.
+  var own_addresses = if is_recorded(paper, first) {
+    Map.of([first], it => (route_of(it.to, it.method), it.address))
+  } else {
+    Map<Route, Text>()
+  }
 
+  live route = route_of(@to, @method)
   live on_record = plan.address_for(store.people, @to, @method, @day else first.day)
-  live address = @own_address else @on_record
+  live address = @own_addresses.get(@route) else @on_record
   live entered = Delivery {
     id: first.id,
     to: @to,
@@ -37,6 +42,13 @@ pub view DeliveryForm(paper: Paper, first: Delivery) {
     address: @address.trim(),
     enclosed: @enclosed,
     retrieved_on: @retrieved_on,
+  }
+
+  live returned: List<AttachmentId> = if @report is some(it)
+      and it.from == sealing.holder(store.people, @entered) {
+    it.leaked
+  } else {
+    []
   }
 
   live draft = retrieval.reviewed(store.case, store.people, paper, @entered, @returned)
@@ -54,19 +66,9 @@ pub view DeliveryForm(paper: Paper, first: Delivery) {
     none
   }
 
-  fn choose_recipient(person: Person) { (@to, @own_address, @retrieved_on) = (person, none, none) }
-
-  fn choose_method(chosen: Method) {
-    if (chosen == :email) != (@method == :email) { @own_address = none }
-    @method = chosen
-  }
-
   fn enclose(id: AttachmentId, is_enclosed: Bool) {
-    @enclosed.retain(other => other != id)
-    if is_enclosed { @enclosed.push(id) }
-
-    // A retrieval was of what had been enclosed then.
-    @retrieved_on = none
+    ids = paper.sealed.map(attachment => attachment.id)
+    @enclosed = ids.filter(other => if other == id { is_enclosed } else { @enclosed.has(other) })
   }
 
   <FormDialog
@@ -75,7 +77,7 @@ pub view DeliveryForm(paper: Paper, first: Delivery) {
     removal={@removal}
   >
     <div class="fields">
-      <RecipientField chosen={@to} on.choose={choose_recipient(value)}/>
+      <RecipientField chosen={@to} on.choose={@to = value}/>
       <label>"Sent on" <input type="date" value={edit @day}/></label>
     </div>
     <fieldset class="choices">
@@ -86,7 +88,7 @@ pub view DeliveryForm(paper: Paper, first: Delivery) {
             type="radio"
             name="method"
             checked={@method == choice}
-            on.change={choose_method(choice)}
+            on.change={@method = choice}
           />
           {choice.label}
         </label>
@@ -94,7 +96,7 @@ pub view DeliveryForm(paper: Paper, first: Delivery) {
     </fieldset>
     <label>
       "Address"
-      <input value={@address} on.input={@own_address = value}/>
+      <input value={@address} on.input={@own_addresses[@route] = value}/>
       if not @on_record.is_empty() and @draft.address != @on_record {
         <small>"On record: {@on_record}"</small>
       }
@@ -120,7 +122,7 @@ pub view DeliveryForm(paper: Paper, first: Delivery) {
         <input
           type="date"
           value={edit @retrieved_on}
-          on.input={@returned = leaked_ids(store.people, paper, @entered)}
+          on.input={@report = report_on(store.people, paper, @entered)}
         />
       </label>
     }
@@ -139,8 +141,19 @@ fn is_recorded(paper: Paper, delivery: Delivery) -> Bool {
   paper.deliveries.any(other => other.id == delivery.id)
 }
 
-fn leaked_ids(people: Roster, paper: Paper, delivery: Delivery) -> List<AttachmentId> {
-  sealing.leaked_by(people, paper, delivery).map(attachment => attachment.id)
+// Hand, courier and mail share an address.
+data Route { to: Person, is_email: Bool }
+
+fn route_of(to: Person, method: Method) -> Route { Route { to, is_email: method == :email } }
+
+// The attachments that are said to have come back, and from whom.
+data Report { from: Holder, leaked: List<AttachmentId> }
+
+fn report_on(people: Roster, paper: Paper, delivery: Delivery) -> Report {
+  Report {
+    from: sealing.holder(people, delivery),
+    leaked: sealing.leaked_by(people, paper, delivery).map(attachment => attachment.id),
+  }
 }
 
 fn outcome_of(paper: Paper, draft: Delivery, returned: List<AttachmentId>, today: Date) -> Outcome {
