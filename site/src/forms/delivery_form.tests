@@ -188,3 +188,14 @@ test "an email keeps the address that it went to when another method is tried an
   expect problems(tab)
     == ["Tidewater Cold Storage hasn’t been served", "Glenn Okafor hasn’t been served"]
 }
+
+test "a no-break space that's pasted with an address isn't part of it" {
+  tab = open_tab("/")
+  open_paper(tab, "Opposition to Motion to Stay")
+  tab.click("Edit the Dec 21 delivery to Priya Raman")
+  tab.type("Address", "praman@ramancole.example\u{a0}")
+  expect preview(tab) == ["Serves Tidewater Cold Storage and Glenn Okafor."]
+  tab.type("Address", "\u{a0}")
+  tab.click("Save")
+  expect alerts(tab) == ["Enter the address it was sent to."]
+}
