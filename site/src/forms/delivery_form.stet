@@ -1,6 +1,7 @@
 // Records a copy that was sent. A mistake can be recorded too, since it happened, but the form
 // first says what the delivery does.
 import time { Date }
+import unicode
 import ../rules/paper { AttachmentId, Delivery, Method, Paper }
 import ../rules/plan
 import ../rules/retrieval
@@ -39,7 +40,7 @@ pub view DeliveryForm(paper: Paper, first: Delivery) {
     to: @to,
     method: @method,
     day: @day else first.day,
-    address: @address.trim(),
+    address: unicode.trim(@address),
     enclosed: @enclosed,
     retrieved_on: @retrieved_on,
   }
