@@ -44,6 +44,25 @@ test "a change that the browser can't store isn't called saved" {
   expect tab.screen().contains("couldn't be saved") and not tab.screen().contains("Delivery saved.")
 }
 
+test "the page still says that work isn't stored, after the first notice is dismissed" {
+  tab = open_tab("/")
+  tab.set_storage_full(true)
+  serve(tab, "Daniel Voss")
+  tab.click("Dismiss")
+  serve(tab, "Hattie Lindqvist")
+  expect tab.is_visible("Save the case to a file")
+  tab.click("Save the case to a file")
+  expect case_file.read_case(tab.downloads()[0].text())?.papers.last()?.deliveries.size == 4
+}
+
+test "a reload doesn't take a half-filled form without asking" {
+  tab = open_tab("/")
+  tab.click("New paper")
+  tab.type("Title", "Motion to Strike")
+  tab.reload()
+  expect tab.browser_messages() == ["Leave site?"]
+}
+
 test "if two tabs edit the same delivery, the later save stands" {
   (one, other) = (open_tab("/"), open_tab("/"))
   for (tab, method) in [(one, "Hand"), (other, "Courier")] {
