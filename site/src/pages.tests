@@ -33,3 +33,10 @@ pub fn pick(tab: BrowserTab, field: Str, name: Str) {
   tab.type(field, name)
   tab.click(role(:option, name))
 }
+
+// Reloads the page, and says whether it asked first.
+pub fn asks_before_reload(tab: BrowserTab) -> Bool {
+  earlier = tab.browser_messages().count(it => it == "Leave site?")
+  tab.reload()
+  tab.browser_messages().count(it => it == "Leave site?") > earlier
+}

@@ -1,6 +1,6 @@
 import json
 import test_tabs { BrowserTab, css, open_tab }
-import ./pages { deadlines, problems }
+import ./pages { asks_before_reload, deadlines, problems }
 
 with test_tabs
 
@@ -53,6 +53,37 @@ test "the page still says that work isn't stored, after the first notice is dism
   expect tab.is_visible("Save the case to a file")
   tab.click("Save the case to a file")
   expect case_file.read_case(tab.downloads()[0].text())?.papers.last()?.deliveries.size == 4
+}
+
+type Step = change | undo | redo | fill_storage | free_storage
+
+test "whatever a reload would lose, the page warns of it and asks first" {
+  set_time_limit(120s)
+  steps: List<Step> = each(
+    [:change, :undo, :redo],
+    [:fill_storage, :change],
+    [:change, :fill_storage, :undo],
+    [:change, :undo, :fill_storage, :redo],
+    [:fill_storage, :change, :free_storage],
+    [:fill_storage, :change, :free_storage, :change],
+  )
+
+  tab = open_tab("/")
+  tab.click("Calendar")
+  for step in steps {
+    match step {
+      :change => tab.press_in("Sunday", "space")
+      :undo => tab.press_in("Undo last change", "enter")
+      :redo => tab.press_in("Redo", "enter")
+      :fill_storage | :free_storage => tab.set_storage_full(step == :fill_storage)
+    }
+  }
+
+  (shown, has_warned) = (tab.is_checked("Sunday"), tab.is_visible("Save the case to a file"))
+  has_asked = asks_before_reload(tab)
+  tab.click("Calendar")
+  is_lost = tab.is_checked("Sunday") != shown
+  expect has_warned == is_lost and has_asked == is_lost
 }
 
 test "a reload doesn't take a half-filled form without asking" {

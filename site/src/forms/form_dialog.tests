@@ -1,7 +1,7 @@
 // What holds for every form.
 import json
 import test_tabs { BrowserTab, css, open_tab }
-import ../pages { alerts }
+import ../pages { alerts, asks_before_reload }
 import ../rules/case_file { Caption, Case }
 import ../sample
 
@@ -50,4 +50,13 @@ test "no form changes a case other than the one that it was opened on" {
 
   tab.click("Save")
   expect tab.count(css("dialog")) == 0
+}
+
+test "the page asks before it's left with any form open, and not once that's saved" {
+  set_time_limit(120s)
+  presses = ways_in[each(0..ways_in.size)]
+  tab = open_form(presses)
+  expect asks_before_reload(tab)
+  for target in presses + ["Save"] { tab.click(target) }
+  expect not asks_before_reload(tab)
 }
