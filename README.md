@@ -19,7 +19,8 @@ retrieved** to put them right, and then **Certificate** to print, copy or downlo
 - **Calendar** has the closed days, which you can change, and every deadline.
 - The **Case** menu starts a case, saves one to a file or opens one. The browser keeps one case at a
   time, and sends nothing anywhere. Undo goes back 100 changes, until the page is reloaded or
-  another tab makes a change.
+  another tab makes a change. The page asks before it's left with a form open, or with changes that
+  the browser had no room to store.
 
 ## The rules it keeps
 

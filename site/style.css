@@ -64,6 +64,14 @@ h3 { font-size: 1.2rem }
 
 .introduction.unreadable { background: var(--destructive-soft) }
 
+/* It stays in sight, since a change may be made far down the page. */
+.introduction.unstored {
+  position: sticky;
+  top: 0;
+  z-index: 5;
+  background: linear-gradient(var(--destructive-soft) 0 0), var(--desk);
+}
+
 /* A sheet of paper on the desk. */
 .sheet {
   --background: var(--card);

@@ -4,6 +4,7 @@ import widgets/tabs
 import widgets/toasts
 import widgets/tooltips
 import ./forms/editor { OpenForm }
+import ./forms/files
 import ./navigation { Screen }
 import ./store
 import ./views/calendar_screen { CalendarScreen }
@@ -47,7 +48,12 @@ view Page() {
 }
 
 view Introduction() {
-  if store.is_unreadable {
+  if store.is_unstored {
+    <p class="introduction unstored" role="alert">
+      "This browser couldn’t store your latest changes, so they’ll be lost when this page is closed. "
+      <button class="link" on.click={files.save_to_file()}>"Save the case to a file"</button>
+    </p>
+  } else if store.is_unreadable {
     <p class="introduction unreadable" role="alert">
       "The case saved in this browser couldn’t be read, so this is the sample. If you have it in a file, open that from the Case menu."
     </p>

@@ -1,5 +1,6 @@
 // The open case, which is saved in the browser. It only changes through the functions here.
 import locale
+import router
 import storage
 import time { Date }
 import extra/undo
@@ -22,8 +23,15 @@ pub live court = @case.court
 pub live is_sample = @case.caption == sample.sample_case().caption
 pub live is_untouched = @case == sample.sample_case()
 pub live is_unreadable = @slot.is_unreadable
+pub live is_unstored = @slot.has_failed
 pub live can_undo = @history.can_undo()
 pub live can_redo = @history.can_redo()
+
+task guard_unstored_changes {
+  run while @is_unstored
+
+  await router.ask_before_leaving("Leave, and lose the changes that couldn’t be stored?")
+}
 
 pub var today = local_today()
 

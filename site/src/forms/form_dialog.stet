@@ -1,4 +1,5 @@
 // The frame that every form shares, which saves it or says what's wrong.
+import router
 import widgets/dialog
 import ../rules/case_file { Change }
 import ../store
@@ -27,6 +28,10 @@ pub view FormDialog(
 
   // Nobody is scolded for a field that they haven't got to yet.
   live problem = if @has_tried and outcome is :incomplete(why) { why } else { @refusal }
+
+  task guard_entries {
+    await router.ask_before_leaving("Leave without saving this form?")
+  }
 
   fn save() {
     (@has_tried, @refusal) = (true, none)
