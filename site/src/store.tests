@@ -35,6 +35,19 @@ test "two tabs with forms open both keep their deliveries, and neither can undo 
   expect problems(one)[1..] == ["Hattie Lindqvist hasn’t been served"]
 }
 
+test "neither Undo nor Redo erases another tab's change that this one hasn't heard of yet" {
+  tab = open_tab("/")
+  for name in ["Daniel Voss", "Hattie Lindqvist"] { serve(tab, name) }
+  tab.click("Undo last change")
+
+  var theirs = sample.sample_case()
+  theirs.caption.signer = "Jo Reed"
+  tab.store(:local, "case", json.encode(theirs), is_heard: false)
+  tab.click(each("Undo last change", "Redo"))
+  expect tab.stored(:local, "case") == json.encode(theirs)
+  expect tab.is_disabled("Undo last change") and tab.is_disabled("Redo")
+}
+
 test "a change that the browser can't store isn't called saved" {
   tab = open_tab("/")
   serve(tab, "Daniel Voss")
