@@ -77,12 +77,18 @@ pub fn apply(change: Change, news: Str, meant_for: Caption? = none) -> Bool {
 pub fn undo() {
   offer_undo.stop()
   var earlier = copy @case
-  if @history.undo(edit earlier) { @slot.set(earlier) }
+  if @history.undo(edit earlier) { restore(earlier) }
 }
 
 pub fn redo() {
   var later = copy @case
-  if @history.redo(edit later) { @slot.set(later) }
+  if @history.redo(edit later) { restore(later) }
+}
+
+// If another tab has saved, and this one hasn't heard yet, that tab's case stands.
+fn restore(version: Case) {
+  shown = copy @case
+  @slot.change(saved => if saved == shown { saved = copy version })
 }
 
 // A later change takes the toast away, so its button only ever undoes what it names.

@@ -77,6 +77,7 @@ test "whatever a reload would lose, the page warns of it and asks first" {
     [:fill_storage, :change],
     [:change, :fill_storage, :undo],
     [:change, :undo, :fill_storage, :redo],
+    [:fill_storage, :change, :change, :undo],
     [:fill_storage, :change, :free_storage],
     [:fill_storage, :change, :free_storage, :change],
   )
