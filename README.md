@@ -97,8 +97,8 @@ For any change to a case, against [change_rules.stet](site/src/rules/change_rule
   and table, and the printout. Page tests read these back and compare them with answers worked out by hand.
 - The dates of the holidays, and that a longer calendar gains the whole year with its holidays.
 - That the advice saves a copy where a lawyer is shared.
-- Today's date, east and west of UTC and across midnight. The clock is read every half minute, so the
-  date can be that late after a device wakes or its clock is changed.
+- Today's date, east and west of UTC, across midnight, and after a device wakes or its clock is
+  changed. The clock is read at each press, before printing, and every half minute.
 - The forms, Undo, saving and loading, files, two tabs at once, and fitting a phone.
 
 The compiler checks that none of the page's own code uses the network.

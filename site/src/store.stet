@@ -44,6 +44,21 @@ task follow_the_date {
   }
 }
 
+// No timer runs while a device sleeps, so the clock is also read before anything is done or printed.
+task check_date_at_input {
+  loop {
+    _ = await Window.wait_for_input(false)
+    @today = local_today()
+  }
+}
+
+task check_date_at_printing {
+  loop {
+    await Window.wait_for(["beforeprint"])
+    @today = local_today()
+  }
+}
+
 fn local_today() -> Date { locale.local_date(Clock.now()) else time.date(Clock.now()) }
 
 // A form chooses its record's id when it opens, so saving it twice can't add two records.
