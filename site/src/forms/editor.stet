@@ -42,6 +42,10 @@ pub view OpenForm() {
     :lawyer(lawyer) => <LawyerForm key={lawyer.id} first={lawyer}/>
     :paper(paper) => <PaperForm key={paper.id} first={paper}/>
     // A copy is judged by its paper as that now stands. If it has gone, saving is refused.
-    :delivery(paper, delivery) => <DeliveryForm key={delivery.id} paper={store.case.paper(paper.id) else paper} first={delivery}/>
+    :delivery(paper, delivery) => <DeliveryForm
+      key={delivery.id}
+      paper={store.case.paper(paper.id) else paper}
+      first={delivery}
+    />
   }
 }
