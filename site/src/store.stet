@@ -8,12 +8,24 @@ import widgets/toasts
 import ./rules/case_file { Caption, Case, Change }
 import ./sample
 
+// Earlier releases kept the case in :local. It's shown from there until there's room to move it.
+var first_case = case_file.read_case(Storage.get(:local, "case") else "") else sample.sample_case()
+
+// The area :unsent outlasts a crash, which can take a minute of saves from :local.
 live slot = storage.slot(
   "case",
-  sample.sample_case(),
+  @first_case,
   from_text: case_file.read_case,
+  area: :unsent,
   on.outside_change: forget_history(),
 )
+
+task move_earlier_case {
+  text = Storage.get(:local, "case") else return
+  if Storage.get(:unsent, "case") is none and Storage.set(:unsent, "case", text) {
+    _ = Storage.set(:local, "case", none)
+  }
+}
 
 var history = undo.History<Case>.new(max_steps: 100)
 
@@ -44,7 +56,8 @@ task follow_the_date {
   }
 }
 
-// No timer runs while a device sleeps, so the clock is also read before anything is done or printed.
+// No timer runs while a device sleeps, so the clock is also read before anything is done or
+// printed.
 task check_date_at_input {
   loop {
     _ = await Window.wait_for_input(false)

@@ -1,5 +1,5 @@
 import json
-import test_tabs { BrowserTab, css, open_tab }
+import test_tabs { BrowserTab, css, open_blank_tab, open_tab }
 import ./pages { asks_before_reload, deadlines, problems }
 
 with test_tabs
@@ -42,9 +42,9 @@ test "neither Undo nor Redo erases another tab's change that this one hasn't hea
 
   var theirs = sample.sample_case()
   theirs.caption.signer = "Jo Reed"
-  tab.store(:local, "case", json.encode(theirs), is_heard: false)
+  tab.store(:unsent, "case", json.encode(theirs), is_heard: false)
   tab.click(each("Undo last change", "Redo"))
-  expect tab.stored(:local, "case") == json.encode(theirs)
+  expect tab.stored(:unsent, "case") == json.encode(theirs)
   expect tab.is_disabled("Undo last change") and tab.is_disabled("Redo")
 }
 
@@ -124,9 +124,36 @@ test "a saved case that reads well, but names a lawyer who's gone, isn't loaded"
   var damaged = sample.sample_case()
   damaged.people.lawyers.truncate(3)
   tab = open_tab("/")
-  tab.store(:local, "case", json.encode(damaged))
+  tab.store(:unsent, "case", json.encode(damaged))
   tab.reload()
   expect tab.count(css(".unreadable")) == 1
+}
+
+fn open_after_earlier_release(saved: Str, is_full: Bool = false) -> BrowserTab {
+  tab = open_blank_tab()
+  tab.store(:local, "case", saved)
+  tab.set_storage_full(is_full)
+  tab.visit("/")
+  tab
+}
+
+test "a case from an earlier release is opened, and stays where it is until it has been copied" {
+  var earlier = sample.sample_case()
+  earlier.caption.title = "Ash v. Birch"
+  is_full = each(false, true)
+  tab = open_after_earlier_release(json.encode(earlier), is_full)
+  expect tab.texts(css("h1")) == ["Ash v. Birch"]
+  expect (tab.stored(:local, "case") == json.encode(earlier)) == is_full
+
+  tab.set_storage_full(false)
+  serve(tab, "Daniel Voss")
+  tab.reload()
+  expect tab.texts(css("h1")) == ["Ash v. Birch"] and problems(tab).size == 2
+}
+
+test "the page says so if an earlier release's case can't be read" {
+  tab = open_after_earlier_release("damaged")
+  expect tab.count(css(".unreadable")) == 1 and tab.stored(:unsent, "case") == "damaged"
 }
 
 test "Undo goes back 100 changes" {

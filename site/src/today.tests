@@ -62,7 +62,7 @@ test "a delivery that was recorded further east isn't certified until its day co
   (london, honolulu) = (open_in("Europe/London"), open_in("Pacific/Honolulu"))
   london.click("Record delivery to Hattie Lindqvist")
   london.click("Save")
-  honolulu.store(:local, "case", london.stored(:local, "case"))
+  honolulu.store(:unsent, "case", london.stored(:unsent, "case"))
   expect problems(honolulu) == problems(london) + ["A delivery is dated Mar 1, 2027"]
   wait(61m)
   expect problems(honolulu) == problems(london)

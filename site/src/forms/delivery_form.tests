@@ -168,7 +168,7 @@ test "whatever is corrected meanwhile, an open form shows what a fresh one would
   tab.click(edit_it)
   for correction in Correction.all {
     earlier = tab.texts(css("dialog"))
-    tab.store(:local, "case", corrected_sample(correction))
+    tab.store(:unsent, "case", corrected_sample(correction))
     shown = tab.texts(css("dialog"))
     tab.click("Cancel")
     tab.click(edit_it)

@@ -111,7 +111,7 @@ test "there's a warning before work is replaced" {
 test "the page says so if what it saved can't be read" {
   tab = open_tab("/")
   expect tab.count(css(".unreadable")) == 0
-  tab.store(:local, "case", "damaged")
+  tab.store(:unsent, "case", "damaged")
   tab.reload()
   expect tab.count(css(".unreadable")) == 1
 }

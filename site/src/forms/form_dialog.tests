@@ -35,15 +35,15 @@ test "no form changes a case other than the one that it was opened on" {
     Caption { ..first, court_name: "County Court" },
   ] {
     other = json.encode(Case { ..sample.sample_case(), caption })
-    tab.store(:local, "case", other)
+    tab.store(:unsent, "case", other)
     for button in ["Save"] + tab.texts(css("dialog .delete")) {
       tab.click(button)
-      expect tab.stored(:local, "case") == other and alerts(tab) == [stale]
+      expect tab.stored(:unsent, "case") == other and alerts(tab) == [stale]
     }
   }
 
   // With a new signer it's still the same case.
-  tab.store(:local, "case", json.encode(Case {
+  tab.store(:unsent, "case", json.encode(Case {
     ..sample.sample_case(),
     caption: Caption { ..first, signer: "Jo" },
   }))

@@ -32,7 +32,7 @@ fn open_retrieved_leak() -> BrowserTab {
   })
 
   tab = open_tab("/")
-  tab.store(:local, "case", json.encode(case))
+  tab.store(:unsent, "case", json.encode(case))
   expect tab.is_visible("Ready to certify.")
   tab
 }
@@ -129,11 +129,11 @@ fn take_detour(tab: BrowserTab, detour: Detour) {
 test "changing any field and changing it back leaves a delivery as it was" {
   set_time_limit(120s)
   tab = open_retrieved_leak()
-  before = tab.stored(:local, "case")
+  before = tab.stored(:unsent, "case")
   tab.click(edit_the_leak)
   take_detour(tab, each(Detour.all))
   tab.click("Save")
-  expect tab.count(css("dialog")) == 0 and tab.stored(:local, "case") == before
+  expect tab.count(css("dialog")) == 0 and tab.stored(:unsent, "case") == before
 }
 
 test "a retrieval that's being entered is only from the recipient that the form then showed" {
