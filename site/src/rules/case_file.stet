@@ -153,6 +153,11 @@ pub fn Case.papers_newest_first(self) -> List<Paper> {
 pub fn read_case(text: Str) -> Case? {
   claim if result is some(found) { soundness.is_sound(found) }
 
+  // Nobody's case is turned away, or altered, if its text can be read and its records fit together.
+  claim if json.try_decode<Case>(text) returns some(saved) and soundness.is_sound(saved) {
+    result == saved
+  }
+
   case = try json.try_decode<Case>(text)
   if case.is_sound() { case } else { none }
 }

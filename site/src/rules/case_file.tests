@@ -107,3 +107,8 @@ test "once nothing names them, a party and a lawyer can be removed" {
   expect case.people.lawyers.map(lawyer => lawyer.id) == [lee]
   expect case.papers == [motion()]
 }
+
+// The records needn't fit together, since it's each value's spelling that's being tried.
+test "any case is the same after it's written and read" (case: Case) {
+  expect json.try_decode<Case>(json.encode(case)) == case
+}
