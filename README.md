@@ -7,6 +7,25 @@ sealed attachments in the wrong hands. Once those are put right, it writes the c
 The court and its rules are made up, so check your own court's before you rely on a date. The page
 is written in Stet, whose pages are experimental. It has only been tried in Chromium.
 
+## Questions for the owner
+
+The brief settles none of these. Each says what the page does today, and then the alternative.
+
+1. Sealed material that's sent on paper to an address that isn't on record counts as served, and not
+   as leaked, even if the address is another party's. Should the assistant have to vouch for it?
+2. Sealed material that's emailed to an address in none of the recipient's consents counts as leaked,
+   even if it was really theirs. At an address that they've given, it doesn't serve but isn't a leak.
+   Should every sealed email be disclosed, or should there be a way to vouch for an address?
+3. A cleared party, and its lawyer, may still be sent sealed material after it has left the case.
+   Should a clearance end with the party's time in the case?
+4. If two tabs edit one record, the later save replaces all of it. Correcting a title in an old form
+   can so bring back a clearance, and hide a leak. Should the later save be refused?
+5. If a correction shows that nothing leaked, the retrieval is no longer of anything, and has to be
+   entered again if the leak comes back. A leak also has only one day of retrieval. Should each
+   attachment's be kept for good?
+6. A new case keeps the last one's calendar, even if it's in another court, or the changes were only
+   tried on the sample. Should it start from the supplied calendar?
+
 ## Using it
 
     stet run --watch    # serves it at http://127.0.0.1:8080, with Node 22.15 or later
@@ -52,6 +71,7 @@ changed since it was opened, since that may be a different case.
 
 A retrieval is of the material that the form showed as leaked when its day was entered. If more turns
 out to have leaked, by any correction and in any tab, the leak is reopened until that's retrieved too.
+So is one that turns out to have gone to someone else.
 
 ## What's proved
 
@@ -61,14 +81,15 @@ For any parties, dates, deliveries and calendar, against a separate statement of
 
 - A certificate is made exactly when rule 8 is met. It lists exactly the entitled parties, each with
   a recorded delivery that was valid on its day and was the first to be complete, and it lists every
-  delivery that leaked.
+  delivery that leaked. That includes any sealed material that was emailed to an unknown address.
 - A valid delivery to a lawyer covers exactly the entitled parties that the lawyer then acted for.
 - A deadline is the one day that the supplied calendar gives for the numbers of days in rules 6 and 7.
   It's never a closed day, and it's withheld exactly when the count goes outside the calendar.
 - The Calendar's list has each served party's deadline once, and nothing else. For a paper that has a
   certificate, they're the certificate's deadlines. The count of those outside the calendar is right.
 - Every missed party and every leak that hasn't been retrieved is found, and no other party or
-  delivery in the case is reported as one. A copy is put down to a former lawyer exactly when it went to one.
+  delivery in the case is reported as one. For a party that's owed the paper, a copy is put down to
+  a former lawyer exactly when it went to one of theirs.
 - The advice on what to send names exactly the missed parties. Each copy that it suggests serves the
   parties named, by any of the methods offered, and leaks nothing.
 - The delivery form's check passes no delivery or retrieval that's dated after today.
@@ -87,8 +108,10 @@ For any change to a case, against [change_rules.stet](site/src/rules/change_rule
 ## Where the proofs stop
 
 - They end at the values that the screens are given, and begin at the change that a form sends. That
-  includes the form's list of the attachments that came back, and which day is today.
+  includes the form's list of the attachments that came back, which case the form was opened on, and
+  which day is today.
 - Opening a file, Undo and Redo put a whole case in place, with its retrievals and dates as they are.
+  A file that was edited by hand may also have blank names or addresses, which no form allows.
 - Certifying and changing a case are proved never to panic. The other claims are about calls that return.
 
 ## What's only tested
@@ -99,7 +122,8 @@ For any change to a case, against [change_rules.stet](site/src/rules/change_rule
 - That the advice saves a copy where a lawyer is shared.
 - Today's date, east and west of UTC, across midnight, and after a device wakes or its clock is
   changed. The clock is read at each press, before printing, and every half minute.
-- The forms, Undo, saving and loading, files, two tabs at once, and fitting a phone.
+- The forms, Undo, saving and loading, files, two tabs at once, full storage, a killed browser, and
+  fitting a phone.
 
 The compiler checks that none of the page's own code uses the network.
 
@@ -107,7 +131,8 @@ The compiler checks that none of the page's own code uses the network.
 
 site/src/rules has the rules and their claims, with no page in them. Beside it, words/ makes the
 sentences, timeline/ the timelines, forms/ the dialogs and views/ the screens. store.stet holds the
-case. `stet prove` checks the claims, and `stet test` runs the tests, which need Chromium.
+case. `stet prove` checks the claims, and `stet test` runs the tests, which need Chromium. With
+`--scripts` it also runs those in test/, which kill the browser and move its clock, and need Python.
 
 The page uses Stet's look, data_table, dialog, tabs, menus, toasts, tooltips, MultiSelect, uploads,
 undo and icons. The rows that hold timelines are lists and not data tables, since they share one axis
