@@ -40,3 +40,20 @@ pub fn asks_before_reload(tab: BrowserTab) -> Bool {
   tab.reload()
   tab.browser_messages().count(it => it == "Leave site?") > earlier
 }
+
+// Its label grows when the address isn't the one on record.
+pub fn type_address(tab: BrowserTab, address: Str) { tab.type(css("input:not([type])"), address) }
+
+// Fills in the copy that the page advises sending, and leaves its form open.
+pub fn start_copy(tab: BrowserTab, name: Str, method: Str, day: Str, address: Str? = none) {
+  tab.click("Record delivery to {name}")
+  tab.type("Sent on", day)
+  tab.click(method)
+  if address is some(it) { type_address(tab, it) }
+}
+
+pub fn retrieve(tab: BrowserTab, holder: Str, day: Str) {
+  tab.click("Mark retrieved from {holder}")
+  tab.type("Returned or destroyed on", day)
+  tab.click("Save")
+}
