@@ -1,7 +1,7 @@
 // Decides whether service of a paper can be certified, and what the certificate then states.
 import time { Date }
 import ./calendar { Calendar }
-import ./paper { Delivery, Paper }
+import ./paper { Confirmation, Delivery, Paper }
 import ./roster { Party, Roster }
 import ./rulebook
 import ./sealing
@@ -76,6 +76,23 @@ pub fn certify(people: Roster, court: Calendar, paper: Paper, today: Date) -> Ce
         signed.disclosures.has(sent) or any contact in known {
           contact.consents.any(it => it.email.lower_ascii() == sent.address.lower_ascii())
         }
+      }
+    }
+  }
+
+  // Sealed material that was posted where nobody says that its recipient is has come back. The
+  // court is told of it, and nobody is said to have been served by it.
+  claim if result is some(signed) {
+    every sent in paper.deliveries {
+      if sent.method is :courier | :mail and paper.sealed.any(it => sent.enclosed.has(it.id)) {
+        people.parties.any(it => sent.to == :party(it.id) and it.contact.address == sent.address)
+          or people.lawyers.any(
+            it => sent.to == :lawyer(it.id) and it.contact.address == sent.address
+          )
+          or sent.confirmation == Confirmation { to: sent.to, address: sent.address }
+          or (sent.retrieved_on is not none
+            and signed.disclosures.has(sent)
+            and signed.entries.all(entry => entry.service.delivery != sent))
       }
     }
   }

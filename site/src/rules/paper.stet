@@ -32,6 +32,9 @@ pub data Attachment { key id: AttachmentId, label: Text, cleared: List<PartyId> 
 pub type Attachments = List<Attachment>
   where it.all(one => it.all(other => one.id != other.id or one == other))
 
+// The assistant's word that an address is this recipient's. It says nothing of any other.
+pub data Confirmation { to: Person, address: Text }
+
 pub data Delivery {
   key id: DeliveryId,
   to: Person,
@@ -42,6 +45,7 @@ pub data Delivery {
   enclosed: List<AttachmentId> = [],
   // When sealed material that it shouldn't have carried was returned or destroyed.
   retrieved_on: Date? = none,
+  confirmation: Confirmation? = none,
 }
 
 pub data Paper {

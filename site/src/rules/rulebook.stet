@@ -42,12 +42,13 @@ pub spec fn covers(people: Roster, paper: Paper, delivery: Delivery, party: Part
 }
 
 // Rule 4: a copy can't be older than the paper. An email needs consent, and carries nothing sealed.
+// By rule 5, a copy that has gone astray counts for nobody.
 pub spec fn is_valid(people: Roster, paper: Paper, delivery: Delivery) -> Bool {
   paper.dated <= delivery.day
     and if delivery.method == :email {
       has_consented(people, delivery) and delivery.enclosed.size == 0
     } else {
-      true
+      not is_misaddressed(people, delivery)
     }
 }
 
@@ -101,21 +102,38 @@ pub spec fn may_receive(
   }
 }
 
-// An email goes to whoever has its address. That's known to be the recipient only if they have
-// given it in a consent, though the consent needn't be in force.
+// Unless it's handed over, a copy goes to whoever has its address, who may not be its recipient.
 pub spec fn is_misaddressed(people: Roster, delivery: Delivery) -> Bool {
-  delivery.method == :email and not match delivery.to {
+  is_known = match delivery.to {
     :party(id) => any party in people.parties {
-      party.id == id and has_given(party.contact, delivery.address)
+      party.id == id and has_given(party.contact, delivery)
     }
     :lawyer(id) => any lawyer in people.lawyers {
-      lawyer.id == id and has_given(lawyer.contact, delivery.address)
+      lawyer.id == id and has_given(lawyer.contact, delivery)
     }
+  }
+
+  match delivery.method {
+    :hand => false
+    :email => not is_known
+    :courier | :mail => delivery.enclosed.size > 0 and not is_known and not is_confirmed(delivery)
   }
 }
 
-spec fn has_given(contact: Contact, address: Str) -> Bool {
-  any consent in contact.consents { consent.email.lower_ascii() == address.lower_ascii() }
+// An email's address is given in a consent, which needn't be in force. Any other is on record.
+spec fn has_given(contact: Contact, delivery: Delivery) -> Bool {
+  if delivery.method != :email { return contact.address == delivery.address }
+  any consent in contact.consents {
+    consent.email.lower_ascii() == delivery.address.lower_ascii()
+  }
+}
+
+// A confirmation is for one recipient at one address, by mail or courier.
+pub spec fn is_confirmed(delivery: Delivery) -> Bool {
+  delivery.method is :courier | :mail
+    and delivery.confirmation is some(it)
+    and it.to == delivery.to
+    and it.address == delivery.address
 }
 
 pub spec fn leaks(
