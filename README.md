@@ -11,11 +11,6 @@ is written in Stet, whose pages are experimental. It has only been tried in Chro
 
 The brief settles none of these. Each says what the page does today, and then the alternative.
 
-1. Sealed material that's sent on paper to an address that isn't on record counts as served, and not
-   as leaked, even if the address is another party's. Should the assistant have to vouch for it?
-2. Sealed material that's emailed to an address in none of the recipient's consents counts as leaked,
-   even if it was really theirs. At an address that they've given, it doesn't serve but isn't a leak.
-   Should every sealed email be disclosed, or should there be a way to vouch for an address?
 3. A cleared party, and its lawyer, may still be sent sealed material after it has left the case.
    Should a clearance end with the party's time in the case?
 4. If two tabs edit one record, the later save replaces all of it. Correcting a title in an old form
@@ -52,8 +47,14 @@ The brief leaves the sample court's rules open, so these are this page's choices
 4. A copy can't be older than the paper. Email needs the recipient's own consent, in force that day
    and for that address, and can't carry anything sealed.
 5. A sealed attachment may go only to a filer, a party cleared for it, or a lawyer then acting for
-   one of those. If it's emailed to an address that the recipient has never given in a consent, it
-   has leaked. A cleared party isn't served until one copy has all that it's cleared for.
+   one of those. A cleared party isn't served until one copy has all that it's cleared for. A sealed
+   copy that has gone astray serves nobody, and all that's sealed in it has leaked.
+   - By mail or courier, it's astray if its address differs at all from the recipient's on record,
+     unless the assistant confirms on that delivery that the address is the recipient's. That's never
+     ticked for them, and is for one recipient at one address. A confirmed copy is judged like any
+     other, so it still leaks if its recipient isn't cleared.
+   - By email, it's astray if the recipient has never given that address in a consent. That can't be
+     confirmed.
 6. Service is complete at once by hand or email, a day later by courier and three days later by mail.
    The time to reply runs from the first service to be complete.
 7. That time is 21 days for a pleading, 14 for a motion, 30 for a discovery request and 5 court days
@@ -63,15 +64,23 @@ The brief leaves the sample court's rules open, so these are this page's choices
    dated after today, and any leaked material has been returned or destroyed. It discloses such leaks.
 
 A mistaken delivery can be recorded, since it happened, but one dated after today can't. Today is the
-date in the device's time zone. A delivery keeps the address that it went to. A postal address that
-isn't the one on record is pointed out in the form, and still counts. Everything else is worked out
-afresh, so correcting a date or the calendar changes earlier papers' deadlines too. If two tabs edit
+date in the device's time zone. A delivery keeps the address that it went to. On a hand delivery,
+or a posted copy with nothing sealed, one that isn't on record is pointed out in the form, and still
+counts. Everything else is worked out afresh, so correcting a date or the calendar changes earlier
+papers' deadlines too.
+
+Only one address is on record for each person, with no history. So changing it makes earlier sealed
+copies to the old one need confirming. So do such copies in cases that were saved before this rule.
+
+If two tabs edit
 the same record, the later save stands. A form is refused if the case's title, number or court has
 changed since it was opened, since that may be a different case.
 
 A retrieval is of the material that the form showed as leaked when its day was entered. If more turns
 out to have leaked, by any correction and in any tab, the leak is reopened until that's retrieved too.
-So is one that turns out to have gone to someone else.
+So is one whose delivery is corrected to another recipient or a stray address, or loses a confirmation
+that it needed. Changing an address on record, or confirming one, doesn't move the copy, so its
+retrieval stands unless more has leaked.
 
 ## What's proved
 

@@ -2,7 +2,7 @@
 // first says what the delivery does.
 import time { Date }
 import unicode
-import ../rules/paper { AttachmentId, Delivery, Method, Paper }
+import ../rules/paper { AttachmentId, Confirmation, Delivery, Method, Paper }
 import ../rules/plan
 import ../rules/retrieval
 import ../rules/roster { Person, Roster }
@@ -17,6 +17,7 @@ pub view DeliveryForm(paper: Paper, first: Delivery) {
   var day: Date? = first.day
   var enclosed = first.enclosed
   var retrieved_on = first.retrieved_on
+  var confirmation = first.confirmation
 
   // What had leaked when a retrieval was entered, either here or by Mark retrieved.
   var report: Report? = if paper.deliveries.has(first) {
@@ -35,7 +36,7 @@ pub view DeliveryForm(paper: Paper, first: Delivery) {
   live route = route_of(@to, @method)
   live on_record = plan.address_for(store.people, @to, @method, @day else first.day)
   live address = @own_addresses.get(@route) else @on_record
-  live entered = Delivery {
+  live typed = Delivery {
     id: first.id,
     to: @to,
     method: @method,
@@ -43,10 +44,21 @@ pub view DeliveryForm(paper: Paper, first: Delivery) {
     address: unicode.trim(@address),
     enclosed: @enclosed,
     retrieved_on: @retrieved_on,
+    confirmation: @confirmation,
   }
 
+  // A confirmation of some other recipient or address isn't saved.
+  live entered = if @typed.is_confirmed() {
+    @typed
+  } else {
+    Delivery { ..@typed, confirmation: none }
+  }
+
+  live can_confirm = @entered.is_confirmed()
+    or (@method != :email and sealing.is_misaddressed(store.people, @entered))
+
   live returned: List<AttachmentId> = if @report is some(it)
-      and it.from == sealing.holder(store.people, @entered) {
+      and sealing.is_held_by(store.people, @entered, it.from) {
     it.leaked
   } else {
     []
@@ -70,6 +82,14 @@ pub view DeliveryForm(paper: Paper, first: Delivery) {
   fn enclose(id: AttachmentId, is_enclosed: Bool) {
     ids = paper.sealed.map(attachment => attachment.id)
     @enclosed = ids.filter(other => if other == id { is_enclosed } else { @enclosed.has(other) })
+  }
+
+  fn confirm(is_confirmed: Bool) {
+    @confirmation = if is_confirmed {
+      Confirmation { to: @to, address: @entered.address }
+    } else {
+      none
+    }
   }
 
   <FormDialog
@@ -116,6 +136,12 @@ pub view DeliveryForm(paper: Paper, first: Delivery) {
           </label>
         }
       </fieldset>
+    }
+    if @can_confirm and store.people.contact(@to) is some(recipient) {
+      <label>
+        <input type="checkbox" checked={@entered.is_confirmed()} on.change={confirm(checked)}/>
+        "I confirm that this address is {recipient.name}’s"
+      </label>
     }
     if @is_leak or @retrieved_on is not none {
       <label>

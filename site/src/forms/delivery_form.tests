@@ -91,12 +91,15 @@ test "a delivery keeps the address it went to when the recipient moves" {
   tab.type("Address", "1 New Street")
   tab.click("Save")
   tab.click("Papers")
+  tab.click("Edit the Jan 5 delivery to Celia Park")
+  tab.click("I confirm that this address is Celia Park’s")
+  tab.click("Save")
   fix_the_motion(tab)
   tab.click("Certificate")
   expect tab.texts(css(".certificate li"))[2].contains("at 905 Union Avenue, Millbrook.")
 }
 
-test "a postal address that isn't on record is pointed out, and still counts" {
+test "with nothing sealed, a postal address that isn't on record is pointed out, and still counts" {
   tab = open_tab("/")
   tab.click("Record delivery to Hattie Lindqvist")
   expect tab.texts(css("dialog label small")) == []
@@ -118,6 +121,7 @@ test "sealed material that's emailed to a mistyped address is a leak, which is d
   tab.click("Record delivery to Daniel Voss")
   tab.click("Email")
   tab.type("Address", "dan@voslaw.example")
+  expect not tab.is_visible("I confirm that this address is Daniel Voss’s")
   tab.click("Save")
   fix_the_motion(tab)
   expect problems(tab) == ["Sealed Exhibit C went to dan@voslaw.example"]

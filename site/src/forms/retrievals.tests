@@ -1,7 +1,7 @@
 // A leak that has been retrieved, and the corrections that do and don't reopen it.
 import json
 import test_tabs { BrowserTab, css, open_tab }
-import ../pages { alerts, problems }
+import ../pages { alerts, problems, type_address }
 import ../rules/dates { date }
 import ../rules/paper { Attachment, AttachmentId, Delivery, DeliveryId }
 import ../sample
@@ -91,7 +91,7 @@ test "a form that was already open doesn't close a leak that another tab has reo
   tab = open_retrieved_leak()
   tab.click(edit_the_leak)
   end_her_acting_earlier(open_tab("/"))
-  tab.click("Courier")
+  type_address(tab, "Courtroom 5")
   tab.click("Save")
   expect problems(tab)[0] == both_leaked
 }

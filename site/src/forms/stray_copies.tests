@@ -1,6 +1,6 @@
 // Sealed material that's sent by mail or courier to an address that isn't on record.
 import test_tabs { BrowserTab, css, open_tab }
-import ../pages { deadlines, problems, retrieve, start_copy, type_address }
+import ../pages { deadlines, fix_the_motion, problems, retrieve, start_copy, type_address }
 
 with test_tabs
 
@@ -107,4 +107,36 @@ test "a copy to an old address needs confirming, and then leaks to a recipient w
   tab.click("Save")
   expect deadlines(tab)[2] == "Brightline Refrigeration: Fri, Jan 22, 2027"
   expect problems(tab)[0] == "Sealed Exhibit C went to Celia Park"
+}
+
+test "a copy that has come back stays retrieved when its recipient moves, and it's confirmed" {
+  tab = open_tab("/")
+  fix_the_motion(tab)
+  move_park(tab)
+  expect problems(tab) == ["Brightline Refrigeration hasn’t been served"]
+  tab.click(edit_park)
+  tab.click(confirm_park)
+  tab.click("Save")
+  expect tab.is_visible("Ready to certify.")
+
+  // Without the confirmation it went to someone else, who hasn't been said to have returned it.
+  tab.click(edit_park)
+  tab.click(confirm_park)
+  tab.click("Save")
+  expect problems(tab)[0] == "Sealed Exhibit C went to 905 Union Avenue, Millbrook"
+}
+
+test "a stray copy that's confirmed, and then isn't, has to be marked retrieved again" {
+  tab = open_tab("/")
+  start_copy(tab, "Daniel Voss", "Mail", "2027-01-06", address: suite)
+  tab.click("Save")
+  retrieve(tab, suite, "2027-01-07")
+  for _ in 0..2 {
+    expect not problems(tab).has("Sealed Exhibit C went to {suite}")
+    tab.click(edit_voss)
+    tab.click(confirm_voss)
+    tab.click("Save")
+  }
+
+  expect problems(tab).has("Sealed Exhibit C went to {suite}")
 }

@@ -2,6 +2,7 @@ import ./fixtures {
   ann, bo, cy, di, lee, march, moss, motion, sealed_motion, sent, sent_sealed, small_roster,
 }
 import ./holidays { court_calendar }
+import ./paper { Method }
 
 fn certified(paper: Paper, today: Int) -> Certificate? {
   certify(small_roster(), court_calendar(2027, 2027), paper, march(today))
@@ -52,6 +53,17 @@ test "a sealed email leaks unless it's to an address that the recipient has give
   expect not leaks(Delivery { ..email, day: march(4) })
   expect leaks(Delivery { ..email, address: "lea@example.com" })
   expect leaks(Delivery { ..email, to: :party(cy) })
+}
+
+test "sealed post leaks at any other spelling of the address, unless just that one is confirmed" {
+  address = each("1 lee st", "1 Lee St.", "1 Lee  St", "1 Moss St")
+  post = Delivery { ..sent_sealed(:lawyer(lee), each(Method.mail, Method.courier), 9), address }
+  confirmation = Confirmation { to: :lawyer(lee), address }
+  expect leaks(post) and not leaks(Delivery { ..post, method: :hand })
+  expect not leaks(Delivery { ..post, confirmation })
+  expect leaks(Delivery { ..post, confirmation, address: "2 Lee St" })
+  expect leaks(Delivery { ..post, confirmation, to: :party(cy) })
+  expect leaks(Delivery { ..post, confirmation, method: :email })
 }
 
 test "a leak stops the certificate until it's retrieved, and is then disclosed" {

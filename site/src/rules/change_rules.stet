@@ -189,15 +189,21 @@ pub spec fn was_retrieved(
   }
 }
 
-// A misaddressed email is with whoever has that address, and any other copy with its recipient.
-spec fn are_in_same_hands(people: Roster, one: Delivery, other: Delivery) -> Bool {
-  one.to == other.to
-    and if rulebook.is_misaddressed(people, one) {
-      rulebook.is_misaddressed(people, other)
-        and one.address.lower_ascii() == other.address.lower_ascii()
+// A misaddressed copy is with whoever has that address, even if that's later confirmed to be its
+// recipient. Any other copy is with its recipient.
+spec fn are_in_same_hands(people: Roster, earlier: Delivery, later: Delivery) -> Bool {
+  earlier.to == later.to
+    and if rulebook.is_misaddressed(people, earlier) {
+      (rulebook.is_misaddressed(people, later) or rulebook.is_confirmed(later))
+        and destination(earlier) == destination(later)
     } else {
-      not rulebook.is_misaddressed(people, other)
+      not rulebook.is_misaddressed(people, later)
     }
+}
+
+// Capitals make no difference to an email's address.
+spec fn destination(delivery: Delivery) -> Text {
+  if delivery.method == :email { delivery.address.lower_ascii() } else { delivery.address }
 }
 
 pub spec fn reports_back(

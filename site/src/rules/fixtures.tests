@@ -68,7 +68,12 @@ pub fn sealed_motion(deliveries: [Delivery] = []) -> Paper {
 }
 
 pub fn sent(to: Person, method: Method, day: Int) -> Delivery {
-  address = if method == :email { "lee@example.com" } else { "1 Main St" }
+  address = if method == :email {
+    "lee@example.com"
+  } else {
+    small_roster().contact(to)?.address else panic("the small case has no such person")
+  }
+
   Delivery { id: DeliveryId(day), to, method, day: march(day), address }
 }
 

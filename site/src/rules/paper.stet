@@ -73,5 +73,12 @@ pub fn Paper.enclosed_in(self, delivery: Delivery) -> List<Attachment> {
   @sealed.filter(attachment => delivery.enclosed.has(attachment.id))
 }
 
+// Whether the address of this copy, by mail or courier, has been confirmed as its recipient's.
+pub fn Delivery.is_confirmed(self) -> Bool {
+  claim result == rulebook.is_confirmed(self)
+
+  @method is :courier | :mail and @confirmation == Confirmation { to: @to, address: @address }
+}
+
 // The number of the day on which service is complete.
 pub fn Delivery.completed(self) -> Int { @day.day_number() + @method.days_in_transit }

@@ -30,7 +30,7 @@ fn had_come_back(case: Case, id: PaperId, delivery: Delivery, attachment: Attach
   case.papers.any(
     paper => paper.id == id and paper.deliveries.any(recorded => {
       recorded.id == delivery.id
-        and sealing.holder(case.people, recorded) == sealing.holder(case.people, delivery)
+        and sealing.is_held_by(case.people, delivery, sealing.holder(case.people, recorded))
         and recorded.retrieved_on == delivery.retrieved_on
         and sealing.leaked_by(case.people, paper, recorded).any(leaked => leaked.id == attachment)
     })

@@ -97,6 +97,14 @@ pub fn Roster.contact(self, person: Person) -> Contact? {
   }
 }
 
+// Whether this is, to the letter, the person's address on record.
+pub fn Roster.has_address(self, person: Person, address: Str) -> Bool {
+  match person {
+    :party(id) => @parties.any(it => it.id == id and it.contact.address == address)
+    :lawyer(id) => @lawyers.any(it => it.id == id and it.contact.address == address)
+  }
+}
+
 pub fn Roster.consents(self, person: Person) -> List<Consent> {
   match person {
     :party(id) => @parties.filter(it => it.id == id).flat_map(it => it.contact.consents)

@@ -25,26 +25,36 @@ fn is_cleared(paper: Paper, attachment: Attachment, party: Party) -> Bool {
   attachment.cleared.has(party.id) or paper.filers.has(party.id)
 }
 
-// Whether it was emailed to an address that its recipient has never given, which may be anybody's.
+// Whether it went to an address that isn't known to be its recipient's, and so may be anybody's.
 pub fn is_misaddressed(people: Roster, delivery: Delivery) -> Bool {
   claim result == rulebook.is_misaddressed(people, delivery)
 
-  delivery.method == :email
-    and not people.consents(delivery.to).any(consent => consent.is_for(delivery.address))
+  match delivery.method {
+    :hand => false
+    :email => not people.consents(delivery.to).any(consent => consent.is_for(delivery.address))
+    :courier | :mail => not delivery.enclosed.is_empty()
+      and not people.has_address(delivery.to, delivery.address)
+      and not delivery.is_confirmed()
+  }
 }
 
 // Who has a copy once it's sent: its recipient, or else whoever has the address that it strayed to.
 pub data Holder { to: Person, stray_address: Text? }
 
 pub fn holder(people: Roster, delivery: Delivery) -> Holder {
+  (to, address) = (delivery.to, delivery.address)
+  if not is_misaddressed(people, delivery) { return Holder { to, stray_address: none } }
   Holder {
-    to: delivery.to,
-    stray_address: if is_misaddressed(people, delivery) {
-      delivery.address.lower_ascii()
-    } else {
-      none
-    },
+    to,
+    stray_address: if delivery.method == :email { address.lower_ascii() } else { address },
   }
+}
+
+// Confirming a stray copy's address only puts a name to whoever has it, so it doesn't change hands.
+pub fn is_held_by(people: Roster, delivery: Delivery, someone: Holder) -> Bool {
+  someone == holder(people, delivery)
+    or (delivery.is_confirmed()
+      and someone == Holder { to: delivery.to, stray_address: delivery.address })
 }
 
 // The sealed attachments that this delivery put in the wrong hands. It makes no difference whether

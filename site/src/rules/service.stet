@@ -4,15 +4,18 @@ import ./calendar { Calendar }
 import ./paper { Delivery, Paper }
 import ./roster { Party, Roster }
 import ./rulebook
+import ./sealing
 
 // Why a delivery counts for nobody, whoever it went to.
-pub type Fault = before_paper | no_consent | wrong_email | sealed_by_email
+pub type Fault = before_paper | astray | no_consent | wrong_email | sealed_by_email
 
 pub fn fault(people: Roster, paper: Paper, delivery: Delivery) -> Fault? {
   claim (result is none) == rulebook.is_valid(people, paper, delivery)
 
   if delivery.day < paper.dated { return :before_paper }
-  if delivery.method != :email { return none }
+  if delivery.method != :email {
+    return if sealing.is_misaddressed(people, delivery) { :astray } else { none }
+  }
 
   consents = people.consents(delivery.to).filter(consent => consent.period.has(delivery.day))
   if consents.is_empty() { return :no_consent }

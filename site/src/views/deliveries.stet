@@ -51,7 +51,11 @@ pub view Deliveries(paper: Paper) {
 
 view Cell(paper: Paper, delivery: Delivery, row: Row, field: Str) {
   match field {
-    "recipient" => <div class="two-lines">{row.recipient}<small>{delivery.address}</small></div>
+    "recipient" => <div class="two-lines">
+      {row.recipient}
+      <small>{delivery.address}</small>
+      if delivery.is_confirmed() { <small>"Address confirmed"</small> }
+    </div>
     "day" => "{dates.short(row.day)}"
     "method" => <div class="two-lines">
       {row.method}

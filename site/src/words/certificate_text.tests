@@ -9,14 +9,16 @@ import ./findings
 
 type Day = Int where 6 <= it <= 17
 type Place = Int where 0 <= it < 6
-data Sending { to: Place, method: Method, day: Day, is_sealed: Bool }
+data Sending { to: Place, method: Method, day: Day, is_sealed: Bool, is_astray: Bool }
 
 fn delivery_for(sending: Sending) -> Delivery {
   people = small_roster()
   everyone =
     people.parties.map(it => Person.party(it.id)) + people.lawyers.map(it => Person.lawyer(it.id))
+  usual = sent(everyone[sending.to], sending.method, sending.day)
   Delivery {
-    ..sent(everyone[sending.to], sending.method, sending.day),
+    ..usual,
+    address: if sending.is_astray { "1 Main St" } else { usual.address },
     enclosed: if sending.is_sealed { [exhibit] } else { [] },
   }
 }

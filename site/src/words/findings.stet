@@ -20,7 +20,7 @@ pub fn finding(people: Roster, paper: Paper, obstacle: Obstacle) -> Finding {
     }
     :leak(delivery) => Finding {
       title: "Sealed {names.attachments(sealing.leaked_by(people, paper, delivery))} went to {names.holder(people, delivery)}",
-      detail: "{why_leak(people, delivery)} Get it back or have it destroyed. The certificate will disclose it.",
+      detail: "{leak_advice(people, delivery)} The certificate will disclose it.",
     }
     :not_yet_sent(delivery) => Finding {
       title: "A delivery is dated {dates.short(delivery.day)}",
@@ -41,11 +41,18 @@ fn why_unserved(people: Roster, paper: Paper, party: Party) -> Text {
   if reasons.is_empty() { "No copy has been sent." } else { reasons.join(" ") }
 }
 
-fn why_leak(people: Roster, delivery: Delivery) -> Text {
-  if sealing.is_misaddressed(people, delivery) {
-    return "That isn’t an address that {names.person(people, delivery.to)} has given."
+fn leak_advice(people: Roster, delivery: Delivery) -> Text {
+  name = names.person(people, delivery.to)
+  if not sealing.is_misaddressed(people, delivery) {
+    "{why_not_cleared(delivery)} Get it back or have it destroyed."
+  } else if delivery.method == :email {
+    "That isn’t an address that {name} has given. Get it back or have it destroyed."
+  } else {
+    "That isn’t {name}’s address on record. If it’s theirs, you can edit the delivery and confirm the address. If not, get it back or have it destroyed."
   }
+}
 
+fn why_not_cleared(delivery: Delivery) -> Text {
   match delivery.to {
     :party(_) => "That party isn’t cleared to see it."
     :lawyer(_) => "On {dates.month_and_day(delivery.day)} that lawyer acted for nobody who is cleared to see it."
@@ -70,6 +77,7 @@ pub fn explain(people: Roster, paper: Paper, delivery: Delivery, party: Party, m
 
 table fault_phrase(fault: Fault) -> Str {
   :before_paper    => "is older than the paper"
+  :astray          => "took sealed material to an address that’s neither on record nor confirmed"
   :no_consent      => "was emailed without consent"
   :wrong_email     => "was emailed to an address that the consent doesn’t name"
   :sealed_by_email => "had sealed material, which can’t be emailed"

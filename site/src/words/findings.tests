@@ -19,6 +19,10 @@ test "each way of missing a party has its own explanation" {
     ),
     (sent(:party(cy), :mail, 10), "The Mar 10 copy went straight to Cy, who had a lawyer."),
     (sent(:lawyer(lee), :mail, 7), "The Mar 7 copy to Lee is older than the paper."),
+    (
+      Delivery { ..sent_sealed(:lawyer(lee), :mail, 9), address: "2 Lee St" },
+      "The Mar 9 copy to Lee took sealed material to an address that’s neither on record nor confirmed.",
+    ),
     (sent(:lawyer(moss), :email, 12), "The Mar 12 copy to Moss was emailed without consent."),
     (
       Delivery { ..sent(:lawyer(lee), :email, 9), address: "lea@example.com" },

@@ -9,7 +9,7 @@ pub fn person(people: Roster, who: Person) -> Text {
   people.contact(who)?.name else panic("a sound case names only people who are in it")
 }
 
-// Whoever got this copy. All that's known of a misaddressed email's reader is the address.
+// Whoever got this copy. All that's known of a misaddressed copy's reader is the address.
 pub fn holder(people: Roster, delivery: Delivery) -> Text {
   if sealing.is_misaddressed(people, delivery) {
     delivery.address
