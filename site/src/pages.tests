@@ -1,6 +1,8 @@
 // Steps and questions that the page tests share. Their clock starts on Monday, March 1, 2027.
 import test_tabs { BrowserTab, css, role }
 
+pub const overtaken = "What this form edits has been changed or deleted, in another tab or by Undo, so nothing was saved. Cancel, and open it again."
+
 pub fn open_paper(tab: BrowserTab, title: Str) { tab.click(css(".docket strong", text: title)) }
 
 // Each entitled party, with its deadline or the reason that it has none.

@@ -1,5 +1,5 @@
-import test_tabs { css, open_tab }
-import ../pages { alerts, deadlines, pick, problems }
+import test_tabs { BrowserTab, css, open_tab }
+import ../pages { alerts, deadlines, overtaken, pick, problems }
 
 with test_tabs
 
@@ -70,4 +70,36 @@ test "a deleted paper comes back with its deliveries" {
   expect tab.texts(css("h2")) == ["Opposition to Motion to Stay"]
   tab.click("Undo")
   expect deadlines(tab) == before
+}
+
+// Brightline is cleared for Exhibit C, and the first tab then has a new title in the paper's form.
+fn two_tabs() -> (BrowserTab, BrowserTab) {
+  tab = open_tab("/")
+  tab.click("Edit paper")
+  pick(tab, "Cleared to see attachment 1", "Brightline Refrigeration")
+  tab.click("Save")
+  tab.click("Edit paper")
+  tab.type("Title", "Amended Motion")
+  (tab, open_tab("/"))
+}
+
+test "an old form doesn't bring back a clearance that another tab has removed" {
+  (tab, other) = two_tabs()
+  other.click("Edit paper")
+  other.click(css(".entry .chip-remove[aria-label*=Brightline]"))
+  other.click("Save")
+  tab.click("Save")
+  expect problems(other)[0] == "Sealed Exhibit C went to Celia Park"
+  expect alerts(tab) == [overtaken] and tab.value("Title") == "Amended Motion"
+}
+
+test "a delivery from another tab is kept by an old form's Save, and isn't lost to its Delete" {
+  (tab, other) = two_tabs()
+  other.click("Record delivery to Hattie Lindqvist")
+  other.click("Save")
+  tab.click("Delete")
+  expect alerts(tab) == [overtaken]
+  tab.click("Save")
+  expect other.texts(css("h2")) == ["Amended Motion"]
+  expect problems(other) == ["Glenn Okafor hasn’t been served"]
 }
