@@ -5,7 +5,8 @@ import storage
 import time { Date }
 import extra/undo
 import widgets/toasts
-import ./rules/case_file { Caption, Case, Change }
+import ./rules/case_file { Case, Change }
+import ./rules/conflicts
 import ./sample
 
 // Earlier releases kept the case in :local. It's shown from there until there's room to move it.
@@ -77,29 +78,25 @@ fn local_today() -> Date { locale.local_date(Clock.now()) else time.date(Clock.n
 // A form chooses its record's id when it opens, so saving it twice can't add two records.
 pub fn new_id() -> Int { Random.below(1 << 50) }
 
-data OtherCase {}
-
-// Makes a change as one step of Undo, and says `news`. It returns false if the change is refused,
-// as it is if it was `meant_for` a case that has since been replaced.
-pub fn apply(change: Change, news: Str, meant_for: Caption? = none) -> Bool {
-  before = @slot.change(saved => {
-    if meant_for is some(caption) and not caption.is_of_same_case(saved.caption) {
-      fail OtherCase {}
-    }
-
-    replace(edit saved, saved.changed(change))
-  }) catch _ {
-    return false
-  }
-
-  if before != @slot.value {
-    @history.record(before)
-
-    // If the browser couldn't store it, the slot has said so, and "Saved" would be untrue.
-    if @slot.has_failed { offer_undo.stop() } else { offer_undo(news) }
-  }
-
+// Makes a change as one step of Undo, and says `news`. It returns false if the change is refused.
+pub fn apply(change: Change, news: Str) -> Bool {
+  before = @slot.change(saved => replace(edit saved, saved.changed(change))) catch _ { return false }
+  record_step(before, news)
   true
+}
+
+// The same for a form, which was `opened_on` the case as it then stood. It fails if it's refused.
+pub fn submit(change: Change, news: Str, opened_on: Case) {
+  before = @slot.change(saved => replace(edit saved, conflicts.submitted(opened_on, saved, change)))
+  record_step(before, news)
+}
+
+fn record_step(before: Case, news: Str) {
+  if before == @slot.value { return }
+  @history.record(before)
+
+  // If the browser couldn't store it, the slot has said so, and "Saved" would be untrue.
+  if @slot.has_failed { offer_undo.stop() } else { offer_undo(news) }
 }
 
 pub fn undo() {

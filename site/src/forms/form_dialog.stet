@@ -1,7 +1,8 @@
 // The frame that every form shares, which saves it or says what's wrong.
 import router
 import widgets/dialog
-import ../rules/case_file { Change }
+import ../rules/case_file { Case, Change, Unsound }
+import ../rules/conflicts { Conflict }
 import ../store
 import ./editor
 
@@ -13,6 +14,18 @@ pub data Removal { change: Change, name: Text, button: Text = "Delete", refusal:
 
 const stale: Text = "The case has changed since this form was opened. Cancel, and open it again."
 
+// Makes a form's change, or else returns why it was refused.
+pub fn submit(change: Change, news: Str, opened_on: Case, if_unsound: Str = stale) -> Text? {
+  store.submit(change, news, opened_on) catch refusal {
+    return match refusal {
+      Conflict(:other_case) => stale
+      Unsound(_) => if_unsound
+    }
+  }
+
+  none
+}
+
 pub view FormDialog(
   title: Str,
   outcome: Outcome,
@@ -20,8 +33,8 @@ pub view FormDialog(
   on.saved,
   children: view(),
 ) {
-  // Another tab may open a different case before this form is saved.
-  var opened_on = store.case.caption
+  // Another tab may change the case, or open a different one, before this form is saved.
+  var opened_on = store.case
 
   var has_tried = false
   var refusal: Text? = none
@@ -36,21 +49,17 @@ pub view FormDialog(
   fn save() {
     (@has_tried, @refusal) = (true, none)
     :ready(change, news) = outcome else return
-    if store.apply(change, news, meant_for: @opened_on) {
+    @refusal = submit(change, news, @opened_on)
+    if @refusal is none {
       on.saved()
       editor.close()
-    } else {
-      @refusal = stale
     }
   }
 
   fn remove(it: Removal) {
     @has_tried = false
-    if store.apply(it.change, "Deleted {it.name}.", meant_for: @opened_on) {
-      editor.close()
-    } else {
-      @refusal = if @opened_on.is_of_same_case(store.case.caption) { it.refusal } else { stale }
-    }
+    @refusal = submit(it.change, "Deleted {it.name}.", @opened_on, if_unsound: it.refusal)
+    if @refusal is none { editor.close() }
   }
 
   // This kind of dialog stays open at a click outside it, which would lose a half-filled form.

@@ -3,7 +3,7 @@
 import time
 import ./calendar { Calendar, Weekday }
 import ./case_file { Case, Change }
-import ./paper { AttachmentId, Delivery, Paper, PaperId }
+import ./paper { AttachmentId, Delivery, DeliveryId, Paper, PaperId }
 import ./roster { LawyerId, PartyId, Person, Roster }
 import ./rulebook
 import ./soundness
@@ -273,4 +273,51 @@ pub spec fn still_has(case: Case, id: PaperId, delivery: Delivery) -> Bool {
       and (paper.deliveries.has(delivery)
         or paper.deliveries.has(Delivery { ..delivery, retrieved_on: none }))
   }
+}
+
+// Whatever was added, corrected or deleted between `opened` and `now` is still so in `after`.
+pub spec fn undoes_nothing(opened: Case, now: Case, after: Case) -> Bool {
+  (opened.caption == now.caption or after.caption == now.caption)
+    and keeps_edits(opened.people.parties, now.people.parties, after.people.parties, it => it.id)
+    and keeps_edits(opened.people.lawyers, now.people.lawyers, after.people.lawyers, it => it.id)
+    and keeps_edits(opened.court.closures, now.court.closures, after.court.closures, it => it.day)
+    and keeps_paper_edits(opened, now, after)
+    and keeps_delivery_edits(opened, now, after)
+}
+
+spec fn keeps_edits<T: Equal, K: Equal>(opened: [T], now: [T], after: [T], key_of: fn(T) -> K) -> Bool {
+  (every record in now { opened.has(record) or after.has(record) })
+    and every record in after {
+      now.any(it => key_of(it) == key_of(record)) or not opened.any(it => key_of(it) == key_of(record))
+    }
+}
+
+spec fn keeps_paper_edits(opened: Case, now: Case, after: Case) -> Bool {
+  (every paper in now.papers { has_filing(opened, paper) or has_filing(after, paper) })
+    and every paper in after.papers {
+      now.papers.any(it => it.id == paper.id) or not opened.papers.any(it => it.id == paper.id)
+    }
+}
+
+// The case has this paper as it is, leaving aside its deliveries.
+spec fn has_filing(case: Case, paper: Paper) -> Bool {
+  any other in case.papers { Paper { ..other, deliveries: paper.deliveries } == paper }
+}
+
+spec fn keeps_delivery_edits(opened: Case, now: Case, after: Case) -> Bool {
+  (every paper in now.papers {
+    every delivery in paper.deliveries {
+      opened.papers.any(it => it.id == paper.id and it.deliveries.has(delivery))
+        or still_has(after, paper.id, delivery)
+    }
+  })
+    and every paper in after.papers {
+      every delivery in paper.deliveries {
+        has_delivery(now, paper.id, delivery.id) or not has_delivery(opened, paper.id, delivery.id)
+      }
+    }
+}
+
+spec fn has_delivery(case: Case, id: PaperId, delivery: DeliveryId) -> Bool {
+  any paper in case.papers { paper.id == id and paper.deliveries.any(it => it.id == delivery) }
 }
