@@ -13,8 +13,6 @@ The brief settles none of these. Each says what the page does today, and then th
 
 3. A cleared party, and its lawyer, may still be sent sealed material after it has left the case.
    Should a clearance end with the party's time in the case?
-4. If two tabs edit one record, the later save replaces all of it. Correcting a title in an old form
-   can so bring back a clearance, and hide a leak. Should the later save be refused?
 5. If a correction shows that nothing leaked, the retrieval is no longer of anything, and has to be
    entered again if the leak comes back. A leak also has only one day of retrieval. Should each
    attachment's be kept for good?
@@ -72,9 +70,12 @@ papers' deadlines too.
 Only one address is on record for each person, with no history. So changing it makes earlier sealed
 copies to the old one need confirming. So do such copies in cases that were saved before this rule.
 
-If two tabs edit
-the same record, the later save stands. A form is refused if the case's title, number or court has
-changed since it was opened, since that may be a different case.
+A form's Save and Delete are refused if another tab has changed or deleted what it edits since it
+opened. The form says so, and keeps its entries. Changes to other records don't stop it, so a paper's
+form still saves after a delivery was recorded elsewhere, and keeps that delivery. Deleting a paper
+takes its deliveries, and starting or opening a case takes everything, so those are refused if any of
+that has changed. Every form is refused if the case's title, number or court has changed, since that
+may be a different case.
 
 A retrieval is of the material that the form showed as leaked when its day was entered. If more turns
 out to have leaked, by any correction and in any tab, the leak is reopened until that's retrieved too.
@@ -113,6 +114,10 @@ For any change to a case, against [change_rules.stet](site/src/rules/change_rule
   from reopening leaks. A longer calendar leaves the days that it already had open or closed.
 - Leaked material is marked retrieved only if it already was, from that person on that day, or the
   change itself reports that attachment back. A retrieval that accounts for all that leaked is kept.
+- A form's change undoes nothing that was done since the form opened. Each party, lawyer, paper,
+  delivery, closed day or caption that was added, corrected or deleted meanwhile stays so, apart from
+  reopening leaks. If nothing was done meanwhile, any change that fits is accepted. That changes to
+  other records don't stop a form is only tested.
 
 ## Where the proofs stop
 

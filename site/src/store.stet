@@ -80,7 +80,10 @@ pub fn new_id() -> Int { Random.below(1 << 50) }
 
 // Makes a change as one step of Undo, and says `news`. It returns false if the change is refused.
 pub fn apply(change: Change, news: Str) -> Bool {
-  before = @slot.change(saved => replace(edit saved, saved.changed(change))) catch _ { return false }
+  before = @slot.change(saved => replace(edit saved, saved.changed(change))) catch _ {
+    return false
+  }
+
   record_step(before, news)
   true
 }

@@ -1,6 +1,6 @@
 import json
 import test_tabs { BrowserTab, css, open_blank_tab, open_tab }
-import ./pages { asks_before_reload, deadlines, problems }
+import ./pages { alerts, asks_before_reload, deadlines, overtaken, problems }
 
 with test_tabs
 
@@ -68,6 +68,17 @@ test "the page still says that work isn't stored, after the first notice is dism
   expect case_file.read_case(tab.downloads()[0].text())?.papers.last()?.deliveries.size == 4
 }
 
+test "a form isn't refused over this tab's own change that couldn't be stored" {
+  tab = open_tab("/")
+  tab.set_storage_full(true)
+  for title in ["Amended Motion", "Second Amended Motion"] {
+    tab.press_in("Edit paper", "enter")
+    tab.type("Title", title)
+    tab.press_in("Save", "enter")
+    expect tab.texts(css("h2")) == [title]
+  }
+}
+
 type Step = change | undo | redo | fill_storage | free_storage
 
 test "whatever a reload would lose, the page warns of it and asks first" {
@@ -108,7 +119,7 @@ test "a reload doesn't take a half-filled form without asking" {
   expect tab.browser_messages() == ["Leave site?"]
 }
 
-test "if two tabs edit the same delivery, the later save stands" {
+test "if two tabs edit the same delivery, the later save is refused" {
   (one, other) = (open_tab("/"), open_tab("/"))
   for (tab, method) in [(one, "Hand"), (other, "Courier")] {
     tab.click("Edit the Jan 5 delivery to Celia Park")
@@ -117,7 +128,8 @@ test "if two tabs edit the same delivery, the later save stands" {
 
   one.click("Save")
   other.click("Save")
-  expect deadlines(one)[2] == "Brightline Refrigeration: Wed, Jan 20, 2027"
+  expect deadlines(one)[2] == "Brightline Refrigeration: Tue, Jan 19, 2027"
+  expect alerts(other) == [overtaken] and other.is_checked("Courier")
 }
 
 test "a saved case that reads well, but names a lawyer who's gone, isn't loaded" {

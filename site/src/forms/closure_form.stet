@@ -9,7 +9,7 @@ import ./form_dialog { FormDialog, Outcome, Removal }
 pub view ClosureForm(day: Date) {
   var reason = store.court.closure_on(day)?.reason else ""
 
-  live removal = store.court.closure_on(day).map(_ => Removal {
+  var removal = store.court.closure_on(day).map(_ => Removal {
     change: :reopen_day(day),
     name: "the closure on {dates.short(day)}",
     button: "Open this day",

@@ -73,7 +73,7 @@ pub view DeliveryForm(paper: Paper, first: Delivery) {
     outcome_of(paper, @draft, @returned, store.today)
   }
 
-  live removal = if is_recorded(paper, first) {
+  var removal: Removal? = if is_recorded(paper, first) {
     Removal { change: :remove_delivery(paper.id, first.id), name: "the delivery" }
   } else {
     none

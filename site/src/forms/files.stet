@@ -4,10 +4,11 @@ import json
 import uploads
 import widgets/dialog
 import ../navigation
-import ../rules/case_file
+import ../rules/case_file { Case }
 import ../sample
 import ../store
 import ./editor
+import ./form_dialog
 
 pub fn save_to_file() {
   Files.download(File([json.encode(store.case)], "Case {store.case.caption.number}.json"))
@@ -28,15 +29,23 @@ pub view ReplaceWarning() {
 }
 
 pub view OpenDialog() {
+  var opened_on = store.case
   var problem: Text? = none
+
+  fn switch_to(case: Case, news: Str) {
+    @problem = form_dialog.submit(:replace(case), news, @opened_on)
+    if @problem is none {
+      editor.close()
+      navigation.show(:papers)
+    }
+  }
 
   action open(file: File) {
     skip if running
 
     text = await Files.read_text(file)
-    if case_file.read_case(text else "") is some(case)
-        and store.apply(:replace(case), "Opened {case.caption.title}.") {
-      finish()
+    if case_file.read_case(text else "") is some(case) {
+      switch_to(case, "Opened {case.caption.title}.")
     } else {
       @problem =
         "That isn’t a case file from this page, or it has been damaged. Nothing was changed."
@@ -59,18 +68,11 @@ pub view OpenDialog() {
       </uploads.DropZone>
       if @problem is some(text) { <p class="alert danger" role="alert">{text}</p> }
       <footer class="row">
-        <button on.click={open_sample()}>"Open the sample case"</button>
+        <button on.click={switch_to(sample.sample_case(), "Opened the sample case.")}>
+          "Open the sample case"
+        </button>
         <button on.click={editor.close()}>"Cancel"</button>
       </footer>
     </div>
   </dialog.Dialog>
-}
-
-fn open_sample() {
-  if store.apply(:replace(sample.sample_case()), "Opened the sample case.") { finish() }
-}
-
-fn finish() {
-  editor.close()
-  navigation.show(:papers)
 }

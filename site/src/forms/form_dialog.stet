@@ -19,6 +19,7 @@ pub fn submit(change: Change, news: Str, opened_on: Case, if_unsound: Str = stal
   store.submit(change, news, opened_on) catch refusal {
     return match refusal {
       Conflict(:other_case) => stale
+      Conflict(:same_record) => "What this form edits has been changed or deleted, in another tab or by Undo, so nothing was saved. Cancel, and open it again."
       Unsound(_) => if_unsound
     }
   }

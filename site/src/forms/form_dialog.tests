@@ -1,7 +1,7 @@
 // What holds for every form.
 import json
 import test_tabs { BrowserTab, css, open_tab }
-import ../pages { alerts, asks_before_reload }
+import ../pages { alerts, asks_before_reload, overtaken }
 import ../rules/case_file { Caption, Case }
 import ../sample
 
@@ -27,7 +27,8 @@ fn open_form(presses: [Text]) -> BrowserTab {
 // Each of these other cases has the sample's ids, so any change would fit it.
 test "no form changes a case other than the one that it was opened on" {
   set_time_limit(120s)
-  tab = open_form(ways_in[each(0..ways_in.size)])
+  presses = ways_in[each(0..ways_in.size)]
+  tab = open_form(presses)
   first = sample.sample_case().caption
   for caption in [
     Caption { ..first, title: "Ash v. Birch" },
@@ -42,14 +43,18 @@ test "no form changes a case other than the one that it was opened on" {
     }
   }
 
-  // With a new signer it's still the same case.
+  // With a new signer it's still the same case, and only the form that edits the signer is refused.
   tab.store(:unsent, "case", json.encode(Case {
     ..sample.sample_case(),
     caption: Caption { ..first, signer: "Jo" },
   }))
 
   tab.click("Save")
-  expect tab.count(css("dialog")) == 0
+  if presses.has("Case details…") {
+    expect alerts(tab) == [overtaken]
+  } else {
+    expect tab.count(css("dialog")) == 0
+  }
 }
 
 test "the page asks before it's left with any form open, and not once that's saved" {

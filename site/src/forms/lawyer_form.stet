@@ -10,7 +10,7 @@ pub view LawyerForm(first: Lawyer) {
   var contact = drafts.of_contact(first.contact)
   var firm = first.firm
 
-  live removal = store.people.lawyer(first.id).map(it => Removal {
+  var removal = store.people.lawyer(first.id).map(it => Removal {
     change: :remove_lawyer(it.id),
     name: it.contact.name,
     refusal: "A party or a delivery still names this lawyer. If they’ve stopped acting, enter their last day under the party.",

@@ -19,7 +19,7 @@ pub view PaperForm(first: Paper) {
   var filers = first.filers
   var sealed: List<Attachment> = first.sealed
 
-  live removal =
+  var removal =
     store.case.paper(first.id).map(it => Removal { change: :remove_paper(it.id), name: it.title })
   live outcome = outcome_of(
     Paper { ..first, title: unicode.trim(@title), kind: @kind, filers: @filers },

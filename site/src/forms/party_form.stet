@@ -21,7 +21,7 @@ pub view PartyForm(first: Party) {
     engagements: drafts.of_engagements(first.engagements),
   }
 
-  live removal = store.people.party(first.id).map(it => Removal {
+  var removal = store.people.party(first.id).map(it => Removal {
     change: :remove_party(it.id),
     name: it.contact.name,
     refusal: "A paper or a delivery still names this party. If it has left the case, enter its last day.",

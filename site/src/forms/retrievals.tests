@@ -1,7 +1,7 @@
 // A leak that has been retrieved, and the corrections that do and don't reopen it.
 import json
 import test_tabs { BrowserTab, css, open_tab }
-import ../pages { alerts, problems, type_address }
+import ../pages { alerts, overtaken, problems, type_address }
 import ../rules/dates { date }
 import ../rules/paper { Attachment, AttachmentId, Delivery, DeliveryId }
 import ../sample
@@ -93,16 +93,25 @@ test "a form that was already open doesn't close a leak that another tab has reo
   end_her_acting_earlier(open_tab("/"))
   type_address(tab, "Courtroom 5")
   tab.click("Save")
-  expect problems(tab)[0] == both_leaked
+  expect problems(tab)[0] == both_leaked and alerts(tab).has(overtaken)
 }
 
 test "a retrieval is only of what its form showed, if another tab finds more before it's saved" {
   tab = open_retrieved_leak()
+
+  // With a retrieval on record, the other tab reopens it, and so this form is refused.
+  is_on_record = each(true, false)
+  if not is_on_record {
+    tab.click(edit_the_leak)
+    tab.type("Returned or destroyed on", "")
+    tab.click("Save")
+  }
+
   tab.click(edit_the_leak)
   tab.type("Returned or destroyed on", "2027-01-08")
   end_her_acting_earlier(open_tab("/"))
   tab.click("Save")
-  expect problems(tab)[0] == both_leaked
+  expect problems(tab)[0] == both_leaked and alerts(tab).has(overtaken) == is_on_record
 }
 
 test "a retrieval is kept when an attachment that didn't leak is unticked" {

@@ -285,14 +285,19 @@ pub spec fn undoes_nothing(opened: Case, now: Case, after: Case) -> Bool {
     and keeps_delivery_edits(opened, now, after)
 }
 
-spec fn keeps_edits<T: Equal, K: Equal>(opened: [T], now: [T], after: [T], key_of: fn(T) -> K) -> Bool {
-  (every record in now { opened.has(record) or after.has(record) })
-    and every record in after {
-      now.any(it => key_of(it) == key_of(record)) or not opened.any(it => key_of(it) == key_of(record))
-    }
+spec fn keeps_edits<T: Equal, K: Equal>(
+  opened: [T],
+  now: [T],
+  after: [T],
+  key_of: fn(T) -> K,
+) -> Bool {
+  (every record in now { opened.has(record) or after.has(record) }) and every record in after {
+    now.any(it => key_of(it) == key_of(record))
+      or not opened.any(it => key_of(it) == key_of(record))
+  }
 }
 
-spec fn keeps_paper_edits(opened: Case, now: Case, after: Case) -> Bool {
+pub spec fn keeps_paper_edits(opened: Case, now: Case, after: Case) -> Bool {
   (every paper in now.papers { has_filing(opened, paper) or has_filing(after, paper) })
     and every paper in after.papers {
       now.papers.any(it => it.id == paper.id) or not opened.papers.any(it => it.id == paper.id)
@@ -304,7 +309,7 @@ spec fn has_filing(case: Case, paper: Paper) -> Bool {
   any other in case.papers { Paper { ..other, deliveries: paper.deliveries } == paper }
 }
 
-spec fn keeps_delivery_edits(opened: Case, now: Case, after: Case) -> Bool {
+pub spec fn keeps_delivery_edits(opened: Case, now: Case, after: Case) -> Bool {
   (every paper in now.papers {
     every delivery in paper.deliveries {
       opened.papers.any(it => it.id == paper.id and it.deliveries.has(delivery))
@@ -319,5 +324,7 @@ spec fn keeps_delivery_edits(opened: Case, now: Case, after: Case) -> Bool {
 }
 
 spec fn has_delivery(case: Case, id: PaperId, delivery: DeliveryId) -> Bool {
-  any paper in case.papers { paper.id == id and paper.deliveries.any(it => it.id == delivery) }
+  any paper in case.papers {
+    paper.id == id and paper.deliveries.any(it => it.id == delivery)
+  }
 }

@@ -1,16 +1,57 @@
 // A form is filled in from the case as it was, and another tab may change that before it's saved.
+import ./calendar { Closure }
 import ./case_file { Case, Change }
 import ./change_rules
+import ./paper { Delivery, Paper, PaperId }
+import ./roster { Lawyer, Party }
 import ./soundness
 
-pub type Conflict = other_case
+part proofs/conflicts
+
+pub type Conflict = other_case | same_record
 
 // Makes the change from a form that was opened on the case `opened`, which is `now` by this time.
 pub fn submitted(opened: Case, now: Case, change: Change) -> Case {
   claim if succeeds { change_rules.is_outcome(now, change, result) }
-  claim if succeeds { change_rules.undoes_nothing(opened, now, result) }
-  claim if opened == now and soundness.is_sound(now) { succeeds == change_rules.is_valid(now, change) }
+  claim if succeeds and soundness.is_sound(opened) and soundness.is_sound(now) {
+    change_rules.undoes_nothing(opened, now, result)
+  }
+
+  claim if opened == now and soundness.is_sound(now) {
+    succeeds == change_rules.is_valid(now, change)
+  }
 
   if not opened.caption.is_of_same_case(now.caption) { fail Conflict.other_case }
-  now.changed(change)
+  if not is_untouched(opened, now, change) { fail Conflict.same_record }
+  next = now.changed(change)
+  proof outcome_undoes_nothing(opened, now, change, next)
+  next
 }
+
+// Whether all that the change would overwrite is as it was. A record that's new is in neither case.
+fn is_untouched(opened: Case, now: Case, change: Change) -> Bool {
+  match change {
+    :replace(_) => opened == now
+    :set_caption(_) => opened.caption == now.caption
+    :put_party(Party { id, .. }) | :remove_party(id) =>
+      agree_on(opened.people.parties, now.people.parties, it => it.id == id)
+    :put_lawyer(Lawyer { id, .. }) | :remove_lawyer(id) =>
+      agree_on(opened.people.lawyers, now.people.lawyers, it => it.id == id)
+    // Saving a paper keeps its deliveries, but deleting it doesn't.
+    :put_paper(paper) => filing(opened, paper.id) == filing(now, paper.id)
+    :remove_paper(id) => agree_on(opened.papers, now.papers, it => it.id == id)
+    :put_delivery(paper, Delivery { id, .. }, _) | :remove_delivery(paper, id) =>
+      agree_on(deliveries_of(opened, paper), deliveries_of(now, paper), it => it.id == id)
+    :close_day(Closure { day, .. }) | :reopen_day(day) =>
+      agree_on(opened.court.closures, now.court.closures, it => it.day == day)
+    :set_weekday(_, _) | :extend_calendar(_) => opened.court == now.court
+  }
+}
+
+fn agree_on<T: Equal + Copy + Owned>(earlier: [T], later: [T], is_meant: fn(T) -> Bool) -> Bool {
+  earlier.filter(is_meant) == later.filter(is_meant)
+}
+
+fn filing(case: Case, id: PaperId) -> Paper? { Paper { ..try case.paper(id), deliveries: [] } }
+
+fn deliveries_of(case: Case, id: PaperId) -> List<Delivery> { case.paper(id)?.deliveries else [] }

@@ -14,6 +14,7 @@ li::before {
 }
 
 li p { margin: 0.6rem 0 0 }
+section p { max-width: 48rem; margin: 0 }
 dl { display: flex; flex-wrap: wrap; gap: 0.4rem; margin: 0.6rem 0 0 }
 dl div { display: block; padding: 0.35rem 0.65rem; border-radius: 6px; background: var(--muted); font-size: 0.85rem }
 dd { margin: 0; font-weight: 600 }

@@ -47,6 +47,12 @@ pub view RulesScreen() {
         "Service is certified only once every entitled party has been served. Sealed material that went to the wrong person must first be returned or destroyed, and the certificate discloses it."
       </Rule>
     </ol>
+    <section>
+      <h3>"Correcting the record"</h3>
+      <p>
+        "A form’s Save and Delete are refused if another tab has changed or deleted what it edits since it opened. Changes to other records don’t stop it, apart from the case’s title, number or court, which may mean that it’s a different case."
+      </p>
+    </section>
   </article>
 }
 
