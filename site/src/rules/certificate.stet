@@ -97,6 +97,20 @@ pub fn certify(people: Roster, court: Calendar, paper: Paper, today: Date) -> Ce
     }
   }
 
+  // Sealed material that's still out is with a filer or a party that hadn't left, or their lawyer.
+  claim if result is not none {
+    every sent in paper.deliveries {
+      if sent.retrieved_on is none and paper.sealed.any(it => sent.enclosed.has(it.id)) {
+        any party in people.parties {
+          has_left = party.in_case.through is some(last) and last < paper.dated
+          (paper.filers.has(party.id) or not has_left)
+            and (sent.to == :party(party.id)
+              or party.engagements.any(it => sent.to == :lawyer(it.lawyer)))
+        }
+      }
+    }
+  }
+
   // Nobody is told that their reply is due on a closed day.
   claim if result is some(signed) {
     every entry in signed.entries {

@@ -95,11 +95,20 @@ pub spec fn may_receive(
   day: Date,
 ) -> Bool {
   match person {
-    :party(id) => paper.filers.has(id) or attachment.cleared.has(id)
+    :party(id) => any party in people.parties {
+      party.id == id and may_see(paper, attachment, party)
+    }
     :lawyer(id) => any party in people.parties {
-      acted_for(id, party, day) and (paper.filers.has(party.id) or attachment.cleared.has(party.id))
+      acted_for(id, party, day) and may_see(paper, attachment, party)
     }
   }
+}
+
+// A clearance counts for nothing if the party's last day in the case is before the paper's date.
+spec fn may_see(paper: Paper, attachment: Attachment, party: Party) -> Bool {
+  paper.filers.has(party.id)
+    or (attachment.cleared.has(party.id)
+      and paper.dated <= (party.in_case.through else paper.dated))
 }
 
 // Unless it's handed over, a copy goes to whoever has its address, who may not be its recipient.
