@@ -11,8 +11,6 @@ is written in Stet, whose pages are experimental. It has only been tried in Chro
 
 The brief settles none of these. Each says what the page does today, and then the alternative.
 
-3. A cleared party, and its lawyer, may still be sent sealed material after it has left the case.
-   Should a clearance end with the party's time in the case?
 5. If a correction shows that nothing leaked, the retrieval is no longer of anything, and has to be
    entered again if the leak comes back. A leak also has only one day of retrieval. Should each
    attachment's be kept for good?
@@ -45,7 +43,8 @@ The brief leaves the sample court's rules open, so these are this page's choices
 4. A copy can't be older than the paper. Email needs the recipient's own consent, in force that day
    and for that address, and can't carry anything sealed.
 5. A sealed attachment may go only to a filer, a party cleared for it, or a lawyer then acting for
-   one of those. A cleared party isn't served until one copy has all that it's cleared for. A sealed
+   one of those. A clearance counts for nothing if the party's last day in the case is before the
+   paper's date. A cleared party isn't served until one copy has all that it's cleared for. A sealed
    copy that has gone astray serves nobody, and all that's sealed in it has leaked.
    - By mail or courier, it's astray if its address differs at all from the recipient's on record,
      unless the assistant confirms on that delivery that the address is the recipient's. That's never

@@ -1,8 +1,8 @@
 import ./fixtures {
-  ann, bo, cy, di, lee, march, moss, motion, sealed_motion, sent, sent_sealed, small_roster,
+  ann, bo, cy, di, lee, march, moss, motion, period, sealed_motion, sent, sent_sealed, small_roster,
 }
 import ./holidays { court_calendar }
-import ./paper { Method }
+import ./paper { Attachment, Method }
 
 fn certified(paper: Paper, today: Int) -> Certificate? {
   certify(small_roster(), court_calendar(2027, 2027), paper, march(today))
@@ -45,6 +45,26 @@ test "sealed material leaks to anyone who isn't cleared, or then acting for some
   expect leaks(sent_sealed(:party(bo), :email, 2))
   expect not leaks(sent_sealed(:party(cy), :mail, 9))
   expect not leaks(sent_sealed(:party(ann), :mail, 9))
+}
+
+test "leaving ends a clearance, but not a filer's right or a lawyer's for another client" {
+  (to_cy, to_lee) = (sent_sealed(:party(cy), :hand, 9), sent_sealed(:lawyer(lee), :hand, 9))
+  for (in_case, has_left) in [
+    (period(1, through: 7), true),
+    (period(1, through: 8), false),
+    (period(15, through: 16), false),
+  ] {
+    var people = small_roster(), paper = sealed_motion()
+    for at in [0, 2] { people.parties[at].in_case = in_case }
+    for it in [to_cy, to_lee] {
+      expect sealing.leaked_by(people, paper, it).is_empty() != has_left
+    }
+
+    expect sealing.leaked_by(people, paper, sent_sealed(:party(ann), :hand, 9)).is_empty()
+
+    paper.sealed = paper.sealed.map(it => Attachment { ..it, cleared: [bo, cy] })
+    expect sealing.leaked_by(people, paper, to_lee).is_empty()
+  }
 }
 
 test "a sealed email leaks unless it's to an address that the recipient has given, at any time" {

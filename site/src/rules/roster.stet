@@ -44,6 +44,12 @@ pub data Lawyer { key id: LawyerId, contact: Contact, firm: Text = "" }
 
 pub data Roster { parties: List<Party> = [], lawyers: List<Lawyer> = [] }
 
+// The party's last day in the case, if that's before this one.
+pub fn Party.left_before(self, day: Date) -> Date? {
+  last = try @in_case.through
+  if last < day { last } else { none }
+}
+
 pub fn Party.has_lawyer(self, lawyer: LawyerId, day: Date) -> Bool {
   @engagements.any(engagement => engagement.lawyer == lawyer and engagement.period.has(day))
 }

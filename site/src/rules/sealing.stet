@@ -14,7 +14,8 @@ pub fn may_receive(
   claim result == rulebook.may_receive(people, paper, attachment, person, day)
 
   match person {
-    :party(id) => attachment.cleared.has(id) or paper.filers.has(id)
+    :party(id) =>
+      people.parties.any(party => party.id == id and is_cleared(paper, attachment, party))
     :lawyer(id) => people.parties.any(party => {
       is_cleared(paper, attachment, party) and party.has_lawyer(id, day)
     })
@@ -22,7 +23,8 @@ pub fn may_receive(
 }
 
 fn is_cleared(paper: Paper, attachment: Attachment, party: Party) -> Bool {
-  attachment.cleared.has(party.id) or paper.filers.has(party.id)
+  paper.filers.has(party.id)
+    or (attachment.cleared.has(party.id) and party.left_before(paper.dated) is none)
 }
 
 // Whether it went to an address that isn't known to be its recipient's, and so may be anybody's.

@@ -22,7 +22,7 @@ pub view RulesScreen() {
         "A copy goes by hand, courier or mail, on or after the paper’s date. It may go by email only to an address for which the recipient’s own consent is in force that day, and only if nothing sealed is enclosed."
       </Rule>
       <Rule title="Sealed attachments">
-        "A sealed attachment may go only to a filer, to a party that is cleared for it, or to a lawyer who is then acting for one of those. A cleared party isn’t served until one copy includes every sealed attachment that it’s cleared for."
+        "A sealed attachment may go only to a filer, to a party that is cleared for it, or to a lawyer who is then acting for one of those. A clearance counts for nothing if the party’s last day in the case is before the paper’s date. A cleared party isn’t served until one copy includes every sealed attachment that it’s cleared for."
         <p>
           "A sealed copy has gone astray if it’s sent by mail or courier to an address that differs at all from the recipient’s on record, unless you confirm on that delivery that the address is theirs. So changing an address on record makes earlier sealed copies to the old one need confirming. A sealed email has gone astray if the recipient has never given its address in a consent, and it can’t be confirmed. A stray copy serves nobody, and all that’s sealed in it has leaked."
         </p>

@@ -20,7 +20,7 @@ pub fn finding(people: Roster, paper: Paper, obstacle: Obstacle) -> Finding {
     }
     :leak(delivery) => Finding {
       title: "Sealed {names.attachments(sealing.leaked_by(people, paper, delivery))} went to {names.holder(people, delivery)}",
-      detail: "{leak_advice(people, delivery)} The certificate will disclose it.",
+      detail: "{leak_advice(people, paper, delivery)} The certificate will disclose it.",
     }
     :not_yet_sent(delivery) => Finding {
       title: "A delivery is dated {dates.short(delivery.day)}",
@@ -41,10 +41,10 @@ fn why_unserved(people: Roster, paper: Paper, party: Party) -> Text {
   if reasons.is_empty() { "No copy has been sent." } else { reasons.join(" ") }
 }
 
-fn leak_advice(people: Roster, delivery: Delivery) -> Text {
+fn leak_advice(people: Roster, paper: Paper, delivery: Delivery) -> Text {
   name = names.person(people, delivery.to)
   if not sealing.is_misaddressed(people, delivery) {
-    "{why_not_cleared(delivery)} Get it back or have it destroyed."
+    "{why_not_cleared(people, paper, delivery)} Get it back or have it destroyed."
   } else if delivery.method == :email {
     "That isn’t an address that {name} has given. Get it back or have it destroyed."
   } else {
@@ -52,10 +52,22 @@ fn leak_advice(people: Roster, delivery: Delivery) -> Text {
   }
 }
 
-fn why_not_cleared(delivery: Delivery) -> Text {
+fn why_not_cleared(people: Roster, paper: Paper, delivery: Delivery) -> Text {
+  leaked = sealing.leaked_by(people, paper, delivery)
+  lapses = people.parties.filter_map(party => {
+    last = try party.left_before(paper.dated)
+    is_theirs =
+      delivery.to == :party(party.id) or party.is_reached_through(delivery.to, delivery.day)
+    if not is_theirs or not leaked.any(it => it.cleared.has(party.id)) { return none }
+    "{party.contact.name} had left the case on {dates.short(last)}, before the paper’s date, so that clearance counts for nothing."
+  })
+
   match delivery.to {
-    :party(_) => "That party isn’t cleared to see it."
-    :lawyer(_) => "On {dates.month_and_day(delivery.day)} that lawyer acted for nobody who is cleared to see it."
+    :party(_) => lapses.first() else "That party isn’t cleared to see it."
+    :lawyer(_) => {
+      nobody = "On {dates.month_and_day(delivery.day)} that lawyer acted for nobody who is cleared to see it."
+      ([nobody] + lapses).join(" ")
+    }
   }
 }
 

@@ -50,9 +50,7 @@ pub fn why_closed(court: Calendar, day: Date) -> Text {
 
 pub fn why_not_entitled(paper: Paper, party: Party) -> Text {
   if paper.filers.has(party.id) { return "filed it" }
-  if party.in_case.through is some(last) and last < paper.dated {
-    return "left the case on {dates.short(last)}"
-  }
+  if party.left_before(paper.dated) is some(last) { return "left the case on {dates.short(last)}" }
 
   "joined on {dates.short(party.in_case.from)}"
 }
