@@ -20,7 +20,19 @@ pub fn Caption.is_of_same_case(self, other: Caption) -> Bool {
 }
 
 pub data Case { caption: Caption, people: Roster, court: Calendar, papers: List<Paper> }
-pub Case is Json { is_saved = true }
+
+pub Case is Json {
+  is_saved = true
+  version = 2
+  fn upgrade(take old: CaseV1) -> Case {
+    papers = old.papers.map(paper => retrieval.upgraded(old.people, paper))
+    Case { caption: old.caption, people: old.people, court: old.court, papers }
+  }
+}
+
+// A case that was saved before post could stray or a clearance lapse, when less counted as leaked.
+data CaseV1 { caption: Caption, people: Roster, court: Calendar, papers: List<Paper> }
+pub CaseV1 is Json
 
 // Each `put` adds its record, or replaces the one that has its id.
 pub type Change =

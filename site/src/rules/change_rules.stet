@@ -3,7 +3,7 @@
 import time
 import ./calendar { Calendar, Weekday }
 import ./case_file { Case, Change }
-import ./paper { AttachmentId, Delivery, DeliveryId, Paper, PaperId }
+import ./paper { Attachment, AttachmentId, Delivery, DeliveryId, Paper, PaperId }
 import ./roster { LawyerId, PartyId, Person, Roster }
 import ./rulebook
 import ./soundness
@@ -252,6 +252,39 @@ pub spec fn has_leaks_reopened(
           Delivery { ..delivery, retrieved_on: none }
         },
       )
+    }
+}
+
+// The same for a paper from a version 1 case, whose retrievals are of what then counted as leaked.
+pub spec fn is_upgrade(people: Roster, paper: Paper, after: Paper) -> Bool {
+  identical(after, Paper { ..paper, deliveries: after.deliveries })
+    and after.deliveries.size == paper.deliveries.size
+    and every at, delivery in paper.deliveries {
+      was_all_known = every attachment in paper.sealed {
+        not rulebook.leaks(people, paper, delivery, attachment)
+          or leaked_in_version_1(people, paper, delivery, attachment)
+      }
+
+      identical(
+        after.deliveries[at],
+        if was_all_known { delivery } else { Delivery { ..delivery, retrieved_on: none } },
+      )
+    }
+}
+
+// For an attachment that's enclosed. Only an email could stray, and no clearance lapsed.
+spec fn leaked_in_version_1(
+  people: Roster,
+  paper: Paper,
+  delivery: Delivery,
+  attachment: Attachment,
+) -> Bool {
+  (delivery.method == :email and rulebook.is_misaddressed(people, delivery))
+    or not any party in people.parties {
+      (paper.filers.has(party.id) or attachment.cleared.has(party.id)) and match delivery.to {
+        :party(id) => id == party.id
+        :lawyer(id) => rulebook.acted_for(id, party, delivery.day)
+      }
     }
 }
 

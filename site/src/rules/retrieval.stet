@@ -36,3 +36,10 @@ fn had_come_back(case: Case, id: PaperId, delivery: Delivery, attachment: Attach
     })
   )
 }
+
+// A paper from a version 1 case, less the retrievals that don't account for all that now leaks.
+pub fn upgraded(people: Roster, paper: Paper) -> Paper {
+  claim change_rules.is_upgrade(people, paper, result)
+
+  paper
+}
