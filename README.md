@@ -80,7 +80,9 @@ A retrieval is of the material that the form showed as leaked when its day was e
 out to have leaked, by any correction and in any tab, the leak is reopened until that's retrieved too.
 So is one whose delivery is corrected to another recipient or a stray address, or loses a confirmation
 that it needed. Changing an address on record, or confirming one, doesn't move the copy, so its
-retrieval stands unless more has leaked.
+retrieval stands unless more has leaked. When a case from before rule 5's stray post and lapsed
+clearances is opened, a leak that they widen is reopened too. Once such a case is saved again, the
+earlier release can't read it.
 
 ## What's proved
 
@@ -113,6 +115,8 @@ For any change to a case, against [change_rules.stet](site/src/rules/change_rule
   from reopening leaks. A longer calendar leaves the days that it already had open or closed.
 - Leaked material is marked retrieved only if it already was, from that person on that day, or the
   change itself reports that attachment back. A retrieval that accounts for all that leaked is kept.
+- A case from before the rules on stray post and lapsed clearances keeps just those retrievals that
+  account for all that now leaks, and its papers are otherwise as they were.
 - A form's change undoes nothing that was done since the form opened. Each party, lawyer, paper,
   delivery, closed day or caption that was added, corrected or deleted meanwhile stays so, apart from
   reopening leaks. If nothing was done meanwhile, any change that fits is accepted. That changes to

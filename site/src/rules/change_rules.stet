@@ -273,7 +273,7 @@ pub spec fn is_upgrade(people: Roster, paper: Paper, after: Paper) -> Bool {
 }
 
 // For an attachment that's enclosed. Only an email could stray, and no clearance lapsed.
-spec fn leaked_in_version_1(
+pub spec fn leaked_in_version_1(
   people: Roster,
   paper: Paper,
   delivery: Delivery,

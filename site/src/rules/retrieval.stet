@@ -2,8 +2,8 @@
 // shows that more did, the certificate mustn't say that this came back too.
 import ./case_file { Case }
 import ./change_rules
-import ./paper { AttachmentId, Delivery, Paper, PaperId }
-import ./roster { Roster }
+import ./paper { Attachment, AttachmentId, Delivery, Paper, PaperId }
+import ./roster { Party, Period, Roster }
 import ./sealing
 
 // The delivery, without its retrieval unless that accounts for all that it now leaks. `returned`
@@ -41,5 +41,25 @@ fn had_come_back(case: Case, id: PaperId, delivery: Delivery, attachment: Attach
 pub fn upgraded(people: Roster, paper: Paper) -> Paper {
   claim change_rules.is_upgrade(people, paper, result)
 
-  paper
+  deliveries = paper.deliveries.map(sent => {
+    leaked = sealing.leaked_by(people, paper, sent)
+    is_all_back = leaked.all(attachment => leaked_in_version_1(people, paper, sent, attachment))
+    if is_all_back { sent } else { Delivery { ..sent, retrieved_on: none } }
+  })
+
+  Paper { ..paper, deliveries }
+}
+
+// For an attachment that's enclosed. Only an email could stray then, and no clearance lapsed.
+fn leaked_in_version_1(
+  people: Roster,
+  paper: Paper,
+  sent: Delivery,
+  attachment: Attachment,
+) -> Bool {
+  claim result == change_rules.leaked_in_version_1(people, paper, sent, attachment)
+
+  parties = people.parties.map(it => Party { ..it, in_case: Period { from: it.in_case.from } })
+  (sent.method == :email and sealing.is_misaddressed(people, sent))
+    or not sealing.may_receive(Roster { ..people, parties }, paper, attachment, sent.to, sent.day)
 }
