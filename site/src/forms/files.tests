@@ -12,8 +12,9 @@ fn fill(tab: BrowserTab, entries: [(Str, Str)]) {
   for (field, entry) in entries { tab.type(field, entry) }
 }
 
-fn start_case(tab: BrowserTab) {
+fn start_case(tab: BrowserTab, changes_the_tick: Bool = false) {
   choose(tab, "New case…")
+  if changes_the_tick { tab.click("Keep this calendar") }
   fill(tab, [
     ("Case title", "Ash v. Birch"),
     ("Court", "County Court"),
@@ -73,6 +74,17 @@ test "an empty case says what to do on each screen, and can be undone" {
   expect tab.is_disabled("New paper") and tab.is_visible("Add people")
   tab.click("Undo last change")
   expect tab.is_visible("start your own case")
+}
+
+test "a new case leaves the sample's calendar behind, and keeps that of a real case" {
+  tab = open_tab("/")
+  for weekday in ["Saturday", "Friday"] {
+    tab.click("Calendar")
+    tab.click(weekday)
+    start_case(tab)
+    tab.click("Calendar")
+    expect tab.is_checked(weekday)
+  }
 }
 
 test "a case that's saved to a file opens in another browser" {
