@@ -1,5 +1,10 @@
+import json
 import test_tabs { BrowserTab, css, open_tab }
 import ../pages { alerts, deadlines, fix_the_motion, pick }
+import ../rules/calendar { Closure }
+import ../rules/case_file { Change }
+import ../rules/dates { date }
+import ../rules/holidays
 
 with test_tabs
 
@@ -85,6 +90,30 @@ test "a new case leaves the sample's calendar behind, and keeps that of a real c
     tab.click("Calendar")
     expect tab.is_checked(weekday)
   }
+}
+
+test "a new case has the whole of the supplied calendar, or if it's kept, the whole of the last" {
+  set_time_limit(120s)
+  (is_from_sample, changes_the_tick) = (each(true, false), each(false, true))
+  var last = sample.sample_case()
+  if not is_from_sample { last.caption.title = "Elm v. Fir" }
+  for change in [
+    Change.set_weekday(6, false),
+    :set_weekday(5, true),
+    :close_day(Closure { day: date("2027-03-02"), reason: "Snow" }),
+    :reopen_day(date("2027-02-15")),
+    :extend_calendar(2025),
+    :extend_calendar(2029),
+  ] {
+    last = last.changed(change)
+  }
+
+  tab = open_tab("/")
+  tab.store(:unsent, "case", json.encode(last))
+  start_case(tab, changes_the_tick)
+  is_kept = is_from_sample == changes_the_tick
+  expect case_file.read_case(tab.stored(:unsent, "case") else "")?.court
+    == if is_kept { last.court } else { holidays.court_calendar(2026, 2028) }
 }
 
 test "a case that's saved to a file opens in another browser" {
