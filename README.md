@@ -14,8 +14,6 @@ The brief settles none of these. Each says what the page does today, and then th
 5. If a correction shows that nothing leaked, the retrieval is no longer of anything, and has to be
    entered again if the leak comes back. A leak also has only one day of retrieval. Should each
    attachment's be kept for good?
-6. A new case keeps the last one's calendar, even if it's in another court, or the changes were only
-   tried on the sample. Should it start from the supplied calendar?
 
 ## Using it
 
@@ -56,7 +54,9 @@ The brief leaves the sample court's rules open, so these are this page's choices
    The time to reply runs from the first service to be complete.
 7. That time is 21 days for a pleading, 14 for a motion, 30 for a discovery request and 5 court days
    for an opposition. A notice needs no reply. A deadline on a closed day moves to the next open one,
-   and none is given if the supplied calendar doesn't reach it.
+   and none is given if the case's calendar doesn't reach it. A new case starts from the supplied
+   calendar, for 2026 to 2028, unless **Keep this calendar** is ticked in its form. That starts
+   unticked when leaving the sample, which is any case with the sample's caption, and ticked otherwise.
 8. There's a certificate only if someone is entitled, all who are have been served, no delivery is
    dated after today, and any leaked material has been returned or destroyed. It discloses such leaks.
 

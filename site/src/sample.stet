@@ -30,7 +30,7 @@ pub fn sample_case() -> Case {
       signer: "Sam Ortega",
     },
     people: people(),
-    court: holidays.court_calendar(2026, 2028),
+    court: holidays.supplied_calendar(),
     papers: [request_for_documents(), opposition(), motion_to_compel()],
   }
 }

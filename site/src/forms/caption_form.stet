@@ -1,7 +1,9 @@
 // Edits the case's caption, or starts a new case with one.
 import unicode
 import ../navigation
+import ../rules/calendar { Calendar }
 import ../rules/case_file { Caption, Case }
+import ../rules/holidays
 import ../rules/roster { Roster }
 import ../store
 import ./files { ReplaceWarning }
@@ -9,10 +11,13 @@ import ./form_dialog { FormDialog, Outcome }
 
 pub view CaptionForm(is_new: Bool) {
   var draft = first_draft(is_new)
+  var keeps_calendar = not store.is_sample
+
+  live court = if @keeps_calendar { store.court } else { holidays.supplied_calendar() }
 
   <FormDialog
     title={if is_new { "New case" } else { "Case details" }}
-    outcome={outcome_of(store.case, @draft, is_new)}
+    outcome={outcome_of(@draft, is_new, @court)}
     on.saved={if is_new { navigation.show(:people) }}
   >
     <label>"Case title" <input value={edit @draft.title} placeholder="Smith v. Jones"/></label>
@@ -21,7 +26,10 @@ pub view CaptionForm(is_new: Bool) {
       <label>"Case number" <input value={edit @draft.number}/></label>
     </div>
     <label>"Who signs the certificates" <input value={edit @draft.signer}/></label>
-    if is_new { <ReplaceWarning/> }
+    if is_new {
+      <label><input type="checkbox" checked={edit @keeps_calendar}/>"Keep this calendar"</label>
+      <ReplaceWarning/>
+    }
   </FormDialog>
 }
 
@@ -35,7 +43,7 @@ fn first_draft(is_new: Bool) -> Caption {
   Caption { ..store.case.caption, title: "", number: "" }
 }
 
-fn outcome_of(case: Case, draft: Caption, is_new: Bool) -> Outcome {
+fn outcome_of(draft: Caption, is_new: Bool, court: Calendar) -> Outcome {
   caption = Caption {
     title: unicode.trim(draft.title),
     number: unicode.trim(draft.number),
@@ -49,7 +57,7 @@ fn outcome_of(case: Case, draft: Caption, is_new: Bool) -> Outcome {
 
   if not is_new { return :ready(:set_caption(caption), "Case details saved.") }
   :ready(
-    :replace(Case { caption, people: Roster {}, court: case.court, papers: [] }),
+    :replace(Case { caption, people: Roster {}, court, papers: [] }),
     "Started {caption.title}.",
   )
 }

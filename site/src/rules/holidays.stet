@@ -3,6 +3,8 @@ import time { Date }
 import ./calendar { Calendar, Closure, Weekday }
 import ./change_rules
 
+pub fn supplied_calendar() -> Calendar { court_calendar(2026, 2028) }
+
 pub fn court_calendar(first_year: time.Year, last_year: time.Year) -> Calendar {
   var closures = List<Closure>()
   for year in first_year..=last_year { closures.append(holidays_in(year)) }

@@ -36,7 +36,7 @@ pub view RulesScreen() {
         </dl>
       </Rule>
       <Rule title="Time to reply">
-        "Counting begins on the day after service is complete. Court days leave out every closed day. If the last day is closed, the reply is due on the next open one."
+        "Counting begins on the day after service is complete. Court days leave out every closed day. If the last day is closed, the reply is due on the next open one. A new case starts from the supplied calendar, unless “Keep this calendar” is ticked in its form."
         <dl>
           for kind in Kind.all {
             <div><dt>{kind.label}</dt><dd>{names.time_to_reply(kind)}</dd></div>
