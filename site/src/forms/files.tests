@@ -1,6 +1,6 @@
 import json
 import test_tabs { BrowserTab, css, open_tab }
-import ../pages { alerts, deadlines, fix_the_motion, pick }
+import ../pages { alerts, deadlines, fix_the_motion, pick, problems, type_address }
 import ../rules/calendar { Closure }
 import ../rules/case_file { Change }
 import ../rules/dates { date }
@@ -123,6 +123,25 @@ test "a case that's saved to a file opens in another browser" {
   other = open_tab("/", browser: "laptop")
   drop_file(other, tab.downloads()[0].body)
   expect other.is_visible("Ready to certify.") and deadlines(other) == deadlines(tab)
+}
+
+test "a file with a blank address opens, but has no certificate until that's entered" {
+  tab = open_tab("/")
+  choose(tab, "Save to a file")
+  hand = `"method":"hand","day":"2027-01-04","address":`
+  drop_file(
+    tab,
+    tab.downloads()[0].text().replace(hand + `"44 Harbor Square, Port Alder"`, hand + `""`),
+  )
+  fix_the_motion(tab)
+  expect problems(tab) == ["The Jan 4 delivery to Priya Raman has no address"]
+  expect tab.is_disabled("Certificate") and tab.texts(css(".docket .status"))[0] == "1 to fix"
+
+  tab.click("Enter the address of the Jan 4 delivery to Priya Raman")
+  type_address(tab, "Courtroom 4")
+  tab.click("Save")
+  tab.click("Certificate")
+  expect tab.texts(css(".certificate li"))[0].contains("January 4, 2027, at Courtroom 4.")
 }
 
 test "a file that isn't a case changes nothing" {
