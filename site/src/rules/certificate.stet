@@ -111,6 +111,12 @@ pub fn certify(people: Roster, court: Calendar, paper: Paper, today: Date) -> Ce
     }
   }
 
+  // No address that the certificate gives is blank.
+  claim if result is some(signed) {
+    signed.entries.all(entry => not entry.service.delivery.address.is_blank())
+      and signed.disclosures.all(sent => not sent.address.is_blank())
+  }
+
   // Nobody is told that their reply is due on a closed day.
   claim if result is some(signed) {
     every entry in signed.entries {

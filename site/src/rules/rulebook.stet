@@ -226,12 +226,15 @@ pub spec fn has_reply(
   }
 }
 
-// Rule 8: everyone entitled has been served, and no sealed material is in the wrong hands.
+// Rule 8: everyone entitled has been served, every delivery has an address, and no sealed material
+// is in the wrong hands.
 pub spec fn can_certify(people: Roster, paper: Paper, today: Date) -> Bool {
   (any party in people.parties { is_entitled(paper, party) })
     and (every party in people.parties { not is_missed(people, paper, party) })
     and every delivery in paper.deliveries {
-      delivery.day <= today and not is_open_leak(people, paper, delivery, today)
+      delivery.day <= today
+        and not delivery.address.is_blank()
+        and not is_open_leak(people, paper, delivery, today)
     }
 }
 
