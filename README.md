@@ -58,7 +58,8 @@ The brief leaves the sample court's rules open, so these are this page's choices
    calendar, for 2026 to 2028, unless **Keep this calendar** is ticked in its form. That starts
    unticked when leaving the sample, which is any case with the sample's caption, and ticked otherwise.
 8. There's a certificate only if someone is entitled, all who are have been served, no delivery is
-   dated after today, and any leaked material has been returned or destroyed. It discloses such leaks.
+   dated after today or has a blank address, and any leaked material has been returned or destroyed.
+   It discloses such leaks.
 
 A mistaken delivery can be recorded, since it happened, but one dated after today can't. Today is the
 date in the device's time zone. A delivery keeps the address that it went to. On a hand delivery,
@@ -128,7 +129,7 @@ For any change to a case, against [change_rules.stet](site/src/rules/change_rule
   includes the form's list of the attachments that came back, which case the form was opened on, and
   which day is today.
 - Opening a file, Undo and Redo put a whole case in place, with its retrievals and dates as they are.
-  A file that was edited by hand may also have blank names or addresses, which no form allows.
+  A file that was edited by hand may also have blank names or addresses on record, which no form allows.
 - Certifying and changing a case are proved never to panic. The other claims are about calls that return.
 
 ## What's only tested

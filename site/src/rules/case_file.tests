@@ -96,6 +96,15 @@ test "a retrieval from one stray address isn't moved to another" {
   }
 }
 
+test "filling in a blank address keeps a retrieval only if the address is the recipient's" {
+  leak = Delivery { ..sent_sealed(:party(di), :mail, 8), address: "", retrieved_on: march(9) }
+  case = small_case([sealed_motion([leak])])
+  for (address, is_kept) in [("1 Di St", true), ("1 Bo St", false)] {
+    next = case.changed(:put_delivery(paper_id, Delivery { ..leak, address }, []))
+    expect (next.papers[0].deliveries[0].retrieved_on == march(9)) == is_kept
+  }
+}
+
 test "once nothing names them, a party and a lawyer can be removed" {
   case = leaky_case()
     .changed(:remove_delivery(paper_id, DeliveryId(8)))

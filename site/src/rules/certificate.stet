@@ -18,7 +18,12 @@ pub type Certificate {
 }
 
 // Something that has to be put right before the certificate can be signed.
-pub type Obstacle = nobody_to_serve | unserved(Party) | leak(Delivery) | not_yet_sent(Delivery)
+pub type Obstacle =
+  | nobody_to_serve
+  | unserved(Party)
+  | leak(Delivery)
+  | not_yet_sent(Delivery)
+  | no_address(Delivery)
 
 pub fn obstacles(people: Roster, paper: Paper, today: Date) -> List<Obstacle> {
   claim result.is_empty() == rulebook.can_certify(people, paper, today)
@@ -32,9 +37,16 @@ pub fn obstacles(people: Roster, paper: Paper, today: Date) -> List<Obstacle> {
 
   leaks = leaking(people, paper).filter(delivery => not sealing.is_retrieved(delivery, today))
   early = paper.deliveries.filter(delivery => today < delivery.day)
+  blank = paper.deliveries.filter(delivery => delivery.address.is_blank())
+  prove leaks.is_empty()
+    == every it in paper.deliveries { not rulebook.is_open_leak(people, paper, it, today) }
+  prove blank.is_empty() == every it in paper.deliveries { not it.address.is_blank() }
+  prove early.is_empty() == every it in paper.deliveries { it.day <= today }
+
   var found = leaks.map(delivery => Obstacle.leak(delivery))
   found.append(service.unserved(people, paper).map(party => Obstacle.unserved(party)))
   found.append(early.map(delivery => Obstacle.not_yet_sent(delivery)))
+  found.append(blank.map(delivery => Obstacle.no_address(delivery)))
   if not people.parties.any(party => paper.must_reach(party)) { found.push(:nobody_to_serve) }
   found
 }

@@ -29,6 +29,12 @@ test "a delivery can't be certified before its day" {
   expect certified(sealed_motion(to_everyone()), 8) is none
 }
 
+test "an address of nothing but spaces stops the certificate, even on a copy that it wouldn't cite" {
+  spare = Delivery { ..sent(:party(di), :hand, 10), address: each("", " ", "\u{a0}\t") }
+  paper = sealed_motion(to_everyone() + [spare])
+  expect obstacles(small_roster(), paper, march(20)) == [:no_address(spare)]
+}
+
 test "a paper with nobody to serve has no certificate" {
   paper = Paper { ..motion(), filers: [ann, bo, cy, di] }
   expect obstacles(small_roster(), paper, march(20)) == [:nobody_to_serve]

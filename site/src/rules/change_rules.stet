@@ -189,16 +189,20 @@ pub spec fn was_retrieved(
   }
 }
 
-// A misaddressed copy is with whoever has that address, even if that's later confirmed to be its
-// recipient. Any other copy is with its recipient.
+// A copy that strayed to an address is with whoever has that address, even if that's later
+// confirmed to be its recipient. Any other copy is with its recipient.
 spec fn are_in_same_hands(people: Roster, earlier: Delivery, later: Delivery) -> Bool {
   earlier.to == later.to
-    and if rulebook.is_misaddressed(people, earlier) {
-      (rulebook.is_misaddressed(people, later) or rulebook.is_confirmed(later))
+    and if has_stray_address(people, earlier) {
+      (has_stray_address(people, later) or rulebook.is_confirmed(later))
         and destination(earlier) == destination(later)
     } else {
-      not rulebook.is_misaddressed(people, later)
+      not has_stray_address(people, later)
     }
+}
+
+spec fn has_stray_address(people: Roster, delivery: Delivery) -> Bool {
+  rulebook.is_misaddressed(people, delivery) and not delivery.address.is_blank()
 }
 
 // Capitals make no difference to an email's address.

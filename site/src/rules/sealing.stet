@@ -41,11 +41,15 @@ pub fn is_misaddressed(people: Roster, delivery: Delivery) -> Bool {
 }
 
 // Who has a copy once it's sent: its recipient, or else whoever has the address that it strayed to.
+// A blank address names nobody else, so filling in the recipient's doesn't reopen a leak.
 pub data Holder { to: Person, stray_address: Text? }
 
 pub fn holder(people: Roster, delivery: Delivery) -> Holder {
   (to, address) = (delivery.to, delivery.address)
-  if not is_misaddressed(people, delivery) { return Holder { to, stray_address: none } }
+  if address.is_blank() or not is_misaddressed(people, delivery) {
+    return Holder { to, stray_address: none }
+  }
+
   Holder {
     to,
     stray_address: if delivery.method == :email { address.lower_ascii() } else { address },

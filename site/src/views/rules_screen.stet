@@ -44,7 +44,7 @@ pub view RulesScreen() {
         </dl>
       </Rule>
       <Rule title="The certificate">
-        "Service is certified only once every entitled party has been served. Sealed material that went to the wrong person must first be returned or destroyed, and the certificate discloses it."
+        "Service is certified only once every entitled party has been served, and every delivery has an address. Sealed material that went astray or to the wrong person must first be returned or destroyed, and the certificate discloses it."
       </Rule>
     </ol>
     <section>

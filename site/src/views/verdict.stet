@@ -53,6 +53,14 @@ view Problem(paper: Paper, obstacle: Obstacle) {
       >
         "Mark retrieved"
       </button>
+    } else if obstacle is :no_address(delivery) {
+      <button
+        class="small"
+        aria-label="Enter the address of the {dates.month_and_day(delivery.day)} delivery to {names.person(store.people, delivery.to)}"
+        on.click={editor.show(:delivery(paper, delivery))}
+      >
+        "Enter the address"
+      </button>
     }
   </li>
 }

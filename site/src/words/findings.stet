@@ -26,6 +26,10 @@ pub fn finding(people: Roster, paper: Paper, obstacle: Obstacle) -> Finding {
       title: "A delivery is dated {dates.short(delivery.day)}",
       detail: "The copy to {names.person(people, delivery.to)} can’t be certified before it’s sent.",
     }
+    :no_address(delivery) => Finding {
+      title: "The {dates.month_and_day(delivery.day)} delivery to {names.person(people, delivery.to)} has no address",
+      detail: "It can’t be certified until you enter the address it was sent to.",
+    }
     :nobody_to_serve => Finding {
       title: "There’s nobody to serve",
       detail: "No other party was in the case on {dates.short(paper.dated)}. Check the parties and their dates.",

@@ -47,3 +47,9 @@ test "a shared lawyer is told which client a sealed attachment is for" {
   expect instructions(sealed_motion(), errands[0])
     == "For Bo and Cy, by hand, courier or mail. Enclose Exhibit A, for Cy only."
 }
+
+test "sealed post with a blank address has leaked to somewhere unknown" {
+  blank = Delivery { ..sent_sealed(:lawyer(lee), :mail, 9), address: "" }
+  expect finding(small_roster(), sealed_motion([blank]), :leak(blank)).title
+    == "Sealed Exhibit A went to an unknown address"
+}

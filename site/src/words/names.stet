@@ -11,11 +11,8 @@ pub fn person(people: Roster, who: Person) -> Text {
 
 // Whoever got this copy. All that's known of a misaddressed copy's reader is the address.
 pub fn holder(people: Roster, delivery: Delivery) -> Text {
-  if sealing.is_misaddressed(people, delivery) {
-    delivery.address
-  } else {
-    person(people, delivery.to)
-  }
+  if not sealing.is_misaddressed(people, delivery) { return person(people, delivery.to) }
+  if delivery.address.is_blank() { "an unknown address" } else { delivery.address }
 }
 
 pub fn party_ids(people: Roster, ids: [PartyId]) -> Text {
