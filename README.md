@@ -7,14 +7,6 @@ sealed attachments in the wrong hands. Once those are put right, it writes the c
 The court and its rules are made up, so check your own court's before you rely on a date. The page
 is written in Stet, whose pages are experimental. It has only been tried in Chromium.
 
-## Questions for the owner
-
-The brief settles none of these. Each says what the page does today, and then the alternative.
-
-5. If a correction shows that nothing leaked, the retrieval is no longer of anything, and has to be
-   entered again if the leak comes back. A leak also has only one day of retrieval. Should each
-   attachment's be kept for good?
-
 ## Using it
 
     stet run --watch    # serves it at http://127.0.0.1:8080, with Node 22.15 or later
@@ -79,11 +71,19 @@ may be a different case.
 
 A retrieval is of the material that the form showed as leaked when its day was entered. If more turns
 out to have leaked, by any correction and in any tab, the leak is reopened until that's retrieved too.
-So is one whose delivery is corrected to another recipient or a stray address, or loses a confirmation
-that it needed. Changing an address on record, or confirming one, doesn't move the copy, so its
-retrieval stands unless more has leaked. When a case from before rule 5's stray post and lapsed
-clearances is opened, a leak that they widen is reopened too. Once such a case is saved again, the
-earlier release can't read it.
+A leak that's corrected away and comes back has to be marked retrieved again. So does one whose
+delivery is corrected to have gone to someone else, or loses a confirmation that it needed. Changing
+an address on record, confirming one, or filling in a blank one with the recipient's doesn't move the
+copy, so its retrieval stands unless more has leaked.
+
+A case that was saved before the rules on stray post and lapsed clearances still opens, and any leak
+that they widen is reopened. Once it's saved again, a release from before those rules can't read it.
+
+Two things must always hold:
+
+- No certificate is made while sealed material has gone astray, or to someone not cleared, and hasn't
+  come back.
+- No form silently undoes a change made in another tab.
 
 ## What's proved
 
@@ -93,9 +93,10 @@ For any parties, dates, deliveries and calendar, against a separate statement of
 
 - A certificate is made exactly when rule 8 is met. It lists exactly the entitled parties, each with
   a recorded delivery that was valid on its day and was the first to be complete, and it lists every
-  delivery that leaked. That includes any sealed material that was emailed to an unknown address.
+  delivery that leaked. That includes sealed material that was emailed to an unknown address, posted
+  to one that's neither on record nor confirmed, or sent under a clearance that had lapsed.
 - A valid delivery to a lawyer covers exactly the entitled parties that the lawyer then acted for.
-- A deadline is the one day that the supplied calendar gives for the numbers of days in rules 6 and 7.
+- A deadline is the one day that the case's calendar gives for the numbers of days in rules 6 and 7.
   It's never a closed day, and it's withheld exactly when the count goes outside the calendar.
 - The Calendar's list has each served party's deadline once, and nothing else. For a paper that has a
   certificate, they're the certificate's deadlines. The count of those outside the calendar is right.
@@ -114,20 +115,20 @@ For any change to a case, against [change_rules.stet](site/src/rules/change_rule
   and every load, and the check is proved to refuse just those changes.
 - It makes the edit that was asked for, and leaves every other record and delivery as it was, apart
   from reopening leaks. A longer calendar leaves the days that it already had open or closed.
-- Leaked material is marked retrieved only if it already was, from that person on that day, or the
-  change itself reports that attachment back. A retrieval that accounts for all that leaked is kept.
+- Leaked material is marked retrieved only if it already was, from the same hands on that day, or
+  the change itself reports that attachment back. Whose hands a copy is in goes by the addresses on
+  record before the change. A retrieval that accounts for all that leaked is kept.
 - A case from before the rules on stray post and lapsed clearances keeps just those retrievals that
   account for all that now leaks, and its papers are otherwise as they were.
-- A form's change undoes nothing that was done since the form opened. Each party, lawyer, paper,
-  delivery, closed day or caption that was added, corrected or deleted meanwhile stays so, apart from
-  reopening leaks. If nothing was done meanwhile, any change that fits is accepted. That changes to
-  other records don't stop a form is only tested.
+- A party, lawyer, paper, delivery, closed date or caption that was added, corrected or deleted since
+  a form opened is still so after the form's change, apart from reopening leaks. If nothing was done
+  meanwhile, any change that fits is accepted.
 
 ## Where the proofs stop
 
 - They end at the values that the screens are given, and begin at the change that a form sends. That
-  includes the form's list of the attachments that came back, which case the form was opened on, and
-  which day is today.
+  includes the form's list of the attachments that came back, the confirmation that it sends, the
+  case as it stood when the form was opened, and which day is today.
 - Opening a file, Undo and Redo put a whole case in place, with its retrievals and dates as they are.
   A file that was edited by hand may also have blank names or addresses on record, which no form allows.
 - Certifying and changing a case are proved never to panic. The other claims are about calls that return.
@@ -138,6 +139,9 @@ For any change to a case, against [change_rules.stet](site/src/rules/change_rule
   and table, and the printout. Page tests read these back and compare them with answers worked out by hand.
 - The dates of the holidays, and that a longer calendar gains the whole year with its holidays.
 - That the advice saves a copy where a lawyer is shared.
+- That a confirmation is only made by ticking it, and which calendar a new case starts from.
+- That changes to other records don't stop a form, and that a form doesn't undo another tab's change
+  to the weekdays or the calendar's years.
 - Today's date, east and west of UTC, across midnight, and after a device wakes or its clock is
   changed. The clock is read at each press, before printing, and every half minute.
 - The forms, Undo, saving and loading, files, two tabs at once, full storage, a killed browser, and

@@ -19,6 +19,22 @@ test "the rules give the times that deadlines are worked out with" {
   ]
 }
 
+test "the rules say what counts as a leak, and what happens to old forms and calendars" {
+  tab = open_tab("/")
+  tab.click("Rules")
+  for words in [
+    "differs at all from the recipient’s on record",
+    "it can’t be confirmed",
+    "A clearance counts for nothing",
+    "Save and Delete are refused",
+    "marked retrieved again",
+    "Keep this calendar",
+    "every delivery has an address",
+  ] {
+    expect tab.has_text(css(".rules"), words)
+  }
+}
+
 test "every screen, and the widest form, fits a phone" {
   tab = open_tab("/")
   tab.resize(360, 740)

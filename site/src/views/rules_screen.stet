@@ -52,6 +52,9 @@ pub view RulesScreen() {
       <p>
         "A form’s Save and Delete are refused if another tab has changed or deleted what it edits since it opened. Changes to other records don’t stop it, apart from the case’s title, number or court, which may mean that it’s a different case."
       </p>
+      <p>
+        "A retrieval is of the material that had leaked when it was entered. If more turns out to have leaked, or a leak is corrected away and then comes back, it has to be marked retrieved again."
+      </p>
     </section>
   </article>
 }
