@@ -145,7 +145,8 @@ test "an open form warns of a leak once another tab has taken the clearance away
   expect preview(tab) == ["Serves Glenn Okafor.", "Sealed Exhibit C isn’t for this recipient."]
 }
 
-type Correction = later_date | new_filer | no_clearance | new_attachment | lawyer_left | party_left
+// In this order, each changes what the form says.
+type Correction = later_date | new_filer | no_clearance | party_left | new_attachment | lawyer_left
 
 fn corrected_sample(correction: Correction) -> Text {
   var case = sample.sample_case()
