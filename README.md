@@ -51,13 +51,44 @@ The brief leaves the sample court's rules open, so these are this page's choices
    unticked when leaving the sample, which is any case with the sample's caption, and ticked otherwise.
 8. There's a certificate only if someone is entitled, all who are have been served, no delivery is
    dated after today or has a blank address, and any leaked material has been returned or destroyed.
-   It discloses such leaks.
+   It discloses such leaks, and every copy that came back.
+9. A copy by mail, courier or email can be marked **Came back undelivered**, on a day from its sending
+   to today, and the mark can be removed. A hand delivery can't be marked. The copy stays on record
+   but serves nobody, so each deadline runs from the first other valid copy to be complete. Coming
+   back isn't a retrieval, and the copy leaks just as it did. **Send today** gives each copy's
+   addresses, and warns of one that this paper has come back from, whoever it was for and in capitals
+   or not. Sending there again still counts. A certificate gives the recipient, method, address and
+   both days of each copy that came back.
+10. A certificate can be marked as filed, and is then kept word for word as shown, with the case and in
+    its file. **Signed on** starts as today. It can't be after today, or before any of the paper's
+    deliveries, retrievals or earlier filings, or the day a copy came back. A paper with a filing
+    can't be deleted. Only the latest filing can be unmarked, after a warning. Undo, New case and
+    Open a case treat filings like the rest of the case.
+11. A paper is **Filed**, and offers no further certificate, while its latest filing holds. That's while
+    it has no problems, and a fresh certificate would agree with the filing on:
+    - the paper's title, date and filers, and which parties are owed a copy;
+    - each party's recipient, method, day, address, sealed attachments and deadline;
+    - the leaks and undelivered copies disclosed, with their details.
+
+    A changed name, firm, role, caption or signer is no difference. Nor is a spare copy that's complete
+    no earlier, so of two that are complete on the same day, the one that was filed is cited.
+12. Otherwise the paper says that its filing no longer holds. It shows its problems or, with none, is
+    **To amend** and shows each difference, old beside new. It then offers a First Amended Certificate
+    of Service, then a Second, and so on. That meets every rule for a certificate, gives the date of
+    the one it replaces, states each difference from that one, and gives the whole service afresh.
+    Earlier ones stay readable, and are marked as superseded outside their text. If the differences
+    go away, the paper is Filed again. The Calendar always gives the current deadlines.
+
+Rule 11 leaves two things open, so these too are the page's choices. The court knows a sealed
+attachment only by its name on the certificate, so renaming one that a filing says was sent is a
+difference, as a new title is. A party's sealed attachments are those that it was owed and sent, so
+adding one that nobody is owed isn't a difference.
 
 A mistaken delivery can be recorded, since it happened, but one dated after today can't. Today is the
 date in the device's time zone. A delivery keeps the address that it went to. On a hand delivery,
 or a posted copy with nothing sealed, one that isn't on record is pointed out in the form, and still
 counts. Everything else is worked out afresh, so correcting a date or the calendar changes earlier
-papers' deadlines too.
+papers' deadlines too, though not what their filings say.
 
 Only one address is on record for each person, with no history. So changing it makes earlier sealed
 copies to the old one need confirming. So do such copies in cases that were saved before this rule.
@@ -79,11 +110,14 @@ copy, so its retrieval stands unless more has leaked.
 A case that was saved before the rules on stray post and lapsed clearances still opens, and any leak
 that they widen is reopened. Once it's saved again, a release from before those rules can't read it.
 
-Two things must always hold:
+These must always hold:
 
 - No certificate is made while sealed material has gone astray, or to someone not cleared, and hasn't
-  come back.
+  been retrieved.
 - No form silently undoes a change made in another tab.
+- A filed certificate's words never change, whatever is edited afterwards, in any tab.
+- A paper is never shown as Filed when its latest filing no longer holds.
+- A copy that came back serves nobody and starts no deadline.
 
 ## What's proved
 
