@@ -7,6 +7,8 @@
 
 .band {
   container-type: inline-size;
+  display: flex;
+  flex-wrap: wrap;
   overflow: hidden;
   border-radius: 4px;
   background: repeating-linear-gradient(135deg, var(--muted) 0 5px, transparent 5px 10px);
@@ -15,12 +17,15 @@
   font-size: 0.75rem;
   font-weight: 600;
   line-height: 1.3rem;
-  text-indent: 0.45rem;
-  text-overflow: ellipsis;
   white-space: nowrap;
 }
 
-/* A sliver has no room for a name, which its tooltip still gives. */
+/* A name that doesn't fit beside this wraps out of sight, and its tooltip still gives it. */
+.band::before { content: ""; width: 0.45rem; height: 100% }
+
+/* A paper's lanes cut a name short instead, unless it's in a sliver. */
+.lane .band span { flex: 1; overflow: hidden; text-overflow: ellipsis }
+
 @container (max-width: 2.5rem) {
   .band span { opacity: 0 }
 }

@@ -29,3 +29,21 @@ test "the lanes put each lawyer, copy, deadline and closed day where it belongs"
   expect tab.texts(css(".axis span")) == ["Dec 28", "Jan 4", "Jan 11", "Jan 18"]
   expect days_under(tab, ".axis span") == [-3, 4, 11, 18]
 }
+
+test "on People, a span shows its whole label or none of it" {
+  tab = open_tab("/")
+  tab.click("People")
+  labels = tab.bounding_boxes(css(".band span"))
+  var hidden = 0
+  for at, band in tab.bounding_boxes(css(".band")) {
+    label = labels[at]
+    if label.y >= band.y + band.height - 0.5 {
+      hidden += 1
+    } else {
+      expect label.x + label.width <= band.x + band.width
+    }
+  }
+
+  // Tidewater, Okafor and Brightline each had no lawyer for a few weeks.
+  expect labels.size == 10 and hidden == 3
+}

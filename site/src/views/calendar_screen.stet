@@ -84,8 +84,8 @@ view Deadlines(deadlines: List<Deadline>) {
   })
 
   live columns = [
-    data_table.column("day", "Reply due"), data_table.column("name", "From"),
-    data_table.column("title", "To"),
+    data_table.column("day", "Reply due"), data_table.column("name", "Party"),
+    data_table.column("title", "Paper"),
   ]
   live table = data_table.table(@rows, row => row.id, @columns, default_sort: "-day")
 

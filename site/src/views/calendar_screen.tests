@@ -34,6 +34,7 @@ test "the table has every deadline, the latest first, and leads to its paper" {
 
 test "each row of the table names the party that must reply, and the paper" {
   tab = open_january()
+  expect tab.texts(css(".agenda th")) == ["Reply due", "Party", "Paper"]
   expect tab.texts(css(".agenda tbody td"))[..12] == [
     "Fri, Jan 22, 2027", "Brightline Refrigeration", "Motion to Compel Inspection",
     "Tue, Jan 19, 2027", "Tidewater Cold Storage", "Motion to Compel Inspection",

@@ -147,7 +147,8 @@ pub fn remarks(people: Roster, paper: Paper, delivery: Delivery, today: Date) ->
   if leaked.is_empty() { return found }
 
   wrong = if sealing.is_misaddressed(people, delivery) { "address" } else { "recipient" }
-  leak = "Sealed {names.attachments(leaked)} isn’t for this {wrong}."
+  verb = if leaked.size == 1 { "isn’t" } else { "aren’t" }
+  leak = "Sealed {names.attachments(leaked)} {verb} for this {wrong}."
   if sealing.is_retrieved(delivery, today) and delivery.retrieved_on is some(day) {
     found.push(Remark { tone: :warning, text: "{leak} Retrieved on {dates.month_and_day(day)}." })
   } else {

@@ -1,6 +1,7 @@
 import ../rules/fixtures {
   cy, di, lee, march, moss, sealed_motion, sent, sent_sealed, small_roster,
 }
+import ../rules/paper { Attachment, AttachmentId }
 import ../rules/plan
 
 fn why_cy_is_unserved(delivery: Delivery) -> Text {
@@ -52,4 +53,16 @@ test "sealed post with a blank address has leaked to somewhere unknown" {
   blank = Delivery { ..sent_sealed(:lawyer(lee), :mail, 9), address: "" }
   expect finding(small_roster(), sealed_motion([blank]), :leak(blank)).title
     == "Sealed Exhibit A went to an unknown address"
+}
+
+test "one leaked attachment isn't for its recipient, and two aren't" {
+  var paper = sealed_motion(), leak = sent_sealed(:party(di), :hand, 9)
+  expect remarks(small_roster(), paper, leak, march(9)).last()?.text
+    == "Sealed Exhibit A isn’t for this recipient."
+
+  second = Attachment { id: AttachmentId(2), label: "Exhibit B", cleared: [] }
+  paper.sealed = paper.sealed + [second]
+  leak.enclosed.push(second.id)
+  expect remarks(small_roster(), paper, leak, march(9)).last()?.text
+    == "Sealed Exhibit A and Exhibit B aren’t for this recipient."
 }
