@@ -16,7 +16,7 @@ pub spec fn is_valid(case: Case, change: Change) -> Bool {
     :remove_party(id) => not names_party(case, id)
     :remove_lawyer(id) => not names_lawyer(case, id)
     :put_paper(paper) =>
-      soundness.is_sound_filing(case.people, paper) and keeps_sent_attachments(case, paper)
+      soundness.has_sound_particulars(case.people, paper) and keeps_sent_attachments(case, paper)
     :put_delivery(id, sent, _) => any paper in case.papers {
       paper.id == id and soundness.is_sound_delivery(case.people, paper.sealed, sent)
     }
@@ -335,14 +335,14 @@ spec fn keeps_edits<T: Equal, K: Equal>(
 }
 
 pub spec fn keeps_paper_edits(opened: Case, now: Case, after: Case) -> Bool {
-  (every paper in now.papers { has_filing(opened, paper) or has_filing(after, paper) })
+  (every paper in now.papers { has_particulars(opened, paper) or has_particulars(after, paper) })
     and every paper in after.papers {
       now.papers.any(it => it.id == paper.id) or not opened.papers.any(it => it.id == paper.id)
     }
 }
 
 // The case has this paper as it is, leaving aside its deliveries.
-spec fn has_filing(case: Case, paper: Paper) -> Bool {
+spec fn has_particulars(case: Case, paper: Paper) -> Bool {
   any other in case.papers { Paper { ..other, deliveries: paper.deliveries } == paper }
 }
 

@@ -38,7 +38,7 @@ fn is_untouched(opened: Case, now: Case, change: Change) -> Bool {
     :put_lawyer(Lawyer { id, .. }) | :remove_lawyer(id) =>
       agree_on(opened.people.lawyers, now.people.lawyers, it => it.id == id)
     // Saving a paper keeps its deliveries, but deleting it doesn't.
-    :put_paper(paper) => filing(opened, paper.id) == filing(now, paper.id)
+    :put_paper(paper) => particulars(opened, paper.id) == particulars(now, paper.id)
     :remove_paper(id) => agree_on(opened.papers, now.papers, it => it.id == id)
     :put_delivery(paper, Delivery { id, .. }, _) | :remove_delivery(paper, id) =>
       agree_on(deliveries_of(opened, paper), deliveries_of(now, paper), it => it.id == id)
@@ -52,6 +52,6 @@ fn agree_on<T: Equal + Copy + Owned>(earlier: [T], later: [T], is_meant: fn(T) -
   earlier.filter(is_meant) == later.filter(is_meant)
 }
 
-fn filing(case: Case, id: PaperId) -> Paper? { Paper { ..try case.paper(id), deliveries: [] } }
+fn particulars(case: Case, id: PaperId) -> Paper? { Paper { ..try case.paper(id), deliveries: [] } }
 
 fn deliveries_of(case: Case, id: PaperId) -> List<Delivery> { case.paper(id)?.deliveries else [] }

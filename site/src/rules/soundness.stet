@@ -21,13 +21,13 @@ pub spec fn are_sound_papers(people: Roster, papers: [Paper]) -> Bool {
 }
 
 pub spec fn is_sound_paper(people: Roster, paper: Paper) -> Bool {
-  is_sound_filing(people, paper)
+  has_sound_particulars(people, paper)
     and paper.deliveries.all_distinct(delivery => delivery.id)
     and every delivery in paper.deliveries { is_sound_delivery(people, paper.sealed, delivery) }
 }
 
 // This is about the paper itself, and not its deliveries.
-pub spec fn is_sound_filing(people: Roster, paper: Paper) -> Bool {
+pub spec fn has_sound_particulars(people: Roster, paper: Paper) -> Bool {
   paper.filers.size > 0
     and (every id in paper.filers { has_party(people, id) })
     and paper.sealed.all_distinct(attachment => attachment.id)
