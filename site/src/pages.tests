@@ -59,3 +59,11 @@ pub fn retrieve(tab: BrowserTab, holder: Str, day: Str) {
   tab.type("Returned or destroyed on", day)
   tab.click("Save")
 }
+
+// `delivery` is as in "Jan 5 delivery to Celia Park".
+pub fn mark_undelivered(tab: BrowserTab, delivery: Str, day: Str) {
+  tab.click("Edit the {delivery}")
+  tab.click("Came back undelivered")
+  tab.type("Came back on", day)
+  tab.click("Save")
+}

@@ -18,6 +18,8 @@ pub view DeliveryForm(paper: Paper, first: Delivery) {
   var enclosed = first.enclosed
   var retrieved_on = first.retrieved_on
   var confirmation = first.confirmation
+  var is_undelivered = first.undelivered_on is not none
+  var undelivered_on: Date? = first.undelivered_on else store.today
 
   // What had leaked when a retrieval was entered, either here or by Mark retrieved.
   var report: Report? = if paper.deliveries.has(first) {
@@ -45,6 +47,7 @@ pub view DeliveryForm(paper: Paper, first: Delivery) {
     enclosed: @enclosed,
     retrieved_on: @retrieved_on,
     confirmation: @confirmation,
+    undelivered_on: if @is_undelivered { @undelivered_on } else { none },
   }
 
   // A confirmation of some other recipient or address isn't saved.
@@ -69,6 +72,8 @@ pub view DeliveryForm(paper: Paper, first: Delivery) {
   live is_known = store.people.contact(@to) is not none
   live outcome = if @day is none {
     :incomplete("Enter the day it was sent.")
+  } else if @is_undelivered and @undelivered_on is none {
+    :incomplete("Enter the day it came back.")
   } else {
     outcome_of(paper, @draft, @returned, store.today)
   }
@@ -143,6 +148,12 @@ pub view DeliveryForm(paper: Paper, first: Delivery) {
         "I confirm that this address is {recipient.name}’s"
       </label>
     }
+    if @method != :hand or @is_undelivered {
+      <label><input type="checkbox" checked={edit @is_undelivered}/>"Came back undelivered"</label>
+    }
+    if @is_undelivered {
+      <label>"Came back on" <input type="date" value={edit @undelivered_on}/></label>
+    }
     if @is_leak or @retrieved_on is not none {
       <label>
         "Returned or destroyed on"
@@ -184,15 +195,21 @@ fn report_on(people: Roster, paper: Paper, delivery: Delivery) -> Report {
 }
 
 fn outcome_of(paper: Paper, draft: Delivery, returned: List<AttachmentId>, today: Date) -> Outcome {
-  // Neither a delivery nor a retrieval is recorded before its day.
+  // No delivery, retrieval or copy coming back is recorded before its day.
   claim if result is :ready(change, _) {
     change == :put_delivery(paper.id, draft, returned)
       and draft.day <= today
       and (draft.retrieved_on else today) <= today
+      and (draft.undelivered_on else today) <= today
   }
 
   // A copy that has been sent can be recorded, however mistaken it was.
-  claim if draft.day <= today and draft.address != "" and draft.retrieved_on is none {
+  claim if draft.day <= today
+      and draft.address != ""
+      and draft.retrieved_on is none
+      and (if draft.undelivered_on is some(day) {
+        draft.method != :hand and draft.day <= day and day <= today
+      }) {
     result is :ready(_, _)
   }
 
@@ -203,6 +220,16 @@ fn outcome_of(paper: Paper, draft: Delivery, returned: List<AttachmentId>, today
   if draft.address.is_empty() { return :incomplete("Enter the address it was sent to.") }
   if draft.retrieved_on is not none and not sealing.is_retrieved(draft, today) {
     return :incomplete("It can only be retrieved between the day it was sent and today.")
+  }
+
+  if draft.undelivered_on is some(day) and (today < day or not draft.could_come_back_on(day)) {
+    return :incomplete(
+      if draft.method == :hand {
+        "A hand delivery can’t come back undelivered. Change the method, or remove the mark."
+      } else {
+        "It can only have come back between the day it was sent and today."
+      }
+    )
   }
 
   :ready(:put_delivery(paper.id, draft, returned), "Delivery saved.")

@@ -23,10 +23,21 @@ pub data Case { caption: Caption, people: Roster, court: Calendar, papers: List<
 
 pub Case is Json {
   is_saved = true
+  version = 3
+  fn upgrade(take old: CaseV2) -> Case {
+    Case { caption: old.caption, people: old.people, court: old.court, papers: old.papers }
+  }
+}
+
+// A case that was saved before a copy could come back or a certificate be filed. It needs no
+// converting, but a release from then has to refuse a newer case, or it would drop those unseen.
+data CaseV2 { caption: Caption, people: Roster, court: Calendar, papers: List<Paper> }
+
+pub CaseV2 is Json {
   version = 2
-  fn upgrade(take old: CaseV1) -> Case {
+  fn upgrade(take old: CaseV1) -> CaseV2 {
     papers = old.papers.map(paper => retrieval.upgraded(old.people, paper))
-    Case { caption: old.caption, people: old.people, court: old.court, papers }
+    CaseV2 { caption: old.caption, people: old.people, court: old.court, papers }
   }
 }
 
@@ -52,8 +63,7 @@ pub type Change =
   | set_weekday(Weekday, Bool)
   | extend_calendar(time.Year)
 
-// The change would have left a record naming something that isn't there, or a court that never
-// opens.
+// The change would have left records that don't fit together, as `is_sound` has it.
 pub data Unsound {}
 
 pub fn Case.changed(self, change: Change) -> Case {
@@ -174,8 +184,8 @@ pub fn read_case(text: Str) -> Case? {
   if case.is_sound() { case } else { none }
 }
 
-// No id is used twice, each one that's named belongs to something, every paper has a filer, and
-// the court sometimes opens.
+// No id is used twice, each one that's named belongs to something, every paper has a filer, each
+// copy that came back could have, and the court sometimes opens.
 pub fn Case.is_sound(self) -> Bool {
   claim result == soundness.is_sound(self)
 
@@ -199,6 +209,7 @@ fn is_sound_paper(people: Roster, paper: Paper) -> Bool {
     and are_distinct(paper.deliveries.map(delivery => Int(delivery.id)))
     and paper.deliveries.all(delivery => {
       people.contact(delivery.to) is not none
+        and not (delivery.undelivered_on is some(day) and not delivery.could_come_back_on(day))
         and are_distinct(delivery.enclosed.map(id => Int(id)))
         and delivery.enclosed.all(id => paper.sealed.any(attachment => attachment.id == id))
     })

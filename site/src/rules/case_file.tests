@@ -121,3 +121,11 @@ test "once nothing names them, a party and a lawyer can be removed" {
 test "any case is the same after it's written and read" (case: Case) {
   expect json.try_decode<Case>(json.encode(case)) == case
 }
+
+test "a copy can't have come back if it was handed over, or before it was sent" {
+  back = Delivery { ..sent(:lawyer(lee), :mail, 9), undelivered_on: march(9) }
+  expect leaky_case().changed(:put_delivery(paper_id, back, [])).papers[0].deliveries[1] == back
+  for wrong in [Delivery { ..back, method: :hand }, Delivery { ..back, day: march(10) }] {
+    expect leaky_case().changed(:put_delivery(paper_id, wrong, [])) fails Unsound {}
+  }
+}

@@ -335,7 +335,9 @@ spec fn keeps_edits<T: Equal, K: Equal>(
 }
 
 pub spec fn keeps_paper_edits(opened: Case, now: Case, after: Case) -> Bool {
-  (every paper in now.papers { has_particulars(opened, paper) or has_particulars(after, paper) })
+  (every paper in now.papers {
+    has_particulars(opened, paper) or has_particulars(after, paper)
+  })
     and every paper in after.papers {
       now.papers.any(it => it.id == paper.id) or not opened.papers.any(it => it.id == paper.id)
     }

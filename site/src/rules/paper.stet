@@ -46,6 +46,8 @@ pub data Delivery {
   // When sealed material that it shouldn't have carried was returned or destroyed.
   retrieved_on: Date? = none,
   confirmation: Confirmation? = none,
+  // When it came back undelivered. That isn't a retrieval, since it may have been opened.
+  undelivered_on: Date? = none,
 }
 
 pub data Paper {
@@ -79,6 +81,9 @@ pub fn Delivery.is_confirmed(self) -> Bool {
 
   @method is :courier | :mail and @confirmation == Confirmation { to: @to, address: @address }
 }
+
+// Only a copy that wasn't handed over can come back, and not before it was sent.
+pub fn Delivery.could_come_back_on(self, day: Date) -> Bool { @method != :hand and @day <= day }
 
 // The number of the day on which service is complete.
 pub fn Delivery.completed(self) -> Int { @day.day_number() + @method.days_in_transit }

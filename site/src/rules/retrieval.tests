@@ -52,3 +52,15 @@ test "once the wider leak is marked retrieved, it stays so when the case is open
   case.papers[0].deliveries[0].retrieved_on = march(10)
   expect case_file.read_case(json.encode(case)) == case
 }
+
+const version_2 = (`{"caption"`, `{"stet_version": 2, "caption"`)
+
+test "a version 2 case keeps its retrievals, which were already of all that leaks" {
+  expect opened_with([version_2, moved]).papers[0].deliveries[0].retrieved_on == march(9)
+}
+
+test "an earlier release's case opens with nothing undelivered" {
+  for case in [opened_with([]), opened_with([version_2])] {
+    expect case.papers[0].deliveries.map(it => it.undelivered_on) == [none]
+  }
+}

@@ -42,9 +42,10 @@ pub spec fn covers(people: Roster, paper: Paper, delivery: Delivery, party: Part
 }
 
 // Rule 4: a copy can't be older than the paper. An email needs consent, and carries nothing sealed.
-// By rule 5, a copy that has gone astray counts for nobody.
+// By rules 5 and 9, a copy that has gone astray or come back counts for nobody.
 pub spec fn is_valid(people: Roster, paper: Paper, delivery: Delivery) -> Bool {
   paper.dated <= delivery.day
+    and delivery.undelivered_on is none
     and if delivery.method == :email {
       has_consented(people, delivery) and delivery.enclosed.size == 0
     } else {

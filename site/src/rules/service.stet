@@ -7,11 +7,18 @@ import ./rulebook
 import ./sealing
 
 // Why a delivery counts for nobody, whoever it went to.
-pub type Fault = before_paper | astray | no_consent | wrong_email | sealed_by_email
+pub type Fault =
+  | undelivered(Date)
+  | before_paper
+  | astray
+  | no_consent
+  | wrong_email
+  | sealed_by_email
 
 pub fn fault(people: Roster, paper: Paper, delivery: Delivery) -> Fault? {
   claim (result is none) == rulebook.is_valid(people, paper, delivery)
 
+  if delivery.undelivered_on is some(day) { return :undelivered(day) }
   if delivery.day < paper.dated { return :before_paper }
   if delivery.method != :email {
     return if sealing.is_misaddressed(people, delivery) { :astray } else { none }
@@ -70,6 +77,9 @@ pub data Service { delivery: Delivery, reply: Reply }
 pub fn service_on(people: Roster, court: Calendar, paper: Paper, party: Party) -> Service? {
   claim (result is not none) == rulebook.is_served(people, paper, party)
   claim if result is some(service) { rulebook.is_service(people, court, paper, party, service) }
+
+  // Nobody's time to reply runs from a copy that came back.
+  claim if result is some(service) { service.delivery.undelivered_on is none }
 
   serving = paper.deliveries.filter(delivery => serves(people, paper, delivery, party))
   delivery = try serving.min_by(it => it.completed())

@@ -66,3 +66,10 @@ test "an email counts only at the address in the consent, in capitals or not" {
   expect fault(small_roster(), motion(), Delivery { ..email, address: "lea@example.com" })
     == :wrong_email
 }
+
+test "a copy that came back serves nobody, so time runs from the next to be complete" {
+  email = Delivery { ..sent(:lawyer(lee), :email, 8), undelivered_on: march(12) }
+  expect covered_by(email) == [] and reply_of_cy(motion([email])) is none
+  others = [sent(:lawyer(lee), :mail, 8), sent(:lawyer(lee), :courier, 9)]
+  expect reply_of_cy(motion([email] + others)) == :due(march(24))
+}

@@ -39,6 +39,9 @@ pub spec fn has_sound_particulars(people: Roster, paper: Paper) -> Bool {
 pub spec fn is_sound_delivery(people: Roster, sealed: [Attachment], delivery: Delivery) -> Bool {
   has_enclosures_of(sealed, delivery)
     and delivery.enclosed.all_distinct(id => id)
+    and (if delivery.undelivered_on is some(day) {
+      delivery.method is :mail | :courier | :email and delivery.day <= day
+    })
     and match delivery.to {
       :party(id) => has_party(people, id)
       :lawyer(id) => has_lawyer(people, id)

@@ -56,7 +56,12 @@ view Cell(paper: Paper, delivery: Delivery, row: Row, field: Str) {
       <small>{delivery.address}</small>
       if delivery.is_confirmed() { <small>"Address confirmed"</small> }
     </div>
-    "day" => "{dates.short(row.day)}"
+    "day" => <div class="two-lines">
+      "{dates.short(row.day)}"
+      if delivery.undelivered_on is some(day) {
+        <small>"Came back {dates.month_and_day(day)}"</small>
+      }
+    </div>
     "method" => <div class="two-lines">
       {row.method}
       if not delivery.enclosed.is_empty() {

@@ -20,7 +20,7 @@ pub fn finding(people: Roster, paper: Paper, obstacle: Obstacle) -> Finding {
     }
     :leak(delivery) => Finding {
       title: "Sealed {names.attachments(sealing.leaked_by(people, paper, delivery))} went to {names.holder(people, delivery)}",
-      detail: "{leak_advice(people, paper, delivery)} The certificate will disclose it.",
+      detail: "{if_opened(delivery)}{leak_advice(people, paper, delivery)} The certificate will disclose it.",
     }
     :not_yet_sent(delivery) => Finding {
       title: "A delivery is dated {dates.short(delivery.day)}",
@@ -43,6 +43,14 @@ fn why_unserved(people: Roster, paper: Paper, party: Party) -> Text {
   })
 
   if reasons.is_empty() { "No copy has been sent." } else { reasons.join(" ") }
+}
+
+fn if_opened(delivery: Delivery) -> Text {
+  if delivery.undelivered_on is none {
+    ""
+  } else {
+    "The copy came back, but may have been opened. "
+  }
 }
 
 fn leak_advice(people: Roster, paper: Paper, delivery: Delivery) -> Text {
@@ -91,12 +99,15 @@ pub fn explain(people: Roster, paper: Paper, delivery: Delivery, party: Party, m
   }
 }
 
-table fault_phrase(fault: Fault) -> Str {
-  :before_paper    => "is older than the paper"
-  :astray          => "took sealed material to an address that’s neither on record nor confirmed"
-  :no_consent      => "was emailed without consent"
-  :wrong_email     => "was emailed to an address that the consent doesn’t name"
-  :sealed_by_email => "had sealed material, which can’t be emailed"
+fn fault_phrase(fault: Fault) -> Text {
+  match fault {
+    :undelivered(day) => "came back undelivered on {dates.month_and_day(day)}"
+    :before_paper => "is older than the paper"
+    :astray => "took sealed material to an address that’s neither on record nor confirmed"
+    :no_consent => "was emailed without consent"
+    :wrong_email => "was emailed to an address that the consent doesn’t name"
+    :sealed_by_email => "had sealed material, which can’t be emailed"
+  }
 }
 
 pub fn instructions(paper: Paper, errand: Errand) -> Text {
