@@ -1,6 +1,8 @@
 // Copies that come back undelivered.
 import test_tabs { css, open_tab }
-import ../pages { alerts, deadlines, fix_the_motion, mark_undelivered, problems, retrieve }
+import ../pages {
+  alerts, deadlines, fix_the_motion, mark_undelivered, open_paper, problems, retrieve, start_copy,
+}
 
 with test_tabs
 
@@ -81,4 +83,51 @@ test "coming back doesn't reopen a leak that was retrieved" {
   fix_the_motion(tab)
   mark_undelivered(tab, parks_mail, "2027-01-11")
   expect problems(tab) == ["Brightline Refrigeration hasn’t been served"]
+}
+
+test "an email that came back is sent again, and is disclosed for as long as it's marked" {
+  tab = open_tab("/")
+  open_paper(tab, "Second Request for Documents")
+  mark_undelivered(tab, "Nov 23 delivery to Priya Raman", "2026-11-23")
+  expect problems(tab)
+    == ["Tidewater Cold Storage hasn’t been served", "Glenn Okafor hasn’t been served"]
+  expect tab.texts(css(".came-back")) == [
+    "This paper came back from praman@ramancole.example on Nov 23. A copy sent there still counts, but check the address first.",
+  ]
+
+  start_copy(tab, "Priya Raman", "Courier", "2026-11-30")
+  tab.click("Save")
+  expect deadlines(tab) == [
+    "Tidewater Cold Storage: Mon, Jan 4, 2027",
+    "Glenn Okafor: Mon, Jan 4, 2027",
+    "Brightline Refrigeration: Mon, Dec 28, 2026",
+  ]
+  expect tab.texts(css(".docket .status"))[2] == "Ready"
+  tab.click("Certificate")
+  expect tab.texts(css(".certificate h2")) == ["Certificate of Service"]
+  expect tab.texts(css(".disclosure")) == [
+    "The copy sent to Priya Raman by email on November 23, 2026, at praman@ramancole.example, came back undelivered on November 23, 2026.",
+  ]
+
+  for target in [
+    "Close",
+    "Edit the Nov 23 delivery to Priya Raman",
+    "Came back undelivered",
+    "Save",
+  ] {
+    tab.click(target)
+  }
+
+  expect deadlines(tab)[..2]
+    == ["Tidewater Cold Storage: Wed, Dec 23, 2026", "Glenn Okafor: Wed, Dec 23, 2026"]
+  tab.click("Certificate")
+  expect tab.count(css(".certificate li")) == 3 and tab.count(css(".disclosure")) == 0
+}
+
+test "a copy that's sent again to the address it came back from still counts" {
+  tab = open_tab("/")
+  mark_undelivered(tab, parks_mail, "2027-01-11")
+  start_copy(tab, "Celia Park", "Mail", "2027-01-12")
+  tab.click("Save")
+  expect deadlines(tab)[2] == "Brightline Refrigeration: Fri, Jan 29, 2027"
 }

@@ -15,6 +15,7 @@ pub type Certificate {
   pub readonly entries: List<Entry>,
   // The deliveries that took sealed material to the wrong person. It has all been retrieved.
   pub readonly disclosures: List<Delivery>,
+  pub readonly undelivered: List<Delivery>,
 }
 
 // Something that has to be put right before the certificate can be signed.
@@ -123,10 +124,17 @@ pub fn certify(people: Roster, court: Calendar, paper: Paper, today: Date) -> Ce
     }
   }
 
+  // The court is told of every copy that came back, and nobody is said to have been served by one.
+  claim if result is some(signed) {
+    signed.undelivered == paper.deliveries.filter(sent => sent.undelivered_on is not none)
+      and signed.entries.all(entry => entry.service.delivery.undelivered_on is none)
+  }
+
   // No address that the certificate gives is blank.
   claim if result is some(signed) {
     signed.entries.all(entry => not entry.service.delivery.address.is_blank())
       and signed.disclosures.all(sent => not sent.address.is_blank())
+      and signed.undelivered.all(sent => not sent.address.is_blank())
   }
 
   // Nobody is told that their reply is due on a closed day.
@@ -144,7 +152,8 @@ pub fn certify(people: Roster, court: Calendar, paper: Paper, today: Date) -> Ce
     service: service.service_on(people, court, paper, party) else panic("nobody is unserved"),
   })
 
-  Certificate { signed_on: today, entries, disclosures: leaking(people, paper) }
+  undelivered = paper.deliveries.filter(delivery => delivery.undelivered_on is not none)
+  Certificate { signed_on: today, entries, disclosures: leaking(people, paper), undelivered }
 }
 
 fn leaking(people: Roster, paper: Paper) -> List<Delivery> {

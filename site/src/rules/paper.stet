@@ -75,6 +75,12 @@ pub fn Paper.enclosed_in(self, delivery: Delivery) -> List<Attachment> {
   @sealed.filter(attachment => delivery.enclosed.has(attachment.id))
 }
 
+// The last day on which a copy came back from this address, whoever it was for.
+pub fn Paper.came_back_from(self, address: Str) -> Date? {
+  sent_there = @deliveries.filter(sent => sent.address.lower_ascii() == address.lower_ascii())
+  sent_there.filter_map(sent => sent.undelivered_on).max_by(day => day.day_number())
+}
+
 // Whether the address of this copy, by mail or courier, has been confirmed as its recipient's.
 pub fn Delivery.is_confirmed(self) -> Bool {
   claim result == rulebook.is_confirmed(self)

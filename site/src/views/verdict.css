@@ -6,7 +6,8 @@
 .verdict ul { display: grid; gap: 0.65rem; margin: 0.65rem 0 0; padding: 0; list-style: none }
 .verdict li, .ready { display: flex; gap: 0.6rem; align-items: start; margin: 0 }
 .verdict li > div { flex: 1; min-width: 0 }
-.verdict li p { margin: 0; font-size: 0.86rem }
+.verdict li p, .destination, .came-back { margin: 0; font-size: 0.86rem }
+.came-back { font-weight: 600 }
 .verdict :global(svg) { flex: none; margin-top: 0.2em; color: var(--primary-text) }
 .blocked :global(svg) { color: var(--destructive) }
 .ready { background: var(--success-soft) }

@@ -90,6 +90,10 @@ view ErrandRow(paper: Paper, errand: Errand) {
     <div>
       <strong>{@name}</strong>
       <p>{findings.instructions(paper, errand)}</p>
+      for at, destination in findings.destinations(paper, errand) key at {
+        <div class="destination">{destination.text}</div>
+        if destination.warning is some(text) { <div class="came-back warning">{text}</div> }
+      }
     </div>
     if paper.dated <= store.today and errand.choices.first() is some(choice) {
       <button

@@ -24,6 +24,8 @@ test "the page says whom to send to, how, and with what" {
     "For Glenn Okafor, by hand, courier or mail. Enclose Exhibit C.",
     "Has no lawyer, so serve directly, by hand, courier or mail. Leave out Exhibit C.",
   ]
+  expect tab.texts(css(".destination"))
+    == ["Address: 17 Linden Row, Millbrook", "Address: 3 Cider Mill Lane, Eastbank"]
 }
 
 test "a mistake that has been put right doesn't hold up the certificate" {

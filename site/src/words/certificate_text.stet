@@ -18,7 +18,8 @@ pub fn wording(case: Case, paper: Paper, signed: Certificate) -> Wording {
   Wording {
     opening: "I certify that the {paper.title} of {filers}, dated {dates.long(paper.dated)}, was served on every party entitled to a copy, as follows:",
     items: signed.entries.map(entry => item(case.people, paper, entry)),
-    disclosures: signed.disclosures.map(delivery => disclosure(case.people, paper, delivery)),
+    disclosures: signed.disclosures.map(delivery => disclosure(case.people, paper, delivery))
+      + signed.undelivered.map(delivery => undelivered(case.people, delivery)),
     dated: "Dated: {dates.long(signed.signed_on)}",
   }
 }
@@ -55,6 +56,11 @@ fn disclosure(people: Roster, paper: Paper, delivery: Delivery) -> Text {
   leaked = names.attachments(sealing.leaked_by(people, paper, delivery))
   retrieved = delivery.retrieved_on else panic("a certificate has only leaks that were retrieved")
   "On {dates.long(delivery.day)}, sealed {leaked} went in error to {names.holder(people, delivery)}. That material was returned or destroyed on {dates.long(retrieved)}."
+}
+
+fn undelivered(people: Roster, sent: Delivery) -> Text {
+  back = sent.undelivered_on else panic("a certificate lists only copies that came back")
+  "The copy sent to {names.person(people, sent.to)} {sent.method.phrase} on {dates.long(sent.day)}, at {sent.address}, came back undelivered on {dates.long(back)}."
 }
 
 pub fn plain_text(case: Case, words: Wording) -> Text {

@@ -134,6 +134,25 @@ pub fn instructions(paper: Paper, errand: Errand) -> Text {
   text
 }
 
+pub data Destination { text: Text, warning: Text? }
+
+// Where a copy can go. Hand, courier and mail share an address.
+pub fn destinations(paper: Paper, errand: Errand) -> List<Destination> {
+  var found = List<Destination>()
+  for choice in errand.choices {
+    text = "{if choice.method == :email { "Email" } else { "Address" }}: {choice.address}"
+    if found.any(it => it.text == text) { continue }
+
+    warning = paper.came_back_from(choice.address).map(day => {
+      "This paper came back from {choice.address} on {dates.month_and_day(day)}. A copy sent there still counts, but check the address first."
+    })
+
+    found.push(Destination { text, warning })
+  }
+
+  found
+}
+
 pub type Tone = success | warning | danger
 pub data Remark { tone: Tone, text: Text }
 

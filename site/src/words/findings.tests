@@ -1,5 +1,5 @@
 import ../rules/fixtures {
-  cy, di, lee, march, moss, sealed_motion, sent, sent_sealed, small_roster,
+  cy, di, lee, march, moss, motion, sealed_motion, sent, sent_sealed, small_roster,
 }
 import ../rules/paper { Attachment, AttachmentId }
 import ../rules/plan
@@ -65,4 +65,19 @@ test "one leaked attachment isn't for its recipient, and two aren't" {
   leak.enclosed.push(second.id)
   expect remarks(small_roster(), paper, leak, march(9)).last()?.text
     == "Sealed Exhibit A and Exhibit B aren’t for this recipient."
+}
+
+fn warnings_for_lee(back: Delivery) -> List<Bool> {
+  paper = motion([Delivery { ..back, undelivered_on: march(9) }])
+  errand = plan.errands(small_roster(), paper, march(10))[0]
+  expect destinations(paper, errand).map(it => it.text)
+    == ["Email: lee@example.com", "Address: 1 Lee St"]
+  destinations(paper, errand).map(it => it.warning is not none)
+}
+
+test "the warning is for the address that a copy came back from, whoever it was for" {
+  (email, letter) = (sent(:lawyer(lee), :email, 8), sent(:lawyer(lee), :mail, 8))
+  expect warnings_for_lee(Delivery { ..email, address: "Lee@Example.com" }) == [true, false]
+  expect warnings_for_lee(Delivery { ..letter, to: :lawyer(moss) }) == [false, true]
+  expect warnings_for_lee(Delivery { ..letter, address: "2 Lee St" }) == [false, false]
 }
