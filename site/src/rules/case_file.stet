@@ -3,6 +3,7 @@ import json { Json }
 import time { Date }
 import ./calendar { Calendar, Closure, Weekday }
 import ./change_rules
+import ./filing { Filing }
 import ./holidays
 import ./paper { AttachmentId, Delivery, DeliveryId, Paper, PaperId }
 import ./retrieval
@@ -58,12 +59,15 @@ pub type Change =
   // If a retrieval is being entered, `returned` has the attachments that it's of.
   | put_delivery(paper: PaperId, sent: Delivery, returned: List<AttachmentId>)
   | remove_delivery(PaperId, DeliveryId)
+  | add_filing(PaperId, Filing)
+  | remove_last_filing(PaperId)
   | close_day(Closure)
   | reopen_day(Date)
   | set_weekday(Weekday, Bool)
   | extend_calendar(time.Year)
 
-// The change would have left records that don't fit together, as `is_sound` has it.
+// The change would have left records that don't fit together, as `is_sound` has it, or would have
+// deleted a paper that has a filing.
 pub data Unsound {}
 
 pub fn Case.changed(self, change: Change) -> Case {
@@ -90,6 +94,11 @@ pub fn Case.changed(self, change: Change) -> Case {
           or change_rules.still_has(result, paper.id, delivery)
       }
     }
+  }
+
+  // What the court was told is never lost or rewritten. Only the latest filing can be unmarked.
+  claim if succeeds and change is not :replace(_) {
+    every paper in @papers { change_rules.keeps_filings(change, paper, result) }
   }
 
   var next = @edited(change)
@@ -121,14 +130,20 @@ fn Case.edited(self, change: Change) -> Case {
     :put_lawyer(lawyer) => put(edit next.people.lawyers, lawyer, it => it.id == lawyer.id)
     :remove_lawyer(id) => next.people.lawyers.retain(lawyer => lawyer.id != id)
     :put_paper(paper) => {
-      // A paper's form doesn't edit its deliveries, and another tab may have added one.
-      deliveries = @paper(paper.id)?.deliveries else []
-      put(edit next.papers, Paper { ..paper, deliveries }, it => it.id == paper.id)
+      // A paper's form doesn't edit its deliveries or filings, and another tab may have added one.
+      recorded = @paper(paper.id)
+      (deliveries, filings) = (recorded?.deliveries else [], recorded?.filings else [])
+      put(edit next.papers, Paper { ..paper, deliveries, filings }, it => it.id == paper.id)
     }
-    :remove_paper(id) => next.papers.retain(paper => paper.id != id)
+    :remove_paper(id) => {
+      if @papers.any(paper => paper.id == id and not paper.filings.is_empty()) { fail Unsound {} }
+      next.papers.retain(paper => paper.id != id)
+    }
     :put_delivery(id, sent, _) =>
       put(edit next.papers[@place_of(id)].deliveries, sent, it => it.id == sent.id)
     :remove_delivery(id, gone) => next.papers[@place_of(id)].deliveries.retain(it => it.id != gone)
+    :add_filing(id, filing) => next.papers[@place_of(id)].filings.push(filing)
+    :remove_last_filing(id) => _ = next.papers[@place_of(id)].filings.pop()
     :close_day(closure) => put(edit next.court.closures, closure, it => it.day == closure.day)
     :reopen_day(day) => next.court.closures.retain(closure => closure.day != day)
     :set_weekday(weekday, is_closed) => {

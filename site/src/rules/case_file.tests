@@ -1,6 +1,7 @@
 import ./dates
 import ./fixtures {
-  ann, bo, cy, di, exhibit, lee, march, moss, motion, sealed_motion, sent, sent_sealed, small_case,
+  ann, bo, cy, di, exhibit, filed, lee, march, moss, motion, sealed_motion, sent, sent_sealed,
+  served_case, small_case,
 }
 import ./paper { Attachment, AttachmentId }
 
@@ -128,4 +129,19 @@ test "a copy can't have come back if it was handed over, or before it was sent" 
   for wrong in [Delivery { ..back, method: :hand }, Delivery { ..back, day: march(10) }] {
     expect leaky_case().changed(:put_delivery(paper_id, wrong, [])) fails Unsound {}
   }
+}
+
+test "a paper's form can neither drop a filing nor bring one in" {
+  case = filed(served_case(), 9)
+  expect case.changed(:put_paper(sealed_motion())) == case
+  expect served_case().changed(:put_paper(case.papers[0])) == served_case()
+  expect small_case([]).changed(:put_paper(case.papers[0])).papers == [sealed_motion()]
+}
+
+test "filings are unmarked from the latest back, and only then can their paper be deleted" {
+  once = filed(served_case(), 9)
+  expect filed(once, 10).changed(:remove_last_filing(paper_id)) == once
+  expect once.changed(:remove_paper(paper_id)) fails Unsound {}
+  expect once.changed(:remove_last_filing(paper_id)).changed(:remove_paper(paper_id)).papers == []
+  expect read_case(json.encode(once)) == once
 }

@@ -3,6 +3,7 @@
 import time
 import ./calendar { Calendar, Weekday }
 import ./case_file { Case, Change }
+import ./filing { Filing }
 import ./paper { Attachment, AttachmentId, Delivery, DeliveryId, Paper, PaperId }
 import ./roster { LawyerId, PartyId, Person, Roster }
 import ./rulebook
@@ -20,13 +21,20 @@ pub spec fn is_valid(case: Case, change: Change) -> Bool {
     :put_delivery(id, sent, _) => any paper in case.papers {
       paper.id == id and soundness.is_sound_delivery(case.people, paper.sealed, sent)
     }
-    :remove_delivery(id, _) => any paper in case.papers { paper.id == id }
+    :remove_paper(id) => not is_filed(case, id)
+    :remove_delivery(id, _)
+      | :add_filing(id, _)
+      | :remove_last_filing(id) => any paper in case.papers { paper.id == id }
     :set_weekday(weekday, is_closed) => not is_closed or any other: Weekday {
       other != weekday and not case.court.closed_weekdays.has(other)
     }
-    :set_caption(_) | :put_lawyer(_) | :remove_paper(_) => true
+    :set_caption(_) | :put_lawyer(_) => true
     :close_day(_) | :reopen_day(_) | :extend_calendar(_) => true
   }
+}
+
+spec fn is_filed(case: Case, id: PaperId) -> Bool {
+  any paper in case.papers { paper.id == id and paper.filings.size > 0 }
 }
 
 spec fn names_party(case: Case, id: PartyId) -> Bool {
@@ -95,8 +103,9 @@ pub spec fn is_edit(before: Case, change: Change, after: Case) -> Bool {
     :remove_lawyer(id) =>
       only_lawyers and identical(now.lawyers, was.lawyers.filter(it => it.id != id))
     :put_paper(paper) => only_papers and is_paper_put(before.papers, after.papers, paper)
-    :remove_paper(id) =>
-      only_papers and identical(after.papers, before.papers.filter(it => it.id != id))
+    :remove_paper(id) => only_papers
+      and not is_filed(before, id)
+      and identical(after.papers, before.papers.filter(it => it.id != id))
     :put_delivery(id, sent, _) => only_papers
       and differs_in_deliveries(before.papers, after.papers, id, (earlier, later) => {
         is_put(earlier.deliveries, later.deliveries, sent, it => it.id == sent.id)
@@ -105,6 +114,8 @@ pub spec fn is_edit(before: Case, change: Change, after: Case) -> Bool {
       and differs_in_deliveries(before.papers, after.papers, id, (earlier, later) => {
         identical(later.deliveries, earlier.deliveries.filter(it => it.id != gone))
       })
+    :add_filing(id, _) | :remove_last_filing(id) =>
+      only_papers and differs_in_filings(before.papers, after.papers, id, change)
     :close_day(closure) => only_closures
       and is_put(before.court.closures, after.court.closures, closure, it => it.day == closure.day)
     :reopen_day(day) => only_closures
@@ -125,18 +136,23 @@ pub spec fn is_put<T: Exact>(before: [T], after: [T], item: T, is_same: fn(T) ->
   }
 }
 
-// An edited paper keeps the deliveries on record, and a new one has none.
+// An edited paper keeps the deliveries and filings on record, and a new one has none.
 spec fn is_paper_put(before: [Paper], after: [Paper], paper: Paper) -> Bool {
   if not before.any(it => it.id == paper.id) {
     added = after.last() else return false
     return added.deliveries.size == 0
-      and identical(after, before + [Paper { ..paper, deliveries: added.deliveries }])
+      and added.filings.size == 0
+      and identical(
+        after,
+        before + [Paper { ..paper, deliveries: added.deliveries, filings: added.filings }],
+      )
   }
 
   any at in 0..before.size {
     before[at].id == paper.id and identical(after, before.with_item_at(at, Paper {
       ..paper,
       deliveries: before[at].deliveries,
+      filings: before[at].filings,
     }))
   }
 }
@@ -154,6 +170,32 @@ spec fn differs_in_deliveries(
         deliveries: after[at].deliveries,
       }))
       and is_right(before[at], after[at])
+  }
+}
+
+spec fn differs_in_filings(before: [Paper], after: [Paper], id: PaperId, change: Change) -> Bool {
+  after.size == before.size and any at in 0..before.size {
+    before[at].id == id
+      and identical(after, before.with_item_at(at, Paper {
+        ..before[at],
+        filings: after[at].filings,
+      }))
+      and identical(after[at].filings, filings_after(change, before[at]))
+  }
+}
+
+spec fn filings_after(change: Change, paper: Paper) -> [Filing] {
+  match change {
+    :add_filing(id, filing) if id == paper.id => paper.filings + [filing]
+    :remove_last_filing(id) if id == paper.id => paper.filings[..max(0, paper.filings.size - 1)]
+    else => paper.filings
+  }
+}
+
+// A paper that has filings is still there, with each as it was, unless the change unmarks the last.
+pub spec fn keeps_filings(change: Change, paper: Paper, after: Case) -> Bool {
+  paper.filings.size == 0 or any kept in after.papers {
+    kept.id == paper.id and identical(kept.filings, filings_after(change, paper))
   }
 }
 
@@ -320,6 +362,7 @@ pub spec fn undoes_nothing(opened: Case, now: Case, after: Case) -> Bool {
     and keeps_edits(opened.court.closures, now.court.closures, after.court.closures, it => it.day)
     and keeps_paper_edits(opened, now, after)
     and keeps_delivery_edits(opened, now, after)
+    and keeps_filing_edits(opened, now, after)
 }
 
 spec fn keeps_edits<T: Equal, K: Equal>(
@@ -343,9 +386,11 @@ pub spec fn keeps_paper_edits(opened: Case, now: Case, after: Case) -> Bool {
     }
 }
 
-// The case has this paper as it is, leaving aside its deliveries.
+// The case has this paper as it is, leaving aside its deliveries and filings.
 spec fn has_particulars(case: Case, paper: Paper) -> Bool {
-  any other in case.papers { Paper { ..other, deliveries: paper.deliveries } == paper }
+  any other in case.papers {
+    Paper { ..other, deliveries: paper.deliveries, filings: paper.filings } == paper
+  }
 }
 
 pub spec fn keeps_delivery_edits(opened: Case, now: Case, after: Case) -> Bool {
@@ -360,6 +405,17 @@ pub spec fn keeps_delivery_edits(opened: Case, now: Case, after: Case) -> Bool {
         has_delivery(now, paper.id, delivery.id) or not has_delivery(opened, paper.id, delivery.id)
       }
     }
+}
+
+// If a paper's filings have changed since `opened`, the change leaves them as they now are.
+pub spec fn keeps_filing_edits(opened: Case, now: Case, after: Case) -> Bool {
+  every paper in now.papers {
+    has_filings_of(opened, paper) or has_filings_of(after, paper)
+  }
+}
+
+spec fn has_filings_of(case: Case, paper: Paper) -> Bool {
+  any other in case.papers { other.id == paper.id and other.filings == paper.filings }
 }
 
 spec fn has_delivery(case: Case, id: PaperId, delivery: DeliveryId) -> Bool {

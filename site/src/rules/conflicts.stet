@@ -17,6 +17,13 @@ pub fn submitted(opened: Case, now: Case, change: Change) -> Case {
     change_rules.undoes_nothing(opened, now, result)
   }
 
+  // Nothing is filed on the strength of people, a calendar or a paper that have since changed.
+  claim if succeeds and change is :add_filing(id, _) and soundness.is_sound(now) {
+    opened.people == now.people
+      and opened.court == now.court
+      and every paper in now.papers { paper.id != id or opened.papers.has(paper) }
+  }
+
   claim if opened == now and soundness.is_sound(now) {
     succeeds == change_rules.is_valid(now, change)
   }
@@ -37,11 +44,17 @@ fn is_untouched(opened: Case, now: Case, change: Change) -> Bool {
       agree_on(opened.people.parties, now.people.parties, it => it.id == id)
     :put_lawyer(Lawyer { id, .. }) | :remove_lawyer(id) =>
       agree_on(opened.people.lawyers, now.people.lawyers, it => it.id == id)
-    // Saving a paper keeps its deliveries, but deleting it doesn't.
+    // Saving a paper keeps its deliveries and filings, but deleting it doesn't.
     :put_paper(paper) => particulars(opened, paper.id) == particulars(now, paper.id)
     :remove_paper(id) => agree_on(opened.papers, now.papers, it => it.id == id)
     :put_delivery(paper, Delivery { id, .. }, _) | :remove_delivery(paper, id) =>
       agree_on(deliveries_of(opened, paper), deliveries_of(now, paper), it => it.id == id)
+    // A filing was worked out from all of these, and has to be true of them when it's saved.
+    :add_filing(id, _) => opened.caption == now.caption
+      and opened.people == now.people
+      and opened.court == now.court
+      and opened.paper(id) == now.paper(id)
+    :remove_last_filing(id) => opened.paper(id)?.filings == now.paper(id)?.filings
     :close_day(Closure { day, .. }) | :reopen_day(day) =>
       agree_on(opened.court.closures, now.court.closures, it => it.day == day)
     :set_weekday(_, _) | :extend_calendar(_) => opened.court == now.court
@@ -52,6 +65,8 @@ fn agree_on<T: Equal + Copy + Owned>(earlier: [T], later: [T], is_meant: fn(T) -
   earlier.filter(is_meant) == later.filter(is_meant)
 }
 
-fn particulars(case: Case, id: PaperId) -> Paper? { Paper { ..try case.paper(id), deliveries: [] } }
+fn particulars(case: Case, id: PaperId) -> Paper? {
+  Paper { ..try case.paper(id), deliveries: [], filings: [] }
+}
 
 fn deliveries_of(case: Case, id: PaperId) -> List<Delivery> { case.paper(id)?.deliveries else [] }

@@ -1,6 +1,8 @@
 // A small case for the rules' tests. Its days are all in March 2027, whose 1st is a Monday.
 import time { Date }
+import ../words/certificate_text
 import ./case_file { Caption, Case }
+import ./certificate
 import ./holidays
 import ./paper { Attachment, AttachmentId, Delivery, DeliveryId, Method, Paper, PaperId }
 import ./roster {
@@ -88,4 +90,19 @@ pub fn small_case(papers: [Paper]) -> Case {
     court: holidays.court_calendar(2027, 2027),
     papers,
   }
+}
+
+// The case, with a certificate of its first paper signed on this day and filed.
+pub fn filed(case: Case, day: Int) -> Case {
+  paper = case.papers[0]
+  signed = certificate.certify(case.people, case.court, paper, march(day))
+    else panic("the paper has problems")
+  case.changed(:add_filing(paper.id, certificate_text.to_file(case, paper, signed))) catch _ {
+    panic("the case isn't sound")
+  }
+}
+
+// Lee was mailed the sealed motion for Bo and Cy on the 8th, and Di was handed hers on the 9th.
+pub fn served_case() -> Case {
+  small_case([sealed_motion([sent_sealed(:lawyer(lee), :mail, 8), sent(:party(di), :hand, 9)])])
 }

@@ -1,6 +1,7 @@
 // A court paper, its sealed attachments, and the copies of it that were sent.
 import time { Date }
 import ./calendar { Allowance }
+import ./filing { Filing, Sending }
 import ./roster { Party, PartyId, Person }
 import ./rulebook
 
@@ -58,6 +59,8 @@ pub data Paper {
   filers: List<PartyId>,
   sealed: Attachments = [],
   deliveries: List<Delivery> = [],
+  // Its certificates that have been filed, the original first. Each supersedes those before it.
+  filings: List<Filing> = [],
 }
 
 pub fn Paper.must_reach(self, party: Party) -> Bool {
@@ -90,6 +93,10 @@ pub fn Delivery.is_confirmed(self) -> Bool {
 
 // Only a copy that wasn't handed over can come back, and not before it was sent.
 pub fn Delivery.could_come_back_on(self, day: Date) -> Bool { @method != :hand and @day <= day }
+
+pub fn Delivery.sending(self) -> Sending {
+  Sending { to: @to, method: @method, day: @day, address: @address }
+}
 
 // The number of the day on which service is complete.
 pub fn Delivery.completed(self) -> Int { @day.day_number() + @method.days_in_transit }

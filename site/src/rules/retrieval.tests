@@ -59,8 +59,9 @@ test "a version 2 case keeps its retrievals, which were already of all that leak
   expect opened_with([version_2, moved]).papers[0].deliveries[0].retrieved_on == march(9)
 }
 
-test "an earlier release's case opens with nothing undelivered" {
+test "an earlier release's case opens with nothing filed or undelivered" {
   for case in [opened_with([]), opened_with([version_2])] {
     expect case.papers[0].deliveries.map(it => it.undelivered_on) == [none]
+    expect case.papers[0].filings.is_empty()
   }
 }

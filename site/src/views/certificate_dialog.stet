@@ -4,9 +4,10 @@ import icons { Icon }
 import widgets/dialog
 import widgets/toasts
 import ../rules/certificate { Certificate }
+import ../rules/filing { Wording }
 import ../rules/paper { Paper, PaperId }
 import ../store
-import ../words/certificate_text { Wording }
+import ../words/certificate_text
 
 pub view CertificateDialog(id: PaperId, on.close) {
   live paper = store.case.paper(id)
@@ -29,8 +30,8 @@ pub view CertificateDialog(id: PaperId, on.close) {
 }
 
 view Preview(paper: Paper, signed: Certificate, on.close) {
-  live words = certificate_text.wording(store.case, paper, signed)
-  live text = certificate_text.plain_text(store.case, @words)
+  live words = certificate_text.to_file(store.case, paper, signed).words
+  live text = certificate_text.plain_text(@words)
 
   <dialog.Dialog
     class="certificate-dialog"
@@ -60,12 +61,10 @@ action copy_text(text: Text) {
 }
 
 view Document(words: Wording) {
-  live caption = store.case.caption
-
   <div class="certificate light">
-    <p class="court">{@caption.court_name}</p>
-    <div class="caption"><p>{@caption.title}</p><p>"No. {@caption.number}"</p></div>
-    <h2>"Certificate of Service"</h2>
+    <p class="court">{words.court_name}</p>
+    <div class="caption"><p>{words.case_title}</p><p>{words.case_number}</p></div>
+    <h2>{words.heading}</h2>
     <p>{words.opening}</p>
     <ol>
       for at, item in words.items key at {
@@ -73,7 +72,7 @@ view Document(words: Wording) {
       }
     </ol>
     for at, disclosure in words.disclosures key at { <p class="disclosure">{disclosure}</p> }
-    <p>{certificate_text.declaration}</p>
-    <div class="signature"><p>{words.dated}</p><p class="signer">{@caption.signer}</p></div>
+    <p>{words.declaration}</p>
+    <div class="signature"><p>{words.dated}</p><p class="signer">{words.signer}</p></div>
   </div>
 }

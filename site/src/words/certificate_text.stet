@@ -2,25 +2,37 @@
 import ../rules/case_file { Case }
 import ../rules/certificate { Certificate, Entry }
 import ../rules/dates
+import ../rules/filing { Filing, Item, Wording }
 import ../rules/paper { Delivery, Paper }
 import ../rules/roster { Person, Roster }
 import ../rules/sealing
+import ../rules/statement
 import ./names
 
-pub data Item { party: Text, service: Text, reply: Text }
+// The certificate as it's shown, and as it's kept if it's marked as filed.
+pub fn to_file(case: Case, paper: Paper, signed: Certificate) -> Filing {
+  Filing {
+    signed_on: signed.signed_on,
+    words: wording(case, paper, signed),
+    statement: statement.statement_of(case.people, paper, signed),
+    names: names.everyone(case.people),
+  }
+}
 
-pub data Wording { opening: Text, items: List<Item>, disclosures: List<Text>, dated: Text }
-
-pub const declaration = "I declare that the foregoing is true and correct."
-
-pub fn wording(case: Case, paper: Paper, signed: Certificate) -> Wording {
+fn wording(case: Case, paper: Paper, signed: Certificate) -> Wording {
   filers = names.party_ids(case.people, paper.filers)
   Wording {
+    court_name: case.caption.court_name,
+    case_title: case.caption.title,
+    case_number: "No. {case.caption.number}",
+    heading: "Certificate of Service",
     opening: "I certify that the {paper.title} of {filers}, dated {dates.long(paper.dated)}, was served on every party entitled to a copy, as follows:",
     items: signed.entries.map(entry => item(case.people, paper, entry)),
     disclosures: signed.disclosures.map(delivery => disclosure(case.people, paper, delivery))
       + signed.undelivered.map(delivery => undelivered(case.people, delivery)),
+    declaration: "I declare that the foregoing is true and correct.",
     dated: "Dated: {dates.long(signed.signed_on)}",
+    signer: case.caption.signer,
   }
 }
 
@@ -63,11 +75,10 @@ fn undelivered(people: Roster, sent: Delivery) -> Text {
   "The copy sent to {names.person(people, sent.to)} {sent.method.phrase} on {dates.long(sent.day)}, at {sent.address}, came back undelivered on {dates.long(back)}."
 }
 
-pub fn plain_text(case: Case, words: Wording) -> Text {
-  caption = case.caption
+pub fn plain_text(words: Wording) -> Text {
   var paragraphs: List<Text> = [
-    "{caption.court_name}\n{caption.title}\nNo. {caption.number}",
-    "CERTIFICATE OF SERVICE",
+    "{words.court_name}\n{words.case_title}\n{words.case_number}",
+    words.heading.upper_ascii(),
     words.opening,
   ]
 
@@ -76,6 +87,6 @@ pub fn plain_text(case: Case, words: Wording) -> Text {
   }
 
   paragraphs.extend(words.disclosures)
-  paragraphs.extend([declaration, words.dated, "{"_".repeat(30)}\n{caption.signer}\n"])
+  paragraphs.extend([words.declaration, words.dated, "{"_".repeat(30)}\n{words.signer}\n"])
   paragraphs.join("\n\n")
 }

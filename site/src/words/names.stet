@@ -1,12 +1,18 @@
 // What people and things are called in the page's sentences.
 import ../rules/calendar { Allowance }
 import ../rules/dates
+import ../rules/filing { Name }
 import ../rules/paper { Attachment, Delivery, Kind }
 import ../rules/roster { Party, PartyId, Period, Person, Roster }
 import ../rules/sealing
 
 pub fn person(people: Roster, who: Person) -> Text {
   people.contact(who)?.name else panic("a sound case names only people who are in it")
+}
+
+pub fn everyone(people: Roster) -> List<Name> {
+  people.parties.map(it => Name { person: :party(it.id), name: it.contact.name })
+    + people.lawyers.map(it => Name { person: :lawyer(it.id), name: it.contact.name })
 }
 
 // Whoever got this copy. All that's known of a misaddressed copy's reader is the address.

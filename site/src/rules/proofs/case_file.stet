@@ -18,6 +18,7 @@ proof fn valid_edit_is_sound(before: Case, change: Change, after: Case) {
     :remove_paper(_) => { prove soundness.is_sound(after) == is_valid }
     :put_delivery(_, _, _) => { prove soundness.is_sound(after) == is_valid }
     :remove_delivery(_, _) => { prove soundness.is_sound(after) == is_valid }
+    :add_filing(_, _) | :remove_last_filing(_) => { prove soundness.is_sound(after) == is_valid }
     :set_weekday(_, _) => { prove soundness.is_sound(after) == is_valid }
     else => {}
   }
