@@ -78,6 +78,12 @@ pub fn Paper.enclosed_in(self, delivery: Delivery) -> List<Attachment> {
   @sealed.filter(attachment => delivery.enclosed.has(attachment.id))
 }
 
+// Whether the latest filing says that the party was served by just such a copy.
+pub fn Paper.was_filed_for(self, party: Party, delivery: Delivery) -> Bool {
+  latest = @filings.last() else return false
+  latest.statement.lines.any(line => line.party == party.id and line.sending == delivery.sending())
+}
+
 // The last day on which a copy came back from this address, whoever it was for.
 pub fn Paper.came_back_from(self, address: Str) -> Date? {
   sent_there = @deliveries.filter(sent => sent.address.lower_ascii() == address.lower_ascii())

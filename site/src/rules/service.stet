@@ -74,6 +74,7 @@ pub type Reply = not_needed | due(Date) | off_calendar
 pub data Service { delivery: Delivery, reply: Reply }
 
 // If a party was served more than once, the service that was complete first is the one that counts.
+// In a tie it's the one that was filed, so that a spare copy doesn't call for an amendment.
 pub fn service_on(people: Roster, court: Calendar, paper: Paper, party: Party) -> Service? {
   claim (result is not none) == rulebook.is_served(people, paper, party)
   claim if result is some(service) { rulebook.is_service(people, court, paper, party, service) }
@@ -82,7 +83,9 @@ pub fn service_on(people: Roster, court: Calendar, paper: Paper, party: Party) -
   claim if result is some(service) { service.delivery.undelivered_on is none }
 
   serving = paper.deliveries.filter(delivery => serves(people, paper, delivery, party))
-  delivery = try serving.min_by(it => it.completed())
+  first = try serving.min_by(it => it.completed())
+  tied = serving.filter(it => it.completed() == first.completed())
+  delivery = tied.first_where(it => paper.was_filed_for(party, it)) else first
   Service { delivery, reply: reply_to(court, paper, delivery) }
 }
 
