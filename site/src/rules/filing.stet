@@ -20,6 +20,7 @@ pub data Wording {
   case_title: Text,
   case_number: Text,
   heading: Text,
+  amendment: Amendment? = none,
   opening: Text,
   items: List<Item>,
   disclosures: List<Text>,
@@ -27,6 +28,9 @@ pub data Wording {
   dated: Text,
   signer: Text,
 }
+
+// Which certificate an amended one replaces, and each difference from it.
+pub data Amendment { replaces: Text, differences: List<Text> }
 
 pub data Item { party: Text, service: Text, reply: Text }
 

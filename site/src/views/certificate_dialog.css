@@ -13,12 +13,12 @@
   overflow-wrap: anywhere;
 }
 
-.certificate :is(p, ol, li) { margin: 0 }
+.certificate :is(p, ol, ul, li) { margin: 0 }
 .court, h2 { font-size: 1.1rem; font-weight: 700; letter-spacing: 0.06em; text-align: center; text-transform: uppercase }
 .caption { display: grid; grid-template-columns: 3fr 2fr; border-block: 1px solid }
 .caption p { padding: 0.9em 1em }
 .caption p:first-child { padding-inline-start: 0; border-inline-end: 3px double }
-ol { display: grid; gap: 0.7em; padding-inline-start: 1.6em }
+ol, ul { display: grid; gap: 0.7em; padding-inline-start: 1.6em }
 li, .signature { break-inside: avoid }
 .signature { display: flex; flex-wrap: wrap; gap: 2.5em; justify-content: space-between; margin-top: 2.2em }
 .signer { flex: 0 1 16em; min-height: 1.5em; border-top: 1px solid }

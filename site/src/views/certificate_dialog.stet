@@ -65,6 +65,12 @@ view Document(words: Wording) {
     <p class="court">{words.court_name}</p>
     <div class="caption"><p>{words.case_title}</p><p>{words.case_number}</p></div>
     <h2>{words.heading}</h2>
+    if words.amendment is some(amendment) {
+      <p>{amendment.replaces}</p>
+      <ul>
+        for at, difference in amendment.differences key at { <li>{difference}</li> }
+      </ul>
+    }
     <p>{words.opening}</p>
     <ol>
       for at, item in words.items key at {

@@ -2,30 +2,34 @@
 import ../rules/case_file { Case }
 import ../rules/certificate { Certificate, Entry }
 import ../rules/dates
-import ../rules/filing { Filing, Item, Wording }
+import ../rules/differences
+import ../rules/filing { Amendment, Filing, Item, Statement, Wording }
 import ../rules/paper { Delivery, Paper }
 import ../rules/roster { Person, Roster }
 import ../rules/sealing
 import ../rules/statement
+import ./amendments
 import ./names
 
 // The certificate as it's shown, and as it's kept if it's marked as filed.
 pub fn to_file(case: Case, paper: Paper, signed: Certificate) -> Filing {
+  stated = statement.statement_of(case.people, paper, signed)
   Filing {
     signed_on: signed.signed_on,
-    words: wording(case, paper, signed),
-    statement: statement.statement_of(case.people, paper, signed),
+    words: wording(case, paper, signed, stated),
+    statement: stated,
     names: names.everyone(case.people),
   }
 }
 
-fn wording(case: Case, paper: Paper, signed: Certificate) -> Wording {
+fn wording(case: Case, paper: Paper, signed: Certificate, stated: Statement) -> Wording {
   filers = names.party_ids(case.people, paper.filers)
   Wording {
     court_name: case.caption.court_name,
     case_title: case.caption.title,
     case_number: "No. {case.caption.number}",
-    heading: "Certificate of Service",
+    heading: amendments.heading(paper.filings.size),
+    amendment: amendment(case.people, paper, stated),
     opening: "I certify that the {paper.title} of {filers}, dated {dates.long(paper.dated)}, was served on every party entitled to a copy, as follows:",
     items: signed.entries.map(entry => item(case.people, paper, entry)),
     disclosures: signed.disclosures.map(delivery => disclosure(case.people, paper, delivery))
@@ -33,6 +37,15 @@ fn wording(case: Case, paper: Paper, signed: Certificate) -> Wording {
     declaration: "I declare that the foregoing is true and correct.",
     dated: "Dated: {dates.long(signed.signed_on)}",
     signer: case.caption.signer,
+  }
+}
+
+fn amendment(people: Roster, paper: Paper, stated: Statement) -> Amendment? {
+  replaced = try paper.filings.last()
+  found = differences.between(replaced.statement, stated)
+  Amendment {
+    replaces: "This replaces the {replaced.words.heading} dated {dates.long(replaced.signed_on)}, and differs from it as follows:",
+    differences: amendments.comparisons(people, replaced, found).map(it => it.sentence()),
   }
 }
 
@@ -79,9 +92,14 @@ pub fn plain_text(words: Wording) -> Text {
   var paragraphs: List<Text> = [
     "{words.court_name}\n{words.case_title}\n{words.case_number}",
     words.heading.upper_ascii(),
-    words.opening,
   ]
 
+  if words.amendment is some(it) {
+    paragraphs.push(it.replaces)
+    paragraphs.extend(it.differences.map(difference => "- {difference}"))
+  }
+
+  paragraphs.push(words.opening)
   for at, it in words.items {
     paragraphs.push("{at + 1}. {it.party}. {it.service} {it.reply}")
   }

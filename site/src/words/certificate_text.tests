@@ -39,7 +39,7 @@ test "after any mistakes, doing as the page says leads to a certificate" (
   paper.deliveries.append(errands.map(errand => errand.choices[0]))
 
   signed = certificate.certify(people, court, paper, today) else panic("the advice fell short")
-  words = wording(small_case([paper]), paper, signed)
+  words = to_file(small_case([paper]), paper, signed).words
   expect words.items.map(it => it.party) == ["Bo, Defendant", "Cy, Defendant", "Di, Defendant"]
 }
 
@@ -49,7 +49,7 @@ fn reply_sentence(kind: Kind) -> Text? {
   var case = small_case([paper])
   case.court.last = march(31)
   signed = try certificate.certify(case.people, case.court, paper, march(8))
-  wording(case, paper, signed).items[0].reply
+  to_file(case, paper, signed).words.items[0].reply
 }
 
 test "a reply that the calendar doesn't reach isn't mistaken for one that isn't needed" {
