@@ -67,3 +67,24 @@ pub fn mark_undelivered(tab: BrowserTab, delivery: Str, day: Str) {
   tab.type("Came back on", day)
   tab.click("Save")
 }
+
+pub fn statuses(tab: BrowserTab) -> List<Text> { tab.texts(css(".docket .status")) }
+
+// Marks the open certificate as filed.
+pub fn sign(tab: BrowserTab, day: Str) {
+  tab.type("Signed on", day)
+  tab.click("Mark as filed")
+}
+
+pub fn file_the_motion(tab: BrowserTab) {
+  fix_the_motion(tab)
+  tab.click("Certificate")
+  sign(tab, "2027-01-07")
+}
+
+// Opens a certificate by this button, and gives its text.
+pub fn read_certificate(tab: BrowserTab, button: Str) -> Text {
+  tab.set_clipboard("")
+  for target in [button, "Copy text", "Close"] { tab.click(target) }
+  tab.copied() else ""
+}

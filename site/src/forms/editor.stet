@@ -1,9 +1,10 @@
 // Which dialog is open. There's at most one, and a form works on its own copy until it's saved.
 import time { Date }
+import ../rules/filing { Filing }
 import ../rules/paper { Delivery, Paper, PaperId }
 import ../rules/roster { Lawyer, Party }
 import ../store
-import ../views/certificate_dialog { CertificateDialog }
+import ../views/certificate_dialog { CertificateDialog, FilingDialog }
 import ./caption_form { CaptionForm }
 import ./closure_form { ClosureForm }
 import ./delivery_form { DeliveryForm }
@@ -22,6 +23,7 @@ pub type Form =
   | new_case
   | open_case
   | certificate(PaperId)
+  | filing(PaperId, Filing)
 
 var open: Form? = none
 
@@ -37,6 +39,7 @@ pub view OpenForm() {
     :new_case => <CaptionForm is_new={true}/>
     :open_case => <OpenDialog/>
     :certificate(id) => <CertificateDialog id={id} on.close={close()}/>
+    :filing(id, filing) => <FilingDialog id={id} filing={filing} on.close={close()}/>
     :closure(day) => <ClosureForm key={day.day_number()} day={day}/>
     :party(party) => <PartyForm key={party.id} first={party}/>
     :lawyer(lawyer) => <LawyerForm key={lawyer.id} first={lawyer}/>

@@ -19,8 +19,12 @@ pub view PaperForm(first: Paper) {
   var filers = first.filers
   var sealed: List<Attachment> = first.sealed
 
-  var removal =
-    store.case.paper(first.id).map(it => Removal { change: :remove_paper(it.id), name: it.title })
+  var removal = store.case.paper(first.id).map(it => Removal {
+    change: :remove_paper(it.id),
+    name: it.title,
+    refusal: "A certificate has been filed for this paper, so it can’t be deleted.",
+  })
+
   live outcome = outcome_of(
     Paper { ..first, title: unicode.trim(@title), kind: @kind, filers: @filers },
     @dated,

@@ -1,5 +1,9 @@
 .certificate-dialog { width: min(52rem, 100vw - 1rem); max-width: none; background: var(--desk) }
-.actions { display: flex; flex-wrap: wrap; gap: 0.5rem; margin-bottom: 1rem }
+.controls { display: grid; gap: 0.75rem; margin-bottom: 1rem }
+.controls p { margin: 0 }
+.actions, .signing { display: flex; flex-flow: row wrap; gap: 0.5rem; align-items: center }
+.signing label { display: flex; gap: 0.5rem; align-items: center; white-space: nowrap }
+.signing input { width: auto }
 .close { margin-inline-start: auto }
 
 .certificate {
@@ -24,7 +28,7 @@ li, .signature { break-inside: avoid }
 .signer { flex: 0 1 16em; min-height: 1.5em; border-top: 1px solid }
 
 @media print {
-  .actions { display: none }
+  .controls { display: none }
   .certificate-dialog { width: auto; background: none }
   .certificate { padding: 0; font-size: 12pt; box-shadow: none }
 }

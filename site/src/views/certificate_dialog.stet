@@ -1,52 +1,140 @@
-// The certificate as it will be filed, to print, copy or download.
+// A certificate to print, copy or download: the next one to be filed, or one that has been.
 import browser
 import icons { Icon }
+import time { Date }
 import widgets/dialog
 import widgets/toasts
+import ../forms/form_dialog
+import ../rules/case_file { Caption, Case }
 import ../rules/certificate { Certificate }
-import ../rules/filing { Wording }
+import ../rules/dates
+import ../rules/filing { Filing, Wording }
 import ../rules/paper { Paper, PaperId }
+import ../rules/status
 import ../store
 import ../words/certificate_text
 
 pub view CertificateDialog(id: PaperId, on.close) {
+  var opened_on = store.case
+
   live paper = store.case.paper(id)
-  live signed = if @paper is some(it) {
+  live fresh = if @paper is some(it)
+      and it.filings == @opened_on.paper(id)?.filings
+      and status.status_of(store.people, store.court, it, store.today) != :filed {
     certificate.certify(store.people, store.court, it, store.today)
   } else {
     none
   }
 
-  // Another tab may take the certificate away, and it shouldn't spring open again by itself.
+  // Another tab may file the certificate or take it away, and it shouldn't spring open again.
   task close_when_withdrawn {
-    run while @signed is none
+    run while @fresh is none
 
     on.close()
   }
 
-  if @paper is some(paper) and @signed is some(signed) {
-    <Preview paper={paper} signed={signed} on.close={on.close()}/>
+  if @paper is some(paper) and @fresh is some(fresh) {
+    <Draft
+      case={store.case}
+      paper={paper}
+      fresh={fresh}
+      opened_on={@opened_on.caption}
+      on.close={on.close()}
+    />
   }
 }
 
-view Preview(paper: Paper, signed: Certificate, on.close) {
-  live words = certificate_text.to_file(store.case, paper, signed).words
-  live text = certificate_text.plain_text(@words)
+// `fresh` is dated today, and stands in while the day that's entered is refused.
+view Draft(case: Case, paper: Paper, fresh: Certificate, opened_on: Caption, on.close) {
+  var entered: Date? = none
+  var has_entered = false
+  var refusal: Text? = none
+
+  live day: Date? = if @has_entered { @entered } else { store.today }
+  live signed = if @day is some(day) {
+    status.offered(case.people, case.court, paper, day, store.today)
+  } else {
+    none
+  }
+
+  live shown = certificate_text.to_file(case, paper, @signed else fresh)
+  live problem = if @signed is none { why_unsigned(paper, @day, store.today) } else { @refusal }
+
+  // The draft follows other tabs' changes, so it's checked against the case that it was drawn from.
+  fn mark_as_filed() {
+    if @signed is none { return }
+    @refusal = if opened_on.is_of_same_case(case.caption) {
+      form_dialog.submit(:add_filing(paper.id, @shown), "Marked as filed.", case)
+    } else {
+      form_dialog.stale
+    }
+
+    if @refusal is none { on.close() }
+  }
+
+  <Viewer words={@shown.words} is_signed={@signed is not none} on.close={on.close()}>
+    <form class="signing" on.submit={mark_as_filed()}>
+      <label>
+        "Signed on"
+        <input type="date" value={@day} on.input={(@entered, @has_entered) = (value, true)}/>
+      </label>
+      <button><Icon name={icons.stamp}/>"Mark as filed"</button>
+    </form>
+    if @problem is some(text) { <p class="alert danger" role="alert">{text}</p> }
+  </Viewer>
+}
+
+fn why_unsigned(paper: Paper, entered: Date?, today: Date) -> Text {
+  day = entered else return "Enter the day it was signed."
+  if today < day { return "It can’t be signed after today." }
+  "It can’t be signed before {dates.short(status.first_day_to_sign(paper))}, the day of this paper’s latest delivery, retrieval, undelivered copy or filing."
+}
+
+pub view FilingDialog(id: PaperId, filing: Filing, on.close) {
+  live filings: List<Filing> = store.case.paper(id)?.filings else []
+  live place = @filings.find(filing)
+
+  task close_when_unmarked {
+    run while @place is none
+
+    on.close()
+  }
+
+  <Viewer words={filing.words} is_signed={true} on.close={on.close()}>
+    if @place is some(at) and @filings.get(at + 1) is some(next) {
+      <p class="alert warning superseded">
+        "Superseded by the {next.words.heading}, signed on {dates.short(next.signed_on)}."
+      </p>
+    }
+  </Viewer>
+}
+
+// The children go above the certificate, and are no part of what's printed, copied or downloaded.
+view Viewer(words: Wording, is_signed: Bool, on.close, children: view()) {
+  live text = certificate_text.plain_text(words)
+  live file_name = "{words.heading.lower_ascii().replace(" ", "-")}.txt"
 
   <dialog.Dialog
     class="certificate-dialog"
     aria-label="Certificate of service"
     on.close={on.close()}
   >
-    <div class="actions">
-      <button class="primary" on.click={Window.print()}><Icon name={icons.printer}/>"Print"</button>
-      <button on.click={copy_text(@text)}><Icon name={icons.clipboard_copy}/>"Copy text"</button>
-      <button on.click={Files.download(File([@text], "certificate-of-service.txt"))}>
-        <Icon name={icons.download}/>"Download"
-      </button>
-      <button class="ghost close" on.click={on.close()}>"Close"</button>
+    <div class="controls">
+      <div class="actions">
+        <button class="primary" disabled={not is_signed} on.click={Window.print()}>
+          <Icon name={icons.printer}/>"Print"
+        </button>
+        <button disabled={not is_signed} on.click={copy_text(@text)}>
+          <Icon name={icons.clipboard_copy}/>"Copy text"
+        </button>
+        <button disabled={not is_signed} on.click={Files.download(File([@text], @file_name))}>
+          <Icon name={icons.download}/>"Download"
+        </button>
+        <button class="ghost close" on.click={on.close()}>"Close"</button>
+      </div>
+      children()
     </div>
-    <Document words={@words}/>
+    <Document words={words}/>
   </dialog.Dialog>
 }
 

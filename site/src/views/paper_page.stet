@@ -1,17 +1,18 @@
 // One paper, and how its service stands.
 import icons { Icon }
 import ../forms/editor
-import ../rules/certificate
 import ../rules/dates
 import ../rules/paper { Paper }
+import ../rules/status
 import ../store
+import ../words/amendments
 import ../words/names
 import ./deliveries { Deliveries }
 import ./standings { Standings }
 import ./verdict { Verdict }
 
 pub view PaperPage(paper: Paper) {
-  live is_ready = certificate.obstacles(store.people, paper, store.today).is_empty()
+  live state = status.status_of(store.people, store.court, paper, store.today)
 
   <article class="sheet">
     <header>
@@ -23,13 +24,20 @@ pub view PaperPage(paper: Paper) {
         </p>
       </hgroup>
       <button on.click={editor.show(:paper(paper))}><Icon name={icons.pencil}/>"Edit paper"</button>
-      <button
-        class="primary"
-        disabled={not @is_ready}
-        on.click={editor.show(:certificate(paper.id))}
-      >
-        <Icon name={icons.stamp}/>"Certificate"
-      </button>
+      if @state == :filed and paper.filings.last() is some(latest) {
+        <button on.click={editor.show(:filing(paper.id, latest))}>
+          <Icon name={icons.file_check}/>"Filed certificate"
+        </button>
+      } else {
+        <button
+          class="primary"
+          disabled={@state is :blocked(_)}
+          on.click={editor.show(:certificate(paper.id))}
+        >
+          <Icon name={icons.stamp}/>
+          if @state is :to_amend(_) { {amendments.heading(paper.filings.size)} } else { "Certificate" }
+        </button>
+      }
     </header>
     for attachment in paper.sealed {
       <p class="seal">
@@ -40,7 +48,7 @@ pub view PaperPage(paper: Paper) {
         </span>
       </p>
     }
-    <Verdict paper={paper}/>
+    <Verdict paper={paper} status={@state}/>
     <Standings paper={paper}/>
     <Deliveries paper={paper}/>
   </article>

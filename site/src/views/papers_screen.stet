@@ -2,9 +2,9 @@
 import icons { Icon }
 import ../forms/editor
 import ../navigation
-import ../rules/certificate
 import ../rules/dates
 import ../rules/paper { Paper, PaperId }
+import ../rules/status
 import ../store
 import ./paper_page { PaperPage }
 
@@ -54,7 +54,7 @@ fn start_paper() {
 }
 
 view DocketEntry(paper: Paper) {
-  live problems = certificate.obstacles(store.people, paper, store.today).size
+  live state = status.status_of(store.people, store.court, paper, store.today)
 
   <li>
     <button
@@ -64,10 +64,11 @@ view DocketEntry(paper: Paper) {
     >
       <strong>{paper.title}</strong>
       <small class="muted">{dates.short(paper.dated)}</small>
-      if @problems == 0 {
-        <span class="status success">"Ready"</span>
-      } else {
-        <span class="status danger">"{@problems} to fix"</span>
+      match @state {
+        :blocked(problems) => <span class="status danger">"{problems.size} to fix"</span>
+        :ready => <span class="status success">"Ready"</span>
+        :filed => <span class="status primary">"Filed"</span>
+        :to_amend(_) => <span class="status warning">"To amend"</span>
       }
     </button>
   </li>

@@ -4,7 +4,7 @@
 .to-do .blocked { flex: 3 1 24rem; background: var(--destructive-soft) }
 .verdict h3 { font-size: 1.05rem }
 .verdict ul { display: grid; gap: 0.65rem; margin: 0.65rem 0 0; padding: 0; list-style: none }
-.verdict li, .ready { display: flex; gap: 0.6rem; align-items: start; margin: 0 }
+.verdict li, .ready, .lapsed { display: flex; gap: 0.6rem; align-items: start; margin: 0 }
 .verdict li > div { flex: 1; min-width: 0 }
 .verdict li p, .destination, .came-back { margin: 0; font-size: 0.86rem }
 .came-back { font-weight: 600 }
@@ -12,6 +12,8 @@
 .blocked :global(svg) { color: var(--destructive) }
 .ready { background: var(--success-soft) }
 .ready :global(svg) { color: var(--success) }
+.lapsed { background: var(--warning-soft) }
+.lapsed :global(svg) { color: var(--warning) }
 .verdict button { flex: none; background: var(--card); box-shadow: 0 0 0 1px var(--border), 0 1px 2px #0002 }
 .verdict button:hover { background: var(--muted) }
 

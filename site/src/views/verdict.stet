@@ -5,29 +5,43 @@ import ../rules/certificate { Obstacle }
 import ../rules/dates
 import ../rules/paper { Delivery, DeliveryId, Paper }
 import ../rules/plan { Errand }
+import ../rules/status { Status }
 import ../store
 import ../words/findings
 import ../words/names
 
-pub view Verdict(paper: Paper) {
-  live obstacles = certificate.obstacles(store.people, paper, store.today)
-
-  if @obstacles.is_empty() {
-    <p class="verdict ready" role="status">
-      <Icon name={icons.badge_check}/>
-      <span><strong>"Ready to certify."</strong>" Every entitled party has been served."</span>
+pub view Verdict(paper: Paper, status: Status) {
+  if status != :filed and paper.filings.last() is some(latest) {
+    <p class="verdict lapsed" role="status">
+      <Icon name={icons.triangle_alert}/>
+      <span>
+        <strong>"This paper’s filing no longer holds."</strong>
+        " Its {latest.words.heading} was signed on {dates.short(latest.signed_on)}."
+      </span>
     </p>
-  } else {
-    <div class="to-do">
+  }
+
+  match status {
+    :ready => <AllClear title="Ready to certify." detail="Every entitled party has been served."/>
+    :filed => <AllClear title="Filed." detail="What the court was told still holds."/>
+    :to_amend(_) => {}
+    :blocked(obstacles) => <div class="to-do">
       <section class="verdict blocked">
-        <h3>"{@obstacles.size.with_noun("thing", "things")} to fix before you certify"</h3>
+        <h3>"{obstacles.size.with_noun("thing", "things")} to fix before you certify"</h3>
         <ul>
-          for at, obstacle in @obstacles key at { <Problem paper={paper} obstacle={obstacle}/> }
+          for at, obstacle in obstacles key at { <Problem paper={paper} obstacle={obstacle}/> }
         </ul>
       </section>
       <Errands paper={paper}/>
     </div>
   }
+}
+
+view AllClear(title: Str, detail: Str) {
+  <p class="verdict ready" role="status">
+    <Icon name={icons.badge_check}/>
+    <span><strong>{title}</strong>" {detail}"</span>
+  </p>
 }
 
 view Problem(paper: Paper, obstacle: Obstacle) {
