@@ -12,6 +12,7 @@ import ./files { OpenDialog }
 import ./lawyer_form { LawyerForm }
 import ./paper_form { PaperForm }
 import ./party_form { PartyForm }
+import ./unmark_dialog { UnmarkDialog }
 
 pub type Form =
   | delivery(Paper, Delivery)
@@ -24,6 +25,7 @@ pub type Form =
   | open_case
   | certificate(PaperId)
   | filing(PaperId, Filing)
+  | unmark(PaperId, Filing)
 
 var open: Form? = none
 
@@ -40,6 +42,7 @@ pub view OpenForm() {
     :open_case => <OpenDialog/>
     :certificate(id) => <CertificateDialog id={id} on.close={close()}/>
     :filing(id, filing) => <FilingDialog id={id} filing={filing} on.close={close()}/>
+    :unmark(id, latest) => <UnmarkDialog id={id} latest={latest}/>
     :closure(day) => <ClosureForm key={day.day_number()} day={day}/>
     :party(party) => <PartyForm key={party.id} first={party}/>
     :lawyer(lawyer) => <LawyerForm key={lawyer.id} first={lawyer}/>

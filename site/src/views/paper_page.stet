@@ -8,6 +8,7 @@ import ../store
 import ../words/amendments
 import ../words/names
 import ./deliveries { Deliveries }
+import ./filings { Filings }
 import ./standings { Standings }
 import ./verdict { Verdict }
 
@@ -49,6 +50,7 @@ pub view PaperPage(paper: Paper) {
       </p>
     }
     <Verdict paper={paper} status={@state}/>
+    if not paper.filings.is_empty() { <Filings paper={paper}/> }
     <Standings paper={paper}/>
     <Deliveries paper={paper}/>
   </article>

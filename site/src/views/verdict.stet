@@ -9,6 +9,7 @@ import ../rules/status { Status }
 import ../store
 import ../words/findings
 import ../words/names
+import ./filings { Differences }
 
 pub view Verdict(paper: Paper, status: Status) {
   if status != :filed and paper.filings.last() is some(latest) {
@@ -24,7 +25,9 @@ pub view Verdict(paper: Paper, status: Status) {
   match status {
     :ready => <AllClear title="Ready to certify." detail="Every entitled party has been served."/>
     :filed => <AllClear title="Filed." detail="What the court was told still holds."/>
-    :to_amend(_) => {}
+    :to_amend(found) => if paper.filings.last() is some(latest) {
+      <Differences filed={latest} found={found}/>
+    }
     :blocked(obstacles) => <div class="to-do">
       <section class="verdict blocked">
         <h3>"{obstacles.size.with_noun("thing", "things")} to fix before you certify"</h3>
