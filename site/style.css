@@ -130,7 +130,7 @@ h3 { font-size: 1.2rem }
 .sheet td { overflow-wrap: normal }
 
 @media (width > 40rem) {
-  .deliveries td { padding-block: 0.55rem; vertical-align: top }
+  :is(.deliveries, .differences) td { padding-block: 0.55rem; vertical-align: top }
 }
 
 @media (width <= 40rem) {

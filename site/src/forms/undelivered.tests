@@ -131,3 +131,12 @@ test "a copy that's sent again to the address it came back from still counts" {
   tab.click("Save")
   expect deadlines(tab)[2] == "Brightline Refrigeration: Fri, Jan 29, 2027"
 }
+
+test "on the timeline, a copy that came back isn't hidden by one that was sent on the same day" {
+  tab = open_tab("/")
+  mark_undelivered(tab, parks_mail, "2027-01-05")
+  start_copy(tab, "Celia Park", "Hand", "2027-01-05")
+  tab.click("Save")
+  missed = tab.bounding_box(css(".standing:nth-child(3) .missed"))
+  expect missed.x + missed.width * 0.75 < tab.bounding_box(css(".standing:nth-child(3) .served")).x
+}

@@ -57,6 +57,7 @@
 .mark :global(svg) { width: 0.75rem; height: 0.75rem; stroke-width: 3 }
 .served { background: var(--success) }
 .missed { background: var(--destructive) }
+.aside { margin-left: -1rem }
 .deadline { border-radius: 5px; background: var(--primary-text) }
 
 .legend { display: flex; flex-wrap: wrap; gap: 0.25rem 1.1rem; margin: 0; padding: 0; color: var(--muted-foreground); font-size: 0.78rem }

@@ -73,7 +73,13 @@ pub view ServiceLane(paper: Paper, party: Party, served: Service?, scale: Scale)
         <ReplyTime delivery={it.delivery} due={due} scale={scale}/>
       }
       for delivery in paper.deliveries {
-        <Miss paper={paper} party={party} delivery={delivery} scale={scale}/>
+        <Miss
+          paper={paper}
+          party={party}
+          delivery={delivery}
+          scale={scale}
+          is_covered={served?.delivery.day == delivery.day}
+        />
       }
       if served is some(it) {
         <span
@@ -107,11 +113,13 @@ view ReplyTime(delivery: Delivery, due: Date, scale: Scale) {
   </span>
 }
 
-view Miss(paper: Paper, party: Party, delivery: Delivery, scale: Scale) {
+// It `is_covered` if the copy that served the party was sent on the same day.
+view Miss(paper: Paper, party: Party, delivery: Delivery, scale: Scale, is_covered: Bool) {
   miss = misses.miss(store.people, paper, delivery, party) else return
 
   <span
     class="mark missed"
+    class.aside={is_covered}
     style.left="{scale.middle_of(delivery.day)}%"
     data-tip={findings.explain(store.people, paper, delivery, party, miss)}
   >

@@ -73,13 +73,13 @@ view Draft(case: Case, paper: Paper, fresh: Certificate, opened_on: Caption, on.
   }
 
   <Viewer words={@shown.words} is_signed={@signed is not none} on.close={on.close()}>
-    <form class="signing" on.submit={mark_as_filed()}>
+    <div class="signing">
       <label>
         "Signed on"
         <input type="date" value={@day} on.input={(@entered, @has_entered) = (value, true)}/>
       </label>
-      <button><Icon name={icons.stamp}/>"Mark as filed"</button>
-    </form>
+      <button on.click={mark_as_filed()}><Icon name={icons.stamp}/>"Mark as filed"</button>
+    </div>
     if @problem is some(text) { <p class="alert danger" role="alert">{text}</p> }
   </Viewer>
 }

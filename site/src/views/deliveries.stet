@@ -24,7 +24,7 @@ pub view Deliveries(paper: Paper) {
 
   live columns = [
     data_table.column("recipient", "Sent to", width: 230),
-    data_table.column("day", "Sent on", width: 125),
+    data_table.column("day", "Sent on", width: 145),
     data_table.column("method", "Method", width: 135),
     data_table.column("effect", "What it does", sortable: false, has_data: false),
     data_table.actions_column("Edit"),

@@ -69,6 +69,9 @@ pub view Differences(filed: Filing, found: List<Difference>) {
 
 fn rows_for(comparisons: [amendments.Comparison]) -> List<Row> {
   var rows = List<Row>()
-  for id, it in comparisons { rows.push(Row { id, subject: it.subject, was: it.was, now: it.now }) }
+  for id, it in comparisons {
+    rows.push(Row { id, subject: it.subject, was: it.was, now: it.now })
+  }
+
   rows
 }
