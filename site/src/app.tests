@@ -35,6 +35,13 @@ test "the rules say what counts as a leak, and what happens to old forms and cal
   }
 }
 
+test "the rules cover undelivered copies, filing and amending" {
+  tab = open_tab("/")
+  tab.click("Rules")
+  expect tab.texts(css(".rules li h3"))[8..]
+    == ["Copies that come back", "Filing", "While a filing holds", "Amending"]
+}
+
 test "every screen, and the widest form, fits a phone" {
   tab = open_tab("/")
   tab.resize(360, 740)

@@ -1,4 +1,4 @@
-// The sample court's rules, for people to read. Their numbers match those in rules/rulebook.stet.
+// The sample court's rules, for people to read. Their numbers match those in README.md and rules/.
 import ../rules/paper { Kind, Method }
 import ../words/names
 
@@ -45,6 +45,24 @@ pub view RulesScreen() {
       </Rule>
       <Rule title="The certificate">
         "Service is certified only once every entitled party has been served, and every delivery has an address. Sealed material that went astray or to the wrong person must first be returned or destroyed, and the certificate discloses it."
+      </Rule>
+      <Rule title="Copies that come back">
+        "A copy by mail, courier or email can be marked “Came back undelivered”, on a day from its sending to today, and the mark can be removed. A hand delivery can’t be marked. The copy stays on record but serves nobody, so each deadline runs from the first other valid copy to be complete."
+        <p>
+          "Coming back isn’t a retrieval, since the envelope may have been opened, so the copy leaks just as it did. “Send today” warns of an address that the paper has come back from, but sending there again still counts. A certificate discloses every copy that came back, with its recipient, method, address and both days."
+        </p>
+      </Rule>
+      <Rule title="Filing">
+        "A certificate that’s marked as filed is kept word for word, with the case and in its file. It can’t be signed after today, or before any of the paper’s deliveries, retrievals or earlier filings, or the day a copy came back. A paper with a filing can’t be deleted, and only its latest filing can be unmarked."
+      </Rule>
+      <Rule title="While a filing holds">
+        "A paper is “Filed”, and offers no further certificate, while it has no problems and a fresh certificate would agree with its latest filing. They must agree on the paper’s title, date and filers, and which parties are owed a copy; on each party’s recipient, method, day, address, sealed attachments and deadline; and on the leaks and undelivered copies disclosed, with their details."
+        <p>
+          "A changed name, firm, role, caption or signer is no difference. Nor is a spare copy that’s complete no earlier, or a new sealed attachment that nobody is owed. Renaming a sealed attachment that was sent is a difference, since the court knows it only by that name."
+        </p>
+      </Rule>
+      <Rule title="Amending">
+        "A paper whose filing no longer holds shows its problems or, with none, is “To amend”. It offers a First Amended Certificate of Service, then a Second, and so on. That meets every rule for a certificate, gives the date of the one it replaces, states each difference from that one, and gives the whole service afresh. Earlier ones stay readable, marked as superseded. If the differences go away, the paper is “Filed” again. The Calendar always gives the current deadlines."
       </Rule>
     </ol>
     <section>
