@@ -12,7 +12,8 @@ pub type Outcome = ready(Change, Text) | incomplete(Text)
 // How to delete the form's record, and what to say if something else still names it.
 pub data Removal { change: Change, name: Text, button: Text = "Delete", refusal: Text = stale }
 
-pub const stale: Text = "The case has changed since this form was opened. Cancel, and open it again."
+pub const stale: Text =
+  "The case has changed since this form was opened. Cancel, and open it again."
 
 // Makes a form's change, or else returns why it was refused.
 pub fn submit(change: Change, news: Str, opened_on: Case, if_unsound: Str = stale) -> Text? {

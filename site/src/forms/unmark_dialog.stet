@@ -17,7 +17,11 @@ pub view UnmarkDialog(id: PaperId, latest: Filing) {
     if @refusal is none { editor.close() }
   }
 
-  <dialog.AlertDialog class="form-dialog" aria-label="Unmark this filing?" on.close={editor.close()}>
+  <dialog.AlertDialog
+    class="form-dialog"
+    aria-label="Unmark this filing?"
+    on.close={editor.close()}
+  >
     <form on.submit={unmark()}>
       <h2>"Unmark this filing?"</h2>
       <p class="alert warning">

@@ -1,6 +1,7 @@
 // Decides whether service of a paper can be certified, and what the certificate then states.
 import time { Date }
 import ./calendar { Calendar }
+import ./filing_rules
 import ./paper { Confirmation, Delivery, Paper }
 import ./roster { Party, Roster }
 import ./rulebook
@@ -61,6 +62,7 @@ pub fn certify(people: Roster, court: Calendar, paper: Paper, today: Date) -> Ce
         == people.parties.filter(party => rulebook.is_entitled(paper, party))
       and (every entry in signed.entries {
         rulebook.is_service(people, court, paper, entry.party, entry.service)
+          and filing_rules.prefers_cited(people, paper, entry.party, entry.service.delivery)
       })
       and signed.disclosures
         == paper.deliveries.filter(delivery => rulebook.is_leak(people, paper, delivery))

@@ -2,6 +2,7 @@
 import time { Date }
 import ./calendar { Allowance }
 import ./filing { Filing, Sending }
+import ./filing_rules
 import ./roster { Party, PartyId, Person }
 import ./rulebook
 
@@ -80,6 +81,8 @@ pub fn Paper.enclosed_in(self, delivery: Delivery) -> List<Attachment> {
 
 // Whether the latest filing says that the party was served by just such a copy.
 pub fn Paper.was_filed_for(self, party: Party, delivery: Delivery) -> Bool {
+  claim result == filing_rules.is_cited(self, party, delivery)
+
   latest = @filings.last() else return false
   latest.statement.lines.any(line => line.party == party.id and line.sending == delivery.sending())
 }

@@ -1,6 +1,7 @@
 // Which deliveries count, whom they serve, and when each party's reply is due.
 import time { Date }
 import ./calendar { Calendar }
+import ./filing_rules
 import ./paper { Delivery, Paper }
 import ./roster { Party, Roster }
 import ./rulebook
@@ -78,6 +79,10 @@ pub data Service { delivery: Delivery, reply: Reply }
 pub fn service_on(people: Roster, court: Calendar, paper: Paper, party: Party) -> Service? {
   claim (result is not none) == rulebook.is_served(people, paper, party)
   claim if result is some(service) { rulebook.is_service(people, court, paper, party, service) }
+
+  claim if result is some(service) {
+    filing_rules.prefers_cited(people, paper, party, service.delivery)
+  }
 
   // Nobody's time to reply runs from a copy that came back.
   claim if result is some(service) { service.delivery.undelivered_on is none }

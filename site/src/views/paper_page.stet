@@ -36,7 +36,11 @@ pub view PaperPage(paper: Paper) {
           on.click={editor.show(:certificate(paper.id))}
         >
           <Icon name={icons.stamp}/>
-          if @state is :to_amend(_) { {amendments.heading(paper.filings.size)} } else { "Certificate" }
+          if @state is :to_amend(_) {
+            {amendments.heading(paper.filings.size)}
+          } else {
+            "Certificate"
+          }
         </button>
       }
     </header>

@@ -4,6 +4,7 @@ import ../rules/certificate { Certificate, Entry }
 import ../rules/dates
 import ../rules/differences
 import ../rules/filing { Amendment, Filing, Item, Statement, Wording }
+import ../rules/filing_rules
 import ../rules/paper { Delivery, Paper }
 import ../rules/roster { Person, Roster }
 import ../rules/sealing
@@ -13,6 +14,11 @@ import ./names
 
 // The certificate as it's shown, and as it's kept if it's marked as filed.
 pub fn to_file(case: Case, paper: Paper, signed: Certificate) -> Filing {
+  claim result.signed_on == signed.signed_on
+  claim if statement.is_certificate_of(case.people, case.court, paper, signed) {
+    filing_rules.is_true(case.people, case.court, paper, result.statement)
+  }
+
   stated = statement.statement_of(case.people, paper, signed)
   Filing {
     signed_on: signed.signed_on,
