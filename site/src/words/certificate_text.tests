@@ -1,10 +1,12 @@
 import ../rules/certificate
 import ../rules/fixtures {
-  di, exhibit, lee, march, motion, sealed_motion, sent, small_case, small_roster,
+  di, exhibit, filed, lee, march, motion, sealed_motion, sent, served_case, small_case,
+  small_roster,
 }
 import ../rules/holidays
-import ../rules/paper { Kind, Method }
+import ../rules/paper { DeliveryId, Kind, Method }
 import ../rules/plan
+import ../rules/status
 import ./findings
 
 type Day = Int where 6 <= it <= 17
@@ -41,6 +43,37 @@ test "after any mistakes, doing as the page says leads to a certificate" (
   signed = certificate.certify(people, court, paper, today) else panic("the advice fell short")
   words = to_file(small_case([paper]), paper, signed).words
   expect words.items.map(it => it.party) == ["Bo, Defendant", "Cy, Defendant", "Di, Defendant"]
+}
+
+// What a reader of the certificate is told, leaving aside its heading, amendment and date.
+fn gist(words: Wording) -> (Text, List<Item>, List<Text>) {
+  (words.opening, words.items, words.disclosures.sorted())
+}
+
+// Each step records a copy, which has been retrieved and may have come back, and may then file.
+test "a paper is Filed just while its certificate would read the same, and filings never change" (
+  steps: List<(Sending, Bool, Bool)>,
+) {
+  var case = filed(served_case(), 20)
+  for at, (sending, comes_back, files) in steps {
+    earlier = copy case.papers[0].filings
+    copy_sent = Delivery {
+      ..delivery_for(sending),
+      id: DeliveryId(100 + at % 3),
+      retrieved_on: march(18),
+      undelivered_on: if comes_back and sending.method != :hand { march(19) } else { none },
+    }
+
+    case = case.changed(:put_delivery(case.papers[0].id, copy_sent, [exhibit]))
+    paper = copy case.papers[0]
+    expect paper.filings == earlier
+
+    signed = certificate.certify(case.people, case.court, paper, march(20))
+      else panic("the first two copies still serve everyone")
+    is_same = gist(to_file(case, paper, signed).words) == gist(earlier[earlier.size - 1].words)
+    expect (status.status_of(case.people, case.court, paper, march(20)) == :filed) == is_same
+    if files and not is_same { case = filed(case, 20) }
+  }
 }
 
 // The calendar here ends with March.
