@@ -2,7 +2,8 @@
 
 A filing form that works out who must receive each court paper, through which lawyer and by what
 method, and when each reply falls due. It finds missed parties, copies sent to former lawyers and
-sealed attachments in the wrong hands. Once those are put right, it writes the certificate.
+sealed attachments in the wrong hands. Once those are put right, it writes the certificate. It keeps
+what was filed, and writes an amended certificate when that no longer holds.
 
 The court and its rules are made up, so check your own court's before you rely on a date. The page
 is written in Stet, whose pages are experimental. It has only been tried in Chromium.
@@ -12,7 +13,8 @@ is written in Stet, whose pages are experimental. It has only been tried in Chro
     stet run --watch    # serves it at http://127.0.0.1:8080, with Node 22.15 or later
 
 It opens on a sample case whose newest motion has three mistakes. Press **Record** and **Mark
-retrieved** to put them right, and then **Certificate** to print, copy or download it.
+retrieved** to put them right, and then **Certificate** to print, copy or download it, and to
+mark it as filed. If a copy comes back, edit its delivery and tick **Came back undelivered**.
 
 - **Papers** says what's wrong and what to send, and draws each party's lawyers, copies and deadline.
 - **People** has the parties, the lawyers' dates of acting and the consents to email.
@@ -20,7 +22,8 @@ retrieved** to put them right, and then **Certificate** to print, copy or downlo
 - The **Case** menu starts a case, saves one to a file or opens one. The browser keeps one case at a
   time, and sends nothing anywhere. Undo goes back 100 changes, until the page is reloaded or
   another tab makes a change. The page asks before it's left with a form open, or with changes that
-  the browser had no room to store.
+  the browser had no room to store. It has room for about 5 MB, and a filing takes about 400 bytes
+  for each party served.
 
 ## The rules it keeps
 
@@ -100,6 +103,10 @@ takes its deliveries, and starting or opening a case takes everything, so those 
 that has changed. Every form is refused if the case's title, number or court has changed, since that
 may be a different case.
 
+A certificate that's open follows other tabs' changes, and is filed as it then reads. It closes if
+another tab files it. While its **Signed on** day is refused, Print, Copy text and Download are off.
+Unmarking is refused if the paper's filings have changed since the warning opened.
+
 A retrieval is of the material that the form showed as leaked when its day was entered. If more turns
 out to have leaked, by any correction and in any tab, the leak is reopened until that's retrieved too.
 A leak that's corrected away and comes back has to be marked retrieved again. So does one whose
@@ -108,7 +115,8 @@ an address on record, confirming one, or filling in a blank one with the recipie
 copy, so its retrieval stands unless more has leaked.
 
 A case that was saved before the rules on stray post and lapsed clearances still opens, and any leak
-that they widen is reopened. Once it's saved again, a release from before those rules can't read it.
+that they widen is reopened. One from before filings opens with nothing filed or undelivered. Once
+either is saved again, no earlier release can read it.
 
 These must always hold:
 
@@ -122,13 +130,20 @@ These must always hold:
 ## What's proved
 
 For any parties, dates, deliveries and calendar, against a separate statement of the rules in
-[rulebook.stet](site/src/rules/rulebook.stet) and at the end of
-[calendar.stet](site/src/rules/calendar.stet):
+[rulebook.stet](site/src/rules/rulebook.stet), [filing_rules.stet](site/src/rules/filing_rules.stet)
+and at the end of [calendar.stet](site/src/rules/calendar.stet):
 
 - A certificate is made exactly when rule 8 is met. It lists exactly the entitled parties, each with
   a recorded delivery that was valid on its day and was the first to be complete, and it lists every
   delivery that leaked. That includes sealed material that was emailed to an unknown address, posted
   to one that's neither on record nor confirmed, or sent under a clearance that had lapsed.
+- A copy that came back serves nobody and starts no deadline, it leaks as it would otherwise, and a
+  certificate lists every such copy.
+- A paper is Filed only if it has no problems and all the facts kept with its latest filing, as rule 11
+  lists them, are still true. If they are, it's Filed, unless a file that was edited by hand gives a
+  party twice in that filing. Otherwise it has problems, has never been filed, or has a difference.
+- A certificate is offered for filing exactly when the paper has no problems, has no filing that
+  holds, and rule 10 allows the day, with the same exception. The facts kept with it are then true.
 - A valid delivery to a lawyer covers exactly the entitled parties that the lawyer then acted for.
 - A deadline is the one day that the case's calendar gives for the numbers of days in rules 6 and 7.
   It's never a closed day, and it's withheld exactly when the count goes outside the calendar.
@@ -139,14 +154,17 @@ For any parties, dates, deliveries and calendar, against a separate statement of
   a former lawyer exactly when it went to one of theirs.
 - The advice on what to send names exactly the missed parties. Each copy that it suggests serves the
   parties named, by any of the methods offered, and leaks nothing.
-- The delivery form's check passes no delivery or retrieval that's dated after today.
+- The delivery form's check passes no day of sending, retrieval or coming back that's after today.
 
 For any change to a case, against [change_rules.stet](site/src/rules/change_rules.stet) and
 [soundness.stet](site/src/rules/soundness.stet):
 
-- A change is accepted unless it would name something that isn't there, use an id twice, or leave a
-  paper with no filer or the court with no open weekday. That's checked at run time, on every change
-  and every load, and the check is proved to refuse just those changes.
+- A change is accepted unless it would name something that isn't there, use an id twice, leave a
+  paper with no filer or the court with no open weekday, have a copy come back that was handed over or
+  not yet sent, or delete a paper that has a filing. That's checked at run time, on every change and
+  every load, and the check is proved to refuse just those changes.
+- Every filing stays on its paper, word for word, unless the change unmarks it as the latest or
+  replaces the whole case.
 - It makes the edit that was asked for, and leaves every other record and delivery as it was, apart
   from reopening leaks. A longer calendar leaves the days that it already had open or closed.
 - Leaked material is marked retrieved only if it already was, from the same hands on that day, or
@@ -157,13 +175,17 @@ For any change to a case, against [change_rules.stet](site/src/rules/change_rule
 - A party, lawyer, paper, delivery, closed date or caption that was added, corrected or deleted since
   a form opened is still so after the form's change, apart from reopening leaks. If nothing was done
   meanwhile, any change that fits is accepted.
+- A filing that was marked or unmarked since a form opened stays so. Nothing is filed if the people,
+  the calendar or the paper have changed since the certificate was drawn.
 
 ## Where the proofs stop
 
 - They end at the values that the screens are given, and begin at the change that a form sends. That
   includes the form's list of the attachments that came back, the confirmation that it sends, the
-  case as it stood when the form was opened, and which day is today.
-- Opening a file, Undo and Redo put a whole case in place, with its retrievals and dates as they are.
+  case as it stood when the form was opened, the filing that the certificate's dialog sends, and which
+  day is today.
+- Opening a file, Undo and Redo put a whole case in place, with its retrievals, dates and filings as
+  they are.
   A file that was edited by hand may also have blank names or addresses on record, which no form allows.
 - Certifying and changing a case are proved never to panic. The other claims are about calls that return.
 
@@ -171,6 +193,9 @@ For any change to a case, against [change_rules.stet](site/src/rules/change_rule
 
 - All that's shown: the certificate's wording, the explanations, the timelines, the Calendar's month
   and table, and the printout. Page tests read these back and compare them with answers worked out by hand.
+- That a filing's words say the same as the facts kept with it, and which differences are listed. That
+  there's some difference, or none, is proved.
+- The addresses and the warning in Send today.
 - The dates of the holidays, and that a longer calendar gains the whole year with its holidays.
 - That the advice saves a copy where a lawyer is shared.
 - That a confirmation is only made by ticking it, and which calendar a new case starts from.
@@ -193,4 +218,5 @@ case. `stet prove` checks the claims, and `stet test` runs the tests, which need
 The page uses Stet's look, data_table, dialog, tabs, menus, toasts, tooltips, MultiSelect, uploads,
 undo and icons. The rows that hold timelines are lists and not data tables, since they share one axis
 and have nothing to sort. It leaves out zoomable and panes, since each timeline is scaled to fit and
-the layout has nothing to resize, and shortcuts, since few commands work outside a form.
+the layout has nothing to resize, and shortcuts, since few commands work outside a form. It leaves
+out diff_view, since an amendment compares facts and not words, and a new name isn't a difference.
