@@ -81,11 +81,27 @@ The brief leaves the sample court's rules open, so these are this page's choices
     the one it replaces, states each difference from that one, and gives the whole service afresh.
     Earlier ones stay readable, and are marked as superseded outside their text. If the differences
     go away, the paper is Filed again. The Calendar always gives the current deadlines.
+13. A party whose reply has a due date can be given an extension on that paper. It's one day,
+    **Extended to**, in the past or the future, and it can be changed or removed. The form refuses an
+    empty day, and one that isn't later than the party's ordinary deadline, which is rule 7's.
+    - The reply is then due on the agreed day, in the party's row, on its timeline and in the
+      Calendar, whose table marks it **Extended**. The row says that it was extended by agreement, and
+      still explains the ordinary deadline.
+    - As with any deadline, it moves to the next open day if the agreed one is closed, and none is
+      given if the case's calendar doesn't reach it. The row says so, and gives the agreed day.
+    - If the ordinary deadline comes to be on the agreed day or after it, the ordinary one applies,
+      and the row says that the extension has no effect.
+    - A party with no ordinary deadline has no extended one. Its extension is kept, and applies again
+      when it has one.
+    - A certificate gives the ordinary deadline, so an extension is no difference from a filing.
 
 Rule 11 leaves two things open, so these too are the page's choices. The court knows a sealed
 attachment only by its name on the certificate, so renaming one that a filing says was sent is a
 difference, as a new title is. A party's sealed attachments are those that it was owed and sent, so
 adding one that nobody is owed isn't a difference.
+
+In rule 13, moving off a closed day is the page's choice too. The brief says that a deadline never
+lands on one, so that outranks the agreed day. Deleting a paper or a party deletes its extensions.
 
 A mistaken delivery can be recorded, since it happened, but one dated after today can't. Today is the
 date in the device's time zone. A delivery keeps the address that it went to. On a hand delivery,
@@ -99,9 +115,9 @@ copies to the old one need confirming. So do such copies in cases that were save
 A form's Save and Delete are refused if another tab has changed or deleted what it edits since it
 opened. The form says so, and keeps its entries. Changes to other records don't stop it, so a paper's
 form still saves after a delivery was recorded elsewhere, and keeps that delivery. Deleting a paper
-takes its deliveries, and starting or opening a case takes everything, so those are refused if any of
-that has changed. Every form is refused if the case's title, number or court has changed, since that
-may be a different case.
+takes its deliveries and extensions, deleting a party takes its extensions, and starting or opening a
+case takes everything, so those are refused if any of that has changed. Every form is refused if the
+case's title, number or court has changed, since that may be a different case.
 
 A certificate that's open follows other tabs' changes, and is filed as it then reads. It closes if
 another tab files it. While its **Signed on** day is refused, Print, Copy text and Download are off.
@@ -115,8 +131,8 @@ an address on record, confirming one, or filling in a blank one with the recipie
 copy, so its retrieval stands unless more has leaked.
 
 A case that was saved before the rules on stray post and lapsed clearances still opens, and any leak
-that they widen is reopened. One from before filings opens with nothing filed or undelivered. Once
-either is saved again, no earlier release can read it.
+that they widen is reopened. One from before filings opens with nothing filed or undelivered, and one
+from before extensions opens with none. Once any of them is saved again, no earlier release can read it.
 
 These must always hold:
 
@@ -126,6 +142,9 @@ These must always hold:
 - A filed certificate's words never change, whatever is edited afterwards, in any tab.
 - A paper is never shown as Filed when its latest filing no longer holds.
 - A copy that came back serves nobody and starts no deadline.
+- No deadline lands on a closed day, even by agreement.
+- An extension moves only its own party's deadline on its own paper, and never makes it earlier.
+- An extension never changes a certificate's words, or whether a paper is Filed.
 
 ## What's proved
 
