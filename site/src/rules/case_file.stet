@@ -3,6 +3,7 @@ import json { Json }
 import time { Date }
 import ./calendar { Calendar, Closure, Weekday }
 import ./change_rules
+import ./extension { Extensions, ReplyId }
 import ./filing { Filing }
 import ./holidays
 import ./paper { AttachmentId, Delivery, DeliveryId, Paper, PaperId }
@@ -20,13 +21,30 @@ pub fn Caption.is_of_same_case(self, other: Caption) -> Bool {
   @title == other.title and @number == other.number and @court_name == other.court_name
 }
 
-pub data Case { caption: Caption, people: Roster, court: Calendar, papers: List<Paper> }
+pub data Case {
+  caption: Caption,
+  people: Roster,
+  court: Calendar,
+  papers: List<Paper>,
+  extensions: Extensions = Map(),
+}
 
 pub Case is Json {
   is_saved = true
-  version = 3
-  fn upgrade(take old: CaseV2) -> Case {
+  version = 4
+  fn upgrade(take old: CaseV3) -> Case {
     Case { caption: old.caption, people: old.people, court: old.court, papers: old.papers }
+  }
+}
+
+// A case that was saved before extensions. A release from then would drop them unseen, so it has to
+// refuse a newer case.
+data CaseV3 { caption: Caption, people: Roster, court: Calendar, papers: List<Paper> }
+
+pub CaseV3 is Json {
+  version = 3
+  fn upgrade(take old: CaseV2) -> CaseV3 {
+    CaseV3 { caption: old.caption, people: old.people, court: old.court, papers: old.papers }
   }
 }
 
@@ -61,6 +79,8 @@ pub type Change =
   | remove_delivery(PaperId, DeliveryId)
   | add_filing(PaperId, Filing)
   | remove_last_filing(PaperId)
+  | put_extension(ReplyId, Date)
+  | remove_extension(ReplyId)
   | close_day(Closure)
   | reopen_day(Date)
   | set_weekday(Weekday, Bool)
@@ -101,6 +121,14 @@ pub fn Case.changed(self, change: Change) -> Case {
     every paper in @papers { change_rules.keeps_filings(change, paper, result) }
   }
 
+  // An agreed day is kept through any correction, even one that leaves the party with no deadline.
+  claim if succeeds {
+    every reply: ReplyId {
+      change_rules.is_aimed_at_extension(change, reply)
+        or result.extensions.get(reply) == @extensions.get(reply)
+    }
+  }
+
   var next = @edited(change)
   spec edited = next
   proof valid_edit_is_sound(self, change, edited)
@@ -126,7 +154,10 @@ fn Case.edited(self, change: Change) -> Case {
     :replace(other) => next = other
     :set_caption(caption) => next.caption = caption
     :put_party(party) => put(edit next.people.parties, party, it => it.id == party.id)
-    :remove_party(id) => next.people.parties.retain(party => party.id != id)
+    :remove_party(id) => {
+      next.people.parties.retain(party => party.id != id)
+      next.extensions.retain((reply, _) => reply.party != id)
+    }
     :put_lawyer(lawyer) => put(edit next.people.lawyers, lawyer, it => it.id == lawyer.id)
     :remove_lawyer(id) => next.people.lawyers.retain(lawyer => lawyer.id != id)
     :put_paper(paper) => {
@@ -138,12 +169,15 @@ fn Case.edited(self, change: Change) -> Case {
     :remove_paper(id) => {
       if @papers.any(paper => paper.id == id and not paper.filings.is_empty()) { fail Unsound {} }
       next.papers.retain(paper => paper.id != id)
+      next.extensions.retain((reply, _) => reply.paper != id)
     }
     :put_delivery(id, sent, _) =>
       put(edit next.papers[@place_of(id)].deliveries, sent, it => it.id == sent.id)
     :remove_delivery(id, gone) => next.papers[@place_of(id)].deliveries.retain(it => it.id != gone)
     :add_filing(id, filing) => next.papers[@place_of(id)].filings.push(filing)
     :remove_last_filing(id) => _ = next.papers[@place_of(id)].filings.pop()
+    :put_extension(reply, day) => next.extensions[reply] = day
+    :remove_extension(reply) => next.extensions.swap_remove(reply)
     :close_day(closure) => put(edit next.court.closures, closure, it => it.day == closure.day)
     :reopen_day(day) => next.court.closures.retain(closure => closure.day != day)
     :set_weekday(weekday, is_closed) => {
@@ -210,6 +244,9 @@ pub fn Case.is_sound(self) -> Bool {
     and are_distinct(@papers.map(paper => Int(paper.id)))
     and parties.all(party => party.engagements.all(it => @people.lawyer(it.lawyer) is not none))
     and @papers.all(paper => is_sound_paper(@people, paper))
+    and @extensions.all((reply, _) => {
+      @papers.any(it => it.id == reply.paper) and parties.any(it => it.id == reply.party)
+    })
     and @court.first <= @court.last
     and weekdays.any(weekday => not @court.closed_weekdays.has(weekday))
 }

@@ -145,3 +145,43 @@ test "filings are unmarked from the latest back, and only then can their paper b
   expect once.changed(:remove_last_filing(paper_id)).changed(:remove_paper(paper_id)).papers == []
   expect read_case(json.encode(once)) == once
 }
+
+const bo_reply = ReplyId { paper: paper_id, party: bo }
+
+test "an extension is set, changed and removed, and only for a paper and a party that exist" {
+  once = served_case().changed(:put_extension(bo_reply, march(29)))
+  expect once.changed(:put_extension(bo_reply, march(30))).extensions.values() == [march(30)]
+  expect once.changed(:remove_extension(bo_reply)) == served_case()
+  for stranger in [
+    ReplyId { ..bo_reply, paper: PaperId(9) },
+    ReplyId { ..bo_reply, party: PartyId(9) },
+  ] {
+    expect once.changed(:put_extension(stranger, march(30))) fails Unsound {}
+  }
+}
+
+test "deleting a paper or a party deletes its extensions, and no others" {
+  cy_reply = ReplyId { paper: PaperId(2), party: cy }
+  case = small_case([motion(), Paper { ..motion(), id: cy_reply.paper }])
+    .changed(:put_extension(bo_reply, march(29)))
+    .changed(:put_extension(cy_reply, march(30)))
+  expect case.changed(:remove_paper(paper_id)).extensions.keys() == [cy_reply]
+  expect case.changed(:remove_party(cy)).extensions.keys() == [bo_reply]
+}
+
+test "extensions read back, unless they name a paper or a party that isn't there" {
+  case = served_case().changed(:put_extension(bo_reply, march(29)))
+  text = json.encode(case)
+  expect read_case(text) == case
+  expect read_case(text.replace(`{"paper":1,"party":2}`, `{"paper":9,"party":2}`)) is none
+  expect read_case(text.replace(`{"paper":1,"party":2}`, `{"paper":1,"party":9}`)) is none
+}
+
+test "a version 3 case opens with its filings, and no extensions" {
+  case = filed(served_case(), 9)
+  text = json.encode(case)
+    .replace(`"stet_version":4`, `"stet_version":3`)
+    .replace(`,"extensions":[]`, "")
+  expect text.contains(`"stet_version":3`) and not text.contains("extensions")
+  expect read_case(text) == case
+}

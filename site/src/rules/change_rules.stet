@@ -3,6 +3,7 @@
 import time
 import ./calendar { Calendar, Weekday }
 import ./case_file { Case, Change }
+import ./extension { ReplyId }
 import ./filing { Filing }
 import ./paper { Attachment, AttachmentId, Delivery, DeliveryId, Paper, PaperId }
 import ./roster { LawyerId, PartyId, Person, Roster }
@@ -25,10 +26,11 @@ pub spec fn is_valid(case: Case, change: Change) -> Bool {
     :remove_delivery(id, _)
       | :add_filing(id, _)
       | :remove_last_filing(id) => any paper in case.papers { paper.id == id }
+    :put_extension(reply, _) => soundness.has_paper_and_party(case, reply)
     :set_weekday(weekday, is_closed) => not is_closed or any other: Weekday {
       other != weekday and not case.court.closed_weekdays.has(other)
     }
-    :set_caption(_) | :put_lawyer(_) => true
+    :set_caption(_) | :put_lawyer(_) | :remove_extension(_) => true
     :close_day(_) | :reopen_day(_) | :extend_calendar(_) => true
   }
 }
@@ -83,6 +85,7 @@ pub spec fn is_edit(before: Case, change: Change, after: Case) -> Bool {
   only_parties = identical(after, Case { ..before, people: Roster { ..was, parties: now.parties } })
   only_lawyers = identical(after, Case { ..before, people: Roster { ..was, lawyers: now.lawyers } })
   only_papers = identical(after, Case { ..before, papers: after.papers })
+  only_extensions = identical(after, Case { ..before, extensions: after.extensions })
   only_court = identical(after, Case { ..before, court: after.court })
   only_closures = only_court
     and identical(after.court, Calendar { ..before.court, closures: after.court.closures })
@@ -96,16 +99,22 @@ pub spec fn is_edit(before: Case, change: Change, after: Case) -> Bool {
     :set_caption(caption) => identical(after, Case { ..before, caption })
     :put_party(party) =>
       only_parties and is_put(was.parties, now.parties, party, it => it.id == party.id)
-    :remove_party(id) =>
-      only_parties and identical(now.parties, was.parties.filter(it => it.id != id))
+    :remove_party(id) => identical(now.parties, was.parties.filter(it => it.id != id))
+      and identical(after, Case {
+        ..before,
+        people: Roster { ..was, parties: now.parties },
+        extensions: after.extensions,
+      })
+      and differs_in_extensions(before, after, change)
     :put_lawyer(lawyer) =>
       only_lawyers and is_put(was.lawyers, now.lawyers, lawyer, it => it.id == lawyer.id)
     :remove_lawyer(id) =>
       only_lawyers and identical(now.lawyers, was.lawyers.filter(it => it.id != id))
     :put_paper(paper) => only_papers and is_paper_put(before.papers, after.papers, paper)
-    :remove_paper(id) => only_papers
-      and not is_filed(before, id)
+    :remove_paper(id) => not is_filed(before, id)
       and identical(after.papers, before.papers.filter(it => it.id != id))
+      and identical(after, Case { ..before, papers: after.papers, extensions: after.extensions })
+      and differs_in_extensions(before, after, change)
     :put_delivery(id, sent, _) => only_papers
       and differs_in_deliveries(before.papers, after.papers, id, (earlier, later) => {
         is_put(earlier.deliveries, later.deliveries, sent, it => it.id == sent.id)
@@ -116,6 +125,8 @@ pub spec fn is_edit(before: Case, change: Change, after: Case) -> Bool {
       })
     :add_filing(id, _) | :remove_last_filing(id) =>
       only_papers and differs_in_filings(before.papers, after.papers, id, change)
+    :put_extension(_, _) | :remove_extension(_) =>
+      only_extensions and differs_in_extensions(before, after, change)
     :close_day(closure) => only_closures
       and is_put(before.court.closures, after.court.closures, closure, it => it.day == closure.day)
     :reopen_day(day) => only_closures
@@ -124,7 +135,7 @@ pub spec fn is_edit(before: Case, change: Change, after: Case) -> Bool {
       after.court.closed_weekdays.has(other)
         == if other == weekday { is_closed } else { before.court.closed_weekdays.has(other) }
     }
-    :extend_calendar(year) => only_court and is_extension(before.court, after.court, year)
+    :extend_calendar(year) => only_court and is_longer_calendar(before.court, after.court, year)
   }
 }
 
@@ -199,8 +210,32 @@ pub spec fn keeps_filings(change: Change, paper: Paper, after: Case) -> Bool {
   }
 }
 
+spec fn differs_in_extensions(before: Case, after: Case, change: Change) -> Bool {
+  every reply: ReplyId {
+    if not is_aimed_at_extension(change, reply) {
+      after.extensions.get(reply) == before.extensions.get(reply)
+    } else if change is :put_extension(_, day) {
+      after.extensions.get(reply) == day
+    } else {
+      not after.extensions.has(reply)
+    }
+  }
+}
+
+// The change sets or removes this reply's extension, deletes its paper or its party, or replaces
+// the whole case.
+pub spec fn is_aimed_at_extension(change: Change, reply: ReplyId) -> Bool {
+  match change {
+    :replace(_) => true
+    :put_extension(other, _) | :remove_extension(other) => other == reply
+    :remove_paper(id) => id == reply.paper
+    :remove_party(id) => id == reply.party
+    else => false
+  }
+}
+
 // The calendar reaches into that year, and each day that it already had stays open or closed.
-pub spec fn is_extension(before: Calendar, after: Calendar, year: time.Year) -> Bool {
+pub spec fn is_longer_calendar(before: Calendar, after: Calendar, year: time.Year) -> Bool {
   after.first <= before.first
     and before.last <= after.last
     and after.first.year <= year <= after.last.year
@@ -363,6 +398,7 @@ pub spec fn undoes_nothing(opened: Case, now: Case, after: Case) -> Bool {
     and keeps_paper_edits(opened, now, after)
     and keeps_delivery_edits(opened, now, after)
     and keeps_filing_edits(opened, now, after)
+    and keeps_extension_edits(opened, now, after)
 }
 
 spec fn keeps_edits<T: Equal, K: Equal>(
@@ -411,6 +447,13 @@ pub spec fn keeps_delivery_edits(opened: Case, now: Case, after: Case) -> Bool {
 pub spec fn keeps_filing_edits(opened: Case, now: Case, after: Case) -> Bool {
   every paper in now.papers {
     has_filings_of(opened, paper) or has_filings_of(after, paper)
+  }
+}
+
+pub spec fn keeps_extension_edits(opened: Case, now: Case, after: Case) -> Bool {
+  every reply: ReplyId {
+    opened.extensions.get(reply) == now.extensions.get(reply)
+      or after.extensions.get(reply) == now.extensions.get(reply)
   }
 }
 

@@ -2,6 +2,7 @@
 import ./calendar { Closure }
 import ./case_file { Case, Change }
 import ./change_rules
+import ./extension { ReplyId }
 import ./paper { Delivery, Paper, PaperId }
 import ./roster { Lawyer, Party }
 import ./soundness
@@ -40,13 +41,16 @@ fn is_untouched(opened: Case, now: Case, change: Change) -> Bool {
   match change {
     :replace(_) => opened == now
     :set_caption(_) => opened.caption == now.caption
-    :put_party(Party { id, .. }) | :remove_party(id) =>
+    :put_party(Party { id, .. }) =>
       agree_on(opened.people.parties, now.people.parties, it => it.id == id)
+    :remove_party(id) => agree_on(opened.people.parties, now.people.parties, it => it.id == id)
+      and agree_on_extensions(opened, now, it => it.party == id)
     :put_lawyer(Lawyer { id, .. }) | :remove_lawyer(id) =>
       agree_on(opened.people.lawyers, now.people.lawyers, it => it.id == id)
     // Saving a paper keeps its deliveries and filings, but deleting it doesn't.
     :put_paper(paper) => particulars(opened, paper.id) == particulars(now, paper.id)
     :remove_paper(id) => agree_on(opened.papers, now.papers, it => it.id == id)
+      and agree_on_extensions(opened, now, it => it.paper == id)
     :put_delivery(paper, Delivery { id, .. }, _) | :remove_delivery(paper, id) =>
       agree_on(deliveries_of(opened, paper), deliveries_of(now, paper), it => it.id == id)
     // A filing was worked out from all of these, and has to be true of them when it's saved.
@@ -55,6 +59,8 @@ fn is_untouched(opened: Case, now: Case, change: Change) -> Bool {
       and opened.court == now.court
       and opened.paper(id) == now.paper(id)
     :remove_last_filing(id) => opened.paper(id)?.filings == now.paper(id)?.filings
+    :put_extension(reply, _) | :remove_extension(reply) =>
+      opened.extensions.get(reply) == now.extensions.get(reply)
     :close_day(Closure { day, .. }) | :reopen_day(day) =>
       agree_on(opened.court.closures, now.court.closures, it => it.day == day)
     :set_weekday(_, _) | :extend_calendar(_) => opened.court == now.court
@@ -63,6 +69,11 @@ fn is_untouched(opened: Case, now: Case, change: Change) -> Bool {
 
 fn agree_on<T: Equal + Copy + Owned>(earlier: [T], later: [T], is_meant: fn(T) -> Bool) -> Bool {
   earlier.filter(is_meant) == later.filter(is_meant)
+}
+
+fn agree_on_extensions(opened: Case, now: Case, is_meant: fn(ReplyId) -> Bool) -> Bool {
+  opened.extensions.filter((reply, _) => is_meant(reply))
+    == now.extensions.filter((reply, _) => is_meant(reply))
 }
 
 fn particulars(case: Case, id: PaperId) -> Paper? {

@@ -20,7 +20,7 @@ pub fn court_calendar(first_year: time.Year, last_year: time.Year) -> Calendar {
 // Stretches a calendar to take in `year`, with the court's usual holidays on the days that it
 // gains.
 pub fn extended(court: Calendar, year: time.Year) -> Calendar {
-  claim change_rules.is_extension(court, result, year)
+  claim change_rules.is_longer_calendar(court, result, year)
 
   wider = court_calendar(min(court.first.year, year), max(court.last.year, year))
   gained = wider.closures.filter(closure => not court.knows(closure.day))

@@ -1,6 +1,7 @@
 // What it takes for a case's records to fit together, written a second time for the prover.
 import ./calendar { Calendar, Weekday }
 import ./case_file { Case }
+import ./extension { ReplyId }
 import ./paper { Attachment, Delivery, Paper }
 import ./roster { LawyerId, Party, PartyId, Roster }
 
@@ -8,6 +9,7 @@ pub spec fn is_sound(case: Case) -> Bool {
   is_sound_roster(case.people)
     and are_sound_papers(case.people, case.papers)
     and is_sound_court(case.court)
+    and every reply, _ in case.extensions { has_paper_and_party(case, reply) }
 }
 
 pub spec fn is_sound_roster(people: Roster) -> Bool {
@@ -60,6 +62,10 @@ pub spec fn has_enclosures_of(sealed: [Attachment], delivery: Delivery) -> Bool 
   every id in delivery.enclosed {
     any attachment in sealed { attachment.id == id }
   }
+}
+
+pub spec fn has_paper_and_party(case: Case, reply: ReplyId) -> Bool {
+  has_party(case.people, reply.party) and any paper in case.papers { paper.id == reply.paper }
 }
 
 pub spec fn has_party(people: Roster, id: PartyId) -> Bool {
