@@ -2,12 +2,23 @@
 import time { Date }
 import ./case_file { Case }
 import ./certificate { Certificate, Entry }
+import ./extension { ReplyId }
 import ./paper { Paper, PaperId }
 import ./roster { Party, PartyId }
 import ./rulebook
 import ./service { Reply }
 
-pub data Deadline { day: Date, paper: PaperId, title: Text, party: PartyId, name: Text }
+pub data Deadline {
+  day: Date,
+  paper: PaperId,
+  title: Text,
+  party: PartyId,
+  name: Text,
+  is_extended: Bool,
+}
+
+// What a party that has been served has to do, allowing for any extension.
+pub data Duty { reply: Reply, is_extended: Bool }
 
 pub fn deadlines(case: Case) -> List<Deadline> {
   // Each row is the deadline of a party that has been served, and each such deadline has a row.
@@ -24,13 +35,14 @@ pub fn deadlines(case: Case) -> List<Deadline> {
       invariant found.size
         == earlier.size + count_due(case, paper, case.people.parties[..parties_done])
 
-      some(:due(day)) = reply_of(case, paper, party) else continue
+      some(Duty { reply: :due(day), is_extended }) = duty_of(case, paper, party) else continue
       found.push(Deadline {
         day,
         paper: paper.id,
         title: paper.title,
         party: party.id,
         name: party.contact.name,
+        is_extended,
       })
     }
   }
@@ -41,21 +53,32 @@ pub fn deadlines(case: Case) -> List<Deadline> {
 // How many replies are left out of `deadlines` because the calendar doesn't reach them.
 pub fn count_off_calendar(case: Case) -> Int {
   claim result == case.papers.sum(
-    paper => case.people.parties.count(party => has_reply(case, paper, party, :off_calendar))
+    paper => case.people.parties.count(party => is_off_calendar(case, paper, party))
   )
 
   case.papers.sum(
-    paper => case.people.parties.count(party => reply_of(case, paper, party) == :off_calendar)
+    paper => case.people.parties.count(party => duty_of(case, paper, party)?.reply == :off_calendar)
   )
 }
 
 // It's none if the party hasn't been served.
-fn reply_of(case: Case, paper: Paper, party: Party) -> Reply? {
+pub fn duty_of(case: Case, paper: Paper, party: Party) -> Duty? {
+  claim every duty: Duty { has_duty(case, paper, party, duty) == (result == some(duty)) }
+  claim is_due(case, paper, party) == (result?.reply is some(:due(_)))
+  claim is_off_calendar(case, paper, party) == (result?.reply == :off_calendar)
+
+  ordinary = try ordinary_reply(case, paper, party)
+  agreed = case.agreed_day(paper.id, party.id)
+  Duty {
+    reply: extension.applied(case.court, ordinary, agreed),
+    is_extended: extension.has_effect(ordinary, agreed),
+  }
+}
+
+fn ordinary_reply(case: Case, paper: Paper, party: Party) -> Reply? {
   claim every reply: Reply {
     has_reply(case, paper, party, reply) == (result == some(reply))
   }
-
-  claim is_due(case, paper, party) == (result is some(:due(_)))
 
   served = try service.service_on(case.people, case.court, paper, party)
   prove every reply: Reply {
@@ -67,13 +90,16 @@ fn reply_of(case: Case, paper: Paper, party: Party) -> Reply? {
   served.reply
 }
 
-// For a paper that has a certificate, the list has the certificate's deadlines and no others.
+// For a paper that has a certificate, the list has the certificate's deadlines and no others, each
+// moved only by its own extension.
 pub proof fn agrees_with_certificate(case: Case, paper: Paper, today: Date) {
   require case.papers.has(paper) and case.papers.all_distinct(it => it.id)
   claim if deadlines(case) returns rows
       and certificate.certify(case.people, case.court, paper, today) returns some(signed) {
-    (every entry in signed.entries { has_row_for(paper, entry, rows) })
-      and every row in rows { row.paper != paper.id or is_certified(paper, signed, row) }
+    (every entry in signed.entries { has_row_for(case, paper, entry, rows) })
+      and every row in rows {
+        row.paper != paper.id or is_certified(case, paper, signed, row)
+      }
   }
 
   if deadlines(case) returns rows
@@ -88,7 +114,7 @@ pub proof fn agrees_with_certificate(case: Case, paper: Paper, today: Date) {
 
     parties = signed.entries.map(entry => entry.party)
     prove are_listed(case, paper, case.people.parties, rows)
-    prove every entry in signed.entries { has_row_for(paper, entry, rows) }
+    prove every entry in signed.entries { has_row_for(case, paper, entry, rows) }
     prove every party in case.people.parties {
       every reply: Reply {
         if has_reply(case, paper, party, reply) { parties.has(party) }
@@ -105,41 +131,83 @@ spec fn has_reply(case: Case, paper: Paper, party: Party, reply: Reply) -> Bool 
   rulebook.has_reply(case.people, case.court, paper, party, reply)
 }
 
+// `duty` is what this reply's own extension, if it has one, makes of its ordinary deadline.
+spec fn follows_from(case: Case, paper: Paper, party: Party, ordinary: Reply, duty: Duty) -> Bool {
+  agreed: Date? = case.extensions.get(ReplyId { paper: paper.id, party: party.id })
+  duty.is_extended == rulebook.is_extended(ordinary, agreed)
+    and rulebook.is_reply_as_extended(case.court, ordinary, agreed, duty.reply)
+}
+
+spec fn has_duty(case: Case, paper: Paper, party: Party, duty: Duty) -> Bool {
+  opaque
+
+  any ordinary: Reply {
+    has_reply(case, paper, party, ordinary) and follows_from(case, paper, party, ordinary, duty)
+  }
+}
+
 spec fn is_due(case: Case, paper: Paper, party: Party) -> Bool {
-  any day: Date { has_reply(case, paper, party, :due(day)) }
+  any duty: Duty { duty.reply is :due(_) and has_duty(case, paper, party, duty) }
+}
+
+spec fn is_off_calendar(case: Case, paper: Paper, party: Party) -> Bool {
+  any duty: Duty {
+    duty.reply == :off_calendar and has_duty(case, paper, party, duty)
+  }
 }
 
 spec fn count_due(case: Case, paper: Paper, parties: [Party]) -> Int {
   parties.count(party => is_due(case, paper, party))
 }
 
-spec fn row_for(paper: Paper, party: Party, day: Date) -> Deadline {
-  Deadline { day, paper: paper.id, title: paper.title, party: party.id, name: party.contact.name }
+spec fn row_for(paper: Paper, party: Party, day: Date, is_extended: Bool) -> Deadline {
+  Deadline {
+    day,
+    paper: paper.id,
+    title: paper.title,
+    party: party.id,
+    name: party.contact.name,
+    is_extended,
+  }
+}
+
+spec fn duty_in(row: Deadline) -> Duty {
+  Duty { reply: :due(row.day), is_extended: row.is_extended }
 }
 
 spec fn is_true_row(case: Case, row: Deadline) -> Bool {
   any paper in case.papers {
     any party in case.people.parties {
-      row == row_for(paper, party, row.day) and has_reply(case, paper, party, :due(row.day))
+      row == row_for(paper, party, row.day, row.is_extended)
+        and has_duty(case, paper, party, duty_in(row))
     }
   }
+}
+
+spec fn is_listed(paper: Paper, party: Party, duty: Duty, rows: [Deadline]) -> Bool {
+  :due(day) = duty.reply else return true
+  rows.has(row_for(paper, party, day, duty.is_extended))
 }
 
 spec fn are_listed(case: Case, paper: Paper, parties: [Party], rows: [Deadline]) -> Bool {
   every party in parties {
-    every day: Date {
-      if has_reply(case, paper, party, :due(day)) { rows.has(row_for(paper, party, day)) }
+    every duty: Duty {
+      if has_duty(case, paper, party, duty) { is_listed(paper, party, duty, rows) }
     }
   }
 }
 
-spec fn has_row_for(paper: Paper, entry: Entry, rows: [Deadline]) -> Bool {
-  :due(day) = entry.service.reply else return true
-  rows.has(row_for(paper, entry.party, day))
+spec fn has_row_for(case: Case, paper: Paper, entry: Entry, rows: [Deadline]) -> Bool {
+  every duty: Duty {
+    if follows_from(case, paper, entry.party, entry.service.reply, duty) {
+      is_listed(paper, entry.party, duty, rows)
+    }
+  }
 }
 
-spec fn is_certified(paper: Paper, signed: Certificate, row: Deadline) -> Bool {
+spec fn is_certified(case: Case, paper: Paper, signed: Certificate, row: Deadline) -> Bool {
   any entry in signed.entries {
-    entry.service.reply == :due(row.day) and row == row_for(paper, entry.party, row.day)
+    follows_from(case, paper, entry.party, entry.service.reply, duty_in(row))
+      and row == row_for(paper, entry.party, row.day, row.is_extended)
   }
 }

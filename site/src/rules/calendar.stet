@@ -53,6 +53,14 @@ pub fn Calendar.deadline(self, start: Int, allowance: Allowance) -> Date? {
   }
 }
 
+// This day if the court is open on it, or else the next that it is. It's none if that can't be
+// told from this calendar.
+pub fn Calendar.first_open_day(self, from: Date) -> Date? {
+  claim every day: Date { is_first_open_day(self, from, day) == (result == day) }
+
+  @nth_open_day(from.day_number(), 1)
+}
+
 // Counts open days, beginning with `from` itself.
 fn Calendar.nth_open_day(self, from: Int, count: DayCount) -> Date? {
   if from < @first.day_number() { return none }
@@ -95,6 +103,12 @@ pub spec fn is_deadline(calendar: Calendar, start: Int, allowance: Allowance, du
     :court_days(count) =>
       first <= start + 1 <= due and open_days(calendar, start + 1, due) == count - 1
   }
+}
+
+pub spec fn is_first_open_day(calendar: Calendar, from: Date, day: Date) -> Bool {
+  calendar.first <= from <= day
+    and is_court_day(calendar, day.day_number())
+    and open_days(calendar, from.day_number(), day.day_number()) == 0
 }
 
 // The days to be looked at begin before the calendar does, or it runs out of open ones.

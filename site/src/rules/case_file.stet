@@ -216,6 +216,10 @@ fn Case.place_of(self, id: PaperId) -> Size {
 
 pub fn Case.paper(self, id: PaperId) -> Paper? { @papers.first_where(paper => paper.id == id) }
 
+pub fn Case.agreed_day(self, paper: PaperId, party: PartyId) -> Date? {
+  @extensions.get(ReplyId { paper, party })
+}
+
 pub fn Case.papers_newest_first(self) -> List<Paper> {
   @papers.sorted_by(paper => paper.dated.day_number()).reversed()
 }

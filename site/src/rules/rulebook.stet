@@ -239,6 +239,29 @@ pub spec fn can_certify(people: Roster, paper: Paper, today: Date) -> Bool {
     }
 }
 
+// Rule 13: an agreed day counts only if the party has an ordinary deadline, and that's earlier.
+pub spec fn is_extended(ordinary: Reply, agreed: Date?) -> Bool {
+  match (ordinary, agreed) {
+    (:due(due), some(day)) => day.day_number() > due.day_number()
+    else => false
+  }
+}
+
+// The reply is then due on the agreed day, or on the next open one if that's closed.
+pub spec fn is_reply_as_extended(
+  court: Calendar,
+  ordinary: Reply,
+  agreed: Date?,
+  reply: Reply,
+) -> Bool {
+  if not is_extended(ordinary, agreed) { return reply == ordinary }
+  agreed is some(from) and match reply {
+    :due(day) => calendar.is_first_open_day(court, from, day)
+    :off_calendar => not any day: Date { calendar.is_first_open_day(court, from, day) }
+    :not_needed => false
+  }
+}
+
 // The rules give a party just one answer, even if two deliveries were complete on the same day.
 pub proof fn reply_is_unique(
   people: Roster,

@@ -71,7 +71,7 @@ fn set_weekday(weekday: Weekday, is_closed: Bool) {
   }
 }
 
-data Row { id: Text, day: Date, name: Text, title: Text, paper: Int }
+data Row { id: Text, day: Date, name: Text, title: Text, paper: Int, is_extended: Bool }
 pub Row is fields.Fields
 
 view Deadlines(deadlines: List<Deadline>) {
@@ -81,6 +81,7 @@ view Deadlines(deadlines: List<Deadline>) {
     name: it.name,
     title: it.title,
     paper: Int(it.paper),
+    is_extended: it.is_extended,
   })
 
   live columns = [
@@ -98,7 +99,10 @@ view Deadlines(deadlines: List<Deadline>) {
     >
       view cell(row, field) {
         match field {
-          "day" => "{dates.with_weekday(row.day)}"
+          "day" => <span>
+            "{dates.with_weekday(row.day)}"
+            if row.is_extended { " " <span class="badge primary">"Extended"</span> }
+          </span>
           "name" => "{row.name}"
           else => <button class="link" on.click={navigation.show_paper(PaperId(row.paper))}>
             {row.title}
