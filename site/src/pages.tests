@@ -1,5 +1,11 @@
 // Steps and questions that the page tests share. Their clock starts on Monday, March 1, 2027.
-import test_tabs { BrowserTab, css, role }
+import json
+import test_tabs { BrowserTab, css, open_tab, role }
+import ./rules/dates { date }
+import ./rules/extension { ReplyId }
+import ./rules/paper { PaperId }
+import ./rules/roster { PartyId }
+import ./sample
 
 pub const overtaken = "What this form edits has been changed or deleted, in another tab or by Undo, so nothing was saved. Cancel, and open it again."
 
@@ -87,4 +93,12 @@ pub fn read_certificate(tab: BrowserTab, button: Str) -> Text {
   tab.set_clipboard("")
   for target in [button, "Copy text", "Close"] { tab.click(target) }
   tab.copied() else ""
+}
+
+// Opens the sample, with this day on record as agreed for Tidewater's reply to the motion.
+pub fn open_extended(day: Str) -> BrowserTab {
+  tidewater = ReplyId { paper: PaperId(3), party: PartyId(2) }
+  tab = open_tab("/")
+  tab.store(:unsent, "case", json.encode(sample.sample_case().changed(:put_extension(tidewater, date(day)))))
+  tab
 }

@@ -5,7 +5,7 @@ import ../rules/dates
 import ../rules/misses
 import ../rules/paper { Delivery, Paper }
 import ../rules/roster { Party }
-import ../rules/service { Service }
+import ../rules/service { Reply, Service }
 import ../store
 import ../words/findings
 import ../words/names
@@ -55,7 +55,7 @@ pub view DayLine(day: Date, scale: Scale) {
 }
 
 // The words beside a lane say all that it shows, so screen readers skip it.
-pub view ServiceLane(paper: Paper, party: Party, served: Service?, scale: Scale) {
+pub view ServiceLane(paper: Paper, party: Party, served: Service?, reply: Reply?, scale: Scale) {
   live from = if scale.first < party.in_case.from { party.in_case.from } else { scale.first }
 
   <div class="lane" aria-hidden="true">
@@ -69,7 +69,7 @@ pub view ServiceLane(paper: Paper, party: Party, served: Service?, scale: Scale)
         ></span>
       }
       <DayLine day={paper.dated} scale={scale}/>
-      if served is some(it) and it.reply is :due(due) {
+      if served is some(it) and reply is some(:due(due)) {
         <ReplyTime delivery={it.delivery} due={due} scale={scale}/>
       }
       for delivery in paper.deliveries {

@@ -1,10 +1,11 @@
 // Works out what a timeline shows, and where.
 import time { Date }
+import ../rules/agenda
 import ../rules/calendar { Calendar }
+import ../rules/case_file { Case }
 import ../rules/dates
 import ../rules/paper { Paper }
 import ../rules/roster { Party, Person, Roster }
-import ../rules/service
 
 // The days that a timeline covers, both ends included. Each is as wide as the next.
 pub data Scale { first: Date, last: Date } where first <= last
@@ -28,11 +29,11 @@ pub fn scale_around(days: [Date], before: Int, after: Int) -> Scale {
 }
 
 // It begins ten days before the paper, where a recent change of lawyer will show.
-pub fn scale_for_paper(people: Roster, court: Calendar, paper: Paper) -> Scale {
+pub fn scale_for_paper(case: Case, paper: Paper) -> Scale {
   var days = paper.deliveries.map(delivery => delivery.day)
   days.extend([paper.dated, paper.dated.plus_days(7) else paper.dated])
-  for party in people.parties {
-    if service.service_on(people, court, paper, party)?.reply is some(:due(day)) { days.push(day) }
+  for party in case.people.parties {
+    if agenda.duty_of(case, paper, party)?.reply is some(:due(day)) { days.push(day) }
   }
 
   scale_around(days, before: 10, after: 2)

@@ -1,10 +1,5 @@
-import json
 import test_tabs { BrowserTab, css, in_row, open_tab }
-import ../pages { alerts, deadlines }
-import ../rules/dates { date }
-import ../rules/extension { ReplyId }
-import ../rules/roster { PartyId }
-import ../sample
+import ../pages { alerts, deadlines, open_extended }
 
 with test_tabs
 
@@ -109,10 +104,8 @@ test "a crowded day shows how many replies are due" {
 }
 
 test "an extended deadline is on its agreed day in the month, and is marked in the table" {
-  tidewater = ReplyId { paper: PaperId(3), party: PartyId(2) }
-  tab = open_january()
-  case = sample.sample_case().changed(:put_extension(tidewater, date("2027-01-26")))
-  tab.store(:unsent, "case", json.encode(case))
+  tab = open_extended("2027-01-26")
+  for target in ["Calendar", "Previous month", "Previous month"] { tab.click(target) }
   expect tab.texts(css(".day:has(.reply) .date")) == ["5", "22", "26"]
   expect tab.texts(css(".agenda tbody td:first-child"))[..3]
     == ["Tue, Jan 26, 2027 Extended", "Fri, Jan 22, 2027", "Tue, Jan 5, 2027"]

@@ -12,7 +12,9 @@
 .axis-row { margin: 0 10.5rem -1.1rem 12.5rem }
 .who, .due { display: flex; flex-direction: column; line-height: 1.35 }
 .due { align-items: end; text-align: end }
-.working { margin: 0.35rem 0 0; color: var(--muted-foreground); font-size: 0.82rem }
+.working, .extension { margin: 0.35rem 0 0; font-size: 0.82rem }
+.working { color: var(--muted-foreground) }
+.extended { color: var(--primary-text) }
 .not-owed { font-size: 0.85rem }
 
 @media (max-width: 48rem) {

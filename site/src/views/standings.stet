@@ -1,4 +1,5 @@
 // A row for each party that's owed the paper: whether it has been served, and when it must reply.
+import ../rules/agenda
 import ../rules/paper { Paper }
 import ../rules/roster { Party }
 import ../rules/service
@@ -13,7 +14,7 @@ pub view Standings(paper: Paper) {
   live others = store.people.parties
     .filter(party => not paper.must_reach(party))
     .map(party => "{party.contact.name} ({reckoning.why_not_entitled(paper, party)})")
-  live scale = layout.scale_for_paper(store.people, store.court, paper)
+  live scale = layout.scale_for_paper(store.case, paper)
 
   <section>
     <h3>"Service and reply deadlines"</h3>
@@ -30,6 +31,8 @@ pub view Standings(paper: Paper) {
 
 view Standing(paper: Paper, party: Party, scale: Scale) {
   live found = service.service_on(store.people, store.court, paper, party)
+  live duty = agenda.duty_of(store.case, paper, party)
+  live agreed = store.case.agreed_day(paper.id, party.id)
 
   <li class="standing">
     <div class="who">
@@ -37,7 +40,13 @@ view Standing(paper: Paper, party: Party, scale: Scale) {
       <small class="muted">{party.role.label}</small>
     </div>
     <div class="story">
-      <lanes.ServiceLane paper={paper} party={party} served={@found} scale={scale}/>
+      <lanes.ServiceLane
+        paper={paper}
+        party={party}
+        served={@found}
+        reply={@duty?.reply}
+        scale={scale}
+      />
       if @found is some(served) {
         <p class="working">
           "{reckoning.how_served(store.people, served.delivery)} "
@@ -46,13 +55,15 @@ view Standing(paper: Paper, party: Party, scale: Scale) {
       } else {
         <p class="working">"No time runs until a valid copy is sent."</p>
       }
+      if @agreed is some(day) {
+        <p class="extension">{reckoning.agreement(store.court, @found?.reply, day)}</p>
+      }
     </div>
     <div class="due">
-      if @found is some(served) {
-        if served.reply is :due(_) { <small class="muted">"Reply due"</small> }
-        <strong class.warning={served.reply == :off_calendar}>
-          {reckoning.reply(served.reply)}
-        </strong>
+      if @duty is some(duty) {
+        if duty.reply is :due(_) { <small class="muted">"Reply due"</small> }
+        <strong class.warning={duty.reply == :off_calendar}>{reckoning.reply(duty.reply)}</strong>
+        if duty.is_extended { <small class="extended">"Extended by agreement"</small> }
       } else {
         <strong class="badge danger">"Not served"</strong>
       }

@@ -2,6 +2,7 @@
 import time { Date }
 import ../rules/calendar { Calendar }
 import ../rules/dates
+import ../rules/extension
 import ../rules/paper { Delivery, Paper }
 import ../rules/roster { Party, Roster }
 import ../rules/service { Reply, Service }
@@ -41,6 +42,23 @@ pub fn working(court: Calendar, paper: Paper, served: Service) -> Text {
     "{transit}Counting {counted} gives {dates.month_and_day(end)}, which is closed ({why_closed(court, end)})."
   } else {
     "{transit}Due {counted}."
+  }
+}
+
+// What an agreed day does to the ordinary deadline, which is none if the party hasn't been served.
+pub fn agreement(court: Calendar, ordinary: Reply?, agreed: Date) -> Text {
+  day = dates.with_weekday(agreed)
+  some(:due(due)) = ordinary
+    else return "The extension to {day} is kept, and applies again once there’s an ordinary deadline."
+  if not extension.has_effect(:due(due), agreed) {
+    return "The extension to {day} has no effect, since the ordinary deadline is no earlier."
+  }
+
+  extended = "The ordinary deadline, {dates.with_weekday(due)}, was extended by agreement to {day}."
+  match extension.applied(court, :due(due), agreed) {
+    :due(open) if open == agreed => extended
+    :due(_) => "{extended} That day is closed ({why_closed(court, agreed)}), so the reply is due on the next open one."
+    else => "{extended} Extend the court’s calendar to work out the deadline."
   }
 }
 
