@@ -8,6 +8,7 @@ import ../views/certificate_dialog { CertificateDialog, FilingDialog }
 import ./caption_form { CaptionForm }
 import ./closure_form { ClosureForm }
 import ./delivery_form { DeliveryForm }
+import ./extension_form { ExtensionForm }
 import ./files { OpenDialog }
 import ./lawyer_form { LawyerForm }
 import ./paper_form { PaperForm }
@@ -16,6 +17,7 @@ import ./unmark_dialog { UnmarkDialog }
 
 pub type Form =
   | delivery(Paper, Delivery)
+  | extension(Paper, Party)
   | paper(Paper)
   | party(Party)
   | lawyer(Lawyer)
@@ -52,6 +54,12 @@ pub view OpenForm() {
       key={delivery.id}
       paper={store.case.paper(paper.id) else paper}
       first={delivery}
+    />
+    // So is an extension, by its paper and its party.
+    :extension(paper, party) => <ExtensionForm
+      key="{Int(paper.id)} {Int(party.id)}"
+      paper={store.case.paper(paper.id) else paper}
+      party={store.people.party(party.id) else party}
     />
   }
 }

@@ -14,6 +14,7 @@
 .due { align-items: end; text-align: end }
 .working, .extension { margin: 0.35rem 0 0; font-size: 0.82rem }
 .working { color: var(--muted-foreground) }
+.due button { margin-top: 0.15rem; font-size: 0.82rem }
 .extended { color: var(--primary-text) }
 .not-owed { font-size: 0.85rem }
 

@@ -1,4 +1,5 @@
 // A row for each party that's owed the paper: whether it has been served, and when it must reply.
+import ../forms/editor
 import ../rules/agenda
 import ../rules/paper { Paper }
 import ../rules/roster { Party }
@@ -66,6 +67,16 @@ view Standing(paper: Paper, party: Party, scale: Scale) {
         if duty.is_extended { <small class="extended">"Extended by agreement"</small> }
       } else {
         <strong class="badge danger">"Not served"</strong>
+      }
+      if @agreed is not none or @found?.reply is some(:due(_)) {
+        label = if @agreed is none { "Add extension" } else { "Edit extension" }
+        <button
+          class="link"
+          aria-label="{label} for {party.contact.name}"
+          on.click={editor.show(:extension(paper, party))}
+        >
+          {label}
+        </button>
       }
     </div>
   </li>
