@@ -1,6 +1,7 @@
 import test_tabs { BrowserTab, css, open_tab }
 import ../pages {
-  alerts, deadlines, mark_undelivered, open_paper, read_certificate, sign, start_copy, statuses,
+  alerts, deadlines, mark_undelivered, open_paper, overtaken, read_certificate, sign, start_copy,
+  statuses,
 }
 
 with test_tabs
@@ -197,4 +198,75 @@ test "a reply moves off an agreed day that's closed, whether it was then or is l
   tab.click("Save")
   expect tab.texts(css(".day:has(.reply) .date")) == ["11"]
   expect listed(tab, motion)[0] == "Thu, Mar 11, 2027 Extended"
+}
+
+test "if two tabs edit the same extension, the later Save or Remove is refused" {
+  (one, other) = (open_tab("/"), open_tab("/"))
+  extend(one, tidewater, "2027-02-02")
+  start_extension(other, tidewater, "2027-02-09")
+  extend(one, tidewater, "2027-02-16")
+  for button in ["Save", "Remove extension"] {
+    other.click(button)
+    expect alerts(other) == [overtaken] and other.value("Extended to") == "2027-02-09"
+  }
+
+  expect deadlines(one)[0] == "{tidewater}: Tue, Feb 16, 2027"
+}
+
+test "another tab's extension neither stops a form for something else nor is lost to it" {
+  set_time_limit(120s)
+  (one, other) = (open_tab("/"), open_tab("/"))
+  match each("extension", "paper", "party") {
+    "extension" => start_extension(other, "Brightline Refrigeration", "2027-02-09")
+    "paper" => other.click("Edit paper")
+    else => for target in ["People", "Edit {tidewater}"] { other.click(target) }
+  }
+
+  extend(one, tidewater, "2027-02-02")
+  other.click("Save")
+  expect other.count(css("dialog")) == 0 and deadlines(one)[0] == "{tidewater}: Tue, Feb 2, 2027"
+}
+
+const forms_that_delete: List<List<Text>> = [
+  ["Edit paper"],
+  ["People", "Edit Brightline Refrigeration"],
+]
+
+test "a paper or a party isn't deleted over an extension that another tab has given it" {
+  set_time_limit(120s)
+  (one, other) = (open_tab("/"), open_tab("/"))
+  for target in each(forms_that_delete) { other.click(target) }
+  extend(one, "Brightline Refrigeration", "2027-02-02")
+  other.click("Delete")
+  expect alerts(other) == [overtaken]
+  expect deadlines(one)[2] == "Brightline Refrigeration: Tue, Feb 2, 2027"
+}
+
+test "no extension is saved for a paper or a party that another tab has deleted" {
+  set_time_limit(120s)
+  (one, other) = (open_tab("/"), open_tab("/"))
+  start_extension(other, "Brightline Refrigeration", "2027-02-02")
+  for target in each(forms_that_delete) + ["Delete"] { one.click(target) }
+  other.click("Save")
+  expect alerts(other) == [form_dialog.stale]
+}
+
+test "an open form goes by the ordinary deadline as another tab leaves it" {
+  (one, other) = (open_tab("/"), open_tab("/"))
+  start_extension(other, tidewater, "2027-01-22")
+  set_kind(one, "pleading")
+  other.click("Save")
+  expect alerts(other) == ["It has to be later than the ordinary deadline, Mon, Jan 25, 2027."]
+}
+
+test "a certificate that's open is filed as it was, though another tab gives an extension" {
+  (one, other) = (open_tab("/"), open_tab("/"))
+  for tab in [one, other] { open_paper(tab, opposition) }
+  other.click("Certificate")
+  items = other.texts(css(".certificate li"))
+  extend(one, "Hattie Lindqvist", "2027-01-12")
+  sign(other, "2026-12-22")
+  other.click("Filed certificate")
+  expect other.texts(css(".certificate li")) == items
+  expect statuses(one)[1] == "Filed" and deadlines(one)[3] == "Hattie Lindqvist: Tue, Jan 12, 2027"
 }
