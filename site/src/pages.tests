@@ -99,6 +99,10 @@ pub fn read_certificate(tab: BrowserTab, button: Str) -> Text {
 pub fn open_extended(day: Str) -> BrowserTab {
   tidewater = ReplyId { paper: PaperId(3), party: PartyId(2) }
   tab = open_tab("/")
-  tab.store(:unsent, "case", json.encode(sample.sample_case().changed(:put_extension(tidewater, date(day)))))
+  tab.store(
+    :unsent,
+    "case",
+    json.encode(sample.sample_case().changed(:put_extension(tidewater, date(day)))),
+  )
   tab
 }

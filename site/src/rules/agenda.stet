@@ -1,6 +1,6 @@
 // Every reply deadline in a case.
 import time { Date }
-import ./case_file { Case }
+import ./case_file { Case, Change }
 import ./certificate { Certificate, Entry }
 import ./extension { ReplyId }
 import ./paper { Paper, PaperId }
@@ -120,6 +120,19 @@ pub proof fn agrees_with_certificate(case: Case, paper: Paper, today: Date) {
         if has_reply(case, paper, party, reply) { parties.has(party) }
       }
     }
+  }
+}
+
+// Setting or removing an extension moves no reply but its own, and never to before the ordinary
+// day.
+pub proof fn extension_moves_only_its_own(case: Case, change: Change, paper: Paper, party: Party) {
+  claim if change is :put_extension(id, _) | :remove_extension(id)
+      and case.changed(change) returns after {
+    (id == ReplyId { paper: paper.id, party: party.id }
+        or duty_of(after, paper, party) == duty_of(case, paper, party))
+      and if duty_of(after, paper, party)?.reply is some(:due(day)) {
+        ordinary_reply(case, paper, party) is some(:due(ordinary)) and ordinary <= day
+      }
   }
 }
 

@@ -58,7 +58,16 @@ pub fn Calendar.deadline(self, start: Int, allowance: Allowance) -> Date? {
 pub fn Calendar.first_open_day(self, from: Date) -> Date? {
   claim every day: Date { is_first_open_day(self, from, day) == (result == day) }
 
-  @nth_open_day(from.day_number(), 1)
+  found = @nth_open_day(from.day_number(), 1)
+  prove every day: Date { is_first_open_day(self, from, day) == (found == day) } by {
+    // The first open day is the deadline of a single day's allowance from the day before.
+    if is_first_open_day(self, from, day) {
+      other = (found else day).day_number()
+      deadline_is_unique(self, from.day_number() - 1, :days(1), day.day_number(), other)
+    }
+  }
+
+  found
 }
 
 // Counts open days, beginning with `from` itself.

@@ -129,6 +129,11 @@ pub fn Case.changed(self, change: Change) -> Case {
     }
   }
 
+  // An extension leaves alone all that a certificate, a filing or an ordinary deadline depends on.
+  claim if succeeds and change is :put_extension(_, _) | :remove_extension(_) {
+    identical(result, Case { ..self, extensions: result.extensions })
+  }
+
   var next = @edited(change)
   spec edited = next
   proof valid_edit_is_sound(self, change, edited)

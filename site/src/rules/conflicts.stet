@@ -72,8 +72,8 @@ fn agree_on<T: Equal + Copy + Owned>(earlier: [T], later: [T], is_meant: fn(T) -
 }
 
 fn agree_on_extensions(opened: Case, now: Case, is_meant: fn(ReplyId) -> Bool) -> Bool {
-  opened.extensions.filter((reply, _) => is_meant(reply))
-    == now.extensions.filter((reply, _) => is_meant(reply))
+  replies = opened.extensions.keys() + now.extensions.keys()
+  replies.all(it => not is_meant(it) or opened.extensions.get(it) == now.extensions.get(it))
 }
 
 fn particulars(case: Case, id: PaperId) -> Paper? {

@@ -3,6 +3,7 @@ import ../rules/case_file { Case }
 import ../rules/certificate { Certificate, Entry }
 import ../rules/dates
 import ../rules/differences
+import ../rules/extension { Extensions }
 import ../rules/filing { Amendment, Filing, Item, Statement, Wording }
 import ../rules/filing_rules
 import ../rules/paper { Delivery, Paper }
@@ -25,6 +26,19 @@ pub fn to_file(case: Case, paper: Paper, signed: Certificate) -> Filing {
     words: wording(case, paper, signed, stated),
     statement: stated,
     names: names.everyone(case.people),
+  }
+}
+
+// Whatever extensions a case has, a certificate has the same words and facts.
+pub proof fn ignores_extensions(
+  case: Case,
+  extensions: Extensions,
+  paper: Paper,
+  signed: Certificate,
+) {
+  claim if to_file(case, paper, signed) returns one
+      and to_file(Case { ..case, extensions }, paper, signed) returns other {
+    one == other
   }
 }
 
