@@ -35,11 +35,11 @@ test "the rules say what counts as a leak, and what happens to old forms and cal
   }
 }
 
-test "the rules cover undelivered copies, filing and amending" {
+test "the rules cover undelivered copies, filing, amending and extensions" {
   tab = open_tab("/")
   tab.click("Rules")
   expect tab.texts(css(".rules li h3"))[8..]
-    == ["Copies that come back", "Filing", "While a filing holds", "Amending"]
+    == ["Copies that come back", "Filing", "While a filing holds", "Amending", "Agreed extensions"]
 }
 
 test "every screen, and the widest form, fits a phone" {

@@ -64,6 +64,12 @@ pub view RulesScreen() {
       <Rule title="Amending">
         "A paper whose filing no longer holds shows its problems or, with none, is “To amend”. It offers a First Amended Certificate of Service, then a Second, and so on. That meets every rule for a certificate, gives the date of the one it replaces, states each difference from that one, and gives the whole service afresh. Earlier ones stay readable, marked as superseded. If the differences go away, the paper is “Filed” again. The Calendar always gives the current deadlines."
       </Rule>
+      <Rule title="Agreed extensions">
+        "A party whose reply has a due date can be given an extension on that paper, to a day that’s later than its ordinary deadline, which is the one that these rules give. It can be changed or removed. The reply is then due on the agreed day, or on the next open one if that’s closed, and no day is given if the calendar doesn’t reach it. No other party’s or paper’s deadline moves."
+        <p>
+          "If the ordinary deadline comes to be on the agreed day or after it, the ordinary one applies. A party with no ordinary deadline has no extended one, but its extension is kept, and applies again when it has one. A certificate gives the ordinary deadline, so an extension is no difference from a filing. Deleting a paper or a party deletes its extensions."
+        </p>
+      </Rule>
     </ol>
     <section>
       <h3>"Correcting the record"</h3>

@@ -15,7 +15,6 @@
 .working, .extension { margin: 0.35rem 0 0; font-size: 0.82rem }
 .working { color: var(--muted-foreground) }
 .due button { margin-top: 0.15rem; font-size: 0.82rem }
-.extended { color: var(--primary-text) }
 .not-owed { font-size: 0.85rem }
 
 @media (max-width: 48rem) {
