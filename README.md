@@ -14,7 +14,8 @@ is written in Stet, whose pages are experimental. It has only been tried in Chro
 
 It opens on a sample case whose newest motion has three mistakes. Press **Record** and **Mark
 retrieved** to put them right, and then **Certificate** to print, copy or download it, and to
-mark it as filed. If a copy comes back, edit its delivery and tick **Came back undelivered**.
+mark it as filed. If a copy comes back, edit its delivery and tick **Came back undelivered**. If
+counsel agree on more time to reply, press **Add extension** in the party's row.
 
 - **Papers** says what's wrong and what to send, and draws each party's lawyers, copies and deadline.
 - **People** has the parties, the lawyers' dates of acting and the consents to email.
@@ -164,16 +165,22 @@ and at the end of [calendar.stet](site/src/rules/calendar.stet):
 - A certificate is offered for filing exactly when the paper has no problems, has no filing that
   holds, and rule 10 allows the day, with the same exception. The facts kept with it are then true.
 - A valid delivery to a lawyer covers exactly the entitled parties that the lawyer then acted for.
-- A deadline is the one day that the case's calendar gives for the numbers of days in rules 6 and 7.
-  It's never a closed day, and it's withheld exactly when the count goes outside the calendar.
-- The Calendar's list has each served party's deadline once, and nothing else. For a paper that has a
-  certificate, they're the certificate's deadlines. The count of those outside the calendar is right.
+- An ordinary deadline is the one day that the case's calendar gives for the numbers of days in rules
+  6 and 7. It's never a closed day, and it's withheld exactly when the count goes outside the calendar.
+- With an agreed day that's later, the reply is due on the first open day from then, and that's
+  withheld exactly when the calendar has none. Any other extension changes nothing. So none makes a
+  deadline earlier, puts it on a closed day, or gives one to a party that has no ordinary deadline.
+- The Calendar's list has each served party's deadline once, as extended, and nothing else. It marks
+  just those that an extension moved. For a paper that has a certificate, they're the certificate's
+  deadlines, each moved only by its own extension. The count of those outside the calendar is right.
+- A certificate's words and facts are the same whatever extensions the case has.
 - Every missed party and every leak that hasn't been retrieved is found, and no other party or
   delivery in the case is reported as one. For a party that's owed the paper, a copy is put down to
   a former lawyer exactly when it went to one of theirs.
 - The advice on what to send names exactly the missed parties. Each copy that it suggests serves the
   parties named, by any of the methods offered, and leaks nothing.
 - The delivery form's check passes no day of sending, retrieval or coming back that's after today.
+- The extension form's check passes exactly the days that are later than the ordinary deadline.
 
 For any change to a case, against [change_rules.stet](site/src/rules/change_rules.stet) and
 [soundness.stet](site/src/rules/soundness.stet):
@@ -186,14 +193,18 @@ For any change to a case, against [change_rules.stet](site/src/rules/change_rule
   replaces the whole case.
 - It makes the edit that was asked for, and leaves every other record and delivery as it was, apart
   from reopening leaks. A longer calendar leaves the days that it already had open or closed.
+- Every extension is kept, unless the change sets or removes it, deletes its paper or its party, or
+  replaces the whole case.
+- Setting or removing an extension moves no other party's or paper's deadline. It leaves the people,
+  the calendar and the papers as they were, and those and today are all that decide what's Filed.
 - Leaked material is marked retrieved only if it already was, from the same hands on that day, or
   the change itself reports that attachment back. Whose hands a copy is in goes by the addresses on
   record before the change. A retrieval that accounts for all that leaked is kept.
 - A case from before the rules on stray post and lapsed clearances keeps just those retrievals that
   account for all that now leaks, and its papers are otherwise as they were.
-- A party, lawyer, paper, delivery, closed date or caption that was added, corrected or deleted since
-  a form opened is still so after the form's change, apart from reopening leaks. If nothing was done
-  meanwhile, any change that fits is accepted.
+- A party, lawyer, paper, delivery, extension, closed date or caption that was added, corrected or
+  deleted since a form opened is still so after the form's change, apart from reopening leaks. If
+  nothing was done meanwhile, any change that fits is accepted.
 - A filing that was marked or unmarked since a form opened stays so. Nothing is filed if the people,
   the calendar or the paper have changed since the certificate was drawn.
 
@@ -201,8 +212,8 @@ For any change to a case, against [change_rules.stet](site/src/rules/change_rule
 
 - They end at the values that the screens are given, and begin at the change that a form sends. That
   includes the form's list of the attachments that came back, the confirmation that it sends, the
-  case as it stood when the form was opened, the filing that the certificate's dialog sends, and which
-  day is today.
+  case as it stood when the form was opened, the filing that the certificate's dialog sends, the
+  ordinary deadline that the extension form checks against, and which day is today.
 - Opening a file, Undo and Redo put a whole case in place, with its retrievals, dates and filings as
   they are.
   A file that was edited by hand may also have blank names or addresses on record, which no form allows.
