@@ -149,75 +149,83 @@ These must always hold:
 
 ## What's proved
 
-For any parties, dates, deliveries and calendar, against a separate statement of the rules in
-[rulebook.stet](site/src/rules/rulebook.stet), [filing_rules.stet](site/src/rules/filing_rules.stet)
-and at the end of [calendar.stet](site/src/rules/calendar.stet):
+These hold for any parties, dates, deliveries and calendar. They're proved against a second statement
+of the rules, in [rulebook.stet](site/src/rules/rulebook.stet),
+[filing_rules.stet](site/src/rules/filing_rules.stet) and at the end of
+[calendar.stet](site/src/rules/calendar.stet). A copy is *valid* if the rules above let it count. That
+doesn't mean that it went to the right address, which only matters for email and sealed post.
+
+Service and certificates:
 
 - A certificate is made exactly when rule 8 is met. It lists exactly the entitled parties, each with
-  a recorded delivery that was valid on its day and was the first to be complete, and it lists every
-  delivery that leaked. That includes sealed material that was emailed to an unknown address, posted
-  to one that's neither on record nor confirmed, or sent under a clearance that had lapsed.
-- A copy that came back serves nobody and starts no deadline, it leaks as it would otherwise, and a
-  certificate lists every such copy.
-- A paper is Filed only if it has no problems and all the facts kept with its latest filing, as rule 11
-  lists them, are still true. If they are, it's Filed, unless a file that was edited by hand gives a
-  party twice in that filing. Otherwise it has problems, has never been filed, or has a difference.
-- A certificate is offered for filing exactly when the paper has no problems, has no filing that
-  holds, and rule 10 allows the day, with the same exception. The facts kept with it are then true.
+  the first valid copy to be complete.
+- It lists every copy that leaked under rule 5, and every copy that came back.
+- A copy that came back serves nobody and starts no deadline. It leaks just as it would otherwise.
 - A valid delivery to a lawyer covers exactly the entitled parties that the lawyer then acted for.
-- An ordinary deadline is the one day that the case's calendar gives for the numbers of days in rules
-  6 and 7. It's never a closed day, and it's withheld exactly when the count goes outside the calendar.
-- With an agreed day that's later, the reply is due on the first open day from then, and that's
-  withheld exactly when the calendar has none. Any other extension changes nothing. So none makes a
-  deadline earlier, puts it on a closed day, or gives one to a party that has no ordinary deadline.
-- The Calendar's list has each served party's deadline once, as extended, and nothing else. It marks
-  just those that an extension moved. For a paper that has a certificate, they're the certificate's
-  deadlines, each moved only by its own extension. The count of those outside the calendar is right.
-- A certificate's words and facts are the same whatever extensions the case has.
-- Every missed party and every leak that hasn't been retrieved is found, and no other party or
-  delivery in the case is reported as one. For a party that's owed the paper, a copy is put down to
-  a former lawyer exactly when it went to one of theirs.
-- The advice on what to send names exactly the missed parties. Each copy that it suggests serves the
-  parties named, by any of the methods offered, and leaks nothing.
+- Every missed party and every leak that hasn't been retrieved is found, with no false alarms. A copy
+  is said to have gone to an entitled party's former lawyer exactly when it did.
+- The advice on what to send names exactly the missed parties. Each copy, sent on the day advised by
+  any of the methods offered, serves the parties named and leaks nothing.
 - The delivery form's check passes no day of sending, retrieval or coming back that's after today.
+
+Deadlines:
+
+- An ordinary deadline is the day that rules 6 and 7 give on the case's calendar, and is never a
+  closed day. It's withheld exactly when the count goes outside the calendar.
+- If a later day is agreed, the reply is due on it, or on the next open day. It's withheld exactly when
+  the calendar has no such day. No extension makes a deadline earlier, or gives one to a party that
+  has no ordinary deadline.
 - The extension form's check passes exactly the days that are later than the ordinary deadline.
+- The Calendar's list has each served party's deadline once, and nothing else. It marks just those that
+  an extension moved, and the count of those outside the calendar is right. Apart from extensions,
+  its days are the ones that a fresh certificate gives.
 
-For any change to a case, against [change_rules.stet](site/src/rules/change_rules.stet) and
-[soundness.stet](site/src/rules/soundness.stet):
+Filings:
 
-- A change is accepted unless it would name something that isn't there, use an id twice, leave a
+- A paper is Filed only if it has no problems, and its latest filing's facts are all still true. Those
+  are the facts in rule 11, which are kept beside the filing's words.
+- When that's so, it's Filed, and no further certificate is offered. Otherwise one is offered exactly
+  when the paper has no problems and rule 10 allows the day, and its facts are true. This leaves out a
+  filing that lists a party twice, which only a file that was edited by hand can have.
+- A certificate's words and facts are the same whatever extensions the case has.
+
+The rest hold for any change to a case, short of replacing all of it. They're proved against
+[change_rules.stet](site/src/rules/change_rules.stet) and [soundness.stet](site/src/rules/soundness.stet).
+
+- A change is refused exactly when it would name something that isn't there, use an id twice, leave a
   paper with no filer or the court with no open weekday, have a copy come back that was handed over or
-  not yet sent, or delete a paper that has a filing. That's checked at run time, on every change and
-  every load, and the check is proved to refuse just those changes.
-- Every filing stays on its paper, word for word, unless the change unmarks it as the latest or
-  replaces the whole case.
-- It makes the edit that was asked for, and leaves every other record and delivery as it was, apart
-  from reopening leaks. A longer calendar leaves the days that it already had open or closed.
-- Every extension is kept, unless the change sets or removes it, deletes its paper or its party, or
-  replaces the whole case.
-- Setting or removing an extension moves no other party's or paper's deadline. It leaves the people,
-  the calendar and the papers as they were, and those and today are all that decide what's Filed.
-- Leaked material is marked retrieved only if it already was, from the same hands on that day, or
-  the change itself reports that attachment back. Whose hands a copy is in goes by the addresses on
-  record before the change. A retrieval that accounts for all that leaked is kept.
+  not yet sent, or delete a paper that has a filing. That the records fit together is checked on every
+  change and every load, and that check is proved right.
+- A change makes the edit that was asked for. It leaves every other record as it was, apart from
+  reopening leaks. A longer calendar leaves the days that it already had open or closed.
+- Every filing stays on its paper, word for word, unless it's the latest and is unmarked.
+- Every extension is kept, unless it's changed or removed, or its paper or its party is deleted.
+- Setting or removing an extension moves no other deadline, and changes nothing that decides whether
+  a paper is Filed.
+- Leaked material counts as retrieved only if the change reports it back, or it had already come back
+  from the same hands on the same day. Whose hands those are goes by the addresses on record before
+  the change. A retrieval that accounts for all that leaked is kept.
 - A case from before the rules on stray post and lapsed clearances keeps just those retrievals that
-  account for all that now leaks, and its papers are otherwise as they were.
-- A party, lawyer, paper, delivery, extension, closed date or caption that was added, corrected or
-  deleted since a form opened is still so after the form's change, apart from reopening leaks. If
-  nothing was done meanwhile, any change that fits is accepted.
-- A filing that was marked or unmarked since a form opened stays so. Nothing is filed if the people,
-  the calendar or the paper have changed since the certificate was drawn.
+  account for all that now leaks. Its papers are otherwise as they were.
+- A form undoes nothing that was stored while it was open: no change to a party, lawyer, paper,
+  delivery, extension, closed date or caption, and no marking or unmarking of a filing. It may still
+  reopen a leak. If nothing was stored meanwhile, it's refused only as any change would be.
+- Nothing is filed if the people, the calendar or the paper have changed since the certificate was
+  last drawn.
 
 ## Where the proofs stop
 
-- They end at the values that the screens are given, and begin at the change that a form sends. That
-  includes the form's list of the attachments that came back, the confirmation that it sends, the
-  case as it stood when the form was opened, the filing that the certificate's dialog sends, the
-  ordinary deadline that the extension form checks against, and which day is today.
-- Opening a file, Undo and Redo put a whole case in place, with its retrievals, dates and filings as
-  they are.
-  A file that was edited by hand may also have blank names or addresses on record, which no form allows.
-- Certifying and changing a case are proved never to panic. The other claims are about calls that return.
+- They end at the values that the screens are given, and begin at the change that a form sends. So it
+  isn't proved that a form sends what you entered, or gives its check the right case, deadline and date
+  for today. There's a known bug here: if **Signed on** isn't a real date, a certificate can be printed
+  and filed under another day ([REVIEWS.md](REVIEWS.md)).
+- They don't cover the browser's storage. If two tabs save at the same instant, one change can be lost
+  without warning.
+- New case, opening a file, Undo and Redo put a whole case in place, with its retrievals, dates,
+  filings and extensions as they are. So they can take a filing or an extension away. A file that was
+  edited by hand may also have blank names or addresses on record, which no form allows.
+- Certifying and changing a case are proved never to crash. The rest is proved to be right whenever it
+  gives an answer.
 
 ## What's only tested
 
