@@ -64,3 +64,73 @@ I saw each of these. They follow from README.md's rules or known limits, but cou
 8. **A stored case that can't be read is replaced at the next save.** I tried one marked as from a later
    release. The page shows the sample with a warning, which goes at that save. The browser keeps the
    old text, but the page has no way to get it back.
+
+## January 9, 2027, of bd569a4 (a second look)
+
+The code is as it was for the review above, so its two bugs stand. I looked where it didn't, and drove
+the built page in Chromium with real keys and clicks. Again, today is March 1, 2027, and each case starts
+from the sample.
+
+These showed nothing wrong:
+
+- A new case typed in from nothing to a filing, with two parties of one name, quotes and an emoji. It
+  was the same after a reload, and after a trip through a file.
+- Replacing a case and getting it back by Undo or from its file. A file with a byte order mark, and
+  the sample rewritten in each of the three earlier formats.
+- Cases of 200 and 330 filed papers, of 3.6 and 5.9 MB. No step took two seconds. The larger was
+  reported as not stored, and could still be edited, saved to a file and opened again.
+- Scrolling through 154 deliveries and 151 differences, and printing a paper with that many deliveries.
+- A tab that was frozen, or left and reached again by Back, while another changed a filed paper.
+- Today's date in six locales, including Thai and Persian, from UTC−10 to UTC+14.
+
+### Bugs
+
+**1. A paper's form drops a party whose name was typed but not picked, and says that it's saved.**
+
+- Input: press **New paper**, give it a title, and add a sealed attachment, Exhibit D. In **Cleared to
+  see it**, type `Hattie Lindqvist` and press Tab. Her name stays in the field. Press **Save**.
+- Right answer: she's cleared, or the form stays open and says that she hasn't been picked. It showed
+  her full name under that heading when it was saved.
+- What it did: it said "Saved", and cleared nobody. The paper's page says so, but not as a problem.
+  Send today says to leave Exhibit D out of her copy. Following it makes the paper Ready, and the
+  certificate says of her, "This party is not cleared for sealed Exhibit D." Under rule 5, a cleared
+  party with such a copy hasn't been served.
+- Likewise, a second filer that's typed in **Filed by** is dropped at a click on Save. A misspelled
+  name, such as `Hattie Lindquist`, shows "No matches", and Enter then saves the form without it.
+
+**2. Whom to serve on gives today's answers for a day that it can't read.**
+
+- Input: in People, type 12/30/26 in **Whom to serve on**.
+- Right answer: Priya Raman for Okafor, as 12/30/2026 gives, or else no answer.
+- What it did: it gave Daniel Voss, at dan@vosslaw.example. On that day he wasn't acting, and had given
+  no consent. The field gets a red outline, but nothing says that the list is for today. Leaving the
+  field empties it, and the list stays. 11/31/2026 does the same. It's like the last review's first bug,
+  on another screen, and nothing is stored.
+
+**3. The Calendar's search doesn't find a deadline by the words that its table shows.**
+
+- Input: in the motion, extend Tidewater to February 2. Its row in the Calendar reads "Tue, Feb 2, 2027
+  Extended". Search for `Tue, Feb 2, 2027`, or for `Extended`.
+- Right answer: that row, as `Feb 2` gives.
+- What it did: "No results", as if nothing were due that day, or extended.
+
+### For the owner to decide
+
+I saw each of these. They follow from README.md's rules or the page's design, but could hurt someone.
+
+1. **A clearance has no date, so a later one rewrites the past.** Fix the motion, with Park's Exhibit C
+   retrieved on January 6, and file. Then clear Brightline for it, as a later order might. The amended
+   certificate withdraws the leak, and says that Brightline's copy included Exhibit C. Nobody is told to
+   send it again, though Park no longer has it.
+2. **A sealed copy by hand never goes astray.** Record Voss's Exhibit C by hand at 905 Union Avenue, which
+   is Park's office. It serves Okafor, and no leak is found. Rule 5 covers only post and email.
+3. **Sealed material is advised for a party that has since left.** Make January 10 Okafor's last day in
+   the case. On March 1, Send today still says to send Voss Exhibit C, and that starts a deadline.
+4. **Enter in Filed by adds a filer.** In the motion's form, click in that field and press Enter twice, as
+   if to save. The first adds Tidewater, and the second saves. Tidewater is then owed no copy.
+5. **A party that a filed certificate names can be deleted at one press,** if it was served through a
+   lawyer. Deleting Brightline takes its three deadlines off the Calendar, and only the filed paper says
+   that anything is amiss. A delivery with an open leak goes as easily, and is then never disclosed.
+   Undo brings either back, but only until a reload.
+6. **An email address with an accent can't be given a consent.** `josé@bufete.example` and
+   `a@münchen.example` are both refused, with "Each consent needs a whole email address."
