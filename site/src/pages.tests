@@ -66,6 +66,15 @@ pub fn retrieve(tab: BrowserTab, holder: Str, day: Str) {
   tab.click("Save")
 }
 
+// Changes someone's address on record, and goes back to Papers.
+pub fn move(tab: BrowserTab, name: Str, address: Str) {
+  tab.click("People")
+  tab.click("Edit {name}")
+  tab.type("Address", address)
+  tab.click("Save")
+  tab.click("Papers")
+}
+
 // `delivery` is as in "Jan 5 delivery to Celia Park".
 pub fn mark_undelivered(tab: BrowserTab, delivery: Str, day: Str) {
   tab.click("Edit the {delivery}")
@@ -93,6 +102,13 @@ pub fn read_certificate(tab: BrowserTab, button: Str) -> Text {
   tab.set_clipboard("")
   for target in [button, "Copy text", "Close"] { tab.click(target) }
   tab.copied() else ""
+}
+
+// Offers a file to Open a case.
+pub fn drop_file(tab: BrowserTab, contents: [u8]) {
+  for target in ["Case", "Open a case…"] { tab.click(target) }
+  tab.add_file("case.json", "application/json", contents)
+  tab.drop_files(css(".drop-zone"), ["case.json"])
 }
 
 // Opens the sample, with this day on record as agreed for Tidewater's reply to the motion.

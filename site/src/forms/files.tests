@@ -1,6 +1,6 @@
 import json
 import test_tabs { BrowserTab, css, open_tab }
-import ../pages { alerts, deadlines, fix_the_motion, pick, problems, type_address }
+import ../pages { alerts, deadlines, drop_file, fix_the_motion, pick, problems, type_address }
 import ../rules/calendar { Closure }
 import ../rules/case_file { Change }
 import ../rules/dates { date }
@@ -27,12 +27,6 @@ fn start_case(tab: BrowserTab, changes_the_tick: Bool = false) {
     ("Who signs the certificates", "Jo Reed"),
   ])
   tab.click("Save")
-}
-
-fn drop_file(tab: BrowserTab, contents: [u8]) {
-  choose(tab, "Open a case…")
-  tab.add_file("case.json", "application/json", contents)
-  tab.drop_files(css(".drop-zone"), ["case.json"])
 }
 
 test "a case goes from nothing to a certificate" {

@@ -1,6 +1,6 @@
 // Sealed material that's sent by mail or courier to an address that isn't on record.
 import test_tabs { BrowserTab, css, open_tab }
-import ../pages { deadlines, fix_the_motion, problems, retrieve, start_copy, type_address }
+import ../pages { deadlines, fix_the_motion, move, problems, retrieve, start_copy, type_address }
 
 with test_tabs
 
@@ -10,13 +10,7 @@ const edit_voss = "Edit the Jan 6 delivery to Daniel Voss"
 const edit_park = "Edit the Jan 5 delivery to Celia Park"
 const suite = "17 Linden Row, Suite 2, Millbrook"
 
-fn move_park(tab: BrowserTab) {
-  tab.click("People")
-  tab.click("Edit Celia Park")
-  tab.type("Address", "1 New Street, Millbrook")
-  tab.click("Save")
-  tab.click("Papers")
-}
+fn move_park(tab: BrowserTab) { move(tab, "Celia Park", "1 New Street, Millbrook") }
 
 test "a sealed copy that's mailed to someone else's home serves nobody, and is disclosed" {
   tab = open_tab("/")

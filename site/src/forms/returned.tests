@@ -1,0 +1,85 @@
+// Material that has been returned or destroyed, once it would no longer count as leaked.
+import test_tabs { BrowserTab, css, open_tab }
+import ../pages {
+  deadlines, drop_file, file_the_motion, move, pick, problems, retrieve, sign, start_copy, statuses,
+}
+
+with test_tabs
+
+const old_road = "9 Old Road, Millbrook"
+const edit_the_stray = "Edit the Jan 5 delivery to Daniel Voss"
+
+// What the table says of the delivery that went to this address.
+fn remarks_on(tab: BrowserTab, address: Str) -> List<Text> {
+  row = tab.texts(css(".deliveries tbody tr")).find_where(it => it.contains(address))
+    else panic("nothing went to {address}")
+  tab.texts(css(".deliveries tbody tr:nth-child({row + 1} of tr:has(.remarks)) .remarks li"))
+}
+
+// Voss's first copy strayed and was destroyed, so the filing cites the one that he was handed.
+fn open_filed_stray() -> BrowserTab {
+  tab = open_tab("/")
+  start_copy(tab, "Hattie Lindqvist", "Mail", "2027-01-06")
+  tab.click("Save")
+  retrieve(tab, "Celia Park", "2027-01-07")
+  start_copy(tab, "Daniel Voss", "Mail", "2027-01-05", address: old_road)
+  tab.click("Save")
+  retrieve(tab, old_road, "2027-01-06")
+  start_copy(tab, "Daniel Voss", "Hand", "2027-01-20")
+  tab.click("Save")
+  tab.click("Certificate")
+  sign(tab, "2027-01-20")
+  tab
+}
+
+fn expect_filing_holds(tab: BrowserTab) {
+  expect statuses(tab)[0] == "Filed" and deadlines(tab)[1] == "Glenn Okafor: Wed, Feb 3, 2027"
+  expect remarks_on(tab, old_road) == [
+    "Serves nobody.",
+    "The Jan 5 copy to Daniel Voss had sealed Exhibit C, which was returned or destroyed.",
+    "Sealed Exhibit C was sent in error. Retrieved on Jan 6.",
+  ]
+}
+
+test "a destroyed copy doesn't serve when its recipient moves there, until its day is removed" {
+  set_time_limit(120s)
+  tab = open_filed_stray()
+  move(tab, "Daniel Voss", old_road)
+  expect_filing_holds(tab)
+  tab.reload()
+  expect_filing_holds(tab)
+  for target in ["Case", "Save to a file"] { tab.click(target) }
+  other = open_tab("/", browser: "laptop")
+  drop_file(other, tab.downloads()[0].body)
+  expect_filing_holds(other)
+
+  tab.click(edit_the_stray)
+  tab.type("Returned or destroyed on", "")
+  tab.click("Save")
+  expect remarks_on(tab, old_road) == ["Serves Glenn Okafor."]
+  expect statuses(tab)[0] == "To amend" and deadlines(tab)[1] == "Glenn Okafor: Fri, Jan 22, 2027"
+}
+
+test "a party that's cleared after its copy came back is sent another, and the leak is disclosed" {
+  set_time_limit(120s)
+  tab = open_tab("/")
+  file_the_motion(tab)
+  expect deadlines(tab)[2] == "Brightline Refrigeration: Fri, Jan 22, 2027"
+  tab.click("Edit paper")
+  pick(tab, "Cleared to see attachment 1", "Brightline Refrigeration")
+  tab.click("Save")
+  expect problems(tab) == ["Brightline Refrigeration hasn’t been served"]
+  expect tab.is_visible("This paper’s filing no longer holds.")
+  expect tab.texts(css(".errand strong, .errand p"))
+    == ["Celia Park", "For Brightline Refrigeration, by hand, courier or mail. Enclose Exhibit C."]
+
+  start_copy(tab, "Celia Park", "Hand", "2027-01-11")
+  tab.click("Save")
+  expect deadlines(tab)[2] == "Brightline Refrigeration: Mon, Jan 25, 2027"
+  tab.click("First Amended Certificate of Service")
+  expect tab.texts(css(".certificate ol li"))[2]
+    == "Brightline Refrigeration, Third-party defendant. Served through counsel, Celia Park of Park & Yoon, by hand on January 11, 2027, at 905 Union Avenue, Millbrook. The copy included sealed Exhibit C. Reply due Monday, January 25, 2027."
+  expect tab.texts(css(".disclosure")) == [
+    "On January 5, 2027, sealed Exhibit C went in error to Celia Park. That material was returned or destroyed on January 7, 2027.",
+  ]
+}
