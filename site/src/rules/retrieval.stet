@@ -1,9 +1,11 @@
 // A retrieval is of the material that was known to have leaked when it was entered. If a correction
 // shows that more did, the certificate mustn't say that this came back too.
-import ./case_file { Case }
+import time { Date }
+import ./case_file { Case, Change }
 import ./change_rules
 import ./paper { Attachment, AttachmentId, Delivery, Paper, PaperId }
 import ./roster { Party, Period, Roster }
+import ./rulebook
 import ./sealing
 
 // The delivery, without its retrieval unless that accounts for all that it now leaks. `returned`
@@ -35,6 +37,34 @@ fn had_come_back(case: Case, id: PaperId, delivery: Delivery, attachment: Attach
         and sealing.leaked_by(case.people, paper, recorded).any(leaked => leaked.id == attachment)
     })
   )
+}
+
+// Once a leak has been retrieved, only a change to that delivery can hide it, alter its day, or
+// have the copy serve a party that's cleared for what came back.
+pub proof fn outlasts_other_changes(
+  case: Case,
+  change: Change,
+  paper: Paper,
+  sent: Delivery,
+  leaked: Attachment,
+  today: Date,
+) {
+  require case.papers.has(paper) and paper.deliveries.has(sent) and paper.sealed.has(leaked)
+  require rulebook.leaks(case.people, paper, sent, leaked)
+  require not rulebook.is_open_leak(case.people, paper, sent, today)
+  claim if case.changed(change) returns after
+      and not change_rules.is_aimed_at(change, paper, sent) {
+    any later in after.papers {
+      later.id == paper.id and later.deliveries.has(sent) and every attachment in later.sealed {
+        attachment.id != leaked.id
+          or (rulebook.leaks(after.people, later, sent, attachment)
+            and every party in after.people.parties {
+              not (attachment.cleared.has(party.id)
+                and rulebook.serves(after.people, later, sent, party))
+            })
+      }
+    }
+  }
 }
 
 // A paper from a version 1 case, less the retrievals that don't account for all that now leaks.

@@ -1,7 +1,12 @@
 import json
 import ./case_file
 import ./certificate
-import ./fixtures { march }
+import ./fixtures {
+  bo, cy, di, exhibit, lee, march, moss, period, sealed_motion, sent_sealed, small_case,
+}
+import ./paper { Method }
+import ./roster { Engagement, Person }
+import ./service
 
 // A case as it was saved before post could stray or a clearance lapse. Di was mailed two exhibits,
 // and was cleared only for B. So it was A that had leaked, and that came back.
@@ -63,5 +68,83 @@ test "an earlier release's case opens with nothing filed or undelivered" {
   for case in [opened_with([]), opened_with([version_2])] {
     expect case.papers[0].deliveries.map(it => it.undelivered_on) == [none]
     expect case.papers[0].filings.is_empty()
+  }
+}
+
+type Reader = to_lee | to_moss | to_cy | to_di
+type Client = for_bo | for_cy | for_di
+
+// A change to the people or the clearances.
+type Event =
+  | moves(Reader, to_stray_address: Bool)
+  | is_acted_for(Client, by_lee: Bool, by_moss: Bool)
+  | leaves(Client, has_left: Bool)
+  | clears(is_second: Bool, cleared: List<Client>)
+
+const second_exhibit = AttachmentId(2)
+const stray_address = "9 Old Road"
+
+fn person_of(reader: Reader) -> Person {
+  [Person.lawyer(lee), :lawyer(moss), :party(cy), :party(di)][Int(reader)]
+}
+
+fn change_for(case: Case, event: Event) -> Change {
+  (parties, lawyers) = (case.people.parties, case.people.lawyers)
+  match event {
+    :moves(reader, to_stray_address) => {
+      address: Text = if to_stray_address { stray_address } else { "1 New Street" }
+      if lawyers.get(Int(reader)) is some(it) {
+        :put_lawyer(roster.Lawyer { ..it, contact: roster.Contact { ..it.contact, address } })
+      } else {
+        party = parties[Int(reader)]
+        :put_party(Party { ..party, contact: roster.Contact { ..party.contact, address } })
+      }
+    }
+    :is_acted_for(client, by_lee, by_moss) => :put_party(Party {
+      ..parties[Int(client) + 1],
+      engagements: [lee, moss]
+        .filter(lawyer => if lawyer == lee { by_lee } else { by_moss })
+        .map(lawyer => Engagement { lawyer, period: period(1) }),
+    })
+    :leaves(client, has_left) => :put_party(Party {
+      ..parties[Int(client) + 1],
+      in_case: period(1, through: if has_left { 7 } else { 20 }),
+    })
+    :clears(is_second, cleared) => {
+      var sealed: List<Attachment> = case.papers[0].sealed
+      sealed[if is_second { 1 } else { 0 }].cleared = cleared.map(it => [bo, cy, di][Int(it)])
+      :put_paper(Paper { ..case.papers[0], sealed })
+    }
+  }
+}
+
+// The copy has two exhibits. Only Cy is cleared for the first, and everyone is for the second.
+test "what came back stays so through any run of changes to people and clearances" (
+  reader: Reader,
+  method: Method,
+  has_strayed: Bool,
+  events: List<Event>,
+) {
+  var sent = sent_sealed(person_of(reader), method, 9), paper = sealed_motion()
+  if has_strayed { sent.address = stray_address }
+  (sent.enclosed, sent.retrieved_on) = ([exhibit, second_exhibit], march(10))
+  paper.sealed =
+    paper.sealed + [Attachment { id: second_exhibit, label: "Exhibit B", cleared: [bo, cy, di] }]
+
+  var case = small_case([paper])
+  back = sealing.leaked_by(case.people, paper, sent).map(it => it.id)
+  case = case.changed(:put_delivery(paper.id, sent, back))
+  for event in events {
+    case = case.changed(change_for(case, event))
+    (people, now) = (case.people, case.papers[0])
+    leaked = sealing.leaked_by(people, now, now.deliveries[0]).map(it => it.id)
+    expect back.all(id => leaked.has(id))
+    expect back.is_empty() or now.deliveries[0].retrieved_on == march(10)
+    expect has_open_leak(case) == leaked.any(id => not back.has(id))
+    for party in people.parties {
+      if now.sealed_for(party).any(it => back.has(it.id)) {
+        expect not service.serves(people, now, now.deliveries[0], party)
+      }
+    }
   }
 }
