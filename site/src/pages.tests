@@ -42,6 +42,14 @@ pub fn pick(tab: BrowserTab, field: Str, name: Str) {
   tab.click(role(:option, name))
 }
 
+// Presses a key for each character, from the start of the field. Unlike `type`, it can leave a date
+// field with a day that's impossible or half typed.
+pub fn key_in(tab: BrowserTab, field: Str, entry: Str) {
+  tab.focus(field)
+  for _ in 0..2 { tab.press("left") }
+  for key in entry.replace("/", "").chars { tab.press("{key}") }
+}
+
 // Reloads the page, and says whether it asked first.
 pub fn asks_before_reload(tab: BrowserTab) -> Bool {
   earlier = tab.browser_messages().count(it => it == "Leave site?")

@@ -11,22 +11,19 @@ import ../store
 import ../views/remarks { Remarks }
 import ./form_dialog { FormDialog, Outcome, Removal }
 
-pub view DeliveryForm(paper: Paper, first: Delivery) {
+// If it `is_retrieving`, it opens with the delivery's leak marked as retrieved today.
+pub view DeliveryForm(paper: Paper, first: Delivery, is_retrieving: Bool) {
   var to = first.to
   var method = first.method
   var day: Date? = first.day
   var enclosed = first.enclosed
-  var retrieved_on = first.retrieved_on
+  var retrieved_on: Date? = if is_retrieving { store.today } else { first.retrieved_on }
   var confirmation = first.confirmation
   var is_undelivered = first.undelivered_on is not none
   var undelivered_on: Date? = first.undelivered_on else store.today
 
   // What had leaked when a retrieval was entered, either here or by Mark retrieved.
-  var report: Report? = if paper.deliveries.has(first) {
-    none
-  } else {
-    report_on(store.people, paper, first)
-  }
+  var report: Report? = if is_retrieving { report_on(store.people, paper, first) } else { none }
 
   // The addresses that were recorded or typed. Any other route has the one on record.
   var own_addresses = if is_recorded(paper, first) {
@@ -46,6 +43,7 @@ pub view DeliveryForm(paper: Paper, first: Delivery) {
     address: unicode.trim(@address),
     enclosed: @enclosed,
     retrieved_on: @retrieved_on,
+    retrieved: @report?.leaked else [],
     confirmation: @confirmation,
     undelivered_on: if @is_undelivered { @undelivered_on } else { none },
   }
@@ -67,7 +65,7 @@ pub view DeliveryForm(paper: Paper, first: Delivery) {
     []
   }
 
-  live draft = retrieval.reviewed(store.case, store.people, paper, @entered, @returned)
+  live draft = retrieval.reviewed(store.people, paper, @entered, @returned)
   live is_leak = not sealing.leaked_by(store.people, paper, @draft).is_empty()
   live is_known = store.people.contact(@to) is not none
   live outcome = if @day is none {
@@ -154,19 +152,26 @@ pub view DeliveryForm(paper: Paper, first: Delivery) {
     if @is_undelivered {
       <label>"Came back on" <input type="date" value={edit @undelivered_on}/></label>
     }
-    if @is_leak or @retrieved_on is not none {
+    // The field mustn't go while its day is half typed.
+    if @is_leak or @report is not none or first.retrieved_on is not none {
       <label>
         "Returned or destroyed on"
         <input
           type="date"
           value={edit @retrieved_on}
-          on.input={@report = report_on(store.people, paper, @entered)}
+          on.input={
+            if @retrieved_on is not none { @report = report_on(store.people, paper, @draft) }
+          }
         />
       </label>
     }
-    if @draft.retrieved_on != @retrieved_on {
+    if @retrieved_on is not none and not sealing.is_all_back(store.people, paper, @draft) {
       <p class="alert warning" role="alert">
-        "More has leaked than was retrieved, so this reopens the leak. If all of it has come back, enter the day again."
+        if sealing.misdirected_by(store.people, paper, @draft).is_empty() {
+          "It was retrieved from someone else, so this reopens the leak. If it has come back from here, enter the day again. If not, remove the day."
+        } else {
+          "More has leaked than was retrieved, so this reopens the leak. If all of it has come back, enter the day again."
+        }
       </p>
     }
     <div class="preview" role="status">

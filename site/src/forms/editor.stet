@@ -17,6 +17,7 @@ import ./unmark_dialog { UnmarkDialog }
 
 pub type Form =
   | delivery(Paper, Delivery)
+  | retrieval(Paper, Delivery)
   | extension(Paper, Party)
   | paper(Paper)
   | party(Party)
@@ -50,10 +51,11 @@ pub view OpenForm() {
     :lawyer(lawyer) => <LawyerForm key={lawyer.id} first={lawyer}/>
     :paper(paper) => <PaperForm key={paper.id} first={paper}/>
     // A copy is judged by its paper as that now stands. If it has gone, saving is refused.
-    :delivery(paper, delivery) => <DeliveryForm
+    :delivery(paper, delivery) | :retrieval(paper, delivery) => <DeliveryForm
       key={delivery.id}
       paper={store.case.paper(paper.id) else paper}
       first={delivery}
+      is_retrieving={form is :retrieval(_, _)}
     />
     // So is an extension, by its paper and its party.
     :extension(paper, party) => <ExtensionForm

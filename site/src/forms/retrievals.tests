@@ -1,7 +1,7 @@
 // A leak that has been retrieved, and the corrections that do and don't reopen it.
 import json
 import test_tabs { BrowserTab, css, open_tab }
-import ../pages { alerts, overtaken, problems, type_address }
+import ../pages { alerts, problems, type_address }
 import ../rules/dates { date }
 import ../rules/paper { Attachment, AttachmentId, Delivery, DeliveryId }
 import ../sample
@@ -29,6 +29,8 @@ fn open_retrieved_leak() -> BrowserTab {
     address: "Courtroom 4",
     enclosed: [AttachmentId(1), AttachmentId(2)],
     retrieved_on: date("2027-01-07"),
+    retrieved: [AttachmentId(1)],
+    retrieved_from: :recipient,
   })
 
   tab = open_tab("/")
@@ -37,10 +39,12 @@ fn open_retrieved_leak() -> BrowserTab {
   tab
 }
 
-fn end_her_acting_earlier(tab: BrowserTab) {
+fn end_her_acting_earlier(tab: BrowserTab) { set_her_last_day(tab, "2026-12-27") }
+
+fn set_her_last_day(tab: BrowserTab, day: Str) {
   tab.click("People")
   tab.click("Edit Glenn Okafor")
-  tab.type("Last day of lawyer 1", "2026-12-27")
+  tab.type("Last day of lawyer 1", day)
   tab.click("Save")
   tab.click("Papers")
 }
@@ -49,6 +53,17 @@ test "correcting a lawyer's last day reopens a leak that it widens" {
   tab = open_retrieved_leak()
   end_her_acting_earlier(tab)
   expect problems(tab)[0] == both_leaked
+}
+
+test "a wider leak still shows what came back, and closes again if it's corrected away" {
+  tab = open_retrieved_leak()
+  end_her_acting_earlier(tab)
+  expect tab.texts(css(".deliveries .remarks li")).reversed()[..2] == [
+    "Sealed Exhibit C was sent in error. Retrieved on Jan 7.",
+    "Sealed Exhibit C and Exhibit D aren’t for this recipient.",
+  ]
+  set_her_last_day(tab, "2026-12-30")
+  expect tab.is_visible("Ready to certify.")
 }
 
 test "correcting the day that a copy was sent reopens a leak that it widens" {
@@ -93,13 +108,11 @@ test "a form that was already open doesn't close a leak that another tab has reo
   end_her_acting_earlier(open_tab("/"))
   type_address(tab, "Courtroom 5")
   tab.click("Save")
-  expect problems(tab)[0] == both_leaked and alerts(tab).has(overtaken)
+  expect problems(tab)[0] == both_leaked and tab.is_visible("Courtroom 5")
 }
 
 test "a retrieval is only of what its form showed, if another tab finds more before it's saved" {
   tab = open_retrieved_leak()
-
-  // With a retrieval on record, the other tab reopens it, and so this form is refused.
   is_on_record = each(true, false)
   if not is_on_record {
     tab.click(edit_the_leak)
@@ -111,7 +124,7 @@ test "a retrieval is only of what its form showed, if another tab finds more bef
   tab.type("Returned or destroyed on", "2027-01-08")
   end_her_acting_earlier(open_tab("/"))
   tab.click("Save")
-  expect problems(tab)[0] == both_leaked and alerts(tab).has(overtaken) == is_on_record
+  expect problems(tab)[0] == both_leaked and tab.count(css("dialog")) == 0
 }
 
 test "a retrieval is kept when an attachment that didn't leak is unticked" {

@@ -1,7 +1,8 @@
 // Material that has been returned or destroyed, once it would no longer count as leaked.
 import test_tabs { BrowserTab, css, open_tab }
 import ../pages {
-  deadlines, drop_file, file_the_motion, move, pick, problems, retrieve, sign, start_copy, statuses,
+  alerts, deadlines, drop_file, file_the_motion, key_in, move, type_address, pick, problems,
+  retrieve, sign, start_copy, statuses,
 }
 
 with test_tabs
@@ -58,6 +59,38 @@ test "a destroyed copy doesn't serve when its recipient moves there, until its d
   tab.click("Save")
   expect remarks_on(tab, old_road) == ["Serves Glenn Okafor."]
   expect statuses(tab)[0] == "To amend" and deadlines(tab)[1] == "Glenn Okafor: Fri, Jan 22, 2027"
+}
+
+test "a destroyed copy stays so when its form is saved again, or its day is typed again" {
+  set_time_limit(120s)
+  tab = open_filed_stray()
+  move(tab, "Daniel Voss", old_road)
+  for target in [edit_the_stray, "Save"] { tab.click(target) }
+  expect_filing_holds(tab)
+
+  tab.click(edit_the_stray)
+  tab.press_in("Returned or destroyed on", "backspace")
+  key_in(tab, "Returned or destroyed on", "01/06/2027")
+  tab.click("Save")
+  expect tab.count(css("dialog")) == 0
+  expect_filing_holds(tab)
+}
+
+test "a destroyed copy that's corrected to the right address doesn't serve, and has to be checked" {
+  set_time_limit(120s)
+  tab = open_filed_stray()
+  tab.click(edit_the_stray)
+  type_address(tab, "17 Linden Row, Millbrook")
+  expect alerts(tab)[0].starts_with("It was retrieved from someone else")
+  tab.click("Save")
+  expect problems(tab) == ["Sealed Exhibit C went to Daniel Voss"]
+  expect deadlines(tab)[1] == "Glenn Okafor: Wed, Feb 3, 2027"
+  expect tab.is_visible(
+    "Sealed Exhibit C was marked retrieved on Jan 6, before this delivery was corrected."
+  )
+
+  retrieve(tab, "Daniel Voss", "2027-01-06")
+  expect statuses(tab)[0] == "To amend" and deadlines(tab)[1] == "Glenn Okafor: Wed, Feb 3, 2027"
 }
 
 test "a party that's cleared after its copy came back is sent another, and the leak is disclosed" {

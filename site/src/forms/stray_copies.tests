@@ -120,17 +120,35 @@ test "a copy that has come back stays retrieved when its recipient moves, and it
   expect problems(tab)[0] == "Sealed Exhibit C went to 905 Union Avenue, Millbrook"
 }
 
-test "a stray copy that's confirmed, and then isn't, has to be marked retrieved again" {
+test "a stray copy that's confirmed, and then isn't, stays retrieved and serves nobody" {
   tab = open_tab("/")
   start_copy(tab, "Daniel Voss", "Mail", "2027-01-06", address: suite)
   tab.click("Save")
   retrieve(tab, suite, "2027-01-07")
   for _ in 0..2 {
-    expect not problems(tab).has("Sealed Exhibit C went to {suite}")
     tab.click(edit_voss)
     tab.click(confirm_voss)
     tab.click("Save")
+    expect problems(tab) == [
+      "Sealed Exhibit C went to Celia Park",
+      "Glenn Okafor hasn’t been served",
+      "Hattie Lindqvist hasn’t been served",
+    ]
+  }
+}
+
+test "confirming a retrieved stray copy names its reader, if that's someone who isn't cleared" {
+  tab = open_tab("/")
+  move_park(tab)
+  retrieve(tab, "905 Union Avenue, Millbrook", "2027-01-07")
+  tab.click(edit_park)
+  tab.click(confirm_park)
+  tab.click("Save")
+  for name in ["Daniel Voss", "Hattie Lindqvist"] {
+    start_copy(tab, name, "Hand", "2027-01-06")
+    tab.click("Save")
   }
 
-  expect problems(tab).has("Sealed Exhibit C went to {suite}")
+  tab.click("Certificate")
+  expect tab.has_text(css(".disclosure"), "went in error to Celia Park.")
 }

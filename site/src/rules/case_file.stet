@@ -9,6 +9,7 @@ import ./holidays
 import ./paper { AttachmentId, Delivery, DeliveryId, Paper, PaperId }
 import ./retrieval
 import ./roster { Lawyer, LawyerId, Party, PartyId, Roster }
+import ./rulebook
 import ./soundness
 
 part proofs/case_file
@@ -31,9 +32,31 @@ pub data Case {
 
 pub Case is Json {
   is_saved = true
+  version = 5
+  fn upgrade(take old: CaseV4) -> Case {
+    Case {
+      caption: old.caption,
+      people: old.people,
+      court: old.court,
+      papers: old.papers.map(paper => retrieval.itemized(old.people, paper)),
+      extensions: old.extensions,
+    }
+  }
+}
+
+// A case that was saved before a retrieval kept what had come back, and from whom.
+data CaseV4 {
+  caption: Caption,
+  people: Roster,
+  court: Calendar,
+  papers: List<Paper>,
+  extensions: Extensions = Map(),
+}
+
+pub CaseV4 is Json {
   version = 4
-  fn upgrade(take old: CaseV3) -> Case {
-    Case { caption: old.caption, people: old.people, court: old.court, papers: old.papers }
+  fn upgrade(take old: CaseV3) -> CaseV4 {
+    CaseV4 { caption: old.caption, people: old.people, court: old.court, papers: old.papers }
   }
 }
 
@@ -94,14 +117,17 @@ pub fn Case.changed(self, change: Change) -> Case {
   claim never panics
   claim if soundness.is_sound(self) { succeeds == change_rules.is_valid(self, change) }
   claim if succeeds { soundness.is_sound(result) }
-  claim if succeeds { change_rules.is_outcome(self, change, result) }
+  claim if succeeds { change_rules.is_edit(self, change, result) }
 
   // Whatever is corrected, nothing counts as retrieved unless somebody said that it came back.
   claim if succeeds and change is not :replace(_) {
     every paper in result.papers {
       every delivery in paper.deliveries {
-        delivery.retrieved_on is none
-          or change_rules.is_all_back(self, change, result.people, paper, delivery)
+        every id in delivery.retrieved {
+          not rulebook.is_back(delivery, id)
+            or change_rules.was_retrieved(self, paper.id, delivery, id)
+            or change_rules.reports_back(change, paper.id, delivery, id)
+        }
       }
     }
   }
@@ -134,15 +160,8 @@ pub fn Case.changed(self, change: Change) -> Case {
     identical(result, Case { ..self, extensions: result.extensions })
   }
 
-  var next = @edited(change)
-  spec edited = next
-  proof valid_edit_is_sound(self, change, edited)
-
-  if change is not :replace(_) {
-    next.papers = next.papers.map(paper => @with_leaks_reopened(change, next.people, paper))
-    proof reopening_keeps_soundness(self, change, edited, next)
-  }
-
+  next = @edited(change)
+  proof valid_edit_is_sound(self, change, next)
   if not next.is_sound() { fail Unsound {} }
   next
 }
@@ -176,8 +195,11 @@ fn Case.edited(self, change: Change) -> Case {
       next.papers.retain(paper => paper.id != id)
       next.extensions.retain((reply, _) => reply.paper != id)
     }
-    :put_delivery(id, sent, _) =>
-      put(edit next.papers[@place_of(id)].deliveries, sent, it => it.id == sent.id)
+    :put_delivery(id, sent, returned) => {
+      at = @place_of(id)
+      kept = retrieval.reviewed(@people, @papers[at], sent, returned)
+      put(edit next.papers[at].deliveries, kept, it => it.id == sent.id)
+    }
     :remove_delivery(id, gone) => next.papers[@place_of(id)].deliveries.retain(it => it.id != gone)
     :add_filing(id, filing) => next.papers[@place_of(id)].filings.push(filing)
     :remove_last_filing(id) => _ = next.papers[@place_of(id)].filings.pop()
@@ -193,22 +215,6 @@ fn Case.edited(self, change: Change) -> Case {
   }
 
   next
-}
-
-// `people` and `paper` are as the change leaves them.
-fn Case.with_leaks_reopened(self, change: Change, people: Roster, paper: Paper) -> Paper {
-  claim change_rules.has_leaks_reopened(self, change, people, paper, result)
-
-  deliveries = paper.deliveries.map(delivery => {
-    retrieval.reviewed(self, people, paper, delivery, change.returned(paper.id, delivery.id))
-  })
-
-  Paper { ..paper, deliveries }
-}
-
-fn Change.returned(self, paper: PaperId, delivery: DeliveryId) -> List<AttachmentId> {
-  :put_delivery(id, sent, returned) = self else return []
-  if id == paper and sent.id == delivery { returned } else { [] }
 }
 
 fn put<T: Copy + Owned>(edit items: List<T>, item: T, is_same: fn(T) -> Bool) {

@@ -1,7 +1,8 @@
+import ./certificate
 import ./dates
 import ./fixtures {
-  ann, bo, cy, di, exhibit, filed, lee, march, moss, motion, sealed_motion, sent, sent_sealed,
-  served_case, small_case,
+  ann, bo, cy, di, exhibit, filed, lee, march, moss, motion, retrieved, sealed_motion, sent,
+  sent_sealed, served_case, small_case,
 }
 import ./paper { Attachment, AttachmentId }
 
@@ -9,6 +10,10 @@ const paper_id = PaperId(1)
 
 fn leaky_case() -> Case {
   small_case([sealed_motion([sent_sealed(:party(di), :mail, 8)])])
+}
+
+fn has_open_leak(case: Case) -> Bool {
+  certificate.obstacles(case.people, case.papers[0], march(20)).any(it => it is :leak(_))
 }
 
 test "nobody can be removed while a record names them" {
@@ -65,44 +70,49 @@ test "a retrieval stands until more of that delivery turns out to have leaked" {
   var case = leaky_case()
   case.papers[0].sealed = case.papers[0].sealed + [second]
   case.papers[0].deliveries[0].enclosed.push(second.id)
-  case.papers[0].deliveries[0].retrieved_on = march(9)
+  case.papers[0].deliveries[0] = retrieved(case.papers[0].deliveries[0], 9)
 
   var edited = Paper { ..case.papers[0], title: "Amended" }
-  expect case.changed(:put_paper(edited)).papers[0].deliveries[0].retrieved_on == march(9)
+  expect not has_open_leak(case.changed(:put_paper(edited)))
   edited.sealed = [edited.sealed[0], Attachment { ..second, cleared: [] }]
-  expect case.changed(:put_paper(edited)).papers[0].deliveries[0].retrieved_on is none
+  expect has_open_leak(case.changed(:put_paper(edited)))
 }
 
 test "a retrieval isn't moved to another recipient or day, unless the change reports it" {
-  leak = Delivery { ..sent_sealed(:party(di), :mail, 8), retrieved_on: march(9) }
+  leak = retrieved(sent_sealed(:party(di), :mail, 8), 9)
   case = small_case([sealed_motion([leak])])
-  for moved in [Delivery { ..leak, to: :party(bo) }, Delivery { ..leak, retrieved_on: march(8) }] {
-    expect case.changed(:put_delivery(paper_id, moved, [])).papers[0].deliveries
-      == [Delivery { ..moved, retrieved_on: none }]
+  to_bo = retrieved(Delivery { ..leak, to: :party(bo) }, 9, from: :stray_address)
+  for moved in [to_bo, retrieved(leak, 8)] {
+    reopened = case.changed(:put_delivery(paper_id, moved, []))
+    expect reopened.papers[0].deliveries == [Delivery { ..moved, retrieved_from: none }]
+    expect has_open_leak(reopened)
     expect case.changed(:put_delivery(paper_id, moved, [exhibit])).papers[0].deliveries == [moved]
   }
 }
 
 test "a retrieval from one stray address isn't moved to another" {
   leak = Delivery {
-    ..sent_sealed(:lawyer(lee), :email, 8),
+    ..retrieved(sent_sealed(:lawyer(lee), :email, 8), 9, from: :stray_address),
     address: "lea@example.com",
-    retrieved_on: march(9),
   }
 
   case = small_case([sealed_motion([leak])])
   for (address, is_kept) in [("Lea@example.com", true), ("leo@example.com", false)] {
     next = case.changed(:put_delivery(paper_id, Delivery { ..leak, address }, []))
-    expect (next.papers[0].deliveries[0].retrieved_on == march(9)) == is_kept
+    expect has_open_leak(next) != is_kept
   }
 }
 
 test "filling in a blank address keeps a retrieval only if the address is the recipient's" {
-  leak = Delivery { ..sent_sealed(:party(di), :mail, 8), address: "", retrieved_on: march(9) }
+  leak = retrieved(
+    Delivery { ..sent_sealed(:party(di), :mail, 8), address: "" },
+    9,
+    from: :stray_address,
+  )
   case = small_case([sealed_motion([leak])])
   for (address, is_kept) in [("1 Di St", true), ("1 Bo St", false)] {
     next = case.changed(:put_delivery(paper_id, Delivery { ..leak, address }, []))
-    expect (next.papers[0].deliveries[0].retrieved_on == march(9)) == is_kept
+    expect has_open_leak(next) != is_kept
   }
 }
 
@@ -180,7 +190,7 @@ test "extensions read back, unless they name a paper or a party that isn't there
 test "a version 3 case opens with its filings, and no extensions" {
   case = filed(served_case(), 9)
   text = json.encode(case)
-    .replace(`"stet_version":4`, `"stet_version":3`)
+    .replace(`"stet_version":5`, `"stet_version":3`)
     .replace(`,"extensions":[]`, "")
   expect text.contains(`"stet_version":3`) and not text.contains("extensions")
   expect read_case(text) == case

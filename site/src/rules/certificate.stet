@@ -37,7 +37,10 @@ pub fn obstacles(people: Roster, paper: Paper, today: Date) -> List<Obstacle> {
     result.has(:leak(delivery)) == rulebook.is_open_leak(people, paper, delivery, today)
   }
 
-  leaks = leaking(people, paper).filter(delivery => not sealing.is_retrieved(delivery, today))
+  leaks = leaking(people, paper).filter(delivery => {
+    not (sealing.is_retrieved(delivery, today) and sealing.is_all_back(people, paper, delivery))
+  })
+
   early = paper.deliveries.filter(delivery => today < delivery.day)
   blank = paper.deliveries.filter(delivery => delivery.address.is_blank())
   prove leaks.is_empty()
@@ -121,6 +124,20 @@ pub fn certify(people: Roster, court: Calendar, paper: Paper, today: Date) -> Ce
           (paper.filers.has(party.id) or not has_left)
             and (sent.to == :party(party.id)
               or party.engagements.any(it => sent.to == :lawyer(it.lawyer)))
+        }
+      }
+    }
+  }
+
+  // The court is told of all that was returned or destroyed, and no party that's owed any of it is
+  // said to have been served by that copy.
+  claim if result is some(signed) {
+    every sent in paper.deliveries {
+      every attachment in paper.sealed {
+        if rulebook.is_retrieved(sent, attachment.id) {
+          signed.disclosures.has(sent) and every entry in signed.entries {
+            entry.service.delivery != sent or not attachment.cleared.has(entry.party.id)
+          }
         }
       }
     }

@@ -97,7 +97,7 @@ test "a leak stops the certificate until it's retrieved, and is then disclosed" 
   expect certified(sealed_motion(to_everyone() + [leak]), 20) is none
 
   for day, is_enough in Map.of([9, 10, 20, 21], day => (day, 10 <= day <= 20)) {
-    retrieved = Delivery { ..leak, retrieved_on: march(day) }
+    retrieved = fixtures.retrieved(leak, day)
     disclosed = certified(sealed_motion(to_everyone() + [retrieved]), 20)?.disclosures
     expect (disclosed == some([retrieved])) == is_enough
   }

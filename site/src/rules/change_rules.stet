@@ -65,21 +65,8 @@ spec fn keeps_sent_attachments(case: Case, paper: Paper) -> Bool {
   }
 }
 
-// A change makes its own edit, reopens the leaks that have grown, and does nothing else. A case
-// that replaces this one is taken as it is.
-pub spec fn is_outcome(before: Case, change: Change, after: Case) -> Bool {
-  if change is :replace(other) { return identical(after, other) }
-  any edited: Case {
-    is_edit(before, change, edited)
-      and identical(after, Case { ..edited, papers: after.papers })
-      and after.papers.size == edited.papers.size
-      and every at, paper in edited.papers {
-        has_leaks_reopened(before, change, edited.people, paper, after.papers[at])
-      }
-  }
-}
-
-// Each arm says which part of the case may differ, and then how.
+// A change makes its own edit, and nothing else. Each arm says which part of the case may differ,
+// and then how.
 pub spec fn is_edit(before: Case, change: Change, after: Case) -> Bool {
   (was, now) = (before.people, after.people)
   only_parties = identical(after, Case { ..before, people: Roster { ..was, parties: now.parties } })
@@ -115,9 +102,12 @@ pub spec fn is_edit(before: Case, change: Change, after: Case) -> Bool {
       and identical(after.papers, before.papers.filter(it => it.id != id))
       and identical(after, Case { ..before, papers: after.papers, extensions: after.extensions })
       and differs_in_extensions(before, after, change)
-    :put_delivery(id, sent, _) => only_papers
+    :put_delivery(id, sent, returned) => only_papers
       and differs_in_deliveries(before.papers, after.papers, id, (earlier, later) => {
-        is_put(earlier.deliveries, later.deliveries, sent, it => it.id == sent.id)
+        any kept in later.deliveries {
+          is_reviewed(was, earlier, sent, returned, kept)
+            and is_put(earlier.deliveries, later.deliveries, kept, it => it.id == sent.id)
+        }
       })
     :remove_delivery(id, gone) => only_papers
       and differs_in_deliveries(before.papers, after.papers, id, (earlier, later) => {
@@ -246,8 +236,49 @@ pub spec fn is_longer_calendar(before: Calendar, after: Calendar, year: time.Yea
     }
 }
 
-// The case has this attachment down as leaked by this delivery, and as retrieved from the same
-// person on the same day.
+// `kept` is the delivery that was sent in. While it has a day of retrieval, it loses nothing that's
+// enclosed and was marked as retrieved. That's only from whoever has the copy if each part of it is
+// reported back, or had already come back from the same hands on the same day.
+pub spec fn is_reviewed(
+  people: Roster,
+  paper: Paper,
+  sent: Delivery,
+  returned: [AttachmentId],
+  kept: Delivery,
+) -> Bool {
+  identical(kept, Delivery {
+    ..sent,
+    retrieved: kept.retrieved,
+    retrieved_from: kept.retrieved_from,
+  })
+    and (every id: AttachmentId {
+      was_marked = any it in paper.deliveries { it.id == sent.id and rulebook.is_retrieved(it, id) }
+      kept.retrieved.has(id)
+        == (sent.retrieved_on is not none
+          and sent.enclosed.has(id)
+          and (was_marked or sent.retrieved.has(id) or returned.has(id)))
+    })
+    and (kept.retrieved_from is not none)
+      == (sent.retrieved_on is not none and every id in kept.retrieved {
+        returned.has(id) or had_come_back(people, paper, sent, id)
+      })
+}
+
+// The paper has this attachment down as retrieved from the same hands on the same day.
+pub spec fn had_come_back(
+  people: Roster,
+  paper: Paper,
+  delivery: Delivery,
+  id: AttachmentId,
+) -> Bool {
+  any recorded in paper.deliveries {
+    recorded.id == delivery.id
+      and rulebook.is_retrieved(recorded, id)
+      and recorded.retrieved_on == delivery.retrieved_on
+      and is_from_same_hands(people, recorded, delivery)
+  }
+}
+
 pub spec fn was_retrieved(
   case: Case,
   id: PaperId,
@@ -255,14 +286,18 @@ pub spec fn was_retrieved(
   leaked: AttachmentId,
 ) -> Bool {
   any paper in case.papers {
-    paper.id == id and any recorded in paper.deliveries {
-      recorded.id == delivery.id
-        and are_in_same_hands(case.people, recorded, delivery)
-        and recorded.retrieved_on == delivery.retrieved_on
-        and any attachment in paper.sealed {
-          attachment.id == leaked and rulebook.leaks(case.people, paper, recorded, attachment)
-        }
-    }
+    paper.id == id and had_come_back(case.people, paper, delivery, leaked)
+  }
+}
+
+// What came back from a stray address did so whether or not that's confirmed afterwards.
+pub spec fn is_from_same_hands(people: Roster, earlier: Delivery, later: Delivery) -> Bool {
+  is_sent_alike =
+    earlier.to == later.to and earlier.method == later.method and earlier.address == later.address
+  match earlier.retrieved_from {
+    some(:stray_address) => is_sent_alike or are_in_same_hands(people, earlier, later)
+    some(:recipient) => are_in_same_hands(people, earlier, later)
+    none => false
   }
 }
 
@@ -299,50 +334,45 @@ pub spec fn reports_back(
     and returned.has(leaked)
 }
 
-// All that the delivery leaks after the change was retrieved before it, or is reported back by it.
-pub spec fn is_all_back(
-  before: Case,
-  change: Change,
-  people: Roster,
-  paper: Paper,
-  delivery: Delivery,
-) -> Bool {
-  every attachment in paper.sealed {
-    not rulebook.leaks(people, paper, delivery, attachment)
-      or was_retrieved(before, paper.id, delivery, attachment.id)
-      or reports_back(change, paper.id, delivery, attachment.id)
-  }
-}
-
-// `after` is `paper`, less just those retrievals that no longer account for all that leaked.
-pub spec fn has_leaks_reopened(
-  before: Case,
-  change: Change,
-  people: Roster,
-  paper: Paper,
-  after: Paper,
-) -> Bool {
+// `after` is a paper from before version 5. Each retrieval is of just what its delivery misdirects,
+// and from whoever has it. So the same material leaks, to the same reader, and no party loses its
+// service.
+pub spec fn is_itemized(people: Roster, paper: Paper, after: Paper) -> Bool {
   identical(after, Paper { ..paper, deliveries: after.deliveries })
     and after.deliveries.size == paper.deliveries.size
-    and every at, delivery in paper.deliveries {
-      identical(
-        after.deliveries[at],
-        if is_all_back(before, change, people, paper, delivery) {
-          delivery
-        } else {
-          Delivery { ..delivery, retrieved_on: none }
-        },
-      )
+    and every at, sent in paper.deliveries {
+      is_itemized_delivery(people, paper, sent, after.deliveries[at])
     }
 }
 
-// The same for a paper from a version 1 case, whose retrievals are of what then counted as leaked.
+spec fn is_itemized_delivery(people: Roster, paper: Paper, sent: Delivery, kept: Delivery) -> Bool {
+  identical(kept, Delivery {
+    ..sent,
+    retrieved: kept.retrieved,
+    retrieved_from: kept.retrieved_from,
+  })
+    and (every attachment in paper.sealed {
+      has_leaked = rulebook.is_misdirected(people, paper, sent, attachment)
+      rulebook.leaks(people, paper, kept, attachment) == has_leaked
+        and rulebook.is_back(kept, attachment.id) == (has_leaked and sent.retrieved_on is not none)
+    })
+    and (if rulebook.is_leak(people, paper, kept) {
+      rulebook.went_to_stranger(people, paper, kept) == rulebook.is_misaddressed(people, sent)
+    })
+    and every party in people.parties {
+      rulebook.serves(people, paper, kept, party)
+        == rulebook.serves(people, paper, Delivery { ..sent, retrieved_on: none }, party)
+    }
+}
+
+// `after` is a paper from a version 1 case, less just those retrievals that don't account for all
+// that now leaks. They're of what then counted as leaked.
 pub spec fn is_upgrade(people: Roster, paper: Paper, after: Paper) -> Bool {
   identical(after, Paper { ..paper, deliveries: after.deliveries })
     and after.deliveries.size == paper.deliveries.size
     and every at, delivery in paper.deliveries {
       was_all_known = every attachment in paper.sealed {
-        not rulebook.leaks(people, paper, delivery, attachment)
+        not rulebook.is_misdirected(people, paper, delivery, attachment)
           or leaked_in_version_1(people, paper, delivery, attachment)
       }
 
@@ -380,13 +410,9 @@ pub spec fn is_aimed_at(change: Change, paper: Paper, delivery: Delivery) -> Boo
   }
 }
 
-// The delivery is on record as it was, though its leak may have been reopened.
+// The delivery is on record just as it was.
 pub spec fn still_has(case: Case, id: PaperId, delivery: Delivery) -> Bool {
-  any paper in case.papers {
-    paper.id == id
-      and (paper.deliveries.has(delivery)
-        or paper.deliveries.has(Delivery { ..delivery, retrieved_on: none }))
-  }
+  any paper in case.papers { paper.id == id and paper.deliveries.has(delivery) }
 }
 
 // Whatever was added, corrected or deleted between `opened` and `now` is still so in `after`.

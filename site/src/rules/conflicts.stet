@@ -13,7 +13,7 @@ pub type Conflict = other_case | same_record
 
 // Makes the change from a form that was opened on the case `opened`, which is `now` by this time.
 pub fn submitted(opened: Case, now: Case, change: Change) -> Case {
-  claim if succeeds { change_rules.is_outcome(now, change, result) }
+  claim if succeeds { change_rules.is_edit(now, change, result) }
   claim if succeeds and soundness.is_sound(opened) and soundness.is_sound(now) {
     change_rules.undoes_nothing(opened, now, result)
   }

@@ -89,8 +89,10 @@ pub spec fn befell(people: Roster, paper: Paper, sent: Delivery, incident: Incid
         and sent.retrieved_on == leak.retrieved_on
         and leak.sealed == leaked.map(attachment => attachment.label).sorted()
         and match leak.reader {
-          :stranger(address) => rulebook.is_misaddressed(people, sent) and address == sent.address
-          :recipient(person) => not rulebook.is_misaddressed(people, sent) and person == sent.to
+          :stranger(address) =>
+            rulebook.went_to_stranger(people, paper, sent) and address == sent.address
+          :recipient(person) =>
+            not rulebook.went_to_stranger(people, paper, sent) and person == sent.to
         }
     }
   }

@@ -4,7 +4,7 @@ import ../words/certificate_text
 import ./case_file { Caption, Case }
 import ./certificate
 import ./holidays
-import ./paper { Attachment, AttachmentId, Delivery, DeliveryId, Method, Paper, PaperId }
+import ./paper { Attachment, AttachmentId, Delivery, DeliveryId, Method, Paper, PaperId, Source }
 import ./roster {
   Consent, Contact, Engagement, Lawyer, LawyerId, Party, PartyId, Period, Person, Roster,
 }
@@ -81,6 +81,11 @@ pub fn sent(to: Person, method: Method, day: Int) -> Delivery {
 
 pub fn sent_sealed(to: Person, method: Method, day: Int) -> Delivery {
   Delivery { ..sent(to, method, day), enclosed: [exhibit] }
+}
+
+// The same copy, with its exhibit returned or destroyed on this day.
+pub fn retrieved(leak: Delivery, day: Int, from: Source = :recipient) -> Delivery {
+  Delivery { ..leak, retrieved_on: march(day), retrieved: [exhibit], retrieved_from: from }
 }
 
 pub fn small_case(papers: [Paper]) -> Case {

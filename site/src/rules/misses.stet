@@ -11,6 +11,7 @@ pub type Miss =
   | bypassed_lawyer
   | invalid(Fault)
   | lacks_sealed
+  | sealed_retrieved
 
 // It's none if the delivery served the party, or had nothing to do with it.
 pub fn miss(people: Roster, paper: Paper, delivery: Delivery, party: Party) -> Miss? {
@@ -20,7 +21,9 @@ pub fn miss(people: Roster, paper: Paper, delivery: Delivery, party: Party) -> M
 
   if not paper.must_reach(party) or service.serves(people, paper, delivery, party) { return none }
   if party.is_reached_through(delivery.to, delivery.day) {
-    return :invalid(service.fault(people, paper, delivery) else return :lacks_sealed)
+    if service.fault(people, paper, delivery) is some(fault) { return :invalid(fault) }
+    has_all = paper.sealed_for(party).all(attachment => delivery.enclosed.has(attachment.id))
+    return if has_all { :sealed_retrieved } else { :lacks_sealed }
   }
 
   match delivery.to {

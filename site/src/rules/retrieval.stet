@@ -1,42 +1,81 @@
-// A retrieval is of the material that was known to have leaked when it was entered. If a correction
-// shows that more did, the certificate mustn't say that this came back too.
+// A retrieval is of the material that was known to have leaked when it was entered, and from
+// whoever then had it. If more turns out to have leaked, the certificate mustn't say that this came
+// back too. If less does, it has still been returned or destroyed.
 import time { Date }
 import ./case_file { Case, Change }
 import ./change_rules
-import ./paper { Attachment, AttachmentId, Delivery, Paper, PaperId }
+import ./paper { Attachment, AttachmentId, Delivery, Paper, Source }
 import ./roster { Party, Period, Roster }
 import ./rulebook
 import ./sealing
 
-// The delivery, without its retrieval unless that accounts for all that it now leaks. `returned`
-// has the attachments that are being reported back, beyond those on record in the case `before`.
+// The delivery as it's to be kept. While it has a day of retrieval, it keeps all that it had marked
+// on `paper`. `returned` has what's being reported back from whoever has the copy as it now reads.
 pub fn reviewed(
-  before: Case,
   people: Roster,
   paper: Paper,
-  delivery: Delivery,
+  sent: Delivery,
   returned: [AttachmentId],
 ) -> Delivery {
-  if delivery.retrieved_on is none { return delivery }
+  claim change_rules.is_reviewed(people, paper, sent, returned, result)
 
-  is_all_back = sealing.leaked_by(people, paper, delivery).all(leaked => {
-    returned.has(leaked.id) or had_come_back(before, paper.id, delivery, leaked.id)
+  if sent.retrieved_on is none {
+    return Delivery { ..sent, retrieved: [], retrieved_from: none }
+  }
+
+  recorded = paper.deliveries.filter(it => it.id == sent.id)
+  retrieved = sent.enclosed.filter(id => {
+    returned.has(id) or sent.retrieved.has(id) or recorded.any(it => it.has_retrieved(id))
   })
 
-  if is_all_back { delivery } else { Delivery { ..delivery, retrieved_on: none } }
+  if not retrieved.all(id => returned.has(id) or had_come_back(people, paper, sent, id)) {
+    return Delivery { ..sent, retrieved, retrieved_from: none }
+  }
+
+  // Whoever it came back from stays as it was, unless there's more to it or more is known of them.
+  standing = recorded.filter(it => {
+    is_from_same_hands(people, it, sent)
+      and retrieved.all(id => it.has_retrieved(id))
+      and not names_reader(people, paper, it, sent)
+  })
+
+  Delivery {
+    ..sent,
+    retrieved,
+    retrieved_from: standing.first()?.retrieved_from else source(people, sent),
+  }
 }
 
-fn had_come_back(case: Case, id: PaperId, delivery: Delivery, attachment: AttachmentId) -> Bool {
-  claim result == change_rules.was_retrieved(case, id, delivery, attachment)
+fn had_come_back(people: Roster, paper: Paper, sent: Delivery, id: AttachmentId) -> Bool {
+  claim result == change_rules.had_come_back(people, paper, sent, id)
 
-  case.papers.any(
-    paper => paper.id == id and paper.deliveries.any(recorded => {
-      recorded.id == delivery.id
-        and sealing.is_held_by(case.people, delivery, sealing.holder(case.people, recorded))
-        and recorded.retrieved_on == delivery.retrieved_on
-        and sealing.leaked_by(case.people, paper, recorded).any(leaked => leaked.id == attachment)
-    })
-  )
+  paper.deliveries.any(recorded => {
+    recorded.id == sent.id
+      and recorded.has_retrieved(id)
+      and recorded.retrieved_on == sent.retrieved_on
+      and is_from_same_hands(people, recorded, sent)
+  })
+}
+
+// Whether the retrieval on record is from whoever has the copy as it has been corrected.
+fn is_from_same_hands(people: Roster, recorded: Delivery, sent: Delivery) -> Bool {
+  claim result == change_rules.is_from_same_hands(people, recorded, sent)
+
+  from = recorded.retrieved_from else return false
+  sealing.is_held_by(people, sent, sealing.holder(people, recorded))
+    or (from == :stray_address
+      and (recorded.to, recorded.method, recorded.address) == (sent.to, sent.method, sent.address))
+}
+
+// Whether the correction shows that a stray copy went to a recipient who shouldn't have had it.
+fn names_reader(people: Roster, paper: Paper, recorded: Delivery, sent: Delivery) -> Bool {
+  sealing.is_misaddressed(people, recorded)
+    and not sealing.is_misaddressed(people, sent)
+    and not sealing.misdirected_by(people, paper, sent).is_empty()
+}
+
+fn source(people: Roster, sent: Delivery) -> Source {
+  if sealing.is_misaddressed(people, sent) { :stray_address } else { :recipient }
 }
 
 // Once a leak has been retrieved, only a change to that delivery can hide it, alter its day, or
@@ -67,12 +106,25 @@ pub proof fn outlasts_other_changes(
   }
 }
 
+// A paper from before version 5, when a retrieval was only a day, and was of whatever then leaked.
+pub fn itemized(people: Roster, paper: Paper) -> Paper {
+  claim change_rules.is_itemized(people, paper, result)
+
+  deliveries = paper.deliveries.map(sent => {
+    if sent.retrieved_on is none { return sent }
+    leaked = sealing.misdirected_by(people, paper, sent).map(attachment => attachment.id)
+    Delivery { ..sent, retrieved: leaked, retrieved_from: source(people, sent) }
+  })
+
+  Paper { ..paper, deliveries }
+}
+
 // A paper from a version 1 case, less the retrievals that don't account for all that now leaks.
 pub fn upgraded(people: Roster, paper: Paper) -> Paper {
   claim change_rules.is_upgrade(people, paper, result)
 
   deliveries = paper.deliveries.map(sent => {
-    leaked = sealing.leaked_by(people, paper, sent)
+    leaked = sealing.misdirected_by(people, paper, sent)
     is_all_back = leaked.all(attachment => leaked_in_version_1(people, paper, sent, attachment))
     if is_all_back { sent } else { Delivery { ..sent, retrieved_on: none } }
   })

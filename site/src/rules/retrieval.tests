@@ -48,14 +48,17 @@ test "a retrieval in an earlier release's case isn't of material that only now c
 
 test "a retrieval in an earlier release's case stands if no more has leaked" {
   for case in [opened_with([]), opened_with([moved, only_a]), opened_with([left, only_a])] {
-    expect case.papers[0].deliveries[0].retrieved_on == march(9)
+    expect case.papers[0].deliveries[0].retrieved_on == march(9) and not has_open_leak(case)
   }
 }
 
 test "once the wider leak is marked retrieved, it stays so when the case is opened again" {
-  var case = opened_with([each(moved, left)])
-  case.papers[0].deliveries[0].retrieved_on = march(10)
-  expect case_file.read_case(json.encode(case)) == case
+  opened = opened_with([each(moved, left)])
+  (paper, sent) = (opened.papers[0], opened.papers[0].deliveries[0])
+  case = opened.changed(
+    :put_delivery(paper.id, Delivery { ..sent, retrieved_on: march(10) }, sent.enclosed)
+  )
+  expect not has_open_leak(case) and case_file.read_case(json.encode(case)) == case
 }
 
 const version_2 = (`{"caption"`, `{"stet_version": 2, "caption"`)
@@ -69,6 +72,22 @@ test "an earlier release's case opens with nothing filed or undelivered" {
     expect case.papers[0].deliveries.map(it => it.undelivered_on) == [none]
     expect case.papers[0].filings.is_empty()
   }
+}
+
+const version_4 = (`{"caption"`, `{"stet_version": 4, "caption"`)
+
+test "a version 4 case's retrieval is of what leaks as it's opened, and from whoever has that" {
+  (a, b) = (AttachmentId(1), AttachmentId(2))
+  in_place = opened_with([version_4]).papers[0].deliveries[0]
+  expect in_place.retrieved == [a] and in_place.retrieved_from == :recipient
+  astray = opened_with([version_4, moved]).papers[0].deliveries[0]
+  expect astray.retrieved == [a, b] and astray.retrieved_from == :stray_address
+}
+
+test "a version 4 case's copy that no longer leaked still serves, and isn't disclosed" {
+  case = opened_with([version_4, only_b])
+  signed = certificate.certify(case.people, case.court, case.papers[0], march(20))
+  expect signed?.entries.size == 1 and signed?.disclosures.size == 0
 }
 
 type Reader = to_lee | to_moss | to_cy | to_di

@@ -3,7 +3,7 @@
 // a slip in one of the code's helpers can't change it too.
 import time { Date }
 import ./calendar { Allowance, Calendar }
-import ./paper { Attachment, Delivery, Kind, Paper }
+import ./paper { Attachment, AttachmentId, Delivery, Kind, Paper }
 import ./roster { Contact, LawyerId, Party, Period, Person, Roster }
 import ./service { Reply, Service }
 
@@ -72,10 +72,12 @@ spec fn permits(contact: Contact, delivery: Delivery) -> Bool {
   }
 }
 
-// Rule 5: a party's copy has to include each sealed attachment that it's cleared for.
+// Rule 5: a party's copy has to include each sealed attachment that it's cleared for. One
+// that has been returned or destroyed doesn't count.
 pub spec fn serves(people: Roster, paper: Paper, delivery: Delivery, party: Party) -> Bool {
   covers(people, paper, delivery, party) and every attachment in paper.sealed {
-    not attachment.cleared.has(party.id) or delivery.enclosed.has(attachment.id)
+    not attachment.cleared.has(party.id)
+      or (delivery.enclosed.has(attachment.id) and not is_retrieved(delivery, attachment.id))
   }
 }
 
@@ -146,7 +148,7 @@ pub spec fn is_confirmed(delivery: Delivery) -> Bool {
     and it.address == delivery.address
 }
 
-pub spec fn leaks(
+pub spec fn is_misdirected(
   people: Roster,
   paper: Paper,
   delivery: Delivery,
@@ -157,13 +159,48 @@ pub spec fn leaks(
       or not may_receive(people, paper, attachment, delivery.to, delivery.day))
 }
 
+// The attachment is marked as returned or destroyed, until the day of that is removed.
+pub spec fn is_retrieved(delivery: Delivery, id: AttachmentId) -> Bool {
+  delivery.retrieved_on is not none and delivery.retrieved.has(id) and delivery.enclosed.has(id)
+}
+
+// What has been retrieved stays a leak, whatever happens to addresses, lawyers or clearances.
+pub spec fn leaks(
+  people: Roster,
+  paper: Paper,
+  delivery: Delivery,
+  attachment: Attachment,
+) -> Bool {
+  is_misdirected(people, paper, delivery, attachment) or is_retrieved(delivery, attachment.id)
+}
+
 pub spec fn is_leak(people: Roster, paper: Paper, delivery: Delivery) -> Bool {
   any attachment in paper.sealed { leaks(people, paper, delivery, attachment) }
 }
 
+// It was retrieved, and the delivery hasn't since been corrected to have gone to someone else.
+pub spec fn is_back(delivery: Delivery, id: AttachmentId) -> Bool {
+  is_retrieved(delivery, id) and delivery.retrieved_from is not none
+}
+
+pub spec fn is_all_back(people: Roster, paper: Paper, delivery: Delivery) -> Bool {
+  every attachment in paper.sealed {
+    not leaks(people, paper, delivery, attachment) or is_back(delivery, attachment.id)
+  }
+}
+
+// Once a leak is all back, it went to whoever it came back from.
+pub spec fn went_to_stranger(people: Roster, paper: Paper, delivery: Delivery) -> Bool {
+  if is_all_back(people, paper, delivery) {
+    delivery.retrieved_from is some(:stray_address)
+  } else {
+    is_misaddressed(people, delivery)
+  }
+}
+
 pub spec fn is_open_leak(people: Roster, paper: Paper, delivery: Delivery, today: Date) -> Bool {
   is_leak(people, paper, delivery) and match delivery.retrieved_on {
-    some(day) => day < delivery.day or today < day
+    some(day) => day < delivery.day or today < day or not is_all_back(people, paper, delivery)
     none => true
   }
 }

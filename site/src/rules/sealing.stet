@@ -63,17 +63,50 @@ pub fn is_held_by(people: Roster, delivery: Delivery, someone: Holder) -> Bool {
       and someone == Holder { to: delivery.to, stray_address: delivery.address })
 }
 
-// The sealed attachments that this delivery put in the wrong hands. It makes no difference whether
-// the delivery was valid as service.
+// The sealed attachments that this delivery shouldn't have carried, going by the people and the
+// clearances as they now stand. It makes no difference whether it was valid as service.
+pub fn misdirected_by(people: Roster, paper: Paper, delivery: Delivery) -> List<Attachment> {
+  claim result == paper.sealed.filter(it => rulebook.is_misdirected(people, paper, delivery, it))
+
+  paper.sealed.filter(attachment => is_misdirected(people, paper, delivery, attachment))
+}
+
+fn is_misdirected(
+  people: Roster,
+  paper: Paper,
+  delivery: Delivery,
+  attachment: Attachment,
+) -> Bool {
+  delivery.enclosed.has(attachment.id)
+    and (is_misaddressed(people, delivery)
+      or not may_receive(people, paper, attachment, delivery.to, delivery.day))
+}
+
+// Those, and any that were retrieved while they counted as misdirected.
 pub fn leaked_by(people: Roster, paper: Paper, delivery: Delivery) -> List<Attachment> {
   claim result
     == paper.sealed.filter(attachment => rulebook.leaks(people, paper, delivery, attachment))
 
   paper.sealed.filter(attachment => {
-    delivery.enclosed.has(attachment.id)
-      and (is_misaddressed(people, delivery)
-        or not may_receive(people, paper, attachment, delivery.to, delivery.day))
+    delivery.has_retrieved(attachment.id) or is_misdirected(people, paper, delivery, attachment)
   })
+}
+
+// Whether the delivery's retrieval is of all that leaked, and from whoever had it.
+pub fn is_all_back(people: Roster, paper: Paper, delivery: Delivery) -> Bool {
+  claim result == rulebook.is_all_back(people, paper, delivery)
+
+  leaked_by(people, paper, delivery).all(attachment => {
+    delivery.has_retrieved(attachment.id) and delivery.retrieved_from is not none
+  })
+}
+
+// Whether all that's known of a leak's reader is the address. Its retrieval settles that.
+pub fn went_to_stranger(people: Roster, paper: Paper, delivery: Delivery) -> Bool {
+  claim result == rulebook.went_to_stranger(people, paper, delivery)
+
+  if not is_all_back(people, paper, delivery) { return is_misaddressed(people, delivery) }
+  delivery.retrieved_from == :stray_address
 }
 
 pub fn is_retrieved(delivery: Delivery, today: Date) -> Bool {

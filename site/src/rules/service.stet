@@ -53,12 +53,14 @@ pub fn covered_parties(people: Roster, paper: Paper, delivery: Delivery) -> List
   people.parties.filter(party => covers(people, paper, delivery, party))
 }
 
-// A party that's covered is still not served if its copy lacks a sealed attachment that it's owed.
+// A party that's covered is still not served if its copy lacks a sealed attachment that it's owed,
+// or if that has been returned or destroyed.
 pub fn serves(people: Roster, paper: Paper, delivery: Delivery, party: Party) -> Bool {
   claim result == rulebook.serves(people, paper, delivery, party)
 
-  covers(people, paper, delivery, party)
-    and paper.sealed_for(party).all(attachment => delivery.enclosed.has(attachment.id))
+  covers(people, paper, delivery, party) and paper.sealed_for(party).all(attachment => {
+    delivery.enclosed.has(attachment.id) and not delivery.has_retrieved(attachment.id)
+  })
 }
 
 pub fn unserved(people: Roster, paper: Paper) -> List<Party> {

@@ -67,7 +67,7 @@ fn leak(people: Roster, paper: Paper, sent: Delivery) -> Disclosure {
     }
   }
 
-  reader: Reader = if sealing.is_misaddressed(people, sent) {
+  reader: Reader = if sealing.went_to_stranger(people, paper, sent) {
     :stranger(sent.address)
   } else {
     :recipient(sent.to)

@@ -65,8 +65,8 @@ view Problem(paper: Paper, obstacle: Obstacle) {
     if obstacle is :leak(delivery) {
       <button
         class="small"
-        aria-label="Mark retrieved from {names.holder(store.people, delivery)}"
-        on.click={editor.show(:delivery(paper, Delivery { ..delivery, retrieved_on: store.today }))}
+        aria-label="Mark retrieved from {names.holder(store.people, paper, delivery)}"
+        on.click={editor.show(:retrieval(paper, delivery))}
       >
         "Mark retrieved"
       </button>

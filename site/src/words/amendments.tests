@@ -48,12 +48,13 @@ test "each part of a party's service is stated by itself" {
 test "a disclosure that's corrected or withdrawn is stated as it was" {
   var case = served_case()
   case.papers[0].deliveries.extend([
-    Delivery { ..sent_sealed(:lawyer(moss), :mail, 10), retrieved_on: march(11) },
+    fixtures.retrieved(sent_sealed(:lawyer(moss), :mail, 10), 11),
     Delivery { ..sent(:party(di), :courier, 11), undelivered_on: march(12) },
   ])
 
   case = filed(case, 12)
   case.papers[0].deliveries[2].address = "2 Moss St"
+  case.papers[0].deliveries[2].retrieved_from = :stray_address
   case.papers[0].deliveries[3].undelivered_on = none
   days = "on March 10, 2027, and that was returned or destroyed on March 11, 2027"
   expect stated_differences(case) == [

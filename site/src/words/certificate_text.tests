@@ -6,6 +6,7 @@ import ../rules/fixtures {
 import ../rules/holidays
 import ../rules/paper { DeliveryId, Kind, Method }
 import ../rules/plan
+import ../rules/retrieval
 import ../rules/status
 import ./findings
 
@@ -35,7 +36,11 @@ test "after any mistakes, doing as the page says leads to a certificate" (
     expect not findings.finding(people, paper, obstacle).detail.is_empty()
   }
 
-  for edit delivery in paper.deliveries { delivery.retrieved_on = today }
+  paper.deliveries = paper.deliveries.map(it => {
+    leaked = sealing.leaked_by(people, paper, it).map(attachment => attachment.id)
+    retrieval.reviewed(people, paper, Delivery { ..it, retrieved_on: today }, leaked)
+  })
+
   errands = plan.errands(people, paper, march(max(day, 8)))
   expect errands.sum(errand => errand.parties.size) <= 3
   paper.deliveries.append(errands.map(errand => errand.choices[0]))

@@ -19,8 +19,12 @@ pub fn finding(people: Roster, paper: Paper, obstacle: Obstacle) -> Finding {
       detail: why_unserved(people, paper, party),
     }
     :leak(delivery) => Finding {
-      title: "Sealed {names.attachments(sealing.leaked_by(people, paper, delivery))} went to {names.holder(people, delivery)}",
-      detail: "{if_opened(delivery)}{leak_advice(people, paper, delivery)} The certificate will disclose it.",
+      title: "Sealed {names.attachments(sealing.leaked_by(people, paper, delivery))} went to {names.holder(people, paper, delivery)}",
+      detail: if sealing.misdirected_by(people, paper, delivery).is_empty() {
+        "It’s marked as returned or destroyed, but that has to be checked. If it was, mark it retrieved again. If not, edit the delivery and remove the day."
+      } else {
+        "{if_opened(delivery)}{leak_advice(people, paper, delivery)} The certificate will disclose it."
+      },
     }
     :not_yet_sent(delivery) => Finding {
       title: "A delivery is dated {dates.short(delivery.day)}",
@@ -65,7 +69,7 @@ fn leak_advice(people: Roster, paper: Paper, delivery: Delivery) -> Text {
 }
 
 fn why_not_cleared(people: Roster, paper: Paper, delivery: Delivery) -> Text {
-  leaked = sealing.leaked_by(people, paper, delivery)
+  leaked = sealing.misdirected_by(people, paper, delivery)
   lapses = people.parties.filter_map(party => {
     last = try party.left_before(paper.dated)
     is_theirs =
@@ -95,6 +99,10 @@ pub fn explain(people: Roster, paper: Paper, delivery: Delivery, party: Party, m
     :lacks_sealed => {
       lacking = paper.sealed_for(party).filter(it => not delivery.enclosed.has(it.id))
       "{the_copy} to {recipient} left out sealed {names.attachments(lacking)}, which {name} is owed."
+    }
+    :sealed_retrieved => {
+      gone = paper.sealed_for(party).filter(it => delivery.has_retrieved(it.id))
+      "{the_copy} to {recipient} had sealed {names.attachments(gone)}, which {if gone.size == 1 { "was" } else { "were" }} returned or destroyed."
     }
   }
 }
@@ -173,16 +181,36 @@ pub fn remarks(people: Roster, paper: Paper, delivery: Delivery, today: Date) ->
     if not found.any(remark => remark.text == text) { found.push(Remark { tone: :warning, text }) }
   }
 
-  leaked = sealing.leaked_by(people, paper, delivery)
-  if leaked.is_empty() { return found }
+  found + leak_remarks(people, paper, delivery, today)
+}
 
-  wrong = if sealing.is_misaddressed(people, delivery) { "address" } else { "recipient" }
-  verb = if leaked.size == 1 { "isn’t" } else { "aren’t" }
-  leak = "Sealed {names.attachments(leaked)} {verb} for this {wrong}."
-  if sealing.is_retrieved(delivery, today) and delivery.retrieved_on is some(day) {
-    found.push(Remark { tone: :warning, text: "{leak} Retrieved on {dates.month_and_day(day)}." })
+fn leak_remarks(people: Roster, paper: Paper, delivery: Delivery, today: Date) -> List<Remark> {
+  misdirected = sealing.misdirected_by(people, paper, delivery)
+  retrieved = paper.retrieved_in(delivery)
+  is_over = sealing.is_retrieved(delivery, today) and sealing.is_all_back(people, paper, delivery)
+
+  var found = List<Remark>()
+  if not misdirected.is_empty() {
+    wrong = if sealing.is_misaddressed(people, delivery) { "address" } else { "recipient" }
+    verb = if misdirected.size == 1 { "isn’t" } else { "aren’t" }
+    found.push(Remark {
+      tone: if is_over { :warning } else { :danger },
+      text: "Sealed {names.attachments(misdirected)} {verb} for this {wrong}.",
+    })
+  }
+
+  day = delivery.retrieved_on else return found
+  if retrieved.is_empty() or not sealing.is_retrieved(delivery, today) { return found }
+
+  on_day = "on {dates.month_and_day(day)}"
+  was = "Sealed {names.attachments(retrieved)} {if retrieved.size == 1 { "was" } else { "were" }}"
+  if is_over and retrieved == misdirected {
+    found[0].text.add(" Retrieved {on_day}.")
+  } else if delivery.retrieved_from is none {
+    text = "{was} marked retrieved {on_day}, before this delivery was corrected."
+    found.push(Remark { tone: :danger, text })
   } else {
-    found.push(Remark { tone: :danger, text: leak })
+    found.push(Remark { tone: :warning, text: "{was} sent in error. Retrieved {on_day}." })
   }
 
   found

@@ -2,7 +2,7 @@
 import ../rules/calendar { Allowance }
 import ../rules/dates
 import ../rules/filing { Name }
-import ../rules/paper { Attachment, Delivery, Kind }
+import ../rules/paper { Attachment, Delivery, Kind, Paper }
 import ../rules/roster { Party, PartyId, Period, Person, Roster }
 import ../rules/sealing
 
@@ -15,9 +15,9 @@ pub fn everyone(people: Roster) -> List<Name> {
     + people.lawyers.map(it => Name { person: :lawyer(it.id), name: it.contact.name })
 }
 
-// Whoever got this copy. All that's known of a misaddressed copy's reader is the address.
-pub fn holder(people: Roster, delivery: Delivery) -> Text {
-  if not sealing.is_misaddressed(people, delivery) { return person(people, delivery.to) }
+// Whoever got this copy, which leaked. All that's known of a stray copy's reader is the address.
+pub fn holder(people: Roster, paper: Paper, delivery: Delivery) -> Text {
+  if not sealing.went_to_stranger(people, paper, delivery) { return person(people, delivery.to) }
   if delivery.address.is_blank() { "an unknown address" } else { delivery.address }
 }
 

@@ -23,18 +23,3 @@ proof fn valid_edit_is_sound(before: Case, change: Change, after: Case) {
     else => {}
   }
 }
-
-proof fn reopening_keeps_soundness(before: Case, change: Change, edited: Case, after: Case) {
-  require identical(after, Case { ..edited, papers: after.papers })
-  require after.papers.size == edited.papers.size
-  require every at, paper in edited.papers {
-    change_rules.has_leaks_reopened(before, change, edited.people, paper, after.papers[at])
-  }
-
-  claim soundness.is_sound(after) == soundness.is_sound(edited)
-
-  prove every at, paper in edited.papers {
-    soundness.is_sound_paper(edited.people, paper)
-      == soundness.is_sound_paper(edited.people, after.papers[at])
-  }
-}

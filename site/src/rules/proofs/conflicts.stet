@@ -2,7 +2,7 @@
 part of conflicts
 
 proof fn outcome_undoes_nothing(opened: Case, now: Case, change: Change, after: Case) {
-  require is_untouched(opened, now, change) and change_rules.is_outcome(now, change, after)
+  require is_untouched(opened, now, change) and change_rules.is_edit(now, change, after)
   claim if soundness.is_sound(opened) and soundness.is_sound(now) {
     change_rules.undoes_nothing(opened, now, after)
   }
