@@ -38,8 +38,9 @@ The brief leaves the sample court's rules open, so these are this page's choices
    and for that address, and can't carry anything sealed.
 5. A sealed attachment may go only to a filer, a party cleared for it, or a lawyer then acting for
    one of those. A clearance counts for nothing if the party's last day in the case is before the
-   paper's date. A cleared party isn't served until one copy has all that it's cleared for. A sealed
-   copy that has gone astray serves nobody, and all that's sealed in it has leaked.
+   paper's date. A cleared party isn't served until one copy has all that it's cleared for, and none
+   of that has been returned or destroyed. A sealed copy that has gone astray serves nobody, and all
+   that's sealed in it has leaked.
    - By mail or courier, it's astray if its address differs at all from the recipient's on record,
      unless the assistant confirms on that delivery that the address is the recipient's. That's never
      ticked for them, and is for one recipient at one address. A confirmed copy is judged like any
@@ -124,21 +125,31 @@ A certificate that's open follows other tabs' changes, and is filed as it then r
 another tab files it. While its **Signed on** day is refused, Print, Copy text and Download are off.
 Unmarking is refused if the paper's filings have changed since the warning opened.
 
-A retrieval is of the material that the form showed as leaked when its day was entered. If more turns
-out to have leaked, by any correction and in any tab, the leak is reopened until that's retrieved too.
-A leak that's corrected away and comes back has to be marked retrieved again. So does one whose
-delivery is corrected to have gone to someone else, or loses a confirmation that it needed. Changing
-an address on record, confirming one, or filling in a blank one with the recipient's doesn't move the
-copy, so its retrieval stands unless more has leaked.
+A retrieval is of the material that the form showed as leaked when its day was entered, and from
+whoever then had it. That material stays returned or destroyed, whatever later happens to addresses,
+lawyers or clearances. It's still shown, and is disclosed as it was. That copy serves no party that's
+cleared for any of it, though it may serve others. Removing the retrieval's day ends this, and so does
+unticking the attachment, which says that it was never sent.
+
+If more turns out to have leaked, by any correction and in any tab, the leak is open again until all
+of it is marked retrieved, or the rest is corrected away. A delivery has one day of retrieval, so the
+new day is then given for all of it. A leak also has to be marked again if its delivery is corrected to
+have gone to someone else, or loses a confirmation that it needed. What came back stays marked
+meanwhile. Changing an address on record, confirming one, or filling in a blank one with the
+recipient's doesn't move the copy, so its retrieval stands unless more has leaked. Confirming the
+address of a recipient who isn't cleared puts their name in the disclosure.
 
 A case that was saved before the rules on stray post and lapsed clearances still opens, and any leak
 that they widen is reopened. One from before filings opens with nothing filed or undelivered, and one
-from before extensions opens with none. Once any of them is saved again, no earlier release can read it.
+from before extensions opens with none. In one that kept only the day of a retrieval, that's taken to
+be of whatever counts as leaked when it's opened, which may be nothing. Once any of them is saved
+again, no earlier release can read it.
 
 These must always hold:
 
 - No certificate is made while sealed material has gone astray, or to someone not cleared, and hasn't
   been retrieved.
+- No later change to people or clearances hides a retrieval, or makes returned material count as served.
 - No form silently undoes a change made in another tab.
 - A filed certificate's words never change, whatever is edited afterwards, in any tab.
 - A paper is never shown as Filed when its latest filing no longer holds.
@@ -160,6 +171,8 @@ Service and certificates:
 - A certificate is made exactly when rule 8 is met. It lists exactly the entitled parties, each with
   the first valid copy to be complete.
 - It lists every copy that leaked under rule 5, and every copy that came back.
+- It lists every copy with material that's marked as returned or destroyed, and such a copy serves no
+  party that's cleared for that material.
 - A copy that came back serves nobody and starts no deadline. It leaks just as it would otherwise.
 - A valid delivery to a lawyer covers exactly the entitled parties that the lawyer then acted for.
 - Every missed party and every leak that hasn't been retrieved is found, with no false alarms. A copy
@@ -196,20 +209,24 @@ The rest hold for any change to a case, short of replacing all of it. They're pr
   paper with no filer or the court with no open weekday, have a copy come back that was handed over or
   not yet sent, or delete a paper that has a filing. That the records fit together is checked on every
   change and every load, and that check is proved right.
-- A change makes the edit that was asked for. It leaves every other record as it was, apart from
-  reopening leaks. A longer calendar leaves the days that it already had open or closed.
+- A change makes the edit that was asked for. It leaves every other record as it was. A longer
+  calendar leaves the days that it already had open or closed.
 - Every filing stays on its paper, word for word, unless it's the latest and is unmarked.
 - Every extension is kept, unless it's changed or removed, or its paper or its party is deleted.
 - Setting or removing an extension moves no other deadline, and changes nothing that decides whether
   a paper is Filed.
 - Leaked material counts as retrieved only if the change reports it back, or it had already come back
   from the same hands on the same day. Whose hands those are goes by the addresses on record before
-  the change. A retrieval that accounts for all that leaked is kept.
+  the change.
+- Retrieved material stays marked, on the same day and from the same hands, through any change but one
+  to that delivery. It stays marked through that too, while it's enclosed and there's a day of retrieval.
 - A case from before the rules on stray post and lapsed clearances keeps just those retrievals that
   account for all that now leaks. Its papers are otherwise as they were.
+- A paper that kept only the days of its retrievals opens with the same leaks, to the same readers, and
+  each copy serves the parties that it did. Its filings are as they were.
 - A form undoes nothing that was stored while it was open: no change to a party, lawyer, paper,
-  delivery, extension, closed date or caption, and no marking or unmarking of a filing. It may still
-  reopen a leak. If nothing was stored meanwhile, it's refused only as any change would be.
+  delivery, extension, closed date or caption, and no marking or unmarking of a filing. If nothing was
+  stored meanwhile, it's refused only as any change would be.
 - Nothing is filed if the people, the calendar or the paper have changed since the certificate was
   last drawn.
 
@@ -236,6 +253,7 @@ The rest hold for any change to a case, short of replacing all of it. They're pr
 - The addresses and the warning in Send today.
 - The dates of the holidays, and that a longer calendar gains the whole year with its holidays.
 - That the advice saves a copy where a lawyer is shared.
+- Whether a retrieval is put down as from the recipient or from a stray address, when a delivery is saved.
 - That a confirmation is only made by ticking it, and which calendar a new case starts from.
 - That changes to other records don't stop a form, and that a form doesn't undo another tab's change
   to the weekdays or the calendar's years.

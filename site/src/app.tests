@@ -27,6 +27,7 @@ test "the rules say what counts as a leak, and what happens to old forms and cal
     "it can’t be confirmed",
     "A clearance counts for nothing",
     "Save and Delete are refused",
+    "stays returned or destroyed",
     "marked retrieved again",
     "Keep this calendar",
     "every delivery has an address",

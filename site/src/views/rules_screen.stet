@@ -77,7 +77,7 @@ pub view RulesScreen() {
         "A form’s Save and Delete are refused if another tab has changed or deleted what it edits since it opened. Changes to other records don’t stop it, apart from the case’s title, number or court, which may mean that it’s a different case."
       </p>
       <p>
-        "A retrieval is of the material that had leaked when it was entered. If more turns out to have leaked, or a leak is corrected away and then comes back, it has to be marked retrieved again."
+        "A retrieval is of the material that had leaked when it was entered. That stays returned or destroyed, whatever later happens to addresses, lawyers or clearances. It’s still disclosed, and that copy serves no party that’s cleared for it. Removing the retrieval’s day ends this. If more turns out to have leaked, or the delivery is corrected to have gone to someone else, it has to be marked retrieved again."
       </p>
     </section>
   </article>
