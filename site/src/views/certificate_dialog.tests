@@ -1,5 +1,5 @@
-import test_tabs { css, open_tab, wait }
-import ../pages { fix_the_motion, open_paper }
+import test_tabs { BrowserTab, css, open_tab, wait }
+import ../pages { alerts, fix_the_motion, key_in, open_paper, read_certificate, statuses }
 
 with test_tabs
 
@@ -70,4 +70,38 @@ test "a page that's left open overnight dates the certificate on the new day" {
   wait(16h)
   tab.click("Certificate")
   expect tab.is_visible("Dated: March 2, 2027")
+}
+
+const ways_to_take_it = ["Print", "Copy text", "Download"]
+
+fn open_opposition() -> BrowserTab {
+  tab = open_tab("/")
+  open_paper(tab, "Opposition to Motion to Stay")
+  tab.click("Certificate")
+  tab
+}
+
+fn expect_a_day_is_asked_for(tab: BrowserTab) {
+  expect ways_to_take_it.all(button => tab.is_disabled(button))
+  expect alerts(tab) == ["Enter the day it was signed."]
+}
+
+test "nothing is filed or taken until Signed on is a whole, real day" {
+  set_time_limit(120s)
+  tab = open_opposition()
+  if each<Str?>("02/29/2027", "01/15/26", none) is some(entry) {
+    key_in(tab, "Signed on", entry)
+  } else {
+    tab.press_in("Signed on", "backspace")
+  }
+
+  expect_a_day_is_asked_for(tab)
+  tab.click("Mark as filed")
+  expect_a_day_is_asked_for(tab)
+  expect statuses(tab)[1] == "Ready" and tab.stored(:unsent, "case") is none
+
+  key_in(tab, "Signed on", "01/15/2027")
+  expect ways_to_take_it.all(button => tab.is_enabled(button))
+  tab.click("Mark as filed")
+  expect read_certificate(tab, "Filed certificate").contains("Dated: January 15, 2027")
 }
