@@ -122,7 +122,9 @@ case takes everything, so those are refused if any of that has changed. Every fo
 case's title, number or court has changed, since that may be a different case.
 
 A certificate that's open follows other tabs' changes, and is filed as it then reads. It closes if
-another tab files it. While its **Signed on** day is refused, Print, Copy text and Download are off.
+another tab files it. While **Signed on** doesn't hold a whole, real day, or that day is refused, a
+sentence says why. The certificate then has no date and can't be filed, and Print, Copy text and
+Download are off.
 Unmarking is refused if the paper's filings have changed since the warning opened.
 
 A retrieval is of the material that the form showed as leaked when its day was entered, and from
@@ -150,6 +152,7 @@ These must always hold:
 - No certificate is made while sealed material has gone astray, or to someone not cleared, and hasn't
   been retrieved.
 - No later change to people or clearances hides a retrieval, or makes returned material count as served.
+- The page never files, saves or answers with a day or a party other than what its fields show.
 - No form silently undoes a change made in another tab.
 - A filed certificate's words never change, whatever is edited afterwards, in any tab.
 - A paper is never shown as Filed when its latest filing no longer holds.
@@ -234,8 +237,7 @@ The rest hold for any change to a case, short of replacing all of it. They're pr
 
 - They end at the values that the screens are given, and begin at the change that a form sends. So it
   isn't proved that a form sends what you entered, or gives its check the right case, deadline and date
-  for today. There's a known bug here: if **Signed on** isn't a real date, a certificate can be printed
-  and filed under another day ([REVIEWS.md](REVIEWS.md)).
+  for today.
 - They don't cover the browser's storage. If two tabs save at the same instant, one change can be lost
   without warning.
 - New case, opening a file, Undo and Redo put a whole case in place, with its retrievals, dates,

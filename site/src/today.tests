@@ -76,5 +76,5 @@ test "an open certificate's date turns at local midnight, whenever the page was 
   wait(59m + 35s)
   expect tab.is_visible("Dated: February 28, 2027")
   wait(6s)
-  expect tab.is_visible("Dated: March 1, 2027")
+  expect tab.is_visible("Dated: March 1, 2027") and tab.value("Signed on") == "2027-03-01"
 }

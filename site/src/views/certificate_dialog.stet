@@ -44,9 +44,10 @@ pub view CertificateDialog(id: PaperId, on.close) {
   }
 }
 
-// `fresh` is dated today, and stands in while the day that's entered is refused.
+// `fresh` stands in while the day that's entered is refused, and is then shown with no date.
 view Draft(case: Case, paper: Paper, fresh: Certificate, opened_on: Caption, on.close) {
-  var entered: Date? = none
+  // It's tied to its field, so it's none while that doesn't hold a whole, real day.
+  var entered: Date? = store.today
   var has_entered = false
   var refusal: Text? = none
 
@@ -58,7 +59,20 @@ view Draft(case: Case, paper: Paper, fresh: Certificate, opened_on: Caption, on.
   }
 
   live shown = certificate_text.to_file(case, paper, @signed else fresh)
+  live words = if @signed is none {
+    Wording { ..@shown.words, dated: "Dated:" }
+  } else {
+    @shown.words
+  }
+
   live problem = if @signed is none { why_unsigned(paper, @day, store.today) } else { @refusal }
+
+  task show_today {
+    run while not @has_entered
+    restart on store.today
+
+    @entered = store.today
+  }
 
   // The draft follows other tabs' changes, so it's checked against the case that it was drawn from.
   fn mark_as_filed() {
@@ -72,14 +86,17 @@ view Draft(case: Case, paper: Paper, fresh: Certificate, opened_on: Caption, on.
     if @refusal is none { on.close() }
   }
 
-  <Viewer words={@shown.words} is_signed={@signed is not none} on.close={on.close()}>
-    <div class="signing">
+  <Viewer words={@words} is_signed={@signed is not none} on.close={on.close()}>
+    // In a form, a half-typed day stays in its field to be corrected. Enter doesn't file.
+    <form class="signing" on.submit={}>
       <label>
         "Signed on"
-        <input type="date" value={@day} on.input={(@entered, @has_entered) = (value, true)}/>
+        <input type="date" value={edit @entered} on.input={@has_entered = true}/>
       </label>
-      <button on.click={mark_as_filed()}><Icon name={icons.stamp}/>"Mark as filed"</button>
-    </div>
+      <button type="button" on.click={mark_as_filed()}>
+        <Icon name={icons.stamp}/>"Mark as filed"
+      </button>
+    </form>
     if @problem is some(text) { <p class="alert danger" role="alert">{text}</p> }
   </Viewer>
 }

@@ -101,7 +101,8 @@ test "nothing is filed or taken until Signed on is a whole, real day" {
   expect statuses(tab)[1] == "Ready" and tab.stored(:unsent, "case") is none
 
   key_in(tab, "Signed on", "01/15/2027")
-  expect ways_to_take_it.all(button => tab.is_enabled(button))
+  tab.press("enter")
+  expect ways_to_take_it.all(button => tab.is_enabled(button)) and alerts(tab) == []
   tab.click("Mark as filed")
   expect read_certificate(tab, "Filed certificate").contains("Dated: January 15, 2027")
 }
