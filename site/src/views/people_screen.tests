@@ -1,5 +1,5 @@
 import test_tabs { BrowserTab, css, open_tab }
-import ../pages { alerts, deadlines, open_paper, problems }
+import ../pages { alerts, deadlines, key_in, open_paper, problems }
 
 with test_tabs
 
@@ -29,6 +29,27 @@ test "the service list is for the day that's asked about" {
     "Glenn Okafor Mar 20, 2026 to Dec 30, 2026",
     "praman@ramancole.example from Mar 20, 2026",
   ]
+}
+
+test "nobody is named to serve until the day that's asked about is a whole, real one" {
+  set_time_limit(120s)
+  tab = open_people()
+  for entry in ["12/30/26", "11/31/2026", ""] {
+    if entry == "" {
+      tab.type("Whom to serve on", "")
+    } else {
+      key_in(tab, "Whom to serve on", entry)
+    }
+
+    expect tab.count(css(".route, .day-line")) == 0 and tab.count(css("li.party")) == 6
+    expect tab.texts(css("main [role=status]")) == ["Enter a whole, real day to see whom to serve."]
+  }
+
+  for (entry, name) in [("12/30/2026", "Priya Raman"), ("12/31/2026", "Daniel Voss")] {
+    key_in(tab, "Whom to serve on", entry)
+    expect tab.texts(css(".route"))[2].starts_with(name) and tab.count(css(".day-line")) == 6
+    expect tab.count(css("main [role=status]")) == 0
+  }
 }
 
 test "a lawyer whose last day is the day of delivery still covers the client" {
