@@ -4,6 +4,8 @@ import test_tabs { BrowserTab, css, open_tab }
 import time { Date }
 import ./pages { key_in, open_paper, statuses }
 import ./rules/dates { date }
+import ./sample
+import ./words/service_list
 
 with test_tabs
 
@@ -50,6 +52,20 @@ test "a certificate has the day that Signed on shows, or else has none and can't
   })
 
   expect statuses(tab)[1] == "Ready"
+}
+
+test "People answers for the day that Whom to serve on shows, or else names nobody" {
+  set_time_limit(120s)
+  (tab, people) = (open_tab("/"), sample.sample_case().people)
+  tab.click("People")
+  try_keys(tab, "Whom to serve on", shown => {
+    routes = tab.texts(css(".route"))
+    if shown is some(day) {
+      expect routes == people.parties.map(party => service_list.route(people, party, day))
+    } else {
+      expect routes == []
+    }
+  })
 }
 
 // The presses that lead to each date field in a form, and then its name.
