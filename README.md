@@ -18,7 +18,8 @@ mark it as filed. If a copy comes back, edit its delivery and tick **Came back u
 counsel agree on more time to reply, press **Add extension** in the party's row.
 
 - **Papers** says what's wrong and what to send, and draws each party's lawyers, copies and deadline.
-- **People** has the parties, the lawyers' dates of acting and the consents to email.
+- **People** has the parties, the lawyers' dates of acting and the consents to email. It says whom to
+  serve on any day, and names nobody while that field doesn't hold a whole, real day.
 - **Calendar** has the closed days, which you can change, and every deadline.
 - The **Case** menu starts a case, saves one to a file or opens one. The browser keeps one case at a
   time, and sends nothing anywhere. Undo goes back 100 changes, until the page is reloaded or

@@ -14,6 +14,7 @@ li.party { padding-block: 0.6rem; border-top: 1px solid var(--border) }
 .history { position: relative; grid-column: 2 }
 li .history { padding-block: 0.35rem }
 .route { margin: 0; font-size: 0.88rem }
+.party > button { grid-column: 4 }
 
 .lawyers { display: grid; grid-template-columns: repeat(auto-fill, minmax(min(17rem, 100%), 1fr)); gap: 0.75rem }
 .lawyer { margin: 0; padding: 0.9rem 1rem; border: 1px solid var(--border); border-radius: 8px }

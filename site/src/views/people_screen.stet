@@ -19,29 +19,36 @@ pub view PeopleScreen() {
 view Parties() {
   var asked: Date? = store.today
 
-  live day = @asked else store.today
-  live scale = layout.scale_for_case(store.people, @day)
+  live scale = layout.scale_for_case(store.people, @asked else store.today)
 
   <section class="sheet">
     <header>
       <h2>"Parties"</h2>
-      <label class="as-of">"Whom to serve on" <input type="date" value={edit @asked}/></label>
+      // In a form, a half-typed day stays in its field to be corrected.
+      <form on.submit={}>
+        <label class="as-of">"Whom to serve on" <input type="date" value={edit @asked}/></label>
+      </form>
       <button on.click={start_party()}><Icon name={icons.plus}/>"New party"</button>
     </header>
     if store.people.parties.is_empty() {
       <p class="empty">"Add everyone in the case, including your own client."</p>
     } else {
+      if @asked is none {
+        <p class="alert warning" role="status">"Enter a whole, real day to see whom to serve."</p>
+      }
       <div>
         <div class="party axis-row"><div class="history"><lanes.Axis scale={@scale}/></div></div>
         <ul class="parties">
-          for party in store.people.parties { <PartyRow party={party} day={@day} scale={@scale}/> }
+          for party in store.people.parties {
+            <PartyRow party={party} asked={@asked} scale={@scale}/>
+          }
         </ul>
       </div>
     }
   </section>
 }
 
-view PartyRow(party: Party, day: Date, scale: Scale) {
+view PartyRow(party: Party, asked: Date?, scale: Scale) {
   <li class="party">
     <div class="two-lines name">
       <strong>{party.contact.name}</strong>
@@ -54,11 +61,13 @@ view PartyRow(party: Party, day: Date, scale: Scale) {
         through={party.in_case.through else scale.last}
         scale={scale}
       />
-      <lanes.DayLine day={day} scale={scale}/>
+      if asked is some(day) { <lanes.DayLine day={day} scale={scale}/> }
     </div>
-    <p class="route" class.muted={not party.in_case.has(day)}>
-      {service_list.route(store.people, party, day)}
-    </p>
+    if asked is some(day) {
+      <p class="route" class.muted={not party.in_case.has(day)}>
+        {service_list.route(store.people, party, day)}
+      </p>
+    }
     <EditButton name={party.contact.name} on.open={editor.show(:party(party))}/>
   </li>
 }
