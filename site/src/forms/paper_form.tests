@@ -103,3 +103,40 @@ test "a delivery from another tab is kept by an old form's Save, and isn't lost 
   expect other.texts(css("h2")) == ["Amended Motion"]
   expect problems(other) == ["Glenn Okafor hasn’t been served"]
 }
+
+const cleared = "Cleared to see attachment 1"
+
+test "a name that's typed but not picked stops the form, until it's picked" {
+  tab = open_tab("/")
+  tab.click("Edit paper")
+  tab.type(cleared, "Hattie Lindqvist")
+  tab.press("tab")
+  tab.click("Save")
+  expect alerts(tab) == [
+    "“Hattie Lindqvist” hasn’t been picked under Cleared to see it, for Exhibit C. Pick a party from the list, or erase the text.",
+  ]
+  expect tab.value(cleared) == "Hattie Lindqvist" and tab.stored(:unsent, "case") is none
+
+  pick(tab, cleared, "Hattie Lindqvist")
+  tab.click("Save")
+  expect tab.texts(css(".errand p"))[1]
+    == "Has no lawyer, so serve directly, by hand, courier or mail. Enclose Exhibit C."
+}
+
+test "Enter doesn't save past a filer that matches nobody, and the form keeps its entries" {
+  tab = open_tab("/")
+  tab.click("Edit paper")
+  tab.type("Title", "Amended Motion")
+  tab.type("Filed by", "Hattie Lindquist")
+  tab.press("enter")
+  expect alerts(tab) == [
+    "“Hattie Lindquist” hasn’t been picked under Filed by. Pick a party from the list, or erase the text.",
+  ]
+  expect tab.value("Title") == "Amended Motion" and tab.stored(:unsent, "case") is none
+
+  tab.type("Filed by", "")
+  tab.press("tab")
+  tab.click("Save")
+  expect tab.texts(css("h2, .facts"))
+    == ["Amended Motion", "Motion dated Jan 4, 2027, filed by Marlow Orchards"]
+}
