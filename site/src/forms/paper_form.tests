@@ -1,4 +1,4 @@
-import test_tabs { BrowserTab, css, open_tab }
+import test_tabs { BrowserTab, css, open_tab, role }
 import ../pages { alerts, deadlines, overtaken, pick, problems }
 
 with test_tabs
@@ -139,4 +139,43 @@ test "Enter doesn't save past a filer that matches nobody, and the form keeps it
   tab.click("Save")
   expect tab.texts(css("h2, .facts"))
     == ["Amended Motion", "Motion dated Jan 4, 2027, filed by Marlow Orchards"]
+}
+
+// What can be done in a picker after typing in it.
+type Sequel = leave | press_enter | press_escape | pick_first | erase | remove_chip | remove_row
+
+fn follow_with(tab: BrowserTab, field: Str, sequel: Sequel) {
+  match sequel {
+    :leave => {}
+    :press_enter => for key in ["down", "enter"] { tab.press(key) }
+    :press_escape => tab.press("escape")
+    :pick_first => tab.click(role(:option, "Hattie Lindqvist"))
+    :erase => for _ in 0..tab.value(field).size { tab.press("backspace") }
+    :remove_chip => tab.click(css(".chip-remove[aria-label*=Okafor]"))
+    :remove_row => for target in [css("dialog h2"), "Remove attachment 2"] { tab.click(target) }
+  }
+}
+
+test "a paper is saved just when no picker holds text, and with just the parties that they show" {
+  set_time_limit(120s)
+  field = each("Filed by", cleared, "Cleared to see attachment 2")
+  tab = open_tab("/")
+  for target in ["Edit paper", "Add a sealed attachment"] { tab.click(target) }
+  tab.type("Name of attachment 2", "Exhibit D")
+  tab.type(field, "Hatt")
+  follow_with(tab, field, each(Sequel.all))
+  tab.click(css("dialog h2"))
+
+  pickers = ["Filed by", cleared, "Cleared to see attachment 2"][..tab.count(css(".picker"))]
+  has_text = pickers.any(picker => tab.value(picker) != "")
+  shown = tab.texts(css(".picker .chip"))
+  tab.click("Save")
+  if has_text {
+    expect alerts(tab).any(it => it.starts_with("“Hatt” hasn’t"))
+      and tab.stored(:unsent, "case") is none
+  } else {
+    expect tab.count(css("dialog")) == 0
+    tab.click("Edit paper")
+    expect tab.texts(css(".picker .chip")) == shown and shown.size >= 2
+  }
 }
