@@ -122,6 +122,9 @@ takes its deliveries and extensions, deleting a party takes its extensions, and 
 case takes everything, so those are refused if any of that has changed. Every form is refused if the
 case's title, number or court has changed, since that may be a different case.
 
+A paper's form isn't saved while **Filed by** or **Cleared to see it** holds text that hasn't been
+picked. It keeps its entries, and says which text to pick or erase.
+
 A certificate that's open follows other tabs' changes, and is filed as it then reads. It closes if
 another tab files it. While **Signed on** doesn't hold a whole, real day, or that day is refused, a
 sentence says why. The certificate then has no date and can't be filed, and Print, Copy text and

@@ -19,17 +19,25 @@ pub view PaperForm(first: Paper) {
   var filers = first.filers
   var sealed: List<Attachment> = first.sealed
 
+  // What has been typed in each picker, and not picked.
+  var filer_search = ""
+  var clearance_searches = Map<AttachmentId, Text>()
+
   var removal = store.case.paper(first.id).map(it => Removal {
     change: :remove_paper(it.id),
     name: it.title,
     refusal: "A certificate has been filed for this paper, so it can’t be deleted.",
   })
 
-  live outcome = outcome_of(
-    Paper { ..first, title: unicode.trim(@title), kind: @kind, filers: @filers },
-    @dated,
-    @sealed,
-  )
+  live outcome: Outcome = if unpicked(@filer_search, @clearance_searches, @sealed) is some(it) {
+    :incomplete("{it}. Pick a party from the list, or erase the text.")
+  } else {
+    outcome_of(
+      Paper { ..first, title: unicode.trim(@title), kind: @kind, filers: @filers },
+      @dated,
+      @sealed,
+    )
+  }
 
   <FormDialog
     title={if @removal is none { "New paper" } else { "Edit paper" }}
@@ -49,13 +57,28 @@ pub view PaperForm(first: Paper) {
       </label>
       <label>"Dated" <input type="date" value={edit @dated}/></label>
     </div>
-    <PartyPicker heading="Filed by" label="Filed by" chosen={@filers} on.choose={@filers = value}/>
-    <AttachmentFields sealed={edit @sealed} sent={first.deliveries.flat_map(it => it.enclosed)}/>
+    <PartyPicker
+      heading="Filed by"
+      label="Filed by"
+      chosen={@filers}
+      search={@filer_search}
+      on.search={@filer_search = value}
+      on.choose={@filers = value}
+    />
+    <AttachmentFields
+      sealed={edit @sealed}
+      searches={edit @clearance_searches}
+      sent={first.deliveries.flat_map(it => it.enclosed)}
+    />
   </FormDialog>
 }
 
 // One that has been `sent` can't be removed, since that could hide a leak.
-view AttachmentFields(edit sealed: List<Attachment>, sent: List<AttachmentId>) {
+view AttachmentFields(
+  edit sealed: List<Attachment>,
+  edit searches: Map<AttachmentId, Text>,
+  sent: List<AttachmentId>,
+) {
   fn add() {
     @sealed.push(Attachment { id: AttachmentId(store.new_id()), label: "", cleared: [] })
   }
@@ -82,6 +105,8 @@ view AttachmentFields(edit sealed: List<Attachment>, sent: List<AttachmentId>) {
           heading="Cleared to see it"
           label="Cleared to see attachment {at + 1}"
           chosen={attachment.cleared}
+          search={@searches.get(attachment.id) else ""}
+          on.search={@searches[attachment.id] = value}
           on.choose={clear_for(attachment.id, value)}
         />
         if not sent.has(attachment.id) {
@@ -98,9 +123,14 @@ view AttachmentFields(edit sealed: List<Attachment>, sent: List<AttachmentId>) {
   </fieldset>
 }
 
-view PartyPicker(heading: Str, label: Str, chosen: List<PartyId>, on.choose: List<PartyId>) {
-  var search = ""
-
+view PartyPicker(
+  heading: Str,
+  label: Str,
+  chosen: List<PartyId>,
+  search: Str,
+  on.search: Text,
+  on.choose: List<PartyId>,
+) {
   live parties = store.people.parties
 
   fn choose(options: [Option]) {
@@ -113,9 +143,9 @@ view PartyPicker(heading: Str, label: Str, chosen: List<PartyId>, on.choose: Lis
       aria-label={label}
       chosen={@parties.filter(party => chosen.has(party.id)).map(option_for)}
       options={@parties
-        .filter(party => text_search.contains(party.contact.name, @search))
+        .filter(party => text_search.contains(party.contact.name, search))
         .map(option_for)}
-      on.search={@search = value}
+      on.search={on.search(value)}
       on.change={choose(value)}
     />
   </div>
@@ -123,6 +153,23 @@ view PartyPicker(heading: Str, label: Str, chosen: List<PartyId>, on.choose: Lis
 
 fn option_for(party: Party) -> Option {
   Option { value: "{Int(party.id)}", label: party.contact.name }
+}
+
+// Says which picker still holds text, if one does. A removed attachment's picker has gone.
+fn unpicked(filer: Str, searches: Map<AttachmentId, Text>, sealed: [Attachment]) -> Text? {
+  if not filer.is_blank() {
+    return "“{unicode.trim(filer)}” hasn’t been picked under Filed by"
+  }
+
+  for at, attachment in sealed {
+    text = searches.get(attachment.id) else continue
+    if text.is_blank() { continue }
+
+    name = if attachment.label.is_blank() { "attachment {at + 1}" } else { attachment.label }
+    return "“{unicode.trim(text)}” hasn’t been picked under Cleared to see it, for {name}"
+  }
+
+  none
 }
 
 fn outcome_of(draft: Paper, day: Date?, attachments: [Attachment]) -> Outcome {
