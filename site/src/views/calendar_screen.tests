@@ -1,5 +1,5 @@
 import test_tabs { BrowserTab, css, in_row, open_tab }
-import ../pages { alerts, deadlines, open_extended }
+import ../pages { alerts, deadlines, fix_the_motion, move, open_extended, open_paper }
 
 with test_tabs
 
@@ -109,4 +109,45 @@ test "an extended deadline is on its agreed day in the month, and is marked in t
   expect tab.texts(css(".day:has(.reply) .date")) == ["5", "22", "26"]
   expect tab.texts(css(".agenda tbody td:first-child"))[..3]
     == ["Tue, Jan 26, 2027 Extended", "Fri, Jan 22, 2027", "Tue, Jan 5, 2027"]
+}
+
+// How many deadlines the Calendar lists, and who it says hasn't been served.
+fn accounted_for(tab: BrowserTab) -> (Int, List<Text>) {
+  tab.click("Calendar")
+  found = (tab.count(css(".agenda tbody tr")), tab.texts(css(".unserved li")))
+  expect tab.count(css(".unserved")) == min(1, found.1.size)
+  tab.click("Papers")
+  found
+}
+
+fn set_kind(tab: BrowserTab, kind: Str) {
+  tab.click("Edit paper")
+  tab.type("Kind", kind)
+  tab.click("Save")
+}
+
+test "each party that has no deadline because it hasn't been served is named, with its paper" {
+  set_time_limit(120s)
+  motion = "Motion to Compel Inspection"
+  tab = open_tab("/")
+  expect accounted_for(tab) == (9, ["{motion}: Glenn Okafor and Hattie Lindqvist"])
+  open_paper(tab, "Opposition to Motion to Stay")
+  for target in ["Calendar", css(".unserved button")] { tab.click(target) }
+  expect tab.texts(css("h2")) == [motion]
+
+  set_kind(tab, "Notice (no reply)")
+  expect accounted_for(tab) == (7, [])
+  set_kind(tab, "Motion (14 days)")
+  fix_the_motion(tab)
+  expect accounted_for(tab) == (11, [])
+  move(tab, "Celia Park", "1 New Street, Millbrook")
+  expect accounted_for(tab) == (10, ["{motion}: Brightline Refrigeration"])
+
+  tab.click("Edit the Jan 5 delivery to Celia Park")
+  tab.click("I confirm that this address is Celia Park’s")
+  tab.click("Save")
+  expect accounted_for(tab) == (11, [])
+  tab.click("Calendar")
+  expect tab.texts(css(".agenda tbody td"))[3..6]
+    == ["Fri, Jan 22, 2027", "Brightline Refrigeration", motion]
 }
