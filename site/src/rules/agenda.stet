@@ -90,6 +90,16 @@ fn ordinary_reply(case: Case, paper: Paper, party: Party) -> Reply? {
   served.reply
 }
 
+// Nobody who is owed a paper that needs a reply is left off the Calendar.
+pub proof fn accounts_for_everyone(case: Case, paper: Paper, party: Party) {
+  require case.papers.has(paper) and case.people.parties.has(party)
+  require paper.kind != :notice and rulebook.is_entitled(paper, party)
+  claim if deadlines(case) returns rows and duty_of(case, paper, party) returns _ {
+    rows.any(row => row.paper == paper.id and row.party == party.id)
+      or is_off_calendar(case, paper, party)
+  }
+}
+
 // For a paper that has a certificate, the list has the certificate's deadlines and no others, each
 // moved only by its own extension.
 pub proof fn agrees_with_certificate(case: Case, paper: Paper, today: Date) {
