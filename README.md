@@ -20,7 +20,8 @@ counsel agree on more time to reply, press **Add extension** in the party's row.
 - **Papers** says what's wrong and what to send, and draws each party's lawyers, copies and deadline.
 - **People** has the parties, the lawyers' dates of acting and the consents to email. It says whom to
   serve on any day, and names nobody while that field doesn't hold a whole, real day.
-- **Calendar** has the closed days, which you can change, and every deadline.
+- **Calendar** has the closed days, which you can change, and every deadline. Above those it names each
+  party that has none because it hasn't been served, on any paper that needs a reply.
 - The **Case** menu starts a case, saves one to a file or opens one. The browser keeps one case at a
   time, and sends nothing anywhere. Undo goes back 100 changes, until the page is reloaded or
   another tab makes a change. The page asks before it's left with a form open, or with changes that
@@ -161,6 +162,8 @@ These must always hold:
 - A filed certificate's words never change, whatever is edited afterwards, in any tab.
 - A paper is never shown as Filed when its latest filing no longer holds.
 - A copy that came back serves nobody and starts no deadline.
+- Each entitled party, on each paper that needs a reply, is on the Calendar: listed, counted as outside
+  it, or named as not served.
 - No deadline lands on a closed day, even by agreement.
 - An extension moves only its own party's deadline on its own paper, and never makes it earlier.
 - An extension never changes a certificate's words, or whether a paper is Filed.
@@ -199,6 +202,8 @@ Deadlines:
 - The Calendar's list has each served party's deadline once, and nothing else. It marks just those that
   an extension moved, and the count of those outside the calendar is right. Apart from extensions,
   its days are the ones that a fresh certificate gives.
+- On a paper that needs a reply, each entitled party is in that list, is counted as outside the
+  calendar, or is named as not served. Nobody is named who has been served, or on a notice.
 
 Filings:
 

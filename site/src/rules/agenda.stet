@@ -17,6 +17,8 @@ pub data Deadline {
   is_extended: Bool,
 }
 
+pub data Unserved { key paper: PaperId, title: Text, parties: List<Party> }
+
 // What a party that has been served has to do, allowing for any extension.
 pub data Duty { reply: Reply, is_extended: Bool }
 
@@ -61,11 +63,44 @@ pub fn count_off_calendar(case: Case) -> Int {
   )
 }
 
+// Who is left out of `deadlines` for want of service, on each paper that needs a reply.
+pub fn unserved(case: Case) -> List<Unserved> {
+  claim every paper in case.papers {
+    every party in case.people.parties {
+      if paper.kind != :notice and rulebook.is_missed(case.people, paper, party) {
+        is_named(paper, party, result)
+      }
+    }
+  }
+
+  // Nobody else is named, and no paper is given with nobody.
+  claim every row in result {
+    row.parties.size > 0 and any paper in case.papers {
+      missed = case.people.parties.filter(party => rulebook.is_missed(case.people, paper, party))
+      paper.kind != :notice
+        and row.paper == paper.id
+        and row.title == paper.title
+        and row.parties == missed
+    }
+  }
+
+  needing_reply = case.papers.filter(paper => paper.kind.allowance is not none)
+  rows = needing_reply.map(paper => Unserved {
+    paper: paper.id,
+    title: paper.title,
+    parties: service.unserved(case.people, paper),
+  })
+
+  rows.filter(row => not row.parties.is_empty())
+}
+
 // It's none if the party hasn't been served.
 pub fn duty_of(case: Case, paper: Paper, party: Party) -> Duty? {
   claim every duty: Duty { has_duty(case, paper, party, duty) == (result == some(duty)) }
   claim is_due(case, paper, party) == (result?.reply is some(:due(_)))
   claim is_off_calendar(case, paper, party) == (result?.reply == :off_calendar)
+  claim (result is not none) == rulebook.is_served(case.people, paper, party)
+  claim if result?.reply == :not_needed { paper.kind == :notice }
 
   ordinary = try ordinary_reply(case, paper, party)
   agreed = case.agreed_day(paper.id, party.id)
@@ -79,6 +114,9 @@ fn ordinary_reply(case: Case, paper: Paper, party: Party) -> Reply? {
   claim every reply: Reply {
     has_reply(case, paper, party, reply) == (result == some(reply))
   }
+
+  claim (result is not none) == rulebook.is_served(case.people, paper, party)
+  claim if result == :not_needed { paper.kind == :notice }
 
   served = try service.service_on(case.people, case.court, paper, party)
   prove every reply: Reply {
@@ -94,9 +132,18 @@ fn ordinary_reply(case: Case, paper: Paper, party: Party) -> Reply? {
 pub proof fn accounts_for_everyone(case: Case, paper: Paper, party: Party) {
   require case.papers.has(paper) and case.people.parties.has(party)
   require paper.kind != :notice and rulebook.is_entitled(paper, party)
-  claim if deadlines(case) returns rows and duty_of(case, paper, party) returns _ {
+  claim if deadlines(case) returns rows
+      and unserved(case) returns named
+      and duty_of(case, paper, party) returns _ {
     rows.any(row => row.paper == paper.id and row.party == party.id)
       or is_off_calendar(case, paper, party)
+      or is_named(paper, party, named)
+  }
+
+  if deadlines(case) returns rows and duty_of(case, paper, party) returns some(duty) {
+    prove has_duty(case, paper, party, duty)
+    prove are_listed(case, paper, case.people.parties, rows)
+    prove is_listed(paper, party, duty, rows)
   }
 }
 
@@ -177,6 +224,10 @@ spec fn is_off_calendar(case: Case, paper: Paper, party: Party) -> Bool {
   any duty: Duty {
     duty.reply == :off_calendar and has_duty(case, paper, party, duty)
   }
+}
+
+spec fn is_named(paper: Paper, party: Party, rows: [Unserved]) -> Bool {
+  rows.any(row => row.paper == paper.id and row.parties.has(party))
 }
 
 spec fn count_due(case: Case, paper: Paper, parties: [Party]) -> Int {

@@ -30,6 +30,11 @@ test "each served party's deadline is listed once, and those past the calendar a
   expect count_off_calendar(one_of_each_reply()) == 2
 }
 
+test "whoever hasn't been served is named, on each paper but a notice" {
+  expect unserved(one_of_each_reply()).map(row => (row.title, row.parties.map(it => it.id)))
+    == [("Motion", [di]), ("Request", [di]), ("Opposition", [di])]
+}
+
 fn with_extension(paper: Int, party: PartyId, day: Date) -> Case {
   one_of_each_reply().changed(:put_extension(ReplyId { paper: PaperId(paper), party }, day))
 }

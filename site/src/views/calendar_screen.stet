@@ -9,6 +9,7 @@ import ../rules/calendar { Weekday }
 import ../rules/dates
 import ../rules/paper { PaperId }
 import ../store
+import ../words/names
 import ./month_grid { MonthGrid }
 
 pub view CalendarScreen() {
@@ -71,6 +72,24 @@ fn set_weekday(weekday: Weekday, is_closed: Bool) {
   }
 }
 
+view Unserved() {
+  live rows = agenda.unserved(store.case)
+
+  if not @rows.is_empty() {
+    <div class="unserved">
+      <strong>"Not served, so no deadline is listed"</strong>
+      <ul>
+        for row in @rows {
+          <li>
+            <button class="link" on.click={navigation.show_paper(row.paper)}>{row.title}</button>
+            ": {names.parties(row.parties)}"
+          </li>
+        }
+      </ul>
+    </div>
+  }
+}
+
 data Row { id: Text, day: Date, name: Text, title: Text, paper: Int, is_extended: Bool }
 pub Row is fields.Fields
 
@@ -92,6 +111,7 @@ view Deadlines(deadlines: List<Deadline>) {
 
   <section class="sheet agenda">
     <h3>"All reply deadlines"</h3>
+    <Unserved/>
     <data_table.DataTable
       table={@table}
       label="Deadlines"
