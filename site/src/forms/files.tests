@@ -147,6 +147,20 @@ test "a file that isn't a case changes nothing" {
   expect tab.is_disabled("Undo last change")
 }
 
+test "a file in which a party or a lawyer has no name changes nothing" {
+  tab = open_tab("/")
+  fix_the_motion(tab)
+  choose(tab, "Save to a file")
+  before = tab.stored(:unsent, "case")
+  for (name, blank) in [("Hattie Lindqvist", ""), ("Celia Park", "  ")] {
+    drop_file(tab, tab.downloads()[0].text().replace(name, blank))
+    expect alerts(tab)
+      == ["That isn’t a case file from this page, or it has been damaged. Nothing was changed."]
+    tab.click("Cancel")
+    expect tab.stored(:unsent, "case") == before
+  }
+}
+
 test "there's a warning before work is replaced" {
   tab = open_tab("/")
   choose(tab, "New case…")
