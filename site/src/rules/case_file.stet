@@ -117,6 +117,7 @@ pub fn Case.changed(self, change: Change) -> Case {
   claim never panics
   claim if soundness.is_sound(self) { succeeds == change_rules.is_valid(self, change) }
   claim if succeeds { soundness.is_sound(result) }
+  claim if succeeds { soundness.names_everyone(result.people) }
   claim if succeeds { change_rules.is_edit(self, change, result) }
 
   // Whatever is corrected, nothing counts as retrieved unless somebody said that it came back.
@@ -238,6 +239,7 @@ pub fn Case.papers_newest_first(self) -> List<Paper> {
 // Reads a case that was saved, in the browser or in a file. Either may have been edited by hand.
 pub fn read_case(text: Str) -> Case? {
   claim if result is some(found) { soundness.is_sound(found) }
+  claim if result is some(found) { soundness.names_everyone(found.people) }
 
   // Nobody's case is turned away, or altered, if its text can be read and its records fit together.
   claim if json.try_decode<Case>(text) returns some(saved) and soundness.is_sound(saved) {

@@ -18,6 +18,12 @@ pub spec fn is_sound_roster(people: Roster) -> Bool {
     and every party in people.parties { knows_lawyers_of(people, party) }
 }
 
+// A certificate could otherwise say that nobody was served, or through nobody.
+pub spec fn names_everyone(people: Roster) -> Bool {
+  (every party in people.parties { not party.contact.name.is_blank() })
+    and every lawyer in people.lawyers { not lawyer.contact.name.is_blank() }
+}
+
 pub spec fn are_sound_papers(people: Roster, papers: [Paper]) -> Bool {
   papers.all_distinct(paper => paper.id) and every paper in papers { is_sound_paper(people, paper) }
 }
