@@ -150,7 +150,8 @@ A case that was saved before the rules on stray post and lapsed clearances still
 that they widen is reopened. One from before filings opens with nothing filed or undelivered, and one
 from before extensions opens with none. In one that kept only the day of a retrieval, that's taken to
 be of whatever counts as leaked when it's opened, which may be nothing. Once any of them is saved
-again, no earlier release can read it.
+again, no earlier release can read it. A case with a party or a lawyer whose name is empty, or only
+spaces, is refused as damaged.
 
 These must always hold:
 
@@ -218,9 +219,9 @@ The rest hold for any change to a case, short of replacing all of it. They're pr
 [change_rules.stet](site/src/rules/change_rules.stet) and [soundness.stet](site/src/rules/soundness.stet).
 
 - A change is refused exactly when it would name something that isn't there, use an id twice, leave a
-  paper with no filer or the court with no open weekday, have a copy come back that was handed over or
-  not yet sent, or delete a paper that has a filing. That the records fit together is checked on every
-  change and every load, and that check is proved right.
+  party or a lawyer with no name, a paper with no filer or the court with no open weekday, have a copy
+  come back that was handed over or not yet sent, or delete a paper that has a filing. That the records
+  fit together is checked on every change and every load, and that check is proved right.
 - A change makes the edit that was asked for. It leaves every other record as it was. A longer
   calendar leaves the days that it already had open or closed.
 - Every filing stays on its paper, word for word, unless it's the latest and is unmarked.
@@ -251,7 +252,7 @@ The rest hold for any change to a case, short of replacing all of it. They're pr
   without warning.
 - New case, opening a file, Undo and Redo put a whole case in place, with its retrievals, dates,
   filings and extensions as they are. So they can take a filing or an extension away. A file that was
-  edited by hand may also have blank names or addresses on record, which no form allows.
+  edited by hand may also have blank titles or addresses on record, which no form allows.
 - Certifying and changing a case are proved never to crash. The rest is proved to be right whenever it
   gives an answer.
 

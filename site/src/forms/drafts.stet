@@ -50,7 +50,7 @@ pub fn PeriodDraft.finished(self, what: Str) -> Period {
 
 pub fn ContactDraft.finished(self) -> Contact {
   (name, address) = (unicode.trim(@name), unicode.trim(@address))
-  if name.is_empty() { fail Incomplete { why: "Enter a name." } }
+  if name.is_blank() { fail Incomplete { why: "Enter a name." } }
   if address.is_empty() { fail Incomplete { why: "Enter an address for service." } }
   Contact { name, address, consents: @consents.map(consent => consent.finished()) }
 }

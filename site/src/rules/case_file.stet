@@ -117,7 +117,6 @@ pub fn Case.changed(self, change: Change) -> Case {
   claim never panics
   claim if soundness.is_sound(self) { succeeds == change_rules.is_valid(self, change) }
   claim if succeeds { soundness.is_sound(result) }
-  claim if succeeds { soundness.names_everyone(result.people) }
   claim if succeeds { change_rules.is_edit(self, change, result) }
 
   // Whatever is corrected, nothing counts as retrieved unless somebody said that it came back.
@@ -239,7 +238,6 @@ pub fn Case.papers_newest_first(self) -> List<Paper> {
 // Reads a case that was saved, in the browser or in a file. Either may have been edited by hand.
 pub fn read_case(text: Str) -> Case? {
   claim if result is some(found) { soundness.is_sound(found) }
-  claim if result is some(found) { soundness.names_everyone(found.people) }
 
   // Nobody's case is turned away, or altered, if its text can be read and its records fit together.
   claim if json.try_decode<Case>(text) returns some(saved) and soundness.is_sound(saved) {
@@ -250,8 +248,8 @@ pub fn read_case(text: Str) -> Case? {
   if case.is_sound() { case } else { none }
 }
 
-// No id is used twice, each one that's named belongs to something, every paper has a filer, each
-// copy that came back could have, and the court sometimes opens.
+// No id is used twice, each one that's named belongs to something, everyone has a name, every paper
+// has a filer, each copy that came back could have, and the court sometimes opens.
 pub fn Case.is_sound(self) -> Bool {
   claim result == soundness.is_sound(self)
 
@@ -259,6 +257,8 @@ pub fn Case.is_sound(self) -> Bool {
   are_distinct(parties.map(party => Int(party.id)))
     and are_distinct(lawyers.map(lawyer => Int(lawyer.id)))
     and are_distinct(@papers.map(paper => Int(paper.id)))
+    and not parties.any(party => party.contact.name.is_blank())
+    and not lawyers.any(lawyer => lawyer.contact.name.is_blank())
     and parties.all(party => party.engagements.all(it => @people.lawyer(it.lawyer) is not none))
     and @papers.all(paper => is_sound_paper(@people, paper))
     and @extensions.all((reply, _) => {

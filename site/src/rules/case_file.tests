@@ -65,6 +65,18 @@ test "a case reads back as it was saved, unless it has been damaged" {
   expect read_case("[]") is none
 }
 
+test "nobody's name can be blank, in a case that's read or by a change" {
+  (case, blank) = (leaky_case(), each("", "  ", "\u{a0}", "\u{200b}"))
+  for name in [`"name":"Di"`, `"name":"Moss"`] {
+    expect read_case(json.encode(case).replace(name, `"name":"` + blank + `"`)) is none
+  }
+
+  var party = case.people.parties[3], lawyer = case.people.lawyers[1]
+  (party.contact.name, lawyer.contact.name) = (blank, blank)
+  expect case.changed(:put_party(party)) fails Unsound {}
+  expect case.changed(:put_lawyer(lawyer)) fails Unsound {}
+}
+
 test "a retrieval stands until more of that delivery turns out to have leaked" {
   second = Attachment { id: AttachmentId(2), label: "Exhibit B", cleared: [di] }
   var case = leaky_case()

@@ -14,7 +14,9 @@ import ./soundness
 pub spec fn is_valid(case: Case, change: Change) -> Bool {
   match change {
     :replace(other) => soundness.is_sound(other)
-    :put_party(party) => soundness.knows_lawyers_of(case.people, party)
+    :put_party(party) =>
+      not party.contact.name.is_blank() and soundness.knows_lawyers_of(case.people, party)
+    :put_lawyer(lawyer) => not lawyer.contact.name.is_blank()
     :remove_party(id) => not names_party(case, id)
     :remove_lawyer(id) => not names_lawyer(case, id)
     :put_paper(paper) =>
@@ -30,7 +32,7 @@ pub spec fn is_valid(case: Case, change: Change) -> Bool {
     :set_weekday(weekday, is_closed) => not is_closed or any other: Weekday {
       other != weekday and not case.court.closed_weekdays.has(other)
     }
-    :set_caption(_) | :put_lawyer(_) | :remove_extension(_) => true
+    :set_caption(_) | :remove_extension(_) => true
     :close_day(_) | :reopen_day(_) | :extend_calendar(_) => true
   }
 }

@@ -15,11 +15,12 @@ pub spec fn is_sound(case: Case) -> Bool {
 pub spec fn is_sound_roster(people: Roster) -> Bool {
   people.parties.all_distinct(party => party.id)
     and people.lawyers.all_distinct(lawyer => lawyer.id)
+    and names_everyone(people)
     and every party in people.parties { knows_lawyers_of(people, party) }
 }
 
 // A certificate could otherwise say that nobody was served, or through nobody.
-pub spec fn names_everyone(people: Roster) -> Bool {
+spec fn names_everyone(people: Roster) -> Bool {
   (every party in people.parties { not party.contact.name.is_blank() })
     and every lawyer in people.lawyers { not lawyer.contact.name.is_blank() }
 }

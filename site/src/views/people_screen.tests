@@ -97,6 +97,14 @@ test "a half-filled party says what it lacks, one thing at a time" {
   expect tab.texts(css(".route")).last() == "Celia Park, on paper only"
 }
 
+test "a name of nothing but a zero-width space is no name" {
+  tab = open_people()
+  tab.click("Edit Celia Park")
+  tab.type("Name", "\u{200b}")
+  tab.click("Save")
+  expect alerts(tab) == ["Enter a name."]
+}
+
 test "someone who's still named can't be deleted, and someone who isn't can" {
   tab = open_people()
   tab.click("Edit Daniel Voss")
