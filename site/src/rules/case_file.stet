@@ -9,7 +9,6 @@ import ./holidays
 import ./paper { AttachmentId, Delivery, DeliveryId, Paper, PaperId }
 import ./retrieval
 import ./roster { Lawyer, LawyerId, Party, PartyId, Roster }
-import ./rulebook
 import ./soundness
 
 part proofs/case_file
@@ -121,15 +120,7 @@ pub fn Case.changed(self, change: Change) -> Case {
 
   // Whatever is corrected, nothing counts as retrieved unless somebody said that it came back.
   claim if succeeds and change is not :replace(_) {
-    every paper in result.papers {
-      every delivery in paper.deliveries {
-        every id in delivery.retrieved {
-          not rulebook.is_back(delivery, id)
-            or change_rules.was_retrieved(self, paper.id, delivery, id)
-            or change_rules.reports_back(change, paper.id, delivery, id)
-        }
-      }
-    }
+    change_rules.retrieves_only_reported(self, change, result)
   }
 
   // Nobody loses the record of a delivery, or has it rewritten, by changing something else.
@@ -162,6 +153,7 @@ pub fn Case.changed(self, change: Change) -> Case {
 
   next = @edited(change)
   proof valid_edit_is_sound(self, change, next)
+  proof edit_retrieves_only_reported(self, change, next)
   if not next.is_sound() { fail Unsound {} }
   next
 }

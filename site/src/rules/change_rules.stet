@@ -281,12 +281,20 @@ pub spec fn had_come_back(
   }
 }
 
-pub spec fn was_retrieved(
-  case: Case,
-  id: PaperId,
-  delivery: Delivery,
-  leaked: AttachmentId,
-) -> Bool {
+// All that counts as back after the change was so before it, or is reported back by it.
+pub spec fn retrieves_only_reported(before: Case, change: Change, after: Case) -> Bool {
+  every paper in after.papers {
+    every delivery in paper.deliveries {
+      every id in delivery.retrieved {
+        not rulebook.is_back(delivery, id)
+          or was_retrieved(before, paper.id, delivery, id)
+          or reports_back(change, paper.id, delivery, id)
+      }
+    }
+  }
+}
+
+spec fn was_retrieved(case: Case, id: PaperId, delivery: Delivery, leaked: AttachmentId) -> Bool {
   any paper in case.papers {
     paper.id == id and had_come_back(case.people, paper, delivery, leaked)
   }
@@ -324,7 +332,7 @@ spec fn destination(delivery: Delivery) -> Text {
   if delivery.method == :email { delivery.address.lower_ascii() } else { delivery.address }
 }
 
-pub spec fn reports_back(
+spec fn reports_back(
   change: Change,
   id: PaperId,
   delivery: Delivery,

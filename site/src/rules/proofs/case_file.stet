@@ -1,4 +1,5 @@
-// Why checking a changed case for soundness refuses exactly the changes that aren't valid.
+// Why checking a changed case for soundness refuses exactly the changes that aren't valid,
+// and why no edit counts material as back unless it's reported.
 part of case_file
 
 proof fn valid_edit_is_sound(before: Case, change: Change, after: Case) {
@@ -20,6 +21,24 @@ proof fn valid_edit_is_sound(before: Case, change: Change, after: Case) {
     :remove_delivery(_, _) => { prove soundness.is_sound(after) == is_valid }
     :add_filing(_, _) | :remove_last_filing(_) => { prove soundness.is_sound(after) == is_valid }
     :set_weekday(_, _) => { prove soundness.is_sound(after) == is_valid }
+    else => {}
+  }
+}
+
+proof fn edit_retrieves_only_reported(before: Case, change: Change, after: Case) {
+  require change_rules.is_edit(before, change, after)
+  claim change is :replace(_) or change_rules.retrieves_only_reported(before, change, after)
+
+  match change {
+    :put_delivery(_, _, _) => {
+      prove change_rules.retrieves_only_reported(before, change, after)
+    }
+    :put_paper(_) => {
+      prove change_rules.retrieves_only_reported(before, change, after)
+    }
+    :remove_delivery(_, _) => {
+      prove change_rules.retrieves_only_reported(before, change, after)
+    }
     else => {}
   }
 }
