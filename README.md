@@ -232,7 +232,7 @@ The rest hold for any change to a case, short of replacing all of it. They're pr
   from the same hands on the same day. Whose hands those are goes by the addresses on record before
   the change.
 - Retrieved material stays marked, on the same day and from the same hands, through any change but one
-  to that delivery. It stays marked through that too, while it's enclosed and there's a day of retrieval.
+  to that delivery. It stays marked through that too, while it's enclosed and has a day of retrieval.
 - A case from before the rules on stray post and lapsed clearances keeps just those retrievals that
   account for all that now leaks. Its papers are otherwise as they were.
 - A paper that kept only the days of its retrievals opens with the same leaks, to the same readers, and
@@ -265,7 +265,9 @@ The rest hold for any change to a case, short of replacing all of it. They're pr
 - The addresses and the warning in Send today.
 - The dates of the holidays, and that a longer calendar gains the whole year with its holidays.
 - That the advice saves a copy where a lawyer is shared.
-- Whether a retrieval is put down as from the recipient or from a stray address, when a delivery is saved.
+- Whether saving a delivery puts its retrieval down as from the recipient or from a stray address.
+- That date fields go by the day that they show, with real keys, and that text which hasn't been picked
+  stops a paper's form.
 - That a confirmation is only made by ticking it, and which calendar a new case starts from.
 - That changes to other records don't stop a form, and that a form doesn't undo another tab's change
   to the weekdays or the calendar's years.

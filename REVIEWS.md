@@ -1,5 +1,10 @@
 # Reviews
 
+Of the bugs below, two still stand: the accented address in Send today, and the Calendar's search. The
+others have been fixed. So have the first review's points 1 and 2, and the second's point 1 as far as
+it's about material that was returned or destroyed. Rule 13's choices stand, which settles the first's
+point 4.
+
 ## January 9, 2027, of 99171c6 (agreed extensions)
 
 I read the rules, their claims, the forms and the screens, and drove the built page in Chromium. Below,

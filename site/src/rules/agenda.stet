@@ -141,8 +141,6 @@ pub proof fn accounts_for_everyone(case: Case, paper: Paper, party: Party) {
   }
 
   if deadlines(case) returns rows and duty_of(case, paper, party) returns some(duty) {
-    prove has_duty(case, paper, party, duty)
-    prove are_listed(case, paper, case.people.parties, rows)
     prove is_listed(paper, party, duty, rows)
   }
 }
