@@ -1,5 +1,5 @@
 import test_tabs { css, open_tab }
-import ./pages { fix_the_motion }
+import ./pages { fix_the_motion, statuses }
 
 with test_tabs
 
@@ -7,7 +7,7 @@ test "a first visit opens on the sample's newest paper" {
   tab = open_tab("/")
   expect tab.texts(css("h1")) == ["Marlow Orchards v. Tidewater Cold Storage"]
   expect tab.texts(css("h2")) == ["Motion to Compel Inspection"]
-  expect tab.texts(css(".docket .status")) == ["3 to fix", "Ready", "Ready"]
+  expect statuses(tab) == ["3 to fix", "Ready", "Ready"]
 }
 
 test "the rules give the times that deadlines are worked out with" {

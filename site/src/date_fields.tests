@@ -2,7 +2,7 @@
 import random
 import test_tabs { BrowserTab, css, open_tab }
 import time { Date }
-import ./pages { key_in, open_paper, statuses }
+import ./pages { key_in, open_paper, press, statuses }
 import ./rules/dates { date }
 import ./sample
 import ./words/service_list
@@ -85,7 +85,7 @@ test "no form saves while one of its date fields is impossible or half typed" {
   set_time_limit(120s)
   path = each(form_fields)
   (tab, field) = (open_tab("/"), path[path.size - 1])
-  for target in path[..path.size - 1] { tab.click(target) }
+  press(tab, path[..path.size - 1])
   for entry in ["02/29/2027", "01/15/26", "00"] {
     key_in(tab, field, entry)
     tab.press("enter")

@@ -1,6 +1,6 @@
 import json
 import test_tabs { BrowserTab, css, open_blank_tab, open_tab }
-import ./pages { alerts, asks_before_reload, deadlines, overtaken, problems }
+import ./pages { alerts, asks_before_reload, deadlines, overtaken, plant, problems }
 
 with test_tabs
 
@@ -42,7 +42,7 @@ test "neither Undo nor Redo erases another tab's change that this one hasn't hea
 
   var theirs = sample.sample_case()
   theirs.caption.signer = "Jo Reed"
-  tab.store(:unsent, "case", json.encode(theirs), is_heard: false)
+  plant(tab, theirs, is_heard: false)
   tab.click(each("Undo last change", "Redo"))
   expect tab.stored(:unsent, "case") == json.encode(theirs)
   expect tab.is_disabled("Undo last change") and tab.is_disabled("Redo")
@@ -136,7 +136,7 @@ test "a saved case that reads well, but names a lawyer who's gone, isn't loaded"
   var damaged = sample.sample_case()
   damaged.people.lawyers.truncate(3)
   tab = open_tab("/")
-  tab.store(:unsent, "case", json.encode(damaged))
+  plant(tab, damaged)
   tab.reload()
   expect tab.count(css(".unreadable")) == 1
 }

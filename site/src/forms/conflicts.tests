@@ -1,7 +1,7 @@
 // Each form, against each kind of change that another tab can make while it's open.
 import json
 import test_tabs { BrowserTab, css, open_tab }
-import ../pages { alerts, overtaken }
+import ../pages { alerts, overtaken, plant, press, saved }
 import ../rules/calendar { Closure }
 import ../rules/case_file { Caption, Case, Change }
 import ../rules/dates { date }
@@ -35,7 +35,7 @@ fn start_editing(record: Record) -> BrowserTab {
 
   tab = open_tab("/")
   plant(tab, first_case())
-  for target in presses { tab.click(target) }
+  press(tab, presses)
   tab.type(field, "Mine")
   tab
 }
@@ -58,14 +58,6 @@ fn changes_to(record: Record) -> List<Change> {
     :holiday => [:close_day(Closure { day: holiday, reason: "Theirs" }), :reopen_day(holiday)]
     :open_day => [:close_day(Closure { day: date("2027-03-02"), reason: "Theirs" })]
   }
-}
-
-fn plant(tab: BrowserTab, case: Case, is_heard: Bool = true) {
-  tab.store(:unsent, "case", json.encode(case), is_heard: is_heard)
-}
-
-fn saved(tab: BrowserTab) -> Case {
-  case_file.read_case(tab.stored(:unsent, "case") else "") else panic("a case is stored")
 }
 
 test "no form saves or deletes a record that another tab has changed, and each keeps its entries" {
@@ -119,7 +111,7 @@ test "a case isn't replaced over any change that was made after the dialog opene
   (command, button) = each(("New case…", "Save"), ("Open a case…", "Open the sample case"))
   tab = open_tab("/")
   plant(tab, first_case())
-  for target in ["Case", command] { tab.click(target) }
+  press(tab, ["Case", command])
   if button == "Save" {
     for field in ["Case title", "Court", "Case number", "Who signs the certificates"] {
       tab.type(field, "Mine")

@@ -1,6 +1,6 @@
-import json
 import test_tabs { BrowserTab, css, open_tab }
-import ../pages { alerts, deadlines, fix_the_motion, open_paper, problems }
+import ../pages { alerts, deadlines, edit_person, fix_the_motion, open_paper, plant, problems }
+import ../rules/case_file { Case }
 import ../rules/dates { date }
 import ../rules/paper { Attachment, AttachmentId }
 import ../sample
@@ -86,11 +86,7 @@ test "a retrieval from one recipient isn't carried over to another" {
 
 test "a delivery keeps the address it went to when the recipient moves" {
   tab = open_tab("/")
-  tab.click("People")
-  tab.click("Edit Celia Park")
-  tab.type("Address", "1 New Street")
-  tab.click("Save")
-  tab.click("Papers")
+  edit_person(tab, "Celia Park", "Address", "1 New Street")
   tab.click("Edit the Jan 5 delivery to Celia Park")
   tab.click("I confirm that this address is Celia Park’s")
   tab.click("Save")
@@ -148,7 +144,7 @@ test "an open form warns of a leak once another tab has taken the clearance away
 // In this order, each changes what the form says.
 type Correction = later_date | new_filer | no_clearance | party_left | new_attachment | lawyer_left
 
-fn corrected_sample(correction: Correction) -> Text {
+fn corrected_sample(correction: Correction) -> Case {
   var case = sample.sample_case()
   exhibit = copy case.papers[2].sealed[0]
   match correction {
@@ -163,7 +159,7 @@ fn corrected_sample(correction: Correction) -> Text {
     :party_left => case.people.parties[1].in_case.through = date("2026-12-31")
   }
 
-  json.encode(case)
+  case
 }
 
 test "whatever is corrected meanwhile, an open form shows what a fresh one would" {
@@ -173,7 +169,7 @@ test "whatever is corrected meanwhile, an open form shows what a fresh one would
   tab.click(edit_it)
   for correction in Correction.all {
     earlier = tab.texts(css("dialog"))
-    tab.store(:unsent, "case", corrected_sample(correction))
+    plant(tab, corrected_sample(correction))
     shown = tab.texts(css("dialog"))
     tab.click("Cancel")
     tab.click(edit_it)

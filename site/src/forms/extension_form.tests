@@ -1,7 +1,7 @@
 import test_tabs { BrowserTab, css, open_tab }
 import ../pages {
-  alerts, deadlines, mark_undelivered, open_paper, overtaken, read_certificate, sign, start_copy,
-  statuses,
+  alerts, deadlines, mark_undelivered, open_elsewhere, open_paper, overtaken, press,
+  read_certificate, send_copy, set_kind, sign, statuses,
 }
 
 with test_tabs
@@ -35,22 +35,11 @@ fn listed(tab: BrowserTab, name: Str) -> List<Text> {
   days
 }
 
-fn set_kind(tab: BrowserTab, kind: Str) {
-  tab.click("Edit paper")
-  tab.type("Kind", kind)
-  tab.click("Save")
-}
-
 test "an extension is saved with the case and in its file" {
   set_time_limit(120s)
   tab = open_tab("/")
   extend(tab, tidewater, "2027-02-02")
-  for target in ["Case", "Save to a file"] { tab.click(target) }
-  other = open_tab("/", browser: "laptop")
-  for target in ["Case", "Open a case…"] { other.click(target) }
-  other.add_file("case.json", "application/json", tab.downloads()[0].body)
-  other.drop_files(css(".drop-zone"), ["case.json"])
-
+  other = open_elsewhere(tab)
   for (shown, reloads) in [(tab, false), (tab, true), (other, false)] {
     if reloads { shown.reload() }
     expect deadlines(shown)[0] == "{tidewater}: Tue, Feb 2, 2027"
@@ -125,8 +114,7 @@ test "an extension waits while its party is unserved, and gives way to a later d
   expect listed(tab, request) == ["Mon, Dec 28, 2026"]
 
   // Raman no longer acts for Okafor, but did on the day that's entered.
-  start_copy(tab, "Priya Raman", "Courier", "2026-11-30")
-  tab.click("Save")
+  send_copy(tab, "Priya Raman", "Courier", "2026-11-30")
   expect deadlines(tab)[..2] == ["{tidewater}: Fri, Jan 8, 2027", "Glenn Okafor: Mon, Jan 4, 2027"]
 
   tab.click("Edit the Nov 30 delivery to Priya Raman")
@@ -193,7 +181,7 @@ test "a reply moves off an agreed day that's closed, whether it was then or is l
   expect deadlines(tab)[0] == "{tidewater}: Mon, Mar 8, 2027"
 
   extend(tab, tidewater, "2027-03-10")
-  for target in ["Calendar", "March 10, 2027, 1 reply due"] { tab.click(target) }
+  press(tab, ["Calendar", "March 10, 2027, 1 reply due"])
   tab.type("Reason", "Snow")
   tab.click("Save")
   expect tab.texts(css(".day:has(.reply) .date")) == ["11"]
@@ -219,7 +207,7 @@ test "another tab's extension neither stops a form for something else nor is los
   match each("extension", "paper", "party") {
     "extension" => start_extension(other, "Brightline Refrigeration", "2027-02-09")
     "paper" => other.click("Edit paper")
-    else => for target in ["People", "Edit {tidewater}"] { other.click(target) }
+    else => press(other, ["People", "Edit {tidewater}"])
   }
 
   extend(one, tidewater, "2027-02-02")
@@ -235,7 +223,7 @@ const forms_that_delete: List<List<Text>> = [
 test "a paper or a party isn't deleted over an extension that another tab has given it" {
   set_time_limit(120s)
   (one, other) = (open_tab("/"), open_tab("/"))
-  for target in each(forms_that_delete) { other.click(target) }
+  press(other, each(forms_that_delete))
   extend(one, "Brightline Refrigeration", "2027-02-02")
   other.click("Delete")
   expect alerts(other) == [overtaken]
@@ -246,7 +234,7 @@ test "no extension is saved for a paper or a party that another tab has deleted"
   set_time_limit(120s)
   (one, other) = (open_tab("/"), open_tab("/"))
   start_extension(other, "Brightline Refrigeration", "2027-02-02")
-  for target in each(forms_that_delete) + ["Delete"] { one.click(target) }
+  press(one, each(forms_that_delete) + ["Delete"])
   other.click("Save")
   expect alerts(other) == [form_dialog.stale]
 }

@@ -1,6 +1,8 @@
-import json
 import test_tabs { BrowserTab, css, open_tab }
-import ../pages { alerts, deadlines, drop_file, fix_the_motion, pick, problems, type_address }
+import ../pages {
+  alerts, deadlines, drop_file, fix_the_motion, open_elsewhere, pick, plant, press, problems, saved,
+  statuses, type_address,
+}
 import ../rules/calendar { Closure }
 import ../rules/case_file { Change }
 import ../rules/dates { date }
@@ -8,17 +10,12 @@ import ../rules/holidays
 
 with test_tabs
 
-fn choose(tab: BrowserTab, command: Str) {
-  tab.click("Case")
-  tab.click(command)
-}
-
 fn fill(tab: BrowserTab, entries: [(Str, Str)]) {
   for (field, entry) in entries { tab.type(field, entry) }
 }
 
 fn start_case(tab: BrowserTab, changes_the_tick: Bool = false) {
-  choose(tab, "New case…")
+  press(tab, ["Case", "New case…"])
   if changes_the_tick { tab.click("Keep this calendar") }
   fill(tab, [
     ("Case title", "Ash v. Birch"),
@@ -103,25 +100,22 @@ test "a new case has the whole of the supplied calendar, or if it's kept, the wh
   }
 
   tab = open_tab("/")
-  tab.store(:unsent, "case", json.encode(last))
+  plant(tab, last)
   start_case(tab, changes_the_tick)
   is_kept = is_from_sample == changes_the_tick
-  expect case_file.read_case(tab.stored(:unsent, "case") else "")?.court
-    == if is_kept { last.court } else { holidays.court_calendar(2026, 2028) }
+  expect saved(tab).court == if is_kept { last.court } else { holidays.court_calendar(2026, 2028) }
 }
 
 test "a case that's saved to a file opens in another browser" {
   tab = open_tab("/")
   fix_the_motion(tab)
-  choose(tab, "Save to a file")
-  other = open_tab("/", browser: "laptop")
-  drop_file(other, tab.downloads()[0].body)
+  other = open_elsewhere(tab)
   expect other.is_visible("Ready to certify.") and deadlines(other) == deadlines(tab)
 }
 
 test "a file with a blank address opens, but has no certificate until that's entered" {
   tab = open_tab("/")
-  choose(tab, "Save to a file")
+  press(tab, ["Case", "Save to a file"])
   hand = `"method":"hand","day":"2027-01-04","address":`
   drop_file(
     tab,
@@ -129,7 +123,7 @@ test "a file with a blank address opens, but has no certificate until that's ent
   )
   fix_the_motion(tab)
   expect problems(tab) == ["The Jan 4 delivery to Priya Raman has no address"]
-  expect tab.is_disabled("Certificate") and tab.texts(css(".docket .status"))[0] == "1 to fix"
+  expect tab.is_disabled("Certificate") and statuses(tab)[0] == "1 to fix"
 
   tab.click("Enter the address of the Jan 4 delivery to Priya Raman")
   type_address(tab, "Courtroom 4")
@@ -150,7 +144,7 @@ test "a file that isn't a case changes nothing" {
 test "a file in which a party or a lawyer has no name changes nothing" {
   tab = open_tab("/")
   fix_the_motion(tab)
-  choose(tab, "Save to a file")
+  press(tab, ["Case", "Save to a file"])
   before = tab.stored(:unsent, "case")
   for (name, blank) in [("Hattie Lindqvist", ""), ("Celia Park", "  ")] {
     drop_file(tab, tab.downloads()[0].text().replace(name, blank))
@@ -163,13 +157,13 @@ test "a file in which a party or a lawyer has no name changes nothing" {
 
 test "there's a warning before work is replaced" {
   tab = open_tab("/")
-  choose(tab, "New case…")
+  press(tab, ["Case", "New case…"])
   expect not tab.is_visible("Save it to a file first")
   tab.click("Cancel")
-  choose(tab, "Case details…")
+  press(tab, ["Case", "Case details…"])
   tab.type("Case number", "27-CV-9")
   tab.click("Save")
-  choose(tab, "Open a case…")
+  press(tab, ["Case", "Open a case…"])
   tab.click("Save it to a file first")
   expect tab.downloads().map(file => file.name) == ["Case 27-CV-9.json"]
   tab.click("Open the sample case")
@@ -186,7 +180,7 @@ test "the page says so if what it saved can't be read" {
 
 test "a form that was opened on one case doesn't put its caption on another" {
   (tab, other) = (open_tab("/"), open_tab("/"))
-  choose(tab, "Case details…")
+  press(tab, ["Case", "Case details…"])
   tab.type("Who signs the certificates", "Al Moor")
   start_case(other)
   tab.click("Save")

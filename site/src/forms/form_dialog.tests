@@ -1,7 +1,7 @@
 // What holds for every form.
 import json
 import test_tabs { BrowserTab, css, open_tab }
-import ../pages { alerts, asks_before_reload, overtaken }
+import ../pages { alerts, asks_before_reload, overtaken, plant, press }
 import ../rules/case_file { Caption, Case }
 import ../sample
 
@@ -20,7 +20,7 @@ const ways_in: List<List<Text>> = [
 
 fn open_form(presses: [Text]) -> BrowserTab {
   tab = open_tab("/")
-  for target in presses { tab.click(target) }
+  press(tab, presses)
   tab
 }
 
@@ -35,20 +35,16 @@ test "no form changes a case other than the one that it was opened on" {
     Caption { ..first, number: "27-1" },
     Caption { ..first, court_name: "County Court" },
   ] {
-    other = json.encode(Case { ..sample.sample_case(), caption })
-    tab.store(:unsent, "case", other)
+    other = Case { ..sample.sample_case(), caption }
+    plant(tab, other)
     for button in ["Save"] + tab.texts(css("dialog .delete")) {
       tab.click(button)
-      expect tab.stored(:unsent, "case") == other and alerts(tab) == [stale]
+      expect tab.stored(:unsent, "case") == json.encode(other) and alerts(tab) == [stale]
     }
   }
 
   // With a new signer it's still the same case, and only the form that edits the signer is refused.
-  tab.store(:unsent, "case", json.encode(Case {
-    ..sample.sample_case(),
-    caption: Caption { ..first, signer: "Jo" },
-  }))
-
+  plant(tab, Case { ..sample.sample_case(), caption: Caption { ..first, signer: "Jo" } })
   tab.click("Save")
   if presses.has("Case details…") {
     expect alerts(tab) == [overtaken]
@@ -62,6 +58,6 @@ test "the page asks before it's left with any form open, and not once that's sav
   presses = ways_in[each(0..ways_in.size)]
   tab = open_form(presses)
   expect asks_before_reload(tab)
-  for target in presses + ["Save"] { tab.click(target) }
+  press(tab, presses + ["Save"])
   expect not asks_before_reload(tab)
 }

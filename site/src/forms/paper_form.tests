@@ -1,5 +1,5 @@
 import test_tabs { BrowserTab, css, open_tab, role }
-import ../pages { alerts, deadlines, overtaken, pick, problems }
+import ../pages { alerts, deadlines, overtaken, pick, press, problems }
 
 with test_tabs
 
@@ -152,7 +152,7 @@ fn follow_with(tab: BrowserTab, field: Str, sequel: Sequel) {
     :pick_first => tab.click(role(:option, "Hattie Lindqvist"))
     :erase => for _ in 0..tab.value(field).size { tab.press("backspace") }
     :remove_chip => tab.click(css(".chip-remove[aria-label*=Okafor]"))
-    :remove_row => for target in [css("dialog h2"), "Remove attachment 2"] { tab.click(target) }
+    :remove_row => press(tab, [css("dialog h2"), "Remove attachment 2"])
   }
 }
 
@@ -160,7 +160,7 @@ test "a paper is saved just when no picker holds text, and with just the parties
   set_time_limit(120s)
   field = each("Filed by", cleared, "Cleared to see attachment 2")
   tab = open_tab("/")
-  for target in ["Edit paper", "Add a sealed attachment"] { tab.click(target) }
+  press(tab, ["Edit paper", "Add a sealed attachment"])
   tab.type("Name of attachment 2", "Exhibit D")
   tab.type(field, "Hatt")
   follow_with(tab, field, each(Sequel.all))

@@ -1,7 +1,6 @@
 // A leak that has been retrieved, and the corrections that do and don't reopen it.
-import json
 import test_tabs { BrowserTab, css, open_tab }
-import ../pages { alerts, problems, type_address }
+import ../pages { alerts, edit_person, plant, problems, type_address }
 import ../rules/dates { date }
 import ../rules/paper { Attachment, AttachmentId, Delivery, DeliveryId }
 import ../sample
@@ -34,19 +33,13 @@ fn open_retrieved_leak() -> BrowserTab {
   })
 
   tab = open_tab("/")
-  tab.store(:unsent, "case", json.encode(case))
+  plant(tab, case)
   expect tab.is_visible("Ready to certify.")
   tab
 }
 
-fn end_her_acting_earlier(tab: BrowserTab) { set_her_last_day(tab, "2026-12-27") }
-
-fn set_her_last_day(tab: BrowserTab, day: Str) {
-  tab.click("People")
-  tab.click("Edit Glenn Okafor")
-  tab.type("Last day of lawyer 1", day)
-  tab.click("Save")
-  tab.click("Papers")
+fn end_her_acting_earlier(tab: BrowserTab) {
+  edit_person(tab, "Glenn Okafor", "Last day of lawyer 1", "2026-12-27")
 }
 
 test "correcting a lawyer's last day reopens a leak that it widens" {
@@ -62,7 +55,7 @@ test "a wider leak still shows what came back, and closes again if it's correcte
     "Sealed Exhibit C was sent in error. Retrieved on Jan 7.",
     "Sealed Exhibit C and Exhibit D aren’t for this recipient.",
   ]
-  set_her_last_day(tab, "2026-12-30")
+  edit_person(tab, "Glenn Okafor", "Last day of lawyer 1", "2026-12-30")
   expect tab.is_visible("Ready to certify.")
 }
 

@@ -1,8 +1,8 @@
 // Material that has been returned or destroyed, once it would no longer count as leaked.
 import test_tabs { BrowserTab, css, open_tab }
 import ../pages {
-  alerts, deadlines, drop_file, file_the_motion, key_in, move, type_address, pick, problems,
-  retrieve, sign, start_copy, statuses,
+  alerts, deadlines, edit_person, file_the_motion, key_in, open_elsewhere, pick, press, problems,
+  retrieve, send_copy, sign, statuses, type_address,
 }
 
 with test_tabs
@@ -20,14 +20,11 @@ fn remarks_on(tab: BrowserTab, address: Str) -> List<Text> {
 // Voss's first copy strayed and was destroyed, so the filing cites the one that he was handed.
 fn open_filed_stray() -> BrowserTab {
   tab = open_tab("/")
-  start_copy(tab, "Hattie Lindqvist", "Mail", "2027-01-06")
-  tab.click("Save")
+  send_copy(tab, "Hattie Lindqvist", "Mail", "2027-01-06")
   retrieve(tab, "Celia Park", "2027-01-07")
-  start_copy(tab, "Daniel Voss", "Mail", "2027-01-05", address: old_road)
-  tab.click("Save")
+  send_copy(tab, "Daniel Voss", "Mail", "2027-01-05", address: old_road)
   retrieve(tab, old_road, "2027-01-06")
-  start_copy(tab, "Daniel Voss", "Hand", "2027-01-20")
-  tab.click("Save")
+  send_copy(tab, "Daniel Voss", "Hand", "2027-01-20")
   tab.click("Certificate")
   sign(tab, "2027-01-20")
   tab
@@ -45,14 +42,11 @@ fn expect_filing_holds(tab: BrowserTab) {
 test "a destroyed copy doesn't serve when its recipient moves there, until its day is removed" {
   set_time_limit(120s)
   tab = open_filed_stray()
-  move(tab, "Daniel Voss", old_road)
+  edit_person(tab, "Daniel Voss", "Address", old_road)
   expect_filing_holds(tab)
   tab.reload()
   expect_filing_holds(tab)
-  for target in ["Case", "Save to a file"] { tab.click(target) }
-  other = open_tab("/", browser: "laptop")
-  drop_file(other, tab.downloads()[0].body)
-  expect_filing_holds(other)
+  expect_filing_holds(open_elsewhere(tab))
 
   tab.click(edit_the_stray)
   tab.type("Returned or destroyed on", "")
@@ -64,8 +58,8 @@ test "a destroyed copy doesn't serve when its recipient moves there, until its d
 test "a destroyed copy stays so when its form is saved again, or its day is typed again" {
   set_time_limit(120s)
   tab = open_filed_stray()
-  move(tab, "Daniel Voss", old_road)
-  for target in [edit_the_stray, "Save"] { tab.click(target) }
+  edit_person(tab, "Daniel Voss", "Address", old_road)
+  press(tab, [edit_the_stray, "Save"])
   expect_filing_holds(tab)
 
   tab.click(edit_the_stray)
@@ -106,8 +100,7 @@ test "a party that's cleared after its copy came back is sent another, and the l
   expect tab.texts(css(".errand strong, .errand p"))
     == ["Celia Park", "For Brightline Refrigeration, by hand, courier or mail. Enclose Exhibit C."]
 
-  start_copy(tab, "Celia Park", "Hand", "2027-01-11")
-  tab.click("Save")
+  send_copy(tab, "Celia Park", "Hand", "2027-01-11")
   expect deadlines(tab)[2] == "Brightline Refrigeration: Mon, Jan 25, 2027"
   tab.click("First Amended Certificate of Service")
   expect tab.texts(css(".certificate ol li"))[2]

@@ -1,6 +1,8 @@
 // Sealed material that's sent by mail or courier to an address that isn't on record.
 import test_tabs { BrowserTab, css, open_tab }
-import ../pages { deadlines, fix_the_motion, move, problems, retrieve, start_copy, type_address }
+import ../pages {
+  deadlines, edit_person, fix_the_motion, problems, retrieve, send_copy, start_copy, type_address,
+}
 
 with test_tabs
 
@@ -10,24 +12,23 @@ const edit_voss = "Edit the Jan 6 delivery to Daniel Voss"
 const edit_park = "Edit the Jan 5 delivery to Celia Park"
 const suite = "17 Linden Row, Suite 2, Millbrook"
 
-fn move_park(tab: BrowserTab) { move(tab, "Celia Park", "1 New Street, Millbrook") }
+fn move_park(tab: BrowserTab) {
+  edit_person(tab, "Celia Park", "Address", "1 New Street, Millbrook")
+}
 
 test "a sealed copy that's mailed to someone else's home serves nobody, and is disclosed" {
   tab = open_tab("/")
-  start_copy(tab, "Daniel Voss", "Mail", "2027-01-06", address: "3 Cider Mill Lane, Eastbank")
-  tab.click("Save")
+  send_copy(tab, "Daniel Voss", "Mail", "2027-01-06", address: "3 Cider Mill Lane, Eastbank")
   expect deadlines(tab)[1] == "Glenn Okafor: Not served"
   expect problems(tab)[1] == "Sealed Exhibit C went to 3 Cider Mill Lane, Eastbank"
   expect tab.texts(css(".problem p"))[1]
     == "That isn’t Daniel Voss’s address on record. If it’s theirs, you can edit the delivery and confirm the address. If not, get it back or have it destroyed. The certificate will disclose it."
 
   retrieve(tab, "3 Cider Mill Lane, Eastbank", "2027-01-07")
-  start_copy(tab, "Daniel Voss", "Hand", "2027-01-08")
-  tab.click("Save")
+  send_copy(tab, "Daniel Voss", "Hand", "2027-01-08")
   expect deadlines(tab)[1] == "Glenn Okafor: Fri, Jan 22, 2027"
 
-  start_copy(tab, "Hattie Lindqvist", "Mail", "2027-01-06")
-  tab.click("Save")
+  send_copy(tab, "Hattie Lindqvist", "Mail", "2027-01-06")
   retrieve(tab, "Celia Park", "2027-01-08")
   tab.click("Certificate")
   expect tab.texts(css(".disclosure")) == [
@@ -122,8 +123,7 @@ test "a copy that has come back stays retrieved when its recipient moves, and it
 
 test "a stray copy that's confirmed, and then isn't, stays retrieved and serves nobody" {
   tab = open_tab("/")
-  start_copy(tab, "Daniel Voss", "Mail", "2027-01-06", address: suite)
-  tab.click("Save")
+  send_copy(tab, "Daniel Voss", "Mail", "2027-01-06", address: suite)
   retrieve(tab, suite, "2027-01-07")
   for _ in 0..2 {
     tab.click(edit_voss)
@@ -144,10 +144,7 @@ test "confirming a retrieved stray copy names its reader, if that's someone who 
   tab.click(edit_park)
   tab.click(confirm_park)
   tab.click("Save")
-  for name in ["Daniel Voss", "Hattie Lindqvist"] {
-    start_copy(tab, name, "Hand", "2027-01-06")
-    tab.click("Save")
-  }
+  for name in ["Daniel Voss", "Hattie Lindqvist"] { send_copy(tab, name, "Hand", "2027-01-06") }
 
   tab.click("Certificate")
   expect tab.has_text(css(".disclosure"), "went in error to Celia Park.")

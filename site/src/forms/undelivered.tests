@@ -1,7 +1,8 @@
 // Copies that come back undelivered.
 import test_tabs { css, open_tab }
 import ../pages {
-  alerts, deadlines, fix_the_motion, mark_undelivered, open_paper, problems, retrieve, start_copy,
+  alerts, deadlines, fix_the_motion, mark_undelivered, open_paper, press, problems, retrieve,
+  send_copy, statuses,
 }
 
 with test_tabs
@@ -95,28 +96,20 @@ test "an email that came back is sent again, and is disclosed for as long as it'
     "This paper came back from praman@ramancole.example on Nov 23. A copy sent there still counts, but check the address first.",
   ]
 
-  start_copy(tab, "Priya Raman", "Courier", "2026-11-30")
-  tab.click("Save")
+  send_copy(tab, "Priya Raman", "Courier", "2026-11-30")
   expect deadlines(tab) == [
     "Tidewater Cold Storage: Mon, Jan 4, 2027",
     "Glenn Okafor: Mon, Jan 4, 2027",
     "Brightline Refrigeration: Mon, Dec 28, 2026",
   ]
-  expect tab.texts(css(".docket .status"))[2] == "Ready"
+  expect statuses(tab)[2] == "Ready"
   tab.click("Certificate")
   expect tab.texts(css(".certificate h2")) == ["Certificate of Service"]
   expect tab.texts(css(".disclosure")) == [
     "The copy sent to Priya Raman by email on November 23, 2026, at praman@ramancole.example, came back undelivered on November 23, 2026.",
   ]
 
-  for target in [
-    "Close",
-    "Edit the Nov 23 delivery to Priya Raman",
-    "Came back undelivered",
-    "Save",
-  ] {
-    tab.click(target)
-  }
+  press(tab, ["Close", "Edit the Nov 23 delivery to Priya Raman", "Came back undelivered", "Save"])
 
   expect deadlines(tab)[..2]
     == ["Tidewater Cold Storage: Wed, Dec 23, 2026", "Glenn Okafor: Wed, Dec 23, 2026"]
@@ -127,16 +120,14 @@ test "an email that came back is sent again, and is disclosed for as long as it'
 test "a copy that's sent again to the address it came back from still counts" {
   tab = open_tab("/")
   mark_undelivered(tab, parks_mail, "2027-01-11")
-  start_copy(tab, "Celia Park", "Mail", "2027-01-12")
-  tab.click("Save")
+  send_copy(tab, "Celia Park", "Mail", "2027-01-12")
   expect deadlines(tab)[2] == "Brightline Refrigeration: Fri, Jan 29, 2027"
 }
 
 test "on the timeline, a copy that came back isn't hidden by one that was sent on the same day" {
   tab = open_tab("/")
   mark_undelivered(tab, parks_mail, "2027-01-05")
-  start_copy(tab, "Celia Park", "Hand", "2027-01-05")
-  tab.click("Save")
+  send_copy(tab, "Celia Park", "Hand", "2027-01-05")
   missed = tab.bounding_box(css(".standing:nth-child(3) .missed"))
   expect missed.x + missed.width * 0.75 < tab.bounding_box(css(".standing:nth-child(3) .served")).x
 }

@@ -1,8 +1,7 @@
-import ./certificate
 import ./dates
 import ./fixtures {
-  ann, bo, cy, di, exhibit, filed, lee, march, moss, motion, retrieved, sealed_motion, sent,
-  sent_sealed, served_case, small_case,
+  ann, bo, cy, di, exhibit, filed, has_open_leak, lee, march, moss, motion, retrieved,
+  sealed_motion, sent, sent_sealed, served_case, small_case,
 }
 import ./paper { Attachment, AttachmentId }
 
@@ -10,10 +9,6 @@ const paper_id = PaperId(1)
 
 fn leaky_case() -> Case {
   small_case([sealed_motion([sent_sealed(:party(di), :mail, 8)])])
-}
-
-fn has_open_leak(case: Case) -> Bool {
-  certificate.obstacles(case.people, case.papers[0], march(20)).any(it => it is :leak(_))
 }
 
 test "nobody can be removed while a record names them" {

@@ -111,3 +111,8 @@ pub fn filed(case: Case, day: Int) -> Case {
 pub fn served_case() -> Case {
   small_case([sealed_motion([sent_sealed(:lawyer(lee), :mail, 8), sent(:party(di), :hand, 9)])])
 }
+
+// Whether the case's first paper has a leak that stops its certificate on the 20th.
+pub fn has_open_leak(case: Case) -> Bool {
+  certificate.obstacles(case.people, case.papers[0], march(20)).any(it => it is :leak(_))
+}

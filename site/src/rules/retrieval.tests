@@ -2,7 +2,8 @@ import json
 import ./case_file
 import ./certificate
 import ./fixtures {
-  bo, cy, di, exhibit, lee, march, moss, period, sealed_motion, sent_sealed, small_case,
+  bo, cy, di, exhibit, has_open_leak, lee, march, moss, period, sealed_motion, sent_sealed,
+  small_case,
 }
 import ./paper { Method }
 import ./roster { Engagement, Person }
@@ -34,10 +35,6 @@ fn opened_with(edits: [(Str, Str)]) -> Case {
   var text: Text = earlier_case
   for (from, to) in edits { text = text.replace(from, to) }
   case_file.read_case(text) else panic("an earlier release's case has to open")
-}
-
-fn has_open_leak(case: Case) -> Bool {
-  certificate.obstacles(case.people, case.papers[0], march(20)).any(it => it is :leak(_))
 }
 
 test "a retrieval in an earlier release's case isn't of material that only now counts as leaked" {

@@ -1,8 +1,8 @@
 // A filing that stops holding, and the amended certificates that replace it.
 import test_tabs { BrowserTab, css, open_tab }
 import ../pages {
-  alerts, deadlines, file_the_motion, mark_undelivered, open_paper, overtaken, problems,
-  read_certificate, sign, start_copy, statuses,
+  alerts, deadlines, file_the_motion, lapsed, mark_undelivered, open_paper, overtaken, press,
+  problems, read_certificate, send_copy, sign, statuses,
 }
 
 with test_tabs
@@ -10,7 +10,6 @@ with test_tabs
 const original = "Certificate of Service"
 const first = "First Amended Certificate of Service"
 const second = "Second Amended Certificate of Service"
-const lapsed = "This paper’s filing no longer holds."
 
 const first_amended = """
   District Court of Alder County
@@ -52,10 +51,6 @@ const first_amended = """
 
   """
 
-fn press(tab: BrowserTab, targets: [Text]) {
-  for target in targets { tab.click(target) }
-}
-
 fn differences(tab: BrowserTab) -> List<Text> { tab.texts(css(".differences tbody td")) }
 
 fn latest_on_calendar(tab: BrowserTab) -> List<Text> {
@@ -70,8 +65,7 @@ fn lose_her_mail(tab: BrowserTab) {
 }
 
 fn mail_her_again(tab: BrowserTab) {
-  start_copy(tab, "Hattie Lindqvist", "Mail", "2027-01-13", address: "PO Box 12, Eastbank")
-  tab.click("Save")
+  send_copy(tab, "Hattie Lindqvist", "Mail", "2027-01-13", address: "PO Box 12, Eastbank")
 }
 
 fn open_amended_motion() -> BrowserTab {

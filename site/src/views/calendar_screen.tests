@@ -1,5 +1,7 @@
 import test_tabs { BrowserTab, css, in_row, open_tab }
-import ../pages { alerts, deadlines, fix_the_motion, move, open_extended, open_paper }
+import ../pages {
+  alerts, deadlines, edit_person, fix_the_motion, open_extended, open_paper, press, set_kind,
+}
 
 with test_tabs
 
@@ -68,11 +70,7 @@ test "deadlines follow the days of the week, of which one has to stay open" {
 
 test "a deadline outside the calendar waits for the calendar to reach it" {
   tab = open_tab("/")
-  tab.click("People")
-  tab.click("Edit Roy Dunmore")
-  tab.type("First day of its time in the case", "2025-01-01")
-  tab.click("Save")
-  tab.click("Papers")
+  edit_person(tab, "Roy Dunmore", "First day of its time in the case", "2025-01-01")
   tab.click("New paper")
   tab.type("Title", "Early motion")
   tab.type("Dated", "2025-06-20")
@@ -105,7 +103,7 @@ test "a crowded day shows how many replies are due" {
 
 test "an extended deadline is on its agreed day in the month, and is marked in the table" {
   tab = open_extended("2027-01-26")
-  for target in ["Calendar", "Previous month", "Previous month"] { tab.click(target) }
+  press(tab, ["Calendar", "Previous month", "Previous month"])
   expect tab.texts(css(".day:has(.reply) .date")) == ["5", "22", "26"]
   expect tab.texts(css(".agenda tbody td:first-child"))[..3]
     == ["Tue, Jan 26, 2027 Extended", "Fri, Jan 22, 2027", "Tue, Jan 5, 2027"]
@@ -120,19 +118,13 @@ fn accounted_for(tab: BrowserTab) -> (Int, List<Text>) {
   found
 }
 
-fn set_kind(tab: BrowserTab, kind: Str) {
-  tab.click("Edit paper")
-  tab.type("Kind", kind)
-  tab.click("Save")
-}
-
 test "each party that has no deadline because it hasn't been served is named, with its paper" {
   set_time_limit(120s)
   motion = "Motion to Compel Inspection"
   tab = open_tab("/")
   expect accounted_for(tab) == (9, ["{motion}: Glenn Okafor and Hattie Lindqvist"])
   open_paper(tab, "Opposition to Motion to Stay")
-  for target in ["Calendar", css(".unserved button")] { tab.click(target) }
+  press(tab, ["Calendar", css(".unserved button")])
   expect tab.texts(css("h2")) == [motion]
 
   set_kind(tab, "Notice (no reply)")
@@ -140,7 +132,7 @@ test "each party that has no deadline because it hasn't been served is named, wi
   set_kind(tab, "Motion (14 days)")
   fix_the_motion(tab)
   expect accounted_for(tab) == (11, [])
-  move(tab, "Celia Park", "1 New Street, Millbrook")
+  edit_person(tab, "Celia Park", "Address", "1 New Street, Millbrook")
   expect accounted_for(tab) == (10, ["{motion}: Brightline Refrigeration"])
 
   tab.click("Edit the Jan 5 delivery to Celia Park")

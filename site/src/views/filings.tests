@@ -1,8 +1,8 @@
 // Marking a certificate as filed, and what's kept of it.
-import json
 import test_tabs { BrowserTab, css, open_tab }
 import ../pages {
-  alerts, file_the_motion, fix_the_motion, overtaken, problems, read_certificate, sign, statuses,
+  alerts, edit_by, edit_person, file_the_motion, fix_the_motion, lapsed, open_elsewhere, overtaken,
+  plant, press, problems, read_certificate, saved, sign, statuses,
 }
 import ../rules/calendar { Closure }
 import ../rules/case_file { Caption, Case, Change }
@@ -11,18 +11,6 @@ import ../rules/paper { Delivery }
 import ../rules/roster { Lawyer }
 
 with test_tabs
-
-const lapsed = "This paper’s filing no longer holds."
-
-fn saved(tab: BrowserTab) -> Case {
-  case_file.read_case(tab.stored(:unsent, "case") else "") else panic("a case is stored")
-}
-
-fn edit_by(tab: BrowserTab, presses: [Text], field: Str, entry: Str) {
-  for target in presses { tab.click(target) }
-  tab.type(field, entry)
-  tab.click("Save")
-}
 
 test "a certificate is signed between the paper's last event and today" {
   tab = open_tab("/")
@@ -45,10 +33,10 @@ test "a certificate is signed between the paper's last event and today" {
   sign(tab, "2027-01-07")
   expect statuses(tab) == ["Filed", "Ready", "Ready"] and tab.count(css("dialog")) == 0
   expect tab.texts(css("article > header button")) == ["Edit paper", "Filed certificate"]
-  for target in ["Edit paper", "Delete"] { tab.click(target) }
+  press(tab, ["Edit paper", "Delete"])
   expect alerts(tab) == ["A certificate has been filed for this paper, so it can’t be deleted."]
 
-  for target in ["Cancel", "Undo last change"] { tab.click(target) }
+  press(tab, ["Cancel", "Undo last change"])
   expect statuses(tab)[0] == "Ready"
 }
 
@@ -64,14 +52,9 @@ test "a filing has the words that were shown, after a reload and in the case's f
   tab.click("Mark as filed")
 
   tab.reload()
-  for target in ["Case", "Save to a file"] { tab.click(target) }
-  other = open_tab("/", browser: "laptop")
-  for target in ["Case", "Open a case…"] { other.click(target) }
-  other.add_file("case.json", "application/json", tab.downloads()[1].body)
-  other.drop_files(css(".drop-zone"), ["case.json"])
-  for it in [tab, other] {
+  for it in [tab, open_elsewhere(tab)] {
     expect statuses(it)[0] == "Filed" and read_certificate(it, "Filed certificate") == text
-    for target in ["Filed certificate", "Download"] { it.click(target) }
+    press(it, ["Filed certificate", "Download"])
     expect it.texts(css(".certificate")) == shown and it.downloads().last()?.text() == text
     expect not it.is_visible("Mark as filed")
   }
@@ -84,24 +67,20 @@ test "new names change nothing in a filing, and a new address stops it holding u
   text = read_certificate(tab, "Filed certificate")
   edit_by(tab, ["Case", "Case details…"], "Who signs the certificates", "Jo Reed")
   edit_by(tab, ["Case", "Case details…"], "Case title", "Ash v. Birch")
-  edit_by(tab, ["People", "Edit Daniel Voss"], "Firm, if any", "Voss & Vane")
-  edit_by(tab, ["Edit Glenn Okafor"], "Name", "Glen Okafor Jr.")
-  tab.click("Papers")
+  edit_person(tab, "Daniel Voss", "Firm, if any", "Voss & Vane")
+  edit_person(tab, "Glenn Okafor", "Name", "Glen Okafor Jr.")
   expect statuses(tab)[0] == "Filed" and read_certificate(tab, "Filed certificate") == text
   expect ["Sam Ortega", "Marlow Orchards v.", "Voss Law Office", "Glenn Okafor"].all(
     words => text.contains(words)
   )
 
-  edit_by(tab, ["People", "Edit Daniel Voss"], "Address", "1 New Row")
-  tab.click("Papers")
+  edit_person(tab, "Daniel Voss", "Address", "1 New Row")
   expect statuses(tab)[0] == "2 to fix" and problems(tab).size == 2 and tab.is_visible(lapsed)
-  for target in [
+  press(tab, [
     "Edit the Jan 6 delivery to Daniel Voss",
     "I confirm that this address is Daniel Voss’s",
     "Save",
-  ] {
-    tab.click(target)
-  }
+  ])
 
   expect statuses(tab)[0] == "Filed" and not tab.is_visible(lapsed)
 }
@@ -141,9 +120,9 @@ test "nothing is filed over a change to it that this tab hasn't heard of yet" {
     :close_day(Closure { day: date("2027-01-22"), reason: "Snow" }),
     :set_caption(Caption { ..case.caption, signer: "Theirs" }),
   ] {
-    tab.store(:unsent, "case", json.encode(case))
+    plant(tab, case)
     if tab.count(css("dialog")) == 0 { tab.click("Certificate") }
-    tab.store(:unsent, "case", json.encode(case.changed(change)), is_heard: false)
+    plant(tab, case.changed(change), is_heard: false)
     tab.click("Mark as filed")
     expect saved(tab) == case.changed(change)
   }

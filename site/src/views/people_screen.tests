@@ -1,5 +1,5 @@
 import test_tabs { BrowserTab, css, open_tab }
-import ../pages { alerts, deadlines, key_in, open_paper, problems }
+import ../pages { alerts, deadlines, edit_person, key_in, open_paper, problems }
 
 with test_tabs
 
@@ -53,11 +53,8 @@ test "nobody is named to serve until the day that's asked about is a whole, real
 }
 
 test "a lawyer whose last day is the day of delivery still covers the client" {
-  tab = open_people()
-  tab.click("Edit Glenn Okafor")
-  tab.type("Last day of lawyer 1", "2027-01-04")
-  tab.click("Save")
-  tab.click("Papers")
+  tab = open_tab("/")
+  edit_person(tab, "Glenn Okafor", "Last day of lawyer 1", "2027-01-04")
   expect deadlines(tab)[1] == "Glenn Okafor: Tue, Jan 19, 2027"
 }
 

@@ -1,12 +1,12 @@
 import test_tabs { css, open_tab }
-import ../pages { open_paper }
+import ../pages { open_paper, problems }
 
 with test_tabs
 
 test "the page finds the leak, the former lawyer and the missed party" {
   tab = open_tab("/")
   expect tab.is_visible("3 things to fix before you certify")
-  expect tab.texts(css(".problem strong")) == [
+  expect problems(tab) == [
     "Sealed Exhibit C went to Celia Park",
     "Glenn Okafor hasn’t been served",
     "Hattie Lindqvist hasn’t been served",
