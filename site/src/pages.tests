@@ -92,6 +92,12 @@ pub fn mark_undelivered(tab: BrowserTab, delivery: Str, day: Str) {
   edit_by(tab, ["Edit the {delivery}", "Came back undelivered"], "Came back on", day)
 }
 
+// Ticks or unticks the confirmation of a delivery's address. `day` is as in "Jan 5".
+pub fn toggle_confirmation(tab: BrowserTab, day: Str, name: Str) {
+  tick = "I confirm that this address is {name}’s"
+  press(tab, ["Edit the {day} delivery to {name}", tick, "Save"])
+}
+
 // Puts the sample's newest paper right.
 pub fn fix_the_motion(tab: BrowserTab) {
   send_copy(tab, "Daniel Voss", "Courier", "2027-01-06")

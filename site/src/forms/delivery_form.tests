@@ -1,5 +1,7 @@
 import test_tabs { BrowserTab, css, open_tab }
-import ../pages { alerts, deadlines, edit_person, fix_the_motion, open_paper, plant, problems }
+import ../pages {
+  alerts, deadlines, edit_person, fix_the_motion, open_paper, plant, problems, toggle_confirmation,
+}
 import ../rules/case_file { Case }
 import ../rules/dates { date }
 import ../rules/paper { Attachment, AttachmentId }
@@ -67,29 +69,10 @@ test "a delivery with no day, a day to come or no address isn't saved" {
   expect problems(tab).size == 3 and tab.is_disabled("Undo last change")
 }
 
-test "a leak can't be retrieved before it was sent" {
-  tab = open_tab("/")
-  tab.click("Mark retrieved from Celia Park")
-  tab.type("Returned or destroyed on", "2027-01-04")
-  tab.click("Save")
-  expect alerts(tab) == ["It can only be retrieved between the day it was sent and today."]
-}
-
-test "a retrieval from one recipient isn't carried over to another" {
-  tab = open_tab("/")
-  fix_the_motion(tab)
-  tab.click("Edit the Jan 5 delivery to Celia Park")
-  tab.type("Sent to", "Roy Dunmore")
-  tab.click("Save")
-  expect problems(tab)[0] == "Sealed Exhibit C went to Roy Dunmore"
-}
-
 test "a delivery keeps the address it went to when the recipient moves" {
   tab = open_tab("/")
   edit_person(tab, "Celia Park", "Address", "1 New Street")
-  tab.click("Edit the Jan 5 delivery to Celia Park")
-  tab.click("I confirm that this address is Celia Park’s")
-  tab.click("Save")
+  toggle_confirmation(tab, "Jan 5", "Celia Park")
   fix_the_motion(tab)
   tab.click("Certificate")
   expect tab.texts(css(".certificate li"))[2].contains("at 905 Union Avenue, Millbrook.")
@@ -102,34 +85,6 @@ test "with nothing sealed, a postal address that isn't on record is pointed out,
   tab.type("Address", "Courtroom 4")
   expect tab.texts(css("dialog label small")) == ["On record: 3 Cider Mill Lane, Eastbank"]
   expect preview(tab) == ["Serves Hattie Lindqvist."]
-}
-
-test "a sealed attachment that's ticked for the wrong person is recorded as a leak" {
-  tab = open_tab("/")
-  tab.click("Record delivery to Hattie Lindqvist")
-  tab.click("Exhibit C")
-  tab.click("Save")
-  expect problems(tab)[1] == "Sealed Exhibit C went to Hattie Lindqvist"
-}
-
-test "sealed material that's emailed to a mistyped address is a leak, which is disclosed" {
-  tab = open_tab("/")
-  tab.click("Record delivery to Daniel Voss")
-  tab.click("Email")
-  tab.type("Address", "dan@voslaw.example")
-  expect not tab.is_visible("I confirm that this address is Daniel Voss’s")
-  tab.click("Save")
-  fix_the_motion(tab)
-  expect problems(tab) == ["Sealed Exhibit C went to dan@voslaw.example"]
-  expect tab.texts(css(".problem p"))[0]
-    .starts_with("That isn’t an address that Daniel Voss has given.")
-  expect tab.is_visible("Sealed Exhibit C isn’t for this address.")
-
-  tab.click("Mark retrieved from dan@voslaw.example")
-  tab.click("Save")
-  tab.click("Certificate")
-  expect tab.texts(css(".disclosure"))[1]
-    == "On March 1, 2027, sealed Exhibit C went in error to dan@voslaw.example. That material was returned or destroyed on March 1, 2027."
 }
 
 test "an open form warns of a leak once another tab has taken the clearance away" {

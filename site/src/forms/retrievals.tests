@@ -1,17 +1,49 @@
-// A leak that has been retrieved, and the corrections that do and don't reopen it.
+// Marking a leak as retrieved, and what later corrections do to that.
 import test_tabs { BrowserTab, css, open_tab }
-import ../pages { alerts, edit_person, plant, problems, type_address }
+import ../pages {
+  alerts, deadlines, edit_person, file_the_motion, fix_the_motion, key_in, open_elsewhere, pick,
+  plant, press, problems, retrieve, send_copy, sign, statuses, toggle_confirmation, type_address,
+}
 import ../rules/dates { date }
 import ../rules/paper { Attachment, AttachmentId, Delivery, DeliveryId }
 import ../sample
 
 with test_tabs
 
+// Entering a retrieval.
+
+test "a leak can't be retrieved before it was sent" {
+  tab = open_tab("/")
+  tab.click("Mark retrieved from Celia Park")
+  tab.type("Returned or destroyed on", "2027-01-04")
+  tab.click("Save")
+  expect alerts(tab) == ["It can only be retrieved between the day it was sent and today."]
+}
+
+test "a retrieval from one recipient isn't carried over to another" {
+  tab = open_tab("/")
+  fix_the_motion(tab)
+  tab.click("Edit the Jan 5 delivery to Celia Park")
+  tab.type("Sent to", "Roy Dunmore")
+  tab.click("Save")
+  expect problems(tab)[0] == "Sealed Exhibit C went to Roy Dunmore"
+}
+
+test "a retrieval that's being entered is only from the recipient that the form then showed" {
+  tab = open_tab("/")
+  tab.click("Mark retrieved from Celia Park")
+  tab.type("Sent to", "Roy Dunmore")
+  tab.click("Save")
+  expect problems(tab)[0] == "Sealed Exhibit C went to Roy Dunmore"
+}
+
+// Corrections after which more has leaked, and those after which it hasn't.
+
 const both_leaked = "Sealed Exhibit C and Exhibit D went to Priya Raman"
 const edit_the_leak = "Edit the Dec 28 delivery to Priya Raman"
 
-// Priya Raman was handed two exhibits on December 28. Nobody is cleared for C, which came back on
-// January 7. D is for Glenn Okafor, whom she acted for through December 30.
+// Priya Raman was handed two exhibits on December 28. Nobody is cleared for C, which was
+// retrieved on January 7. D is for Glenn Okafor, whom she acted for through December 30.
 fn open_retrieved_leak() -> BrowserTab {
   var case = sample.sample_case()
   (okafor, raman) = (case.people.parties[2].id, case.people.lawyers[1].id)
@@ -48,7 +80,7 @@ test "correcting a lawyer's last day reopens a leak that it widens" {
   expect problems(tab)[0] == both_leaked
 }
 
-test "a wider leak still shows what came back, and closes again if it's corrected away" {
+test "a wider leak still shows what was retrieved, and closes again if it's corrected away" {
   tab = open_retrieved_leak()
   end_her_acting_earlier(tab)
   expect tab.texts(css(".deliveries .remarks li")).reversed()[..2] == [
@@ -151,10 +183,147 @@ test "changing any field and changing it back leaves a delivery as it was" {
   expect tab.count(css("dialog")) == 0 and tab.stored(:unsent, "case") == before
 }
 
-test "a retrieval that's being entered is only from the recipient that the form then showed" {
+// Retrieved material that would no longer count as leaked.
+
+const old_road = "9 Old Road, Millbrook"
+const edit_the_stray = "Edit the Jan 5 delivery to Daniel Voss"
+
+// What the table says of the delivery that went to this address.
+fn remarks_on(tab: BrowserTab, address: Str) -> List<Text> {
+  row = tab.texts(css(".deliveries tbody tr")).find_where(it => it.contains(address))
+    else panic("nothing went to {address}")
+  tab.texts(css(".deliveries tbody tr:nth-child({row + 1} of tr:has(.remarks)) .remarks li"))
+}
+
+// Voss's first copy strayed and was destroyed, so the filing cites the one that he was handed.
+fn open_filed_stray() -> BrowserTab {
   tab = open_tab("/")
-  tab.click("Mark retrieved from Celia Park")
-  tab.type("Sent to", "Roy Dunmore")
+  send_copy(tab, "Hattie Lindqvist", "Mail", "2027-01-06")
+  retrieve(tab, "Celia Park", "2027-01-07")
+  send_copy(tab, "Daniel Voss", "Mail", "2027-01-05", address: old_road)
+  retrieve(tab, old_road, "2027-01-06")
+  send_copy(tab, "Daniel Voss", "Hand", "2027-01-20")
+  tab.click("Certificate")
+  sign(tab, "2027-01-20")
+  tab
+}
+
+fn expect_filing_holds(tab: BrowserTab) {
+  expect statuses(tab)[0] == "Filed" and deadlines(tab)[1] == "Glenn Okafor: Wed, Feb 3, 2027"
+  expect remarks_on(tab, old_road) == [
+    "Serves nobody.",
+    "The Jan 5 copy to Daniel Voss had sealed Exhibit C, which was returned or destroyed.",
+    "Sealed Exhibit C was sent in error. Retrieved on Jan 6.",
+  ]
+}
+
+test "a destroyed copy doesn't serve when its recipient moves there, until its day is removed" {
+  set_time_limit(120s)
+  tab = open_filed_stray()
+  edit_person(tab, "Daniel Voss", "Address", old_road)
+  expect_filing_holds(tab)
+  tab.reload()
+  expect_filing_holds(tab)
+  expect_filing_holds(open_elsewhere(tab))
+
+  tab.click(edit_the_stray)
+  tab.type("Returned or destroyed on", "")
   tab.click("Save")
-  expect problems(tab)[0] == "Sealed Exhibit C went to Roy Dunmore"
+  expect remarks_on(tab, old_road) == ["Serves Glenn Okafor."]
+  expect statuses(tab)[0] == "To amend" and deadlines(tab)[1] == "Glenn Okafor: Fri, Jan 22, 2027"
+}
+
+test "a destroyed copy stays so when its form is saved again, or its day is typed again" {
+  set_time_limit(120s)
+  tab = open_filed_stray()
+  edit_person(tab, "Daniel Voss", "Address", old_road)
+  press(tab, [edit_the_stray, "Save"])
+  expect_filing_holds(tab)
+
+  tab.click(edit_the_stray)
+  tab.press_in("Returned or destroyed on", "backspace")
+  key_in(tab, "Returned or destroyed on", "01/06/2027")
+  tab.click("Save")
+  expect tab.count(css("dialog")) == 0
+  expect_filing_holds(tab)
+}
+
+test "a destroyed copy that's corrected to the right address doesn't serve, and has to be checked" {
+  set_time_limit(120s)
+  tab = open_filed_stray()
+  tab.click(edit_the_stray)
+  type_address(tab, "17 Linden Row, Millbrook")
+  expect alerts(tab)[0].starts_with("It was retrieved from someone else")
+  tab.click("Save")
+  expect problems(tab) == ["Sealed Exhibit C went to Daniel Voss"]
+  expect deadlines(tab)[1] == "Glenn Okafor: Wed, Feb 3, 2027"
+  expect tab.is_visible(
+    "Sealed Exhibit C was marked retrieved on Jan 6, before this delivery was corrected."
+  )
+
+  retrieve(tab, "Daniel Voss", "2027-01-06")
+  expect statuses(tab)[0] == "To amend" and deadlines(tab)[1] == "Glenn Okafor: Wed, Feb 3, 2027"
+}
+
+test "a party that's cleared after its copy was retrieved is sent another, and the leak is disclosed" {
+  set_time_limit(120s)
+  tab = open_tab("/")
+  file_the_motion(tab)
+  expect deadlines(tab)[2] == "Brightline Refrigeration: Fri, Jan 22, 2027"
+  tab.click("Edit paper")
+  pick(tab, "Cleared to see attachment 1", "Brightline Refrigeration")
+  tab.click("Save")
+  expect problems(tab) == ["Brightline Refrigeration hasn’t been served"]
+  expect tab.is_visible("This paper’s filing no longer holds.")
+  expect tab.texts(css(".errand strong, .errand p"))
+    == ["Celia Park", "For Brightline Refrigeration, by hand, courier or mail. Enclose Exhibit C."]
+
+  send_copy(tab, "Celia Park", "Hand", "2027-01-11")
+  expect deadlines(tab)[2] == "Brightline Refrigeration: Mon, Jan 25, 2027"
+  tab.click("First Amended Certificate of Service")
+  expect tab.texts(css(".certificate ol li"))[2]
+    == "Brightline Refrigeration, Third-party defendant. Served through counsel, Celia Park of Park & Yoon, by hand on January 11, 2027, at 905 Union Avenue, Millbrook. The copy included sealed Exhibit C. Reply due Monday, January 25, 2027."
+  expect tab.texts(css(".disclosure")) == [
+    "On January 5, 2027, sealed Exhibit C went in error to Celia Park. That material was returned or destroyed on January 7, 2027.",
+  ]
+}
+
+// Confirming the address of a copy that has been retrieved.
+
+test "a retrieved copy stays so when its recipient moves, and it's confirmed" {
+  tab = open_tab("/")
+  fix_the_motion(tab)
+  edit_person(tab, "Celia Park", "Address", "1 New Street, Millbrook")
+  expect problems(tab) == ["Brightline Refrigeration hasn’t been served"]
+  toggle_confirmation(tab, "Jan 5", "Celia Park")
+  expect tab.is_visible("Ready to certify.")
+
+  // Without the confirmation it went to someone else, who hasn't been said to have returned it.
+  toggle_confirmation(tab, "Jan 5", "Celia Park")
+  expect problems(tab)[0] == "Sealed Exhibit C went to 905 Union Avenue, Millbrook"
+}
+
+test "a stray copy that's confirmed, and then isn't, stays retrieved and serves nobody" {
+  tab = open_tab("/")
+  send_copy(tab, "Daniel Voss", "Mail", "2027-01-06", address: old_road)
+  retrieve(tab, old_road, "2027-01-07")
+  for _ in 0..2 {
+    toggle_confirmation(tab, "Jan 6", "Daniel Voss")
+    expect problems(tab) == [
+      "Sealed Exhibit C went to Celia Park",
+      "Glenn Okafor hasn’t been served",
+      "Hattie Lindqvist hasn’t been served",
+    ]
+  }
+}
+
+test "confirming a retrieved stray copy names its reader, if that's someone who isn't cleared" {
+  tab = open_tab("/")
+  edit_person(tab, "Celia Park", "Address", "1 New Street, Millbrook")
+  retrieve(tab, "905 Union Avenue, Millbrook", "2027-01-07")
+  toggle_confirmation(tab, "Jan 5", "Celia Park")
+  for name in ["Daniel Voss", "Hattie Lindqvist"] { send_copy(tab, name, "Hand", "2027-01-06") }
+
+  tab.click("Certificate")
+  expect tab.has_text(css(".disclosure"), "went in error to Celia Park.")
 }

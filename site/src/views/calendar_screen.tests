@@ -1,6 +1,7 @@
 import test_tabs { BrowserTab, css, in_row, open_tab }
 import ../pages {
   alerts, deadlines, edit_person, fix_the_motion, open_extended, open_paper, press, set_kind,
+  toggle_confirmation,
 }
 
 with test_tabs
@@ -135,9 +136,7 @@ test "each party that has no deadline because it hasn't been served is named, wi
   edit_person(tab, "Celia Park", "Address", "1 New Street, Millbrook")
   expect accounted_for(tab) == (10, ["{motion}: Brightline Refrigeration"])
 
-  tab.click("Edit the Jan 5 delivery to Celia Park")
-  tab.click("I confirm that this address is Celia Park’s")
-  tab.click("Save")
+  toggle_confirmation(tab, "Jan 5", "Celia Park")
   expect accounted_for(tab) == (11, [])
   tab.click("Calendar")
   expect tab.texts(css(".agenda tbody td"))[3..6]

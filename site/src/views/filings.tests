@@ -2,7 +2,7 @@
 import test_tabs { BrowserTab, css, open_tab }
 import ../pages {
   alerts, edit_by, edit_person, file_the_motion, fix_the_motion, lapsed, open_elsewhere, overtaken,
-  plant, press, problems, read_certificate, saved, sign, statuses,
+  plant, press, problems, read_certificate, saved, sign, statuses, toggle_confirmation,
 }
 import ../rules/calendar { Closure }
 import ../rules/case_file { Caption, Case, Change }
@@ -76,12 +76,7 @@ test "new names change nothing in a filing, and a new address stops it holding u
 
   edit_person(tab, "Daniel Voss", "Address", "1 New Row")
   expect statuses(tab)[0] == "2 to fix" and problems(tab).size == 2 and tab.is_visible(lapsed)
-  press(tab, [
-    "Edit the Jan 6 delivery to Daniel Voss",
-    "I confirm that this address is Daniel Voss’s",
-    "Save",
-  ])
-
+  toggle_confirmation(tab, "Jan 6", "Daniel Voss")
   expect statuses(tab)[0] == "Filed" and not tab.is_visible(lapsed)
 }
 

@@ -1,20 +1,79 @@
-// Sealed material that's sent by mail or courier to an address that isn't on record.
-import test_tabs { BrowserTab, css, open_tab }
+// The ways in which sealed material can leak.
+import test_tabs { css, open_tab }
 import ../pages {
-  deadlines, edit_person, fix_the_motion, problems, retrieve, send_copy, start_copy, type_address,
+  deadlines, edit_person, fix_the_motion, pick, problems, retrieve, send_copy, start_copy,
+  toggle_confirmation, type_address,
 }
 
 with test_tabs
 
-const confirm_voss = "I confirm that this address is Daniel Voss’s"
-const confirm_park = "I confirm that this address is Celia Park’s"
-const edit_voss = "Edit the Jan 6 delivery to Daniel Voss"
-const edit_park = "Edit the Jan 5 delivery to Celia Park"
-const suite = "17 Linden Row, Suite 2, Millbrook"
+// To a recipient who isn't cleared.
 
-fn move_park(tab: BrowserTab) {
-  edit_person(tab, "Celia Park", "Address", "1 New Street, Millbrook")
+test "a sealed attachment that's ticked for the wrong person is recorded as a leak" {
+  tab = open_tab("/")
+  tab.click("Record delivery to Hattie Lindqvist")
+  tab.click("Exhibit C")
+  tab.click("Save")
+  expect problems(tab)[1] == "Sealed Exhibit C went to Hattie Lindqvist"
 }
+
+const last_day = "Last day of its time in the case"
+const had_left = "had left the case on Jan 3, 2027, before the paper’s date, so that clearance counts for nothing. Get it back or have it destroyed. The certificate will disclose it."
+
+test "a clearance counts only if the party was still in the case on the paper's date" {
+  tab = open_tab("/")
+  tab.click("Edit paper")
+  pick(tab, "Cleared to see attachment 1", "Roy Dunmore")
+  tab.click("Save")
+  tab.click("Record a delivery")
+  tab.type("Sent to", "Roy Dunmore")
+  tab.type("Sent on", "2027-01-06")
+  tab.click("Exhibit C")
+  tab.click("Save")
+  expect problems(tab)[1] == "Sealed Exhibit C went to Roy Dunmore"
+
+  edit_person(tab, "Roy Dunmore", last_day, "2027-01-04")
+  expect not problems(tab).any(problem => problem.contains("Dunmore"))
+  expect deadlines(tab)[2] == "Roy Dunmore: Mon, Jan 25, 2027"
+
+  edit_person(tab, "Roy Dunmore", last_day, "2027-01-03")
+  expect problems(tab)[1] == "Sealed Exhibit C went to Roy Dunmore"
+  expect tab.texts(css(".problem p"))[1] == "Roy Dunmore {had_left}"
+}
+
+test "a copy leaks to a lawyer whose only cleared client had left" {
+  tab = open_tab("/")
+  edit_person(tab, "Tidewater Cold Storage", last_day, "2027-01-03")
+  expect problems(tab)[0] == "Sealed Exhibit C went to Priya Raman"
+  expect tab.texts(css(".problem p"))[0]
+    == "On Jan 4 that lawyer acted for nobody who is cleared to see it. Tidewater Cold Storage {had_left}"
+}
+
+// To an address that isn't known to be the recipient's.
+
+test "sealed material that's emailed to a mistyped address is a leak, which is disclosed" {
+  tab = open_tab("/")
+  tab.click("Record delivery to Daniel Voss")
+  tab.click("Email")
+  tab.type("Address", "dan@voslaw.example")
+  expect not tab.is_visible("I confirm that this address is Daniel Voss’s")
+  tab.click("Save")
+  fix_the_motion(tab)
+  expect problems(tab) == ["Sealed Exhibit C went to dan@voslaw.example"]
+  expect tab.texts(css(".problem p"))[0]
+    .starts_with("That isn’t an address that Daniel Voss has given.")
+  expect tab.is_visible("Sealed Exhibit C isn’t for this address.")
+
+  tab.click("Mark retrieved from dan@voslaw.example")
+  tab.click("Save")
+  tab.click("Certificate")
+  expect tab.texts(css(".disclosure"))[1]
+    == "On March 1, 2027, sealed Exhibit C went in error to dan@voslaw.example. That material was returned or destroyed on March 1, 2027."
+}
+
+const confirm_voss = "I confirm that this address is Daniel Voss’s"
+const edit_voss = "Edit the Jan 6 delivery to Daniel Voss"
+const suite = "17 Linden Row, Suite 2, Millbrook"
 
 test "a sealed copy that's mailed to someone else's home serves nobody, and is disclosed" {
   tab = open_tab("/")
@@ -93,59 +152,11 @@ test "a copy that's handed over, or has nothing sealed, needs no confirming" {
 
 test "a copy to an old address needs confirming, and then leaks to a recipient who isn't cleared" {
   tab = open_tab("/")
-  move_park(tab)
+  edit_person(tab, "Celia Park", "Address", "1 New Street, Millbrook")
   expect deadlines(tab)[2] == "Brightline Refrigeration: Not served"
   expect problems(tab)[0] == "Sealed Exhibit C went to 905 Union Avenue, Millbrook"
 
-  tab.click(edit_park)
-  tab.click(confirm_park)
-  tab.click("Save")
+  toggle_confirmation(tab, "Jan 5", "Celia Park")
   expect deadlines(tab)[2] == "Brightline Refrigeration: Fri, Jan 22, 2027"
   expect problems(tab)[0] == "Sealed Exhibit C went to Celia Park"
-}
-
-test "a copy that has come back stays retrieved when its recipient moves, and it's confirmed" {
-  tab = open_tab("/")
-  fix_the_motion(tab)
-  move_park(tab)
-  expect problems(tab) == ["Brightline Refrigeration hasn’t been served"]
-  tab.click(edit_park)
-  tab.click(confirm_park)
-  tab.click("Save")
-  expect tab.is_visible("Ready to certify.")
-
-  // Without the confirmation it went to someone else, who hasn't been said to have returned it.
-  tab.click(edit_park)
-  tab.click(confirm_park)
-  tab.click("Save")
-  expect problems(tab)[0] == "Sealed Exhibit C went to 905 Union Avenue, Millbrook"
-}
-
-test "a stray copy that's confirmed, and then isn't, stays retrieved and serves nobody" {
-  tab = open_tab("/")
-  send_copy(tab, "Daniel Voss", "Mail", "2027-01-06", address: suite)
-  retrieve(tab, suite, "2027-01-07")
-  for _ in 0..2 {
-    tab.click(edit_voss)
-    tab.click(confirm_voss)
-    tab.click("Save")
-    expect problems(tab) == [
-      "Sealed Exhibit C went to Celia Park",
-      "Glenn Okafor hasn’t been served",
-      "Hattie Lindqvist hasn’t been served",
-    ]
-  }
-}
-
-test "confirming a retrieved stray copy names its reader, if that's someone who isn't cleared" {
-  tab = open_tab("/")
-  move_park(tab)
-  retrieve(tab, "905 Union Avenue, Millbrook", "2027-01-07")
-  tab.click(edit_park)
-  tab.click(confirm_park)
-  tab.click("Save")
-  for name in ["Daniel Voss", "Hattie Lindqvist"] { send_copy(tab, name, "Hand", "2027-01-06") }
-
-  tab.click("Certificate")
-  expect tab.has_text(css(".disclosure"), "went in error to Celia Park.")
 }
