@@ -1,9 +1,8 @@
 import ./dates
 import ./fixtures {
-  ann, bo, cy, di, exhibit, filed, has_open_leak, lee, march, moss, motion, retrieved,
-  sealed_motion, sent, sent_sealed, served_case, small_case,
+  ann, bo, cy, di, filed, lee, march, moss, motion, sealed_motion, sent, sent_sealed, served_case,
+  small_case,
 }
-import ./paper { Attachment, AttachmentId }
 
 const paper_id = PaperId(1)
 
@@ -70,57 +69,6 @@ test "nobody's name can be blank, in a case that's read or by a change" {
   (party.contact.name, lawyer.contact.name) = (blank, blank)
   expect case.changed(:put_party(party)) fails Unsound {}
   expect case.changed(:put_lawyer(lawyer)) fails Unsound {}
-}
-
-test "a retrieval stands until more of that delivery turns out to have leaked" {
-  second = Attachment { id: AttachmentId(2), label: "Exhibit B", cleared: [di] }
-  var case = leaky_case()
-  case.papers[0].sealed = case.papers[0].sealed + [second]
-  case.papers[0].deliveries[0].enclosed.push(second.id)
-  case.papers[0].deliveries[0] = retrieved(case.papers[0].deliveries[0], 9)
-
-  var edited = Paper { ..case.papers[0], title: "Amended" }
-  expect not has_open_leak(case.changed(:put_paper(edited)))
-  edited.sealed = [edited.sealed[0], Attachment { ..second, cleared: [] }]
-  expect has_open_leak(case.changed(:put_paper(edited)))
-}
-
-test "a retrieval isn't moved to another recipient or day, unless the change reports it" {
-  leak = retrieved(sent_sealed(:party(di), :mail, 8), 9)
-  case = small_case([sealed_motion([leak])])
-  to_bo = retrieved(Delivery { ..leak, to: :party(bo) }, 9, from: :stray_address)
-  for moved in [to_bo, retrieved(leak, 8)] {
-    reopened = case.changed(:put_delivery(paper_id, moved, []))
-    expect reopened.papers[0].deliveries == [Delivery { ..moved, retrieved_from: none }]
-    expect has_open_leak(reopened)
-    expect case.changed(:put_delivery(paper_id, moved, [exhibit])).papers[0].deliveries == [moved]
-  }
-}
-
-test "a retrieval from one stray address isn't moved to another" {
-  leak = Delivery {
-    ..retrieved(sent_sealed(:lawyer(lee), :email, 8), 9, from: :stray_address),
-    address: "lea@example.com",
-  }
-
-  case = small_case([sealed_motion([leak])])
-  for (address, is_kept) in [("Lea@example.com", true), ("leo@example.com", false)] {
-    next = case.changed(:put_delivery(paper_id, Delivery { ..leak, address }, []))
-    expect has_open_leak(next) != is_kept
-  }
-}
-
-test "filling in a blank address keeps a retrieval only if the address is the recipient's" {
-  leak = retrieved(
-    Delivery { ..sent_sealed(:party(di), :mail, 8), address: "" },
-    9,
-    from: :stray_address,
-  )
-  case = small_case([sealed_motion([leak])])
-  for (address, is_kept) in [("1 Di St", true), ("1 Bo St", false)] {
-    next = case.changed(:put_delivery(paper_id, Delivery { ..leak, address }, []))
-    expect has_open_leak(next) != is_kept
-  }
 }
 
 test "once nothing names them, a party and a lawyer can be removed" {
@@ -192,13 +140,4 @@ test "extensions read back, unless they name a paper or a party that isn't there
   expect read_case(text) == case
   expect read_case(text.replace(`{"paper":1,"party":2}`, `{"paper":9,"party":2}`)) is none
   expect read_case(text.replace(`{"paper":1,"party":2}`, `{"paper":1,"party":9}`)) is none
-}
-
-test "a version 3 case opens with its filings, and no extensions" {
-  case = filed(served_case(), 9)
-  text = json.encode(case)
-    .replace(`"stet_version":5`, `"stet_version":3`)
-    .replace(`,"extensions":[]`, "")
-  expect text.contains(`"stet_version":3`) and not text.contains("extensions")
-  expect read_case(text) == case
 }

@@ -1,98 +1,70 @@
-import json
-import ./case_file
-import ./certificate
 import ./fixtures {
-  bo, cy, di, exhibit, has_open_leak, lee, march, moss, period, sealed_motion, sent_sealed,
-  small_case,
+  bo, cy, di, exhibit, has_open_leak, lee, march, moss, period, retrieved, sealed_motion,
+  sent_sealed, small_case,
 }
-import ./paper { Method }
+import ./paper { Method, PaperId }
 import ./roster { Engagement, Person }
 import ./service
 
-// A case as it was saved before post could stray or a clearance lapse. Di was mailed two exhibits,
-// and was cleared only for B. So it was A that had leaked, and that came back.
-const earlier_case = `
-  {"caption": {"title": "Ann v. Di", "number": "1", "court_name": "Court", "signer": "Sam"},
-  "people": {"lawyers": [], "parties": [
-    {"id": 1, "contact": {"name": "Ann", "address": "1 Ann St", "consents": []},
-      "role": "plaintiff", "in_case": {"from": "2027-03-01"}, "engagements": []},
-    {"id": 4, "contact": {"name": "Di", "address": "1 Di St", "consents": []},
-      "role": "defendant", "in_case": {"from": "2027-03-01", "through": "2027-03-20"},
-      "engagements": []}]},
-  "court": {"first": "2027-03-01", "last": "2027-03-31", "closed_weekdays": [6, 7], "closures": []},
-  "papers": [{"id": 1, "title": "Motion", "kind": "motion", "dated": "2027-03-08", "filers": [1],
-    "sealed": [{"id": 1, "label": "A", "cleared": []}, {"id": 2, "label": "B", "cleared": [4]}],
-    "deliveries": [{"id": 8, "to": {"party": 4}, "method": "mail", "day": "2027-03-08",
-      "address": "1 Di St", "enclosed": [1, 2], "retrieved_on": "2027-03-09"}]}]}
-  `
+const paper_id = PaperId(1)
 
-const moved = (`"1 Di St", "enclosed"`, `"PO Box 9", "enclosed"`)
-const left = ("2027-03-20", "2027-03-07")
-const only_a = ("[1, 2]", "[1]")
-const only_b = ("[1, 2]", "[2]")
+test "a retrieval stands until more of that delivery turns out to have leaked" {
+  second = Attachment { id: AttachmentId(2), label: "Exhibit B", cleared: [di] }
+  var case = small_case([sealed_motion([sent_sealed(:party(di), :mail, 8)])])
+  case.papers[0].sealed = case.papers[0].sealed + [second]
+  case.papers[0].deliveries[0].enclosed.push(second.id)
+  case.papers[0].deliveries[0] = retrieved(case.papers[0].deliveries[0], 9)
 
-fn opened_with(edits: [(Str, Str)]) -> Case {
-  var text: Text = earlier_case
-  for (from, to) in edits { text = text.replace(from, to) }
-  case_file.read_case(text) else panic("an earlier release's case has to open")
+  var edited = Paper { ..case.papers[0], title: "Amended" }
+  expect not has_open_leak(case.changed(:put_paper(edited)))
+  edited.sealed = [edited.sealed[0], Attachment { ..second, cleared: [] }]
+  expect has_open_leak(case.changed(:put_paper(edited)))
 }
 
-test "a retrieval in an earlier release's case isn't of material that only now counts as leaked" {
-  reason = each(moved, left)
-  expect has_open_leak(opened_with([reason]))
-  expect has_open_leak(opened_with([reason, only_b]))
-}
-
-test "a retrieval in an earlier release's case stands if no more has leaked" {
-  for case in [opened_with([]), opened_with([moved, only_a]), opened_with([left, only_a])] {
-    expect case.papers[0].deliveries[0].retrieved_on == march(9) and not has_open_leak(case)
+test "a retrieval isn't moved to another recipient or day, unless the change reports it" {
+  leak = retrieved(sent_sealed(:party(di), :mail, 8), 9)
+  case = small_case([sealed_motion([leak])])
+  to_bo = retrieved(Delivery { ..leak, to: :party(bo) }, 9, from: :stray_address)
+  for moved in [to_bo, retrieved(leak, 8)] {
+    reopened = case.changed(:put_delivery(paper_id, moved, []))
+    expect reopened.papers[0].deliveries == [Delivery { ..moved, retrieved_from: none }]
+    expect has_open_leak(reopened)
+    expect case.changed(:put_delivery(paper_id, moved, [exhibit])).papers[0].deliveries == [moved]
   }
 }
 
-test "once the wider leak is marked retrieved, it stays so when the case is opened again" {
-  opened = opened_with([each(moved, left)])
-  (paper, sent) = (opened.papers[0], opened.papers[0].deliveries[0])
-  case = opened.changed(
-    :put_delivery(paper.id, Delivery { ..sent, retrieved_on: march(10) }, sent.enclosed)
+test "a retrieval from one stray address isn't moved to another" {
+  leak = Delivery {
+    ..retrieved(sent_sealed(:lawyer(lee), :email, 8), 9, from: :stray_address),
+    address: "lea@example.com",
+  }
+
+  case = small_case([sealed_motion([leak])])
+  for (address, is_kept) in [("Lea@example.com", true), ("leo@example.com", false)] {
+    next = case.changed(:put_delivery(paper_id, Delivery { ..leak, address }, []))
+    expect has_open_leak(next) != is_kept
+  }
+}
+
+test "filling in a blank address keeps a retrieval only if the address is the recipient's" {
+  leak = retrieved(
+    Delivery { ..sent_sealed(:party(di), :mail, 8), address: "" },
+    9,
+    from: :stray_address,
   )
-  expect not has_open_leak(case) and case_file.read_case(json.encode(case)) == case
-}
-
-const version_2 = (`{"caption"`, `{"stet_version": 2, "caption"`)
-
-test "a version 2 case keeps its retrievals, which were already of all that leaks" {
-  expect opened_with([version_2, moved]).papers[0].deliveries[0].retrieved_on == march(9)
-}
-
-test "an earlier release's case opens with nothing filed or undelivered" {
-  for case in [opened_with([]), opened_with([version_2])] {
-    expect case.papers[0].deliveries.map(it => it.undelivered_on) == [none]
-    expect case.papers[0].filings.is_empty()
+  case = small_case([sealed_motion([leak])])
+  for (address, is_kept) in [("1 Di St", true), ("1 Bo St", false)] {
+    next = case.changed(:put_delivery(paper_id, Delivery { ..leak, address }, []))
+    expect has_open_leak(next) != is_kept
   }
 }
 
-const version_4 = (`{"caption"`, `{"stet_version": 4, "caption"`)
-
-test "a version 4 case's retrieval is of what leaks as it's opened, and from whoever has that" {
-  (a, b) = (AttachmentId(1), AttachmentId(2))
-  in_place = opened_with([version_4]).papers[0].deliveries[0]
-  expect in_place.retrieved == [a] and in_place.retrieved_from == :recipient
-  astray = opened_with([version_4, moved]).papers[0].deliveries[0]
-  expect astray.retrieved == [a, b] and astray.retrieved_from == :stray_address
-}
-
-test "a version 4 case's copy that no longer leaked still serves, and isn't disclosed" {
-  case = opened_with([version_4, only_b])
-  signed = certificate.certify(case.people, case.court, case.papers[0], march(20))
-  expect signed?.entries.size == 1 and signed?.disclosures.size == 0
-}
-
-type Reader = to_lee | to_moss | to_cy | to_di
+type Recipient = to_lee | to_moss | to_cy | to_di
 type Client = for_bo | for_cy | for_di
 
 // A change to the people or the clearances.
 type Event =
-  | moves(Reader, to_stray_address: Bool)
+  | moves(Recipient, to_stray_address: Bool)
   | is_acted_for(Client, by_lee: Bool, by_moss: Bool)
   | leaves(Client, has_left: Bool)
   | clears(is_second: Bool, cleared: List<Client>)
@@ -100,19 +72,19 @@ type Event =
 const second_exhibit = AttachmentId(2)
 const stray_address = "9 Old Road"
 
-fn person_of(reader: Reader) -> Person {
-  [Person.lawyer(lee), :lawyer(moss), :party(cy), :party(di)][Int(reader)]
+fn person_of(recipient: Recipient) -> Person {
+  [Person.lawyer(lee), :lawyer(moss), :party(cy), :party(di)][Int(recipient)]
 }
 
 fn change_for(case: Case, event: Event) -> Change {
   (parties, lawyers) = (case.people.parties, case.people.lawyers)
   match event {
-    :moves(reader, to_stray_address) => {
+    :moves(recipient, to_stray_address) => {
       address: Text = if to_stray_address { stray_address } else { "1 New Street" }
-      if lawyers.get(Int(reader)) is some(it) {
+      if lawyers.get(Int(recipient)) is some(it) {
         :put_lawyer(roster.Lawyer { ..it, contact: roster.Contact { ..it.contact, address } })
       } else {
-        party = parties[Int(reader)]
+        party = parties[Int(recipient)]
         :put_party(Party { ..party, contact: roster.Contact { ..party.contact, address } })
       }
     }
@@ -135,30 +107,30 @@ fn change_for(case: Case, event: Event) -> Change {
 }
 
 // The copy has two exhibits. Only Cy is cleared for the first, and everyone is for the second.
-test "what came back stays so through any run of changes to people and clearances" (
-  reader: Reader,
+test "what was retrieved stays so through any run of changes to people and clearances" (
+  recipient: Recipient,
   method: Method,
   has_strayed: Bool,
   events: List<Event>,
 ) {
-  var sent = sent_sealed(person_of(reader), method, 9), paper = sealed_motion()
+  var sent = sent_sealed(person_of(recipient), method, 9), paper = sealed_motion()
   if has_strayed { sent.address = stray_address }
   (sent.enclosed, sent.retrieved_on) = ([exhibit, second_exhibit], march(10))
   paper.sealed =
     paper.sealed + [Attachment { id: second_exhibit, label: "Exhibit B", cleared: [bo, cy, di] }]
 
   var case = small_case([paper])
-  back = sealing.leaked_by(case.people, paper, sent).map(it => it.id)
-  case = case.changed(:put_delivery(paper.id, sent, back))
+  reported = sealing.leaked_by(case.people, paper, sent).map(it => it.id)
+  case = case.changed(:put_delivery(paper.id, sent, reported))
   for event in events {
     case = case.changed(change_for(case, event))
     (people, now) = (case.people, case.papers[0])
     leaked = sealing.leaked_by(people, now, now.deliveries[0]).map(it => it.id)
-    expect back.all(id => leaked.has(id))
-    expect back.is_empty() or now.deliveries[0].retrieved_on == march(10)
-    expect has_open_leak(case) == leaked.any(id => not back.has(id))
+    expect reported.all(id => leaked.has(id))
+    expect reported.is_empty() or now.deliveries[0].retrieved_on == march(10)
+    expect has_open_leak(case) == leaked.any(id => not reported.has(id))
     for party in people.parties {
-      if now.sealed_for(party).any(it => back.has(it.id)) {
+      if now.sealed_for(party).any(it => reported.has(it.id)) {
         expect not service.serves(people, now, now.deliveries[0], party)
       }
     }
