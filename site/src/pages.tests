@@ -27,6 +27,16 @@ pub fn deadlines(tab: BrowserTab) -> List<Text> {
   rows
 }
 
+// What the table says of the delivery that went to this address.
+pub fn remarks_on(tab: BrowserTab, address: Str) -> List<Text> {
+  row = tab.texts(css(".deliveries tbody tr")).find_where(it => it.contains(address))
+    else panic("nothing went to {address}")
+  tab.texts(css(".deliveries tbody tr:nth-child({row + 1} of tr:has(.remarks)) .remarks li"))
+}
+
+// The subject of each difference from the latest filing, and then its old and new sides.
+pub fn differences(tab: BrowserTab) -> List<Text> { tab.texts(css(".differences tbody td")) }
+
 // Steps in any form.
 
 pub fn press(tab: BrowserTab, targets: [Text]) {
@@ -64,6 +74,17 @@ pub fn edit_person(tab: BrowserTab, name: Str, field: Str, entry: Str) {
 pub fn open_paper(tab: BrowserTab, title: Str) { tab.click(css(".docket strong", text: title)) }
 
 pub fn set_kind(tab: BrowserTab, kind: Str) { edit_by(tab, ["Edit paper"], "Kind", kind) }
+
+pub fn start_extension(tab: BrowserTab, name: Str, day: Str) {
+  is_new = tab.count("Add extension for {name}") == 1
+  tab.click("{if is_new { "Add" } else { "Edit" }} extension for {name}")
+  tab.type("Extended to", day)
+}
+
+pub fn extend(tab: BrowserTab, name: Str, day: Str) {
+  start_extension(tab, name, day)
+  tab.click("Save")
+}
 
 // Deliveries.
 

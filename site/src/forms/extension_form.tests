@@ -1,7 +1,7 @@
 import test_tabs { BrowserTab, css, open_tab }
 import ../pages {
-  alerts, deadlines, mark_undelivered, open_elsewhere, open_paper, overtaken, press,
-  read_certificate, send_copy, set_kind, sign, statuses,
+  alerts, deadlines, extend, mark_undelivered, open_elsewhere, open_paper, overtaken, press,
+  read_certificate, send_copy, set_kind, sign, start_extension, statuses,
 }
 
 with test_tabs
@@ -10,17 +10,6 @@ const tidewater: Text = "Tidewater Cold Storage"
 const motion: Text = "Motion to Compel Inspection"
 const request: Text = "Second Request for Documents"
 const opposition: Text = "Opposition to Motion to Stay"
-
-fn start_extension(tab: BrowserTab, name: Str, day: Str) {
-  is_new = tab.count("Add extension for {name}") == 1
-  tab.click("{if is_new { "Add" } else { "Edit" }} extension for {name}")
-  tab.type("Extended to", day)
-}
-
-fn extend(tab: BrowserTab, name: Str, day: Str) {
-  start_extension(tab, name, day)
-  tab.click("Save")
-}
 
 // The rows of the Calendar's table that name this party or paper, the latest first.
 fn listed(tab: BrowserTab, name: Str) -> List<Text> {

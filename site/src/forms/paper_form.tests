@@ -141,6 +141,19 @@ test "Enter doesn't save past a filer that matches nobody, and the form keeps it
     == ["Amended Motion", "Motion dated Jan 4, 2027, filed by Marlow Orchards"]
 }
 
+test "an attachment with no name is called by its number, and is asked for a name afterwards" {
+  (tab, field) = (open_tab("/"), "Cleared to see attachment 2")
+  press(tab, ["Edit paper", "Add a sealed attachment"])
+  tab.type(field, "Hatt")
+  tab.press("tab")
+  tab.click("Save")
+  expect alerts(tab) == [
+    "“Hatt” hasn’t been picked under Cleared to see it, for attachment 2. Pick a party from the list, or erase the text.",
+  ]
+  tab.type(field, "")
+  expect alerts(tab) == ["Give each sealed attachment a name of its own."]
+}
+
 // What can be done in a picker after typing in it.
 type Sequel = leave | press_enter | press_escape | pick_first | erase | remove_chip | remove_row
 

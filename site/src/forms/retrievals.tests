@@ -1,14 +1,18 @@
 // Marking a leak as retrieved, and what later corrections do to that.
 import test_tabs { BrowserTab, css, open_tab }
 import ../pages {
-  alerts, deadlines, edit_person, file_the_motion, fix_the_motion, key_in, open_elsewhere, pick,
-  plant, press, problems, retrieve, send_copy, sign, statuses, toggle_confirmation, type_address,
+  alerts, deadlines, differences, edit_by, edit_person, file_the_motion, fix_the_motion, key_in,
+  open_elsewhere, pick, plant, press, problems, read_certificate, remarks_on, retrieve, send_copy,
+  sign, statuses, toggle_confirmation, type_address,
 }
 import ../rules/dates { date }
 import ../rules/paper { Attachment, AttachmentId, Delivery, DeliveryId }
 import ../sample
 
 with test_tabs
+
+const edit_parks_copy = "Edit the Jan 5 delivery to Celia Park"
+const more_has_leaked = "More has leaked than was retrieved, so this reopens the leak. If all of it has come back, enter the day again."
 
 // Entering a retrieval.
 
@@ -23,7 +27,7 @@ test "a leak can't be retrieved before it was sent" {
 test "a retrieval from one recipient isn't carried over to another" {
   tab = open_tab("/")
   fix_the_motion(tab)
-  tab.click("Edit the Jan 5 delivery to Celia Park")
+  tab.click(edit_parks_copy)
   tab.type("Sent to", "Roy Dunmore")
   tab.click("Save")
   expect problems(tab)[0] == "Sealed Exhibit C went to Roy Dunmore"
@@ -96,9 +100,7 @@ test "correcting the day that a copy was sent reopens a leak that it widens" {
   tab.click(edit_the_leak)
   expect alerts(tab) == []
   tab.type("Sent on", "2026-12-31")
-  expect alerts(tab) == [
-    "More has leaked than was retrieved, so this reopens the leak. If all of it has come back, enter the day again.",
-  ]
+  expect alerts(tab) == [more_has_leaked]
   tab.click("Save")
   expect problems(tab)[0] == both_leaked
 
@@ -187,13 +189,6 @@ test "changing any field and changing it back leaves a delivery as it was" {
 
 const old_road = "9 Old Road, Millbrook"
 const edit_the_stray = "Edit the Jan 5 delivery to Daniel Voss"
-
-// What the table says of the delivery that went to this address.
-fn remarks_on(tab: BrowserTab, address: Str) -> List<Text> {
-  row = tab.texts(css(".deliveries tbody tr")).find_where(it => it.contains(address))
-    else panic("nothing went to {address}")
-  tab.texts(css(".deliveries tbody tr:nth-child({row + 1} of tr:has(.remarks)) .remarks li"))
-}
 
 // Voss's first copy strayed and was destroyed, so the filing cites the one that he was handed.
 fn open_filed_stray() -> BrowserTab {
@@ -288,6 +283,50 @@ test "a party that's cleared after its copy was retrieved is sent another, and t
   ]
 }
 
+test "two attachments are retrieved together, and then don't serve a party that's cleared for them" {
+  set_time_limit(120s)
+  (tab, parks_office) = (open_tab("/"), "905 Union Avenue, Millbrook")
+  edit_by(tab, ["Edit paper", "Add a sealed attachment"], "Name of attachment 2", "Exhibit D")
+  press(tab, [edit_parks_copy, "Exhibit D", "Save"])
+  retrieve(tab, "Celia Park", "2027-01-07")
+  expect remarks_on(tab, parks_office) == [
+    "Serves Brightline Refrigeration.",
+    "Sealed Exhibit C and Exhibit D aren’t for this recipient. Retrieved on Jan 7.",
+  ]
+  expect deadlines(tab)[2] == "Brightline Refrigeration: Fri, Jan 22, 2027"
+
+  tab.click("Edit paper")
+  for number in 1..=2 {
+    pick(tab, "Cleared to see attachment {number}", "Brightline Refrigeration")
+  }
+
+  tab.click("Save")
+  why = "The Jan 5 copy to Celia Park had sealed Exhibit C and Exhibit D, which were returned or destroyed."
+  expect problems(tab)[1] == "Brightline Refrigeration hasn’t been served"
+  expect tab.texts(css(".problem p"))[1] == why
+  expect remarks_on(tab, parks_office) == [
+    "Serves nobody.",
+    why,
+    "Sealed Exhibit C and Exhibit D were sent in error. Retrieved on Jan 7.",
+  ]
+}
+
+test "a stray email stays retrieved when a consent comes to give its address" {
+  set_time_limit(120s)
+  (tab, mistyped) = (open_tab("/"), "dan@voslaw.example")
+  send_copy(tab, "Daniel Voss", "Email", "2027-01-05", address: mistyped)
+  retrieve(tab, mistyped, "2027-01-06")
+  file_the_motion(tab)
+  expect read_certificate(tab, "Filed certificate").contains(
+    "On January 5, 2027, sealed Exhibit C went in error to {mistyped}. That material was returned or destroyed on January 6, 2027."
+  )
+
+  edit_person(tab, "Daniel Voss", "Email of consent 1", mistyped)
+  expect statuses(tab)[0] == "Filed"
+  expect remarks_on(tab, mistyped).last()
+    == "Sealed Exhibit C was sent in error. Retrieved on Jan 6."
+}
+
 // Confirming the address of a copy that has been retrieved.
 
 test "a retrieved copy stays so when its recipient moves, and it's confirmed" {
@@ -326,4 +365,44 @@ test "confirming a retrieved stray copy names its reader, if that's someone who 
 
   tab.click("Certificate")
   expect tab.has_text(css(".disclosure"), "went in error to Celia Park.")
+}
+
+// Correcting a retrieval that a filing discloses.
+
+fn parks_leak(retrieved_on: Str) -> Text {
+  "Exhibit C went to Celia Park on January 5, 2027, and that was returned or destroyed on {retrieved_on}, 2027"
+}
+
+test "a later day of retrieval is one difference, and the amendment can't be signed before it" {
+  set_time_limit(120s)
+  tab = open_tab("/")
+  file_the_motion(tab)
+  edit_by(tab, [edit_parks_copy], "Returned or destroyed on", "2027-01-08")
+  expect statuses(tab)[0] == "To amend"
+  expect differences(tab)
+    == ["Sealed material sent in error", parks_leak("January 7"), parks_leak("January 8")]
+
+  tab.click("First Amended Certificate of Service")
+  sign(tab, "2027-01-07")
+  expect statuses(tab)[0] == "To amend"
+    and alerts(tab) == [
+      "It can’t be signed before Jan 8, 2027, the day of this paper’s latest delivery, retrieval, undelivered copy or filing.",
+    ]
+}
+
+test "unticking an attachment ends its retrieval, so ticking it again reopens the leak" {
+  set_time_limit(120s)
+  tab = open_tab("/")
+  file_the_motion(tab)
+  press(tab, [edit_parks_copy, "Exhibit C", "Save"])
+  expect statuses(tab)[0] == "To amend"
+  expect differences(tab)
+    == ["Sealed material sent in error", parks_leak("January 7"), "Not disclosed"]
+
+  press(tab, [edit_parks_copy, "Exhibit C"])
+  expect alerts(tab) == [more_has_leaked]
+  tab.click("Save")
+  expect problems(tab) == ["Sealed Exhibit C went to Celia Park"]
+  retrieve(tab, "Celia Park", "2027-01-07")
+  expect statuses(tab)[0] == "Filed"
 }

@@ -1,8 +1,8 @@
 // A filing that stops holding, and the amended certificates that replace it.
 import test_tabs { BrowserTab, css, open_tab }
 import ../pages {
-  alerts, deadlines, file_the_motion, lapsed, mark_undelivered, open_paper, overtaken, press,
-  problems, read_certificate, send_copy, sign, statuses,
+  alerts, deadlines, differences, file_the_motion, lapsed, mark_undelivered, open_paper, overtaken,
+  press, problems, read_certificate, send_copy, set_kind, sign, statuses,
 }
 
 with test_tabs
@@ -50,8 +50,6 @@ const first_amended = """
   Sam Ortega
 
   """
-
-fn differences(tab: BrowserTab) -> List<Text> { tab.texts(css(".differences tbody td")) }
 
 fn latest_on_calendar(tab: BrowserTab) -> List<Text> {
   tab.click("Calendar")
@@ -164,6 +162,20 @@ test "a spare copy is no difference, until the one that was filed comes back" {
   expect statuses(tab)[1] == "To amend"
     and deadlines(tab)[3] == "Hattie Lindqvist: Wed, Jan 6, 2027"
   expect differences(tab)[..3] == ["Hattie Lindqvist, method", "Mail", "Hand"]
+}
+
+test "a motion that's corrected to a notice is amended to say that no reply is required" {
+  set_time_limit(120s)
+  tab = open_tab("/")
+  file_the_motion(tab)
+  set_kind(tab, "notice")
+  expect statuses(tab)[0] == "To amend" and tab.count(css(".differences tbody tr")) == 4
+
+  tab.click(first)
+  expect tab.texts(css(".certificate ul li"))[0]
+    == "Tidewater Cold Storage, reply deadline. Was: Tuesday, January 19, 2027. Now: No reply required."
+  entries = tab.texts(css(".certificate ol li"))
+  expect entries.size == 4 and entries.all(entry => entry.ends_with("No reply is required."))
 }
 
 test "a warning about one filing doesn't unmark another, and a filing that has gone isn't shown" {

@@ -1,7 +1,7 @@
 import test_tabs { BrowserTab, css, in_row, open_tab }
 import ../pages {
-  alerts, deadlines, edit_person, fix_the_motion, open_extended, open_paper, press, set_kind,
-  toggle_confirmation,
+  alerts, deadlines, edit_person, extend, fix_the_motion, open_extended, open_paper, press,
+  set_kind, toggle_confirmation,
 }
 
 with test_tabs
@@ -141,4 +141,25 @@ test "each party that has no deadline because it hasn't been served is named, wi
   tab.click("Calendar")
   expect tab.texts(css(".agenda tbody td"))[3..6]
     == ["Fri, Jan 22, 2027", "Brightline Refrigeration", motion]
+}
+
+test "deadlines that are listed, outside the calendar or not yet running are all accounted for" {
+  set_time_limit(120s)
+  tab = open_tab("/")
+  for name in ["Tidewater Cold Storage", "Brightline Refrigeration"] {
+    extend(tab, name, "2029-01-02")
+  }
+
+  open_paper(tab, "Second Request for Documents")
+  press(tab, ["Edit the Nov 23 delivery to Celia Park", "Delete"])
+  expect accounted_for(tab)
+    == (
+      6,
+      [
+        "Second Request for Documents: Brightline Refrigeration",
+        "Motion to Compel Inspection: Glenn Okafor and Hattie Lindqvist",
+      ],
+    )
+  tab.click("Calendar")
+  expect tab.is_visible("2 deadlines fall outside it, and aren’t listed here.")
 }

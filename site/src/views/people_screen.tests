@@ -1,5 +1,8 @@
 import test_tabs { BrowserTab, css, open_tab }
-import ../pages { alerts, deadlines, edit_person, key_in, open_paper, problems }
+import ../pages {
+  alerts, deadlines, edit_person, file_the_motion, key_in, open_paper, press, problems, remarks_on,
+  statuses,
+}
 
 with test_tabs
 
@@ -56,6 +59,22 @@ test "a lawyer whose last day is the day of delivery still covers the client" {
   tab = open_tab("/")
   edit_person(tab, "Glenn Okafor", "Last day of lawyer 1", "2027-01-04")
   expect deadlines(tab)[1] == "Glenn Okafor: Tue, Jan 19, 2027"
+}
+
+test "a party can be served through a second lawyer, but not by her copy that was retrieved" {
+  set_time_limit(120s)
+  tab = open_tab("/")
+  file_the_motion(tab)
+  press(tab, ["People", "Edit Glenn Okafor", "Add dates of acting"])
+  tab.type("Lawyer 3", "Celia Park")
+  tab.type("First day of lawyer 3", "2027-01-01")
+  tab.click("Save")
+  expect tab.texts(css(".route"))[2]
+    == "Daniel Voss, on paper or at dan@vosslaw.example; or Celia Park, on paper only"
+
+  tab.click("Papers")
+  expect statuses(tab)[0] == "Filed" and deadlines(tab)[1] == "Glenn Okafor: Thu, Jan 21, 2027"
+  expect remarks_on(tab, "905 Union Avenue, Millbrook")[0] == "Serves Brightline Refrigeration."
 }
 
 test "removing a consent undoes the emails that rested on it" {
