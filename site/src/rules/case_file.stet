@@ -6,6 +6,7 @@ import ./change_rules
 import ./extension { Extensions, ReplyId }
 import ./filing { Filing }
 import ./holidays
+import ./old_cases { CaseV4 }
 import ./paper { AttachmentId, Delivery, DeliveryId, Paper, PaperId }
 import ./retrieval
 import ./roster { Lawyer, LawyerId, Party, PartyId, Roster }
@@ -29,6 +30,7 @@ pub data Case {
   extensions: Extensions = Map(),
 }
 
+// Its earlier versions are in old_cases.stet.
 pub Case is Json {
   is_saved = true
   version = 5
@@ -37,54 +39,11 @@ pub Case is Json {
       caption: old.caption,
       people: old.people,
       court: old.court,
-      papers: old.papers.map(paper => retrieval.itemized(old.people, paper)),
+      papers: old.papers.map(paper => old_cases.paper_from_version_4(old.people, paper)),
       extensions: old.extensions,
     }
   }
 }
-
-// A case that was saved before a retrieval kept what had come back, and from whom.
-data CaseV4 {
-  caption: Caption,
-  people: Roster,
-  court: Calendar,
-  papers: List<Paper>,
-  extensions: Extensions = Map(),
-}
-
-pub CaseV4 is Json {
-  version = 4
-  fn upgrade(take old: CaseV3) -> CaseV4 {
-    CaseV4 { caption: old.caption, people: old.people, court: old.court, papers: old.papers }
-  }
-}
-
-// A case that was saved before extensions. A release from then would drop them unseen, so it has to
-// refuse a newer case.
-data CaseV3 { caption: Caption, people: Roster, court: Calendar, papers: List<Paper> }
-
-pub CaseV3 is Json {
-  version = 3
-  fn upgrade(take old: CaseV2) -> CaseV3 {
-    CaseV3 { caption: old.caption, people: old.people, court: old.court, papers: old.papers }
-  }
-}
-
-// A case that was saved before a copy could come back or a certificate be filed. It needs no
-// converting, but a release from then has to refuse a newer case, or it would drop those unseen.
-data CaseV2 { caption: Caption, people: Roster, court: Calendar, papers: List<Paper> }
-
-pub CaseV2 is Json {
-  version = 2
-  fn upgrade(take old: CaseV1) -> CaseV2 {
-    papers = old.papers.map(paper => retrieval.upgraded(old.people, paper))
-    CaseV2 { caption: old.caption, people: old.people, court: old.court, papers }
-  }
-}
-
-// A case that was saved before post could stray or a clearance lapse, when less counted as leaked.
-data CaseV1 { caption: Caption, people: Roster, court: Calendar, papers: List<Paper> }
-pub CaseV1 is Json
 
 // Each `put` adds its record, or replaces the one that has its id.
 pub type Change =

@@ -1,9 +1,7 @@
-// Cases that earlier releases saved.
-import json
 import ./case_file { Case }
 import ./certificate
 import ./fixtures { filed, has_open_leak, march, served_case }
-import ./paper { AttachmentId, Delivery }
+import ./paper { AttachmentId }
 
 // A case as it was saved before post could stray or a clearance lapse. Di was mailed two exhibits,
 // and was cleared only for B. So it was A that had leaked, and that was retrieved.

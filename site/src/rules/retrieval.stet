@@ -5,7 +5,7 @@ import time { Date }
 import ./case_file { Case, Change }
 import ./change_rules
 import ./paper { Attachment, AttachmentId, Delivery, Paper, Source }
-import ./roster { Party, Period, Roster }
+import ./roster { Roster }
 import ./rulebook
 import ./sealing
 
@@ -74,7 +74,7 @@ fn names_reader(people: Roster, paper: Paper, recorded: Delivery, sent: Delivery
     and not sealing.misdirected_by(people, paper, sent).is_empty()
 }
 
-fn source(people: Roster, sent: Delivery) -> Source {
+pub fn source(people: Roster, sent: Delivery) -> Source {
   if sealing.is_misaddressed(people, sent) { :stray_address } else { :recipient }
 }
 
@@ -104,44 +104,4 @@ pub proof fn outlasts_other_changes(
       }
     }
   }
-}
-
-// A paper from before version 5, when a retrieval was only a day, and was of whatever then leaked.
-pub fn itemized(people: Roster, paper: Paper) -> Paper {
-  claim change_rules.is_itemized(people, paper, result)
-
-  deliveries = paper.deliveries.map(sent => {
-    if sent.retrieved_on is none { return sent }
-    leaked = sealing.misdirected_by(people, paper, sent).map(attachment => attachment.id)
-    Delivery { ..sent, retrieved: leaked, retrieved_from: source(people, sent) }
-  })
-
-  Paper { ..paper, deliveries }
-}
-
-// A paper from a version 1 case, less the retrievals that don't account for all that now leaks.
-pub fn upgraded(people: Roster, paper: Paper) -> Paper {
-  claim change_rules.is_upgrade(people, paper, result)
-
-  deliveries = paper.deliveries.map(sent => {
-    leaked = sealing.misdirected_by(people, paper, sent)
-    is_all_back = leaked.all(attachment => leaked_in_version_1(people, paper, sent, attachment))
-    if is_all_back { sent } else { Delivery { ..sent, retrieved_on: none } }
-  })
-
-  Paper { ..paper, deliveries }
-}
-
-// For an attachment that's enclosed. Only an email could stray then, and no clearance lapsed.
-fn leaked_in_version_1(
-  people: Roster,
-  paper: Paper,
-  sent: Delivery,
-  attachment: Attachment,
-) -> Bool {
-  claim result == change_rules.leaked_in_version_1(people, paper, sent, attachment)
-
-  parties = people.parties.map(it => Party { ..it, in_case: Period { from: it.in_case.from } })
-  (sent.method == :email and sealing.is_misaddressed(people, sent))
-    or not sealing.may_receive(Roster { ..people, parties }, paper, attachment, sent.to, sent.day)
 }
