@@ -1,5 +1,5 @@
-// The case that a first visit opens on. Its newest paper has one of each mistake that the page
-// finds.
+// The case that a first visit opens on. Its newest paper has three mistakes: a missed party, a copy
+// to a former lawyer, and a sealed attachment that went to someone who isn't cleared.
 import ./rules/case_file { Caption, Case }
 import ./rules/dates { date }
 import ./rules/holidays

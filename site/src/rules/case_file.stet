@@ -9,6 +9,7 @@ import ./holidays
 import ./old_cases { CaseV4 }
 import ./paper { AttachmentId, Delivery, DeliveryId, Paper, PaperId }
 import ./retrieval
+import ./retrieval_rules
 import ./roster { Lawyer, LawyerId, Party, PartyId, Roster }
 import ./soundness
 
@@ -79,7 +80,7 @@ pub fn Case.changed(self, change: Change) -> Case {
 
   // Whatever is corrected, nothing counts as retrieved unless somebody said that it came back.
   claim if succeeds and change is not :replace(_) {
-    change_rules.retrieves_only_reported(self, change, result)
+    retrieval_rules.retrieves_only_reported(self, change, result)
   }
 
   // Nobody loses the record of a delivery, or has it rewritten, by changing something else.

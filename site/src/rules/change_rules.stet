@@ -1,13 +1,13 @@
-// The rules for changing a case, written a second time for the prover. As in rulebook.stet, none of
-// this runs, and it calls none of the code's helpers.
+// Which changes a case accepts, and what each one edits, written a second time for the prover. As
+// in rulebook.stet, none of this runs, and it calls none of the code's helpers.
 import time
 import ./calendar { Calendar, Weekday }
 import ./case_file { Case, Change }
 import ./extension { ReplyId }
 import ./filing { Filing }
-import ./paper { AttachmentId, Delivery, DeliveryId, Paper, PaperId }
+import ./paper { Delivery, Paper, PaperId }
+import ./retrieval_rules
 import ./roster { LawyerId, PartyId, Person, Roster }
-import ./rulebook
 import ./soundness
 
 // Which changes a sound case accepts.
@@ -107,7 +107,7 @@ pub spec fn is_edit(before: Case, change: Change, after: Case) -> Bool {
     :put_delivery(id, sent, returned) => only_papers
       and differs_in_deliveries(before.papers, after.papers, id, (earlier, later) => {
         any kept in later.deliveries {
-          is_reviewed(was, earlier, sent, returned, kept)
+          retrieval_rules.is_reviewed(was, earlier, sent, returned, kept)
             and is_put(earlier.deliveries, later.deliveries, kept, it => it.id == sent.id)
         }
       })
@@ -238,112 +238,6 @@ pub spec fn is_longer_calendar(before: Calendar, after: Calendar, year: time.Yea
     }
 }
 
-// `kept` is the delivery that was sent in. While it has a day of retrieval, it loses nothing that's
-// enclosed and was marked as retrieved. That's only from whoever has the copy if each part of it is
-// reported back, or had already come back from the same hands on the same day.
-pub spec fn is_reviewed(
-  people: Roster,
-  paper: Paper,
-  sent: Delivery,
-  returned: [AttachmentId],
-  kept: Delivery,
-) -> Bool {
-  identical(kept, Delivery {
-    ..sent,
-    retrieved: kept.retrieved,
-    retrieved_from: kept.retrieved_from,
-  })
-    and (every id: AttachmentId {
-      was_marked = any it in paper.deliveries { it.id == sent.id and rulebook.is_retrieved(it, id) }
-      kept.retrieved.has(id)
-        == (sent.retrieved_on is not none
-          and sent.enclosed.has(id)
-          and (was_marked or sent.retrieved.has(id) or returned.has(id)))
-    })
-    and (kept.retrieved_from is not none)
-      == (sent.retrieved_on is not none and every id in kept.retrieved {
-        returned.has(id) or had_come_back(people, paper, sent, id)
-      })
-}
-
-// The paper has this attachment down as retrieved from the same hands on the same day.
-pub spec fn had_come_back(
-  people: Roster,
-  paper: Paper,
-  delivery: Delivery,
-  id: AttachmentId,
-) -> Bool {
-  any recorded in paper.deliveries {
-    recorded.id == delivery.id
-      and rulebook.is_retrieved(recorded, id)
-      and recorded.retrieved_on == delivery.retrieved_on
-      and is_from_same_hands(people, recorded, delivery)
-  }
-}
-
-// All that counts as back after the change was so before it, or is reported back by it.
-pub spec fn retrieves_only_reported(before: Case, change: Change, after: Case) -> Bool {
-  every paper in after.papers {
-    every delivery in paper.deliveries {
-      every id in delivery.retrieved {
-        not rulebook.is_back(delivery, id)
-          or was_retrieved(before, paper.id, delivery, id)
-          or reports_back(change, paper.id, delivery, id)
-      }
-    }
-  }
-}
-
-spec fn was_retrieved(case: Case, id: PaperId, delivery: Delivery, leaked: AttachmentId) -> Bool {
-  any paper in case.papers {
-    paper.id == id and had_come_back(case.people, paper, delivery, leaked)
-  }
-}
-
-// What came back from a stray address did so whether or not that's confirmed afterwards.
-pub spec fn is_from_same_hands(people: Roster, earlier: Delivery, later: Delivery) -> Bool {
-  is_sent_alike =
-    earlier.to == later.to and earlier.method == later.method and earlier.address == later.address
-  match earlier.retrieved_from {
-    some(:stray_address) => is_sent_alike or are_in_same_hands(people, earlier, later)
-    some(:recipient) => are_in_same_hands(people, earlier, later)
-    none => false
-  }
-}
-
-// A copy that strayed to an address is with whoever has that address, even if that's later
-// confirmed to be its recipient. Any other copy is with its recipient.
-spec fn are_in_same_hands(people: Roster, earlier: Delivery, later: Delivery) -> Bool {
-  earlier.to == later.to
-    and if has_stray_address(people, earlier) {
-      (has_stray_address(people, later) or rulebook.is_confirmed(later))
-        and destination(earlier) == destination(later)
-    } else {
-      not has_stray_address(people, later)
-    }
-}
-
-spec fn has_stray_address(people: Roster, delivery: Delivery) -> Bool {
-  rulebook.is_misaddressed(people, delivery) and not delivery.address.is_blank()
-}
-
-// Capitals make no difference to an email's address.
-spec fn destination(delivery: Delivery) -> Text {
-  if delivery.method == :email { delivery.address.lower_ascii() } else { delivery.address }
-}
-
-spec fn reports_back(
-  change: Change,
-  id: PaperId,
-  delivery: Delivery,
-  leaked: AttachmentId,
-) -> Bool {
-  change is :put_delivery(paper, sent, returned)
-    and paper == id
-    and sent.id == delivery.id
-    and returned.has(leaked)
-}
-
 // The change corrects or deletes this delivery, deletes its paper, or replaces the whole case.
 pub spec fn is_aimed_at(change: Change, paper: Paper, delivery: Delivery) -> Bool {
   match change {
@@ -358,82 +252,4 @@ pub spec fn is_aimed_at(change: Change, paper: Paper, delivery: Delivery) -> Boo
 // The delivery is on record just as it was.
 pub spec fn still_has(case: Case, id: PaperId, delivery: Delivery) -> Bool {
   any paper in case.papers { paper.id == id and paper.deliveries.has(delivery) }
-}
-
-// Whatever was added, corrected or deleted between `opened` and `now` is still so in `after`.
-pub spec fn undoes_nothing(opened: Case, now: Case, after: Case) -> Bool {
-  (opened.caption == now.caption or after.caption == now.caption)
-    and keeps_edits(opened.people.parties, now.people.parties, after.people.parties, it => it.id)
-    and keeps_edits(opened.people.lawyers, now.people.lawyers, after.people.lawyers, it => it.id)
-    and keeps_edits(opened.court.closures, now.court.closures, after.court.closures, it => it.day)
-    and keeps_paper_edits(opened, now, after)
-    and keeps_delivery_edits(opened, now, after)
-    and keeps_filing_edits(opened, now, after)
-    and keeps_extension_edits(opened, now, after)
-}
-
-spec fn keeps_edits<T: Equal, K: Equal>(
-  opened: [T],
-  now: [T],
-  after: [T],
-  key_of: fn(T) -> K,
-) -> Bool {
-  (every record in now { opened.has(record) or after.has(record) }) and every record in after {
-    now.any(it => key_of(it) == key_of(record))
-      or not opened.any(it => key_of(it) == key_of(record))
-  }
-}
-
-pub spec fn keeps_paper_edits(opened: Case, now: Case, after: Case) -> Bool {
-  (every paper in now.papers {
-    has_particulars(opened, paper) or has_particulars(after, paper)
-  })
-    and every paper in after.papers {
-      now.papers.any(it => it.id == paper.id) or not opened.papers.any(it => it.id == paper.id)
-    }
-}
-
-// The case has this paper as it is, leaving aside its deliveries and filings.
-spec fn has_particulars(case: Case, paper: Paper) -> Bool {
-  any other in case.papers {
-    Paper { ..other, deliveries: paper.deliveries, filings: paper.filings } == paper
-  }
-}
-
-pub spec fn keeps_delivery_edits(opened: Case, now: Case, after: Case) -> Bool {
-  (every paper in now.papers {
-    every delivery in paper.deliveries {
-      opened.papers.any(it => it.id == paper.id and it.deliveries.has(delivery))
-        or still_has(after, paper.id, delivery)
-    }
-  })
-    and every paper in after.papers {
-      every delivery in paper.deliveries {
-        has_delivery(now, paper.id, delivery.id) or not has_delivery(opened, paper.id, delivery.id)
-      }
-    }
-}
-
-// If a paper's filings have changed since `opened`, the change leaves them as they now are.
-pub spec fn keeps_filing_edits(opened: Case, now: Case, after: Case) -> Bool {
-  every paper in now.papers {
-    has_filings_of(opened, paper) or has_filings_of(after, paper)
-  }
-}
-
-pub spec fn keeps_extension_edits(opened: Case, now: Case, after: Case) -> Bool {
-  every reply: ReplyId {
-    opened.extensions.get(reply) == now.extensions.get(reply)
-      or after.extensions.get(reply) == now.extensions.get(reply)
-  }
-}
-
-spec fn has_filings_of(case: Case, paper: Paper) -> Bool {
-  any other in case.papers { other.id == paper.id and other.filings == paper.filings }
-}
-
-spec fn has_delivery(case: Case, id: PaperId, delivery: DeliveryId) -> Bool {
-  any paper in case.papers {
-    paper.id == id and paper.deliveries.any(it => it.id == delivery)
-  }
 }

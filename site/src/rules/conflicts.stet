@@ -2,6 +2,7 @@
 import ./calendar { Closure }
 import ./case_file { Case, Change }
 import ./change_rules
+import ./conflict_rules
 import ./extension { ReplyId }
 import ./paper { Delivery, Paper, PaperId }
 import ./roster { Lawyer, Party }
@@ -15,7 +16,7 @@ pub type Conflict = other_case | same_record
 pub fn submitted(opened: Case, now: Case, change: Change) -> Case {
   claim if succeeds { change_rules.is_edit(now, change, result) }
   claim if succeeds and soundness.is_sound(opened) and soundness.is_sound(now) {
-    change_rules.undoes_nothing(opened, now, result)
+    conflict_rules.undoes_nothing(opened, now, result)
   }
 
   // Nothing is filed on the strength of people, a calendar or a paper that have since changed.
@@ -32,7 +33,7 @@ pub fn submitted(opened: Case, now: Case, change: Change) -> Case {
   if not opened.caption.is_of_same_case(now.caption) { fail Conflict.other_case }
   if not is_untouched(opened, now, change) { fail Conflict.same_record }
   next = now.changed(change)
-  proof outcome_undoes_nothing(opened, now, change, next)
+  proof untouched_edit_undoes_nothing(opened, now, change, next)
   next
 }
 

@@ -5,6 +5,7 @@ import time { Date }
 import ./case_file { Case, Change }
 import ./change_rules
 import ./paper { Attachment, AttachmentId, Delivery, Paper, Source }
+import ./retrieval_rules
 import ./roster { Roster }
 import ./rulebook
 import ./sealing
@@ -17,7 +18,7 @@ pub fn reviewed(
   sent: Delivery,
   returned: [AttachmentId],
 ) -> Delivery {
-  claim change_rules.is_reviewed(people, paper, sent, returned, result)
+  claim retrieval_rules.is_reviewed(people, paper, sent, returned, result)
 
   if sent.retrieved_on is none {
     return Delivery { ..sent, retrieved: [], retrieved_from: none }
@@ -47,7 +48,7 @@ pub fn reviewed(
 }
 
 fn had_come_back(people: Roster, paper: Paper, sent: Delivery, id: AttachmentId) -> Bool {
-  claim result == change_rules.had_come_back(people, paper, sent, id)
+  claim result == retrieval_rules.had_come_back(people, paper, sent, id)
 
   paper.deliveries.any(recorded => {
     recorded.id == sent.id
@@ -59,7 +60,7 @@ fn had_come_back(people: Roster, paper: Paper, sent: Delivery, id: AttachmentId)
 
 // Whether the retrieval on record is from whoever has the copy as it has been corrected.
 fn is_from_same_hands(people: Roster, recorded: Delivery, sent: Delivery) -> Bool {
-  claim result == change_rules.is_from_same_hands(people, recorded, sent)
+  claim result == retrieval_rules.is_from_same_hands(people, recorded, sent)
 
   from = recorded.retrieved_from else return false
   sealing.is_held_by(people, sent, sealing.holder(people, recorded))

@@ -27,17 +27,17 @@ proof fn valid_edit_is_sound(before: Case, change: Change, after: Case) {
 
 proof fn edit_retrieves_only_reported(before: Case, change: Change, after: Case) {
   require change_rules.is_edit(before, change, after)
-  claim change is :replace(_) or change_rules.retrieves_only_reported(before, change, after)
+  claim change is :replace(_) or retrieval_rules.retrieves_only_reported(before, change, after)
 
   match change {
     :put_delivery(_, _, _) => {
-      prove change_rules.retrieves_only_reported(before, change, after)
+      prove retrieval_rules.retrieves_only_reported(before, change, after)
     }
     :put_paper(_) => {
-      prove change_rules.retrieves_only_reported(before, change, after)
+      prove retrieval_rules.retrieves_only_reported(before, change, after)
     }
     :remove_delivery(_, _) => {
-      prove change_rules.retrieves_only_reported(before, change, after)
+      prove retrieval_rules.retrieves_only_reported(before, change, after)
     }
     else => {}
   }

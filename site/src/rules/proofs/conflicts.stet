@@ -1,10 +1,10 @@
 // Why a change to records that nobody else has touched undoes nothing.
 part of conflicts
 
-proof fn outcome_undoes_nothing(opened: Case, now: Case, change: Change, after: Case) {
+proof fn untouched_edit_undoes_nothing(opened: Case, now: Case, change: Change, after: Case) {
   require is_untouched(opened, now, change) and change_rules.is_edit(now, change, after)
   claim if soundness.is_sound(opened) and soundness.is_sound(now) {
-    change_rules.undoes_nothing(opened, now, after)
+    conflict_rules.undoes_nothing(opened, now, after)
   }
 
   if not (soundness.is_sound(opened) and soundness.is_sound(now)) { return }
@@ -22,6 +22,6 @@ proof fn outcome_undoes_nothing(opened: Case, now: Case, change: Change, after: 
     }
   }
 
-  prove change_rules.keeps_paper_edits(opened, now, after)
-  prove change_rules.keeps_delivery_edits(opened, now, after)
+  prove conflict_rules.keeps_paper_edits(opened, now, after)
+  prove conflict_rules.keeps_delivery_edits(opened, now, after)
 }
