@@ -58,14 +58,14 @@ pub view DeliveryForm(paper: Paper, first: Delivery, is_retrieving: Bool) {
   live can_confirm = @entered.is_confirmed()
     or (@method != :email and sealing.is_misaddressed(store.people, @entered))
 
-  live returned: List<AttachmentId> = if @report is some(it)
+  live reported: List<AttachmentId> = if @report is some(it)
       and sealing.is_held_by(store.people, @entered, it.from) {
     it.leaked
   } else {
     []
   }
 
-  live draft = retrieval.reviewed(store.people, paper, @entered, @returned)
+  live draft = retrieval.with_what_was_retrieved(store.people, paper, @entered, @reported)
   live is_leak = not sealing.leaked_by(store.people, paper, @draft).is_empty()
   live is_known = store.people.contact(@to) is not none
   live outcome = if @day is none {
@@ -73,7 +73,7 @@ pub view DeliveryForm(paper: Paper, first: Delivery, is_retrieving: Bool) {
   } else if @is_undelivered and @undelivered_on is none {
     :incomplete("Enter the day it came back.")
   } else {
-    outcome_of(paper, @draft, @returned, store.today)
+    outcome_of(paper, @draft, @reported, store.today)
   }
 
   var removal: Removal? = if is_recorded(paper, first) {
@@ -165,7 +165,8 @@ pub view DeliveryForm(paper: Paper, first: Delivery, is_retrieving: Bool) {
         />
       </label>
     }
-    if @retrieved_on is not none and not sealing.is_all_back(store.people, paper, @draft) {
+    if @retrieved_on is not none
+        and not sealing.is_all_retrieved_from_holder(store.people, paper, @draft) {
       <p class="alert warning" role="alert">
         if sealing.misdirected_by(store.people, paper, @draft).is_empty() {
           "It was retrieved from someone else, so this reopens the leak. If it has come back from here, enter the day again. If not, remove the day."
@@ -189,7 +190,7 @@ data Route { to: Person, is_email: Bool }
 
 fn route_of(to: Person, method: Method) -> Route { Route { to, is_email: method == :email } }
 
-// The attachments that are said to have come back, and from whom.
+// The attachments that are said to have been retrieved, and from whom.
 data Report { from: Holder, leaked: List<AttachmentId> }
 
 fn report_on(people: Roster, paper: Paper, delivery: Delivery) -> Report {
@@ -199,10 +200,10 @@ fn report_on(people: Roster, paper: Paper, delivery: Delivery) -> Report {
   }
 }
 
-fn outcome_of(paper: Paper, draft: Delivery, returned: List<AttachmentId>, today: Date) -> Outcome {
+fn outcome_of(paper: Paper, draft: Delivery, reported: List<AttachmentId>, today: Date) -> Outcome {
   // No delivery, retrieval or copy coming back is recorded before its day.
   claim if result is :ready(change, _) {
-    change == :put_delivery(paper.id, draft, returned)
+    change == :put_delivery(paper.id, draft, reported)
       and draft.day <= today
       and (draft.retrieved_on else today) <= today
       and (draft.undelivered_on else today) <= today
@@ -223,7 +224,7 @@ fn outcome_of(paper: Paper, draft: Delivery, returned: List<AttachmentId>, today
   }
 
   if draft.address.is_empty() { return :incomplete("Enter the address it was sent to.") }
-  if draft.retrieved_on is not none and not sealing.is_retrieved(draft, today) {
+  if draft.retrieved_on is not none and not sealing.has_day_in_range(draft, today) {
     return :incomplete("It can only be retrieved between the day it was sent and today.")
   }
 
@@ -237,7 +238,7 @@ fn outcome_of(paper: Paper, draft: Delivery, returned: List<AttachmentId>, today
     )
   }
 
-  :ready(:put_delivery(paper.id, draft, returned), "Delivery saved.")
+  :ready(:put_delivery(paper.id, draft, reported), "Delivery saved.")
 }
 
 view RecipientField(chosen: Person, on.choose: Person) {

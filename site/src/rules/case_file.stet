@@ -56,8 +56,8 @@ pub type Change =
   | remove_lawyer(LawyerId)
   | put_paper(Paper)
   | remove_paper(PaperId)
-  // If a retrieval is being entered, `returned` has the attachments that it's of.
-  | put_delivery(paper: PaperId, sent: Delivery, returned: List<AttachmentId>)
+  // If a retrieval is being entered, `reported` has the attachments that it's of.
+  | put_delivery(paper: PaperId, sent: Delivery, reported: List<AttachmentId>)
   | remove_delivery(PaperId, DeliveryId)
   | add_filing(PaperId, Filing)
   | remove_last_filing(PaperId)
@@ -78,7 +78,7 @@ pub fn Case.changed(self, change: Change) -> Case {
   claim if succeeds { soundness.is_sound(result) }
   claim if succeeds { change_rules.is_edit(self, change, result) }
 
-  // Whatever is corrected, nothing counts as retrieved unless somebody said that it came back.
+  // Whatever is corrected, nothing counts as retrieved unless somebody reported that it was.
   claim if succeeds and change is not :replace(_) {
     retrieval_rules.retrieves_only_reported(self, change, result)
   }
@@ -147,9 +147,9 @@ fn Case.edited(self, change: Change) -> Case {
       next.papers.retain(paper => paper.id != id)
       next.extensions.retain((reply, _) => reply.paper != id)
     }
-    :put_delivery(id, sent, returned) => {
+    :put_delivery(id, sent, reported) => {
       at = @place_of(id)
-      kept = retrieval.reviewed(@people, @papers[at], sent, returned)
+      kept = retrieval.with_what_was_retrieved(@people, @papers[at], sent, reported)
       put(edit next.papers[at].deliveries, kept, it => it.id == sent.id)
     }
     :remove_delivery(id, gone) => next.papers[@place_of(id)].deliveries.retain(it => it.id != gone)

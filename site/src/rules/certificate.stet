@@ -38,7 +38,8 @@ pub fn obstacles(people: Roster, paper: Paper, today: Date) -> List<Obstacle> {
   }
 
   leaks = leaking(people, paper).filter(delivery => {
-    not (sealing.is_retrieved(delivery, today) and sealing.is_all_back(people, paper, delivery))
+    not (sealing.has_day_in_range(delivery, today)
+      and sealing.is_all_retrieved_from_holder(people, paper, delivery))
   })
 
   early = paper.deliveries.filter(delivery => today < delivery.day)
@@ -98,7 +99,7 @@ pub fn certify(people: Roster, court: Calendar, paper: Paper, today: Date) -> Ce
     }
   }
 
-  // Sealed material that was posted where nobody says that its recipient is has come back. The
+  // Sealed material that was posted where nobody says that its recipient is has been retrieved. The
   // court is told of it, and nobody is said to have been served by it.
   claim if result is some(signed) {
     every sent in paper.deliveries {

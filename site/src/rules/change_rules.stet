@@ -104,10 +104,10 @@ pub spec fn is_edit(before: Case, change: Change, after: Case) -> Bool {
       and identical(after.papers, before.papers.filter(it => it.id != id))
       and identical(after, Case { ..before, papers: after.papers, extensions: after.extensions })
       and differs_in_extensions(before, after, change)
-    :put_delivery(id, sent, returned) => only_papers
+    :put_delivery(id, sent, reported) => only_papers
       and differs_in_deliveries(before.papers, after.papers, id, (earlier, later) => {
         any kept in later.deliveries {
-          retrieval_rules.is_reviewed(was, earlier, sent, returned, kept)
+          retrieval_rules.has_what_was_retrieved(was, earlier, sent, reported, kept)
             and is_put(earlier.deliveries, later.deliveries, kept, it => it.id == sent.id)
         }
       })

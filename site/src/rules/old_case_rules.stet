@@ -29,7 +29,8 @@ spec fn is_delivery_from_version_4(
     and (every attachment in paper.sealed {
       has_leaked = rulebook.is_misdirected(people, paper, sent, attachment)
       rulebook.leaks(people, paper, kept, attachment) == has_leaked
-        and rulebook.is_back(kept, attachment.id) == (has_leaked and sent.retrieved_on is not none)
+        and rulebook.is_retrieved_from_holder(kept, attachment.id)
+          == (has_leaked and sent.retrieved_on is not none)
     })
     and (if rulebook.is_leak(people, paper, kept) {
       rulebook.went_to_stranger(people, paper, kept) == rulebook.is_misaddressed(people, sent)

@@ -87,7 +87,7 @@ pub fn Paper.enclosed_in(self, delivery: Delivery) -> List<Attachment> {
 }
 
 pub fn Paper.retrieved_in(self, delivery: Delivery) -> List<Attachment> {
-  @sealed.filter(attachment => delivery.has_retrieved(attachment.id))
+  @sealed.filter(attachment => delivery.is_retrieved(attachment.id))
 }
 
 // Whether the latest filing says that the party was served by just such a copy.
@@ -112,7 +112,7 @@ pub fn Delivery.is_confirmed(self) -> Bool {
 }
 
 // Whether this attachment is marked as returned or destroyed.
-pub fn Delivery.has_retrieved(self, id: AttachmentId) -> Bool {
+pub fn Delivery.is_retrieved(self, id: AttachmentId) -> Bool {
   claim result == rulebook.is_retrieved(self, id)
 
   @retrieved_on is not none and @enclosed.has(id) and @retrieved.has(id)

@@ -1,6 +1,6 @@
 // A retrieval is of the material that was known to have leaked when it was entered, and from
-// whoever then had it. If more turns out to have leaked, the certificate mustn't say that this came
-// back too. If less does, it has still been returned or destroyed.
+// whoever then had it. If more turns out to have leaked, the certificate mustn't say that this was
+// retrieved too. If less does, it has still been returned or destroyed.
 import time { Date }
 import ./case_file { Case, Change }
 import ./change_rules
@@ -10,15 +10,16 @@ import ./roster { Roster }
 import ./rulebook
 import ./sealing
 
-// The delivery as it's to be kept. While it has a day of retrieval, it keeps all that it had marked
-// on `paper`. `returned` has what's being reported back from whoever has the copy as it now reads.
-pub fn reviewed(
+// Decides what a delivery that's being saved has down as retrieved, and from whom. While it has a
+// day of retrieval, it loses no mark that it comes with or has on `paper`. `reported` has what's
+// now said to have been retrieved from its holder.
+pub fn with_what_was_retrieved(
   people: Roster,
   paper: Paper,
   sent: Delivery,
-  returned: [AttachmentId],
+  reported: [AttachmentId],
 ) -> Delivery {
-  claim retrieval_rules.is_reviewed(people, paper, sent, returned, result)
+  claim retrieval_rules.has_what_was_retrieved(people, paper, sent, reported, result)
 
   if sent.retrieved_on is none {
     return Delivery { ..sent, retrieved: [], retrieved_from: none }
@@ -26,17 +27,18 @@ pub fn reviewed(
 
   recorded = paper.deliveries.filter(it => it.id == sent.id)
   retrieved = sent.enclosed.filter(id => {
-    returned.has(id) or sent.retrieved.has(id) or recorded.any(it => it.has_retrieved(id))
+    reported.has(id) or sent.retrieved.has(id) or recorded.any(it => it.is_retrieved(id))
   })
 
-  if not retrieved.all(id => returned.has(id) or had_come_back(people, paper, sent, id)) {
+  if not retrieved.all(id => reported.has(id) or was_already_retrieved(people, paper, sent, id)) {
     return Delivery { ..sent, retrieved, retrieved_from: none }
   }
 
-  // Whoever it came back from stays as it was, unless there's more to it or more is known of them.
+  // Whoever it was retrieved from stays as it was, unless there's more to it or more is known of
+  // them.
   standing = recorded.filter(it => {
     is_from_same_hands(people, it, sent)
-      and retrieved.all(id => it.has_retrieved(id))
+      and retrieved.all(id => it.is_retrieved(id))
       and not names_reader(people, paper, it, sent)
   })
 
@@ -47,12 +49,12 @@ pub fn reviewed(
   }
 }
 
-fn had_come_back(people: Roster, paper: Paper, sent: Delivery, id: AttachmentId) -> Bool {
-  claim result == retrieval_rules.had_come_back(people, paper, sent, id)
+fn was_already_retrieved(people: Roster, paper: Paper, sent: Delivery, id: AttachmentId) -> Bool {
+  claim result == retrieval_rules.was_already_retrieved(people, paper, sent, id)
 
   paper.deliveries.any(recorded => {
     recorded.id == sent.id
-      and recorded.has_retrieved(id)
+      and recorded.is_retrieved(id)
       and recorded.retrieved_on == sent.retrieved_on
       and is_from_same_hands(people, recorded, sent)
   })
@@ -80,7 +82,7 @@ pub fn source(people: Roster, sent: Delivery) -> Source {
 }
 
 // Once a leak has been retrieved, only a change to that delivery can hide it, alter its day, or
-// have the copy serve a party that's cleared for what came back.
+// have the copy serve a party that's cleared for what was retrieved.
 pub proof fn outlasts_other_changes(
   case: Case,
   change: Change,

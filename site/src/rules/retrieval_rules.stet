@@ -7,12 +7,12 @@ import ./rulebook
 
 // `kept` is the delivery that was sent in. While it has a day of retrieval, it loses nothing that's
 // enclosed and was marked as retrieved. That's only from whoever has the copy if each part of it is
-// reported back, or had already come back from the same hands on the same day.
-pub spec fn is_reviewed(
+// reported, or had already been retrieved from the same hands on the same day.
+pub spec fn has_what_was_retrieved(
   people: Roster,
   paper: Paper,
   sent: Delivery,
-  returned: [AttachmentId],
+  reported: [AttachmentId],
   kept: Delivery,
 ) -> Bool {
   identical(kept, Delivery {
@@ -25,16 +25,16 @@ pub spec fn is_reviewed(
       kept.retrieved.has(id)
         == (sent.retrieved_on is not none
           and sent.enclosed.has(id)
-          and (was_marked or sent.retrieved.has(id) or returned.has(id)))
+          and (was_marked or sent.retrieved.has(id) or reported.has(id)))
     })
     and (kept.retrieved_from is not none)
       == (sent.retrieved_on is not none and every id in kept.retrieved {
-        returned.has(id) or had_come_back(people, paper, sent, id)
+        reported.has(id) or was_already_retrieved(people, paper, sent, id)
       })
 }
 
 // The paper has this attachment down as retrieved from the same hands on the same day.
-pub spec fn had_come_back(
+pub spec fn was_already_retrieved(
   people: Roster,
   paper: Paper,
   delivery: Delivery,
@@ -48,26 +48,31 @@ pub spec fn had_come_back(
   }
 }
 
-// All that counts as back after the change was so before it, or is reported back by it.
+// All that counts as retrieved after the change was so before it, or is reported by it.
 pub spec fn retrieves_only_reported(before: Case, change: Change, after: Case) -> Bool {
   every paper in after.papers {
     every delivery in paper.deliveries {
       every id in delivery.retrieved {
-        not rulebook.is_back(delivery, id)
-          or was_retrieved(before, paper.id, delivery, id)
-          or reports_back(change, paper.id, delivery, id)
+        not rulebook.is_retrieved_from_holder(delivery, id)
+          or was_retrieved_in(before, paper.id, delivery, id)
+          or reports_retrieval(change, paper.id, delivery, id)
       }
     }
   }
 }
 
-spec fn was_retrieved(case: Case, id: PaperId, delivery: Delivery, leaked: AttachmentId) -> Bool {
+spec fn was_retrieved_in(
+  case: Case,
+  id: PaperId,
+  delivery: Delivery,
+  leaked: AttachmentId,
+) -> Bool {
   any paper in case.papers {
-    paper.id == id and had_come_back(case.people, paper, delivery, leaked)
+    paper.id == id and was_already_retrieved(case.people, paper, delivery, leaked)
   }
 }
 
-// What came back from a stray address did so whether or not that's confirmed afterwards.
+// What was retrieved from a stray address stays so, whether or not that's confirmed afterwards.
 pub spec fn is_from_same_hands(people: Roster, earlier: Delivery, later: Delivery) -> Bool {
   is_sent_alike =
     earlier.to == later.to and earlier.method == later.method and earlier.address == later.address
@@ -99,14 +104,14 @@ spec fn destination(delivery: Delivery) -> Text {
   if delivery.method == :email { delivery.address.lower_ascii() } else { delivery.address }
 }
 
-spec fn reports_back(
+spec fn reports_retrieval(
   change: Change,
   id: PaperId,
   delivery: Delivery,
   leaked: AttachmentId,
 ) -> Bool {
-  change is :put_delivery(paper, sent, returned)
+  change is :put_delivery(paper, sent, reported)
     and paper == id
     and sent.id == delivery.id
-    and returned.has(leaked)
+    and reported.has(leaked)
 }

@@ -179,19 +179,20 @@ pub spec fn is_leak(people: Roster, paper: Paper, delivery: Delivery) -> Bool {
 }
 
 // It was retrieved, and the delivery hasn't since been corrected to have gone to someone else.
-pub spec fn is_back(delivery: Delivery, id: AttachmentId) -> Bool {
+pub spec fn is_retrieved_from_holder(delivery: Delivery, id: AttachmentId) -> Bool {
   is_retrieved(delivery, id) and delivery.retrieved_from is not none
 }
 
-pub spec fn is_all_back(people: Roster, paper: Paper, delivery: Delivery) -> Bool {
+pub spec fn is_all_retrieved_from_holder(people: Roster, paper: Paper, delivery: Delivery) -> Bool {
   every attachment in paper.sealed {
-    not leaks(people, paper, delivery, attachment) or is_back(delivery, attachment.id)
+    not leaks(people, paper, delivery, attachment)
+      or is_retrieved_from_holder(delivery, attachment.id)
   }
 }
 
-// Once a leak is all back, it went to whoever it came back from.
+// Once all of a leak has been retrieved, it went to whoever it was retrieved from.
 pub spec fn went_to_stranger(people: Roster, paper: Paper, delivery: Delivery) -> Bool {
-  if is_all_back(people, paper, delivery) {
+  if is_all_retrieved_from_holder(people, paper, delivery) {
     delivery.retrieved_from is some(:stray_address)
   } else {
     is_misaddressed(people, delivery)
@@ -200,7 +201,8 @@ pub spec fn went_to_stranger(people: Roster, paper: Paper, delivery: Delivery) -
 
 pub spec fn is_open_leak(people: Roster, paper: Paper, delivery: Delivery, today: Date) -> Bool {
   is_leak(people, paper, delivery) and match delivery.retrieved_on {
-    some(day) => day < delivery.day or today < day or not is_all_back(people, paper, delivery)
+    some(day) =>
+      day < delivery.day or today < day or not is_all_retrieved_from_holder(people, paper, delivery)
     none => true
   }
 }

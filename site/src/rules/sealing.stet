@@ -88,16 +88,16 @@ pub fn leaked_by(people: Roster, paper: Paper, delivery: Delivery) -> List<Attac
     == paper.sealed.filter(attachment => rulebook.leaks(people, paper, delivery, attachment))
 
   paper.sealed.filter(attachment => {
-    delivery.has_retrieved(attachment.id) or is_misdirected(people, paper, delivery, attachment)
+    delivery.is_retrieved(attachment.id) or is_misdirected(people, paper, delivery, attachment)
   })
 }
 
 // Whether the delivery's retrieval is of all that leaked, and from whoever had it.
-pub fn is_all_back(people: Roster, paper: Paper, delivery: Delivery) -> Bool {
-  claim result == rulebook.is_all_back(people, paper, delivery)
+pub fn is_all_retrieved_from_holder(people: Roster, paper: Paper, delivery: Delivery) -> Bool {
+  claim result == rulebook.is_all_retrieved_from_holder(people, paper, delivery)
 
   leaked_by(people, paper, delivery).all(attachment => {
-    delivery.has_retrieved(attachment.id) and delivery.retrieved_from is not none
+    delivery.is_retrieved(attachment.id) and delivery.retrieved_from is not none
   })
 }
 
@@ -105,10 +105,14 @@ pub fn is_all_back(people: Roster, paper: Paper, delivery: Delivery) -> Bool {
 pub fn went_to_stranger(people: Roster, paper: Paper, delivery: Delivery) -> Bool {
   claim result == rulebook.went_to_stranger(people, paper, delivery)
 
-  if not is_all_back(people, paper, delivery) { return is_misaddressed(people, delivery) }
+  if not is_all_retrieved_from_holder(people, paper, delivery) {
+    return is_misaddressed(people, delivery)
+  }
+
   delivery.retrieved_from == :stray_address
 }
 
-pub fn is_retrieved(delivery: Delivery, today: Date) -> Bool {
+// Whether it has a day of retrieval, from the day that it was sent through today.
+pub fn has_day_in_range(delivery: Delivery, today: Date) -> Bool {
   delivery.retrieved_on is some(day) and delivery.day <= day and day <= today
 }

@@ -59,7 +59,7 @@ pub fn serves(people: Roster, paper: Paper, delivery: Delivery, party: Party) ->
   claim result == rulebook.serves(people, paper, delivery, party)
 
   covers(people, paper, delivery, party) and paper.sealed_for(party).all(attachment => {
-    delivery.enclosed.has(attachment.id) and not delivery.has_retrieved(attachment.id)
+    delivery.enclosed.has(attachment.id) and not delivery.is_retrieved(attachment.id)
   })
 }
 

@@ -65,7 +65,7 @@ view Problem(paper: Paper, obstacle: Obstacle) {
     if obstacle is :leak(delivery) {
       <button
         class="small"
-        aria-label="Mark retrieved from {names.holder(store.people, paper, delivery)}"
+        aria-label="Mark retrieved from {names.reader(store.people, paper, delivery)}"
         on.click={editor.show(:retrieval(paper, delivery))}
       >
         "Mark retrieved"

@@ -100,7 +100,7 @@ fn route(people: Roster, to: Person) -> Text {
 fn disclosure(people: Roster, paper: Paper, delivery: Delivery) -> Text {
   leaked = names.attachments(sealing.leaked_by(people, paper, delivery))
   retrieved = delivery.retrieved_on else panic("a certificate has only leaks that were retrieved")
-  "On {dates.long(delivery.day)}, sealed {leaked} went in error to {names.holder(people, paper, delivery)}. That material was returned or destroyed on {dates.long(retrieved)}."
+  "On {dates.long(delivery.day)}, sealed {leaked} went in error to {names.reader(people, paper, delivery)}. That material was returned or destroyed on {dates.long(retrieved)}."
 }
 
 fn undelivered(people: Roster, sent: Delivery) -> Text {

@@ -38,7 +38,7 @@ test "after any mistakes, doing as the page says leads to a certificate" (
 
   paper.deliveries = paper.deliveries.map(it => {
     leaked = sealing.leaked_by(people, paper, it).map(attachment => attachment.id)
-    retrieval.reviewed(people, paper, Delivery { ..it, retrieved_on: today }, leaked)
+    retrieval.with_what_was_retrieved(people, paper, Delivery { ..it, retrieved_on: today }, leaked)
   })
 
   errands = plan.errands(people, paper, march(max(day, 8)))

@@ -19,7 +19,7 @@ pub fn finding(people: Roster, paper: Paper, obstacle: Obstacle) -> Finding {
       detail: why_unserved(people, paper, party),
     }
     :leak(delivery) => Finding {
-      title: "Sealed {names.attachments(sealing.leaked_by(people, paper, delivery))} went to {names.holder(people, paper, delivery)}",
+      title: "Sealed {names.attachments(sealing.leaked_by(people, paper, delivery))} went to {names.reader(people, paper, delivery)}",
       detail: if sealing.misdirected_by(people, paper, delivery).is_empty() {
         "It’s marked as returned or destroyed, but that has to be checked. If it was, mark it retrieved again. If not, edit the delivery and remove the day."
       } else {
@@ -101,7 +101,7 @@ pub fn explain(people: Roster, paper: Paper, delivery: Delivery, party: Party, m
       "{the_copy} to {recipient} left out sealed {names.attachments(lacking)}, which {name} is owed."
     }
     :sealed_retrieved => {
-      gone = paper.sealed_for(party).filter(it => delivery.has_retrieved(it.id))
+      gone = paper.sealed_for(party).filter(it => delivery.is_retrieved(it.id))
       "{the_copy} to {recipient} had sealed {names.attachments(gone)}, which {if gone.size == 1 { "was" } else { "were" }} returned or destroyed."
     }
   }
@@ -187,7 +187,8 @@ pub fn remarks(people: Roster, paper: Paper, delivery: Delivery, today: Date) ->
 fn leak_remarks(people: Roster, paper: Paper, delivery: Delivery, today: Date) -> List<Remark> {
   misdirected = sealing.misdirected_by(people, paper, delivery)
   retrieved = paper.retrieved_in(delivery)
-  is_over = sealing.is_retrieved(delivery, today) and sealing.is_all_back(people, paper, delivery)
+  is_over = sealing.has_day_in_range(delivery, today)
+    and sealing.is_all_retrieved_from_holder(people, paper, delivery)
 
   var found = List<Remark>()
   if not misdirected.is_empty() {
@@ -200,7 +201,7 @@ fn leak_remarks(people: Roster, paper: Paper, delivery: Delivery, today: Date) -
   }
 
   day = delivery.retrieved_on else return found
-  if retrieved.is_empty() or not sealing.is_retrieved(delivery, today) { return found }
+  if retrieved.is_empty() or not sealing.has_day_in_range(delivery, today) { return found }
 
   on_day = "on {dates.month_and_day(day)}"
   was = "Sealed {names.attachments(retrieved)} {if retrieved.size == 1 { "was" } else { "were" }}"

@@ -16,7 +16,7 @@ pub fn everyone(people: Roster) -> List<Name> {
 }
 
 // Whoever got this copy, which leaked. All that's known of a stray copy's reader is the address.
-pub fn holder(people: Roster, paper: Paper, delivery: Delivery) -> Text {
+pub fn reader(people: Roster, paper: Paper, delivery: Delivery) -> Text {
   if not sealing.went_to_stranger(people, paper, delivery) { return person(people, delivery.to) }
   if delivery.address.is_blank() { "an unknown address" } else { delivery.address }
 }

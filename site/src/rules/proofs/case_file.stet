@@ -1,5 +1,5 @@
 // Why checking a changed case for soundness refuses exactly the changes that aren't valid,
-// and why no edit counts material as back unless it's reported.
+// and why no edit counts material as retrieved unless it's reported.
 part of case_file
 
 proof fn valid_edit_is_sound(before: Case, change: Change, after: Case) {
