@@ -4,9 +4,9 @@ import time { Date }
 import unicode
 import ../rules/paper { AttachmentId, Confirmation, Delivery, Method, Paper }
 import ../rules/plan
-import ../rules/retrieval
+import ../rules/retrieval { Holder }
 import ../rules/roster { Person, Roster }
-import ../rules/sealing { Holder }
+import ../rules/sealing
 import ../store
 import ../views/remarks { Remarks }
 import ./form_dialog { FormDialog, Outcome, Removal }
@@ -59,7 +59,7 @@ pub view DeliveryForm(paper: Paper, first: Delivery, is_retrieving: Bool) {
     or (@method != :email and sealing.is_misaddressed(store.people, @entered))
 
   live reported: List<AttachmentId> = if @report is some(it)
-      and sealing.is_held_by(store.people, @entered, it.from) {
+      and retrieval.is_held_by(store.people, @entered, it.from) {
     it.leaked
   } else {
     []
@@ -166,7 +166,7 @@ pub view DeliveryForm(paper: Paper, first: Delivery, is_retrieving: Bool) {
       </label>
     }
     if @retrieved_on is not none
-        and not sealing.is_all_retrieved_from_holder(store.people, paper, @draft) {
+        and not retrieval.is_all_retrieved_from_holder(store.people, paper, @draft) {
       <p class="alert warning" role="alert">
         if sealing.misdirected_by(store.people, paper, @draft).is_empty() {
           "It was retrieved from someone else, so this reopens the leak. If it has come back from here, enter the day again. If not, remove the day."
@@ -195,7 +195,7 @@ data Report { from: Holder, leaked: List<AttachmentId> }
 
 fn report_on(people: Roster, paper: Paper, delivery: Delivery) -> Report {
   Report {
-    from: sealing.holder(people, delivery),
+    from: retrieval.holder(people, delivery),
     leaked: sealing.leaked_by(people, paper, delivery).map(attachment => attachment.id),
   }
 }
@@ -224,7 +224,7 @@ fn outcome_of(paper: Paper, draft: Delivery, reported: List<AttachmentId>, today
   }
 
   if draft.address.is_empty() { return :incomplete("Enter the address it was sent to.") }
-  if draft.retrieved_on is not none and not sealing.has_day_in_range(draft, today) {
+  if draft.retrieved_on is not none and not retrieval.has_day_in_range(draft, today) {
     return :incomplete("It can only be retrieved between the day it was sent and today.")
   }
 

@@ -3,6 +3,7 @@ import time { Date }
 import ./calendar { Calendar }
 import ./filing_rules
 import ./paper { Confirmation, Delivery, Paper }
+import ./retrieval
 import ./roster { Party, Roster }
 import ./rulebook
 import ./sealing
@@ -38,8 +39,7 @@ pub fn obstacles(people: Roster, paper: Paper, today: Date) -> List<Obstacle> {
   }
 
   leaks = leaking(people, paper).filter(delivery => {
-    not (sealing.has_day_in_range(delivery, today)
-      and sealing.is_all_retrieved_from_holder(people, paper, delivery))
+    retrieval.leak_closed_on(people, paper, delivery, today) is none
   })
 
   early = paper.deliveries.filter(delivery => today < delivery.day)

@@ -4,7 +4,8 @@ import ../words/certificate_text
 import ./case_file { Caption, Case }
 import ./certificate
 import ./holidays
-import ./paper { Attachment, AttachmentId, Delivery, DeliveryId, Method, Paper, PaperId, Source }
+import ./paper { Attachment, AttachmentId, Delivery, DeliveryId, Method, Paper, PaperId }
+import ./retrieval { Source }
 import ./roster {
   Consent, Contact, Engagement, Lawyer, LawyerId, Party, PartyId, Period, Person, Roster,
 }

@@ -3,6 +3,7 @@ import time { Date }
 import ./calendar { Allowance }
 import ./filing { Filing, Sending }
 import ./filing_rules
+import ./retrieval { Source }
 import ./roster { Party, PartyId, Person }
 import ./rulebook
 
@@ -37,9 +38,6 @@ pub type Attachments = List<Attachment>
 // The assistant's word that an address is this recipient's. It says nothing of any other.
 pub data Confirmation { to: Person, address: Text }
 
-// Who had a copy that leaked: its recipient, or whoever has the address that it strayed to.
-pub type Source = recipient | stray_address
-
 pub data Delivery {
   key id: DeliveryId,
   to: Person,
@@ -48,7 +46,8 @@ pub data Delivery {
   // Where it went. It's kept here so that a later move doesn't rewrite an old certificate.
   address: Text,
   enclosed: List<AttachmentId> = [],
-  // When sealed material that it shouldn't have carried was returned or destroyed.
+  // When sealed material that it shouldn't have carried was returned or destroyed. This field and
+  // the next two are its retrieval, which retrieval.stet answers for.
   retrieved_on: Date? = none,
   // That material. It's kept here so that a later move or clearance doesn't undo its retrieval.
   retrieved: List<AttachmentId> = [],
@@ -86,10 +85,6 @@ pub fn Paper.enclosed_in(self, delivery: Delivery) -> List<Attachment> {
   @sealed.filter(attachment => delivery.enclosed.has(attachment.id))
 }
 
-pub fn Paper.retrieved_in(self, delivery: Delivery) -> List<Attachment> {
-  @sealed.filter(attachment => delivery.is_retrieved(attachment.id))
-}
-
 // Whether the latest filing says that the party was served by just such a copy.
 pub fn Paper.was_filed_for(self, party: Party, delivery: Delivery) -> Bool {
   claim result == filing_rules.is_cited(self, party, delivery)
@@ -109,13 +104,6 @@ pub fn Delivery.is_confirmed(self) -> Bool {
   claim result == rulebook.is_confirmed(self)
 
   @method is :courier | :mail and @confirmation == Confirmation { to: @to, address: @address }
-}
-
-// Whether this attachment is marked as returned or destroyed.
-pub fn Delivery.is_retrieved(self, id: AttachmentId) -> Bool {
-  claim result == rulebook.is_retrieved(self, id)
-
-  @retrieved_on is not none and @enclosed.has(id) and @retrieved.has(id)
 }
 
 // Only a copy that wasn't handed over can come back, and not before it was sent.

@@ -3,7 +3,7 @@ import ./fixtures {
   sent_sealed, small_case,
 }
 import ./paper { Method, PaperId }
-import ./roster { Engagement, Party, Person }
+import ./roster { Engagement, Party }
 import ./service
 
 const paper_id = PaperId(1)

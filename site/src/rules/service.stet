@@ -3,6 +3,7 @@ import time { Date }
 import ./calendar { Calendar }
 import ./filing_rules
 import ./paper { Delivery, Paper }
+import ./retrieval
 import ./roster { Party, Roster }
 import ./rulebook
 import ./sealing
@@ -59,7 +60,7 @@ pub fn serves(people: Roster, paper: Paper, delivery: Delivery, party: Party) ->
   claim result == rulebook.serves(people, paper, delivery, party)
 
   covers(people, paper, delivery, party) and paper.sealed_for(party).all(attachment => {
-    delivery.enclosed.has(attachment.id) and not delivery.is_retrieved(attachment.id)
+    delivery.enclosed.has(attachment.id) and not retrieval.is_retrieved(delivery, attachment.id)
   })
 }
 

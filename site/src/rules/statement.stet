@@ -1,9 +1,10 @@
 // Takes from a certificate the facts that its filing has to go on agreeing with.
 import ./calendar { Calendar }
 import ./certificate { Certificate, Entry }
-import ./filing { Disclosure, Incident, Leak, Line, Reader, Statement }
+import ./filing { Disclosure, Incident, Leak, Line, Statement }
 import ./filing_rules
 import ./paper { Attachment, Delivery, Paper }
+import ./retrieval
 import ./roster { Roster }
 import ./rulebook
 import ./sealing
@@ -67,18 +68,12 @@ fn leak(people: Roster, paper: Paper, sent: Delivery) -> Disclosure {
     }
   }
 
-  reader: Reader = if sealing.went_to_stranger(people, paper, sent) {
-    :stranger(sent.address)
-  } else {
-    :recipient(sent.to)
-  }
-
   Disclosure {
     delivery: sent.id,
     incident: :leak(Leak {
       sent_on: sent.day,
       sealed: labels(sealing.leaked_by(people, paper, sent)),
-      reader,
+      reader: retrieval.reader(people, paper, sent),
       retrieved_on: sent.retrieved_on
         else panic("a certificate has only leaks that were retrieved"),
     }),

@@ -5,6 +5,7 @@ import ../rules/dates
 import ../rules/misses { Miss }
 import ../rules/paper { Delivery, Paper }
 import ../rules/plan { Errand }
+import ../rules/retrieval
 import ../rules/roster { Party, Roster }
 import ../rules/sealing
 import ../rules/service { Fault }
@@ -101,7 +102,7 @@ pub fn explain(people: Roster, paper: Paper, delivery: Delivery, party: Party, m
       "{the_copy} to {recipient} left out sealed {names.attachments(lacking)}, which {name} is owed."
     }
     :sealed_retrieved => {
-      gone = paper.sealed_for(party).filter(it => delivery.is_retrieved(it.id))
+      gone = paper.sealed_for(party).filter(it => retrieval.is_retrieved(delivery, it.id))
       "{the_copy} to {recipient} had sealed {names.attachments(gone)}, which {if gone.size == 1 { "was" } else { "were" }} returned or destroyed."
     }
   }
@@ -186,33 +187,33 @@ pub fn remarks(people: Roster, paper: Paper, delivery: Delivery, today: Date) ->
 
 fn leak_remarks(people: Roster, paper: Paper, delivery: Delivery, today: Date) -> List<Remark> {
   misdirected = sealing.misdirected_by(people, paper, delivery)
-  retrieved = paper.retrieved_in(delivery)
-  is_over = sealing.has_day_in_range(delivery, today)
-    and sealing.is_all_retrieved_from_holder(people, paper, delivery)
+  if misdirected.is_empty() { return retrieval_remarks(paper, delivery, today) }
 
-  var found = List<Remark>()
-  if not misdirected.is_empty() {
-    wrong = if sealing.is_misaddressed(people, delivery) { "address" } else { "recipient" }
-    verb = if misdirected.size == 1 { "isn’t" } else { "aren’t" }
-    found.push(Remark {
-      tone: if is_over { :warning } else { :danger },
-      text: "Sealed {names.attachments(misdirected)} {verb} for this {wrong}.",
-    })
+  wrong = if sealing.is_misaddressed(people, delivery) { "address" } else { "recipient" }
+  verb = if misdirected.size == 1 { "isn’t" } else { "aren’t" }
+  text = "Sealed {names.attachments(misdirected)} {verb} for this {wrong}."
+  closed_on = retrieval.leak_closed_on(people, paper, delivery, today)
+
+  // One remark does for both, if the retrieval was of just this material.
+  if closed_on is some(day) and retrieval.retrieved_in(paper, delivery) == misdirected {
+    return [Remark { tone: :warning, text: "{text} Retrieved on {dates.month_and_day(day)}." }]
   }
 
-  day = delivery.retrieved_on else return found
-  if retrieved.is_empty() or not sealing.has_day_in_range(delivery, today) { return found }
+  tone: Tone = if closed_on is none { :danger } else { :warning }
+  [Remark { tone, text }] + retrieval_remarks(paper, delivery, today)
+}
+
+fn retrieval_remarks(paper: Paper, delivery: Delivery, today: Date) -> List<Remark> {
+  day = delivery.retrieved_on else return []
+  retrieved = retrieval.retrieved_in(paper, delivery)
+  if retrieved.is_empty() or not retrieval.has_day_in_range(delivery, today) { return [] }
 
   on_day = "on {dates.month_and_day(day)}"
   was = "Sealed {names.attachments(retrieved)} {if retrieved.size == 1 { "was" } else { "were" }}"
-  if is_over and retrieved == misdirected {
-    found[0].text.add(" Retrieved {on_day}.")
-  } else if delivery.retrieved_from is none {
+  if delivery.retrieved_from is none {
     text = "{was} marked retrieved {on_day}, before this delivery was corrected."
-    found.push(Remark { tone: :danger, text })
+    [Remark { tone: :danger, text }]
   } else {
-    found.push(Remark { tone: :warning, text: "{was} sent in error. Retrieved {on_day}." })
+    [Remark { tone: :warning, text: "{was} sent in error. Retrieved {on_day}." }]
   }
-
-  found
 }

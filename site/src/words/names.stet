@@ -3,8 +3,8 @@ import ../rules/calendar { Allowance }
 import ../rules/dates
 import ../rules/filing { Name }
 import ../rules/paper { Attachment, Delivery, Kind, Paper }
+import ../rules/retrieval
 import ../rules/roster { Party, PartyId, Period, Person, Roster }
-import ../rules/sealing
 
 pub fn person(people: Roster, who: Person) -> Text {
   people.contact(who)?.name else panic("a sound case names only people who are in it")
@@ -17,8 +17,10 @@ pub fn everyone(people: Roster) -> List<Name> {
 
 // Whoever got this copy, which leaked. All that's known of a stray copy's reader is the address.
 pub fn reader(people: Roster, paper: Paper, delivery: Delivery) -> Text {
-  if not sealing.went_to_stranger(people, paper, delivery) { return person(people, delivery.to) }
-  if delivery.address.is_blank() { "an unknown address" } else { delivery.address }
+  match retrieval.reader(people, paper, delivery) {
+    :recipient(who) => person(people, who)
+    :stranger(address) => if address.is_blank() { "an unknown address" } else { address }
+  }
 }
 
 pub fn party_ids(people: Roster, ids: [PartyId]) -> Text {
