@@ -29,7 +29,7 @@ pub data Holder { to: Person, stray_address: Text? }
 pub type Source = recipient | stray_address
 
 // A blank address names nobody else, so filling in the recipient's doesn't reopen a leak.
-pub fn holder(people: Roster, delivery: Delivery) -> Holder {
+fn holder(people: Roster, delivery: Delivery) -> Holder {
   (to, address) = (delivery.to, delivery.address)
   if address.is_blank() or not sealing.is_misaddressed(people, delivery) {
     return Holder { to, stray_address: none }
@@ -42,7 +42,7 @@ pub fn holder(people: Roster, delivery: Delivery) -> Holder {
 }
 
 // Confirming a stray copy's address only puts a name to whoever has it, so it doesn't change hands.
-pub fn is_held_by(people: Roster, delivery: Delivery, someone: Holder) -> Bool {
+fn is_held_by(people: Roster, delivery: Delivery, someone: Holder) -> Bool {
   someone == holder(people, delivery)
     or (delivery.is_confirmed()
       and someone == Holder { to: delivery.to, stray_address: delivery.address })
@@ -106,6 +106,21 @@ pub fn leak_closed_on(people: Roster, paper: Paper, delivery: Delivery, today: D
   if is_all_retrieved_from_holder(people, paper, delivery) { delivery.retrieved_on } else { none }
 }
 
+// The assistant's word that these attachments were retrieved, and from whom.
+pub data Report { from: Holder, leaked: List<AttachmentId> }
+
+pub fn report_on(people: Roster, paper: Paper, delivery: Delivery) -> Report {
+  Report {
+    from: holder(people, delivery),
+    leaked: sealing.leaked_by(people, paper, delivery).map(attachment => attachment.id),
+  }
+}
+
+// The report's attachments, unless the delivery has since been corrected to be in other hands.
+pub fn Report.from_holder_of(self, people: Roster, delivery: Delivery) -> List<AttachmentId> {
+  if is_held_by(people, delivery, @from) { @leaked } else { [] }
+}
+
 // Decides what a delivery that's being saved has down as retrieved, and from whom. While it has a
 // day of retrieval, it loses no mark that it comes with or has on `paper`. `reported` has what's
 // now said to have been retrieved from its holder.
@@ -130,8 +145,7 @@ pub fn with_what_was_retrieved(
     return Delivery { ..sent, retrieved, retrieved_from: none }
   }
 
-  // Whoever it was retrieved from stays as it was, unless there's more to it or more is known of
-  // them.
+  // Its source stays as it was, unless more has been retrieved or more is known of who had it.
   standing = recorded.filter(it => {
     is_from_same_hands(people, it, sent)
       and retrieved.all(id => is_retrieved(it, id))
