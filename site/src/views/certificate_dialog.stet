@@ -5,7 +5,7 @@ import time { Date }
 import widgets/dialog
 import widgets/toasts
 import ../forms/form_dialog
-import ../rules/case_file { Caption, Case }
+import ../rules/case_file { Case }
 import ../rules/certificate { Certificate }
 import ../rules/dates
 import ../rules/filing { Filing, Wording }
@@ -38,47 +38,36 @@ pub view CertificateDialog(id: PaperId, on.close) {
       case={store.case}
       paper={paper}
       fresh={fresh}
-      opened_on={@opened_on.caption}
+      is_same_case={@opened_on.caption.is_of_same_case(store.case.caption)}
       on.close={on.close()}
     />
   }
 }
 
-// `fresh` stands in while the day that's entered is refused, and is then shown with no date.
-view Draft(case: Case, paper: Paper, fresh: Certificate, opened_on: Caption, on.close) {
+// `fresh` is the paper's certificate as of today, which gives the words while the day is refused.
+// It `is_same_case` unless another tab has changed the title, number or court since it was opened.
+view Draft(case: Case, paper: Paper, fresh: Certificate, is_same_case: Bool, on.close) {
   // It's tied to its field, so it's none while that doesn't hold a whole, real day.
-  var entered: Date? = store.today
-  var has_entered = false
+  var day: Date? = store.today
+  var has_typed = false
   var refusal: Text? = none
 
-  live day: Date? = if @has_entered { @entered } else { store.today }
-  live signed = if @day is some(day) {
-    status.offered(case.people, case.court, paper, day, store.today)
-  } else {
-    none
-  }
+  live filing = signed_filing(case, paper, @day, store.today)
+  live words = @filing?.words else certificate_text.undated_wording(case, paper, fresh)
+  live problem = if @filing is none { why_unsigned(paper, @day, store.today) } else { @refusal }
 
-  live shown = certificate_text.to_file(case, paper, @signed else fresh)
-  live words = if @signed is none {
-    Wording { ..@shown.words, dated: "Dated:" }
-  } else {
-    @shown.words
-  }
-
-  live problem = if @signed is none { why_unsigned(paper, @day, store.today) } else { @refusal }
-
-  task show_today {
-    run while not @has_entered
+  task follow_today {
+    run while not @has_typed
     restart on store.today
 
-    @entered = store.today
+    @day = store.today
   }
 
   // The draft follows other tabs' changes, so it's checked against the case that it was drawn from.
   fn mark_as_filed() {
-    if @signed is none { return }
-    @refusal = if opened_on.is_of_same_case(case.caption) {
-      form_dialog.submit(:add_filing(paper.id, @shown), "Marked as filed.", case)
+    signed = @filing else return
+    @refusal = if is_same_case {
+      form_dialog.submit(:add_filing(paper.id, signed), "Marked as filed.", case)
     } else {
       form_dialog.stale
     }
@@ -86,12 +75,12 @@ view Draft(case: Case, paper: Paper, fresh: Certificate, opened_on: Caption, on.
     if @refusal is none { on.close() }
   }
 
-  <Viewer words={@words} is_signed={@signed is not none} on.close={on.close()}>
+  <Viewer words={@words} is_signed={@filing is not none} on.close={on.close()}>
     // In a form, a half-typed day stays in its field to be corrected. Enter doesn't file.
     <form class="signing" on.submit={}>
       <label>
         "Signed on"
-        <input type="date" value={edit @entered} on.input={@has_entered = true}/>
+        <input type="date" value={edit @day} on.input={@has_typed = true}/>
       </label>
       <button type="button" on.click={mark_as_filed()}>
         <Icon name={icons.stamp}/>"Mark as filed"
@@ -99,6 +88,12 @@ view Draft(case: Case, paper: Paper, fresh: Certificate, opened_on: Caption, on.
     </form>
     if @problem is some(text) { <p class="alert danger" role="alert">{text}</p> }
   </Viewer>
+}
+
+// What would be filed if the certificate were signed on this day. It's none if it can't be.
+fn signed_filing(case: Case, paper: Paper, day: Date?, today: Date) -> Filing? {
+  signed = try status.offered(case.people, case.court, paper, try day, today)
+  certificate_text.to_file(case, paper, signed)
 }
 
 fn why_unsigned(paper: Paper, entered: Date?, today: Date) -> Text {

@@ -1,4 +1,5 @@
 // The words of a certificate. The page, the printout and the copied text all come from these.
+import time { Date }
 import ../rules/case_file { Case }
 import ../rules/certificate { Certificate, Entry }
 import ../rules/dates
@@ -23,10 +24,15 @@ pub fn to_file(case: Case, paper: Paper, signed: Certificate) -> Filing {
   stated = statement.statement_of(case.people, paper, signed)
   Filing {
     signed_on: signed.signed_on,
-    words: wording(case, paper, signed, stated),
+    words: wording(case, paper, signed, stated, signed.signed_on),
     statement: stated,
     names: names.everyone(case.people),
   }
+}
+
+// The words of a certificate that has no day to be signed on yet.
+pub fn undated_wording(case: Case, paper: Paper, fresh: Certificate) -> Wording {
+  wording(case, paper, fresh, statement.statement_of(case.people, paper, fresh), none)
 }
 
 // Whatever extensions a case has, a certificate has the same words and facts.
@@ -42,7 +48,13 @@ pub proof fn ignores_extensions(
   }
 }
 
-fn wording(case: Case, paper: Paper, signed: Certificate, stated: Statement) -> Wording {
+fn wording(
+  case: Case,
+  paper: Paper,
+  signed: Certificate,
+  stated: Statement,
+  signed_on: Date?,
+) -> Wording {
   filers = names.party_ids(case.people, paper.filers)
   Wording {
     court_name: case.caption.court_name,
@@ -55,7 +67,7 @@ fn wording(case: Case, paper: Paper, signed: Certificate, stated: Statement) -> 
     disclosures: signed.disclosures.map(delivery => disclosure(case.people, paper, delivery))
       + signed.undelivered.map(delivery => undelivered(case.people, delivery)),
     declaration: "I declare that the foregoing is true and correct.",
-    dated: "Dated: {dates.long(signed.signed_on)}",
+    dated: if signed_on is some(day) { "Dated: {dates.long(day)}" } else { "Dated:" },
     signer: case.caption.signer,
   }
 }
