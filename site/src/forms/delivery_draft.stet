@@ -70,12 +70,6 @@ pub fn DeliveryDraft.set_address(edit self, address: Str) {
   @addresses[route_of(@to, @method)] = address
 }
 
-// The attachments stay in the paper's order, whichever is ticked first.
-pub fn DeliveryDraft.enclose(edit self, paper: Paper, id: AttachmentId, is_enclosed: Bool) {
-  ids = paper.sealed.map(attachment => attachment.id)
-  @enclosed = ids.filter(other => if other == id { is_enclosed } else { @enclosed.has(other) })
-}
-
 pub fn DeliveryDraft.confirm(edit self, people: Roster, is_confirmed: Bool) {
   address = @without_report(people).address
   @confirmation = if is_confirmed { Confirmation { to: @to, address } } else { none }

@@ -7,7 +7,7 @@ import ../rules/roster { Person }
 import ../rules/sealing
 import ../store
 import ../views/remarks { Remarks }
-import ./delivery_draft { DeliveryDraft }
+import ./delivery_draft
 import ./form_dialog { FormDialog, Outcome, Removal }
 
 // If it `is_retrieving`, it opens with the delivery's leak marked as retrieved today.
@@ -43,12 +43,27 @@ pub view DeliveryForm(paper: Paper, first: Delivery, is_retrieving: Bool) {
       <RecipientField chosen={@draft.to} on.choose={@draft.to = value}/>
       <label>"Sent on" <input type="date" value={edit @draft.day}/></label>
     </div>
-    <MethodField method={edit @draft.method}/>
-    <AddressField draft={edit @draft} to_save={@to_save}/>
-    <EnclosureFields draft={edit @draft} paper={paper}/>
-    <ConfirmationField draft={edit @draft} to_save={@to_save}/>
-    <UndeliveredFields draft={edit @draft}/>
-    <RetrievalField draft={edit @draft} paper={paper} to_save={@to_save}/>
+    <MethodField chosen={@draft.method} on.choose={@draft.method = value}/>
+    <AddressField
+      typed={@draft.address(store.people)}
+      trimmed={@to_save.address}
+      on_record={@draft.address_on_record(store.people)}
+      on.type={@draft.set_address(value)}
+    />
+    <EnclosureFields paper={paper} enclosed={@draft.enclosed} on.change={@draft.enclosed = value}/>
+    <ConfirmationField delivery={@to_save} on.confirm={@draft.confirm(store.people, value)}/>
+    <UndeliveredFields
+      method={@draft.method}
+      is_marked={edit @draft.is_undelivered}
+      day={edit @draft.undelivered_on}
+    />
+    <RetrievalField
+      paper={paper}
+      delivery={@to_save}
+      has_had_day={@draft.report is not none or first.retrieved_on is not none}
+      day={edit @draft.retrieved_on}
+      on.enter={@draft.report_retrieval(store.people, paper)}
+    />
     <div class="preview" role="status">
       if @can_preview { <Remarks paper={paper} delivery={@to_save}/> }
     </div>
@@ -130,31 +145,33 @@ fn option_value(person: Person) -> Text {
   }
 }
 
-view MethodField(edit method: Method) {
+view MethodField(chosen: Method, on.choose: Method) {
   <fieldset class="choices">
     <legend>"Method"</legend>
     for choice in Method.all {
       <label>
-        <input type="radio" name="method" checked={@method == choice} on.change={@method = choice}/>
+        <input type="radio" name="method" checked={chosen == choice} on.change={on.choose(choice)}/>
         {choice.label}
       </label>
     }
   </fieldset>
 }
 
-view AddressField(edit draft: DeliveryDraft, to_save: Delivery) {
-  live on_record = @draft.address_on_record(store.people)
-
+view AddressField(typed: Str, trimmed: Str, on_record: Str, on.type: Text) {
   <label>
     "Address"
-    <input value={@draft.address(store.people)} on.input={@draft.set_address(value)}/>
-    if not @on_record.is_empty() and to_save.address != @on_record {
-      <small>"On record: {@on_record}"</small>
-    }
+    <input value={typed} on.input={on.type(value)}/>
+    if not on_record.is_empty() and trimmed != on_record { <small>"On record: {on_record}"</small> }
   </label>
 }
 
-view EnclosureFields(edit draft: DeliveryDraft, paper: Paper) {
+view EnclosureFields(paper: Paper, enclosed: List<AttachmentId>, on.change: List<AttachmentId>) {
+  // The attachments stay in the paper's order, whichever is ticked first.
+  fn enclose(id: AttachmentId, is_enclosed: Bool) {
+    ids = paper.sealed.map(attachment => attachment.id)
+    on.change(ids.filter(other => if other == id { is_enclosed } else { enclosed.has(other) }))
+  }
+
   if not paper.sealed.is_empty() {
     <fieldset class="choices">
       <legend>"Sealed attachments enclosed"</legend>
@@ -162,8 +179,8 @@ view EnclosureFields(edit draft: DeliveryDraft, paper: Paper) {
         <label>
           <input
             type="checkbox"
-            checked={@draft.enclosed.has(attachment.id)}
-            on.change={@draft.enclose(paper, attachment.id, checked)}
+            checked={enclosed.has(attachment.id)}
+            on.change={enclose(attachment.id, checked)}
           />
           {attachment.label}
         </label>
@@ -172,52 +189,47 @@ view EnclosureFields(edit draft: DeliveryDraft, paper: Paper) {
   }
 }
 
-view ConfirmationField(edit draft: DeliveryDraft, to_save: Delivery) {
-  live can_confirm = to_save.is_confirmed()
-    or (to_save.method != :email and sealing.is_misaddressed(store.people, to_save))
+view ConfirmationField(delivery: Delivery, on.confirm: Bool) {
+  live can_confirm = delivery.is_confirmed()
+    or (delivery.method != :email and sealing.is_misaddressed(store.people, delivery))
 
-  if @can_confirm and store.people.contact(to_save.to) is some(recipient) {
+  if @can_confirm and store.people.contact(delivery.to) is some(recipient) {
     <label>
-      <input
-        type="checkbox"
-        checked={to_save.is_confirmed()}
-        on.change={@draft.confirm(store.people, checked)}
-      />
+      <input type="checkbox" checked={delivery.is_confirmed()} on.change={on.confirm(checked)}/>
       "I confirm that this address is {recipient.name}’s"
     </label>
   }
 }
 
-view UndeliveredFields(edit draft: DeliveryDraft) {
-  if @draft.method != :hand or @draft.is_undelivered {
-    <label>
-      <input type="checkbox" checked={edit @draft.is_undelivered}/>"Came back undelivered"
-    </label>
+view UndeliveredFields(method: Method, edit is_marked: Bool, edit day: Date?) {
+  if method != :hand or @is_marked {
+    <label><input type="checkbox" checked={edit @is_marked}/>"Came back undelivered"</label>
   }
-  if @draft.is_undelivered {
-    <label>"Came back on" <input type="date" value={edit @draft.undelivered_on}/></label>
+  if @is_marked {
+    <label>"Came back on" <input type="date" value={edit @day}/></label>
   }
 }
 
-view RetrievalField(edit draft: DeliveryDraft, paper: Paper, to_save: Delivery) {
-  live is_leak = not sealing.leaked_by(store.people, paper, to_save).is_empty()
-  live reopens_leak = to_save.retrieved_on is not none
-    and not retrieval.is_all_retrieved_from_holder(store.people, paper, to_save)
+// Once it `has_had_day`, the field stays, since it mustn't go while that day is half typed.
+view RetrievalField(
+  paper: Paper,
+  delivery: Delivery,
+  has_had_day: Bool,
+  edit day: Date?,
+  on.enter,
+) {
+  live is_leak = not sealing.leaked_by(store.people, paper, delivery).is_empty()
+  live reopens_leak = delivery.retrieved_on is not none
+    and not retrieval.is_all_retrieved_from_holder(store.people, paper, delivery)
 
-  // The field mustn't go while its day is half typed.
-  if @is_leak or @draft.report is not none or @draft.first.retrieved_on is not none {
+  if @is_leak or has_had_day {
     <label>
-      "Returned or destroyed on"
-      <input
-        type="date"
-        value={edit @draft.retrieved_on}
-        on.input={@draft.report_retrieval(store.people, paper)}
-      />
+      "Returned or destroyed on" <input type="date" value={edit @day} on.input={on.enter()}/>
     </label>
   }
   if @reopens_leak {
     <p class="alert warning" role="alert">
-      if sealing.misdirected_by(store.people, paper, to_save).is_empty() {
+      if sealing.misdirected_by(store.people, paper, delivery).is_empty() {
         "It was retrieved from someone else, so this reopens the leak. If it has come back from here, enter the day again. If not, remove the day."
       } else {
         "More has leaked than was retrieved, so this reopens the leak. If all of it has come back, enter the day again."
