@@ -119,7 +119,7 @@ pub fn toggle_confirmation(tab: BrowserTab, day: Str, name: Str) {
   press(tab, ["Edit the {day} delivery to {name}", tick, "Save"])
 }
 
-// Puts the sample's newest paper right.
+// Puts the sample's newest paper right, by the steps of the example in README.md.
 pub fn fix_the_motion(tab: BrowserTab) {
   send_copy(tab, "Daniel Voss", "Courier", "2027-01-06")
   send_copy(tab, "Hattie Lindqvist", "Mail", "2027-01-06")
