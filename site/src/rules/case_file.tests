@@ -1,10 +1,8 @@
 import ./dates
 import ./fixtures {
-  ann, bo, cy, di, filed, lee, march, moss, motion, sealed_motion, sent, sent_sealed, served_case,
-  small_case,
+  ann, bo, cy, di, filed, lee, march, moss, motion, paper_id, sealed_motion, sent, sent_sealed,
+  served_case, small_case,
 }
-
-const paper_id = PaperId(1)
 
 fn leaky_case() -> Case {
   small_case([sealed_motion([sent_sealed(:party(di), :mail, 8)])])

@@ -16,6 +16,7 @@ pub const cy = PartyId(3)
 pub const di = PartyId(4)
 pub const lee = LawyerId(1)
 pub const moss = LawyerId(2)
+pub const paper_id = PaperId(1)
 pub const exhibit = AttachmentId(1)
 
 pub fn march(day: Int) -> Date { Date.of(2027, 3, day) else panic("March has no day {day}") }
@@ -52,14 +53,7 @@ fn party(id: PartyId, name: Str, take engagements: List<Engagement>) -> Party {
 
 // Ann's motion of the 8th.
 pub fn motion(deliveries: [Delivery] = []) -> Paper {
-  Paper {
-    id: PaperId(1),
-    title: "Motion",
-    kind: :motion,
-    dated: march(8),
-    filers: [ann],
-    deliveries,
-  }
+  Paper { id: paper_id, title: "Motion", kind: :motion, dated: march(8), filers: [ann], deliveries }
 }
 
 // The same, with an exhibit that only Cy is cleared for.

@@ -1,12 +1,10 @@
 import ./fixtures {
-  bo, cy, di, exhibit, has_open_leak, lee, march, moss, period, retrieved, sealed_motion,
+  bo, cy, di, exhibit, has_open_leak, lee, march, moss, paper_id, period, retrieved, sealed_motion,
   sent_sealed, small_case,
 }
-import ./paper { Method, PaperId }
+import ./paper { Method }
 import ./roster { Engagement, Party }
 import ./service
-
-const paper_id = PaperId(1)
 
 test "a retrieval stands until more of that delivery turns out to have leaked" {
   second = Attachment { id: AttachmentId(2), label: "Exhibit B", cleared: [di] }

@@ -60,7 +60,7 @@ fn is_misdirected(
       or not may_receive(people, paper, attachment, delivery.to, delivery.day))
 }
 
-// Those, and any that were retrieved while they counted as misdirected.
+// The attachments that are misdirected now, and any that were retrieved while they counted as such.
 pub fn leaked_by(people: Roster, paper: Paper, delivery: Delivery) -> List<Attachment> {
   claim result
     == paper.sealed.filter(attachment => rulebook.leaks(people, paper, delivery, attachment))
